@@ -1,0 +1,34 @@
+// A table of counts. Its totals are cells like any other, since a total can be too small to print
+// as well, and can be given away by the cells beside it.
+
+// The rows, or the columns. If there's a total, it comes after the last name.
+pub data Axis { names: List<Text>, has_total: Bool } where names.size >= 1
+
+pub fn Axis.size(self) -> Int { @names.size + Int(@has_total) }
+
+pub fn Axis.is_total(self, at: Int) -> Bool { at == @names.size }
+
+pub fn Axis.heading(self, at: Int) -> Text {
+  if @is_total(at) { "Total" } else { @names[at] }
+}
+
+pub data Spot { row: Int, column: Int }
+
+pub type Grid {
+  pub readonly rows: Axis,
+  pub readonly columns: Axis,
+  pub readonly counts: List<List<Int>>,
+}
+  claim has_shape(@counts, @rows, @columns)
+
+pub spec fn has_shape<T>(cells: [List<T>], rows: Axis, columns: Axis) -> Bool {
+  cells.size == rows.size() and every row in cells { row.size == columns.size() }
+}
+
+pub fn Grid.new(take rows: Axis, take columns: Axis, take counts: List<List<Int>>) -> Grid {
+  proved require has_shape(counts, rows, columns)
+
+  Grid { rows, columns, counts }
+}
+
+pub fn Grid.count_at(self, spot: Spot) -> Int { @counts[spot.row][spot.column] }

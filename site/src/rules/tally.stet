@@ -1,0 +1,80 @@
+// Adds up a list of counts into a table.
+import ./grid { Axis, Grid }
+
+// The limit keeps every sum exact, here and in a spreadsheet.
+pub type Count = Int where 0 <= it <= 9_999_999_999
+
+pub data Entry { row: Text, column: Text, count: Count }
+
+pub data Totals { of_rows: Bool = true, of_columns: Bool = true }
+
+// Whether a name is counted in the row or the column at this position. A total counts every name.
+pub spec fn is_counted(axis: Axis, at: Int, name: Text) -> Bool {
+  at == axis.names.size or axis.names[at] == name
+}
+
+pub spec fn true_count(entries: [Entry], rows: Axis, columns: Axis, r: Int, c: Int) -> Int {
+  entries.sum(entry => if is_counted(rows, r, entry.row) and is_counted(columns, c, entry.column) {
+    entry.count
+  } else {
+    0
+  })
+}
+
+pub spec fn are_distinct(names: [Text]) -> Bool {
+  every j in 0..names.size {
+    every i in 0..j { names[i] != names[j] }
+  }
+}
+
+// Rows and columns come in the order in which the entries first name them.
+pub fn tally(entries: [Entry], totals: Totals) -> Grid {
+  require not entries.is_empty()
+  claim result.columns.has_total == totals.of_rows and result.rows.has_total == totals.of_columns
+  claim are_distinct(result.rows.names) and are_distinct(result.columns.names)
+  claim every entry in entries {
+    result.rows.names.has(entry.row) and result.columns.names.has(entry.column)
+  }
+
+  claim every r, row in result.counts {
+    every c, count in row {
+      count == true_count(entries, result.rows, result.columns, r, c)
+    }
+  }
+
+  rows = Axis { names: distinct(entries.map(entry => entry.row)), has_total: totals.of_columns }
+  columns = Axis { names: distinct(entries.map(entry => entry.column)), has_total: totals.of_rows }
+  counts = List.filled_by(rows.size(), r => tally_row(entries, rows, columns, r))
+  Grid(rows, columns, counts)
+}
+
+fn tally_row(entries: [Entry], rows: Axis, columns: Axis, r: Int) -> List<Int> {
+  proved require 0 <= r < rows.size() and are_distinct(columns.names)
+  claim result.size == columns.size()
+  claim every c, count in result { count == true_count(entries, rows, columns, r, c) }
+
+  var counts = List.filled(columns.size(), 0)
+  for at, entry in entries {
+    invariant counts.size == columns.size()
+    invariant every c, count in counts { count == true_count(entries[..at], rows, columns, r, c) }
+
+    if not rows.is_total(r) and rows.names[r] != entry.row { continue }
+    c = columns.names.find(entry.column) else panic("every entry has a column")
+    counts[c] += entry.count
+    if columns.has_total { counts[columns.names.size] += entry.count }
+  }
+
+  counts
+}
+
+fn distinct(names: [Text]) -> List<Text> {
+  claim every name in names { result.has(name) }
+  claim are_distinct(result)
+
+  var seen = Set<Text>(), found = List<Text>()
+  for name in names {
+    if seen.add(name) { found.push(name) }
+  }
+
+  found
+}
