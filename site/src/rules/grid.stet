@@ -32,3 +32,32 @@ pub fn Grid.new(take rows: Axis, take columns: Axis, take counts: List<List<Int>
 }
 
 pub fn Grid.count_at(self, spot: Spot) -> Int { @counts[spot.row][spot.column] }
+
+pub fn Grid.has(self, spot: Spot) -> Bool {
+  0 <= spot.row < @rows.size() and 0 <= spot.column < @columns.size()
+}
+
+// A whole row or column, with its total. The totals themselves are lines too, which add up to the
+// grand total.
+pub type Line = row(Int) | column(Int)
+
+pub fn Line.spot(self, at: Int) -> Spot {
+  match self {
+    :row(row) => Spot { row, column: at }
+    :column(column) => Spot { row: at, column }
+  }
+}
+
+pub fn Spot.lines(self) -> List<Line> { [:row(@row), :column(@column)] }
+
+pub fn Grid.length(self, line: Line) -> Int {
+  if line is :row(_) { @columns.size() } else { @rows.size() }
+}
+
+// Whether this is one of the table's lines, and ends in a total.
+pub fn Grid.has_total(self, line: Line) -> Bool {
+  match line {
+    :row(row) => 0 <= row < @rows.size() and @columns.has_total
+    :column(column) => 0 <= column < @columns.size() and @rows.has_total
+  }
+}

@@ -1,0 +1,19 @@
+// Which of a table's cells are hidden.
+import ./grid { Grid, Line }
+
+// A cell is hidden because it's small, because someone chose to hide it, or as cover for another.
+pub type Mark = shown | small | by_hand | cover
+
+pub type Marks = List<List<Mark>>
+
+pub fn hidden_in(marks: Marks, line: Line) -> Int {
+  match line {
+    :row(row) => marks[row].count(mark => mark != :shown)
+    :column(column) => marks.count(row => row[column] != :shown)
+  }
+}
+
+// Whether the line has just one hidden cell, which its other cells would then give away.
+pub fn gives_away(grid: Grid, marks: Marks, line: Line) -> Bool {
+  grid.has_total(line) and hidden_in(marks, line) == 1
+}

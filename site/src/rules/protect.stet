@@ -1,0 +1,124 @@
+// Hides the small cells, and then the cells that would give them away.
+import ./cover { best_cover }
+import ./grid { Grid, Line, Spot, has_shape }
+import ./marks { Mark, Marks, gives_away, hidden_in }
+
+// The smallest number that may appear, apart from zero.
+pub type Threshold = Int where it >= 1, "Enter a whole number, 1 or more."
+
+pub type Protected {
+  pub readonly grid: Grid,
+  pub readonly threshold: Threshold,
+  pub readonly marks: Marks,
+}
+  claim has_shape(@marks, @grid.rows, @grid.columns)
+  claim every r, row in @marks {
+    every c, mark in row { (mark == :small) == (0 < @grid.counts[r][c] < @threshold) }
+  }
+  claim is_covered(@grid, @marks)
+
+// No row or column that has a total has exactly one hidden cell.
+pub spec fn is_covered(grid: Grid, marks: Marks) -> Bool {
+  (every row in marks {
+    if grid.columns.has_total { row.count(mark => mark != :shown) != 1 }
+  })
+    and every c in 0..grid.columns.size() {
+      if grid.rows.has_total { marks.count(row => row[c] != :shown) != 1 }
+    }
+}
+
+pub fn Protected.mark_at(self, spot: Spot) -> Mark { @marks[spot.row][spot.column] }
+
+pub fn protect(take grid: Grid, threshold: Threshold, by_hand: Set<Spot> = Set()) -> Protected {
+  claim identical(result.grid, old grid) and result.threshold == threshold
+  claim terminates
+
+  var marks = first_marks(grid, threshold, by_hand)
+  add_cover(grid, edit marks)
+  drop_spare_cover(grid, edit marks)
+  Protected { grid, threshold, marks }
+}
+
+fn first_marks(grid: Grid, threshold: Threshold, by_hand: Set<Spot>) -> Marks {
+  List.filled_by(
+    grid.rows.size(),
+    row => List.filled_by(
+      grid.columns.size(),
+      column => first_mark(grid.counts[row][column], threshold, by_hand.has(Spot { row, column })),
+    ),
+  )
+}
+
+fn first_mark(count: Int, threshold: Threshold, is_chosen: Bool) -> Mark {
+  if 0 < count < threshold { return :small }
+  if is_chosen and count != 0 { :by_hand } else { :shown }
+}
+
+spec fn differ_only_in_cover(before: Marks, after: Marks) -> Bool {
+  every r, row in before {
+    every c, mark in row {
+      if mark is :shown | :cover { after[r][c] is :shown | :cover } else { after[r][c] == mark }
+    }
+  }
+}
+
+// Cover in one line can leave a lone cell in the line that crosses it, so this goes round until
+// nothing changes. The totals go first, since the cover for one can often serve its own line too.
+fn add_cover(grid: Grid, edit marks: Marks) {
+  proved require has_shape(marks, grid.rows, grid.columns)
+  claim has_shape(marks, grid.rows, grid.columns) and differ_only_in_cover(old marks, marks)
+  claim is_covered(grid, marks)
+
+  while lone_line(grid, marks) is some(line) {
+    invariant has_shape(marks, grid.rows, grid.columns) and differ_only_in_cover(old marks, marks)
+    decreases marks.sum(row => row.count(mark => mark == :shown))
+
+    spot = best_cover(grid, marks, line)
+    marks[spot.row][spot.column] = :cover
+  }
+}
+
+fn lone_line(grid: Grid, marks: Marks) -> Line? {
+  proved require has_shape(marks, grid.rows, grid.columns)
+  claim if result is some(line) { gives_away(grid, marks, line) } else { is_covered(grid, marks) }
+
+  for at in reverse 0..grid.columns.size() {
+    if gives_away(grid, marks, :column(at)) { return :column(at) }
+  }
+
+  for at in reverse 0..grid.rows.size() {
+    if gives_away(grid, marks, :row(at)) { return :row(at) }
+  }
+
+  none
+}
+
+// Later cover can make earlier cover needless.
+fn drop_spare_cover(grid: Grid, edit marks: Marks) {
+  proved require has_shape(marks, grid.rows, grid.columns) and is_covered(grid, marks)
+  claim has_shape(marks, grid.rows, grid.columns) and differ_only_in_cover(old marks, marks)
+  claim is_covered(grid, marks)
+
+  for row in 0..grid.rows.size() {
+    invariant has_shape(marks, grid.rows, grid.columns) and differ_only_in_cover(old marks, marks)
+    invariant is_covered(grid, marks)
+
+    for column in 0..grid.columns.size() {
+      invariant has_shape(marks, grid.rows, grid.columns) and differ_only_in_cover(old marks, marks)
+      invariant is_covered(grid, marks)
+
+      if marks[row][column] == :cover and not is_needed(grid, marks, Spot { row, column }) {
+        marks[row][column] = :shown
+      }
+    }
+  }
+}
+
+// Whether showing this hidden cell would leave another alone in its row or its column.
+fn is_needed(grid: Grid, marks: Marks, spot: Spot) -> Bool {
+  hides_a_pair(grid, marks, :row(spot.row)) or hides_a_pair(grid, marks, :column(spot.column))
+}
+
+pub fn hides_a_pair(grid: Grid, marks: Marks, line: Line) -> Bool {
+  grid.has_total(line) and hidden_in(marks, line) == 2
+}

@@ -1,0 +1,54 @@
+import ./tables { Drawn, Length, grid_of, pattern }
+import ./tally { Totals }
+
+test "a table with no small cell is left alone, and the threshold itself may appear" {
+  expect pattern(protect(grid_of([[5, 0], [9, 6]]), 5)) == "... ... ..."
+}
+
+test "one small cell takes three more with it, and they're the smallest that will do" {
+  grid = grid_of([[2, 50, 9], [70, 80, 90], [8, 60, 30]])
+  expect pattern(protect(grid, 5)) == "s.c. .... c.c. ...."
+}
+
+test "one cell covers a row and a column at once where it can" {
+  grid = grid_of([[2, 90, 6], [80, 3, 7], [6, 7, 8]])
+  expect pattern(protect(grid, 5)) == "sc.. cs.. .... ...."
+}
+
+test "a small total is hidden, and so is another total to cover it" {
+  grid = grid_of([[1, 2], [30, 40], [50, 60]])
+  expect pattern(protect(grid, 5)) == "sss ccc ... ..."
+}
+
+test "a table of one small cell hides its totals too" {
+  expect pattern(protect(grid_of([[3]]), 5)) == "ss ss"
+}
+
+test "a line without a total needs no cover" {
+  counts: List<List<tally.Count>> = [[2, 50], [70, 80]]
+  expect pattern(protect(grid_of(counts, Totals { of_columns: false }), 5)) == "sc. ..."
+  expect pattern(protect(grid_of(counts, Totals { of_rows: false }), 5)) == "s. c. .."
+}
+
+test "a cell that's hidden by hand is covered like a small one" {
+  by_hand = Set.of([Spot { row: 1, column: 1 }])
+  expect pattern(protect(grid_of([[20, 50], [70, 80]]), 5, by_hand)) == "cc. ch. ..."
+}
+
+test "no zero is hidden, and no cover could be spared" (
+  drawn: Drawn,
+  threshold: Length,
+  r: Length,
+  c: Length,
+) {
+  table = protect(drawn.grid(), threshold, Set.of([Spot { row: r - 1, column: c - 1 }]))
+  for row, marks in table.marks {
+    for column, mark in marks {
+      if table.grid.counts[row][column] == 0 { expect mark == :shown }
+      if mark != :cover { continue }
+      var without = copy table.marks
+      without[row][column] = :shown
+      expect Spot { row, column }.lines().any(line => gives_away(table.grid, without, line))
+    }
+  }
+}
