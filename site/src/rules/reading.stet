@@ -1,0 +1,96 @@
+// Turns pasted text into entries. A line that can't be read is reported and never skipped, since
+// every total would be wrong without it.
+import ./pasted { Layout, Record, guess_layout, parse_count, split_records }
+import ./tally { Entry }
+
+pub data Problem { line: Int, message: Text }
+
+pub data Reading {
+  layout: Layout = :list,
+  row_title: Text = "",
+  column_title: Text = "",
+  entries: List<Entry> = [],
+  problems: List<Problem> = [],
+  blank_cells: Int = 0,
+}
+
+// Without a `layout`, it guesses.
+pub fn read_counts(text: Str, layout: Layout? = none) -> Reading {
+  records = split_records(text) catch e {
+    message = "It can't be split into cells: {e.kind.message()}."
+    return Reading { problems: [Problem { line: e.line, message }] }
+  }
+
+  var reading = Reading { layout: layout else guess_layout(records) }
+  first = records.first() else return reading
+  match reading.layout {
+    :bare_list => reading.add_list(records)
+    :list => {
+      reading.row_title = first.cells[0]
+      reading.column_title = first.cells.get(1) else ""
+      reading.add_list(records[1..])
+    }
+    :cross_table => reading.add_table(first, records[1..])
+  }
+
+  reading
+}
+
+// How many entries name the same pair as an earlier one.
+pub fn Reading.repeats(self) -> Int {
+  @entries.size - Set.of(@entries.map(entry => (entry.row, entry.column))).size
+}
+
+fn Reading.add_list(edit self, records: [Record]) {
+  for record in records {
+    if record.cells is [row, column, count] {
+      @add_entry(record.line, row, column, count)
+    } else {
+      found = record.cells.size.with_noun("cell", "cells")
+      @report(record.line, "It has {found}, where a list has two labels and a count.")
+    }
+  }
+}
+
+fn Reading.add_table(edit self, top: Record, records: [Record]) {
+  @row_title = top.cells[0]
+  if top.cells.size < 2 or top.cells[1..].any(label => label.is_empty()) {
+    return @report(top.line, "Each column of counts needs a label here.")
+  }
+
+  for record in records {
+    if record.cells.size == top.cells.size {
+      @add_table_row(top, record)
+    } else {
+      found = record.cells.size.with_noun("cell", "cells")
+      @report(record.line, "It has {found}, but line {top.line} has {top.cells.size}.")
+    }
+  }
+}
+
+// A pivot table leaves a cell blank when nobody is in it.
+fn Reading.add_table_row(edit self, top: Record, record: Record) {
+  for at in 1..record.cells.size {
+    is_blank = record.cells[at].is_empty()
+    if is_blank { @blank_cells += 1 }
+    @add_entry(
+      record.line,
+      record.cells[0],
+      top.cells[at],
+      if is_blank { "0" } else { record.cells[at] },
+    )
+  }
+}
+
+fn Reading.add_entry(edit self, line: Int, row: Str, column: Str, text: Str) {
+  if row.is_empty() or column.is_empty() { return @report(line, "A label is missing.") }
+  if text.is_empty() { return @report(line, "The count is missing.") }
+  count = parse_count(text)
+    else return @report(line, "“{text}” isn't a whole number from 0 to 9,999,999,999.")
+  @entries.push(Entry { row, column, count })
+}
+
+// One problem to a line is enough to find it by.
+fn Reading.report(edit self, line: Int, message: Str) {
+  if @problems.last()?.line != line { @problems.push(Problem { line, message }) }
+}
