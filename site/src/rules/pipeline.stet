@@ -1,0 +1,81 @@
+// The whole way from what was read to what may be published.
+import ./protect { Protected, protect }
+import ./published { Published, publish }
+import ./reading { Reading }
+import ./recipe { Recipe }
+import ./tally { Entry, are_distinct, tally, true_count }
+
+// A larger table would make each change take seconds.
+pub const max_cells = 20_000
+
+pub type Obstacle =
+  | unread_lines(Int)
+  | no_counts
+  | all_left_out
+  | too_large(rows: Int, columns: Int)
+
+// `table` is private, and `published` is what readers get.
+pub type Outcome { pub readonly table: Protected, pub readonly published: Published }
+
+pub fn run(reading: Reading, recipe: Recipe) -> Outcome fails Obstacle {
+  claim if succeeds { reading.problems.is_empty() }
+  claim if succeeds { follows(result.published, recipe) }
+  claim if succeeds { is_exact(result.published, regroup(reading.entries, recipe)) }
+
+  if not reading.problems.is_empty() { fail Obstacle.unread_lines(reading.problems.size) }
+  if reading.entries.is_empty() { fail Obstacle.no_counts }
+  entries = regroup(reading.entries, recipe)
+  if entries.is_empty() { fail Obstacle.all_left_out }
+  check_size(entries)
+
+  table = protect(tally(entries, recipe.totals), recipe.threshold)
+  Outcome { published: publish(table), table }
+}
+
+spec fn follows(table: Published, recipe: Recipe) -> Bool {
+  table.threshold == recipe.threshold
+    and table.columns.has_total == recipe.totals.of_rows
+    and table.rows.has_total == recipe.totals.of_columns
+}
+
+// Each entry has just one row and one column, and each visible count is the sum of its entries.
+spec fn is_exact(table: Published, entries: [Entry]) -> Bool {
+  are_distinct(table.rows.names)
+    and are_distinct(table.columns.names)
+    and (every entry in entries {
+      table.rows.names.has(entry.row) and table.columns.names.has(entry.column)
+    })
+    and every r, row in table.cells {
+      every c, cell in row {
+        if cell is some(count) {
+          count == true_count(entries, table.rows, table.columns, r, c)
+        }
+      }
+    }
+}
+
+// Gives each entry its categories in place of its spellings.
+fn regroup(entries: [Entry], recipe: Recipe) -> List<Entry> {
+  // Nobody is lost or counted twice, apart from those whose label is left out.
+  claim result.sum(entry => entry.count)
+    == entries.sum(entry => if is_left_out(entry, recipe) { 0 } else { entry.count })
+
+  var regrouped = List<Entry>()
+  for entry in entries {
+    row = recipe.rows.category_of(entry.row) else continue
+    column = recipe.columns.category_of(entry.column) else continue
+    regrouped.push(Entry { row, column, count: entry.count })
+  }
+
+  regrouped
+}
+
+spec fn is_left_out(entry: Entry, recipe: Recipe) -> Bool {
+  recipe.rows.label_of(entry.row) is none or recipe.columns.label_of(entry.column) is none
+}
+
+fn check_size(entries: [Entry]) fails Obstacle {
+  rows = Set.of(entries.map(entry => entry.row)).size
+  columns = Set.of(entries.map(entry => entry.column)).size
+  if rows * columns > max_cells { fail Obstacle.too_large(rows, columns) }
+}
