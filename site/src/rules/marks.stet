@@ -2,7 +2,12 @@
 import ./grid { Grid, Line }
 
 // A cell is hidden because it's small, because someone chose to hide it, or as cover for another.
-pub type Mark = shown | small | by_hand | cover
+pub table Mark | label: Str {
+  shown        | "Shown"
+  small        | "Too small"
+  by_hand      | "Hidden by hand"
+  cover        | "Cover"
+}
 
 pub type Marks = List<List<Mark>>
 

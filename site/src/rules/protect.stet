@@ -29,6 +29,10 @@ pub spec fn is_covered(grid: Grid, marks: Marks) -> Bool {
 
 pub fn Protected.mark_at(self, spot: Spot) -> Mark { @marks[spot.row][spot.column] }
 
+pub fn Protected.marked(self, mark: Mark) -> Int {
+  @marks.sum(row => row.count(other => other == mark))
+}
+
 pub fn protect(take grid: Grid, threshold: Threshold, by_hand: Set<Spot> = Set()) -> Protected {
   claim identical(result.grid, old grid) and result.threshold == threshold
   claim terminates
