@@ -26,6 +26,7 @@ body { background: var(--desk) }
   h1, p { display: flex; align-items: center; gap: 0.5rem; margin: 0 }
   h1 { font-size: 1.35rem }
   p { font-size: 0.8125rem }
+  .history { display: flex; margin-left: auto }
 }
 
 /* The logo is three lines of a table, and the middle one is hidden. */
@@ -66,4 +67,50 @@ body { background: var(--desk) }
     color: var(--cover);
     background: repeating-linear-gradient(135deg, currentColor 0 2px, transparent 2px 5px);
   }
+}
+
+/* The steps */
+
+.steps [role=tablist] {
+  position: sticky;
+  top: 0;
+  z-index: 2;
+  gap: 0;
+  padding-inline: 0.5rem;
+  background: var(--card);
+  counter-reset: step;
+}
+
+.steps [role=tab] {
+  flex: 1;
+  flex-direction: column;
+  gap: 0.15rem;
+  height: auto;
+  padding: 0.65rem 0 0.45rem;
+  font-size: 0.8125rem;
+
+  &::before {
+    counter-increment: step;
+    content: counter(step) / "";
+    width: 1.4rem;
+    border-radius: 50%;
+    background: var(--accent);
+    line-height: 1.4rem;
+  }
+
+  &[aria-selected=true]::before { background: var(--primary); color: var(--primary-foreground) }
+}
+
+.step {
+  --gap: 0.5rem;
+  display: flex;
+  flex-direction: column;
+  gap: 1rem;
+  margin: 0;
+  padding: 1rem 1.25rem 1.25rem;
+
+  h2 { font-size: 1.3rem }
+  h2, h3, p, ul, hgroup { margin: 0 }
+  hgroup p { margin-top: 0.25rem }
+  .next { align-self: end }
 }

@@ -1,17 +1,65 @@
 import icons { Icon }
+import router
+import widgets/shortcuts
+import widgets/toasts
 import ./views/result { Result }
+import ./views/steps { Steps }
+import ./work
+
+type Command = undo | redo
+
+const commands = [
+  shortcuts.Command { id: Command.undo, label: "Undo", keys: "mod+z" },
+  shortcuts.Command { id: Command.redo, label: "Redo", keys: "mod+shift+z" },
+]
+
+task guard_the_work {
+  run while work.can_undo
+
+  await router.ask_before_leaving("This page stores nothing. Leave, and lose your work?")
+}
 
 view Page() {
-  <div class="app">
-    <header class="masthead">
-      <h1><span class="logo" aria-hidden="true"></span>"Tables Safe to Publish"</h1>
-      <p class="muted wide-only">
-        <Icon name={icons.lock}/>"Your counts stay in this tab. Nothing is sent or stored."
-      </p>
-    </header>
+  var listener = shortcuts.Listener()
+
+  fn press(key: KeyEvent) {
+    command = @listener.press(key, commands) else return
+    if command == :undo { work.go_back() } else { work.go_forward() }
+  }
+
+  <div class="app" on.keydown={press(event)}>
+    <Masthead/>
     <main>
-      <section class="steps"></section>
+      <Steps/>
       <Result/>
     </main>
+    <toasts.ToastList/>
   </div>
+}
+
+view Masthead() {
+  <header class="masthead">
+    <h1><span class="logo" aria-hidden="true"></span>"Tables Safe to Publish"</h1>
+    <p class="muted wide-only">
+      <Icon name={icons.lock}/>"Your counts stay in this tab. Nothing is sent or stored."
+    </p>
+    <div class="history">
+      <button
+        class="small ghost"
+        aria-label="Undo"
+        disabled={not work.can_undo}
+        on.click={work.go_back()}
+      >
+        <Icon name={icons.undo_2}/><span class="wide-only">"Undo"</span>
+      </button>
+      <button
+        class="small ghost"
+        aria-label="Redo"
+        disabled={not work.can_redo}
+        on.click={work.go_forward()}
+      >
+        <Icon name={icons.redo_2}/><span class="wide-only">"Redo"</span>
+      </button>
+    </div>
+  </header>
 }

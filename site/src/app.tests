@@ -1,4 +1,5 @@
 import test_tabs { css, open_tab }
+import ./helpers { open_with, rows, survey }
 
 with test_tabs
 
@@ -9,4 +10,64 @@ test "the page opens on an example, with its small cells hidden" {
   expect tab.texts(css(".summary li"))
     == ["111 of 121 cells shown", "5 below 5", "5 hidden as cover"]
   expect tab.count(css(".cells .is-small")) == 5
+}
+
+test "pasted counts become a table" {
+  tab = open_with(survey)
+  expect tab.is_visible("Read 9 counts, adding up to 399.")
+  expect rows(tab) == [
+    "District,Miner,Nurse,Fisher,Total",
+    "North,Too small,50,Cover,61",
+    "East,70,80,90,240",
+    "South,Cover,60,Cover,98",
+    "Total,80,190,129,399",
+  ]
+}
+
+test "there's no table until every line can be read" {
+  tab = open_with(survey.replace("80", "8O"))
+  expect tab.texts(css(".problems li"))
+    == ["Line 3. “8O” isn't a whole number from 0 to 9,999,999,999."]
+  expect rows(tab) == []
+  tab.type("Raw counts", survey)
+  expect rows(tab).size == 5
+}
+
+test "blank cells and repeated lines are pointed out" {
+  tab = open_with("{survey}\nNorth,,1,1")
+  expect tab.is_visible("Took 1 blank cell as zero.")
+  expect tab.is_visible("Added 3 counts to an earlier one with the same labels.")
+}
+
+test "a wrong guess at the layout can be put right" {
+  tab = open_with("Area,Job,2026\nNorth,Nurse,7")
+  tab.type("Read as", "list")
+  expect rows(tab) == ["Area,Nurse,Total", "North,7,7", "Total,7,7"]
+
+  // The choice mustn't swallow the first line of the next paste.
+  tab.type("Raw counts", "East,Miner,6\nWest,Miner,8")
+  expect rows(tab) == [",Miner,Total", "East,6,6", "West,8,8", "Total,14,14"]
+}
+
+test "a file can be dropped, and one that isn't text changes nothing" {
+  tab = open_tab("/")
+  tab.add_file("survey.csv", "text/csv", survey.bytes)
+  tab.add_file("survey.xlsx", "application/zip", [0xff, 0xfe, 0xff])
+  tab.drop_files("Raw counts", ["survey.csv"])
+  tab.drop_files("Raw counts", ["survey.xlsx"])
+  expect tab.has_text(css(".toast"), "That isn't UTF-8 text.")
+  expect tab.value("Raw counts") == survey
+}
+
+test "starting afresh can be undone, and a run of typing is one step" {
+  tab = open_with("District")
+  tab.type("Raw counts", survey)
+  tab.click("Start afresh")
+  expect tab.is_visible("Paste your counts, and the table will appear here.")
+  tab.click("Undo")
+  expect tab.value("Raw counts") == survey
+  tab.press("ctrl+z")
+  expect tab.has_text(css(".cells"), "Skerry Isles") and tab.is_disabled("Undo")
+  tab.click("Redo")
+  expect tab.value("Raw counts") == survey
 }

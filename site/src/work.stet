@@ -1,5 +1,6 @@
 // What the officer has pasted and chosen, and the table that follows from it. It's all kept in
 // memory only, since raw counts shouldn't be left behind in a browser.
+import extra/undo
 import ./rules/pasted { Layout }
 import ./rules/pipeline { Obstacle, Outcome }
 import ./rules/reading { Reading, read_counts }
@@ -10,11 +11,18 @@ const example: Str = embed "example.csv"
 data Document { text: Text, layout: Layout? = none, recipe: Recipe = Recipe {} }
 
 var document = Document { text: example }
+var history = undo.History<Document>.new(max_steps: 100)
+
+// The field that the last change was typed in, if it was typed.
+type Field = counts
+var typing_in: Field? = none
 
 pub live text = @document.text
-pub live layout = @document.layout
+live layout = @document.layout
 pub live recipe = @document.recipe
 pub live is_example = @text == example
+pub live can_undo = @history.can_undo()
+pub live can_redo = @history.can_redo()
 pub live reading = read_counts(@text, @layout)
 pub live attempt = attempt_with(@reading, @recipe)
 
@@ -23,3 +31,36 @@ pub type Attempt = ready(Outcome) | blocked(Obstacle)
 fn attempt_with(counts: Reading, choices: Recipe) -> Attempt {
   :ready(pipeline.run(counts, choices) catch obstacle { return :blocked(obstacle) })
 }
+
+// Every change comes through here. A run of typing in one field is a single step to undo.
+fn move_to(take next: Document, field: Field? = none) {
+  if next == @document { return }
+  if field is none or field != @typing_in { @history.record(@document) }
+  @typing_in = field
+  @document = next
+}
+
+pub fn go_back() {
+  @typing_in = none
+  @history.undo(edit @document)
+}
+
+pub fn go_forward() {
+  @typing_in = none
+  @history.redo(edit @document)
+}
+
+// A layout that was chosen by hand only holds for as long as the first line is the same.
+pub fn type_counts(typed: Str) {
+  kept = if typed.cut('\n').0 == @text.cut('\n').0 { @layout } else { none }
+  move_to(Document { ..@document, text: typed, layout: kept }, :counts)
+}
+
+// The recipe stays, so that it can be used on the next period's counts.
+pub fn replace_counts(counts: Str) { move_to(Document { text: counts, recipe: @recipe }) }
+
+pub fn set_layout(chosen: Layout) { move_to(Document { ..@document, layout: chosen }) }
+
+pub fn start_afresh() { move_to(Document { text: "" }) }
+
+pub fn load_example() { move_to(Document { text: example }) }

@@ -21,7 +21,7 @@
 .cells :global(thead th) { padding-inline: 0.6rem; color: var(--foreground); font-weight: 600 }
 
 .cells :is(td, th) { height: 2rem; padding: 0 0.6rem; border-bottom: 1px solid var(--border) }
-.cells th { white-space: nowrap }
+.cells th { color: var(--foreground); white-space: nowrap }
 .cells td { text-align: right; font-variant-numeric: tabular-nums }
 .cells .zero { color: var(--muted-foreground) }
 .cells :is(td.total, .total > *) { font-weight: 600; background: var(--muted) }

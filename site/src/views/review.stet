@@ -48,7 +48,7 @@ view Cells(table: Protected) {
     cards={false}
     class="cells pin-first"
   >
-    view row(index, row) {
+    view row(_, row) {
       <tr class.total={@down.is_total(row.record.at)}>
         <th scope="row">{row.record.name}</th>
         for column in 0..@across.size() {

@@ -1,0 +1,8 @@
+textarea {
+  field-sizing: fixed;
+  width: 100%;
+  height: 15rem;
+  font: 0.8125rem/1.5 ui-monospace, "Liberation Mono", monospace;
+}
+
+.problems { display: grid; gap: 0.4rem; padding: 0; list-style: none; overflow-wrap: anywhere }

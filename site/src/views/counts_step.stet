@@ -1,0 +1,108 @@
+// The step that takes the raw counts, and says how it has read them.
+import icons { Icon }
+import uploads
+import widgets/toasts
+import ../rules/pasted { Layout }
+import ../rules/reading { Problem, Reading }
+import ../work
+
+const problems_listed = 5
+const hint = "District,Occupation,Workers\nNorth,Nurse,120\nNorth,Miner,3"
+
+pub view CountsStep() {
+  <hgroup>
+    <h2>"Paste your counts"</h2>
+    <p>
+      "Copy them from a spreadsheet, as a whole table or as a list of district, occupation and count."
+    </p>
+  </hgroup>
+  <uploads.DropZone class="stack" on.files={for file in value { open_file(file) }}>
+    <textarea
+      id="raw-counts"
+      aria-label="Raw counts"
+      placeholder={hint}
+      wrap="off"
+      spellcheck="false"
+      autocomplete="off"
+      value={work.text}
+      on.input={work.type_counts(value)}
+    ></textarea>
+    <div class="row">
+      <uploads.FileButton
+        class="small"
+        accept=".csv,.tsv,.txt"
+        multiple={false}
+        on.files={for file in value { open_file(file) }}
+      >
+        <Icon name={icons.folder_open}/>"Open a file"
+      </uploads.FileButton>
+      if work.text.is_empty() {
+        <button class="small ghost" on.click={work.load_example()}>"Load the example"</button>
+      } else {
+        <button class="small ghost" on.click={start_afresh()}>"Start afresh"</button>
+      }
+    </div>
+  </uploads.DropZone>
+  if work.is_example {
+    <p class="muted">"These counts are made up. Try each step on them, or paste over them."</p>
+  }
+  if work.text.is_blank() { return }
+  <label>
+    "Read as"
+    <select value={work.reading.layout} on.change={work.set_layout(value)}>
+      for layout in Layout.all { <option value={layout.name}>{layout.label}</option> }
+    </select>
+  </label>
+  if work.reading.problems.is_empty() {
+    <Receipt reading={work.reading}/>
+  } else {
+    <Problems problems={work.reading.problems}/>
+  }
+}
+
+fn start_afresh() {
+  work.start_afresh()
+  Window.focus("raw-counts")
+}
+
+action open_file(file: File) {
+  queue if running
+
+  if await Files.read_text(file) is some(text) {
+    work.replace_counts(text)
+  } else {
+    toasts.show("That isn't UTF-8 text. Save it as CSV UTF-8, or paste its cells.", kind: :error)
+  }
+}
+
+view Receipt(reading: Reading) {
+  live sum = reading.entries.sum(entry => entry.count)
+  live repeats = reading.repeats()
+
+  <div class="stack receipt" role="status">
+    <p>
+      "Read {reading.entries.size.with_noun("count", "counts")}, adding up to {@sum.with_commas()}."
+    </p>
+    if reading.blank_cells > 0 {
+      <p class="alert">
+        "Took {reading.blank_cells.with_noun("blank cell", "blank cells")} as zero."
+      </p>
+    }
+    if @repeats > 0 {
+      <p class="alert warning">
+        "Added {@repeats.with_noun("count", "counts")} to an earlier one with the same labels."
+      </p>
+    }
+  </div>
+}
+
+view Problems(problems: [Problem]) {
+  <div class="alert danger" role="alert">
+    <ul class="problems">
+      for problem in problems[..min(problems.size, problems_listed)] key problem.line {
+        <li><strong>"Line {problem.line}. "</strong>{problem.message}</li>
+      }
+      if problems.size > problems_listed { <li>"And {problems.size - problems_listed} more."</li> }
+    </ul>
+  </div>
+}
