@@ -71,3 +71,40 @@ test "starting afresh can be undone, and a run of typing is one step" {
   tab.click("Redo")
   expect tab.value("Raw counts") == survey
 }
+
+test "a click on a hidden cell gives its reason and its true count" {
+  tab = open_with(survey)
+  tab.click("North / Miner: Too small")
+  expect tab.texts(css(".true-count strong")) == ["2"]
+  expect tab.is_visible("Its count is below 5, the smallest number that may appear.")
+  expect tab.texts(css(".inspector dd")) == [
+    "61 in all − 50 shown = 11 in 2 hidden cells",
+    "80 in all − 70 shown = 10 in 2 hidden cells",
+  ]
+
+  tab.click("North / Fisher: Cover")
+  expect tab.texts(css(".true-count strong")) == ["9"]
+  expect tab.has_text(
+    css(".reason"),
+    "North / Miner from its row, and South / Fisher from its column",
+  )
+  expect tab.texts(css(".covered")) == ["Too small", "Cover"]
+  tab.click("Close")
+  expect tab.count(css(".inspector")) == 0
+}
+
+test "the arrow keys move between cells, and stop at the edge" {
+  tab = open_with(survey)
+  tab.click("North / Miner: Too small")
+  for key in ["up", "left", "down", "right", "right"] { tab.press(key) }
+  expect tab.is_focused("East / Fisher: 90") and tab.texts(css(".true-count strong")) == ["90"]
+}
+
+test "the chosen cell is followed when it moves, and let go when it goes" {
+  tab = open_with(survey)
+  tab.click("South / Fisher: Cover")
+  tab.type("Raw counts", survey.replace("East,70,80,90\n", ""))
+  expect tab.texts(css(".true-count strong")) == ["30"]
+  tab.type("Raw counts", "West,Nurse,9")
+  expect tab.count(css(".inspector")) == 0
+}

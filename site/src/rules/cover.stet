@@ -7,8 +7,7 @@ pub fn best_cover(grid: Grid, marks: Marks, line: Line) -> Spot {
   proved require has_shape(marks, grid.rows, grid.columns) and gives_away(grid, marks, line)
   claim grid.has(result) and marks[result.row][result.column] == :shown
 
-  spots = List.filled_by(grid.length(line), at => line.spot(at))
-  shown = spots.filter(spot => marks[spot.row][spot.column] == :shown)
+  shown = grid.spots_in(line).filter(spot => marks[spot.row][spot.column] == :shown)
   shown.min_by(spot => (Int(loss(grid, marks, line, spot)), grid.count_at(spot)))
     else panic("a line with a total has two cells, and only one is hidden")
 }

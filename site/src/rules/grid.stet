@@ -61,3 +61,27 @@ pub fn Grid.has_total(self, line: Line) -> Bool {
     :column(column) => 0 <= column < @columns.size() and @rows.has_total
   }
 }
+
+pub fn Grid.spots_in(self, line: Line) -> List<Spot> {
+  List.filled_by(@length(line), at => line.spot(at))
+}
+
+pub fn Grid.name_of(self, spot: Spot) -> Text {
+  "{@rows.heading(spot.row)} / {@columns.heading(spot.column)}"
+}
+
+// A cell by its names, which finds it again after rows or columns have moved. None is the total.
+pub data Place { row: Text?, column: Text? }
+
+pub fn Grid.place_of(self, spot: Spot) -> Place {
+  Place { row: @rows.names.get(spot.row), column: @columns.names.get(spot.column) }
+}
+
+pub fn Grid.find(self, place: Place) -> Spot? {
+  Spot { row: try @rows.find(place.row), column: try @columns.find(place.column) }
+}
+
+fn Axis.find(self, name: Text?) -> Int? {
+  if name is some(category) { return try @names.find(category) }
+  if @has_total { @names.size } else { none }
+}

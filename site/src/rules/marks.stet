@@ -22,3 +22,7 @@ pub fn hidden_in(marks: Marks, line: Line) -> Int {
 pub fn gives_away(grid: Grid, marks: Marks, line: Line) -> Bool {
   grid.has_total(line) and hidden_in(marks, line) == 1
 }
+
+pub fn hides_a_pair(grid: Grid, marks: Marks, line: Line) -> Bool {
+  grid.has_total(line) and hidden_in(marks, line) == 2
+}

@@ -1,7 +1,7 @@
 // Hides the small cells, and then the cells that would give them away.
 import ./cover { best_cover }
 import ./grid { Grid, Line, Spot, has_shape }
-import ./marks { Mark, Marks, gives_away, hidden_in }
+import ./marks { Mark, Marks, gives_away, hides_a_pair }
 
 // The smallest number that may appear, apart from zero.
 pub type Threshold = Int where it >= 1, "Enter a whole number, 1 or more."
@@ -31,6 +31,17 @@ pub fn Protected.mark_at(self, spot: Spot) -> Mark { @marks[spot.row][spot.colum
 
 pub fn Protected.marked(self, mark: Mark) -> Int {
   @marks.sum(row => row.count(other => other == mark))
+}
+
+pub fn Protected.hidden_spots(self) -> List<Spot> {
+  var spots = List<Spot>()
+  for row, row_marks in @marks {
+    for column, mark in row_marks {
+      if mark != :shown { spots.push(Spot { row, column }) }
+    }
+  }
+
+  spots
 }
 
 pub fn protect(take grid: Grid, threshold: Threshold, by_hand: Set<Spot> = Set()) -> Protected {
@@ -121,8 +132,4 @@ fn drop_spare_cover(grid: Grid, edit marks: Marks) {
 // Whether showing this hidden cell would leave another alone in its row or its column.
 fn is_needed(grid: Grid, marks: Marks, spot: Spot) -> Bool {
   hides_a_pair(grid, marks, :row(spot.row)) or hides_a_pair(grid, marks, :column(spot.column))
-}
-
-pub fn hides_a_pair(grid: Grid, marks: Marks, line: Line) -> Bool {
-  grid.has_total(line) and hidden_in(marks, line) == 2
 }

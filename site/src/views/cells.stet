@@ -1,0 +1,91 @@
+// The table under review. A bar takes the place of each hidden count.
+import fields
+import extra/data_table
+import ../rules/grid { Spot }
+import ../rules/protect { Protected }
+import ../rules/reasons { covered_by }
+import ../work
+
+data Row { at: Int, name: Text }
+Row is fields.Fields
+
+pub view Cells(table: Protected, selected: Spot?, on.choose: Spot) {
+  live down = table.grid.rows
+  live across = table.grid.columns
+  live rows = List.filled_by(@down.size(), at => Row { at, name: @down.heading(at) })
+  live names = data_table.column("name", work.reading.row_title, sortable: false)
+  live counts = List.filled_by(@across.size(), at => count_column(at, @across.heading(at)))
+  live sheet = data_table.table(@rows, row => "{row.at}", [@names] + @counts, is_paged: false)
+  live cursor = selected else Spot { row: 0, column: 0 }
+  live covered: List<Spot> = if selected is some(spot) { covered_by(table, spot) } else { [] }
+
+  fn press(key: KeyEvent) {
+    (row, column) = step_for(key.key) else return
+    key.prevent_default()
+    next = Spot { row: @cursor.row + row, column: @cursor.column + column }
+    if not table.grid.has(next) { return }
+    on.choose(next)
+    Window.focus("cell-{next.row}-{next.column}")
+  }
+
+  <data_table.Table
+    table={@sheet}
+    label="Counts under review"
+    cards={false}
+    class="cells pin-first"
+  >
+    view row(_, row) {
+      <tr class.total={@down.is_total(row.record.at)} on.keydown={press(event)}>
+        <th scope="row">{row.record.name}</th>
+        for column in 0..@across.size() {
+          spot = Spot { row: row.record.at, column }
+          if not table.grid.has(spot) { continue }
+          <td
+            class.total={@across.is_total(column)}
+            class.in-line={selected?.row == spot.row or selected?.column == column}
+            class.covered={@covered.has(spot)}
+          >
+            <Cell
+              table={table}
+              spot={spot}
+              aria-pressed={selected == spot}
+              tabindex={if spot == @cursor { 0 } else { -1 }}
+              on.click={on.choose(spot)}
+            />
+          </td>
+        }
+      </tr>
+    }
+  </data_table.Table>
+}
+
+fn count_column(at: Int, heading: Str) -> data_table.Column {
+  data_table.column("{at}", heading, numeric: true, has_data: false)
+}
+
+table step_for(key: Str) -> (Int, Int)? {
+  "ArrowUp"    => (-1, 0)
+  "ArrowDown"  => (1, 0)
+  "ArrowLeft"  => (0, -1)
+  "ArrowRight" => (0, 1)
+  else         => none
+}
+
+view Cell(table: Protected, spot: Spot, ...button) {
+  mark = table.mark_at(spot)
+  count = table.grid.count_at(spot)
+  content: Text = if mark == :shown { count.with_commas() } else { mark.label }
+  <button
+    id="cell-{spot.row}-{spot.column}"
+    class="plain"
+    class.zero={count == 0}
+    aria-label="{table.grid.name_of(spot)}: {content}"
+    ...
+  >
+    if mark == :shown {
+      {content}
+    } else {
+      <span class="bar is-{mark.name}"><span class="sr-only">{content}</span></span>
+    }
+  </button>
+}

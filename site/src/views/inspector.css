@@ -1,0 +1,33 @@
+.inspector {
+  --tone: var(--foreground);
+  display: grid;
+  grid-template-columns: auto minmax(0, 1fr) auto;
+  gap: 1rem;
+  align-items: start;
+  padding: 0.75rem 0.5rem 0.75rem 1rem;
+  border: 1px solid var(--border);
+  border-radius: var(--radius);
+  background: var(--card);
+  box-shadow: 0 2px 12px rgb(0 0 0 / 0.08);
+}
+
+.is-small { --tone: var(--small) }
+.is-cover { --tone: var(--cover) }
+.is-by_hand { --tone: var(--by-hand) }
+
+h2, p, dl, dt, dd { margin: 0 }
+h2 { display: flex; flex-wrap: wrap; align-items: center; gap: 0.25rem 0.6rem; font-size: 1.15rem }
+.badge { font: 0.75rem/1.5 var(--font-sans); letter-spacing: 0 }
+
+.true-count { display: grid; justify-items: center; min-width: 4rem }
+.true-count strong { color: var(--tone); font: 700 2.25rem/1.1 var(--font-heading) }
+.true-count small { display: flex; align-items: center; gap: 0.2rem; color: var(--muted-foreground) }
+
+.about { display: grid; gap: 0.4rem; overflow-wrap: anywhere }
+dl { display: grid; grid-template-columns: max-content 1fr; gap: 0.1rem 0.75rem; font-size: 0.8125rem }
+dt { color: var(--muted-foreground); font-weight: 400 }
+
+@media (max-width: 40rem) {
+  .inspector { gap: 0.5rem; padding-left: 0.5rem }
+  dl { grid-template-columns: 1fr }
+}
