@@ -110,6 +110,7 @@ body { background: var(--desk) }
   padding: 1rem 1.25rem 1.25rem;
 
   h2 { font-size: 1.3rem }
+  h3 { font: 600 1em var(--font-sans); letter-spacing: 0 }
   h2, h3, p, ul, hgroup { margin: 0 }
   hgroup p { margin-top: 0.25rem }
   .next { align-self: end }

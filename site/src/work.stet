@@ -40,6 +40,12 @@ fn move_to(take next: Document, field: Field? = none) {
   @document = next
 }
 
+pub fn change(alter: fn(edit Recipe)) {
+  var next = copy @document
+  alter(edit next.recipe)
+  move_to(next)
+}
+
 pub fn go_back() {
   @typing_in = none
   @history.undo(edit @document)

@@ -33,6 +33,8 @@ pub fn Protected.marked(self, mark: Mark) -> Int {
   @marks.sum(row => row.count(other => other == mark))
 }
 
+pub fn Protected.hidden_count(self) -> Int { @marks.sum(row => row.count(mark => mark != :shown)) }
+
 pub fn Protected.hidden_spots(self) -> List<Spot> {
   var spots = List<Spot>()
   for row, row_marks in @marks {
@@ -42,6 +44,10 @@ pub fn Protected.hidden_spots(self) -> List<Spot> {
   }
 
   spots
+}
+
+pub fn Protected.with_threshold(self, threshold: Threshold) -> Protected {
+  protect(@grid, threshold)
 }
 
 pub fn protect(take grid: Grid, threshold: Threshold, by_hand: Set<Spot> = Set()) -> Protected {

@@ -2,9 +2,11 @@
 import icons { Icon }
 import widgets/tabs
 import ./counts_step { CountsStep }
+import ./threshold_step { ThresholdStep }
 
-table Step | label: Str {
-  counts   | "Counts"
+table Step  | label: Str {
+  counts    | "Counts"
+  threshold | "Threshold"
 }
 
 pub view Steps() {
@@ -23,6 +25,7 @@ pub view Steps() {
     <tabs.Panel id="steps" class="step">
       match @step {
         :counts => <CountsStep/>
+        :threshold => <ThresholdStep/>
       }
       if Step.all.get(Int(@step) + 1) is some(next) {
         <button class="primary next" on.click={@step = next}>
