@@ -1,9 +1,20 @@
 // Every choice that turns the pasted counts into a table. It holds no counts.
 import ./grouping { Grouping }
 import ./protect { Threshold }
-import ./tally { Totals }
+import ./tally { Entry, Totals }
 
-pub type Side = rows | columns
+pub table Side | label: Str {
+  rows         | "Rows"
+  columns      | "Columns"
+}
+
+pub fn Side.other(self) -> Side {
+  if self == :rows { :columns } else { :rows }
+}
+
+pub fn Side.spelling_in(self, entry: Entry) -> Text {
+  if self == :rows { entry.row } else { entry.column }
+}
 
 pub data Recipe {
   rows: Grouping = Grouping {},

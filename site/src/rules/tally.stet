@@ -67,7 +67,7 @@ fn tally_row(entries: [Entry], rows: Axis, columns: Axis, r: Int) -> List<Int> {
   counts
 }
 
-fn distinct(names: [Text]) -> List<Text> {
+pub fn distinct(names: [Text]) -> List<Text> {
   claim every name in names { result.has(name) }
   claim are_distinct(result)
 

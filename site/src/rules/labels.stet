@@ -1,0 +1,41 @@
+// The labels that the counts have, once their spellings are mapped.
+import ./grouping { Grouping, is_name_for_total }
+import ./recipe { Recipe, Side }
+import ./tally { Entry }
+
+// `sum` is its total in the table, and `uses` is how many of its counts aren't zero.
+pub data Label { key name: Text, spellings: List<Text> = [], sum: Int = 0, uses: Int = 0 }
+
+pub fn labels_of(entries: [Entry], recipe: Recipe, side: Side) -> List<Label> {
+  var labels = Map<Text, Label>()
+  for entry in entries {
+    spelling = side.spelling_in(entry)
+    name = recipe.grouping(side).label_of(spelling) else continue
+    edit label = labels.get_or_insert(name, Label { name })
+    if not label.spellings.has(spelling) { label.spellings.push(spelling) }
+    if recipe.grouping(side.other()).label_of(side.other().spelling_in(entry)) is none { continue }
+    label.sum += entry.count
+    if entry.count > 0 { label.uses += 1 }
+  }
+
+  labels.values()
+}
+
+pub fn spellings_of(entries: [Entry], side: Side) -> List<Text> {
+  tally.distinct(entries.map(entry => side.spelling_in(entry)))
+}
+
+pub fn left_out_of(entries: [Entry], recipe: Recipe, side: Side) -> List<Text> {
+  spellings_of(entries, side).filter(spelling => recipe.grouping(side).label_of(spelling) is none)
+}
+
+// Counts a label as another of `labels`, whose band it then shares. Any other name just renames it.
+pub fn relabel(edit grouping: Grouping, label: Label, name: Str, labels: [Label]) {
+  if labels.all(other => other.name != name) { grouping.pass_band_on(label.name, name) }
+  grouping.count_as(label.spellings, name)
+}
+
+pub fn problem_with_name(name: Str) -> Text? {
+  if name.is_empty() { return "Enter a name." }
+  if is_name_for_total(name) { "Readers would take “{name}” for a total." } else { none }
+}

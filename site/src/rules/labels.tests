@@ -1,0 +1,28 @@
+import ./reading { read_counts }
+
+const entries = read_counts("Area,A,B,Total\nNorth,4,0,4\nNrth,1,2,3\nEast,5,5,10").entries
+
+test "a label gathers its spellings, and doesn't count a pasted total" {
+  var recipe = Recipe {}
+  recipe.rows.count_as(["Nrth"], "North")
+  expect labels_of(entries, recipe, :rows)[0]
+    == Label { name: "North", spellings: ["North", "Nrth"], sum: 7, uses: 3 }
+  expect left_out_of(entries, recipe, :columns) == ["Total"]
+}
+
+test "a renamed label keeps its spellings and its band" {
+  var recipe = Recipe {}
+  recipe.rows.count_as(["Nrth"], "North")
+  recipe.rows.merge(["North", "East"], "Upland")
+  labels = labels_of(entries, recipe, :rows)
+  relabel(edit recipe.rows, labels[0], "Northern", labels)
+  expect recipe.rows.label_of("Nrth") == "Northern" and recipe.rows.category_of("Nrth") == "Upland"
+}
+
+test "a stray in a band doesn't drag the usual spelling into it" {
+  var recipe = Recipe {}
+  recipe.rows.merge(["Nrth", "East"], "Upland")
+  labels = labels_of(entries, recipe, :rows)
+  relabel(edit recipe.rows, labels[1], "North", labels)
+  expect recipe.rows.category_of("Nrth") == "North"
+}
