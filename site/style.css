@@ -82,12 +82,15 @@ body { background: var(--desk) }
 }
 
 .steps [role=tab] {
+  position: relative;
   flex: 1;
   flex-direction: column;
   gap: 0.15rem;
   height: auto;
   padding: 0.65rem 0 0.45rem;
   font-size: 0.8125rem;
+
+  .badge { position: absolute; top: 0.25rem; left: calc(50% + 0.6rem); border-radius: 1rem }
 
   &::before {
     counter-increment: step;
@@ -114,4 +117,30 @@ body { background: var(--desk) }
   h2, h3, p, ul, hgroup { margin: 0 }
   hgroup p { margin-top: 0.25rem }
   .next { align-self: end }
+}
+
+.sides {
+  display: flex;
+  width: 100%;
+
+  button { flex: 1; min-width: 0; overflow: hidden }
+}
+
+.names {
+  padding: 0;
+  list-style: none;
+
+  li { margin: 0 }
+  li:not(:empty) { border-bottom: 1px solid var(--border) }
+
+  .name {
+    display: flex;
+    align-items: center;
+    gap: 0.5rem;
+    width: 100%;
+    padding: 0.35rem 0.5rem;
+    text-align: left;
+
+    > span:first-of-type { flex: 1; overflow-wrap: anywhere }
+  }
 }

@@ -1,10 +1,12 @@
 // What the officer has pasted and chosen, and the table that follows from it. It's all kept in
 // memory only, since raw counts shouldn't be left behind in a browser.
 import extra/undo
+import ./rules/labels { Label, labels_of, relabel }
 import ./rules/pasted { Layout }
 import ./rules/pipeline { Obstacle, Outcome }
 import ./rules/reading { Reading, read_counts }
-import ./rules/recipe { Recipe }
+import ./rules/recipe { Recipe, Side }
+import ./rules/strays { Stray, find_strays }
 
 const example: Str = embed "example.csv"
 
@@ -25,6 +27,13 @@ pub live can_undo = @history.can_undo()
 pub live can_redo = @history.can_redo()
 pub live reading = read_counts(@text, @layout)
 pub live attempt = attempt_with(@reading, @recipe)
+live labels_by_side = Side.all.map(side => labels_of(@reading.entries, @recipe, side))
+
+pub live strays: List<(Side, Stray)> = Side.all.flat_map(
+  side => find_strays(labels_on(side), @recipe.grouping(side)).map(stray => (side, stray))
+)
+
+pub fn labels_on(side: Side) -> List<Label> { @labels_by_side[Int(side)] }
 
 pub type Attempt = ready(Outcome) | blocked(Obstacle)
 
@@ -70,3 +79,17 @@ pub fn set_layout(chosen: Layout) { move_to(Document { ..@document, layout: chos
 pub fn start_afresh() { move_to(Document { text: "" }) }
 
 pub fn load_example() { move_to(Document { text: example }) }
+
+pub fn map_label(side: Side, label: Label, name: Str) {
+  all = labels_on(side)
+  change(next => relabel(edit next.grouping(side), label, name, all))
+}
+
+pub fn leave_out(side: Side, label: Label) {
+  change(next => next.grouping(side).leave_out(label.spellings))
+}
+
+// Makes a spelling a label of its own again.
+pub fn restore(side: Side, spelling: Str) {
+  change(next => next.grouping(side).count_as([spelling], spelling))
+}

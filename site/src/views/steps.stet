@@ -1,16 +1,21 @@
 // The pipeline's steps, which can be taken in any order.
 import icons { Icon }
 import widgets/tabs
+import ../rules/recipe { Side }
+import ../work
 import ./counts_step { CountsStep }
+import ./labels_step { LabelsStep }
 import ./threshold_step { ThresholdStep }
 
 table Step  | label: Str {
   counts    | "Counts"
+  labels    | "Labels"
   threshold | "Threshold"
 }
 
 pub view Steps() {
   var step = Step.counts
+  var side = Side.rows
 
   <section class="steps" aria-label="Steps">
     <tabs.Tabs
@@ -20,11 +25,17 @@ pub view Steps() {
       selected={@step}
       on.select={@step = value}
     >
-      view label(item) { {item.label} }
+      view label(item) {
+        {item.label}
+        if item == :labels and not work.strays.is_empty() {
+          <span class="badge warning" title="Labels to check">{work.strays.size}</span>
+        }
+      }
     </tabs.Tabs>
     <tabs.Panel id="steps" class="step">
       match @step {
         :counts => <CountsStep/>
+        :labels => <LabelsStep side={edit @side}/>
         :threshold => <ThresholdStep/>
       }
       if Step.all.get(Int(@step) + 1) is some(next) {

@@ -5,7 +5,7 @@ with test_tabs
 
 test "a higher threshold hides more" {
   tab = open_with(survey)
-  tab.click("Next: Threshold")
+  tab.click("Threshold")
   tab.type("Smallest number that may appear", "9")
   tab.press("enter")
   expect rows(tab)[1] == "North,Too small,50,Cover,61"
