@@ -4,7 +4,7 @@ import extra/undo
 import ./rules/labels { Label, labels_of, relabel }
 import ./rules/pasted { Layout }
 import ./rules/pipeline { Obstacle, Outcome }
-import ./rules/reading { Reading, read_counts }
+import ./rules/reading { read_counts }
 import ./rules/recipe { Recipe, Side }
 import ./rules/strays { Stray, find_strays }
 
@@ -26,7 +26,7 @@ pub live is_example = @text == example
 pub live can_undo = @history.can_undo()
 pub live can_redo = @history.can_redo()
 pub live reading = read_counts(@text, @layout)
-pub live attempt = attempt_with(@reading, @recipe)
+pub live attempt = attempt_with(@recipe)
 live labels_by_side = Side.all.map(side => labels_of(@reading.entries, @recipe, side))
 
 pub live strays: List<(Side, Stray)> = Side.all.flat_map(
@@ -37,8 +37,8 @@ pub fn labels_on(side: Side) -> List<Label> { @labels_by_side[Int(side)] }
 
 pub type Attempt = ready(Outcome) | blocked(Obstacle)
 
-fn attempt_with(counts: Reading, choices: Recipe) -> Attempt {
-  :ready(pipeline.run(counts, choices) catch obstacle { return :blocked(obstacle) })
+pub fn attempt_with(choices: Recipe) -> Attempt {
+  :ready(pipeline.run(@reading, choices) catch obstacle { return :blocked(obstacle) })
 }
 
 // Every change comes through here. A run of typing in one field is a single step to undo.

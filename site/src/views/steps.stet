@@ -3,6 +3,7 @@ import icons { Icon }
 import widgets/tabs
 import ../rules/recipe { Side }
 import ../work
+import ./bands_step { BandsStep }
 import ./counts_step { CountsStep }
 import ./labels_step { LabelsStep }
 import ./threshold_step { ThresholdStep }
@@ -10,6 +11,7 @@ import ./threshold_step { ThresholdStep }
 table Step  | label: Str {
   counts    | "Counts"
   labels    | "Labels"
+  bands     | "Bands"
   threshold | "Threshold"
 }
 
@@ -36,6 +38,7 @@ pub view Steps() {
       match @step {
         :counts => <CountsStep/>
         :labels => <LabelsStep side={edit @side}/>
+        :bands => <BandsStep side={edit @side}/>
         :threshold => <ThresholdStep/>
       }
       if Step.all.get(Int(@step) + 1) is some(next) {
