@@ -1,6 +1,8 @@
 // What the officer has pasted and chosen, and the table that follows from it. It's all kept in
 // memory only, since raw counts shouldn't be left behind in a browser.
 import extra/undo
+import ./rules/by_hand
+import ./rules/grid { Grid, Spot }
 import ./rules/labels { Label, labels_of, relabel }
 import ./rules/pasted { Layout }
 import ./rules/pipeline { Obstacle, Outcome }
@@ -93,3 +95,10 @@ pub fn leave_out(side: Side, label: Label) {
 pub fn restore(side: Side, spelling: Str) {
   change(next => next.grouping(side).count_as([spelling], spelling))
 }
+
+pub fn hide(table: Grid, spots: [Spot]) {
+  entries = @reading.entries
+  change(next => for spot in spots { by_hand.hide(edit next, entries, table.place_of(spot)) })
+}
+
+pub fn release(table: Grid, spot: Spot) { change(next => by_hand.release(edit next, table, spot)) }

@@ -1,4 +1,5 @@
 // The whole way from what was read to what may be published.
+import ./by_hand { spots_by_hand }
 import ./protect { Protected, protect }
 import ./published { Published, publish }
 import ./reading { Reading }
@@ -28,7 +29,8 @@ pub fn run(reading: Reading, recipe: Recipe) -> Outcome fails Obstacle {
   if entries.is_empty() { fail Obstacle.all_left_out }
   check_size(entries)
 
-  table = protect(tally(entries, recipe.totals), recipe.threshold)
+  grid = tally(entries, recipe.totals)
+  table = protect(grid, recipe.threshold, spots_by_hand(recipe, grid))
   Outcome { published: publish(table), table }
 }
 

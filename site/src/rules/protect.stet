@@ -46,10 +46,6 @@ pub fn Protected.hidden_spots(self) -> List<Spot> {
   spots
 }
 
-pub fn Protected.with_threshold(self, threshold: Threshold) -> Protected {
-  protect(@grid, threshold)
-}
-
 pub fn protect(take grid: Grid, threshold: Threshold, by_hand: Set<Spot> = Set()) -> Protected {
   claim identical(result.grid, old grid) and result.threshold == threshold
   claim terminates

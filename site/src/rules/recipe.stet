@@ -1,4 +1,5 @@
 // Every choice that turns the pasted counts into a table. It holds no counts.
+import ./grid { Place }
 import ./grouping { Grouping }
 import ./protect { Threshold }
 import ./tally { Entry, Totals }
@@ -21,6 +22,7 @@ pub data Recipe {
   columns: Grouping = Grouping {},
   threshold: Threshold = 5,
   totals: Totals = Totals {},
+  by_hand: List<Place> = [],
 }
 
 pub fn Recipe.grouping(self, side: Side) -> edit Grouping {

@@ -3,6 +3,7 @@ import icons { Icon }
 import ../rules/grid { Spot }
 import ../rules/protect { Protected }
 import ../rules/reasons { reason, subtraction }
+import ../work
 
 pub view Inspector(table: Protected, spot: Spot, on.close) {
   mark = table.mark_at(spot)
@@ -23,6 +24,20 @@ pub view Inspector(table: Protected, spot: Spot, on.close) {
         <dt>"Its column"</dt>
         <dd>{subtraction(table, :column(spot.column))}</dd>
       </dl>
+      if mark is :shown | :by_hand and table.grid.count_at(spot) > 0 {
+        <button
+          class="small"
+          on.click={
+            if mark == :shown {
+              work.hide(table.grid, [spot])
+            } else {
+              work.release(table.grid, spot)
+            }
+          }
+        >
+          if mark == :shown { "Hide this cell" } else { "Stop hiding by hand" }
+        </button>
+      }
     </div>
     <button class="icon small ghost" aria-label="Close" on.click={on.close()}>
       <Icon name={icons.x}/>

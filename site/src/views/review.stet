@@ -31,6 +31,9 @@ view Summary(table: Protected) {
     </li>
     <Key mark={:small} count={table.marked(:small)} label="below {table.threshold}"/>
     <Key mark={:cover} count={table.marked(:cover)} label="hidden as cover"/>
+    if table.marked(:by_hand) > 0 {
+      <Key mark={:by_hand} count={table.marked(:by_hand)} label="by hand"/>
+    }
   </ul>
 }
 

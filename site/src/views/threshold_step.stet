@@ -1,5 +1,6 @@
 // The step that sets the smallest number that may appear, and which totals are published.
-import ../rules/protect { Protected, Threshold }
+import ../rules/by_hand { spots_by_hand }
+import ../rules/protect { Protected, Threshold, protect }
 import ../work
 
 const usual_thresholds: List<Threshold> = [3, 5, 10, 20]
@@ -23,9 +24,12 @@ pub view ThresholdStep() {
     <p class="alert warning">"At 1, even a single person is shown."</p>
   }
   if work.attempt is :ready(outcome) {
+    grid = outcome.table.grid
     <div class="costs">
       <h3>"Cells hidden at each threshold"</h3>
-      for threshold in usual_thresholds { <Cost table={outcome.table.with_threshold(threshold)}/> }
+      for threshold in usual_thresholds {
+        <Cost table={protect(grid, threshold, spots_by_hand(work.recipe, grid))}/>
+      }
     </div>
   }
   <fieldset class="stack">

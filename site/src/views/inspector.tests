@@ -1,0 +1,40 @@
+import test_tabs { css, role }
+import ../helpers { open_with, rows, survey }
+
+with test_tabs
+
+test "a cell that's hidden by hand gets cover, and can be released" {
+  tab = open_with(survey)
+  before = rows(tab)
+  tab.click("East / Miner: 70")
+  tab.click("Hide this cell")
+  expect rows(tab)[2] == "East,Hidden by hand,Cover,90,240"
+  expect tab.texts(css(".summary li"))
+    == ["12 of 16 cells shown", "1 below 5", "2 hidden as cover", "1 by hand"]
+  tab.click("Stop hiding by hand")
+  expect rows(tab) == before
+}
+
+test "a cell stays hidden through a merge and a split" {
+  tab = open_with(survey)
+  tab.click("East / Nurse: 80")
+  tab.click("Hide this cell")
+  tab.click("Bands")
+  for name in ["North", "East"] { tab.click(role(:checkbox, name)) }
+  tab.click("Merge these 2")
+  expect tab.is_visible("North + East / Nurse: Hidden by hand")
+  tab.click("North + East / Total: 301")
+  tab.click("Hide this cell")
+  tab.click("Split North + East")
+  for cell in ["East / Nurse", "East / Total", "North / Total"] {
+    expect tab.is_visible("{cell}: Hidden by hand")
+  }
+}
+
+test "neither a small cell nor its cover can be shown by hand" {
+  tab = open_with(survey)
+  for cell in ["North / Miner: Too small", "North / Fisher: Cover"] {
+    tab.click(cell)
+    expect tab.name_of(css(".inspector button")) == "Close"
+  }
+}
