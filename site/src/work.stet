@@ -4,6 +4,7 @@ import extra/undo
 import ./rules/by_hand
 import ./rules/grid { Grid, Spot }
 import ./rules/labels { Label, labels_of, relabel }
+import ./rules/leaks { find_leaks }
 import ./rules/pasted { Layout }
 import ./rules/pipeline { Obstacle, Outcome }
 import ./rules/reading { read_counts }
@@ -29,6 +30,13 @@ pub live can_undo = @history.can_undo()
 pub live can_redo = @history.can_redo()
 pub live reading = read_counts(@text, @layout)
 pub live attempt = attempt_with(@recipe)
+
+pub live leaking: List<Spot> = if @attempt is :ready(outcome) {
+  find_leaks(outcome.table)
+} else {
+  []
+}
+
 live labels_by_side = Side.all.map(side => labels_of(@reading.entries, @recipe, side))
 
 pub live strays: List<(Side, Stray)> = Side.all.flat_map(

@@ -40,3 +40,4 @@
 .cells button[aria-pressed=true] { outline: 2px solid var(--ring) }
 .cells .covered button { outline: 2px dashed var(--ring) }
 .cells .bar { margin-top: -3px }
+.leak { margin-right: 0.25rem; color: var(--destructive) }

@@ -1,5 +1,6 @@
 // The table under review. A bar takes the place of each hidden count.
 import fields
+import icons { Icon }
 import extra/data_table
 import ../rules/grid { Spot }
 import ../rules/protect { Protected }
@@ -85,6 +86,9 @@ view Cell(table: Protected, spot: Spot, ...button) {
     if mark == :shown {
       {content}
     } else {
+      if work.leaking.has(spot) {
+        <span class="leak"><Icon name={icons.triangle_alert}/></span>
+      }
       <span class="bar is-{mark.name}"><span class="sr-only">{content}</span></span>
     }
   </button>

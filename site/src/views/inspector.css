@@ -24,9 +24,19 @@ h2 { display: flex; flex-wrap: wrap; align-items: center; gap: 0.25rem 0.6rem; f
 .true-count small { display: flex; align-items: center; gap: 0.2rem; color: var(--muted-foreground) }
 
 .about { display: grid; gap: 0.4rem; overflow-wrap: anywhere }
-.about button { justify-self: start }
+.about button { justify-self: start; height: auto; white-space: normal }
 dl { display: grid; grid-template-columns: max-content 1fr; gap: 0.1rem 0.75rem; font-size: 0.8125rem }
 dt { color: var(--muted-foreground); font-weight: 400 }
+
+.leak {
+  display: grid;
+  gap: 0.4rem;
+  padding: 0.5rem 0.75rem;
+  border-radius: var(--radius);
+  background: var(--destructive-soft);
+}
+
+.leak button { background: var(--card) }
 
 @media (max-width: 40rem) {
   .inspector { gap: 0.5rem; padding-left: 0.5rem }

@@ -1,6 +1,7 @@
 // One cell's true count, its reason, and what a reader can work out from its row and column.
 import icons { Icon }
 import ../rules/grid { Spot }
+import ../rules/leaks { patch_for }
 import ../rules/protect { Protected }
 import ../rules/reasons { reason, subtraction }
 import ../work
@@ -24,6 +25,7 @@ pub view Inspector(table: Protected, spot: Spot, on.close) {
         <dt>"Its column"</dt>
         <dd>{subtraction(table, :column(spot.column))}</dd>
       </dl>
+      if work.leaking.has(spot) { <Leak table={table} spot={spot}/> }
       if mark is :shown | :by_hand and table.grid.count_at(spot) > 0 {
         <button
           class="small"
@@ -43,4 +45,21 @@ pub view Inspector(table: Protected, spot: Spot, on.close) {
       <Icon name={icons.x}/>
     </button>
   </aside>
+}
+
+view Leak(table: Protected, spot: Spot) {
+  // Cover that's part of the patch is hidden by hand too, or it could move elsewhere.
+  live patch = patch_for(table, spot).filter(other => table.mark_at(other) != :small)
+  live names =
+    @patch.filter(other => table.mark_at(other) == :shown).map(other => table.grid.name_of(other))
+
+  <div class="leak">
+    <p>
+      <strong>"A reader can still work this count out. "</strong>
+      "No other number fits all the totals, given that a hidden cell is never zero."
+    </p>
+    <button class="small" on.click={work.hide(table.grid, @patch)}>
+      "Also hide {@names.join(" and ")}"
+    </button>
+  </div>
 }

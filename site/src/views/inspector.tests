@@ -38,3 +38,19 @@ test "neither a small cell nor its cover can be shown by hand" {
     expect tab.name_of(css(".inspector button")) == "Close"
   }
 }
+
+test "a count that can still be worked out is flagged, and can be patched" {
+  tab = open_with("District,A,B,C\nNorth,1,1,30\nSouth,20,40,50")
+  expect tab.count(css(".cells .leak")) == 2
+  for name in ["North / A", "North / B", "North / A"] {
+    tab.click("2 can still be worked out")
+    expect tab.has_text(css(".inspector h2"), name)
+  }
+
+  tab.click("Also hide North / C and South / C")
+  expect rows(tab)[1] == "North,Too small,Too small,Hidden by hand,32"
+  expect tab.count(css(".leak, .leaks")) == 0
+
+  // The warning has gone, but the page promises no more than it did.
+  expect tab.has_text(css(".promise"), "Nothing stronger is promised.")
+}

@@ -3,6 +3,7 @@
 .summary strong { color: var(--foreground); font-size: 1.1rem }
 .summary .bar { width: 1.5rem; margin: -0.2rem 0.5rem 0 0 }
 
+.leaks { background: var(--destructive-soft); color: var(--destructive); font-weight: 600 }
 .hint { margin: 0; color: var(--muted-foreground) }
 
 /* On a narrow screen the reason stays in view, however long the table is. */

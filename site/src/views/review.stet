@@ -1,9 +1,12 @@
 // The officer's own view of the table, which shows why each cell is hidden.
+import icons { Icon }
 import ../rules/grid { Place, Spot }
 import ../rules/marks { Mark }
 import ../rules/protect { Protected }
+import ../work
 import ./cells { Cells }
 import ./inspector { Inspector }
+import ./promise { Promise }
 
 // This outlasts the view, which goes whenever a line of the counts is half typed.
 var chosen: Place? = none
@@ -11,7 +14,21 @@ var chosen: Place? = none
 pub view Review(table: Protected) {
   live selected: Spot? = if @chosen is some(place) { table.grid.find(place) } else { none }
 
-  <Summary table={table}/>
+  fn show_next_leak() {
+    after = work.leaking.find_where(spot => spot == @selected).map(at => at + 1) else 0
+    spot = work.leaking[after % work.leaking.size]
+    @chosen = table.grid.place_of(spot)
+    Window.scroll_into_view("cell-{spot.row}-{spot.column}")
+  }
+
+  <div class="row">
+    <Summary table={table}/>
+    if not work.leaking.is_empty() {
+      <button class="small end leaks" on.click={show_next_leak()}>
+        <Icon name={icons.triangle_alert}/>"{work.leaking.size} can still be worked out"
+      </button>
+    }
+  </div>
   <Cells table={table} selected={@selected} on.choose={@chosen = table.grid.place_of(value)}/>
   <div class="dock" aria-live="polite">
     if @selected is some(spot) {
@@ -20,6 +37,7 @@ pub view Review(table: Protected) {
       <p class="hint">"Click any hidden cell for its reason. The arrow keys move between cells."</p>
     }
   </div>
+  <Promise threshold={table.threshold}/>
 }
 
 view Summary(table: Protected) {
