@@ -40,7 +40,10 @@ body { background: var(--desk) }
 }
 
 .steps { background: var(--card) }
-.result { display: flex; flex-direction: column; gap: 0.75rem; min-width: 0; padding: 0.5rem 1.25rem 1rem }
+.result, .sheet-panel { display: flex; flex-direction: column; gap: 0.75rem; min-width: 0 }
+.result { padding: 0.5rem 1.25rem 1rem }
+.result [role=tablist] { flex: none }
+.sheet-panel { flex: 1; min-height: 0; margin: 0; padding: 0 }
 
 @media screen and (min-width: 60rem) {
   .app { display: grid; grid-template-rows: auto minmax(0, 1fr); height: 100dvh }
@@ -143,4 +146,16 @@ body { background: var(--desk) }
 
     > span:first-of-type { flex: 1; overflow-wrap: anywhere }
   }
+}
+
+/* Only the published table is printed, since everything else may hold a small count. */
+
+@media screen {
+  .print-only { display: none }
+}
+
+@media print {
+  body { background: none }
+  .result { padding: 0 }
+  body :not(.paper, .paper *, :has(.paper)) { display: none !important }
 }

@@ -5,7 +5,7 @@ import ./rules/by_hand
 import ./rules/grid { Grid, Spot }
 import ./rules/labels { Label, labels_of, relabel }
 import ./rules/leaks { find_leaks }
-import ./rules/pasted { Layout }
+import ./rules/pasted { Layout, tidy }
 import ./rules/pipeline { Obstacle, Outcome }
 import ./rules/reading { read_counts }
 import ./rules/recipe { Recipe, Side }
@@ -13,18 +13,20 @@ import ./rules/strays { Stray, find_strays }
 
 const example: Str = embed "example.csv"
 
-data Document { text: Text, layout: Layout? = none, recipe: Recipe = Recipe {} }
+data Document { text: Text, layout: Layout? = none, title: Text = "", recipe: Recipe = Recipe {} }
 
 var document = Document { text: example }
 var history = undo.History<Document>.new(max_steps: 100)
 
 // The field that the last change was typed in, if it was typed.
-type Field = counts
+type Field = counts | title
 var typing_in: Field? = none
 
 pub live text = @document.text
 live layout = @document.layout
 pub live recipe = @document.recipe
+pub live typed_title = @document.title
+pub live title = if @typed_title.is_blank() { @reading.title() } else { tidy(@typed_title) }
 pub live is_example = @text == example
 pub live can_undo = @history.can_undo()
 pub live can_redo = @history.can_redo()
@@ -80,6 +82,8 @@ pub fn type_counts(typed: Str) {
   kept = if typed.cut('\n').0 == @text.cut('\n').0 { @layout } else { none }
   move_to(Document { ..@document, text: typed, layout: kept }, :counts)
 }
+
+pub fn type_title(typed: Str) { move_to(Document { ..@document, title: typed }, :title) }
 
 // The recipe stays, so that it can be used on the next period's counts.
 pub fn replace_counts(counts: Str) { move_to(Document { text: counts, recipe: @recipe }) }

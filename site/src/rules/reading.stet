@@ -36,6 +36,11 @@ pub fn read_counts(text: Str, layout: Layout? = none) -> Reading {
   reading
 }
 
+pub fn Reading.title(self) -> Text {
+  sides = [@row_title, @column_title].filter(side => not side.is_empty())
+  if sides.is_empty() { "Counts" } else { "Counts by {sides.join(" and ")}" }
+}
+
 // How many entries name the same pair as an earlier one.
 pub fn Reading.repeats(self) -> Int {
   @entries.size - Set.of(@entries.map(entry => (entry.row, entry.column))).size

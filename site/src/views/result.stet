@@ -1,15 +1,49 @@
 // The table that the steps have made, or the reason that there isn't one.
-import ../rules/pipeline { Obstacle, max_cells }
+import widgets/tabs
+import ../rules/pipeline { Obstacle, Outcome, max_cells }
 import ../work
+import ./paper { Paper }
 import ./review { Review }
+
+pub table Sheet | label: Str {
+  review        | "Review"
+  published     | "As published"
+}
+
+var showing = Sheet.review
+
+pub fn show(sheet: Sheet) { @showing = sheet }
 
 pub view Result() {
   <section class="result" aria-label="The table">
     match work.attempt {
-      :ready(outcome) => <Review table={outcome.table}/>
+      :ready(outcome) => <Sheets outcome={outcome}/>
       :blocked(obstacle) => <p class="empty" role="status">{explain(obstacle)}</p>
     }
   </section>
+}
+
+view Sheets(outcome: Outcome) {
+  <tabs.Tabs
+    id="sheets"
+    aria-label="Views of the table"
+    items={Sheet.all}
+    selected={@showing}
+    on.select={show(value)}
+  >
+    view label(sheet) { {sheet.label} }
+  </tabs.Tabs>
+  <tabs.Panel id="sheets" class="sheet-panel">
+    if @showing == :review { <Review table={outcome.table}/> }
+
+    // This is always drawn, so that it's what the browser prints from any tab.
+    <Paper
+      table={outcome.published}
+      title={work.title}
+      corner={work.reading.row_title}
+      class.print-only={@showing != :published}
+    />
+  </tabs.Panel>
 }
 
 fn explain(obstacle: Obstacle) -> Text {

@@ -5,7 +5,9 @@ import ../rules/recipe { Side }
 import ../work
 import ./bands_step { BandsStep }
 import ./counts_step { CountsStep }
+import ./export_step { ExportStep }
 import ./labels_step { LabelsStep }
+import ./result { show }
 import ./threshold_step { ThresholdStep }
 
 table Step  | label: Str {
@@ -13,11 +15,17 @@ table Step  | label: Str {
   labels    | "Labels"
   bands     | "Bands"
   threshold | "Threshold"
+  files     | "Export"
 }
 
 pub view Steps() {
   var step = Step.counts
   var side = Side.rows
+
+  fn go_to(next: Step) {
+    @step = next
+    show(if next == :files { :published } else { :review })
+  }
 
   <section class="steps" aria-label="Steps">
     <tabs.Tabs
@@ -25,7 +33,7 @@ pub view Steps() {
       aria-label="Steps"
       items={Step.all}
       selected={@step}
-      on.select={@step = value}
+      on.select={go_to(value)}
     >
       view label(item) {
         {item.label}
@@ -40,9 +48,10 @@ pub view Steps() {
         :labels => <LabelsStep side={edit @side}/>
         :bands => <BandsStep side={edit @side}/>
         :threshold => <ThresholdStep/>
+        :files => <ExportStep/>
       }
       if Step.all.get(Int(@step) + 1) is some(next) {
-        <button class="primary next" on.click={@step = next}>
+        <button class="primary next" on.click={go_to(next)}>
           "Next: {next.label}"<Icon name={icons.arrow_right}/>
         </button>
       }

@@ -1,0 +1,59 @@
+import test_tabs { css }
+import ../helpers { open_with, rows, survey }
+
+with test_tabs
+
+const expected: List<Text> = [
+  "District,Miner,Nurse,Fisher,Total",
+  "North,x,50,x,61",
+  "East,70,80,90,240",
+  "South,x,60,x,98",
+  "Total,80,190,129,399",
+]
+
+test "the preview, the file and the copy are the same table" {
+  tab = open_with(survey)
+  tab.click("Export")
+  expect tab.texts(css("figcaption")) == ["Counts by District"]
+  tab.type("Title of the table", "Workers in 2026")
+  expect rows(tab, ".paper") == expected and tab.texts(css("figcaption")) == ["Workers in 2026"]
+
+  tab.click("Download CSV")
+  file = tab.downloads()[0]
+  expect file.name == "table.csv" and file.text().lines()[0].ends_with("Workers in 2026")
+  expect file.text().lines()[1..6].join("\n") == expected.join("\n")
+
+  tab.click("Copy")
+  expect (tab.copied() else "").lines()[1..6].join("\n") == expected.join("\n").replace(",", "\t")
+}
+
+test "a printout has the published table and nothing else, whatever is on the screen" {
+  tab = open_with(survey)
+  tab.click("North / Miner: Too small")
+  tab.set_printing(true)
+  expect rows(tab, ".paper") == expected
+  expect tab.texts(css("body")) == tab.texts(css(".paper"))
+}
+
+test "a threshold that's typed but not entered still reaches the export" {
+  tab = open_with(survey)
+  tab.click("Threshold")
+  tab.type("Smallest number that may appear", "62")
+  tab.click("Next: Export")
+  expect rows(tab, ".paper")[1] == "North,x,x,x,x"
+}
+
+test "nothing can be exported while a line is unread" {
+  tab = open_with("{survey}\nWest,1")
+  tab.click("Export")
+  expect tab.is_visible("There's no table to export yet.") and not tab.is_visible("Download CSV")
+}
+
+test "unfinished business is raised before the export" {
+  tab = open_with("District,A,B,C\nNorth,1,1,30\nnorth,20,40,50")
+  tab.click("Export")
+  expect tab.texts(css(".step .alert")) == [
+    "You have 1 label left to check, under Labels.",
+    "A reader can still work out 2 hidden counts. See Review.",
+  ]
+}
