@@ -1,8 +1,8 @@
 // The step that hands over the files.
-import browser
-import csv
 import icons { Icon }
 import widgets/toasts
+import ../downloads { save_audit, save_table }
+import ../rules/pipeline { Outcome }
 import ../rules/published { Published }
 import ../work
 
@@ -15,6 +15,7 @@ pub view ExportStep() {
       <input placeholder={work.title} value={work.typed_title} on.input={work.type_title(value)}/>
     </label>
     <ForPublication table={outcome.published}/>
+    <ForTheRecord outcome={outcome}/>
   } else {
     <p class="muted">"There's no table to export yet."</p>
   }
@@ -34,30 +35,37 @@ view Reminders() {
 }
 
 view ForPublication(table: Published) {
-  fn sheet(separator: csv.Separator) -> Text {
-    table.to_sheet(work.title, work.reading.row_title, separator)
-  }
-
   <section class="stack">
     <h3>"For publication"</h3>
     <p class="muted">"Every hidden cell is a plain x, whatever its reason."</p>
     <div class="row">
-      <button class="primary" on.click={download_sheet(sheet(','), "table.csv")}>
+      <button class="primary" on.click={save_table(table)}>
         <Icon name={icons.download}/>"Download CSV"
       </button>
-      <button on.click={copy_sheet(sheet('\t'))}><Icon name={icons.clipboard}/>"Copy"</button>
+      <button on.click={copy_table(table)}><Icon name={icons.clipboard}/>"Copy"</button>
       <button on.click={Window.print()}><Icon name={icons.printer}/>"Print"</button>
     </div>
   </section>
 }
 
-// Excel needs the byte-order mark to read accents.
-fn download_sheet(sheet: Str, name: Str) { Files.download(File(["\u{feff}{sheet}"], name)) }
+view ForTheRecord(outcome: Outcome) {
+  <section class="stack private">
+    <h3><Icon name={icons.lock}/>" For your records only"</h3>
+    <p class="muted">
+      "The audit sheet has each hidden count and its reason, and each change to a label."
+    </p>
+    <div class="row">
+      <button on.click={save_audit(outcome)}>
+        <Icon name={icons.download}/>"Download audit sheet"
+      </button>
+    </div>
+  </section>
+}
 
-action copy_sheet(sheet: Text) {
+action copy_table(table: Published) {
   queue if running
 
-  if await Clipboard.write(sheet) {
+  if await Clipboard.write(table.to_sheet(work.title, work.reading.row_title, '\t')) {
     toasts.show("Copied. Paste it into a spreadsheet.", kind: :success)
   } else {
     toasts.show("This browser wouldn't copy it.", kind: :error)

@@ -2,12 +2,14 @@
 import widgets/tabs
 import ../rules/pipeline { Obstacle, Outcome, max_cells }
 import ../work
+import ./hidden_list { HiddenList }
 import ./paper { Paper }
 import ./review { Review }
 
 pub table Sheet | label: Str {
   review        | "Review"
   published     | "As published"
+  hidden        | "Hidden cells"
 }
 
 var showing = Sheet.review
@@ -35,6 +37,7 @@ view Sheets(outcome: Outcome) {
   </tabs.Tabs>
   <tabs.Panel id="sheets" class="sheet-panel">
     if @showing == :review { <Review table={outcome.table}/> }
+    if @showing == :hidden { <HiddenList table={outcome.table}/> }
 
     // This is always drawn, so that it's what the browser prints from any tab.
     <Paper

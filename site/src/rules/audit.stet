@@ -1,0 +1,111 @@
+// The private record of how a table was made, for whoever has to check it or defend it later.
+import codec
+import csv
+import fields
+import sha256
+import ./bands { categories_of }
+import ./grid { Spot }
+import ./labels { labels_of, spellings_of }
+import ./leaks { find_leaks }
+import ./promise { caveat, promises }
+import ./protect { Protected }
+import ./reading { Reading }
+import ./reasons
+import ./recipe { Recipe, Side }
+
+pub data HiddenCell { id: Int, row: Text, column: Text, count: Int, kind: Text, reason: Text }
+pub HiddenCell is fields.Fields
+
+pub fn hidden_cells(table: Protected) -> List<HiddenCell> {
+  leaking = Set.of(find_leaks(table))
+  spots = table.hidden_spots()
+  List.filled_by(spots.size, id => describe(table, id, spots[id], leaking.has(spots[id])))
+}
+
+fn describe(table: Protected, id: Int, spot: Spot, is_leaking: Bool) -> HiddenCell {
+  warning = if is_leaking { " Warning: a reader can still work it out." } else { "" }
+  HiddenCell {
+    id,
+    row: table.grid.rows.heading(spot.row),
+    column: table.grid.columns.heading(spot.column),
+    count: table.grid.count_at(spot),
+    kind: table.mark_at(spot).label,
+    reason: reasons.reason(table, spot) + warning,
+  }
+}
+
+// `published_file` is the text of the file that this sheet goes with.
+pub data Audit {
+  title: Text,
+  made_at: Moment,
+  reading: Reading,
+  recipe: Recipe,
+  table: Protected,
+  published_file: Text,
+}
+
+type Rows = List<List<Text>>
+
+pub fn Audit.to_sheet(self) -> Text {
+  var sheet = csv.Writer.for_people(',')
+  sheet.write_row(["PRIVATE AUDIT SHEET. It holds the hidden counts. Do not publish it."])
+  for section in [@about(), @sums(), @changes(), @hidden()] {
+    sheet.write_row(["", ""])
+    for row in section { sheet.write_row(row) }
+  }
+
+  sheet.take_text()
+}
+
+fn Audit.about(self) -> Rows {
+  var rows: Rows = [
+    ["Table", @title],
+    ["Made at", "{@made_at}"],
+    ["SHA-256 of the published file", codec.hex(sha256.sha256(@published_file))],
+    ["Threshold", "{@table.threshold}"],
+    ["Row totals", published_or_not(@recipe.totals.of_rows)],
+    ["Column totals", published_or_not(@recipe.totals.of_columns)],
+  ]
+  for rule in promises(@table.threshold) { rows.push(["Rule", rule]) }
+  rows.push(["Limit", caveat])
+  rows
+}
+
+fn published_or_not(is_published: Bool) -> Text {
+  if is_published { "Published" } else { "Not published" }
+}
+
+fn Audit.sums(self) -> Rows {
+  pasted = @reading.entries.sum(entry => entry.count)
+  kept = labels_of(@reading.entries, @recipe, :rows).sum(label => label.sum)
+  [["Sum pasted", "{pasted}"], ["Sum left out", "{pasted - kept}"], ["Sum in the table", "{kept}"]]
+}
+
+fn Audit.changes(self) -> Rows {
+  var rows: Rows = [["Side", "Label", "Change", "To"]]
+  for side in Side.all {
+    grouping = @recipe.grouping(side)
+    for spelling in spellings_of(@reading.entries, side) {
+      match grouping.label_of(spelling) {
+        none => rows.push([side.label, spelling, "Left out"])
+        some(label) => if label != spelling { rows.push([side.label, spelling, "Mapped", label]) }
+      }
+    }
+
+    for band in categories_of(labels_of(@reading.entries, @recipe, side), grouping) {
+      if not band.is_band() { continue }
+      for label in band.labels { rows.push([side.label, label, "Merged", band.name]) }
+    }
+  }
+
+  rows
+}
+
+fn Audit.hidden(self) -> Rows {
+  var rows: Rows = [["Row", "Column", "True count", "Kind", "Reason"]]
+  for cell in hidden_cells(@table) {
+    rows.push([cell.row, cell.column, "{cell.count}", cell.kind, cell.reason])
+  }
+
+  rows
+}
