@@ -26,3 +26,7 @@ pub fn save_audit(outcome: Outcome) {
 
   Files.download(File([byte_order_mark + record.to_sheet()], "PRIVATE-audit-sheet.csv"))
 }
+
+pub fn save_recipe() {
+  Files.download(File([work.recipe.to_file()], "PRIVATE-recipe.json"))
+}

@@ -1,5 +1,6 @@
 // A table of counts. Its totals are cells like any other, since a total can be too small to print
 // as well, and can be given away by the cells beside it.
+import json { Json }
 
 // The rows, or the columns. If there's a total, it comes after the last name.
 pub data Axis { names: List<Text>, has_total: Bool } where names.size >= 1
@@ -72,6 +73,7 @@ pub fn Grid.name_of(self, spot: Spot) -> Text {
 
 // A cell by its names, which finds it again after rows or columns have moved. None is the total.
 pub data Place { row: Text?, column: Text? }
+pub Place is Json
 
 pub fn Grid.place_of(self, spot: Spot) -> Place {
   Place { row: @rows.names.get(spot.row), column: @columns.names.get(spot.column) }

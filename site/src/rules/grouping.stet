@@ -1,11 +1,14 @@
 // How the rows, or the columns, get their names. Each pasted *spelling* counts as a *label*, and
 // each label is a *category* of the table, unless it has been merged with others into a *band*.
+import json { Json }
 
 pub type Fate = counts_as(Text) | left_out
+pub Fate is Json
 
 // Both maps hold only what someone has chosen. Each is looked up once, so there are no chains to
 // follow, and nobody can be counted in two categories.
 pub data Grouping { fates: Map<Text, Fate> = Map(), bands: Map<Text, Text> = Map() }
+pub Grouping is Json
 
 const names_for_totals: List<Text> = [
   "total", "totals", "grand total", "subtotal", "sub-total", "all",

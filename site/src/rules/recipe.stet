@@ -1,4 +1,5 @@
 // Every choice that turns the pasted counts into a table. It holds no counts.
+import json { Json }
 import ./grid { Place }
 import ./grouping { Grouping }
 import ./protect { Threshold }
@@ -27,4 +28,16 @@ pub data Recipe {
 
 pub fn Recipe.grouping(self, side: Side) -> edit Grouping {
   if side == :rows { @rows } else { @columns }
+}
+
+pub Recipe is Json
+
+// The one required field tells a recipe from other JSON, which would read as all the defaults.
+data RecipeFile { table_recipe: Recipe }
+RecipeFile is Json
+
+pub fn Recipe.to_file(self) -> Text { json.encode(RecipeFile { table_recipe: self }) }
+
+pub fn Recipe.from_file(text: Str) -> Recipe? {
+  (try json.try_decode<RecipeFile>(text)).table_recipe
 }

@@ -1,4 +1,5 @@
 // Adds up a list of counts into a table.
+import json { Json }
 import ./grid { Axis, Grid }
 
 // The limit keeps every sum exact, here and in a spreadsheet.
@@ -7,6 +8,7 @@ pub type Count = Int where 0 <= it <= 9_999_999_999
 pub data Entry { row: Text, column: Text, count: Count }
 
 pub data Totals { of_rows: Bool = true, of_columns: Bool = true }
+pub Totals is Json
 
 // Whether a name is counted in the row or the column at this position. A total counts every name.
 pub spec fn is_counted(axis: Axis, at: Int, name: Text) -> Bool {

@@ -5,6 +5,7 @@ import ../downloads { save_audit, save_table }
 import ../rules/pipeline { Outcome }
 import ../rules/published { Published }
 import ../work
+import ./recipe_files { RecipeFiles }
 
 pub view ExportStep() {
   <h2>"Export"</h2>
@@ -19,6 +20,7 @@ pub view ExportStep() {
   } else {
     <p class="muted">"There's no table to export yet."</p>
   }
+  <RecipeFiles/>
 }
 
 view Reminders() {
