@@ -108,3 +108,22 @@ test "the chosen cell is followed when it moves, and let go when it goes" {
   tab.type("Raw counts", "West,Nurse,9")
   expect tab.count(css(".inspector")) == 0
 }
+
+test "swapping rows and columns keeps every choice" {
+  tab = open_with(survey)
+  for button in ["East / Nurse: 80", "Hide this cell", "Labels", "Change South", "Leave it out"] {
+    tab.click(button)
+  }
+
+  for button in ["Threshold", "Column totals", "Counts", "Swap rows and columns"] {
+    tab.click(button)
+  }
+
+  expect rows(tab) == [
+    ",North,East",
+    "Miner,Too small,Cover",
+    "Nurse,50,Hidden by hand",
+    "Fisher,Cover,90",
+    "Total,61,240",
+  ]
+}

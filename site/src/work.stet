@@ -30,7 +30,9 @@ pub live title = if @typed_title.is_blank() { @reading.title() } else { tidy(@ty
 pub live is_example = @text == example
 pub live can_undo = @history.can_undo()
 pub live can_redo = @history.can_redo()
-pub live reading = read_counts(@text, @layout)
+live as_pasted = read_counts(@text, @layout)
+live is_swapped = @recipe.is_swapped
+pub live reading = if @is_swapped { @as_pasted.swapped() } else { @as_pasted }
 pub live attempt = attempt_with(@recipe)
 
 pub live leaking: List<Spot> = if @attempt is :ready(outcome) {

@@ -6,7 +6,7 @@ import ./tally { Count }
 pub table Layout | label: Str {
   list           | "A list, with headings"
   bare_list      | "A list, without headings"
-  cross_table    | "A table, with labels along the top"
+  cross_table    | "A whole table"
 }
 
 // `line` counts from 1, as an editor does.

@@ -41,6 +41,11 @@ pub fn Reading.title(self) -> Text {
   if sides.is_empty() { "Counts" } else { "Counts by {sides.join(" and ")}" }
 }
 
+pub fn Reading.swapped(self) -> Reading {
+  entries = @entries.map(entry => Entry { ..entry, row: entry.column, column: entry.row })
+  Reading { ..self, row_title: @column_title, column_title: @row_title, entries }
+}
+
 // How many entries name the same pair as an earlier one.
 pub fn Reading.repeats(self) -> Int {
   @entries.size - Set.of(@entries.map(entry => (entry.row, entry.column))).size

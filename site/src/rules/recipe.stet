@@ -19,6 +19,7 @@ pub fn Side.spelling_in(self, entry: Entry) -> Text {
 }
 
 pub data Recipe {
+  is_swapped: Bool = false,
   rows: Grouping = Grouping {},
   columns: Grouping = Grouping {},
   threshold: Threshold = 5,
@@ -28,6 +29,18 @@ pub data Recipe {
 
 pub fn Recipe.grouping(self, side: Side) -> edit Grouping {
   if side == :rows { @rows } else { @columns }
+}
+
+// Turns rows into columns, and takes each choice along with them.
+pub fn Recipe.swapped(self) -> Recipe {
+  Recipe {
+    is_swapped: not @is_swapped,
+    rows: @columns,
+    columns: @rows,
+    threshold: @threshold,
+    totals: Totals { of_rows: @totals.of_columns, of_columns: @totals.of_rows },
+    by_hand: @by_hand.map(place => Place { row: place.column, column: place.row }),
+  }
 }
 
 pub Recipe is Json

@@ -47,12 +47,7 @@ pub view CountsStep() {
     <p class="muted">"These counts are made up. Try each step on them, or paste over them."</p>
   }
   if work.text.is_blank() { return }
-  <label>
-    "Read as"
-    <select value={work.reading.layout} on.change={work.set_layout(value)}>
-      for layout in Layout.all { <option value={layout.name}>{layout.label}</option> }
-    </select>
-  </label>
+  <Arrangement/>
   if work.reading.problems.is_empty() {
     <Receipt reading={work.reading}/>
   } else {
@@ -73,6 +68,23 @@ action open_file(file: File) {
   } else {
     toasts.show("That isn't UTF-8 text. Save it as CSV UTF-8, or paste its cells.", kind: :error)
   }
+}
+
+view Arrangement() {
+  <div class="layout">
+    <label>
+      "Read as"
+      <select value={work.reading.layout} on.change={work.set_layout(value)}>
+        for layout in Layout.all { <option value={layout.name}>{layout.label}</option> }
+      </select>
+    </label>
+    <button
+      aria-label="Swap rows and columns"
+      on.click={work.change(recipe => recipe = recipe.swapped())}
+    >
+      <Icon name={icons.arrow_left_right}/>"Swap"
+    </button>
+  </div>
 }
 
 view Receipt(reading: Reading) {
