@@ -127,3 +127,11 @@ test "swapping rows and columns keeps every choice" {
     "Total,61,240",
   ]
 }
+
+test "a paste replaces the whole example, but not real counts" {
+  tab = open_tab("/")
+  tab.paste("Raw counts", survey)
+  expect tab.value("Raw counts") == survey
+  tab.paste("Raw counts", "\nWest,7,7,7")
+  expect tab.value("Raw counts").contains(survey)
+}

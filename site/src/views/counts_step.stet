@@ -26,6 +26,7 @@ pub view CountsStep() {
       autocomplete="off"
       value={work.text}
       on.input={work.type_counts(value)}
+      on.paste={paste_over_example(event)}
     ></textarea>
     <div class="row">
       <uploads.FileButton
@@ -53,6 +54,13 @@ pub view CountsStep() {
   } else {
     <Problems problems={work.reading.problems}/>
   }
+}
+
+// Wherever the caret is, made-up counts mustn't end up among real ones.
+fn paste_over_example(paste: TextEvent) {
+  if not work.is_example or paste.text.is_empty() { return }
+  paste.prevent_default()
+  work.replace_counts(paste.text)
 }
 
 fn start_afresh() {
