@@ -60,7 +60,8 @@ test "a file can be dropped, and one that isn't text changes nothing" {
 }
 
 test "starting afresh can be undone, and a run of typing is one step" {
-  tab = open_with("District")
+  tab = open_tab("/")
+  tab.type("Raw counts", "District")
   tab.type("Raw counts", survey)
   tab.click("Start afresh")
   expect tab.is_visible("Paste your counts, and the table will appear here.")

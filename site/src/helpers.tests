@@ -11,7 +11,7 @@ pub const survey = """
 
 pub fn open_with(counts: Str) -> BrowserTab {
   tab = open_tab("/")
-  tab.type("Raw counts", counts)
+  tab.paste("Raw counts", counts)
   tab
 }
 

@@ -32,7 +32,7 @@ pub fn Recipe.grouping(self, side: Side) -> edit Grouping {
 }
 
 // Turns rows into columns, and takes each choice along with them.
-pub fn Recipe.swapped(self) -> Recipe {
+pub fn Recipe.swapped(take self) -> Recipe {
   Recipe {
     is_swapped: not @is_swapped,
     rows: @columns,

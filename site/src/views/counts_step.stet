@@ -26,7 +26,7 @@ pub view CountsStep() {
       autocomplete="off"
       value={work.text}
       on.input={work.type_counts(value)}
-      on.paste={paste_over_example(event)}
+      on.paste={take_paste(event)}
     ></textarea>
     <div class="row">
       <uploads.FileButton
@@ -56,9 +56,14 @@ pub view CountsStep() {
   }
 }
 
-// Wherever the caret is, made-up counts mustn't end up among real ones.
-fn paste_over_example(paste: TextEvent) {
-  if not work.is_example or paste.text.is_empty() { return }
+fn take_paste(paste: TextEvent) {
+  if paste.text.is_empty() { return }
+
+  // Excel copies a picture of the cells too, which the drop zone would take in place of their text.
+  paste.stop_propagation()
+
+  // Wherever the caret is, made-up counts mustn't end up among real ones.
+  if not work.is_example { return }
   paste.prevent_default()
   work.replace_counts(paste.text)
 }
