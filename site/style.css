@@ -27,6 +27,12 @@ body { background: var(--desk) }
   h1 { font-size: 1.35rem }
   p { font-size: 0.8125rem }
   .history { display: flex; margin-left: auto }
+
+  @media (max-width: 60rem) {
+    gap: 0;
+    h1 { font-size: 1.15rem }
+    p { display: none }
+  }
 }
 
 /* The logo is three lines of a table, and the middle one is hidden. */
@@ -93,7 +99,17 @@ body { background: var(--desk) }
   padding: 0.65rem 0 0.45rem;
   font-size: 0.8125rem;
 
-  .badge { position: absolute; top: 0.25rem; left: calc(50% + 0.6rem); border-radius: 1rem }
+  .badge {
+    position: absolute;
+    top: 0.3rem;
+    left: calc(50% + 0.35rem);
+    min-height: 0;
+    padding: 0 0.3rem;
+    border-radius: 1rem;
+    background: var(--warning);
+    color: var(--card);
+    font: 700 0.625rem/0.95rem var(--font-sans);
+  }
 
   &::before {
     counter-increment: step;
@@ -108,17 +124,19 @@ body { background: var(--desk) }
 }
 
 .step {
-  --gap: 0.5rem;
   display: flex;
   flex-direction: column;
   gap: 1rem;
   margin: 0;
   padding: 1rem 1.25rem 1.25rem;
 
-  h2 { font-size: 1.3rem }
+  h2 { font: 700 1.4rem/1.2 var(--font-heading) }
   h3 { font: 600 1em var(--font-sans); letter-spacing: 0 }
   h2, h3, p, ul, hgroup { margin: 0 }
   hgroup p { margin-top: 0.25rem }
+  .stack { gap: 0.5rem }
+  .stack > * { margin-block: 0 }
+  legend { padding-bottom: 0.5rem; font-weight: 600 }
   .next { align-self: end }
 }
 

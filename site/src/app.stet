@@ -40,7 +40,7 @@ view Page() {
 view Masthead() {
   <header class="masthead">
     <h1><span class="logo" aria-hidden="true"></span>"Tables Safe to Publish"</h1>
-    <p class="muted wide-only">
+    <p class="muted">
       <Icon name={icons.lock}/>"Your counts stay in this tab. Nothing is sent or stored."
     </p>
     <div class="history">

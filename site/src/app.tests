@@ -136,3 +136,20 @@ test "a paste replaces the whole example, but not real counts" {
   tab.paste("Raw counts", "\nWest,7,7,7")
   expect tab.value("Raw counts").contains(survey)
 }
+
+test "every step fits a phone, where a reason doesn't cover its cell" {
+  tab = open_tab("/")
+  tab.resize(360, 740)
+  tab.click("Dunmoor / Teaching: Cover")
+  expect not tab.bounding_box("Dunmoor / Teaching: Cover")
+    .overlaps(tab.bounding_box(css(".inspector")))
+  for step in ["Next: Labels", "Bands", "Threshold", "Export", "Hidden cells"] {
+    tab.click(step)
+    expect not tab.overflows_horizontally(css("html"))
+  }
+}
+
+test "random steps break nothing" {
+  set_time_limit(120s)
+  open_with(survey).run_random_steps(60)
+}

@@ -41,3 +41,8 @@
 .cells .covered button { outline: 2px dashed var(--ring) }
 .cells .bar { margin-top: -3px }
 .leak { margin-right: 0.25rem; color: var(--destructive) }
+
+/* This leaves room for the reason, which covers the foot of a narrow screen. */
+@media (max-width: 60rem) {
+  .cells button { scroll-margin-bottom: 19rem }
+}

@@ -7,3 +7,7 @@ textarea {
 
 .problems { display: grid; gap: 0.4rem; padding: 0; list-style: none; overflow-wrap: anywhere }
 .layout { display: grid; grid-template-columns: minmax(0, 1fr) auto; gap: 0.5rem; align-items: end }
+
+@media (max-width: 60rem) {
+  textarea { height: 7rem }
+}

@@ -4,7 +4,17 @@
 .summary .bar { width: 1.5rem; margin: -0.2rem 0.5rem 0 0 }
 
 .leaks { background: var(--destructive-soft); color: var(--destructive); font-weight: 600 }
-.hint { margin: 0; color: var(--muted-foreground) }
+
+.hint {
+  display: flex;
+  align-items: center;
+  gap: 0.75rem;
+  padding: 0.9rem 1rem;
+  border: 1px dashed var(--input);
+  border-radius: var(--radius);
+}
+
+.hint p { flex: 1; margin: 0 }
 
 /* On a narrow screen the reason stays in view, however long the table is. */
 @media (max-width: 60rem) {

@@ -16,7 +16,10 @@ pub view Review(table: Protected) {
 
   fn show_next_leak() {
     after = work.leaking.find_where(spot => spot == @selected).map(at => at + 1) else 0
-    spot = work.leaking[after % work.leaking.size]
+    choose(work.leaking[after % work.leaking.size])
+  }
+
+  fn choose(spot: Spot) {
     @chosen = table.grid.place_of(spot)
     Window.scroll_into_view("cell-{spot.row}-{spot.column}")
   }
@@ -29,15 +32,25 @@ pub view Review(table: Protected) {
       </button>
     }
   </div>
-  <Cells table={table} selected={@selected} on.choose={@chosen = table.grid.place_of(value)}/>
+  <Cells table={table} selected={@selected} on.choose={choose(value)}/>
   <div class="dock" aria-live="polite">
     if @selected is some(spot) {
       <Inspector table={table} spot={spot} on.close={@chosen = none}/>
     } else {
-      <p class="hint">"Click any hidden cell for its reason. The arrow keys move between cells."</p>
+      <Hint/>
     }
   </div>
   <Promise threshold={table.threshold}/>
+}
+
+view Hint() {
+  <div class="hint">
+    <Icon name={icons.mouse_pointer_click}/>
+    <p>
+      <strong>"Click any hidden cell for its reason. "</strong>
+      "A lone hidden cell is just its total minus the rest, so a second is hidden beside it as cover."
+    </p>
+  </div>
 }
 
 view Summary(table: Protected) {
