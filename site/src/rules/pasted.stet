@@ -63,7 +63,8 @@ pub fn guess_layout(records: [Record]) -> Layout {
 // repeat.
 fn has_two_columns_of_counts(records: [Record]) -> Bool {
   numbers = records.count(record => parse_count(record.cells[1]) is not none)
-  numbers * 2 > records.size and Set.of(records.map(record => record.cells[0])).size == records.size
+  names = Set.of(records.map(record => record.cells[0])).size
+  numbers * 2 > records.size and names * 2 > records.size
 }
 
 // A first line with a mistyped count has to be reported, and not skipped as if it were headings.

@@ -68,6 +68,13 @@ fn Reading.add_table(edit self, top: Record, records: [Record]) {
     return @report(top.line, "Each column of counts needs a label here.")
   }
 
+  if looks_like_counts(top) {
+    return @report(
+      top.line,
+      "These look like counts. Add a line of labels above, or if these are labels, empty the first cell.",
+    )
+  }
+
   for record in records {
     if record.cells.size == top.cells.size {
       @add_table_row(top, record)
@@ -76,6 +83,13 @@ fn Reading.add_table(edit self, top: Record, records: [Record]) {
       @report(record.line, "It has {found}, but line {top.line} has {top.cells.size}.")
     }
   }
+}
+
+// If a table was pasted without its labels, its first counts would be printed in their place.
+fn looks_like_counts(top: Record) -> Bool {
+  numbers = top.cells[1..].filter_map(label => parse_count(label))
+  are_years = numbers.all(number => 1900 <= number <= 2100)
+  not top.cells[0].is_empty() and numbers.size == top.cells.size - 1 and not are_years
 }
 
 // A pivot table leaves a cell blank when nobody is in it.

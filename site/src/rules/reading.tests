@@ -55,6 +55,16 @@ test "a bad count on the first line isn't taken for a heading" {
   expect read_counts("{first}\nEast,Miner,20").problems.map(problem => problem.line) == [1]
 }
 
+test "small counts aren't taken for labels, which would be printed" {
+  expect read_counts("North,2,50,9\nEast,70,80,90").problems.map(problem => problem.line) == [1]
+  expect entries("Area,Men,Women\nNorth,2,7\nEast,3,8\nEast,4,9")[0] == "North/Men=2"
+}
+
+test "a table's labels can be years, or any numbers after an empty corner" {
+  expect entries("Area,2025,2026\nNorth,6,7") == ["North/2025=6", "North/2026=7"]
+  expect entries(",1,2\nNorth,6,7") == ["North/1=6", "North/2=7"]
+}
+
 test "a count reads back with or without its commas" (count: Count) {
   expect parse_count("{count}") == count and parse_count(count.with_commas()) == count
 }

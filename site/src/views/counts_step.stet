@@ -2,8 +2,10 @@
 import icons { Icon }
 import uploads
 import widgets/toasts
+import ../rules/labels { left_out_of }
 import ../rules/pasted { Layout }
 import ../rules/reading { Problem, Reading }
+import ../rules/recipe { Side }
 import ../work
 
 const problems_listed = 5
@@ -103,11 +105,15 @@ view Arrangement() {
 view Receipt(reading: Reading) {
   live sum = reading.entries.sum(entry => entry.count)
   live repeats = reading.repeats()
+  live left_out = Side.all.flat_map(side => left_out_of(reading.entries, work.recipe, side))
 
   <div class="stack receipt" role="status">
     <p>
       "Read {reading.entries.size.with_noun("count", "counts")}, adding up to {@sum.with_commas()}."
     </p>
+    if not @left_out.is_empty() {
+      <p class="alert">"Left out of the table: {@left_out.join(", ")}. See Labels."</p>
+    }
     if reading.blank_cells > 0 {
       <p class="alert">
         "Took {reading.blank_cells.with_noun("blank cell", "blank cells")} as zero."

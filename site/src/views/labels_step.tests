@@ -55,6 +55,7 @@ test "a column can be left out and brought back" {
 
 test "pasted totals aren't counted twice" {
   tab = open_with("{survey}\nTotal,80,190,129\nCounty,80,190,129")
+  expect tab.is_visible("Left out of the table: Total. See Labels.")
   tab.click("Next: Labels")
   expect tab.is_visible("Total is left out")
   tab.click("Leave out County")
