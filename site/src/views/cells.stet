@@ -31,6 +31,7 @@ pub view Cells(table: Protected, selected: Spot?, on.choose: Spot) {
 
   <data_table.Table
     table={@sheet}
+    id="cells"
     label="Counts under review"
     cards={false}
     class="cells pin-first"
@@ -58,6 +59,15 @@ pub view Cells(table: Protected, selected: Spot?, on.choose: Spot) {
       </tr>
     }
   </data_table.Table>
+}
+
+// Only the rows near the screen are drawn, so the row has to be fetched before its cell exists.
+pub action bring_into_view(spot: Spot) {
+  restart if running
+
+  Window.reveal_row("cells", "{spot.row}")
+  await next_draw()
+  Window.scroll_into_view("cell-{spot.row}-{spot.column}")
 }
 
 fn count_column(at: Int, heading: Str) -> data_table.Column {

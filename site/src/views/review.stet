@@ -21,7 +21,7 @@ pub view Review(table: Protected) {
 
   fn choose(spot: Spot) {
     @chosen = table.grid.place_of(spot)
-    Window.scroll_into_view("cell-{spot.row}-{spot.column}")
+    cells.bring_into_view(spot)
   }
 
   <div class="row">
