@@ -1,5 +1,6 @@
 // The whole way from what was read to what may be published.
 import ./by_hand { spots_by_hand }
+import ./grid { has_shape }
 import ./protect { Protected, protect }
 import ./published { Published, publish }
 import ./reading { Reading }
@@ -17,6 +18,10 @@ pub type Obstacle =
 
 // `table` is private, and `published` is what readers get.
 pub type Outcome { pub readonly table: Protected, pub readonly published: Published }
+  claim has_shape(@published.cells, @table.grid.rows, @table.grid.columns)
+  claim every r, row in @published.cells {
+    every c, cell in row { (cell is none) == (@table.marks[r][c] != :shown) }
+  }
 
 pub fn run(reading: Reading, recipe: Recipe) -> Outcome fails Obstacle {
   claim if succeeds { reading.problems.is_empty() }
@@ -58,6 +63,8 @@ spec fn is_exact(table: Published, entries: [Entry]) -> Bool {
 
 // Gives each entry its categories in place of its spellings.
 fn regroup(entries: [Entry], recipe: Recipe) -> List<Entry> {
+  claim result == entries.filter_map(entry => regrouped_entry(entry, recipe))
+
   // Nobody is lost or counted twice, apart from those whose label is left out.
   claim result.sum(entry => entry.count)
     == entries.sum(entry => if is_left_out(entry, recipe) { 0 } else { entry.count })
@@ -70,6 +77,11 @@ fn regroup(entries: [Entry], recipe: Recipe) -> List<Entry> {
   }
 
   regrouped
+}
+
+spec fn regrouped_entry(entry: Entry, recipe: Recipe) -> Entry? {
+  row = try recipe.rows.category_of(entry.row)
+  Entry { ..entry, row, column: try recipe.columns.category_of(entry.column) }
 }
 
 spec fn is_left_out(entry: Entry, recipe: Recipe) -> Bool {

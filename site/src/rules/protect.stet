@@ -16,6 +16,7 @@ pub type Protected {
     every c, mark in row { (mark == :small) == (0 < @grid.counts[r][c] < @threshold) }
   }
   claim is_covered(@grid, @marks)
+  claim has_no_spare_cover(@grid, @marks)
 
 // No row or column that has a total has exactly one hidden cell.
 pub spec fn is_covered(grid: Grid, marks: Marks) -> Bool {
@@ -25,6 +26,20 @@ pub spec fn is_covered(grid: Grid, marks: Marks) -> Bool {
     and every c in 0..grid.columns.size() {
       if grid.rows.has_total { marks.count(row => row[c] != :shown) != 1 }
     }
+}
+
+// Hiding everything would keep the other rules too, so this one keeps the table useful.
+pub spec fn has_no_spare_cover(grid: Grid, marks: Marks) -> Bool {
+  every r in 0..grid.rows.size() {
+    every c in 0..grid.columns.size() { not is_spare(grid, marks, r, c) }
+  }
+}
+
+// Cover is spare unless it's one of just two hidden cells in a line that has a total.
+pub spec fn is_spare(grid: Grid, marks: Marks, r: Int, c: Int) -> Bool {
+  marks[r][c] == :cover
+    and not (grid.columns.has_total and marks[r].count(mark => mark != :shown) == 2)
+    and not (grid.rows.has_total and marks.count(row => row[c] != :shown) == 2)
 }
 
 pub fn Protected.mark_at(self, spot: Spot) -> Mark { @marks[spot.row][spot.column] }
@@ -48,6 +63,15 @@ pub fn Protected.hidden_spots(self) -> List<Spot> {
 
 pub fn protect(take grid: Grid, threshold: Threshold, by_hand: Set<Spot> = Set()) -> Protected {
   claim identical(result.grid, old grid) and result.threshold == threshold
+  claim every row, marks in result.marks {
+    every column, mark in marks {
+      (mark == :by_hand)
+        == (by_hand.has(Spot { row, column })
+          and mark != :small
+          and result.grid.counts[row][column] != 0)
+    }
+  }
+
   claim terminates
 
   var marks = first_marks(grid, threshold, by_hand)
@@ -114,15 +138,23 @@ fn lone_line(grid: Grid, marks: Marks) -> Line? {
 fn drop_spare_cover(grid: Grid, edit marks: Marks) {
   proved require has_shape(marks, grid.rows, grid.columns) and is_covered(grid, marks)
   claim has_shape(marks, grid.rows, grid.columns) and differ_only_in_cover(old marks, marks)
-  claim is_covered(grid, marks)
+  claim is_covered(grid, marks) and has_no_spare_cover(grid, marks)
 
   for row in 0..grid.rows.size() {
     invariant has_shape(marks, grid.rows, grid.columns) and differ_only_in_cover(old marks, marks)
     invariant is_covered(grid, marks)
+    invariant every r in 0..row {
+      every c in 0..grid.columns.size() { not is_spare(grid, marks, r, c) }
+    }
 
     for column in 0..grid.columns.size() {
       invariant has_shape(marks, grid.rows, grid.columns) and differ_only_in_cover(old marks, marks)
       invariant is_covered(grid, marks)
+      invariant every r in 0..row {
+        every c in 0..grid.columns.size() { not is_spare(grid, marks, r, c) }
+      }
+
+      invariant every c in 0..column { not is_spare(grid, marks, row, c) }
 
       if marks[row][column] == :cover and not is_needed(grid, marks, Spot { row, column }) {
         marks[row][column] = :shown
