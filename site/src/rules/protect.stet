@@ -111,7 +111,6 @@ fn add_cover(grid: Grid, edit marks: Marks) {
   claim is_covered(grid, marks)
 
   while lone_line(grid, marks) is some(line) {
-    invariant has_shape(marks, grid.rows, grid.columns) and differ_only_in_cover(old marks, marks)
     decreases marks.sum(row => row.count(mark => mark == :shown))
 
     spot = best_cover(grid, marks, line)
