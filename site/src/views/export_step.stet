@@ -7,6 +7,8 @@ import ../rules/published { Published }
 import ../work
 import ./recipe_files { RecipeFiles }
 
+const columns_on_paper = 14
+
 pub view ExportStep() {
   <h2>"Export"</h2>
   if work.attempt is :ready(outcome) {
@@ -47,6 +49,11 @@ view ForPublication(table: Published) {
       <button on.click={copy_table(table)}><Icon name={icons.clipboard}/>"Copy"</button>
       <button on.click={Window.print()}><Icon name={icons.printer}/>"Print"</button>
     </div>
+    if table.columns.size() > columns_on_paper {
+      <small class="muted">
+        "This is wide for paper. Check the print preview for lost columns."
+      </small>
+    }
   </section>
 }
 

@@ -15,6 +15,7 @@ test "the preview, the file and the copy are the same table" {
   tab = open_with(survey)
   tab.click("Export")
   expect tab.texts(css("figcaption")) == ["Counts by District"]
+  expect tab.is_visible("No count below 5 is printed, apart from zero.")
   tab.type("Title of the table", "Workers in 2026")
   expect rows(tab, ".paper") == expected and tab.texts(css("figcaption")) == ["Workers in 2026"]
 

@@ -4,6 +4,7 @@ import ../rules/pipeline { Obstacle, Outcome, max_cells }
 import ../work
 import ./hidden_list { HiddenList }
 import ./paper { Paper }
+import ./promise { Promise }
 import ./review { Review }
 
 pub table Sheet | label: Str {
@@ -46,6 +47,7 @@ view Sheets(outcome: Outcome) {
       corner={work.reading.row_title}
       class.print-only={@showing != :published}
     />
+    <Promise threshold={outcome.published.threshold}/>
   </tabs.Panel>
 }
 

@@ -6,7 +6,6 @@ import ../rules/protect { Protected }
 import ../work
 import ./cells { Cells }
 import ./inspector { Inspector }
-import ./promise { Promise }
 
 // This outlasts the view, which goes whenever a line of the counts is half typed.
 var chosen: Place? = none
@@ -40,7 +39,6 @@ pub view Review(table: Protected) {
       <Hint/>
     }
   </div>
-  <Promise threshold={table.threshold}/>
 }
 
 view Hint() {
