@@ -61,3 +61,10 @@ test "pasted totals aren't counted twice" {
   tab.click("Leave out County")
   expect rows(tab)[4..] == ["Total,80,190,129,399"]
 }
+
+test "a double click doesn't also answer the suggestion that moves up" {
+  tab = open_tab("/")
+  tab.click("Next: Labels")
+  tab.double_click("Map Harbor Quay to Harbour Quay")
+  expect tab.count(css(".strays li")) == 2
+}
