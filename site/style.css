@@ -173,7 +173,7 @@ body { background: var(--desk) }
 }
 
 @media print {
-  body { background: none }
+  :root, body { background: white; color: black }
   .result { padding: 0 }
   body :not(.paper, .paper *, :has(.paper)) { display: none !important }
 }

@@ -13,11 +13,12 @@
 /* The package can't measure cells that it doesn't draw, so the browser sizes the columns. */
 .cells :global(table) { table-layout: auto !important; width: 100% !important; min-width: 0 !important }
 .cells :global(:is(col, th)) { width: auto !important; min-width: 0 !important }
-.cells :global(thead th) { padding-inline: 0.6rem; color: var(--foreground); font-weight: 600 }
+.cells :global(thead th) { padding-inline: 0.35rem; color: var(--foreground); font-weight: 600 }
 
-.cells :is(td, th) { height: 2rem; padding: 0 0.6rem; border-bottom: 1px solid var(--border) }
+.cells :is(td, th) { height: 2rem; padding: 0 0.35rem; border-bottom: 1px solid var(--border) }
 .cells th { color: var(--foreground); white-space: nowrap }
 .cells td { padding: 0 }
+.cells :global(tr > th:first-child) { padding-left: 0.6rem }
 .cells .zero { color: var(--muted-foreground) }
 .cells :is(td.total, .total > *) { font-weight: 600; background: var(--muted) }
 .cells tr td.in-line { background: color-mix(in srgb, var(--primary) 9%, var(--card)) }
@@ -27,7 +28,7 @@
   width: 100%;
   height: 100%;
   min-height: 0;
-  padding: 0 0.6rem;
+  padding: 0 0.35rem;
   border-radius: 3px;
   font: inherit;
   font-variant-numeric: tabular-nums;

@@ -1,6 +1,6 @@
 .paper {
   margin: 0;
-  padding: clamp(1rem, 3vw, 2.5rem);
+  padding: clamp(1rem, 2vw, 2.5rem);
   background: var(--card);
   box-shadow: 0 1px 2px rgb(0 0 0 / 0.15), 0 6px 24px rgb(0 0 0 / 0.07);
   font-family: var(--font-heading);
@@ -12,7 +12,7 @@ table { width: 100%; margin: 0; border-block: 2px solid; border-collapse: collap
 
 th, td {
   height: auto;
-  padding: 0.25rem 0.45rem;
+  padding: 0.25rem 0.35rem;
   border: 0;
   color: inherit;
   font-size: 0.95rem;

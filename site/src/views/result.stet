@@ -21,7 +21,7 @@ pub view Result() {
   <section class="result" aria-label="The table">
     match work.attempt {
       :ready(outcome) => <Sheets outcome={outcome}/>
-      :blocked(obstacle) => <p class="empty" role="status">{explain(obstacle)}</p>
+      :blocked(obstacle) => <NoTable obstacle={obstacle}/>
     }
   </section>
 }
@@ -49,6 +49,24 @@ view Sheets(outcome: Outcome) {
     />
     <Promise threshold={outcome.published.threshold}/>
   </tabs.Panel>
+}
+
+view NoTable(obstacle: Obstacle) {
+  <div class="no-table">
+    <p role="status">{explain(obstacle)}</p>
+    if obstacle is :no_counts | :unread_lines(_) {
+      <div class="layouts">
+        <figure>
+          <figcaption>"The page reads a list"</figcaption>
+          <pre>"District,Occupation,Workers\nNorth,Nurse,120\nNorth,Miner,3"</pre>
+        </figure>
+        <figure>
+          <figcaption>"or a whole table"</figcaption>
+          <pre>"District,Nurse,Miner\nNorth,120,3\nSouth,85,14"</pre>
+        </figure>
+      </div>
+    }
+  </div>
 }
 
 fn explain(obstacle: Obstacle) -> Text {
