@@ -15,6 +15,11 @@ test "one cell covers a row and a column at once where it can" {
   expect pattern(protect(grid, 5)) == "sc.. cs.. .... ...."
 }
 
+test "a larger cell is given up if that saves a total" {
+  grid = grid_of([[2, 50], [6, 0], [70, 80]])
+  expect pattern(protect(grid, 5)) == "sc. ... cc. ..."
+}
+
 test "a small total is hidden, and so is another total to cover it" {
   grid = grid_of([[1, 2], [30, 40], [50, 60]])
   expect pattern(protect(grid, 5)) == "sss ccc ... ..."

@@ -49,6 +49,7 @@ test "a count that can still be worked out is flagged, and can be patched" {
 
   tab.click("Also hide North / C and South / C")
   expect rows(tab)[1] == "North,Too small,Too small,Hidden by hand,32"
+  expect rows(tab)[2] == "South,Hidden by hand,Cover,Hidden by hand,110"
   expect tab.count(css(".leak, .leaks")) == 0
 
   // The warning has gone, but the page promises no more than it did.

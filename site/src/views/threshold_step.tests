@@ -44,3 +44,9 @@ test "with no totals, nothing needs cover" {
   tab.click("Column totals")
   expect rows(tab)[1..] == ["North,Too small,50,9", "East,70,80,90", "South,8,60,30"]
 }
+
+test "each threshold's cost includes what's hidden by hand" {
+  tab = open_with("District,A,B\nNorth,40,50\nEast,70,80")
+  for button in ["North / A: 40", "Hide this cell", "Threshold"] { tab.click(button) }
+  expect tab.texts(css(".cost .figure")) == ["4 hidden", "4 hidden", "4 hidden", "4 hidden"]
+}
