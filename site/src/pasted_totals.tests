@@ -1,0 +1,108 @@
+// What the page does with totals and subtotals that are pasted among the counts.
+import test_tabs { BrowserTab, role }
+import ./helpers { open_with }
+
+with test_tabs
+
+const regions = """
+  District,Nurse,Miner,Cook
+  North,3,20,9
+  East,30,20,9
+  Upland total,33,40,18
+  South,30,20,7
+  West,6,7,8
+  Lowland total,36,27,15
+  """
+
+fn download(tab: BrowserTab, button: Str) -> List<Text> {
+  tab.click(role(:tab, "Export"))
+  tab.click(button)
+  file = tab.downloads().last() else panic("there should be a file")
+  file.text().lines().map(line => "{line}")
+}
+
+// The published file, without its title and its footnote.
+fn published(tab: BrowserTab) -> List<Text> {
+  lines = download(tab, "Download CSV")
+  lines[1..lines.size - 1]
+}
+
+test "subtotal rows change nothing in the published file, and the page names them" {
+  tab = open_with(regions)
+  expect published(tab) == [
+    "District,Nurse,Miner,Cook,Total",
+    "North,x,20,x,32",
+    "East,30,20,9,59",
+    "South,30,20,7,57",
+    "West,x,7,x,21",
+    "Total,69,67,33,169",
+  ]
+
+  plain = open_with(regions.lines().filter(line => not line.contains("total")).join("\n"))
+  expect download(tab, "Download CSV") == download(plain, "Download CSV")
+  tab.click("Counts")
+  expect tab.is_visible("Left out of the table: Upland total, Lowland total. See Labels.")
+}
+
+test "the audit sheet accounts for subtotals" {
+  lines = download(open_with(regions), "Download audit sheet")
+  expect lines.filter(line => line.starts_with("Sum ") or line.contains("Left out")) == [
+    "Sum pasted,338",
+    "Sum left out,169",
+    "Sum in the table,169",
+    "Rows,Upland total,Left out",
+    "Rows,Lowland total,Left out",
+  ]
+}
+
+test "a subtotal can be brought back, and that can be undone" {
+  tab = open_with(regions)
+  tab.click("Next: Labels")
+  tab.click("Bring back Upland total")
+  expect published(tab).last() == "Total,102,107,51,260"
+  tab.click("Undo")
+  expect published(tab).last() == "Total,69,67,33,169"
+}
+
+test "a subtotal column isn't published" {
+  tab = open_with(
+    "District,Nurse,Doctor,Health (SUBTOTAL),Miner\nNorth,10,20,30,40\nSouth,50,60,110,70"
+  )
+  expect published(tab) == [
+    "District,Nurse,Doctor,Miner,Total",
+    "North,10,20,40,70",
+    "South,50,60,70,180",
+    "Total,60,80,110,250",
+  ]
+}
+
+test "a list's subtotal is left out, and names that only look like totals are kept" {
+  tab = open_with(
+    "District,Job,People\nTotalton,Nurse,12\nAll Saints,Nurse,20\nTotal: Upland,Nurse,32"
+  )
+  expect published(tab)[1..] == ["Totalton,12,12", "All Saints,20,20", "Total,32,32"]
+  tab.click("Counts")
+  expect tab.is_visible("Left out of the table: Total: Upland. See Labels.")
+}
+
+test "a band can't be named as a subtotal" {
+  tab = open_with(regions)
+  tab.click("Bands")
+  for name in ["North", "East"] { tab.click(role(:checkbox, name)) }
+  tab.type("Name of the band", "Hill total")
+  expect tab.is_disabled("Merge these 2")
+  expect tab.is_visible("Readers would take “Hill total” for a total.")
+  tab.type("Name of the band", "Hill")
+  tab.click("Merge these 2")
+  expect published(tab)[1..]
+    == ["Hill,33,40,18,91", "South,30,20,7,57", "West,6,7,8,21", "Total,69,67,33,169"]
+}
+
+test "a label can't be renamed as a subtotal" {
+  tab = open_with(regions)
+  tab.click("Next: Labels")
+  tab.click("Change North")
+  tab.type("Count it as", "Hill total")
+  tab.press("enter")
+  expect tab.is_visible("Readers would take “Hill total” for a total.")
+}
