@@ -1,0 +1,97 @@
+// Generated pastes that have totals among their counts. Each label is built from its words, so the
+// tests know which are totals without asking the code.
+import ./bands { problem_with_band }
+import ./labels { left_out_of, problem_with_name }
+import ./pasted { Layout }
+import ./pipeline { run }
+import ./reading { read_counts }
+import ./recipe { Recipe }
+import ./tables { Few, Length }
+
+table Word      | text: Str    | is_total: Bool {
+  total         | "total"      | true
+  totals        | "Totals"     | true
+  subtotal      | "SUBTOTAL"   | true
+  subtotals     | "SubTotals"  | true
+  place         | "Upland"     | false
+  saints        | "All Saints" | false
+  letter_after  | "Totalton"   | false
+  letter_before | "teetotal"   | false
+  accent_after  | "totalé"     | false
+  digit_after   | "Subtotal2"  | false
+  digit_before  | "२total"     | false
+}
+
+table Gap    | text: Str {
+  space      | " "
+  hyphen     | "-"
+  underscore | "_"
+  colon      | ": "
+  bracket    | " ("
+  dash       | "—"
+}
+
+data Name { first: Word, second: (Gap, Word)? }
+
+fn Name.text(self) -> Text {
+  (gap, word) = @second else return @first.text
+  "{@first.text}{gap.text}{word.text}"
+}
+
+fn Name.is_total(self) -> Bool {
+  @first.is_total or (@second is some((_, word)) and word.is_total)
+}
+
+data Paste { rows: [Name; 5], columns: [Name; 5], width: Length, counts: [Few; 25], layout: Layout }
+
+fn Paste.text(self, has_totals: Bool = true) -> Text {
+  rows = List.filled_by(5, r => r).filter(r => has_totals or not @rows[r].is_total())
+  columns = List.filled_by(@width, c => c).filter(c => has_totals or not @columns[c].is_total())
+  var text: Text = match @layout {
+    :list => "District,Job,People"
+    :bare_list => ""
+    :cross_table => "District" + columns.map(c => ",{@columns[c].text()}").join("")
+  }
+
+  for r in rows {
+    if @layout == :cross_table { text += "\n{@rows[r].text()}" }
+    for c in columns {
+      if @layout != :cross_table { text += "\n{@rows[r].text()},{@columns[c].text()}" }
+      text += ",{@counts[r * 5 + c]}"
+    }
+  }
+
+  text
+}
+
+fn published(text: Str, layout: Layout? = none) -> Text? {
+  outcome = run(read_counts(text, layout), Recipe {}) catch _ { return none }
+  outcome.published.to_sheet("", "", ',')
+}
+
+test "rows and columns of totals change nothing in the published table" (paste: Paste) {
+  expect published(paste.text(), paste.layout)
+    == published(paste.text(has_totals: false), paste.layout)
+}
+
+fn totals_among(names: [Name]) -> Set<Text> {
+  Set.of(names.filter(name => name.is_total()).map(name => name.text()))
+}
+
+test "the totals are reported as left out, and nothing else is" (paste: Paste) {
+  entries = read_counts(paste.text(), paste.layout).entries
+  expect Set.of(left_out_of(entries, Recipe {}, :rows)) == totals_among(paste.rows)
+  expect Set.of(left_out_of(entries, Recipe {}, :columns))
+    == totals_among(paste.columns[..paste.width])
+}
+
+test "a new name is refused just if it's a total's" (name: Name) {
+  expect (problem_with_name(name.text()) is not none) == name.is_total()
+  expect (problem_with_band(name.text(), []) is not none) == name.is_total()
+}
+
+test "All is a total only by itself" {
+  expect published("North,Nurse,9\n{each("All", "ALL", "all")},Nurse,9")
+    == published("North,Nurse,9")
+  expect problem_with_name(each("All ages", "Overall", "All.")) is none
+}
