@@ -1,5 +1,5 @@
 // What the page does with totals and subtotals that are pasted among the counts.
-import test_tabs { BrowserTab, role }
+import test_tabs { BrowserTab, css, role }
 import ./helpers { open_with }
 
 with test_tabs
@@ -31,10 +31,10 @@ test "subtotal rows change nothing in the published file, and the page names the
   tab = open_with(regions)
   expect published(tab) == [
     "District,Nurse,Miner,Cook,Total",
-    "North,x,20,x,32",
+    "North,x,x,9,32",
     "East,30,20,9,59",
     "South,30,20,7,57",
-    "West,x,7,x,21",
+    "West,x,x,8,21",
     "Total,69,67,33,169",
   ]
 
@@ -105,4 +105,10 @@ test "a label can't be renamed as a subtotal" {
   tab.type("Count it as", "Hill total")
   tab.press("enter")
   expect tab.is_visible("Readers would take “Hill total” for a total.")
+}
+
+test "a subtotal under another name is a category, as the Counts step says" {
+  tab = open_with(regions.replace("Upland total", "Upland"))
+  expect tab.has_text(css(".step"), "plain “Upland”, counts as a category unless you leave it out.")
+  expect published(tab).last() == "Total,102,107,51,260"
 }

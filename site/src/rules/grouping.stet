@@ -1,6 +1,7 @@
 // How the rows, or the columns, get their names. Each pasted *spelling* counts as a *label*, and
 // each label is a *category* of the table, unless it has been merged with others into a *band*.
 import json { Json }
+import unicode
 
 pub type Fate = counts_as(Text) | left_out
 pub Fate is Json
@@ -10,11 +11,14 @@ pub Fate is Json
 pub data Grouping { fates: Map<Text, Fate> = Map(), bands: Map<Text, Text> = Map() }
 pub Grouping is Json
 
-const names_for_totals: List<Text> = [
-  "total", "totals", "grand total", "subtotal", "sub-total", "all",
-]
+pub fn is_name_for_total(name: Str) -> Bool {
+  lower = name.lower_ascii()
 
-pub fn is_name_for_total(name: Str) -> Bool { names_for_totals.has(name.lower_ascii()) }
+  // This runs for every count, so most names should be settled without splitting them.
+  if not lower.contains("total") { return lower == "all" }
+  words = unicode.split_where(lower, c => not unicode.is_letter(c) and not unicode.is_digit(c))
+  words.any(word => word is "total" | "totals" | "subtotal" | "subtotals")
+}
 
 // A pasted total is left out unless someone says otherwise, since it would count everyone twice.
 pub fn Grouping.label_of(self, spelling: Str) -> Text? {

@@ -49,13 +49,17 @@ pub view CountsStep() {
   if work.is_example {
     <p class="muted">"These counts are made up. Try each step on them, or paste over them."</p>
   }
-  if work.text.is_blank() { return }
-  <Arrangement/>
-  if work.reading.problems.is_empty() {
-    <Receipt reading={work.reading}/>
-  } else {
-    <Problems problems={work.reading.problems}/>
+  if not work.text.is_blank() {
+    <Arrangement/>
+    if work.reading.problems.is_empty() {
+      <Receipt reading={work.reading}/>
+    } else {
+      <Problems problems={work.reading.problems}/>
+    }
   }
+  <p class="muted">
+    "A subtotal that isn't called a total, such as plain “Upland”, counts as a category unless you leave it out."
+  </p>
 }
 
 fn take_paste(paste: TextEvent) {
