@@ -95,3 +95,15 @@ test "All is a total only by itself" {
     == published("North,Nurse,9")
   expect problem_with_name(each("All ages", "Overall", "All.")) is none
 }
+
+test "a total doesn't turn a list of codes into a table" {
+  codes = "North,21,7\nNorth,22,9"
+  expect published("Area,Code,N\n{codes}\nTotal,All,16") == published("Area,Code,N\n{codes}", :list)
+  expect published("Total,All,36\nEast,21,20\n{codes}")
+    == published("East,21,20\n{codes}", :bare_list)
+}
+
+test "a total doesn't turn a table of one column into a list" {
+  expect published("District,Nurse,Total\nNorth,3,3\nNorth,20,20")
+    == published("District,Nurse\nNorth,3\nNorth,20")
+}
