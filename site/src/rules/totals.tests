@@ -107,3 +107,45 @@ test "a total doesn't turn a table of one column into a list" {
   expect published("District,Nurse,Total\nNorth,3,3\nNorth,20,20")
     == published("District,Nurse\nNorth,3\nNorth,20")
 }
+
+// Only a paste that's three cells wide can be read in more than one way.
+table Top        | text: Str {
+  missing        | ""
+  people         | "Area,Code,People"
+  total          | "Area,Code,Total"
+  years          | "Area,2025,2026"
+  total_by_years | "Total staff,2025,2026"
+  no_corner      | ",Men,Women"
+}
+
+type Area = north | east | south | upland_total
+
+table Middle | text: Str {
+  number     | "21"
+  job        | "Nurse"
+  blank      | ""
+  total      | "All"
+}
+
+data Line { area: Area, middle: Middle, count: Few }
+
+fn guessed_layout(top: Top, lines: [Line]) -> Layout {
+  body = lines.map(line => "\n{line.area.name},{line.middle.text},{line.count}")
+  read_counts("{top.text}{body.join("")}\nnorth,22,9").layout
+}
+
+test "lines of totals don't change the guess at the layout" (top: Top, lines: List<Line>) {
+  plain = lines.filter(line => line.area != :upland_total and line.middle != :total)
+  expect guessed_layout(top, lines) == guessed_layout(top, plain)
+}
+
+test "a lone column's total changes nothing, on either side of it" (rows: List<(Area, Few?)>) {
+  var plain = "Area,Nurse", totaled: Text = each("Area,Nurse,Grand total", "Area,All,Nurse")
+  for (area, count) in rows {
+    cell = count.map(people => "{people}") else ""
+    plain += "\n{area.name},{cell}"
+    totaled += "\n{area.name},{cell},{count else 0}"
+  }
+
+  expect published(totaled) == published(plain)
+}
