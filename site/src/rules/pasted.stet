@@ -1,6 +1,7 @@
 // Splits pasted text into cells, and works out how they're laid out.
 import csv
 import unicode
+import ./grouping { is_name_for_total }
 import ./tally { Count }
 
 pub table Layout | label: Str {
@@ -51,13 +52,52 @@ pub fn parse_count(text: Str) -> Count? {
   Count.of(try groups.join("").parse_digits(10))
 }
 
+pub fn is_year(number: Int) -> Bool { 1900 <= number <= 2100 }
+
 pub fn guess_layout(records: [Record]) -> Layout {
   first = records.first() else return :list
-  if first.cells.size != 3 { return :cross_table }
+  if first.cells.size != 3 or first.cells[0].is_empty() { return :cross_table }
   rest = records[1..].filter(record => record.cells.size == 3)
-  if first.cells[0].is_empty() or has_two_columns_of_counts(rest) { return :cross_table }
+  if has_two_columns_of_counts(rest) and is_middle_added_up(rest) { return :cross_table }
+  sample = rest_without_totals(first, rest)
+  if has_two_columns_of_counts(sample) or is_column_and_total(first, sample) { return :cross_table }
   if is_heading(first, rest) { :list } else { :bare_list }
 }
+
+// Nobody adds up codes, so such totals show that the middle column is counts, which mustn't be
+// printed as labels. Subtotals and a grand total would each add it up once.
+fn is_middle_added_up(records: [Record]) -> Bool {
+  var totals = 0, others = 0
+  for record in records {
+    number = parse_count(record.cells[1]) else continue
+    if is_line_of_totals(record) { totals += number } else { others += number }
+  }
+
+  0 < others <= totals and totals % others == 0
+}
+
+// The lines that would follow the first if no totals had been pasted, so that they can't sway the
+// guess. If there are only totals, they're all that there is to go by.
+fn rest_without_totals(first: Record, rest: [Record]) -> List<Record> {
+  plain = rest.filter(record => not is_line_of_totals(record))
+  if plain.is_empty() { return rest }
+  has_count = parse_count(first.cells[2]) is some(number) and not is_year(number)
+  if has_count and is_line_of_totals(first) { plain[1..] } else { plain }
+}
+
+fn is_line_of_totals(record: Record) -> Bool {
+  record.cells[..2].any(label => is_name_for_total(label))
+}
+
+// A list's counts can be headed "Total" too, but they wouldn't repeat the column beside them.
+fn is_column_and_total(top: Record, records: [Record]) -> Bool {
+  top.cells[1..].any(label => is_name_for_total(label))
+    and not records.is_empty()
+    and records.all(record => zero_if_blank(record.cells[1]) == zero_if_blank(record.cells[2]))
+}
+
+// A pivot table leaves a cell blank when nobody is in it.
+pub fn zero_if_blank(cell: Str) -> Str { if cell.is_empty() { "0" } else { cell } }
 
 // Numbers in the middle column could also be a list's codes, but then its first labels would
 // repeat.

@@ -1,6 +1,6 @@
 // Turns pasted text into entries. A line that can't be read is reported and never skipped, since
 // every total would be wrong without it.
-import ./pasted { Layout, Record, guess_layout, parse_count, split_records }
+import ./pasted { Layout, Record, guess_layout, is_year, parse_count, split_records, zero_if_blank }
 import ./tally { Entry }
 
 pub data Problem { line: Int, message: Text }
@@ -88,21 +88,14 @@ fn Reading.add_table(edit self, top: Record, records: [Record]) {
 // If a table was pasted without its labels, its first counts would be printed in their place.
 fn looks_like_counts(top: Record) -> Bool {
   numbers = top.cells[1..].filter_map(label => parse_count(label))
-  are_years = numbers.all(number => 1900 <= number <= 2100)
+  are_years = numbers.all(number => is_year(number))
   not top.cells[0].is_empty() and numbers.size == top.cells.size - 1 and not are_years
 }
 
-// A pivot table leaves a cell blank when nobody is in it.
 fn Reading.add_table_row(edit self, top: Record, record: Record) {
   for at in 1..record.cells.size {
-    is_blank = record.cells[at].is_empty()
-    if is_blank { @blank_cells += 1 }
-    @add_entry(
-      record.line,
-      record.cells[0],
-      top.cells[at],
-      if is_blank { "0" } else { record.cells[at] },
-    )
+    if record.cells[at].is_empty() { @blank_cells += 1 }
+    @add_entry(record.line, record.cells[0], top.cells[at], zero_if_blank(record.cells[at]))
   }
 }
 

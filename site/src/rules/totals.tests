@@ -149,3 +149,25 @@ test "a lone column's total changes nothing, on either side of it" (rows: List<(
 
   expect published(totaled) == published(plain)
 }
+
+test "a table of nothing but totals is still a table, so that they can be brought back" {
+  expect read_counts("Area,Men,Women\nUpland total,21,7\nLowland total,8,9").layout == :cross_table
+}
+
+test "a line that can't be read still stops the table, though it's a total or only a total shows it" {
+  expect published("North,Nurse,9\n{each("Total,,9", "Upland total,Nurse,n/a")}") is none
+  expect published("East,Nurse,n/a\nEast,Total,20\nNorth,Miner,9") is none
+}
+
+test "a column that its totals add up isn't taken for codes, which would be printed" {
+  body = each(
+    "Men,3,20\nWomen,30,20\nUpland total,33,40\nMen,30,20\nWomen,6,7\nLowland total,36,27",
+    "North,3,20\nNorth,4,5\nUpland total,7,25\nTotal,7,25",
+    "North,,7\nEast,3,8\nTotal,3,15",
+  )
+  expect read_counts("Group,Nurse,Miner\n{body}").layout == :cross_table
+}
+
+test "a total for each code doesn't turn one district's list into a table" {
+  expect read_counts("Area,Code,N\nNorth,21,7\nNorth,22,9\nTotal,21,7\nTotal,22,9").layout == :list
+}
