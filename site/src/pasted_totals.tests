@@ -112,3 +112,18 @@ test "a subtotal under another name is a category, as the Counts step says" {
   expect tab.has_text(css(".step"), "plain “Upland”, counts as a category unless you leave it out.")
   expect published(tab).last() == "Total,102,107,51,260"
 }
+
+test "a label whose only counts are under a total is named too" {
+  tab = open_with("District,Job,People\nNorth,Nurse,12\nWest,Total quality,40")
+  expect tab.texts(css(".receipt .alert")) == [
+    "Left out of the table: Total quality. See Labels.",
+    "Also left out, with no other counts: West.",
+  ]
+  expect published(tab)[1..] == ["North,12,12", "Total,12,12"]
+  expect download(tab, "Download audit sheet").filter(line => line.contains("Left out"))
+    == ["Rows,West,Left out with all its counts", "Columns,Total quality,Left out"]
+
+  for button in ["Labels", "Columns", "Bring back Total quality", "Counts"] { tab.click(button) }
+  expect tab.texts(css(".receipt .alert")) == []
+  expect published(tab).has("West,0,40,40")
+}
