@@ -1,5 +1,6 @@
 // Generated pastes that have totals among their counts. Each label is built from its words, so the
 // tests know which are totals without asking the code.
+import ./audit { Audit }
 import ./bands { problem_with_band }
 import ./labels { left_out_of, problem_with_name }
 import ./pasted { Layout }
@@ -170,4 +171,19 @@ test "a column that its totals add up isn't taken for codes, which would be prin
 
 test "a total for each code doesn't turn one district's list into a table" {
   expect read_counts("Area,Code,N\nNorth,21,7\nNorth,22,9\nTotal,21,7\nTotal,22,9").layout == :list
+}
+
+test "each label is either published or audited as left out" (lines: List<Line>, dropped: Area?) {
+  text = lines.map(line => "{line.area.name},{line.middle.name},{line.count}").join("\n")
+  reading = read_counts(text, :bare_list)
+  var recipe = Recipe {}
+  if dropped is some(area) { recipe.rows.leave_out([area.name]) }
+  table = (run(reading, recipe) catch _ { return }).table
+  audit = Audit { title: "", made_at: Clock.now(), reading, recipe, table, published_file: "" }
+  sheet = audit.to_sheet()
+  for entry in reading.entries {
+    expect table.grid.rows.names.has(entry.row) != sheet.contains("Rows,{entry.row},Left out")
+    expect table.grid.columns.names.has(entry.column)
+      != sheet.contains("Columns,{entry.column},Left out")
+  }
 }
