@@ -123,7 +123,7 @@ test "a label whose only counts are under a total is named too" {
   expect download(tab, "Download audit sheet").filter(line => line.contains("Left out"))
     == ["Rows,West,Left out with all its counts", "Columns,Total quality,Left out"]
 
-  for button in ["Labels", "Columns", "Bring back Total quality", "Counts"] { tab.click(button) }
+  for button in ["Labels", "Job", "Bring back Total quality", "Counts"] { tab.click(button) }
   expect tab.texts(css(".receipt .alert")) == []
   expect published(tab).has("West,0,40,40")
 }

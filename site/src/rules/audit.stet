@@ -5,7 +5,7 @@ import fields
 import sha256
 import ./bands { categories_of }
 import ./grid { Spot }
-import ./labels { labels_of, spellings_of }
+import ./labels { labels_of, spellings_of, stranded_of }
 import ./leaks { find_leaks }
 import ./promise { caveat, promises }
 import ./protect { Protected }
@@ -90,6 +90,10 @@ fn Audit.changes(self) -> Rows {
         none => rows.push([side.label, spelling, "Left out"])
         some(label) => if label != spelling { rows.push([side.label, spelling, "Mapped", label]) }
       }
+    }
+
+    for spelling in stranded_of(@reading.entries, @recipe, side) {
+      rows.push([side.label, spelling, "Left out with all its counts"])
     }
 
     for band in categories_of(labels_of(@reading.entries, @recipe, side), grouping) {

@@ -29,6 +29,19 @@ pub fn left_out_of(entries: [Entry], recipe: Recipe, side: Side) -> List<Text> {
   spellings_of(entries, side).filter(spelling => recipe.grouping(side).label_of(spelling) is none)
 }
 
+// A spelling is *stranded* if it's kept, but each of its counts goes with a label on the other side
+// that's left out. So it isn't in the table either.
+pub fn stranded_of(entries: [Entry], recipe: Recipe, side: Side) -> List<Text> {
+  var paired = Set<Text>()
+  for entry in entries {
+    if recipe.grouping(side.other()).label_of(side.other().spelling_in(entry)) is none { continue }
+    _ = paired.add(side.spelling_in(entry))
+  }
+
+  unpaired = spellings_of(entries, side).filter(spelling => not paired.has(spelling))
+  unpaired.filter(spelling => recipe.grouping(side).label_of(spelling) is not none)
+}
+
 // Counts a label as another of `labels`, whose band it then shares. Any other name just renames it.
 pub fn relabel(edit grouping: Grouping, label: Label, name: Str, labels: [Label]) {
   if labels.all(other => other.name != name) { grouping.pass_band_on(label.name, name) }

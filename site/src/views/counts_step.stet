@@ -2,7 +2,7 @@
 import icons { Icon }
 import uploads
 import widgets/toasts
-import ../rules/labels { left_out_of }
+import ../rules/labels { left_out_of, stranded_of }
 import ../rules/pasted { Layout }
 import ../rules/reading { Problem, Reading }
 import ../rules/recipe { Side }
@@ -110,6 +110,7 @@ view Receipt(reading: Reading) {
   live sum = reading.entries.sum(entry => entry.count)
   live repeats = reading.repeats()
   live left_out = Side.all.flat_map(side => left_out_of(reading.entries, work.recipe, side))
+  live stranded = Side.all.flat_map(side => stranded_of(reading.entries, work.recipe, side))
 
   <div class="stack receipt" role="status">
     <p>
@@ -117,6 +118,9 @@ view Receipt(reading: Reading) {
     </p>
     if not @left_out.is_empty() {
       <p class="alert">"Left out of the table: {@left_out.join(", ")}. See Labels."</p>
+    }
+    if not @stranded.is_empty() {
+      <p class="alert">"Also left out, with no other counts: {@stranded.join(", ")}."</p>
     }
     if reading.blank_cells > 0 {
       <p class="alert">
