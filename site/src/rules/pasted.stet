@@ -97,7 +97,9 @@ fn is_column_and_total(top: Record, records: [Record]) -> Bool {
 }
 
 // A pivot table leaves a cell blank when nobody is in it.
-pub fn zero_if_blank(cell: Str) -> Str { if cell.is_empty() { "0" } else { cell } }
+pub fn zero_if_blank(cell: Str) -> Str {
+  if cell.is_empty() { "0" } else { cell }
+}
 
 // Numbers in the middle column could also be a list's codes, but then its first labels would
 // repeat.

@@ -1,6 +1,7 @@
 // The whole way from what was read to what may be published.
 import ./by_hand { spots_by_hand }
 import ./grid { has_shape }
+import ./grouping { is_name_for_total }
 import ./protect { Protected, protect }
 import ./published { Published, publish }
 import ./reading { Reading }
@@ -65,6 +66,11 @@ spec fn is_exact(table: Published, entries: [Entry]) -> Bool {
 fn regroup(entries: [Entry], recipe: Recipe) -> List<Entry> {
   claim result == entries.filter_map(entry => regrouped_entry(entry, recipe))
 
+  // The table is made from the same entries as if no totals had been pasted.
+  claim result == entries
+    .filter(entry => not is_pasted_total(entry, recipe))
+    .filter_map(entry => regrouped_entry(entry, recipe))
+
   // Nobody is lost or counted twice, apart from those whose label is left out.
   claim result.sum(entry => entry.count)
     == entries.sum(entry => if is_left_out(entry, recipe) { 0 } else { entry.count })
@@ -82,6 +88,12 @@ fn regroup(entries: [Entry], recipe: Recipe) -> List<Entry> {
 spec fn regrouped_entry(entry: Entry, recipe: Recipe) -> Entry? {
   row = try recipe.rows.category_of(entry.row)
   Entry { ..entry, row, column: try recipe.columns.category_of(entry.column) }
+}
+
+// Its row or its column is named as a total, and nobody has chosen what to do with that label.
+spec fn is_pasted_total(entry: Entry, recipe: Recipe) -> Bool {
+  (is_name_for_total(entry.row) and not recipe.rows.fates.has(entry.row))
+    or (is_name_for_total(entry.column) and not recipe.columns.fates.has(entry.column))
 }
 
 spec fn is_left_out(entry: Entry, recipe: Recipe) -> Bool {
