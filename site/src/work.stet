@@ -5,15 +5,21 @@ import ./rules/by_hand
 import ./rules/grid { Grid, Spot }
 import ./rules/labels { Label, labels_of, relabel }
 import ./rules/leaks { find_leaks }
-import ./rules/pasted { Layout, tidy }
+import ./rules/pasted { Layout, first_line, tidy }
 import ./rules/pipeline { Obstacle, Outcome }
-import ./rules/reading { read_counts }
+import ./rules/reading { Reading, read_counts }
 import ./rules/recipe { Recipe, Side }
 import ./rules/strays { Stray, find_strays }
 
 const example: Str = embed "example.csv"
 
-data Document { text: Text, layout: Layout? = none, title: Text = "", recipe: Recipe = Recipe {} }
+data Document {
+  text: Text,
+  layout: Layout? = none,
+  numbers_are_labels: Bool = false,
+  title: Text = "",
+  recipe: Recipe = Recipe {},
+}
 
 var document = Document { text: example }
 var history = undo.History<Document>.new(max_steps: 100)
@@ -24,13 +30,14 @@ var typing_in: Field? = none
 
 pub live text = @document.text
 live layout = @document.layout
+live numbers_are_labels = @document.numbers_are_labels
 pub live recipe = @document.recipe
 pub live typed_title = @document.title
 pub live title = if @typed_title.is_blank() { @reading.title() } else { tidy(@typed_title) }
 pub live is_example = @text == example
 pub live can_undo = @history.can_undo()
 pub live can_redo = @history.can_redo()
-live as_pasted = read_counts(@text, @layout)
+live as_pasted = Reading { ..read_counts(@text, @layout), numbers_are_labels: @numbers_are_labels }
 live is_swapped = @recipe.is_swapped
 pub live reading = if @is_swapped { @as_pasted.swapped() } else { @as_pasted }
 pub live attempt = attempt_with(@recipe)
@@ -79,10 +86,15 @@ pub fn go_forward() {
   @history.redo(edit @document)
 }
 
-// A layout that was chosen by hand only holds for as long as the first line is the same.
+// What someone has said about how to read the counts only holds while the first line is the same.
 pub fn type_counts(typed: Str) {
-  kept = if typed.cut('\n').0 == @text.cut('\n').0 { @layout } else { none }
-  move_to(Document { ..@document, text: typed, layout: kept }, :counts)
+  var next = Document { ..@document, text: typed }
+  if first_line(typed) != first_line(@text) {
+    next.layout = none
+    next.numbers_are_labels = false
+  }
+
+  move_to(next, :counts)
 }
 
 pub fn type_title(typed: Str) { move_to(Document { ..@document, title: typed }, :title) }
@@ -90,7 +102,14 @@ pub fn type_title(typed: Str) { move_to(Document { ..@document, title: typed }, 
 // The recipe stays, so that it can be used on the next period's counts.
 pub fn replace_counts(counts: Str) { move_to(Document { text: counts, recipe: @recipe }) }
 
-pub fn set_layout(chosen: Layout) { move_to(Document { ..@document, layout: chosen }) }
+pub fn set_layout(chosen: Layout) {
+  move_to(Document { ..@document, layout: chosen, numbers_are_labels: false })
+}
+
+// This fixes the layout too, since another guess would take other numbers for labels.
+pub fn confirm_labels() {
+  move_to(Document { ..@document, layout: @reading.layout, numbers_are_labels: true })
+}
 
 pub fn start_afresh() { move_to(Document { text: "" }) }
 

@@ -35,6 +35,13 @@ fn drop_blank_columns(edit records: List<Record>) {
   }
 }
 
+const between_cells = ascii_set(" \t,;|\"")
+
+// The first line that isn't a blank row, by which one paste is told from another.
+pub fn first_line(text: Str) -> Text {
+  text.lines().first_where(line => not line.trim_chars(between_cells).is_empty()) else ""
+}
+
 // Two labels that differ only in their spaces would look the same on the page.
 pub fn tidy(label: Str) -> Text {
   spaced = unicode.trim(label).replace("\u{a0}", " ").replace("\u{202f}", " ")

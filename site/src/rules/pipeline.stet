@@ -2,11 +2,12 @@
 import ./by_hand { spots_by_hand }
 import ./grid { has_shape }
 import ./grouping { is_name_for_total }
-import ./protect { Protected, protect }
+import ./headings { is_small_number }
+import ./protect { Protected, Threshold, protect }
 import ./published { Published, publish }
 import ./reading { Reading }
 import ./recipe { Recipe }
-import ./tally { Entry, are_distinct, tally, true_count }
+import ./tally { Entry, are_distinct, distinct, tally, true_count }
 
 // A larger table would make each change take seconds.
 pub const max_cells = 20_000
@@ -16,6 +17,7 @@ pub type Obstacle =
   | no_counts
   | all_left_out
   | too_large(rows: Int, columns: Int)
+  | small_headings(List<Text>)
 
 // `table` is private, and `published` is what readers get.
 pub type Outcome { pub readonly table: Protected, pub readonly published: Published }
@@ -33,7 +35,12 @@ pub fn run(reading: Reading, recipe: Recipe) -> Outcome fails Obstacle {
   if reading.entries.is_empty() { fail Obstacle.no_counts }
   entries = regroup(reading.entries, recipe)
   if entries.is_empty() { fail Obstacle.all_left_out }
-  check_size(entries)
+  rows = distinct(entries.map(entry => entry.row))
+  columns = distinct(entries.map(entry => entry.column))
+  if rows.size * columns.size > max_cells { fail Obstacle.too_large(rows.size, columns.size) }
+  if not reading.numbers_are_labels {
+    check_headings(rows + columns + [reading.row_title, reading.column_title], recipe.threshold)
+  }
 
   grid = tally(entries, recipe.totals)
   table = protect(grid, recipe.threshold, spots_by_hand(recipe, grid))
@@ -100,8 +107,7 @@ spec fn is_left_out(entry: Entry, recipe: Recipe) -> Bool {
   recipe.rows.label_of(entry.row) is none or recipe.columns.label_of(entry.column) is none
 }
 
-fn check_size(entries: [Entry]) fails Obstacle {
-  rows = Set.of(entries.map(entry => entry.row)).size
-  columns = Set.of(entries.map(entry => entry.column)).size
-  if rows * columns > max_cells { fail Obstacle.too_large(rows, columns) }
+fn check_headings(headings: [Text], threshold: Threshold) fails Obstacle {
+  small = headings.filter(heading => is_small_number(heading, threshold))
+  if not small.is_empty() { fail Obstacle.small_headings(distinct(small)) }
 }

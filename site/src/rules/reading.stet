@@ -12,6 +12,8 @@ pub data Reading {
   entries: List<Entry> = [],
   problems: List<Problem> = [],
   blank_cells: Int = 0,
+  // Whether someone has confirmed that the numbers among the labels aren't counts.
+  numbers_are_labels: Bool = false,
 }
 
 // Without a `layout`, it guesses.

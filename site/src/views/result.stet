@@ -13,6 +13,8 @@ pub table Sheet | label: Str {
   hidden        | "Hidden cells"
 }
 
+const headings_listed = 8
+
 var showing = Sheet.review
 
 pub fn show(sheet: Sheet) { @showing = sheet }
@@ -54,7 +56,10 @@ view Sheets(outcome: Outcome) {
 view NoTable(obstacle: Obstacle) {
   <div class="no-table">
     <p role="status">{explain(obstacle)}</p>
-    if obstacle is :no_counts | :unread_lines(_) {
+    if obstacle is :small_headings(_) {
+      <button on.click={work.confirm_labels()}>"They're labels, so print them"</button>
+    }
+    if obstacle is :no_counts | :unread_lines(_) | :small_headings(_) {
       <div class="layouts">
         <figure>
           <figcaption>"The page reads a list"</figcaption>
@@ -75,5 +80,13 @@ fn explain(obstacle: Obstacle) -> Text {
     :unread_lines(lines) => "{lines.with_noun("line", "lines")} can't be read, so no total would be exact. See the list under Counts."
     :all_left_out => "Every count has been left out. Bring a label back under Labels."
     :too_large(rows, columns) => "{rows} rows by {columns} columns is over this page's limit of {max_cells.with_commas()} cells. Merge some, or leave some out."
+    :small_headings(headings) => "These headings may be counts below {work.recipe.threshold}: {first_few(headings)}. If they are, change “Read as” under Counts, or paste the table with its labels."
   }
 }
+
+fn first_few(headings: [Text]) -> Text {
+  if headings.size <= headings_listed { return headings.join(", ") }
+  "{headings[..headings_listed].join(", ")} and {headings.size - headings_listed} more"
+}
+
+expect first_few(List.filled_by(10, at => "{at + 1}")) == "1, 2, 3, 4, 5, 6, 7, 8 and 2 more"

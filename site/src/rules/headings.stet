@@ -1,0 +1,17 @@
+// A heading is printed whatever it says, so a count that's misread as a label would get past the
+// threshold. No guess can tell a count of 3 from a code 3, so someone has to be asked.
+import ./pasted { parse_count }
+import ./protect { Threshold }
+
+// Whether this would be too small to print, if it were a count.
+pub fn is_small_number(heading: Str, threshold: Threshold) -> Bool {
+  number_in(heading) is some(number) and 0 < number < threshold
+}
+
+// Some programs write a count of 3 as 3.0.
+fn number_in(heading: Str) -> Int? {
+  if heading.to_int() is some(number) { return number }
+  (whole, decimals) = heading.cut('.')
+  if decimals is some(digits) and digits.bytes.any(digit => digit != '0') { return none }
+  try parse_count(whole)
+}

@@ -1,0 +1,82 @@
+import ./pasted { Layout }
+import ./pipeline { Obstacle, run }
+import ./reading { Reading, read_counts }
+import ./recipe { Recipe }
+import ./tables { Few, Length }
+
+test is_small_number {
+  "1", 5        => true
+  "04", 5       => true
+  "3.00", 5     => true
+  "1,200", 5000 => true
+  "0", 5        => false
+  "5", 5        => false
+  "3.1", 5      => false
+  "1-4", 5      => false
+  "Ward 3", 5   => false
+}
+
+fn asked_about(text: Str, layout: Layout? = none, recipe: Recipe = Recipe {}) -> List<Text> {
+  _ = run(read_counts(text, layout), recipe) catch obstacle {
+    :small_headings(headings) = obstacle else panic("the paste should be readable")
+    return headings
+  }
+
+  []
+}
+
+const narrow = "District,Men,Women\nNorth,2,9\nNorth,3,80\nSouth,8,60\nSouth,4,60"
+
+test "a narrow table that passes for a list doesn't get its small counts printed as headings" {
+  expect asked_about(narrow) == ["2", "3", "4"]
+  expect asked_about(narrow, recipe: Recipe { threshold: 10 }) == ["2", "3", "8", "4"]
+  expect asked_about(narrow, :cross_table) == []
+}
+
+test "nor does a table that was pasted without its row labels, or without its column labels" {
+  expect asked_about("Nurse,Miner,Cook\n2,9,30\n30,80,40") == ["2"]
+  expect asked_about("North,2,n/a,9\nEast,70,80,90") == ["2"]
+  expect asked_about(",3,40\n20,30,40") == ["3"]
+}
+
+test "a small count doesn't reach the corner or the title" {
+  expect asked_about("3,1950,2010\n20,30,40") == ["3"]
+  expect asked_about("North,2,9\nSouth,80,60", :list) == ["2"]
+}
+
+test "codes that the recipe renames or leaves out aren't printed, and raise no question" {
+  var recipe = Recipe {}
+  recipe.columns.count_as(["1"], "Men")
+  recipe.columns.leave_out(["2"])
+  expect asked_about("Area,Sex,N\nNorth,1,20\nNorth,2,30", recipe: recipe) == []
+}
+
+type Cell = number(Few) | year | word
+
+fn Cell.text(self) -> Text {
+  match self {
+    :number(number) => "{number}"
+    :year => "2026"
+    :word => "North"
+  }
+}
+
+test "however a paste is read, the file has no small number anywhere" (
+  top: [Cell; 3],
+  lines: [(Cell, Few, Few); 5],
+  height: Length,
+  above: Few,
+) {
+  body = lines[..height].map(((first, second, third)) => "\n{first.text()},{second},{third}")
+  text = top.map(cell => cell.text()).join(",") + body.join("")
+  threshold = 2 + above
+  for layout in Layout.all {
+    for reading in [read_counts(text, layout), read_counts(text, layout).swapped()] {
+      outcome = run(reading, Recipe { threshold }) catch _ { continue }
+      sheet = outcome.published.to_sheet(reading.title(), reading.row_title, ',')
+      for word in sheet.replace(",", " ").replace("\"", " ").words() {
+        expect not (word.to_int() is some(number) and 0 < number < threshold)
+      }
+    }
+  }
+}

@@ -1,0 +1,71 @@
+// What the page does with a heading that may be a small count.
+import test_tabs { BrowserTab, css, role }
+import ./helpers { open_with, rows }
+
+with test_tabs
+
+const narrow = "District,Men,Women\nNorth,2,9\nNorth,3,80\nSouth,8,60\nSouth,4,60"
+const codes = "Area,Grade,People\nNorth,1,20\nNorth,7,30"
+const confirm = "They're labels, so print them"
+
+// Typing would pass through other first lines on the way.
+fn paste_over(tab: BrowserTab, counts: Str) {
+  tab.press_in("Raw counts", "ctrl+a")
+  tab.paste("Raw counts", counts)
+  expect tab.value("Raw counts") == counts
+}
+
+test "nothing is published while small counts would be headings" {
+  tab = open_with(narrow)
+  expect tab.has_text(css(".no-table"), "These headings may be counts below 5: 2, 3, 4.")
+  tab.click(role(:tab, "Export"))
+  expect rows(tab, ".paper") == [] and not tab.is_visible("Download CSV")
+
+  tab.click(role(:tab, "Counts"))
+  tab.type("Read as", "cross_table")
+  expect rows(tab)
+    == ["District,Men,Women,Total", "North,5,89,94", "South,12,120,132", "Total,17,209,226"]
+}
+
+test "small codes are printed once they're confirmed, and that can be undone" {
+  tab = open_with(codes)
+  tab.click(confirm)
+  expect rows(tab) == ["Area,1,7,Total", "North,20,30,50", "Total,20,30,50"]
+  tab.click("Swap rows and columns")
+  expect rows(tab)[1] == "1,20,20"
+  for _ in 0..2 { tab.press("ctrl+z") }
+  expect rows(tab) == [] and tab.is_visible(confirm)
+}
+
+test "a higher threshold raises the question" {
+  tab = open_with(codes.replace(",1,", ",12,"))
+  for button in ["Threshold", "Use a threshold of 10"] { tab.click(button) }
+  expect tab.has_text(css(".no-table"), "These headings may be counts below 10: 7.")
+}
+
+test "the answer outlasts an edit, which can't then change the guess at the layout" {
+  tab = open_with(codes)
+  tab.click(confirm)
+  paste_over(tab, "{codes}\nEast,2,40")
+  expect rows(tab)[0] == "Area,1,7,2,Total"
+}
+
+test "the answer doesn't carry over to other counts" {
+  blank_row = each("", "\n", ",,\n")
+  tab = open_with("{blank_row}{codes}")
+  tab.click(confirm)
+  paste_over(tab, "{blank_row}{narrow}")
+  expect rows(tab) == [] and tab.is_visible(confirm)
+}
+
+test "nor to a file, or to another layout" {
+  tab = open_with("Area,Men,Women\n1,20,30\n2,3,50")
+  tab.click(confirm)
+  tab.type("Read as", "list")
+  expect rows(tab) == []
+
+  tab.click(confirm)
+  tab.add_file("narrow.csv", "text/csv", narrow.bytes)
+  tab.drop_files("Raw counts", ["narrow.csv"])
+  expect rows(tab) == [] and tab.is_visible(confirm)
+}
