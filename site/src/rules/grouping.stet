@@ -2,6 +2,7 @@
 // each label is a *category* of the table, unless it has been merged with others into a *band*.
 import json { Json }
 import unicode
+import ./meaning { category_for, is_left_out, label_for }
 
 pub type Fate = counts_as(Text) | left_out
 pub Fate is Json
@@ -22,6 +23,9 @@ pub fn is_name_for_total(name: Str) -> Bool {
 
 // A pasted total is left out unless someone says otherwise, since it would count everyone twice.
 pub fn Grouping.label_of(self, spelling: Str) -> Text? {
+  claim (result is none) == is_left_out(self, spelling)
+  claim if result is some(label) { label == label_for(self, spelling) }
+
   match @fates.get(spelling) {
     some(:counts_as(label)) => label
     some(:left_out) => none
@@ -32,29 +36,63 @@ pub fn Grouping.label_of(self, spelling: Str) -> Text? {
 pub fn Grouping.category_of_label(self, label: Str) -> Text { @bands.get(label) else label }
 
 pub fn Grouping.category_of(self, spelling: Str) -> Text? {
+  claim (result is none) == is_left_out(self, spelling)
+  claim if result is some(category) { category == category_for(self, spelling) }
+
   @category_of_label(try @label_of(spelling))
 }
 
 pub fn Grouping.count_as(edit self, spellings: [Text], label: Str) {
   claim every spelling in spellings { @label_of(spelling) == label }
+  claim changes_only_fates(old self, self, spellings)
 
   for spelling in spellings { @fates[spelling] = :counts_as(label) }
 }
 
 pub fn Grouping.leave_out(edit self, spellings: [Text]) {
+  claim every spelling in spellings { is_left_out(self, spelling) }
+  claim changes_only_fates(old self, self, spellings)
+
   for spelling in spellings { @fates[spelling] = :left_out }
 }
 
 // For a label that has been given a new name, and should stay in its band.
 pub fn Grouping.pass_band_on(edit self, label: Str, new_label: Str) {
+  claim if (old @bands).get(label) is some(band) { @bands.get(new_label) == band }
+  claim changes_only_bands(old self, self, [new_label])
+
   band = copy @bands.get(label) else return
   @bands[new_label] = band
 }
 
 pub fn Grouping.merge(edit self, labels: [Text], band: Str) {
   claim every label in labels { @category_of_label(label) == band }
+  claim changes_only_bands(old self, self, labels)
 
   for label in labels { @bands[label] = band }
 }
 
-pub fn Grouping.split(edit self, band: Str) { @bands.retain((_, name) => name != band) }
+pub fn Grouping.split(edit self, band: Str) {
+  claim identical(@fates, old @fates)
+  claim every label: Text {
+    if (old @bands).get(label) == band {
+      not @bands.has(label)
+    } else {
+      @bands.get(label) == (old @bands).get(label)
+    }
+  }
+
+  @bands.retain((_, name) => name != band)
+}
+
+spec fn changes_only_fates(before: Grouping, after: Grouping, spellings: [Text]) -> Bool {
+  identical(after.bands, before.bands) and every other: Text {
+    spellings.has(other) or after.fates.get(other) == before.fates.get(other)
+  }
+}
+
+spec fn changes_only_bands(before: Grouping, after: Grouping, labels: [Text]) -> Bool {
+  identical(after.fates, before.fates) and every other: Text {
+    labels.has(other) or after.bands.get(other) == before.bands.get(other)
+  }
+}

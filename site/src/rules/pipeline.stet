@@ -1,8 +1,8 @@
 // The whole way from what was read to what may be published.
 import ./by_hand { spots_by_hand }
 import ./grid { has_shape }
-import ./grouping { is_name_for_total }
 import ./headings { is_small_number }
+import ./meaning { is_kept, is_pasted_total, regrouped }
 import ./protect { Protected, Threshold, protect }
 import ./published { Published, publish }
 import ./reading { Reading }
@@ -29,7 +29,9 @@ pub type Outcome { pub readonly table: Protected, pub readonly published: Publis
 pub fn run(reading: Reading, recipe: Recipe) -> Outcome fails Obstacle {
   claim if succeeds { reading.problems.is_empty() }
   claim if succeeds { follows(result.published, recipe) }
-  claim if succeeds { is_exact(result.published, regroup(reading.entries, recipe)) }
+  claim if succeeds {
+    is_exact(result.published, regrouped(reading.entries, recipe))
+  }
 
   if not reading.problems.is_empty() { fail Obstacle.unread_lines(reading.problems.size) }
   if reading.entries.is_empty() { fail Obstacle.no_counts }
@@ -71,40 +73,27 @@ spec fn is_exact(table: Published, entries: [Entry]) -> Bool {
 
 // Gives each entry its categories in place of its spellings.
 fn regroup(entries: [Entry], recipe: Recipe) -> List<Entry> {
-  claim result == entries.filter_map(entry => regrouped_entry(entry, recipe))
+  claim result == regrouped(entries, recipe)
 
   // The table is made from the same entries as if no totals had been pasted.
-  claim result == entries
-    .filter(entry => not is_pasted_total(entry, recipe))
-    .filter_map(entry => regrouped_entry(entry, recipe))
+  claim result == regrouped(entries.filter(entry => not is_under_a_total(entry, recipe)), recipe)
 
   // Nobody is lost or counted twice, apart from those whose label is left out.
   claim result.sum(entry => entry.count)
-    == entries.sum(entry => if is_left_out(entry, recipe) { 0 } else { entry.count })
+    == entries.sum(entry => if is_kept(entry, recipe) { entry.count } else { 0 })
 
-  var regrouped = List<Entry>()
+  var kept = List<Entry>()
   for entry in entries {
     row = recipe.rows.category_of(entry.row) else continue
     column = recipe.columns.category_of(entry.column) else continue
-    regrouped.push(Entry { row, column, count: entry.count })
+    kept.push(Entry { row, column, count: entry.count })
   }
 
-  regrouped
+  kept
 }
 
-spec fn regrouped_entry(entry: Entry, recipe: Recipe) -> Entry? {
-  row = try recipe.rows.category_of(entry.row)
-  Entry { ..entry, row, column: try recipe.columns.category_of(entry.column) }
-}
-
-// Its row or its column is named as a total, and nobody has chosen what to do with that label.
-spec fn is_pasted_total(entry: Entry, recipe: Recipe) -> Bool {
-  (is_name_for_total(entry.row) and not recipe.rows.fates.has(entry.row))
-    or (is_name_for_total(entry.column) and not recipe.columns.fates.has(entry.column))
-}
-
-spec fn is_left_out(entry: Entry, recipe: Recipe) -> Bool {
-  recipe.rows.label_of(entry.row) is none or recipe.columns.label_of(entry.column) is none
+spec fn is_under_a_total(entry: Entry, recipe: Recipe) -> Bool {
+  is_pasted_total(recipe.rows, entry.row) or is_pasted_total(recipe.columns, entry.column)
 }
 
 fn check_headings(headings: [Text], threshold: Threshold) fails Obstacle {

@@ -1,0 +1,43 @@
+// What a recipe means, for the claims to judge the code by. It reads the recipe's own fields, and
+// mustn't call the lookups that the code uses, or one slip would change both. The two share only
+// the test of whether a name is a total's.
+import ./grouping { Grouping, is_name_for_total }
+import ./recipe { Recipe }
+import ./tally { Entry }
+
+// It's named as a total, and nobody has chosen what to do with it.
+pub spec fn is_pasted_total(grouping: Grouping, spelling: Text) -> Bool {
+  is_name_for_total(spelling) and not grouping.fates.has(spelling)
+}
+
+pub spec fn is_left_out(grouping: Grouping, spelling: Text) -> Bool {
+  is_pasted_total(grouping, spelling) or grouping.fates.get(spelling) is some(:left_out)
+}
+
+pub spec fn label_for(grouping: Grouping, spelling: Text) -> Text {
+  if grouping.fates.get(spelling) is some(:counts_as(label)) { label } else { spelling }
+}
+
+// A spelling is mapped first, and then its label is merged.
+pub spec fn category_for(grouping: Grouping, spelling: Text) -> Text {
+  label = label_for(grouping, spelling)
+  if grouping.bands.has(label) { grouping.bands[label] } else { label }
+}
+
+pub spec fn is_kept(entry: Entry, recipe: Recipe) -> Bool {
+  not is_left_out(recipe.rows, entry.row) and not is_left_out(recipe.columns, entry.column)
+}
+
+// The entries that are kept, each with its categories in place of its spellings.
+pub spec fn regrouped(entries: [Entry], recipe: Recipe) -> [Entry] {
+  entries.filter_map(entry => regrouped_entry(entry, recipe))
+}
+
+pub spec fn regrouped_entry(entry: Entry, recipe: Recipe) -> Entry? {
+  if not is_kept(entry, recipe) { return none }
+  Entry {
+    row: category_for(recipe.rows, entry.row),
+    column: category_for(recipe.columns, entry.column),
+    count: entry.count,
+  }
+}
