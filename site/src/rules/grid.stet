@@ -21,13 +21,28 @@ pub type Grid {
   pub readonly counts: List<List<Int>>,
 }
   claim has_shape(@counts, @rows, @columns)
+  claim adds_up(@counts, @rows, @columns)
 
 pub spec fn has_shape<T>(cells: [List<T>], rows: Axis, columns: Axis) -> Bool {
   cells.size == rows.size() and every row in cells { row.size == columns.size() }
 }
 
+// No count is negative, and each total is the sum of the cells before it.
+pub spec fn adds_up(counts: [List<Int>], rows: Axis, columns: Axis) -> Bool {
+  (height, width) = (rows.names.size, columns.names.size)
+  (every row in counts {
+    every count in row { count >= 0 }
+  })
+    and (every row in counts {
+      if columns.has_total { row[width] == row[..width].sum() }
+    })
+    and every c in 0..columns.size() {
+      if rows.has_total { counts[height][c] == counts[..height].sum(row => row[c]) }
+    }
+}
+
 pub fn Grid.new(take rows: Axis, take columns: Axis, take counts: List<List<Int>>) -> Grid {
-  proved require has_shape(counts, rows, columns)
+  proved require has_shape(counts, rows, columns) and adds_up(counts, rows, columns)
 
   Grid { rows, columns, counts }
 }

@@ -1,6 +1,8 @@
 // Adds up a list of counts into a table.
 import json { Json }
-import ./grid { Axis, Grid }
+import ./grid { Axis, Grid, adds_up, has_shape }
+
+part proofs/tally
 
 // The limit keeps every sum exact, here and in a spreadsheet.
 pub type Count = Int where 0 <= it <= 9_999_999_999
@@ -47,6 +49,7 @@ pub fn tally(entries: [Entry], totals: Totals) -> Grid {
   rows = Axis { names: distinct(entries.map(entry => entry.row)), has_total: totals.of_columns }
   columns = Axis { names: distinct(entries.map(entry => entry.column)), has_total: totals.of_rows }
   counts = List.filled_by(rows.size(), r => tally_row(entries, rows, columns, r))
+  proof true_counts_add_up(entries, rows, columns, counts)
   Grid(rows, columns, counts)
 }
 
