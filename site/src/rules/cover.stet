@@ -1,12 +1,17 @@
-// Chooses which cell to give up as cover. Any shown cell of the line would keep the rules, so this
-// only decides how much of the table is lost.
+// Chooses which cell to give up as cover. Any shown cell of the line but a zero would do, so the
+// rest of the choice only decides how much of the table is lost.
 import ./grid { Grid, Line, Spot, has_shape }
-import ./marks { Marks, gives_away, hidden_in }
+import ./marks { Mark, Marks, gives_away, hidden_in, hides_no_zero }
+
+part proofs/cover
 
 pub fn best_cover(grid: Grid, marks: Marks, line: Line) -> Spot {
   proved require has_shape(marks, grid.rows, grid.columns) and gives_away(grid, marks, line)
+  proved require hides_no_zero(grid, marks)
   claim grid.has(result) and marks[result.row][result.column] == :shown
+  claim grid.counts[result.row][result.column] > 0
 
+  proof has_cover_to_give(grid, marks, line)
   shown = grid.spots_in(line).filter(spot => marks[spot.row][spot.column] == :shown)
   shown.min_by(spot => (Int(loss(grid, marks, line, spot)), grid.count_at(spot)))
     else panic("a line with a total has two cells, and only one is hidden")

@@ -11,6 +11,12 @@ pub table Mark | label: Str {
 
 pub type Marks = List<List<Mark>>
 
+pub spec fn hides_no_zero(grid: Grid, marks: Marks) -> Bool {
+  every r, row in marks {
+    every c, mark in row { mark == :shown or grid.counts[r][c] > 0 }
+  }
+}
+
 pub fn hidden_in(marks: Marks, line: Line) -> Int {
   match line {
     :row(row) => marks[row].count(mark => mark != :shown)

@@ -1,7 +1,7 @@
 // Hides the small cells, and then the cells that would give them away.
 import ./cover { best_cover }
 import ./grid { Grid, Line, Spot, has_shape }
-import ./marks { Mark, Marks, gives_away, hides_a_pair }
+import ./marks { Mark, Marks, gives_away, hides_a_pair, hides_no_zero }
 
 // The smallest number that may appear, apart from zero.
 pub type Threshold = Int where it >= 1, "Enter a whole number, 1 or more."
@@ -15,6 +15,7 @@ pub type Protected {
   claim every r, row in @marks {
     every c, mark in row { (mark == :small) == (0 < @grid.counts[r][c] < @threshold) }
   }
+  claim hides_no_zero(@grid, @marks)
   claim is_covered(@grid, @marks)
   claim has_no_spare_cover(@grid, @marks)
 
@@ -106,9 +107,9 @@ spec fn differ_only_in_cover(before: Marks, after: Marks) -> Bool {
 // Cover in one line can leave a lone cell in the line that crosses it, so this goes round until
 // nothing changes. The totals go first, since the cover for one can often serve its own line too.
 fn add_cover(grid: Grid, edit marks: Marks) {
-  proved require has_shape(marks, grid.rows, grid.columns)
+  proved require has_shape(marks, grid.rows, grid.columns) and hides_no_zero(grid, marks)
   claim has_shape(marks, grid.rows, grid.columns) and differ_only_in_cover(old marks, marks)
-  claim is_covered(grid, marks)
+  claim is_covered(grid, marks) and hides_no_zero(grid, marks)
 
   while lone_line(grid, marks) is some(line) {
     decreases marks.sum(row => row.count(mark => mark == :shown))
@@ -136,19 +137,20 @@ fn lone_line(grid: Grid, marks: Marks) -> Line? {
 // Later cover can make earlier cover needless.
 fn drop_spare_cover(grid: Grid, edit marks: Marks) {
   proved require has_shape(marks, grid.rows, grid.columns) and is_covered(grid, marks)
+  proved require hides_no_zero(grid, marks)
   claim has_shape(marks, grid.rows, grid.columns) and differ_only_in_cover(old marks, marks)
-  claim is_covered(grid, marks) and has_no_spare_cover(grid, marks)
+  claim is_covered(grid, marks) and has_no_spare_cover(grid, marks) and hides_no_zero(grid, marks)
 
   for row in 0..grid.rows.size() {
     invariant has_shape(marks, grid.rows, grid.columns) and differ_only_in_cover(old marks, marks)
-    invariant is_covered(grid, marks)
+    invariant is_covered(grid, marks) and hides_no_zero(grid, marks)
     invariant every r in 0..row {
       every c in 0..grid.columns.size() { not is_spare(grid, marks, r, c) }
     }
 
     for column in 0..grid.columns.size() {
       invariant has_shape(marks, grid.rows, grid.columns) and differ_only_in_cover(old marks, marks)
-      invariant is_covered(grid, marks)
+      invariant is_covered(grid, marks) and hides_no_zero(grid, marks)
       invariant every r in 0..row {
         every c in 0..grid.columns.size() { not is_spare(grid, marks, r, c) }
       }
