@@ -17,9 +17,31 @@ pub data HiddenCell { id: Int, row: Text, column: Text, count: Int, kind: Text, 
 pub HiddenCell is fields.Fields
 
 pub fn hidden_cells(table: Protected) -> List<HiddenCell> {
+  // Each hidden cell is listed with its true count, and the list has no room for anything else.
+  claim every r, row in table.marks {
+    every c, mark in row {
+      mark == :shown or any cell in result { describes(cell, table, r, c) }
+    }
+  }
+
+  claim result.size == table.marks.sum(row => row.count(mark => mark != :shown))
+
   leaking = Set.of(find_leaks(table))
   spots = table.hidden_spots()
-  List.filled_by(spots.size, id => describe(table, id, spots[id], leaking.has(spots[id])))
+  cells = List.filled_by(spots.size, id => describe(table, id, spots[id], leaking.has(spots[id])))
+  prove every id, spot in spots { describes(cells[id], table, spot.row, spot.column) }
+  prove every row, marks in table.marks {
+    every column, mark in marks { mark == :shown or spots.has(Spot { row, column }) }
+  }
+
+  cells
+}
+
+spec fn describes(cell: HiddenCell, table: Protected, r: Int, c: Int) -> Bool {
+  cell.row == (table.grid.rows.names.get(r) else "Total")
+    and cell.column == (table.grid.columns.names.get(c) else "Total")
+    and cell.count == table.grid.counts[r][c]
+    and cell.kind == table.marks[r][c].label
 }
 
 fn describe(table: Protected, id: Int, spot: Spot, is_leaking: Bool) -> HiddenCell {

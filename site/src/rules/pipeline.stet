@@ -1,6 +1,6 @@
 // The whole way from what was read to what may be published.
 import ./by_hand { spots_by_hand }
-import ./grid { has_shape }
+import ./grid { Grid, has_shape }
 import ./headings { is_small_number }
 import ./meaning { is_kept, is_pasted_total, regrouped }
 import ./protect { Protected, Threshold, protect }
@@ -21,9 +21,14 @@ pub type Obstacle =
 
 // `table` is private, and `published` is what readers get.
 pub type Outcome { pub readonly table: Protected, pub readonly published: Published }
+  claim @published.rows == @table.grid.rows and @published.columns == @table.grid.columns
+  claim @published.threshold == @table.threshold
   claim has_shape(@published.cells, @table.grid.rows, @table.grid.columns)
   claim every r, row in @published.cells {
     every c, cell in row { (cell is none) == (@table.marks[r][c] != :shown) }
+  }
+  claim every r, row in @published.cells {
+    every c, cell in row { cell is none or cell == @table.grid.counts[r][c] }
   }
 
 pub fn run(reading: Reading, recipe: Recipe) -> Outcome fails Obstacle {
@@ -31,6 +36,10 @@ pub fn run(reading: Reading, recipe: Recipe) -> Outcome fails Obstacle {
   claim if succeeds { follows(result.published, recipe) }
   claim if succeeds {
     is_exact(result.published, regrouped(reading.entries, recipe))
+  }
+
+  claim if succeeds {
+    is_tally_of(result.table.grid, regrouped(reading.entries, recipe))
   }
 
   if not reading.problems.is_empty() { fail Obstacle.unread_lines(reading.problems.size) }
@@ -68,6 +77,19 @@ spec fn is_exact(table: Published, entries: [Entry]) -> Bool {
           count == true_count(entries, table.rows, table.columns, r, c)
         }
       }
+    }
+}
+
+// Each heading comes from an entry, and each count is the sum of its entries, even if it's hidden.
+spec fn is_tally_of(grid: Grid, entries: [Entry]) -> Bool {
+  (every name in grid.rows.names {
+    any entry in entries { entry.row == name }
+  })
+    and (every name in grid.columns.names {
+      any entry in entries { entry.column == name }
+    })
+    and every r, row in grid.counts {
+      every c, count in row { count == true_count(entries, grid.rows, grid.columns, r, c) }
     }
 }
 

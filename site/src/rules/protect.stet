@@ -52,6 +52,12 @@ pub fn Protected.marked(self, mark: Mark) -> Int {
 pub fn Protected.hidden_count(self) -> Int { @marks.sum(row => row.count(mark => mark != :shown)) }
 
 pub fn Protected.hidden_spots(self) -> List<Spot> {
+  claim every spot: Spot {
+    result.has(spot) == (@grid.has(spot) and @marks[spot.row][spot.column] != :shown)
+  }
+
+  claim result.size == @marks.sum(row => row.count(mark => mark != :shown))
+
   var spots = List<Spot>()
   for row, row_marks in @marks {
     for column, mark in row_marks {

@@ -40,6 +40,14 @@ pub fn tally(entries: [Entry], totals: Totals) -> Grid {
     result.rows.names.has(entry.row) and result.columns.names.has(entry.column)
   }
 
+  claim every name in result.rows.names {
+    any entry in entries { entry.row == name }
+  }
+
+  claim every name in result.columns.names {
+    any entry in entries { entry.column == name }
+  }
+
   claim every r, row in result.counts {
     every c, count in row {
       count == true_count(entries, result.rows, result.columns, r, c)
@@ -71,6 +79,7 @@ fn tally_row(entries: [Entry], rows: Axis, columns: Axis, r: Int) -> List<Int> {
 
 pub fn distinct(names: [Text]) -> List<Text> {
   claim every name in names { result.has(name) }
+  claim every name in result { names.has(name) }
   claim are_distinct(result)
 
   var seen = Set<Text>(), found = List<Text>()
