@@ -21,10 +21,17 @@ pub type Grid {
   pub readonly counts: List<List<Int>>,
 }
   claim has_shape(@counts, @rows, @columns)
+  claim are_distinct(@rows.names) and are_distinct(@columns.names)
   claim adds_up(@counts, @rows, @columns)
 
 pub spec fn has_shape<T>(cells: [List<T>], rows: Axis, columns: Axis) -> Bool {
   cells.size == rows.size() and every row in cells { row.size == columns.size() }
+}
+
+pub spec fn are_distinct(names: [Text]) -> Bool {
+  every j in 0..names.size {
+    every i in 0..j { names[i] != names[j] }
+  }
 }
 
 // No count is negative, and each total is the sum of the cells before it.
@@ -43,6 +50,7 @@ pub spec fn adds_up(counts: [List<Int>], rows: Axis, columns: Axis) -> Bool {
 
 pub fn Grid.new(take rows: Axis, take columns: Axis, take counts: List<List<Int>>) -> Grid {
   proved require has_shape(counts, rows, columns) and adds_up(counts, rows, columns)
+  proved require are_distinct(rows.names) and are_distinct(columns.names)
 
   Grid { rows, columns, counts }
 }

@@ -21,7 +21,15 @@ pub fn labels_of(entries: [Entry], recipe: Recipe, side: Side) -> List<Label> {
   labels.values()
 }
 
+pub spec fn is_pasted(entries: [Entry], side: Side, spelling: Text) -> Bool {
+  any entry in entries {
+    spelling == if side == :rows { entry.row } else { entry.column }
+  }
+}
+
 pub fn spellings_of(entries: [Entry], side: Side) -> List<Text> {
+  claim every spelling: Text { result.has(spelling) == is_pasted(entries, side, spelling) }
+
   tally.distinct(entries.map(entry => side.spelling_in(entry)))
 }
 

@@ -1,6 +1,7 @@
 // What a recipe means, for the claims to judge the code by. It reads the recipe's own fields, and
 // mustn't call the lookups that the code uses, or one slip would change both. The two share only
 // the test of whether a name is a total's.
+import ./grid { Grid, Place }
 import ./grouping { Grouping, is_name_for_total }
 import ./recipe { Recipe }
 import ./tally { Entry }
@@ -40,4 +41,20 @@ pub spec fn regrouped_entry(entry: Entry, recipe: Recipe) -> Entry? {
     column: category_for(recipe.columns, entry.column),
     count: entry.count,
   }
+}
+
+// Whether a spelling counts in this category. None stands for the total on both sides.
+pub spec fn belongs_to(grouping: Grouping, spelling: Text?, category: Text?) -> Bool {
+  name = spelling else return category is none
+  not is_left_out(grouping, name) and category == category_for(grouping, name)
+}
+
+// Whether the cell at `r` and `c` holds the counts that were pasted under these spellings.
+pub spec fn falls_in(recipe: Recipe, spelled: Place, grid: Grid, r: Int, c: Int) -> Bool {
+  belongs_to(recipe.rows, spelled.row, grid.rows.names.get(r))
+    and belongs_to(recipe.columns, spelled.column, grid.columns.names.get(c))
+}
+
+pub spec fn is_chosen(recipe: Recipe, grid: Grid, r: Int, c: Int) -> Bool {
+  any spelled in recipe.by_hand { falls_in(recipe, spelled, grid, r, c) }
 }

@@ -1,13 +1,13 @@
 // The whole way from what was read to what may be published.
 import ./by_hand { spots_by_hand }
-import ./grid { Grid, has_shape }
+import ./grid { Grid, are_distinct, has_shape }
 import ./headings { is_small_number }
-import ./meaning { is_kept, is_pasted_total, regrouped }
+import ./meaning { is_chosen, is_kept, is_pasted_total, regrouped }
 import ./protect { Protected, Threshold, protect }
 import ./published { Published, publish }
 import ./reading { Reading }
 import ./recipe { Recipe }
-import ./tally { Entry, are_distinct, distinct, tally, true_count }
+import ./tally { Entry, distinct, tally, true_count }
 
 // A larger table would make each change take seconds.
 pub const max_cells = 20_000
@@ -41,6 +41,8 @@ pub fn run(reading: Reading, recipe: Recipe) -> Outcome fails Obstacle {
   claim if succeeds {
     is_tally_of(result.table.grid, regrouped(reading.entries, recipe))
   }
+
+  claim if succeeds { hides_what_was_chosen(result, recipe) }
 
   if not reading.problems.is_empty() { fail Obstacle.unread_lines(reading.problems.size) }
   if reading.entries.is_empty() { fail Obstacle.no_counts }
@@ -91,6 +93,19 @@ spec fn is_tally_of(grid: Grid, entries: [Entry]) -> Bool {
     and every r, row in grid.counts {
       every c, count in row { count == true_count(entries, grid.rows, grid.columns, r, c) }
     }
+}
+
+// A cell that was chosen by hand is never printed, unless it's zero. It's marked as hidden by hand
+// if it's large enough to appear, and no other cell is.
+spec fn hides_what_was_chosen(outcome: Outcome, recipe: Recipe) -> Bool {
+  grid = outcome.table.grid
+  every r, row in grid.counts {
+    every c, count in row {
+      (if is_chosen(recipe, grid, r, c) { count == 0 or outcome.published.cells[r][c] is none })
+        and (outcome.table.marks[r][c] == :by_hand)
+          == (is_chosen(recipe, grid, r, c) and count >= recipe.threshold)
+    }
+  }
 }
 
 // Gives each entry its categories in place of its spellings.

@@ -1,6 +1,6 @@
 // Adds up a list of counts into a table.
 import json { Json }
-import ./grid { Axis, Grid, adds_up, has_shape }
+import ./grid { Axis, Grid, adds_up, are_distinct, has_shape }
 
 part proofs/tally
 
@@ -25,17 +25,10 @@ pub spec fn true_count(entries: [Entry], rows: Axis, columns: Axis, r: Int, c: I
   })
 }
 
-pub spec fn are_distinct(names: [Text]) -> Bool {
-  every j in 0..names.size {
-    every i in 0..j { names[i] != names[j] }
-  }
-}
-
 // Rows and columns come in the order in which the entries first name them.
 pub fn tally(entries: [Entry], totals: Totals) -> Grid {
   require not entries.is_empty()
   claim result.columns.has_total == totals.of_rows and result.rows.has_total == totals.of_columns
-  claim are_distinct(result.rows.names) and are_distinct(result.columns.names)
   claim every entry in entries {
     result.rows.names.has(entry.row) and result.columns.names.has(entry.column)
   }
