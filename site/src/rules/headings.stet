@@ -5,6 +5,10 @@ import ./protect { Threshold }
 
 // Whether this would be too small to print, if it were a count.
 pub fn is_small_number(heading: Str, threshold: Threshold) -> Bool {
+  claim every small in 1..threshold {
+    if heading == "{small}" { result }
+  }
+
   number_in(heading) is some(number) and 0 < number < threshold
 }
 

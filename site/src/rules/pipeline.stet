@@ -7,7 +7,7 @@ import ./protect { Protected, Threshold, protect }
 import ./published { Published, publish }
 import ./reading { Reading }
 import ./recipe { Recipe }
-import ./tally { Entry, distinct, tally, true_count }
+import ./tally { Entry, count_distinct, distinct, tally, true_count }
 
 // A larger table would make each change take seconds.
 pub const max_cells = 20_000
@@ -32,7 +32,13 @@ pub type Outcome { pub readonly table: Protected, pub readonly published: Publis
   }
 
 pub fn run(reading: Reading, recipe: Recipe) -> Outcome fails Obstacle {
+  claim terminates
+  claim succeeds == can_be_made(reading, recipe)
   claim if succeeds { reading.problems.is_empty() }
+  claim if succeeds and not reading.numbers_are_labels {
+    every small in 1..recipe.threshold { not is_heading("{small}", result.published, reading) }
+  }
+
   claim if succeeds { follows(result.published, recipe) }
   claim if succeeds {
     is_exact(result.published, regrouped(reading.entries, recipe))
@@ -51,13 +57,37 @@ pub fn run(reading: Reading, recipe: Recipe) -> Outcome fails Obstacle {
   rows = distinct(entries.map(entry => entry.row))
   columns = distinct(entries.map(entry => entry.column))
   if rows.size * columns.size > max_cells { fail Obstacle.too_large(rows.size, columns.size) }
-  if not reading.numbers_are_labels {
-    check_headings(rows + columns + [reading.row_title, reading.column_title], recipe.threshold)
-  }
+  headings = rows + columns + [reading.row_title, reading.column_title]
+  if not reading.numbers_are_labels { check_headings(headings, recipe.threshold) }
 
   grid = tally(entries, recipe.totals)
+  prove every name in grid.rows.names { headings.has(name) }
+  prove every name in grid.columns.names { headings.has(name) }
+  prove headings.has(reading.row_title) and headings.has(reading.column_title)
   table = protect(grid, recipe.threshold, spots_by_hand(recipe, grid))
   Outcome { published: publish(table), table }
+}
+
+// Refusing every paste would keep the other rules too, so these are the only grounds for it.
+spec fn can_be_made(reading: Reading, recipe: Recipe) -> Bool {
+  entries = regrouped(reading.entries, recipe)
+  rows = entries.map(entry => entry.row)
+  columns = entries.map(entry => entry.column)
+  titles = [reading.row_title, reading.column_title]
+  reading.problems.is_empty()
+    and not entries.is_empty()
+    and count_distinct(rows) * count_distinct(columns) <= 20_000
+    and (reading.numbers_are_labels or every heading in rows + columns + titles {
+      not is_small_number(heading, recipe.threshold)
+    })
+}
+
+// The titles of the two sides are printed in the corner, and in the table's default title.
+spec fn is_heading(text: Str, table: Published, reading: Reading) -> Bool {
+  table.rows.names.has(text)
+    or table.columns.names.has(text)
+    or text == reading.row_title
+    or text == reading.column_title
 }
 
 spec fn follows(table: Published, recipe: Recipe) -> Bool {
@@ -134,6 +164,11 @@ spec fn is_under_a_total(entry: Entry, recipe: Recipe) -> Bool {
 }
 
 fn check_headings(headings: [Text], threshold: Threshold) fails Obstacle {
+  claim succeeds == every heading in headings { not is_small_number(heading, threshold) }
+  claim if succeeds {
+    every number in 1..threshold { not headings.has("{number}") }
+  }
+
   small = headings.filter(heading => is_small_number(heading, threshold))
   if not small.is_empty() { fail Obstacle.small_headings(distinct(small)) }
 }

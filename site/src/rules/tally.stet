@@ -70,10 +70,16 @@ fn tally_row(entries: [Entry], rows: Axis, columns: Axis, r: Int) -> List<Int> {
   counts
 }
 
+pub spec fn count_distinct(names: [Text]) -> Int {
+  last = names.last() else return 0
+  earlier = names[..names.size - 1]
+  count_distinct(earlier) + Int(not earlier.has(last))
+}
+
 pub fn distinct(names: [Text]) -> List<Text> {
   claim every name in names { result.has(name) }
   claim every name in result { names.has(name) }
-  claim are_distinct(result)
+  claim are_distinct(result) and result.size == count_distinct(names)
 
   var seen = Set<Text>(), found = List<Text>()
   for name in names {
