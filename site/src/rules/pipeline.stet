@@ -7,7 +7,7 @@ import ./protect { Protected, Threshold, protect }
 import ./published { Published, publish }
 import ./reading { Reading }
 import ./recipe { Recipe }
-import ./tally { Entry, count_distinct, distinct, tally, true_count }
+import ./tally { Entry, count_distinct, distinct, max_entries, tally, true_count }
 
 // A larger table would make each change take seconds.
 pub const max_cells = 20_000
@@ -32,6 +32,8 @@ pub type Outcome { pub readonly table: Protected, pub readonly published: Publis
   }
 
 pub fn run(reading: Reading, recipe: Recipe) -> Outcome fails Obstacle {
+  require reading.entries.size <= max_entries
+  claim never panics
   claim terminates
   claim succeeds == can_be_made(reading, recipe)
   claim if succeeds { reading.problems.is_empty() }

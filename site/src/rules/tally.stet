@@ -7,6 +7,9 @@ part proofs/tally
 // The limit keeps every sum exact, here and in a spreadsheet.
 pub type Count = Int where 0 <= it <= 9_999_999_999
 
+// This many of the largest count still add up within an Int. No browser could hold such a paste.
+pub const max_entries = 900_000_000
+
 pub data Entry { row: Text, column: Text, count: Count }
 
 pub data Totals { of_rows: Bool = true, of_columns: Bool = true }
@@ -27,7 +30,7 @@ pub spec fn true_count(entries: [Entry], rows: Axis, columns: Axis, r: Int, c: I
 
 // Rows and columns come in the order in which the entries first name them.
 pub fn tally(entries: [Entry], totals: Totals) -> Grid {
-  require not entries.is_empty()
+  require 1 <= entries.size <= max_entries
   claim result.columns.has_total == totals.of_rows and result.rows.has_total == totals.of_columns
   claim every entry in entries {
     result.rows.names.has(entry.row) and result.columns.names.has(entry.column)
@@ -55,12 +58,16 @@ pub fn tally(entries: [Entry], totals: Totals) -> Grid {
 }
 
 fn tally_row(entries: [Entry], rows: Axis, columns: Axis, r: Int) -> List<Int> {
-  proved require 0 <= r < rows.size() and are_distinct(columns.names)
+  proved require 0 <= r < rows.size()
+    and are_distinct(columns.names)
+    and entries.size <= max_entries
   claim result.size == columns.size()
   claim every c, count in result { count == true_count(entries, rows, columns, r, c) }
 
   var counts = List.filled(columns.size(), 0)
-  for entry in entries {
+  for at, entry in entries {
+    invariant every count in counts { 0 <= count <= at * 9_999_999_999 }
+
     if not rows.is_total(r) and rows.names[r] != entry.row { continue }
     c = columns.names.find(entry.column) else panic("every entry has a column")
     counts[c] += entry.count
