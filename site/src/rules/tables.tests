@@ -4,13 +4,17 @@ import ./protect { Protected }
 import ./tally { Count, Entry, Totals, tally }
 
 // The rows are named R0, R1 and so on, and the columns C0, C1 and so on.
-pub fn grid_of(counts: List<List<Count>>, totals: Totals = Totals {}) -> Grid {
+pub fn entries_of(counts: List<List<Count>>) -> List<Entry> {
   var entries = List<Entry>()
   for r, row in counts {
     for c, count in row { entries.push(Entry { row: "R{r}", column: "C{c}", count }) }
   }
 
-  tally(entries, totals)
+  entries
+}
+
+pub fn grid_of(counts: List<List<Count>>, totals: Totals = Totals {}) -> Grid {
+  tally(entries_of(counts), totals)
 }
 
 // Each row is a word, with s for small, c for cover, h for by hand and a dot for shown.
