@@ -1,0 +1,208 @@
+// From the pasted text to the text of both files, which is where the proofs start and stop. The
+// tests add up the generated counts themselves, and read the files as a stranger would.
+import csv
+import ./audit { Audit }
+import ./grid { Place }
+import ./grouping { Grouping }
+import ./pasted { Layout }
+import ./pipeline { run }
+import ./reading { read_counts }
+import ./recipe { Recipe }
+import ./tables { Few, Length }
+import ./tally { Count, Totals }
+
+const districts: List<Text> = ["North", "Hill, East", `The "Isles"`, "Åre; Duved", "Ward 3"]
+const jobs: List<Text> = ["Nurse", "Cook, ship's", "x", "15 to 24", "North"]
+
+table Separator | text: Str {
+  comma         | ","
+  tab           | "\t"
+  semicolon     | ";"
+}
+
+type Choice = none_made | counts_as_first | left_out | in_band
+type Limit = Int where 1 <= it <= 40
+
+data Case {
+  height: Length,
+  width: Length,
+  counts: [Few; 25],
+  first_count: Count,
+  layout: Layout,
+  separator: Separator,
+  row_choices: [Choice; 4],
+  column_choices: [Choice; 4],
+  threshold: Limit,
+  totals: Totals,
+  hides_first: Bool,
+  is_swapped: Bool,
+}
+
+fn Case.count(self, r: Int, c: Int) -> Int {
+  if r + c == 0 { @first_count } else { @counts[r * 5 + c] }
+}
+
+fn Case.text(self) -> Text {
+  var lines = List<List<Text>>()
+  if @layout == :list { lines.push(["District", "Job", "People"]) }
+  if @layout == :cross_table { lines.push(["District"] + jobs[..@width]) }
+  for r in 0..@height {
+    counts = List.filled_by(@width, c => @count(r, c).with_commas())
+    if @layout == :cross_table {
+      lines.push([districts[r]] + counts)
+    } else {
+      for c, count in counts { lines.push([districts[r], jobs[c], count]) }
+    }
+  }
+
+  lines.map(cells => cells.map(cell => @quoted(cell)).join(@separator.text)).join("\r\n")
+}
+
+// A spreadsheet quotes only the cells that need it.
+fn Case.quoted(self, cell: Str) -> Text {
+  if cell.contains(@separator.text) or cell.has('"') {
+    `"` + cell.replace(`"`, `""`) + `"`
+  } else {
+    cell
+  }
+}
+
+// The first name is left alone, so that there's always a table.
+fn grouping_of(names: [Text], choices: [Choice]) -> Grouping {
+  var chosen = Grouping {}
+  for at, choice in choices {
+    match choice {
+      :none_made => {}
+      :counts_as_first => chosen.count_as([names[at + 1]], names[0])
+      :left_out => chosen.leave_out([names[at + 1]])
+      :in_band => chosen.merge([names[at + 1]], "Band")
+    }
+  }
+
+  chosen
+}
+
+type Sheet = List<List<Text>>
+
+// The published table without its title and footnote, turned back if it was swapped, and the audit
+// sheet.
+fn Case.files(self) -> (Sheet, Sheet) {
+  var reading = read_counts(@text())
+  var recipe = Recipe {
+    rows: grouping_of(districts, @row_choices),
+    columns: grouping_of(jobs, @column_choices),
+    threshold: @threshold,
+    totals: @totals,
+  }
+
+  if @hides_first {
+    recipe.by_hand.push(Place { row: districts[0], column: jobs[0] })
+  }
+
+  if @is_swapped { (reading, recipe) = (reading.swapped(), recipe.swapped()) }
+  outcome = run(reading, recipe)
+  published_file = outcome.published.to_sheet("Title", "Corner", ',')
+  audit = Audit {
+    title: "Title",
+    made_at: Clock.now(),
+    reading,
+    recipe,
+    table: outcome.table,
+    published_file,
+  }
+
+  lines = csv.rows(published_file, ',')
+  table = lines[1..lines.size - 1]
+  (if @is_swapped { turned(table) } else { table }, csv.rows(audit.to_sheet(), ','))
+}
+
+fn turned(table: [List<Text>]) -> Sheet {
+  List.filled_by(table[0].size, c => table.map(row => row[c]))
+}
+
+// The heading that each pasted name should end up under.
+fn headings_for(names: [Text], choices: [Choice]) -> List<Text?> {
+  List.filled_by(names.size, at => match if at == 0 { Choice.none_made } else { choices[at - 1] } {
+    :none_made => some(names[at])
+    :counts_as_first => some(names[0])
+    :left_out => none
+    :in_band => some("Band")
+  })
+}
+
+fn Case.rows(self) -> List<Text?> { headings_for(districts[..@height], @row_choices) }
+
+fn Case.columns(self) -> List<Text?> { headings_for(jobs[..@width], @column_choices) }
+
+fn Case.people(self, row: Text, column: Text) -> Int {
+  var people = 0
+  for r, down in @rows() {
+    for c, across in @columns() {
+      if down is none or across is none { continue }
+      if (row == "Total" or down == row) and (column == "Total" or across == column) {
+        people += @count(r, c)
+      }
+    }
+  }
+
+  people
+}
+
+fn in_order(headings: [Text?], has_total: Bool) -> List<Text> {
+  var found = List<Text>()
+  for heading in headings {
+    if heading is some(name) and not found.has(name) { found.push(name) }
+  }
+
+  if has_total { found.push("Total") }
+  found
+}
+
+test "the published file has the right headings, and keeps the three rules" (case: Case) {
+  (table, _) = case.files()
+  expect table[0][1..] == in_order(case.columns(), case.totals.of_rows)
+  expect turned(table)[0][1..] == in_order(case.rows(), case.totals.of_columns)
+  for row in table[1..] {
+    for c in 1..row.size {
+      people = case.people(row[0], table[0][c])
+      if 0 < people < case.threshold { expect row[c] == "x" }
+      expect row[c] == "{people}" or (row[c] == "x" and people > 0)
+    }
+  }
+
+  if case.hides_first { expect table[1][1] is "x" | "0" }
+  if case.totals.of_rows { expect not has_lone_x(table) }
+  if case.totals.of_columns { expect not has_lone_x(turned(table)) }
+}
+
+fn has_lone_x(table: [List<Text>]) -> Bool {
+  table[1..].any(row => row[1..].count(cell => cell == "x") == 1)
+}
+
+test "the audit sheet has the true count of each x, and accounts for everyone" (case: Case) {
+  (table, audit) = case.files()
+  var hidden = List<List<Text>>()
+  for row in table[1..] {
+    for c in 1..row.size {
+      if row[c] != "x" { continue }
+      names: List<Text> = if case.is_swapped {
+        [table[0][c], row[0]]
+      } else {
+        [row[0], table[0][c]]
+      }
+
+      hidden.push(names + ["{case.people(row[0], table[0][c])}"])
+    }
+  }
+
+  top = audit.find_where(line => line[0] == "Row") else panic("the hidden cells should be listed")
+  expect audit[top + 1..].map(line => line[..3].join("|")).sorted()
+    == hidden.map(line => line.join("|")).sorted()
+
+  pasted =
+    List.filled_by(case.height, r => List.filled_by(case.width, c => case.count(r, c)).sum()).sum()
+  kept = case.people("Total", "Total")
+  expect audit.filter(line => line[0].starts_with("Sum ")).map(line => line[1])
+    == ["{pasted}", "{pasted - kept}", "{kept}"]
+  expect audit.has(["Threshold", "{case.threshold}"])
+}
