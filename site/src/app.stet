@@ -2,9 +2,20 @@ import icons { Icon }
 import router
 import widgets/shortcuts
 import widgets/toasts
+import ./downloads
+import ./views/export_step
 import ./views/result { Result }
 import ./views/steps { Steps }
 import ./work
+
+// These are the only ways to a file or the clipboard, so a new one can't go unnoticed.
+claim never uses Files.download except [
+  downloads.save_table,
+  downloads.save_audit,
+  downloads.save_recipe,
+]
+
+claim never uses Clipboard.write except [export_step.copy_table]
 
 type Command = undo | redo
 
