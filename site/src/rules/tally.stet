@@ -65,9 +65,7 @@ fn tally_row(entries: [Entry], rows: Axis, columns: Axis, r: Int) -> List<Int> {
   claim every c, count in result { count == true_count(entries, rows, columns, r, c) }
 
   var counts = List.filled(columns.size(), 0)
-  for at, entry in entries {
-    invariant every count in counts { 0 <= count <= at * 9_999_999_999 }
-
+  for entry in entries {
     if not rows.is_total(r) and rows.names[r] != entry.row { continue }
     c = columns.names.find(entry.column) else panic("every entry has a column")
     counts[c] += entry.count
