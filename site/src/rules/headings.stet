@@ -9,6 +9,15 @@ pub fn is_small_number(heading: Str, threshold: Threshold) -> Bool {
     if heading == "{small}" { result }
   }
 
+  // No question is raised by zero, by a number that may appear, or by a name with no digit in it.
+  claim every number: Int {
+    if heading == "{number}" and result { 0 < number < threshold }
+  }
+
+  claim if result {
+    any byte in heading.bytes { '0' <= byte <= '9' }
+  }
+
   number_in(heading) is some(number) and 0 < number < threshold
 }
 
