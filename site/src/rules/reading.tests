@@ -75,3 +75,9 @@ expect parse_count(each("1.234", "12,5", "0,125", "1,234 567", "1e3", "+4", "", 
 test "any text gives a reading" (text: Text, layout: Layout?) {
   expect read_counts(text, layout).entries.all(entry => not entry.row.is_empty())
 }
+
+test "ditto marks don't turn the line between them into a label" {
+  text =
+    "District,Job,People\nNorth,Nurse,120\n\",Miner,3\n\",Cook,40".replace(",", each(",", "\t"))
+  expect read_counts(text).problems.map(problem => problem.line) == [3]
+}
