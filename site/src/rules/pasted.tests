@@ -1,0 +1,48 @@
+// Generated pastes that are untidy in the ways that real ones are. Each either stops the table or
+// gives just the counts that were pasted.
+import ./reading { Reading, read_counts }
+import ./tables { Few, Length }
+
+table Separator | text: Str {
+  comma         | ","
+  tab           | "\t"
+  semicolon     | ";"
+}
+
+table Ending | text: Str {
+  unix       | "\n"
+  windows    | "\r\n"
+  old_mac    | "\r"
+}
+
+fn counts_in(reading: Reading) -> List<Int> { reading.entries.map(entry => Int(entry.count)) }
+
+table Name | text: Str      | is_well_formed: Bool {
+  plain    | "North"        | true
+  quoted   | `"Hill, East"` | true
+  wrapped  | "\"Ward,\n3\"" | true
+  inches   | `12" pipe`     | true
+  ditto    | `"`            | false
+  unclosed | `"North`       | false
+  unopened | `North"`       | true
+}
+
+test "no quote makes a count go missing, and a well-formed one stops nothing" (
+  drawn: [(Name, Few, Few); 5],
+  height: Length,
+  is_list: Bool,
+  separator: Separator,
+  ending: Ending,
+) {
+  var lines: List<Text> = [["Area", "Men", "Women"].join(separator.text)], counts = List<Int>()
+  for (name, first, second) in drawn[..height] {
+    middle: Text = if is_list { "Nurse" } else { "{first}" }
+    lines.push([name.text, middle, "{second}"].join(separator.text))
+    if not is_list { counts.push(first) }
+    counts.push(second)
+  }
+
+  reading = read_counts(lines.join(ending.text), if is_list { Layout.list } else { :cross_table })
+  if drawn[..height].all(line => line.0.is_well_formed) { expect reading.problems == [] }
+  if reading.problems.is_empty() { expect counts_in(reading) == counts }
+}
