@@ -13,18 +13,30 @@ pub table Layout | label: Str {
 // `line` counts from 1, as an editor does.
 pub data Record { line: Int, cells: List<Text> }
 
+// A stray quote, such as a ditto mark, has paired up with one on a later line.
+pub data RunOn { line: Int }
+
 // Blank rows and columns are dropped, since a selection in a spreadsheet often takes some in.
-pub fn split_records(text: Str) -> List<Record> fails csv.ParseError {
+pub fn split_records(text: Str) -> List<Record> fails csv.ParseError | RunOn {
   separator: csv.Separator = if text.trim().has('\t') { '\t' } else { csv.guess_separator(text) }
   strict = csv.repair(text, separator, csv.Leniency { quotes: :allow_bare })
   var reader = csv.reader(strict, separator), records = List<Record>()
   while reader.next() {
+    if reader.row.any(cell => runs_on(cell, separator)) { fail RunOn { line: reader.line } }
     cells = reader.row.map(cell => tidy(cell))
     if cells.any(cell => not cell.is_empty()) { records.push(Record { line: reader.line, cells }) }
   }
 
   drop_blank_columns(edit records)
   records
+}
+
+// A label may have a line break in it, but not with counts that would then be printed as its text.
+fn runs_on(cell: Str, separator: csv.Separator) -> Bool {
+  if not cell.has('\n') and not cell.has('\r') { return false }
+  lines = cell.replace("\r", "\n")
+  lines.lines()
+    .any(line => line.split(separator).list()[1..].any(part => parse_count(tidy(part)) is not none))
 }
 
 fn drop_blank_columns(edit records: List<Record>) {

@@ -1,6 +1,9 @@
 // Turns pasted text into entries. A line that can't be read is reported and never skipped, since
 // every total would be wrong without it.
-import ./pasted { Layout, Record, guess_layout, is_year, parse_count, split_records, zero_if_blank }
+import csv
+import ./pasted {
+  Layout, Record, RunOn, guess_layout, is_year, parse_count, split_records, zero_if_blank,
+}
 import ./tally { Entry }
 
 pub data Problem { line: Int, message: Text }
@@ -19,8 +22,13 @@ pub data Reading {
 // Without a `layout`, it guesses.
 pub fn read_counts(text: Str, layout: Layout? = none) -> Reading {
   records = split_records(text) catch e {
-    message = "It can't be split into cells: {e.kind.message()}."
-    return Reading { problems: [Problem { line: e.line, message }] }
+    (line, cause) = match e {
+      csv.ParseError(error) => (Int(error.line), "{error.kind.message()}")
+      RunOn(run_on) => (run_on.line, "a quote runs on over several lines of counts")
+    }
+
+    message = "It can't be split into cells: {cause}."
+    return Reading { problems: [Problem { line, message }] }
   }
 
   var reading = Reading { layout: layout else guess_layout(records) }
