@@ -39,6 +39,11 @@ test "nor does a table that was pasted without its row labels, or without its co
   expect asked_about(",3,40\n20,30,40") == ["3"]
 }
 
+test "nor does a count that has a footnote's mark" {
+  expect asked_about("District,Men,Women\nNorth,3*,20\nEast,4*,30\nSouth,20,50") == ["3*", "4*"]
+  expect asked_about("North,3 (p),20,9\nEast,30,40,50") == ["3 (p)"]
+}
+
 test "a small count doesn't reach the corner or the title" {
   expect asked_about("3,1950,2010\n20,30,40") == ["3"]
   expect asked_about("North,2,9\nSouth,80,60", :list) == ["2"]
