@@ -1,3 +1,4 @@
+import unicode
 import ./pasted { Layout }
 import ./pipeline { Obstacle, run }
 import ./reading { Reading, read_counts }
@@ -56,11 +57,42 @@ test "codes that the recipe renames or leaves out aren't printed, and raise no q
   expect asked_about("Area,Sex,N\nNorth,1,20\nNorth,2,30", recipe: recipe) == []
 }
 
-type Cell = number(Few) | year | word
+// The ways that a source may write a count.
+table Style     | before: Str | after: Str {
+  plain         | ""          | ""
+  padded        | "0"         | ""
+  point         | ""          | ".0"
+  decimal_comma | ""          | ",0"
+  star          | ""          | "*"
+  stars         | ""          | " **"
+  dagger        | ""          | ".0†"
+  superscript   | ""          | "²"
+  rough         | "~"         | ""
+  as_text       | "'"         | ""
+  bracketed     | "("         | ")"
+  note          | ""          | " (est.)"
+  square_note   | ""          | "[p]"
+}
+
+test "a count is small just if its number is, however it's written" (
+  style: Style,
+  count: Few,
+  above: Few,
+) {
+  threshold = 1 + above
+  expect is_small_number("{style.before}{count}{style.after}", threshold) == (0 < count < threshold)
+}
+
+test "a range or a name raises no question" {
+  heading = each("<1", "≤2", "3+", "1–4", "1 to 4", "3A", "2 rooms", "(1) Managers", "Other (1)")
+  expect not is_small_number(heading, 5)
+}
+
+type Cell = number(Style, Few) | year | word
 
 fn Cell.text(self) -> Text {
   match self {
-    :number(number) => "{number}"
+    :number(style, number) => "{style.before}{number}{style.after}"
     :year => "2026"
     :word => "North"
   }
@@ -72,14 +104,14 @@ test "however a paste is read, the file has no small number anywhere" (
   height: Length,
   above: Few,
 ) {
-  body = lines[..height].map(((first, second, third)) => "\n{first.text()},{second},{third}")
-  text = top.map(cell => cell.text()).join(",") + body.join("")
+  body = lines[..height].map(((first, second, third)) => "\n{first.text()}\t{second}\t{third}")
+  text = top.map(cell => cell.text()).join("\t") + body.join("")
   threshold = 2 + above
   for layout in Layout.all {
     for reading in [read_counts(text, layout), read_counts(text, layout).swapped()] {
       outcome = run(reading, Recipe { threshold }) catch _ { continue }
       sheet = outcome.published.to_sheet(reading.title(), reading.row_title, ',')
-      for word in sheet.replace(",", " ").replace("\"", " ").words() {
+      for word in unicode.split_where(sheet, c => not c.is_digit()) {
         expect not (word.to_int() is some(number) and 0 < number < threshold)
       }
     }
