@@ -50,6 +50,20 @@ test "the answer outlasts an edit, which can't then change the guess at the layo
   expect rows(tab)[0] == "Area,1,7,2,Total"
 }
 
+test "confirming a district's code doesn't let a small count through later" {
+  // This passes for a list, whose columns are the counts of men.
+  by_code = "District,Men,Women\n1,20,30\n1,7,35"
+  tab = open_with(by_code)
+  expect tab.has_text(css(".no-table"), "These headings may be counts below 5: 1.")
+  tab.click(confirm)
+  for button in ["Threshold", "Use a threshold of 10"] { tab.click(button) }
+  expect tab.has_text(css(".no-table"), "These headings may be counts below 10: 7.")
+
+  for button in ["Undo", "Counts"] { tab.click(button) }
+  paste_over(tab, by_code.replace("20", "3"))
+  expect tab.has_text(css(".no-table"), "These headings may be counts below 5: 3.")
+}
+
 test "the answer doesn't carry over to other counts" {
   blank_row = each("", "\n", ",,\n")
   tab = open_with("{blank_row}{codes}")
