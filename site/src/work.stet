@@ -16,7 +16,7 @@ const example: Str = embed "example.csv"
 data Document {
   text: Text,
   layout: Layout? = none,
-  numbers_are_labels: Bool = false,
+  confirmed: Set<Text> = Set(),
   title: Text = "",
   recipe: Recipe = Recipe {},
 }
@@ -30,14 +30,14 @@ var typing_in: Field? = none
 
 pub live text = @document.text
 live layout = @document.layout
-live numbers_are_labels = @document.numbers_are_labels
+live confirmed = @document.confirmed
 pub live recipe = @document.recipe
 pub live typed_title = @document.title
 pub live title = if @typed_title.is_blank() { @reading.title() } else { tidy(@typed_title) }
 pub live is_example = @text == example
 pub live can_undo = @history.can_undo()
 pub live can_redo = @history.can_redo()
-live as_pasted = Reading { ..read_counts(@text, @layout), numbers_are_labels: @numbers_are_labels }
+live as_pasted = Reading { ..read_counts(@text, @layout), confirmed: @confirmed }
 live is_swapped = @recipe.is_swapped
 pub live reading = if @is_swapped { @as_pasted.swapped() } else { @as_pasted }
 pub live attempt = attempt_with(@recipe)
@@ -91,7 +91,7 @@ pub fn type_counts(typed: Str) {
   var next = Document { ..@document, text: typed }
   if first_line(typed) != first_line(@text) {
     next.layout = none
-    next.numbers_are_labels = false
+    next.confirmed = Set()
   }
 
   move_to(next, :counts)
@@ -103,12 +103,14 @@ pub fn type_title(typed: Str) { move_to(Document { ..@document, title: typed }, 
 pub fn replace_counts(counts: Str) { move_to(Document { text: counts, recipe: @recipe }) }
 
 pub fn set_layout(chosen: Layout) {
-  move_to(Document { ..@document, layout: chosen, numbers_are_labels: false })
+  move_to(Document { ..@document, layout: chosen, confirmed: Set() })
 }
 
 // This fixes the layout too, since another guess would take other numbers for labels.
-pub fn confirm_labels() {
-  move_to(Document { ..@document, layout: @reading.layout, numbers_are_labels: true })
+pub fn confirm_labels(headings: [Text]) {
+  var next = Document { ..@document, layout: @reading.layout }
+  for heading in headings { _ = next.confirmed.add(heading) }
+  move_to(next)
 }
 
 pub fn start_afresh() { move_to(Document { text: "" }) }

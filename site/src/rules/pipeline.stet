@@ -37,8 +37,10 @@ pub fn run(reading: Reading, recipe: Recipe) -> Outcome fails Obstacle {
   claim terminates
   claim succeeds == can_be_made(reading, recipe)
   claim if succeeds { reading.problems.is_empty() }
-  claim if succeeds and not reading.numbers_are_labels {
-    every small in 1..recipe.threshold { not is_heading("{small}", result.published, reading) }
+  claim if succeeds {
+    every small in 1..recipe.threshold {
+      reading.confirmed.has("{small}") or not is_heading("{small}", result.published, reading)
+    }
   }
 
   claim if succeeds { follows(result.published, recipe) }
@@ -60,7 +62,7 @@ pub fn run(reading: Reading, recipe: Recipe) -> Outcome fails Obstacle {
   columns = distinct(entries.map(entry => entry.column))
   if rows.size * columns.size > max_cells { fail Obstacle.too_large(rows.size, columns.size) }
   headings = rows + columns + [reading.row_title, reading.column_title]
-  if not reading.numbers_are_labels { check_headings(headings, recipe.threshold) }
+  if reading.confirmed.is_empty() { check_headings(headings, recipe.threshold) }
 
   grid = tally(entries, recipe.totals)
   prove every name in grid.rows.names { headings.has(name) }
@@ -79,9 +81,9 @@ spec fn can_be_made(reading: Reading, recipe: Recipe) -> Bool {
   reading.problems.is_empty()
     and not entries.is_empty()
     and count_distinct(rows) * count_distinct(columns) <= 20_000
-    and (reading.numbers_are_labels or every heading in rows + columns + titles {
-      not is_small_number(heading, recipe.threshold)
-    })
+    and every heading in rows + columns + titles {
+      reading.confirmed.has(heading) or not is_small_number(heading, recipe.threshold)
+    }
 }
 
 // The titles of the two sides are printed in the corner, and in the table's default title.

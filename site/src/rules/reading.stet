@@ -15,8 +15,8 @@ pub data Reading {
   entries: List<Entry> = [],
   problems: List<Problem> = [],
   blank_cells: Int = 0,
-  // Whether someone has confirmed that the numbers among the labels aren't counts.
-  numbers_are_labels: Bool = false,
+  // The small numbers that someone has said are labels, and not counts.
+  confirmed: Set<Text> = Set(),
 }
 
 // Without a `layout`, it guesses.

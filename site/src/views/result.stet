@@ -56,8 +56,8 @@ view Sheets(outcome: Outcome) {
 view NoTable(obstacle: Obstacle) {
   <div class="no-table">
     <p role="status">{explain(obstacle)}</p>
-    if obstacle is :small_headings(_) {
-      <button on.click={work.confirm_labels()}>"They're labels, so print them"</button>
+    if obstacle is :small_headings(headings) {
+      <button on.click={work.confirm_labels(headings)}>"They're labels, so print them"</button>
     }
     if obstacle is :no_counts | :unread_lines(_) | :small_headings(_) {
       <div class="layouts">
