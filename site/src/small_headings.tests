@@ -47,6 +47,8 @@ test "the answer outlasts an edit, which can't then change the guess at the layo
   tab = open_with(codes)
   tab.click(confirm)
   paste_over(tab, "{codes}\nEast,2,40")
+  expect tab.has_text(css(".no-table"), "These headings may be counts below 5: 2.")
+  tab.click(confirm)
   expect rows(tab)[0] == "Area,1,7,2,Total"
 }
 

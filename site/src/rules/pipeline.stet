@@ -62,7 +62,7 @@ pub fn run(reading: Reading, recipe: Recipe) -> Outcome fails Obstacle {
   columns = distinct(entries.map(entry => entry.column))
   if rows.size * columns.size > max_cells { fail Obstacle.too_large(rows.size, columns.size) }
   headings = rows + columns + [reading.row_title, reading.column_title]
-  if reading.confirmed.is_empty() { check_headings(headings, recipe.threshold) }
+  check_headings(headings, reading.confirmed, recipe.threshold)
 
   grid = tally(entries, recipe.totals)
   prove every name in grid.rows.names { headings.has(name) }
@@ -167,12 +167,16 @@ spec fn is_under_a_total(entry: Entry, recipe: Recipe) -> Bool {
   is_pasted_total(recipe.rows, entry.row) or is_pasted_total(recipe.columns, entry.column)
 }
 
-fn check_headings(headings: [Text], threshold: Threshold) fails Obstacle {
-  claim succeeds == every heading in headings { not is_small_number(heading, threshold) }
-  claim if succeeds {
-    every number in 1..threshold { not headings.has("{number}") }
+fn check_headings(headings: [Text], confirmed: Set<Text>, threshold: Threshold) fails Obstacle {
+  claim succeeds == every heading in headings {
+    confirmed.has(heading) or not is_small_number(heading, threshold)
   }
 
-  small = headings.filter(heading => is_small_number(heading, threshold))
+  claim if succeeds {
+    every number in 1..threshold { confirmed.has("{number}") or not headings.has("{number}") }
+  }
+
+  small =
+    headings.filter(heading => not confirmed.has(heading) and is_small_number(heading, threshold))
   if not small.is_empty() { fail Obstacle.small_headings(distinct(small)) }
 }
