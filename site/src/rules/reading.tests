@@ -81,3 +81,13 @@ test "ditto marks don't turn the line between them into a label" {
     "District,Job,People\nNorth,Nurse,120\n\",Miner,3\n\",Cook,40".replace(",", each(",", "\t"))
   expect read_counts(text).problems.map(problem => problem.line) == [3]
 }
+
+test "a year that heads a list's counts isn't counted as people" {
+  text = "District,Job,2026\nNorth,Nurse,120\nNorth,Miner,30"
+  expect read_counts(text).problems.map(problem => problem.line) == [1]
+}
+
+test "nor are a table's years, where its headings come again" {
+  text = "Area,2025,2026\nNorth,6,7\nArea,2025,2026\nEast,8,9"
+  expect read_counts(text).problems.map(problem => problem.line) == [3]
+}
