@@ -46,3 +46,30 @@ test "no quote makes a count go missing, and a well-formed one stops nothing" (
   if drawn[..height].all(line => line.0.is_well_formed) { expect reading.problems == [] }
   if reading.problems.is_empty() { expect counts_in(reading) == counts }
 }
+
+table Heading | text: Str         | layout: Layout {
+  people      | "Area,Job,People" | :list
+  year        | "Area,Job,2026"   | :list
+  years       | "Area,2025,2026"  | :cross_table
+  no_corner   | ",2025,2026"      | :cross_table
+}
+
+test "a line of headings is never counted, however often it comes" (
+  heading: Heading,
+  drawn: [(Few, Few, Bool); 5],
+  height: Length,
+  is_guessed: Bool,
+) {
+  var lines: List<Text> = [heading.text], counts = List<Int>()
+  for at, (first, second, ends_a_page) in drawn[..height] {
+    middle: Text = if heading.layout == :list { "Nurse" } else { "{first}" }
+    lines.push("Ward {at},{middle},{second}")
+    if ends_a_page { lines.push(heading.text) }
+    if heading.layout != :list { counts.push(first) }
+    counts.push(second)
+  }
+
+  reading = read_counts(lines.join("\n"), if is_guessed { none } else { some(heading.layout) })
+  if not is_guessed and lines.size == height + 1 { expect reading.problems == [] }
+  if reading.problems.is_empty() { expect counts_in(reading) == counts }
+}
