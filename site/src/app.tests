@@ -41,6 +41,7 @@ test "blank cells and repeated lines are pointed out" {
 
 test "a wrong guess at the layout can be put right" {
   tab = open_with("Area,Job,2026\nNorth,Nurse,7")
+  expect tab.has_text(css(".problems"), "If 2026 is a year, read this as “A list, with headings”.")
   tab.type("Read as", "list")
   expect rows(tab) == ["Area,Nurse,Total", "North,7,7", "Total,7,7"]
 

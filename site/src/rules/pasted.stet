@@ -131,6 +131,22 @@ fn has_two_columns_of_counts(records: [Record]) -> Bool {
 // A first line with a mistyped count has to be reported, and not skipped as if it were headings.
 fn is_heading(first: Record, rest: [Record]) -> Bool {
   starts_with_word = first.cells[2].bytes.first() is some(byte) and byte >= 'A'
-  starts_with_word
-    and rest.all(record => record.cells[0] != first.cells[0] and record.cells[1] != first.cells[1])
+  starts_with_word and has_own_labels(first, rest)
+}
+
+fn has_own_labels(first: Record, rest: [Record]) -> Bool {
+  rest.all(record => record.cells[0] != first.cells[0] and record.cells[1] != first.cells[1])
+}
+
+// A year could head a list's counts or be the first of them, and either mistake would spoil a
+// total.
+pub fn may_head_with_year(first: Record, rest: [Record]) -> Bool {
+  if first.cells.size != 3 or is_line_of_totals(first) { return false }
+  number = parse_count(first.cells[2]) else return false
+  others = rest.filter(
+    record => record.cells.size == 3
+      and record.cells != first.cells
+      and not is_line_of_totals(record)
+  )
+  is_year(number) and not others.is_empty() and has_own_labels(first, others)
 }

@@ -2,9 +2,13 @@
 // every total would be wrong without it.
 import csv
 import ./pasted {
-  Layout, Record, RunOn, guess_layout, is_year, parse_count, split_records, zero_if_blank,
+  Layout, Record, RunOn, guess_layout, is_year, may_head_with_year, parse_count, split_records,
+  zero_if_blank,
 }
 import ./tally { Entry }
+
+// Years among the headings would otherwise pass for counts.
+const headings_again = "It repeats the headings. Take it out."
 
 pub data Problem { line: Int, message: Text }
 
@@ -34,11 +38,20 @@ pub fn read_counts(text: Str, layout: Layout? = none) -> Reading {
   var reading = Reading { layout: layout else guess_layout(records) }
   first = records.first() else return reading
   match reading.layout {
-    :bare_list => reading.add_list(records)
+    :bare_list => {
+      if layout is none and may_head_with_year(first, records[1..]) {
+        reading.report(
+          first.line,
+          "If {first.cells[2]} is a year, read this as “{Layout.list.label}”. If it's a count, add a line of headings above.",
+        )
+      }
+
+      reading.add_list(records)
+    }
     :list => {
       reading.row_title = first.cells[0]
       reading.column_title = first.cells.get(1) else ""
-      reading.add_list(records[1..])
+      reading.add_list(records[1..], headings: first.cells)
     }
     :cross_table => reading.add_table(first, records[1..])
   }
@@ -61,9 +74,11 @@ pub fn Reading.repeats(self) -> Int {
   @entries.size - Set.of(@entries.map(entry => (entry.row, entry.column))).size
 }
 
-fn Reading.add_list(edit self, records: [Record]) {
+fn Reading.add_list(edit self, records: [Record], headings: [Text] = []) {
   for record in records {
-    if record.cells is [row, column, count] {
+    if record.cells == headings {
+      @report(record.line, headings_again)
+    } else if record.cells is [row, column, count] {
       @add_entry(record.line, row, column, count)
     } else {
       found = record.cells.size.with_noun("cell", "cells")
@@ -86,7 +101,9 @@ fn Reading.add_table(edit self, top: Record, records: [Record]) {
   }
 
   for record in records {
-    if record.cells.size == top.cells.size {
+    if record.cells == top.cells {
+      @report(record.line, headings_again)
+    } else if record.cells.size == top.cells.size {
       @add_table_row(top, record)
     } else {
       found = record.cells.size.with_noun("cell", "cells")

@@ -91,3 +91,9 @@ test "nor are a table's years, where its headings come again" {
   text = "Area,2025,2026\nNorth,6,7\nArea,2025,2026\nEast,8,9"
   expect read_counts(text).problems.map(problem => problem.line) == [3]
 }
+
+test "a first count that could be a year is read as a count if one of its labels comes again" {
+  expect entries("North,Nurse,2026\n{each("North,Miner", "East,Nurse")},30")[0]
+    == "North/Nurse=2026"
+  expect entries("North,Nurse,2026\nEast,Miner,30", :bare_list)[0] == "North/Nurse=2026"
+}
