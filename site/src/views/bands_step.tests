@@ -42,6 +42,19 @@ test "a band can be merged into a wider one" {
   expect rows(tab)[1] == "North,11,50,61"
 }
 
+test "a label that's left out for now goes with its band into a wider one" {
+  tab = open_columns()
+  tick(tab, ["Miner", "Fisher"])
+  for button in ["Merge these 2", "Labels", "Change Fisher", "Leave it out", "Bands"] {
+    tab.click(button)
+  }
+
+  tick(tab, ["Miner + Fisher", "Nurse"])
+  tab.type("Name of the band", "Workers")
+  for button in ["Merge these 2", "Labels", "Bring back Fisher"] { tab.click(button) }
+  expect rows(tab)[..2] == ["District,Workers,Total", "North,61,61"]
+}
+
 test "a band can't take the name of a category that isn't in it" {
   tab = open_columns()
   tick(tab, ["Miner", "Fisher"])

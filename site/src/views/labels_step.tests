@@ -68,3 +68,34 @@ test "a double click doesn't also answer the suggestion that moves up" {
   tab.double_click("Map Harbor Quay to Harbour Quay")
   expect tab.count(css(".strays li")) == 2
 }
+
+// Maps Nrth to North, and then opens counts that don't have that slip.
+fn open_with_old_slip() -> BrowserTab {
+  tab = open_with("{survey}\nNrth,20,0,0")
+  tab.add_file("clean.csv", "text/csv", survey.bytes)
+  tab.add_file("slip.csv", "text/csv", "{survey}\nNrth,20,0,0".bytes)
+  tab.click("Next: Labels")
+  count_as(tab, "Nrth", "North")
+  open_counts(tab, "clean.csv")
+  tab
+}
+
+fn open_counts(tab: BrowserTab, file: Str) {
+  tab.click("Counts")
+  tab.drop_files("Raw counts", [file])
+  tab.click("Next: Labels")
+}
+
+test "a new name reaches a spelling that these counts don't have" {
+  tab = open_with_old_slip()
+  count_as(tab, "North", "Upland")
+  open_counts(tab, "slip.csv")
+  expect tab.texts(css(".cells tbody th")) == ["Upland", "East", "South", "Total"]
+}
+
+test "so does leaving its label out" {
+  tab = open_with_old_slip()
+  for button in ["Change North", "Leave it out"] { tab.click(button) }
+  open_counts(tab, "slip.csv")
+  expect tab.texts(css(".cells tbody th")) == ["East", "South", "Total"]
+}
