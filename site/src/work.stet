@@ -3,7 +3,7 @@
 import extra/undo
 import ./rules/by_hand
 import ./rules/grid { Grid, Spot }
-import ./rules/labels { Label, labels_of, relabel }
+import ./rules/labels { Label, labels_of, leave_label_out, relabel }
 import ./rules/leaks { find_leaks }
 import ./rules/pasted { Layout, first_line, tidy }
 import ./rules/pipeline { Obstacle, Outcome }
@@ -123,7 +123,7 @@ pub fn map_label(side: Side, label: Label, name: Str) {
 }
 
 pub fn leave_out(side: Side, label: Label) {
-  change(next => next.grouping(side).leave_out(label.spellings))
+  change(next => leave_label_out(edit next.grouping(side), label))
 }
 
 // Makes a spelling a label of its own again.

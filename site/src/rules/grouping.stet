@@ -67,9 +67,24 @@ pub fn Grouping.pass_band_on(edit self, label: Str, new_label: Str) {
 
 pub fn Grouping.merge(edit self, labels: [Text], band: Str) {
   claim every label in labels { @category_of_label(label) == band }
-  claim changes_only_bands(old self, self, labels)
+  claim identical(@fates, old @fates)
+
+  // A band is never broken up, even if some of its labels aren't in the table for now.
+  claim every label: Text {
+    if labels.has(label) or is_in_band_with(old self, label, labels) {
+      @bands.get(label) == band
+    } else {
+      @bands.get(label) == (old @bands).get(label)
+    }
+  }
 
   for label in labels { @bands[label] = band }
+}
+
+spec fn is_in_band_with(grouping: Grouping, label: Text, others: [Text]) -> Bool {
+  any other in others {
+    grouping.bands.get(label) == grouping.category_of_label(other)
+  }
 }
 
 pub fn Grouping.split(edit self, band: Str) {

@@ -1,5 +1,5 @@
 // The labels that the counts have, once their spellings are mapped.
-import ./grouping { Grouping, is_name_for_total }
+import ./grouping { Fate, Grouping, is_name_for_total }
 import ./recipe { Recipe, Side }
 import ./tally { Entry }
 
@@ -52,8 +52,28 @@ pub fn stranded_of(entries: [Entry], recipe: Recipe, side: Side) -> List<Text> {
 
 // Counts a label as another of `labels`, whose band it then shares. Any other name just renames it.
 pub fn relabel(edit grouping: Grouping, label: Label, name: Str, labels: [Label]) {
+  claim settles(old grouping, grouping, label, :counts_as(name))
+
   if labels.all(other => other.name != name) { grouping.pass_band_on(label.name, name) }
   grouping.count_as(label.spellings, name)
+}
+
+pub fn leave_label_out(edit grouping: Grouping, label: Label) {
+  claim settles(old grouping, grouping, label, :left_out)
+
+  grouping.leave_out(label.spellings)
+}
+
+// Every spelling of the label gets this fate, whether or not it's in these counts, and no other
+// does.
+spec fn settles(before: Grouping, after: Grouping, label: Label, fate: Fate) -> Bool {
+  every spelling: Text {
+    if label.spellings.has(spelling) or before.fates.get(spelling) == Fate.counts_as(label.name) {
+      after.fates.get(spelling) == fate
+    } else {
+      after.fates.get(spelling) == before.fates.get(spelling)
+    }
+  }
 }
 
 pub fn problem_with_name(name: Str) -> Text? {
