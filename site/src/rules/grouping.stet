@@ -44,6 +44,7 @@ pub fn Grouping.category_of(self, spelling: Str) -> Text? {
 
 pub fn Grouping.count_as(edit self, spellings: [Text], label: Str) {
   claim every spelling in spellings { @label_of(spelling) == label }
+  claim every spelling in spellings { @fates.get(spelling) == Fate.counts_as(label) }
   claim changes_only_fates(old self, self, spellings)
 
   for spelling in spellings { @fates[spelling] = :counts_as(label) }
@@ -51,6 +52,7 @@ pub fn Grouping.count_as(edit self, spellings: [Text], label: Str) {
 
 pub fn Grouping.leave_out(edit self, spellings: [Text]) {
   claim every spelling in spellings { is_left_out(self, spelling) }
+  claim every spelling in spellings { @fates.get(spelling) == Fate.left_out }
   claim changes_only_fates(old self, self, spellings)
 
   for spelling in spellings { @fates[spelling] = :left_out }
@@ -78,7 +80,19 @@ pub fn Grouping.merge(edit self, labels: [Text], band: Str) {
     }
   }
 
-  for label in labels { @bands[label] = band }
+  for label in labels + @labels_in_bands_with(labels) { @bands[label] = band }
+}
+
+fn Grouping.labels_in_bands_with(self, labels: [Text]) -> List<Text> {
+  claim every label: Text { result.has(label) == is_in_band_with(self, label, labels) }
+
+  categories = Set.of(labels.map(label => @category_of_label(label)))
+  var found = List<Text>()
+  for label, band in @bands {
+    if categories.has(band) { found.push(label) }
+  }
+
+  found
 }
 
 spec fn is_in_band_with(grouping: Grouping, label: Text, others: [Text]) -> Bool {

@@ -55,20 +55,38 @@ pub fn relabel(edit grouping: Grouping, label: Label, name: Str, labels: [Label]
   claim settles(old grouping, grouping, label, :counts_as(name))
 
   if labels.all(other => other.name != name) { grouping.pass_band_on(label.name, name) }
-  grouping.count_as(label.spellings, name)
+  grouping.count_as(all_spellings(grouping, label), name)
 }
 
 pub fn leave_label_out(edit grouping: Grouping, label: Label) {
   claim settles(old grouping, grouping, label, :left_out)
 
-  grouping.leave_out(label.spellings)
+  grouping.leave_out(all_spellings(grouping, label))
+}
+
+// A recipe also knows spellings from other periods' counts.
+fn all_spellings(grouping: Grouping, label: Label) -> List<Text> {
+  claim every spelling: Text {
+    result.has(spelling) == is_spelling_of(grouping, label, spelling)
+  }
+
+  var spellings = label.spellings
+  for spelling, fate in grouping.fates {
+    if fate == :counts_as(label.name) { spellings.push(spelling) }
+  }
+
+  spellings
+}
+
+spec fn is_spelling_of(grouping: Grouping, label: Label, spelling: Text) -> Bool {
+  label.spellings.has(spelling) or grouping.fates.get(spelling) == Fate.counts_as(label.name)
 }
 
 // Every spelling of the label gets this fate, whether or not it's in these counts, and no other
 // does.
 spec fn settles(before: Grouping, after: Grouping, label: Label, fate: Fate) -> Bool {
   every spelling: Text {
-    if label.spellings.has(spelling) or before.fates.get(spelling) == Fate.counts_as(label.name) {
+    if is_spelling_of(before, label, spelling) {
       after.fates.get(spelling) == fate
     } else {
       after.fates.get(spelling) == before.fates.get(spelling)
