@@ -61,6 +61,7 @@ pub fn Grouping.leave_out(edit self, spellings: [Text]) {
 // For a label that has been given a new name, and should stay in its band.
 pub fn Grouping.pass_band_on(edit self, label: Str, new_label: Str) {
   claim if (old @bands).get(label) is some(band) { @bands.get(new_label) == band }
+  claim (old @bands).has(label) or identical(self, old self)
   claim changes_only_bands(old self, self, [new_label])
 
   band = copy @bands.get(label) else return
