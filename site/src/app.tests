@@ -74,6 +74,16 @@ test "starting afresh can be undone, and a run of typing is one step" {
   expect tab.value("Raw counts") == survey
 }
 
+test "counts that are pasted over can be brought back" {
+  tab = open_tab("/")
+  tab.click("Start afresh")
+  tab.type("Raw counts", survey)
+  tab.press_in("Raw counts", "ctrl+a")
+  tab.paste("Raw counts", "Dear Ann")
+  tab.click("Undo")
+  expect tab.value("Raw counts") == survey
+}
+
 test "a click on a hidden cell gives its reason and its true count" {
   tab = open_with(survey)
   tab.click("North / Miner: Too small")
