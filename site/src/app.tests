@@ -69,8 +69,10 @@ test "starting afresh can be undone, and a run of typing is one step" {
   tab.click("Undo")
   expect tab.value("Raw counts") == survey
   tab.press("ctrl+z")
+  expect tab.value("Raw counts") == "District"
+  tab.press("ctrl+z")
   expect tab.has_text(css(".cells"), "Skerry Isles") and tab.is_disabled("Undo")
-  tab.click("Redo")
+  for _ in 0..2 { tab.click("Redo") }
   expect tab.value("Raw counts") == survey
 }
 

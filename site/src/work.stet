@@ -62,13 +62,32 @@ pub fn attempt_with(choices: Recipe) -> Attempt {
   :ready(pipeline.run(@reading, choices) catch obstacle { return :blocked(obstacle) })
 }
 
-// Every change comes through here. A run of typing in one field is a single step to undo.
+// Every change comes through here. A run of typing in one field is a single step to undo. An edit
+// that wipes text out begins another, or that text would be in neither Undo nor Redo.
 fn move_to(take next: Document, field: Field? = none) {
   if next == @document { return }
-  if field is none or field != @typing_in { @history.record(@document) }
+  is_wiped = wipes_out(@document.text, next.text) or wipes_out(@document.title, next.title)
+  if field is none or field != @typing_in or is_wiped { @history.record(@document) }
   @typing_in = field
   @document = next
 }
+
+// Whether an edit removes more than one character.
+fn wipes_out(before: Str, after: Str) -> Bool {
+  shorter = min(before.size, after.size)
+  var head = 0, tail = 0
+  while head < shorter and before[head] == after[head] { head += 1 }
+  while head + tail < shorter and before[before.size - 1 - tail] == after[after.size - 1 - tail] {
+    tail += 1
+  }
+
+  before.bytes[head..before.size - tail].count(byte => starts_a_character(byte)) > 1
+}
+
+fn starts_a_character(byte: u8) -> Bool { byte & 0xc0 != 0x80 }
+
+expect not wipes_out("Åre,12", each("Åre,12", "re,12", "Äre,12", "Åre,1", "Åre,Nurse,12"))
+expect wipes_out("Åre,12", each("", "Åre,", "Åre,34", "e,12"))
 
 pub fn change(alter: fn(edit Recipe)) {
   var next = copy @document
