@@ -1,4 +1,4 @@
-import test_tabs { css }
+import test_tabs { BrowserTab, css, role }
 import ../helpers { open_with, rows, survey }
 
 with test_tabs
@@ -34,6 +34,18 @@ test "a printout has the published table and nothing else, whatever is on the sc
   tab.set_printing(true)
   expect rows(tab, ".paper") == expected
   expect tab.texts(css("body")) == tab.texts(css(".paper"))
+}
+
+// Chromium shrinks a page to fit, but only until this many pixels span a sheet of A4.
+fn fits_paper(tab: BrowserTab) -> Bool {
+  tab.resize(1050, 800)
+  tab.set_printing(true)
+  not tab.overflows_horizontally(css("html"))
+}
+
+test "a band's long name doesn't push the counts off the paper" {
+  name = List.filled(20, "Ashford Vale").join(" + ")
+  expect fits_paper(open_with(survey.replace("North", name)))
 }
 
 test "a threshold that's typed but not entered still reaches the export" {
