@@ -48,6 +48,38 @@ test "a band's long name doesn't push the counts off the paper" {
   expect fits_paper(open_with(survey.replace("North", name)))
 }
 
+// The heading of each column and the count in each cell, with a number of columns that needs no
+// warning.
+const shapes: List<(Text, Text, Int)> = [
+  ("Cook", "70", 13),
+  ("Cook", "9999999999", 6),
+  ("Telecommunications", "70", 4),
+  ("WOODWORKMEN", "70", 6),
+  ("Plant and machine operators and assemblers", "1200", 8),
+]
+
+test "a table fits the paper unless the page warns, and a narrow one gets no warning" {
+  set_time_limit(180s)
+  (heading, count, narrow) = shapes[each(0..shapes.size)]
+  tab = open_with(survey)
+  for width in narrow..=30 {
+    top = List.filled_by(width, c => ",{c + 10} {heading}").join("")
+    tab.click(role(:tab, "Counts"))
+    tab.press_in("Raw counts", "ctrl+a")
+    tab.paste("Raw counts", "District{top}\nAshford Vale{",{count}".repeat(width)}")
+    tab.click(role(:tab, "Export"))
+    if tab.has_text(css(".step"), "This is wide for paper.") {
+      expect width > narrow
+      return
+    }
+
+    expect fits_paper(tab)
+    tab.set_printing(false)
+  }
+
+  panic("30 columns should get the warning")
+}
+
 test "a threshold that's typed but not entered still reaches the export" {
   tab = open_with(survey)
   tab.click("Threshold")
