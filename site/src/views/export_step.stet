@@ -5,9 +5,8 @@ import ../downloads { save_audit, save_table }
 import ../rules/pipeline { Outcome }
 import ../rules/published { Published }
 import ../work
+import ./paper { is_wide_for_paper }
 import ./recipe_files { RecipeFiles }
-
-const columns_on_paper = 14
 
 pub view ExportStep() {
   <h2>"Export"</h2>
@@ -49,7 +48,7 @@ view ForPublication(table: Published) {
       <button on.click={copy_table(table)}><Icon name={icons.clipboard}/>"Copy"</button>
       <button on.click={Window.print()}><Icon name={icons.printer}/>"Print"</button>
     </div>
-    if table.columns.size() > columns_on_paper {
+    if is_wide_for_paper(table, work.reading.row_title) {
       <small class="muted">
         "This is wide for paper. Check the print preview for lost columns."
       </small>

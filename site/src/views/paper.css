@@ -30,4 +30,5 @@ p { margin: 0.75rem 0 0; font-style: italic }
   .paper { padding: 0; background: none; box-shadow: none }
   .scroller { overflow: visible }
   th, td { padding-inline: 0.3rem; font-size: 9pt }
+  th:first-child { white-space: normal }
 }
