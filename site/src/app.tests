@@ -60,6 +60,15 @@ test "a file can be dropped, and one that isn't text changes nothing" {
   expect tab.value("Raw counts") == survey
 }
 
+test "several files that are dropped together are refused, and none is taken for the whole" {
+  tab = open_with(survey)
+  names = List.filled_by(each(2, 3), at => "region{at}.csv")
+  for name in names { tab.add_file(name, "text/csv", "{name},Nurse,9".bytes) }
+  tab.drop_files("Raw counts", names)
+  expect tab.value("Raw counts") == survey
+  expect tab.has_text(css(".toast"), "Open one file at a time.")
+}
+
 test "starting afresh can be undone, and a run of typing is one step" {
   tab = open_tab("/")
   tab.type("Raw counts", "District")
