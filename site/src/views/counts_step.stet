@@ -18,7 +18,7 @@ pub view CountsStep() {
       "Copy them from a spreadsheet, as a whole table or as a list of district, occupation and count."
     </p>
   </hgroup>
-  <uploads.DropZone class="stack" on.files={for file in value { open_file(file) }}>
+  <uploads.DropZone class="stack" on.files={open_files(value)}>
     <textarea
       id="raw-counts"
       aria-label="Raw counts"
@@ -35,7 +35,7 @@ pub view CountsStep() {
         class="small"
         accept=".csv,.tsv,.txt"
         multiple={false}
-        on.files={for file in value { open_file(file) }}
+        on.files={open_files(value)}
       >
         <Icon name={icons.folder_open}/>"Open a file"
       </uploads.FileButton>
@@ -77,6 +77,16 @@ fn take_paste(paste: TextEvent) {
 fn start_afresh() {
   work.start_afresh()
   Window.focus("raw-counts")
+}
+
+// A file replaces the counts, so of several only the last would be in the table.
+fn open_files(files: [File]) {
+  if files.size > 1 {
+    toasts.show("Open one file at a time. To join several, paste each below the last.", kind: :error)
+    return
+  }
+
+  for file in files { open_file(file) }
 }
 
 action open_file(file: File) {
