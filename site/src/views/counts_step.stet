@@ -82,7 +82,10 @@ fn start_afresh() {
 // A file replaces the counts, so of several only the last would be in the table.
 fn open_files(files: [File]) {
   if files.size > 1 {
-    toasts.show("Open one file at a time. To join several, paste each below the last.", kind: :error)
+    toasts.show(
+      "Open one file at a time. To join several, paste each below the last.",
+      kind: :error,
+    )
     return
   }
 

@@ -40,4 +40,6 @@ pub fn is_wide_for_paper(table: Published, corner: Str) -> Bool {
   width > characters_on_paper
 }
 
-fn longest_word(text: Str) -> Int { text.words().list().map(word => word.char_count()).max() else 0 }
+fn longest_word(text: Str) -> Int {
+  text.words().list().map(word => word.char_count()).max() else 0
+}
