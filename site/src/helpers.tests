@@ -1,5 +1,5 @@
 // Steps and questions that the page's tests share.
-import test_tabs { BrowserTab, css, open_tab }
+import test_tabs { BrowserTab, css, open_tab, role }
 
 // North's miners are too few, and the cheapest cover for them is in Fisher and South.
 pub const survey = """
@@ -8,6 +8,9 @@ pub const survey = """
   East,70,80,90
   South,8,60,30
   """
+
+// No count is small, and no two rows add up alike.
+pub const districts = "District,Nurse,Miner\nNorth,10,20\nEast,40,30\nSouth,50,60"
 
 pub fn open_with(counts: Str) -> BrowserTab {
   tab = open_tab("/")
@@ -21,4 +24,30 @@ pub fn rows(tab: BrowserTab, selector: Str = ".cells") -> List<Text> {
   if width == 0 { return [] }
   cells = tab.texts(css("{selector} tr:has(th) > *"))
   cells.chunks(width).list().map(row => row.join(","))
+}
+
+// The published rows of categories, without the headings or the totals below them.
+pub fn categories(tab: BrowserTab) -> List<Text> {
+  tab.click(role(:tab, "As published"))
+  all = rows(tab, ".paper")
+  all[1..all.size - 1]
+}
+
+pub fn count_as(tab: BrowserTab, label: Str, name: Str) {
+  tab.click("Change {label}")
+  tab.type("Count it as", name)
+  tab.press("enter")
+}
+
+// Without a name, it takes the page's suggestion. It ends at the step for labels.
+pub fn merge(tab: BrowserTab, parts: [Str], name: Str = "") {
+  tab.click(role(:tab, "Bands"))
+  for part in parts { tab.click(role(:checkbox, part)) }
+  if not name.is_empty() { tab.type("Name of the band", name) }
+  tab.click("Merge these {parts.size}")
+  tab.click(css("#steps [role=tab]", showing: "Labels"))
+}
+
+pub fn leave_out(tab: BrowserTab, label: Str) {
+  for button in ["Change {label}", "Leave it out"] { tab.click(button) }
 }

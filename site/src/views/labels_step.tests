@@ -1,13 +1,7 @@
 import test_tabs { BrowserTab, css, open_tab }
-import ../helpers { open_with, rows, survey }
+import ../helpers { count_as, open_with, rows, survey }
 
 with test_tabs
-
-fn count_as(tab: BrowserTab, label: Str, name: Str) {
-  tab.click("Change {label}")
-  tab.type("Count it as", name)
-  tab.press("enter")
-}
 
 test "a suggested stray can be mapped, kept or unmapped" {
   tab = open_tab("/")
