@@ -1,0 +1,114 @@
+// Generated runs of choices about the rows, with new counts in between. There are few names, so
+// that labels, spellings and bands often clash.
+import ./bands { Category, categories_of, problem_with_band, suggested_name }
+import ./labels { Label, labels_of, leave_label_out, relabel }
+import ./recipe { Recipe }
+import ./tally { Entry }
+
+const spellings: List<Text> = ["North", "East", "South", "20-24", "25-29", "20 to 29"]
+const names: List<Text> = spellings + ["Moor", "Upland", "North + East"]
+
+// A choice among whatever the page lists at the time.
+type Pick = Int where 0 <= it < 360
+
+fn picked<T: Copy>(listed: [T], pick: Pick) -> T? {
+  if listed.is_empty() { none } else { listed[pick % listed.size] }
+}
+
+type Step =
+  | paste(lacks: [Pick; 3])
+  | rename(label: Pick, name: Pick)
+  | leave_out(label: Pick)
+  | restore(spelling: Pick)
+  | merge(first: Pick, second: Pick, typed: Pick?)
+  | split(band: Pick)
+
+type Steps = [Step; 60]
+
+data Desk { pasted: List<Text> = spellings, recipe: Recipe = Recipe {} }
+
+fn Desk.entries(self) -> List<Entry> {
+  @pasted.map(row => Entry { row, column: "Nurse", count: 10 })
+}
+
+fn Desk.labels(self) -> List<Label> { labels_of(@entries(), @recipe, :rows) }
+
+fn Desk.categories(self) -> List<Category> { categories_of(@labels(), @recipe.rows) }
+
+// Takes a step as the page does, if the page would offer it.
+fn Desk.apply(edit self, step: Step) {
+  match step {
+    :paste(lacks) =>
+      @pasted = spellings.filter(row => lacks.all(pick => picked(names, pick) != row))
+    :rename(pick, name) => if picked(@labels(), pick) is some(label) {
+      labels = @labels()
+      relabel(edit @recipe.rows, label, names[name % names.size], labels)
+    }
+    :leave_out(pick) => if picked(@labels(), pick) is some(label) {
+      leave_label_out(edit @recipe.rows, label)
+    }
+    :restore(pick) => if picked(@changed_spellings(), pick) is some(spelling) {
+      @recipe.rows.count_as([spelling], spelling)
+    }
+    :merge(first, second, typed) => @merge(first, second, typed)
+    :split(pick) => if picked(@categories(), pick) is some(band) { @recipe.rows.split(band.name) }
+  }
+}
+
+fn Desk.changed_spellings(self) -> List<Text> {
+  @pasted.filter(spelling => @recipe.rows.label_of(spelling) != spelling)
+}
+
+fn Desk.merge(edit self, first: Pick, second: Pick, typed: Pick?) {
+  all = @categories()
+  parts = all.filter(part => part == picked(all, first) or part == picked(all, second))
+  if parts.size < 2 { return }
+  name = if typed is some(pick) { names[pick % names.size] } else { suggested_name(parts) }
+  if problem_with_band(name, all.filter(other => not parts.has(other))) is not none { return }
+  @recipe.rows.merge(parts.flat_map(part => part.labels), name)
+}
+
+// The spellings whose counts are added up in each row of the table.
+fn Desk.rows(self) -> List<List<Text>> {
+  var rows = Map<Text, List<Text>>()
+  for spelling in @pasted {
+    rows.get_or_insert(@recipe.rows.category_of(spelling) else continue, []).push(spelling)
+  }
+
+  rows.values()
+}
+
+// Whether this is a label of these counts, or one that a band would take in from other counts.
+fn Desk.has_label(self, name: Str) -> Bool {
+  grouping = @recipe.rows
+  @labels().any(label => label.name == name)
+    or (grouping.bands.has(name) and names.any(spelling => grouping.label_of(spelling) == name))
+}
+
+test "a new name for a label changes no count, whatever was chosen before" (steps: Steps) {
+  var desk = Desk {}
+  for step in steps {
+    desk.apply(step)
+    for label in 0..desk.labels().size {
+      for at, name in names {
+        if desk.has_label(name) { continue }
+        var renamed = copy desk
+        renamed.apply(:rename(label, at))
+        expect renamed.rows() == desk.rows()
+      }
+    }
+  }
+}
+
+test "unmapping a spelling or bringing it back never adds it to a stranger" (steps: Steps) {
+  var desk = Desk {}
+  for step in steps {
+    before = copy desk
+    desk.apply(step)
+    :restore(pick) = step else continue
+    spelling = picked(before.changed_spellings(), pick) else continue
+    if desk.recipe == before.recipe { continue }
+    expect desk.labels().any(label => label.spellings == [spelling])
+    if not desk.recipe.rows.bands.has(spelling) { expect desk.rows().has([spelling]) }
+  }
+}
