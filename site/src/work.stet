@@ -136,18 +136,25 @@ pub fn start_afresh() { move_to(Document { text: "" }) }
 
 pub fn load_example() { move_to(Document { text: example }) }
 
-pub fn map_label(side: Side, label: Label, name: Str) {
-  all = labels_on(side)
-  change(next => relabel(edit next.grouping(side), label, name, all))
+// Returns false if the name is taken.
+pub fn map_label(side: Side, label: Label, name: Str) -> Bool {
+  entries = @reading.entries
+  var is_done = false
+  change(next => is_done = relabel(edit next, entries, side, label.name, name))
+  is_done
 }
 
 pub fn leave_out(side: Side, label: Label) {
-  change(next => leave_label_out(edit next.grouping(side), label))
+  entries = @reading.entries
+  change(next => leave_label_out(edit next, entries, side, label.name))
 }
 
-// Makes a spelling a label of its own again.
-pub fn restore(side: Side, spelling: Str) {
-  change(next => next.grouping(side).count_as([spelling], spelling))
+// Returns false if the spelling's own name is taken.
+pub fn restore(side: Side, spelling: Str) -> Bool {
+  entries = @reading.entries
+  var is_done = false
+  change(next => is_done = labels.restore(edit next, entries, side, spelling))
+  is_done
 }
 
 pub fn hide(table: Grid, spots: [Spot]) {

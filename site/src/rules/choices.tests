@@ -1,7 +1,7 @@
 // Generated runs of choices about the rows, with new counts in between. There are few names, so
 // that labels, spellings and bands often clash.
 import ./bands { Category, categories_of, problem_with_band, suggested_name }
-import ./labels { Label, labels_of, leave_label_out, relabel }
+import ./labels { Label, labels_of, leave_label_out, relabel, restore }
 import ./recipe { Recipe }
 import ./tally { Entry }
 
@@ -37,18 +37,18 @@ fn Desk.categories(self) -> List<Category> { categories_of(@labels(), @recipe.ro
 
 // Takes a step as the page does, if the page would offer it.
 fn Desk.apply(edit self, step: Step) {
+  entries = @entries()
   match step {
     :paste(lacks) =>
       @pasted = spellings.filter(row => lacks.all(pick => picked(names, pick) != row))
     :rename(pick, name) => if picked(@labels(), pick) is some(label) {
-      labels = @labels()
-      relabel(edit @recipe.rows, label, names[name % names.size], labels)
+      _ = relabel(edit @recipe, entries, :rows, label.name, names[name % names.size])
     }
     :leave_out(pick) => if picked(@labels(), pick) is some(label) {
-      leave_label_out(edit @recipe.rows, label)
+      leave_label_out(edit @recipe, entries, :rows, label.name)
     }
     :restore(pick) => if picked(@changed_spellings(), pick) is some(spelling) {
-      @recipe.rows.count_as([spelling], spelling)
+      _ = restore(edit @recipe, entries, :rows, spelling)
     }
     :merge(first, second, typed) => @merge(first, second, typed)
     :split(pick) => if picked(@categories(), pick) is some(band) { @recipe.rows.split(band.name) }

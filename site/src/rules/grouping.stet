@@ -2,13 +2,14 @@
 // each label is a *category* of the table, unless it has been merged with others into a *band*.
 import json { Json }
 import unicode
-import ./meaning { category_for, is_left_out, label_for }
+import ./meaning { category_for, is_left_out, is_member, label_for }
 
 pub type Fate = counts_as(Text) | left_out
 pub Fate is Json
 
 // Both maps hold only what someone has chosen. Each is looked up once, so there are no chains to
-// follow, and nobody can be counted in two categories.
+// follow, and nobody can be counted in two categories. A band also lists spellings that are left
+// out or mapped away, so that they can come back to it.
 pub data Grouping { fates: Map<Text, Fate> = Map(), bands: Map<Text, Text> = Map() }
 pub Grouping is Json
 
@@ -42,6 +43,35 @@ pub fn Grouping.category_of(self, spelling: Str) -> Text? {
   @category_of_label(try @label_of(spelling))
 }
 
+pub fn Grouping.has_band(self, name: Str) -> Bool { @bands.any((_, band) => band == name) }
+
+// A label that was pasted with a band's name is in that band too.
+pub fn Grouping.band_of(self, label: Str) -> Text? {
+  category = @category_of_label(label)
+  if @has_band(category) { category } else { none }
+}
+
+// The labels that are in bands, even if these counts don't have them.
+pub fn Grouping.members(self) -> List<Text> {
+  claim every label: Text { result.has(label) == is_member(self, label) }
+
+  mapped_to = @labels_mapped_to()
+  @bands.keys().filter(label => @label_of(label) == label or mapped_to.has(label))
+}
+
+pub fn Grouping.labels_mapped_to(self) -> Set<Text> {
+  claim every label: Text {
+    result.has(label) == any _, fate in @fates { fate == Fate.counts_as(label) }
+  }
+
+  var labels = Set<Text>()
+  for _, fate in @fates {
+    if fate is :counts_as(label) { _ = labels.add(label) }
+  }
+
+  labels
+}
+
 pub fn Grouping.count_as(edit self, spellings: [Text], label: Str) {
   claim every spelling in spellings { @label_of(spelling) == label }
   claim every spelling in spellings { @fates.get(spelling) == Fate.counts_as(label) }
@@ -58,14 +88,19 @@ pub fn Grouping.leave_out(edit self, spellings: [Text]) {
   for spelling in spellings { @fates[spelling] = :left_out }
 }
 
-// For a label that has been given a new name, and should stay in its band.
-pub fn Grouping.pass_band_on(edit self, label: Str, new_label: Str) {
-  claim if (old @bands).get(label) is some(band) { @bands.get(new_label) == band }
-  claim (old @bands).has(label) or identical(self, old self)
-  claim changes_only_bands(old self, self, [new_label])
+// Puts `heir` in the band that `label` is in, or in none, whatever band once had that name.
+pub fn Grouping.pass_band_on(edit self, label: Str, heir: Str) {
+  claim @bands.get(heir) == old @band_of(label)
+  claim changes_only_bands(old self, self, [heir])
 
-  band = copy @bands.get(label) else return
-  @bands[new_label] = band
+  if @band_of(label) is some(band) { @bands[heir] = band } else { @take_out_of_band(heir) }
+}
+
+pub fn Grouping.take_out_of_band(edit self, label: Str) {
+  claim not @bands.has(label)
+  claim changes_only_bands(old self, self, [label])
+
+  @bands.retain((other, _) => other != label)
 }
 
 pub fn Grouping.merge(edit self, labels: [Text], band: Str) {

@@ -1,5 +1,7 @@
 // The labels that the counts have, once their spellings are mapped.
+import unicode
 import ./grouping { Fate, Grouping, is_name_for_total }
+import ./meaning { category_for, is_left_out, is_member, is_spelling_of }
 import ./recipe { Recipe, Side }
 import ./tally { Entry }
 
@@ -50,48 +52,137 @@ pub fn stranded_of(entries: [Entry], recipe: Recipe, side: Side) -> List<Text> {
   unpaired.filter(spelling => recipe.grouping(side).label_of(spelling) is not none)
 }
 
-// Counts a label as another of `labels`, whose band it then shares. Any other name just renames it.
-pub fn relabel(edit grouping: Grouping, label: Label, name: Str, labels: [Label]) {
-  claim settles(old grouping, grouping, label, :counts_as(name))
+// Counts a label as another, whose band it then shares. Any other name just renames it. Returns
+// false if that name is another band's.
+pub fn relabel(edit recipe: Recipe, entries: [Entry], side: Side, label: Str, name: Str) -> Bool {
+  spec before = (old recipe).grouping(side)
+  spec is_mapping = is_label(old recipe, entries, side, name)
+  claim result == (is_mapping or not is_taken(before, label, name))
+  claim if not result { identical(recipe, old recipe) }
+  claim if result {
+    settles(old recipe, recipe, entries, side, label, :counts_as(name))
+  }
 
-  if labels.all(other => other.name != name) { grouping.pass_band_on(label.name, name) }
-  grouping.count_as(all_spellings(grouping, label), name)
+  claim if is_mapping {
+    recipe.grouping(side).category_of_label(name) == before.category_of_label(name)
+  }
+
+  // A new name changes no count, since just the same spellings share a category.
+  claim if not is_mapping { groups_alike(before, recipe.grouping(side), entries, side) }
+
+  spellings = spellings_of_label(recipe, entries, side, label)
+  is_new = not has_label(recipe, entries, side, name)
+  edit grouping = recipe.grouping(side)
+  if is_new and is_taken(grouping, label, name) { return false }
+  if is_new { grouping.pass_band_on(label, name) }
+  if label != name and not spellings.has(label) { grouping.take_out_of_band(label) }
+  grouping.count_as(spellings, name)
+  true
 }
 
-pub fn leave_label_out(edit grouping: Grouping, label: Label) {
-  claim settles(old grouping, grouping, label, :left_out)
+// Each of its spellings can be brought back to its band.
+pub fn leave_label_out(edit recipe: Recipe, entries: [Entry], side: Side, label: Str) {
+  claim settles(old recipe, recipe, entries, side, label, :left_out)
 
-  grouping.leave_out(all_spellings(grouping, label))
+  spellings = spellings_of_label(recipe, entries, side, label)
+  edit grouping = recipe.grouping(side)
+  grouping.leave_out(spellings)
+  in_use = grouping.labels_mapped_to()
+  for spelling in spellings {
+    if not in_use.has(spelling) { grouping.pass_band_on(label, spelling) }
+  }
+
+  if not spellings.has(label) { grouping.take_out_of_band(label) }
+}
+
+// Makes a spelling that's mapped or left out a label of its own again. Returns false if another
+// label or band has taken its name.
+pub fn restore(edit recipe: Recipe, entries: [Entry], side: Side, spelling: Str) -> Bool {
+  if is_in_counts(recipe.grouping(side), entries, side, spelling) { return false }
+  if recipe.grouping(side).label_of(spelling) is some(label)
+      and spellings_of_label(recipe, entries, side, label).all(other => other == spelling) {
+    return relabel(edit recipe, entries, side, label, spelling)
+  }
+
+  edit grouping = recipe.grouping(side)
+  if grouping.has_band(spelling) and not grouping.bands.has(spelling) { return false }
+  grouping.count_as([spelling], spelling)
+  true
+}
+
+fn is_taken(grouping: Grouping, label: Str, name: Str) -> Bool {
+  (own, key) = (grouping.category_of_label(label), unicode.name_key(name))
+  grouping.bands.any((_, band) => band != own and unicode.name_key(band) == key)
 }
 
 // A recipe also knows spellings from other periods' counts.
-fn all_spellings(grouping: Grouping, label: Label) -> List<Text> {
-  claim every spelling: Text {
-    result.has(spelling) == is_spelling_of(grouping, label, spelling)
-  }
-
-  var spellings = label.spellings
-  for spelling, fate in grouping.fates {
-    if fate == :counts_as(label.name) { spellings.push(spelling) }
-  }
-
-  spellings
+spec fn is_known(recipe: Recipe, entries: [Entry], side: Side, spelling: Text) -> Bool {
+  is_pasted(entries, side, spelling) or recipe.grouping(side).fates.has(spelling)
 }
 
-spec fn is_spelling_of(grouping: Grouping, label: Label, spelling: Text) -> Bool {
-  label.spellings.has(spelling) or grouping.fates.get(spelling) == Fate.counts_as(label.name)
+fn spellings_of_label(recipe: Recipe, entries: [Entry], side: Side, label: Str) -> List<Text> {
+  claim every spelling: Text {
+    result.has(spelling)
+      == (is_known(recipe, entries, side, spelling)
+        and is_spelling_of(recipe.grouping(side), spelling, label))
+  }
+
+  grouping = recipe.grouping(side)
+  known = spellings_of(entries, side) + grouping.fates.keys()
+  known.filter(spelling => grouping.label_of(spelling) == label)
+}
+
+// These counts have it, or a band would take it in from other counts.
+spec fn is_label(recipe: Recipe, entries: [Entry], side: Side, name: Text) -> Bool {
+  is_member(recipe.grouping(side), name) or any spelling: Text {
+    is_pasted(entries, side, spelling) and is_spelling_of(recipe.grouping(side), spelling, name)
+  }
+}
+
+fn has_label(recipe: Recipe, entries: [Entry], side: Side, name: Str) -> Bool {
+  claim result == is_label(recipe, entries, side, name)
+
+  is_in_counts(recipe.grouping(side), entries, side, name)
+    or recipe.grouping(side).members().has(name)
+}
+
+fn is_in_counts(grouping: Grouping, entries: [Entry], side: Side, label: Str) -> Bool {
+  spellings_of(entries, side).any(spelling => grouping.label_of(spelling) == label)
 }
 
 // Every spelling of the label gets this fate, whether or not it's in these counts, and no other
 // does.
-spec fn settles(before: Grouping, after: Grouping, label: Label, fate: Fate) -> Bool {
+spec fn settles(
+  before: Recipe,
+  after: Recipe,
+  entries: [Entry],
+  side: Side,
+  label: Text,
+  fate: Fate,
+) -> Bool {
+  (was, now) = (before.grouping(side), after.grouping(side))
   every spelling: Text {
-    if is_spelling_of(before, label, spelling) {
-      after.fates.get(spelling) == fate
+    if is_known(before, entries, side, spelling) and is_spelling_of(was, spelling, label) {
+      now.fates.get(spelling) == fate
     } else {
-      after.fates.get(spelling) == before.fates.get(spelling)
+      now.fates.get(spelling) == was.fates.get(spelling)
     }
   }
+}
+
+spec fn groups_alike(before: Grouping, after: Grouping, entries: [Entry], side: Side) -> Bool {
+  every a: Text {
+    every b: Text {
+      if is_counted(before, entries, side, a) and is_counted(before, entries, side, b) {
+        (category_for(after, a) == category_for(after, b))
+          == (category_for(before, a) == category_for(before, b))
+      }
+    }
+  }
+}
+
+spec fn is_counted(grouping: Grouping, entries: [Entry], side: Side, spelling: Text) -> Bool {
+  is_pasted(entries, side, spelling) and not is_left_out(grouping, spelling)
 }
 
 pub fn problem_with_name(name: Str) -> Text? {

@@ -14,15 +14,13 @@ test "a renamed label keeps its spellings and its band" {
   var recipe = Recipe {}
   recipe.rows.count_as(["Nrth"], "North")
   recipe.rows.merge(["North", "East"], "Upland")
-  labels = labels_of(entries, recipe, :rows)
-  relabel(edit recipe.rows, labels[0], "Northern", labels)
+  expect relabel(edit recipe, entries, :rows, "North", "Northern")
   expect recipe.rows.label_of("Nrth") == "Northern" and recipe.rows.category_of("Nrth") == "Upland"
 }
 
 test "a stray in a band doesn't drag the usual spelling into it" {
   var recipe = Recipe {}
   recipe.rows.merge(["Nrth", "East"], "Upland")
-  labels = labels_of(entries, recipe, :rows)
-  relabel(edit recipe.rows, labels[1], "North", labels)
+  expect relabel(edit recipe, entries, :rows, "Nrth", "North")
   expect recipe.rows.category_of("Nrth") == "North"
 }

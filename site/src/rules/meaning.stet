@@ -25,6 +25,15 @@ pub spec fn category_for(grouping: Grouping, spelling: Text) -> Text {
   if grouping.bands.has(label) { grouping.bands[label] } else { label }
 }
 
+pub spec fn is_spelling_of(grouping: Grouping, spelling: Text, label: Text) -> Bool {
+  not is_left_out(grouping, spelling) and label_for(grouping, spelling) == label
+}
+
+// A band lists this label, and some spelling counts as it, whether or not that has been pasted.
+pub spec fn is_member(grouping: Grouping, label: Text) -> Bool {
+  grouping.bands.has(label) and any spelling: Text { is_spelling_of(grouping, spelling, label) }
+}
+
 pub spec fn is_kept(entry: Entry, recipe: Recipe) -> Bool {
   not is_left_out(recipe.rows, entry.row) and not is_left_out(recipe.columns, entry.column)
 }

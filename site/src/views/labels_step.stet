@@ -1,5 +1,6 @@
 // The step that maps stray labels to the right ones.
 import icons { Icon }
+import widgets/toasts
 import ../rules/labels { Label, left_out_of }
 import ../rules/recipe { Side }
 import ../rules/strays { Stray }
@@ -38,7 +39,7 @@ view Suggestion(side: Side, stray: Stray) {
         <button
           class="small"
           aria-label="Map {@name} to {usual}"
-          on.click={work.map_label(side, stray.label, usual)}
+          on.click={_ = work.map_label(side, stray.label, usual)}
         >
           "Map"
         </button>
@@ -57,7 +58,7 @@ view Suggestion(side: Side, stray: Stray) {
     <button
       class="small ghost"
       aria-label="Keep {@name}"
-      on.click={work.map_label(side, stray.label, @name)}
+      on.click={_ = work.map_label(side, stray.label, @name)}
     >
       "Keep"
     </button>
@@ -68,6 +69,14 @@ view Labels(side: Side) {
   var editing: Label? = none
   live left_out = left_out_of(work.reading.entries, work.recipe, side)
 
+  fn restore(spelling: Str) {
+    if work.restore(side, spelling) { return }
+    toasts.show(
+      "“{spelling}” is taken by another label or a band. Change that first.",
+      kind: :error,
+    )
+  }
+
   <ul class="names" aria-label="Labels" tabindex="-1">
     for label in work.labels_on(side) row_height 34 {
       <li>
@@ -76,11 +85,7 @@ view Labels(side: Side) {
           <span class="muted number">{label.sum.with_commas()}</span>
         </button>
         for spelling in label.spellings if spelling != label.name {
-          <button
-            class="small spelling"
-            aria-label="Unmap {spelling}"
-            on.click={work.restore(side, spelling)}
-          >
+          <button class="small spelling" aria-label="Unmap {spelling}" on.click={restore(spelling)}>
             {spelling}<Icon name={icons.x}/>
           </button>
         }
@@ -89,11 +94,7 @@ view Labels(side: Side) {
     for spelling in @left_out {
       <li class="name">
         <span class="muted"><del>{spelling}</del>" is left out"</span>
-        <button
-          class="link"
-          aria-label="Bring back {spelling}"
-          on.click={work.restore(side, spelling)}
-        >
+        <button class="link" aria-label="Bring back {spelling}" on.click={restore(spelling)}>
           "Bring back"
         </button>
       </li>
