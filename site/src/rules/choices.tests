@@ -25,7 +25,7 @@ type Step =
 
 type Steps = [Step; 60]
 
-data Desk { pasted: List<Text> = spellings, recipe: Recipe = Recipe {} }
+data Desk { pasted: List<Text> = spellings, recipe: Recipe = Recipe {}, typed: List<Text> = [] }
 
 fn Desk.entries(self) -> List<Entry> {
   @pasted.map(row => Entry { row, column: "Nurse", count: 10 })
@@ -66,6 +66,7 @@ fn Desk.merge(edit self, first: Pick, second: Pick, typed: Pick?) {
   name = if typed is some(pick) { names[pick % names.size] } else { suggested_name(parts) }
   if problem_with_band(name, all.filter(other => not parts.has(other))) is not none { return }
   @recipe.rows.merge(parts.flat_map(part => part.labels), name)
+  if typed is not none { @typed.push(name) }
 }
 
 // The spellings whose counts are added up in each row of the table.
@@ -110,5 +111,35 @@ test "unmapping a spelling or bringing it back never adds it to a stranger" (ste
     if desk.recipe == before.recipe { continue }
     expect desk.labels().any(label => label.spellings == [spelling])
     if not desk.recipe.rows.bands.has(spelling) { expect desk.rows().has([spelling]) }
+  }
+}
+
+// The labels that a row would be made of, if the counts had every label that its band lists.
+fn Desk.labels_in(self, row: Str) -> Set<Text> {
+  grouping = @recipe.rows
+  var labels = Set<Text>()
+  for spelling in spellings {
+    label = grouping.label_of(spelling) else continue
+    is_expected = @pasted.has(spelling) or grouping.bands.has(label)
+    if is_expected and grouping.category_of(spelling) == row { _ = labels.add(label) }
+  }
+
+  labels
+}
+
+// What a reader would take these names to cover.
+fn read_as(headings: [Text]) -> List<Text> {
+  words = headings.join(" + ").replace("20 to 29", "20-24 + 25-29")
+  words.split_text(" + ").list().map(word => "{word.cut('(').0.trim()}").sorted()
+}
+
+test "a row that the page has named holds just the labels that its name says" (steps: Steps) {
+  var desk = Desk {}
+  for step in steps {
+    desk.apply(step)
+    for row in desk.categories() {
+      if desk.typed.has(row.name) { continue }
+      expect read_as([row.name]) == read_as(desk.labels_in(row.name).keys())
+    }
   }
 }
