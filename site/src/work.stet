@@ -1,6 +1,7 @@
 // What the officer has pasted and chosen, and the table that follows from it. It's all kept in
 // memory only, since raw counts shouldn't be left behind in a browser.
 import extra/undo
+import ./rules/bands { with_true_names }
 import ./rules/by_hand
 import ./rules/grid { Grid, Spot }
 import ./rules/labels { Label, labels_of, leave_label_out, relabel }
@@ -31,15 +32,17 @@ var typing_in: Field? = none
 pub live text = @document.text
 live layout = @document.layout
 live confirmed = @document.confirmed
-pub live recipe = @document.recipe
 pub live typed_title = @document.title
 pub live title = if @typed_title.is_blank() { @reading.title() } else { tidy(@typed_title) }
 pub live is_example = @text == example
 pub live can_undo = @history.can_undo()
 pub live can_redo = @history.can_redo()
 live as_pasted = Reading { ..read_counts(@text, @layout), confirmed: @confirmed }
-live is_swapped = @recipe.is_swapped
+live is_swapped = @document.recipe.is_swapped
 pub live reading = if @is_swapped { @as_pasted.swapped() } else { @as_pasted }
+
+// The names are derived here, so that no change to the choices or the counts can leave one behind.
+pub live recipe = with_true_names(@document.recipe, @reading.entries)
 pub live attempt = attempt_with(@recipe)
 
 pub live leaking: List<Spot> = if @attempt is :ready(outcome) {
@@ -90,9 +93,9 @@ expect not wipes_out("Åre,12", each("Åre,12", "re,12", "Äre,12", "Åre,1", "�
 expect wipes_out("Åre,12", each("", "Åre,", "Åre,34", "e,12"))
 
 pub fn change(alter: fn(edit Recipe)) {
-  var next = copy @document
-  alter(edit next.recipe)
-  move_to(next)
+  var next = copy @recipe
+  alter(edit next)
+  if next != @recipe { move_to(Document { ..@document, recipe: next }) }
 }
 
 pub fn go_back() {

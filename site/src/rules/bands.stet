@@ -1,7 +1,9 @@
-// The categories of the table, and how several are merged into a band.
+// The categories of the table, and how several are merged into a band and named.
 import unicode
 import ./grouping { Grouping }
-import ./labels { Label, problem_with_name }
+import ./labels { Label, problem_with_name, spellings_of }
+import ./recipe { Recipe, Side }
+import ./tally { Entry }
 
 pub data Category { key name: Text, labels: List<Text> = [] }
 
@@ -27,10 +29,81 @@ pub fn problem_with_band(name: Str, others: [Category]) -> Text? {
   }
 }
 
-pub fn suggested_name(parts: [Category]) -> Text {
-  names = parts.map(part => part.name)
-  joined_range(names) else names.join(" + ")
+// Merges categories into one band, which the page names if `typed` is empty.
+pub fn with_band(take recipe: Recipe, entries: [Entry], side: Side, parts: [Category], typed: Str) -> Recipe {
+  labels = parts.flat_map(part => part.labels)
+  edit grouping = recipe.grouping(side)
+  if typed.is_empty() {
+    name = suggested_name(labels, other => grouping.has_band(other))
+    grouping.merge(labels, name, is_suggested: true)
+  } else {
+    grouping.merge(labels, typed)
+  }
+
+  with_true_names(recipe, entries)
 }
+
+// Gives each band that the page named the name that it would now suggest.
+pub fn with_true_names(take recipe: Recipe, entries: [Entry]) -> Recipe {
+  for side in Side.all {
+    edit grouping = recipe.grouping(side)
+    if grouping.suggested.is_empty() { continue }
+    pasted = spellings_of(entries, side).filter_map(spelling => grouping.label_of(spelling))
+    name_bands(edit grouping, Set.of(pasted))
+  }
+
+  recipe
+}
+
+fn name_bands(edit grouping: Grouping, pasted: Set<Text>) {
+  claim identical(grouping.fates, (old grouping).fates)
+
+  // A typed name never changes.
+  claim every label, band in (old grouping).bands {
+    (old grouping).suggested.has(band) or grouping.bands.get(label) == band
+  }
+
+  // A change of name never merges two categories, or splits a band.
+  claim every label: Text { grouping.bands.has(label) == (old grouping).bands.has(label) }
+  claim every a, band_of_a in (old grouping).bands {
+    every b, band_of_b in (old grouping).bands {
+      (grouping.bands.get(a) == grouping.bands.get(b)) == (band_of_a == band_of_b)
+    }
+  }
+
+  claim every label, band in grouping.bands {
+    if pasted.has(band) and not grouping.bands.has(band) {
+      (old grouping).bands.get(label) == band and not (old grouping).suggested.has(band)
+    }
+  }
+
+  var members = Map<Text, List<Text>>()
+  for label in grouping.members() { members.get_or_insert(grouping.bands[label], []).push(label) }
+  unmerged = pasted.filter(label => not grouping.bands.has(label))
+  grouping.suggested.retain_all(Set.of(grouping.bands.values()))
+  for band in grouping.suggested.keys() {
+    name = suggested_name(
+      members.get(band) else [],
+      other => unmerged.has(other) or (other != band and grouping.has_band(other)),
+    )
+    if name != band { grouping.suggest_name(band, name) }
+  }
+}
+
+// A band whose labels are all left out is in no table, but it needs a name to be found by.
+fn suggested_name(labels: [Text], is_taken: fn(Str) -> Bool) -> Text {
+  if labels.size > 1 and joined_range(labels) is some(range) and not is_taken(range) { return range }
+  joined: Text = if labels.is_empty() { "Empty band" } else { labels.join(" + ") }
+  var name = joined, tries = 0
+  while is_taken(name) {
+    tries += 1
+    name = if tries == 1 { "{joined} (band)" } else { "{joined} (band {tries})" }
+  }
+
+  name
+}
+
+expect suggested_name(["A"], name => name is "A" | "A (band)") == "A (band 2)"
 
 // Joins 20-24 and 25-29 into 20 to 29, as long as there's no gap. A spreadsheet would turn a name
 // such as 5-14 into a date.

@@ -1,6 +1,6 @@
 // Generated runs of choices about the rows, with new counts in between. There are few names, so
 // that labels, spellings and bands often clash.
-import ./bands { Category, categories_of, problem_with_band, suggested_name }
+import ./bands { Category, categories_of, problem_with_band, with_band, with_true_names }
 import ./labels { Label, labels_of, leave_label_out, relabel, restore }
 import ./recipe { Recipe }
 import ./tally { Entry }
@@ -53,6 +53,8 @@ fn Desk.apply(edit self, step: Step) {
     :merge(first, second, typed) => @merge(first, second, typed)
     :split(pick) => if picked(@categories(), pick) is some(band) { @recipe.rows.split(band.name) }
   }
+
+  @recipe = with_true_names(@recipe, @entries())
 }
 
 fn Desk.changed_spellings(self) -> List<Text> {
@@ -63,9 +65,10 @@ fn Desk.merge(edit self, first: Pick, second: Pick, typed: Pick?) {
   all = @categories()
   parts = all.filter(part => part == picked(all, first) or part == picked(all, second))
   if parts.size < 2 { return }
-  name = if typed is some(pick) { names[pick % names.size] } else { suggested_name(parts) }
-  if problem_with_band(name, all.filter(other => not parts.has(other))) is not none { return }
-  @recipe.rows.merge(parts.flat_map(part => part.labels), name)
+  name: Text = if typed is some(pick) { names[pick % names.size] } else { "" }
+  others = all.filter(other => not parts.has(other))
+  if typed is not none and problem_with_band(name, others) is not none { return }
+  @recipe = with_band(@recipe, @entries(), :rows, parts, name)
   if typed is not none { @typed.push(name) }
 }
 

@@ -10,7 +10,14 @@ pub Fate is Json
 // Both maps hold only what someone has chosen. Each is looked up once, so there are no chains to
 // follow, and nobody can be counted in two categories. A band also lists spellings that are left
 // out or mapped away, so that they can come back to it.
-pub data Grouping { fates: Map<Text, Fate> = Map(), bands: Map<Text, Text> = Map() }
+pub data Grouping {
+  fates: Map<Text, Fate> = Map(),
+  // Each band's labels are in the order that a suggested name gives them.
+  bands: Map<Text, Text> = Map(),
+  // The names of bands that the page suggested. Any other was typed.
+  suggested: Set<Text> = Set(),
+}
+
 pub Grouping is Json
 
 pub fn is_name_for_total(name: Str) -> Bool {
@@ -88,12 +95,20 @@ pub fn Grouping.leave_out(edit self, spellings: [Text]) {
   for spelling in spellings { @fates[spelling] = :left_out }
 }
 
-// Puts `heir` in the band that `label` is in, or in none, whatever band once had that name.
+// Puts `heir` beside `label` in its band, or else in none, whatever band once had that name.
 pub fn Grouping.pass_band_on(edit self, label: Str, heir: Str) {
   claim @bands.get(heir) == old @band_of(label)
   claim changes_only_bands(old self, self, [heir])
 
-  if @band_of(label) is some(band) { @bands[heir] = band } else { @take_out_of_band(heir) }
+  band = @band_of(label) else return @take_out_of_band(heir)
+  var bands = Map<Text, Text>()
+  for other, its_band in @bands {
+    if other != heir { bands[other] = its_band }
+    if other == label { bands[heir] = band }
+  }
+
+  bands[heir] = band
+  @bands = bands
 }
 
 pub fn Grouping.take_out_of_band(edit self, label: Str) {
@@ -103,8 +118,9 @@ pub fn Grouping.take_out_of_band(edit self, label: Str) {
   @bands.retain((other, _) => other != label)
 }
 
-pub fn Grouping.merge(edit self, labels: [Text], band: Str) {
+pub fn Grouping.merge(edit self, labels: [Text], band: Str, is_suggested: Bool = false) {
   claim every label in labels { @category_of_label(label) == band }
+  claim @suggested.has(band) == is_suggested
   claim identical(@fates, old @fates)
 
   // A band is never broken up, even if some of its labels aren't in the table for now.
@@ -116,7 +132,13 @@ pub fn Grouping.merge(edit self, labels: [Text], band: Str) {
     }
   }
 
-  for label in labels + @labels_in_bands_with(labels) { @bands[label] = band }
+  parts = Set.of(labels.map(label => @category_of_label(label)))
+  var merged = @labels_in_bands_with(labels) + labels
+  merged.sort_by(label => parts.position(@category_of_label(label)) else panic("it came from a part"))
+  moved = Set.of(merged)
+  @bands.retain((label, _) => not moved.has(label))
+  for label in merged { @bands[label] = band }
+  if is_suggested { _ = @suggested.add(band) } else { _ = @suggested.swap_remove(band) }
 }
 
 fn Grouping.labels_in_bands_with(self, labels: [Text]) -> List<Text> {
@@ -148,6 +170,21 @@ pub fn Grouping.split(edit self, band: Str) {
   }
 
   @bands.retain((_, name) => name != band)
+}
+
+// Gives a band another of the page's own names.
+pub fn Grouping.suggest_name(edit self, band: Str, name: Str) {
+  claim identical(@fates, old @fates)
+  claim every label: Text {
+    @bands.get(label) == if (old @bands).get(label) == band { some(name) } else { (old @bands).get(label) }
+  }
+
+  for label in @bands.keys() {
+    if @bands[label] == band { @bands[label] = name }
+  }
+
+  _ = @suggested.swap_remove(band)
+  _ = @suggested.add(name)
 }
 
 spec fn changes_only_fates(before: Grouping, after: Grouping, spellings: [Text]) -> Bool {

@@ -1,8 +1,8 @@
 // The step that merges thin categories, and says beforehand what a merge would save.
-import ../rules/bands { Category, categories_of, problem_with_band, suggested_name }
+import ../rules/bands { Category, categories_of, problem_with_band, with_band }
 import ../rules/grid
 import ../rules/pasted { tidy }
-import ../rules/recipe { Recipe, Side }
+import ../rules/recipe { Side }
 import ../work
 import ./side_picker { SidePicker }
 
@@ -84,9 +84,12 @@ fn small_cells(side: Side, name: Text) -> Int? {
 
 view MergeForm(side: Side, parts: [Category], others: [Category], on.merge) {
   var typed = ""
-  live name = if tidy(@typed).is_empty() { suggested_name(parts) } else { tidy(@typed) }
+  live suggestion = with_band(work.recipe, work.reading.entries, side, parts, "")
+    .grouping(side)
+    .category_of_label(parts[0].labels[0])
+  live name = if tidy(@typed).is_empty() { @suggestion } else { tidy(@typed) }
   live problem = problem_with_band(@name, others)
-  live merged = with_band(work.recipe, side, parts, @name)
+  live merged = with_band(work.recipe, work.reading.entries, side, parts, tidy(@typed))
 
   fn merge() {
     if @problem is not none { return }
@@ -96,7 +99,7 @@ view MergeForm(side: Side, parts: [Category], others: [Category], on.merge) {
 
   <form class="merge" on.submit={merge()}>
     <label>
-      "Name of the band" <input placeholder={suggested_name(parts)} value={edit @typed}/>
+      "Name of the band" <input placeholder={@suggestion} value={edit @typed}/>
     </label>
     if @problem is some(problem) {
       <p class="danger" role="alert">{problem}</p>
@@ -108,9 +111,4 @@ view MergeForm(side: Side, parts: [Category], others: [Category], on.merge) {
     }
     <button class="primary" disabled={@problem is not none}>"Merge these {parts.size}"</button>
   </form>
-}
-
-fn with_band(take recipe: Recipe, side: Side, parts: [Category], name: Str) -> Recipe {
-  recipe.grouping(side).merge(parts.flat_map(part => part.labels), name)
-  recipe
 }

@@ -49,7 +49,7 @@ test "a label that's left out for now goes with its band into a wider one" {
     tab.click(button)
   }
 
-  tick(tab, ["Miner + Fisher", "Nurse"])
+  tick(tab, ["Miner", "Nurse"])
   tab.type("Name of the band", "Workers")
   for button in ["Merge these 2", "Labels", "Bring back Fisher"] { tab.click(button) }
   expect rows(tab)[..2] == ["District,Workers,Total", "North,61,61"]
