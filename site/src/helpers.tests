@@ -51,3 +51,18 @@ pub fn merge(tab: BrowserTab, parts: [Str], name: Str = "") {
 pub fn leave_out(tab: BrowserTab, label: Str) {
   for button in ["Change {label}", "Leave it out"] { tab.click(button) }
 }
+
+// Typing would pass through other counts on the way.
+pub fn paste_over(tab: BrowserTab, counts: Str) {
+  tab.press_in("Raw counts", "ctrl+a")
+  tab.paste("Raw counts", counts)
+  expect tab.value("Raw counts") == counts
+}
+
+// The lines of the audit sheet that begin with any of these cells.
+pub fn audit_lines(tab: BrowserTab, starts: [Str]) -> List<Text> {
+  for button in [role(:tab, "Export"), "Download audit sheet"] { tab.click(button) }
+  sheet = tab.downloads().last() else panic("the sheet should have been downloaded")
+  lines = sheet.text().lines().map(line => "{line}")
+  lines.filter(line => starts.any(start => line.starts_with("{start},")))
+}

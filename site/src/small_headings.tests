@@ -1,19 +1,12 @@
 // What the page does with a heading that may be a small count.
 import test_tabs { BrowserTab, css, role }
-import ./helpers { open_with, rows }
+import ./helpers { open_with, paste_over, rows }
 
 with test_tabs
 
 const narrow = "District,Men,Women\nNorth,2,9\nNorth,3,80\nSouth,8,60\nSouth,4,60"
 const codes = "Area,Grade,People\nNorth,1,20\nNorth,7,30"
 const confirm = "They're labels, so print them"
-
-// Typing would pass through other first lines on the way.
-fn paste_over(tab: BrowserTab, counts: Str) {
-  tab.press_in("Raw counts", "ctrl+a")
-  tab.paste("Raw counts", counts)
-  expect tab.value("Raw counts") == counts
-}
 
 test "nothing is published while small counts would be headings" {
   tab = open_with(narrow)
