@@ -1,7 +1,13 @@
 // Generated runs of choices about the rows, with new counts in between. There are few names, so
 // that labels, spellings and bands often clash.
+import csv
+import ./audit { Audit }
 import ./bands { Category, categories_of, problem_with_band, with_band, with_true_names }
+import ./by_hand { hide }
+import ./grid { Place }
 import ./labels { Label, labels_of, leave_label_out, relabel, restore }
+import ./pipeline { run }
+import ./reading { Reading }
 import ./recipe { Recipe }
 import ./tally { Entry }
 
@@ -22,6 +28,7 @@ type Step =
   | restore(spelling: Pick)
   | merge(first: Pick, second: Pick, typed: Pick?)
   | split(band: Pick)
+  | hide(row: Pick)
 
 type Steps = [Step; 60]
 
@@ -52,6 +59,9 @@ fn Desk.apply(edit self, step: Step) {
     }
     :merge(first, second, typed) => @merge(first, second, typed)
     :split(pick) => if picked(@categories(), pick) is some(band) { @recipe.rows.split(band.name) }
+    :hide(pick) => if picked(@categories(), pick) is some(row) {
+      hide(edit @recipe, entries, Place { row: row.name, column: "Nurse" })
+    }
   }
 
   @recipe = with_true_names(@recipe, @entries())
@@ -145,4 +155,64 @@ test "a row that the page has named holds just the labels that its name says" (s
       expect read_as([row.name]) == read_as(desk.labels_in(row.name).keys())
     }
   }
+}
+
+// The labels that the audit sheet calls missing, unless there's no table.
+fn Desk.told_missing(self) -> List<Text>? {
+  reading = Reading { entries: @entries() }
+  table = (run(reading, @recipe) catch _ { return none }).table
+  audit = Audit {
+    title: "",
+    made_at: Clock.now(),
+    reading,
+    recipe: @recipe,
+    table,
+    published_file: "",
+  }
+
+  lines = csv.rows(audit.to_sheet(), ',').filter(line => line is ["Missing label", "Rows", ..])
+  lines.map(line => line[2])
+}
+
+// The labels that have a cell hidden by hand.
+fn Desk.hidden_labels(self) -> List<Text> {
+  @recipe.by_hand.filter_map(place => @recipe.rows.label_of(try place.row))
+}
+
+test "the audit sheet names just the labels that a choice needs and the counts lack" (
+  steps: Steps,
+) {
+  var desk = Desk {}
+  for step in steps {
+    desk.apply(step)
+    told = desk.told_missing() else continue
+    needed = names.filter(name => desk.hidden_labels().has(name) or desk.has_label(name))
+    lacking = needed.filter(name => desk.labels().all(label => label.name != name))
+    expect told.sorted() == lacking.sorted()
+  }
+}
+
+test "a hidden cell stays hidden when its label is changed, or left out for a time" (
+  steps: Steps,
+  name: Pick,
+) {
+  var desk = Desk {}
+  for step in steps {
+    desk.apply(step)
+    for at, label in desk.labels() {
+      if not desk.hidden_labels().has(label.name) { continue }
+      var renamed = copy desk, back = copy desk
+      renamed.apply(:rename(at, name))
+      expect renamed.hides(label.spellings[0])
+      back.apply(:leave_out(at))
+      back.apply(:restore(back.changed_spellings().find(label.spellings[0]) else panic("left out")))
+      expect back.hides(label.spellings[0])
+    }
+  }
+}
+
+fn Desk.hides(self, spelling: Str) -> Bool {
+  row = @recipe.rows.category_of(spelling) else return true
+  table = (run(Reading { entries: @entries() }, @recipe) catch _ { return false }).published
+  table.cells[table.rows.names.find(row) else return false][0] is none
 }
