@@ -1,4 +1,5 @@
 // Steps and questions that the page's tests share.
+import csv
 import test_tabs { BrowserTab, css, open_tab, role }
 
 // North's miners are too few, and the cheapest cover for them is in Fisher and South.
@@ -59,10 +60,9 @@ pub fn paste_over(tab: BrowserTab, counts: Str) {
   expect tab.value("Raw counts") == counts
 }
 
-// The lines of the audit sheet that begin with any of these cells.
-pub fn audit_lines(tab: BrowserTab, starts: [Str]) -> List<Text> {
+// The other cells of each line of the audit sheet that begins with `kind`.
+pub fn audit_lines(tab: BrowserTab, kind: Str) -> List<Text> {
   for button in [role(:tab, "Export"), "Download audit sheet"] { tab.click(button) }
   sheet = tab.downloads().last() else panic("the sheet should have been downloaded")
-  lines = sheet.text().lines().map(line => "{line}")
-  lines.filter(line => starts.any(start => line.starts_with("{start},")))
+  csv.rows(sheet.text(), ',').filter(line => line[0] == kind).map(line => line[1..].join("|"))
 }

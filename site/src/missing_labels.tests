@@ -13,11 +13,11 @@ fn go_to_counts(tab: BrowserTab) { tab.click(role(:tab, "Counts")) }
 
 // What Counts says, once Export and the audit sheet have been seen to say the same.
 fn notices(tab: BrowserTab) -> List<Text> {
-  on_sheet = audit_lines(tab, ["Missing label"])
+  on_sheet = audit_lines(tab, "Missing label")
   at_export = tab.texts(css(".missing li p"))
   go_to_counts(tab)
   expect tab.texts(css(".missing li p")) == at_export and on_sheet.size == at_export.size
-  for at, line in on_sheet { expect line.contains(at_export[at]) }
+  for at, line in on_sheet { expect line.ends_with("|{at_export[at]}") }
   at_export
 }
 

@@ -6,6 +6,7 @@ import ./rules/by_hand
 import ./rules/grid { Grid, Spot }
 import ./rules/labels { Label, labels_of, leave_label_out, relabel }
 import ./rules/leaks { find_leaks }
+import ./rules/missing { Missing, find_missing }
 import ./rules/pasted { Layout, first_line, tidy }
 import ./rules/pipeline { Obstacle, Outcome }
 import ./rules/reading { Reading, read_counts }
@@ -56,6 +57,13 @@ live labels_by_side = Side.all.map(side => labels_of(@reading.entries, @recipe, 
 pub live strays: List<(Side, Stray)> = Side.all.flat_map(
   side => find_strays(labels_on(side), @recipe.grouping(side)).map(stray => (side, stray))
 )
+
+// Until every line is read, there's no telling which labels the counts have.
+pub live missing_labels: List<Missing> = if @reading.entries.is_empty() or not @reading.problems.is_empty() {
+  []
+} else {
+  Side.all.flat_map(side => find_missing(@recipe, @reading.entries, side))
+}
 
 pub fn labels_on(side: Side) -> List<Label> { @labels_by_side[Int(side)] }
 
@@ -158,6 +166,13 @@ pub fn restore(side: Side, spelling: Str) -> Bool {
   var is_done = false
   change(next => is_done = labels.restore(edit next, entries, side, spelling))
   is_done
+}
+
+pub fn forget(forgotten: [Missing]) {
+  change(next => for side in Side.all {
+    on_side = forgotten.filter(one => one.side == side)
+    missing.forget(edit next, side, Set.of(on_side.map(one => one.label)))
+  })
 }
 
 pub fn hide(table: Grid, spots: [Spot]) {

@@ -7,6 +7,7 @@ import ./bands { categories_of }
 import ./grid { Spot }
 import ./labels { labels_of, spellings_of, stranded_of }
 import ./leaks { find_leaks }
+import ./missing { find_missing }
 import ./promise { caveat, promises }
 import ./protect { Protected }
 import ./reading { Reading }
@@ -71,7 +72,8 @@ type Rows = List<List<Text>>
 pub fn Audit.to_sheet(self) -> Text {
   var sheet = csv.Writer.for_people(',')
   sheet.write_row(["PRIVATE AUDIT SHEET. It holds the hidden counts. Do not publish it."])
-  for section in [@about(), @sums(), @changes(), @hidden()] {
+  for section in [@about(), @sums(), @missing(), @changes(), @hidden()] {
+    if section.is_empty() { continue }
     sheet.write_row(["", ""])
     for row in section { sheet.write_row(row) }
   }
@@ -101,6 +103,11 @@ fn Audit.sums(self) -> Rows {
   pasted = @reading.entries.sum(entry => entry.count)
   kept = labels_of(@reading.entries, @recipe, :rows).sum(label => label.sum)
   [["Sum pasted", "{pasted}"], ["Sum left out", "{pasted - kept}"], ["Sum in the table", "{kept}"]]
+}
+
+fn Audit.missing(self) -> Rows {
+  all = Side.all.flat_map(side => find_missing(@recipe, @reading.entries, side))
+  all.map(missing => ["Missing label", missing.side.label, missing.label, missing.notice()])
 }
 
 fn Audit.changes(self) -> Rows {

@@ -1,7 +1,7 @@
 // The categories of the table, and how several are merged into a band and named.
 import unicode
 import ./grouping { Grouping }
-import ./labels { Label, problem_with_name, spellings_of }
+import ./labels { Label, labels_in_counts, problem_with_name }
 import ./recipe { Recipe, Side }
 import ./tally { Entry }
 
@@ -48,8 +48,8 @@ pub fn with_true_names(take recipe: Recipe, entries: [Entry]) -> Recipe {
   for side in Side.all {
     edit grouping = recipe.grouping(side)
     if grouping.suggested.is_empty() { continue }
-    pasted = spellings_of(entries, side).filter_map(spelling => grouping.label_of(spelling))
-    name_bands(edit grouping, Set.of(pasted))
+    pasted = labels_in_counts(grouping, entries, side)
+    name_bands(edit grouping, pasted)
   }
 
   recipe

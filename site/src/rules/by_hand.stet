@@ -57,6 +57,32 @@ pub fn release(edit recipe: Recipe, grid: Grid, spot: Spot) {
   recipe.by_hand = recipe.by_hand.filter(spelled => spot_of(recipe, grid, spelled) != spot)
 }
 
+pub fn spellings_by_hand(recipe: Recipe, side: Side) -> List<Text> {
+  claim every spelling: Text {
+    result.has(spelling) == any place in recipe.by_hand { side.spelling_at(place) == spelling }
+  }
+
+  recipe.by_hand.filter_map(place => side.spelling_at(place))
+}
+
+// A cell that's chosen under one of these spellings is then chosen under each of them.
+pub fn share_cells(edit recipe: Recipe, side: Side, spellings: [Text]) {
+  claim identical(recipe, Recipe { ..old recipe, by_hand: recipe.by_hand })
+  claim every place in (old recipe).by_hand { recipe.by_hand.has(place) }
+
+  var places = Set.of(recipe.by_hand)
+  for place in recipe.by_hand {
+    if not spellings.has(side.spelling_at(place) else continue) { continue }
+    for spelling in spellings {
+      _ = places.add(
+        if side == :rows { Place { ..place, row: spelling } } else { Place { ..place, column: spelling } }
+      )
+    }
+  }
+
+  recipe.by_hand = places.into_list()
+}
+
 fn spot_of(recipe: Recipe, grid: Grid, spelled: Place) -> Spot? {
   claim every spot: Spot {
     (result == spot) == (grid.has(spot) and falls_in(recipe, spelled, grid, spot.row, spot.column))

@@ -6,6 +6,7 @@ import ./bands { Category, categories_of, problem_with_band, with_band, with_tru
 import ./by_hand { hide }
 import ./grid { Place }
 import ./labels { Label, labels_of, leave_label_out, relabel, restore }
+import ./missing { find_missing, forget }
 import ./pipeline { run }
 import ./reading { Reading }
 import ./recipe { Recipe }
@@ -29,6 +30,7 @@ type Step =
   | merge(first: Pick, second: Pick, typed: Pick?)
   | split(band: Pick)
   | hide(row: Pick)
+  | forget(label: Pick)
 
 type Steps = [Step; 60]
 
@@ -59,6 +61,9 @@ fn Desk.apply(edit self, step: Step) {
     }
     :merge(first, second, typed) => @merge(first, second, typed)
     :split(pick) => if picked(@categories(), pick) is some(band) { @recipe.rows.split(band.name) }
+    :forget(pick) => if picked(find_missing(@recipe, entries, :rows), pick) is some(gone) {
+      forget(edit @recipe, :rows, Set.of([gone.label]))
+    }
     :hide(pick) => if picked(@categories(), pick) is some(row) {
       hide(edit @recipe, entries, Place { row: row.name, column: "Nurse" })
     }
@@ -105,7 +110,7 @@ test "a new name for a label changes no count, whatever was chosen before" (step
     desk.apply(step)
     for label in 0..desk.labels().size {
       for at, name in names {
-        if desk.has_label(name) { continue }
+        if desk.has_label(name) or desk.hidden_labels().has(name) { continue }
         var renamed = copy desk
         renamed.apply(:rename(label, at))
         expect renamed.rows() == desk.rows()

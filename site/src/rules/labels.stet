@@ -1,7 +1,9 @@
 // The labels that the counts have, once their spellings are mapped.
 import unicode
+import ./by_hand { share_cells, spellings_by_hand }
 import ./grouping { Fate, Grouping, is_name_for_total }
-import ./meaning { category_for, is_left_out, is_member, is_spelling_of }
+import ./meaning { category_for, is_left_out, is_spelling_of }
+import ./missing { is_relied_on, is_under, labels_relied_on }
 import ./recipe { Recipe, Side }
 import ./tally { Entry }
 
@@ -35,6 +37,20 @@ pub fn spellings_of(entries: [Entry], side: Side) -> List<Text> {
   tally.distinct(entries.map(entry => side.spelling_in(entry)))
 }
 
+pub spec fn is_in_counts(grouping: Grouping, entries: [Entry], side: Side, label: Text) -> Bool {
+  any spelling: Text {
+    is_pasted(entries, side, spelling) and is_spelling_of(grouping, spelling, label)
+  }
+}
+
+pub fn labels_in_counts(grouping: Grouping, entries: [Entry], side: Side) -> Set<Text> {
+  claim every label: Text {
+    result.has(label) == is_in_counts(grouping, entries, side, label)
+  }
+
+  Set.of(spellings_of(entries, side).filter_map(spelling => grouping.label_of(spelling)))
+}
+
 pub fn left_out_of(entries: [Entry], recipe: Recipe, side: Side) -> List<Text> {
   spellings_of(entries, side).filter(spelling => recipe.grouping(side).label_of(spelling) is none)
 }
@@ -52,11 +68,12 @@ pub fn stranded_of(entries: [Entry], recipe: Recipe, side: Side) -> List<Text> {
   unpaired.filter(spelling => recipe.grouping(side).label_of(spelling) is not none)
 }
 
-// Counts a label as another, whose band it then shares. Any other name just renames it. Returns
-// false if that name is another band's.
+// Counts a label as another, even a missing one, whose band it then shares. Any other name just
+// renames it. Returns false if that name is another band's.
 pub fn relabel(edit recipe: Recipe, entries: [Entry], side: Side, label: Str, name: Str) -> Bool {
   spec before = (old recipe).grouping(side)
-  spec is_mapping = is_label(old recipe, entries, side, name)
+  spec is_mapping =
+    is_in_counts(before, entries, side, name) or is_relied_on(old recipe, side, name)
   claim result == (is_mapping or not is_taken(before, label, name))
   claim if not result { identical(recipe, old recipe) }
   claim if result {
@@ -70,21 +87,36 @@ pub fn relabel(edit recipe: Recipe, entries: [Entry], side: Side, label: Str, na
   // A new name changes no count, since just the same spellings share a category.
   claim if not is_mapping { groups_alike(before, recipe.grouping(side), entries, side) }
 
-  spellings = spellings_of_label(recipe, entries, side, label)
-  is_new = not has_label(recipe, entries, side, name)
+  // The label's cells that are hidden by hand go with it, however they were spelled.
+  claim every place in recipe.by_hand {
+    if result and is_under(old recipe, side, place, label) { is_under(recipe, side, place, name) }
+  }
+
+  claim recipe.by_hand == (old recipe).by_hand
+
+  var spellings = spellings_of_label(recipe, entries, side, label)
+  is_here = labels_in_counts(recipe.grouping(side), entries, side).has(name)
+  is_new = not is_here and not labels_relied_on(recipe, side).has(name)
   edit grouping = recipe.grouping(side)
   if is_new and is_taken(grouping, label, name) { return false }
   if is_new { grouping.pass_band_on(label, name) }
   if label != name and not spellings.has(label) { grouping.take_out_of_band(label) }
+
+  // A missing label's own spelling is recorded, or unmapping would take this for a new name.
+  if not is_here and not is_new and not grouping.labels_mapped_to().has(name) {
+    spellings.push(name)
+  }
+
   grouping.count_as(spellings, name)
   true
 }
 
-// Each of its spellings can be brought back to its band.
+// Each of its spellings can be brought back to its band, and to its cells that are hidden by hand.
 pub fn leave_label_out(edit recipe: Recipe, entries: [Entry], side: Side, label: Str) {
   claim settles(old recipe, recipe, entries, side, label, :left_out)
 
   spellings = spellings_of_label(recipe, entries, side, label)
+  share_cells(edit recipe, side, spellings)
   edit grouping = recipe.grouping(side)
   grouping.leave_out(spellings)
   in_use = grouping.labels_mapped_to()
@@ -98,7 +130,7 @@ pub fn leave_label_out(edit recipe: Recipe, entries: [Entry], side: Side, label:
 // Makes a spelling that's mapped or left out a label of its own again. Returns false if another
 // label or band has taken its name.
 pub fn restore(edit recipe: Recipe, entries: [Entry], side: Side, spelling: Str) -> Bool {
-  if is_in_counts(recipe.grouping(side), entries, side, spelling) { return false }
+  if labels_in_counts(recipe.grouping(side), entries, side).has(spelling) { return false }
   if recipe.grouping(side).label_of(spelling) is some(label)
       and spellings_of_label(recipe, entries, side, label).all(other => other == spelling) {
     return relabel(edit recipe, entries, side, label, spelling)
@@ -117,7 +149,9 @@ fn is_taken(grouping: Grouping, label: Str, name: Str) -> Bool {
 
 // A recipe also knows spellings from other periods' counts.
 spec fn is_known(recipe: Recipe, entries: [Entry], side: Side, spelling: Text) -> Bool {
-  is_pasted(entries, side, spelling) or recipe.grouping(side).fates.has(spelling)
+  is_pasted(entries, side, spelling)
+    or recipe.grouping(side).fates.has(spelling)
+    or any place in recipe.by_hand { side.spelling_at(place) == spelling }
 }
 
 fn spellings_of_label(recipe: Recipe, entries: [Entry], side: Side, label: Str) -> List<Text> {
@@ -128,30 +162,12 @@ fn spellings_of_label(recipe: Recipe, entries: [Entry], side: Side, label: Str) 
   }
 
   grouping = recipe.grouping(side)
-  known = spellings_of(entries, side) + grouping.fates.keys()
-  known.filter(spelling => grouping.label_of(spelling) == label)
-}
-
-// These counts have it, or a band would take it in from other counts.
-spec fn is_label(recipe: Recipe, entries: [Entry], side: Side, name: Text) -> Bool {
-  is_member(recipe.grouping(side), name) or any spelling: Text {
-    is_pasted(entries, side, spelling) and is_spelling_of(recipe.grouping(side), spelling, name)
-  }
-}
-
-fn has_label(recipe: Recipe, entries: [Entry], side: Side, name: Str) -> Bool {
-  claim result == is_label(recipe, entries, side, name)
-
-  is_in_counts(recipe.grouping(side), entries, side, name)
-    or recipe.grouping(side).members().has(name)
-}
-
-fn is_in_counts(grouping: Grouping, entries: [Entry], side: Side, label: Str) -> Bool {
-  spellings_of(entries, side).any(spelling => grouping.label_of(spelling) == label)
+  known = spellings_of(entries, side) + grouping.fates.keys() + spellings_by_hand(recipe, side)
+  tally.distinct(known).filter(spelling => grouping.label_of(spelling) == label)
 }
 
 // Every spelling of the label gets this fate, whether or not it's in these counts, and no other
-// does.
+// does, unless it meant that already.
 spec fn settles(
   before: Recipe,
   after: Recipe,
@@ -166,6 +182,9 @@ spec fn settles(
       now.fates.get(spelling) == fate
     } else {
       now.fates.get(spelling) == was.fates.get(spelling)
+        or (is_spelling_of(was, spelling, spelling)
+          and fate == :counts_as(spelling)
+          and now.fates.get(spelling) == fate)
     }
   }
 }

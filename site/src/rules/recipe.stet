@@ -18,6 +18,10 @@ pub fn Side.spelling_in(self, entry: Entry) -> Text {
   if self == :rows { entry.row } else { entry.column }
 }
 
+pub fn Side.spelling_at(self, place: Place) -> Text? {
+  if self == :rows { place.row } else { place.column }
+}
+
 pub data Recipe {
   is_swapped: Bool = false,
   rows: Grouping = Grouping {},

@@ -7,6 +7,7 @@ import ../rules/pasted { Layout }
 import ../rules/reading { Problem, Reading }
 import ../rules/recipe { Side }
 import ../work
+import ./missing_labels { MissingLabels }
 
 const problems_listed = 5
 const hint = "District,Occupation,Workers\nNorth,Nurse,120\nNorth,Miner,3"
@@ -53,6 +54,7 @@ pub view CountsStep() {
     <Arrangement/>
     if work.reading.problems.is_empty() {
       <Receipt reading={work.reading}/>
+      <MissingLabels/>
     } else {
       <Problems problems={work.reading.problems}/>
     }

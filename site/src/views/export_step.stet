@@ -5,11 +5,13 @@ import ../downloads { save_audit, save_table }
 import ../rules/pipeline { Outcome }
 import ../rules/published { Published }
 import ../work
+import ./missing_labels { MissingLabels }
 import ./paper { is_wide_for_paper }
 import ./recipe_files { RecipeFiles }
 
 pub view ExportStep() {
   <h2>"Export"</h2>
+  <MissingLabels/>
   if work.attempt is :ready(outcome) {
     <Reminders/>
     <label>

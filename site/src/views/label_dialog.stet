@@ -13,7 +13,9 @@ const max_options = 50
 pub view LabelDialog(side: Side, label: Label, on.close) {
   var typed = ""
   var problem: Text? = none
-  live others = work.labels_on(side).map(other => other.name).filter(name => name != label.name)
+  live here = work.labels_on(side).map(other => other.name).filter(name => name != label.name)
+  live missing = work.missing_labels.filter(other => other.side == side).map(other => other.label)
+  live others = @here + @missing
   live matches = @others.filter(name => text_search.contains(name, tidy(@typed)))
 
   fn save() {
@@ -48,7 +50,7 @@ pub view LabelDialog(side: Side, label: Label, on.close) {
           on.input={@typed = value}
           on.pick={@typed = value}
         >
-          view row(name) { {name} }
+          view row(name) { if @missing.has(name) { "{name} (missing)" } else { {name} } }
         </combobox.Combobox>
         <small>"Pick another label to add its counts to, or type a new name."</small>
       </label>

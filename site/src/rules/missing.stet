@@ -1,0 +1,106 @@
+// A label is *missing* if a band or a cell that's hidden by hand relies on it, it isn't left out,
+// and these counts have none of its spellings. They may just omit its zeros, but if they spell it
+// another way, the choice no longer reaches its people.
+import ./by_hand { spellings_by_hand }
+import ./grid { Place }
+import ./labels { is_in_counts, labels_in_counts }
+import ./meaning { is_left_out, is_member, is_spelling_of, label_for }
+import ./recipe { Recipe, Side }
+import ./tally { Entry, distinct }
+
+// `cells` names those that are hidden by hand.
+pub data Missing { side: Side, label: Text, band: Text?, cells: List<Text> }
+
+pub spec fn is_relied_on(recipe: Recipe, side: Side, label: Text) -> Bool {
+  is_member(recipe.grouping(side), label)
+    or any place in recipe.by_hand { is_under(recipe, side, place, label) }
+}
+
+pub spec fn is_under(recipe: Recipe, side: Side, place: Place, label: Text) -> Bool {
+  side.spelling_at(place) is some(spelling)
+    and is_spelling_of(recipe.grouping(side), spelling, label)
+}
+
+pub fn labels_relied_on(recipe: Recipe, side: Side) -> List<Text> {
+  claim every label: Text { result.has(label) == is_relied_on(recipe, side, label) }
+
+  grouping = recipe.grouping(side)
+  hidden = spellings_by_hand(recipe, side).filter_map(spelling => grouping.label_of(spelling))
+  distinct(grouping.members() + hidden)
+}
+
+pub fn find_missing(recipe: Recipe, entries: [Entry], side: Side) -> List<Missing> {
+  spec grouping = recipe.grouping(side)
+  claim every label: Text {
+    (any missing in result { missing.label == label })
+      == (is_relied_on(recipe, side, label) and not is_in_counts(grouping, entries, side, label))
+  }
+
+  // A cell that's hidden by hand never loses its counts without a word.
+  claim every place in recipe.by_hand {
+    if side.spelling_at(place) is some(spelling) and not is_left_out(grouping, spelling) {
+      is_in_counts(grouping, entries, side, label_for(grouping, spelling))
+        or any missing in result { missing.label == label_for(grouping, spelling) }
+    }
+  }
+
+  relied_on = labels_relied_on(recipe, side)
+  if relied_on.is_empty() { return [] }
+  here = labels_in_counts(recipe.grouping(side), entries, side)
+  cells = hidden_cells_by_label(recipe, side)
+  relied_on.filter(label => not here.has(label)).map(label => Missing {
+    side,
+    label,
+    band: recipe.grouping(side).bands.get(label),
+    cells: distinct(cells.get(label) else []),
+  })
+}
+
+fn hidden_cells_by_label(recipe: Recipe, side: Side) -> Map<Text, List<Text>> {
+  var cells = Map<Text, List<Text>>()
+  for place in recipe.by_hand {
+    label = label_at(recipe, side, place) else continue
+    row = label_at(recipe, :rows, place) else place.row else "Total"
+    column = label_at(recipe, :columns, place) else place.column else "Total"
+    cells.get_or_insert(label, []).push("{row} / {column}")
+  }
+
+  cells
+}
+
+fn label_at(recipe: Recipe, side: Side, place: Place) -> Text? {
+  recipe.grouping(side).label_of(try side.spelling_at(place))
+}
+
+pub fn Missing.notice(self) -> Text {
+  var notice = "{@label} is missing"
+  if @band is some(band) { notice += " from the band “{band}”" }
+  if not @cells.is_empty() {
+    how_many: Text = if @cells.size == 1 { "a cell" } else { "{@cells.size} cells" }
+    notice += ", and has {how_many} hidden by hand: {@cells.join(", ")}"
+  }
+
+  "{notice}."
+}
+
+// Takes labels out of their bands, and releases their cells.
+pub fn forget(edit recipe: Recipe, side: Side, labels: Set<Text>) {
+  claim every label in labels { not is_relied_on(recipe, side, label) }
+
+  // No other choice is lost.
+  claim every place: Place {
+    recipe.by_hand.has(place)
+      == ((old recipe).by_hand.has(place)
+        and not any label in labels { is_under(old recipe, side, place, label) })
+  }
+
+  claim every label: Text {
+    labels.has(label)
+      or recipe.grouping(side).bands.get(label) == (old recipe).grouping(side).bands.get(label)
+  }
+
+  recipe.by_hand = recipe.by_hand.filter(
+    place => not (label_at(recipe, side, place) is some(label) and labels.has(label))
+  )
+  recipe.grouping(side).bands.retain((label, _) => not labels.has(label))
+}
