@@ -1,4 +1,4 @@
-import test_tabs { becomes_true, css }
+import test_tabs { BrowserTab, becomes_true, css, role }
 import ../helpers { open_with }
 
 with test_tabs
@@ -24,4 +24,39 @@ test "the largest table works, and a warning leads to its cell however far off t
     2s,
     () => tab.count(cell) == 1 and tab.bounding_box(cell).overlaps(tab.bounding_box(css("#cells"))),
   )
+}
+
+fn open_long_table() -> BrowserTab {
+  lines = List.filled_by(200, r => "D{r},{r + 100},{r + 500}")
+  open_with("District,Nurse,Miner\n{lines.join("\n")}")
+}
+
+// The cell that has the focus, which has to be in plain sight.
+fn focused_cell(tab: BrowserTab) -> (Int, Int) {
+  cell = css(".cells td button:focus")
+  expect becomes_true(2s, () => tab.count(cell) == 1)
+  (box, table) = (tab.bounding_box(cell), tab.bounding_box(css("#cells")))
+  top = tab.bounding_box(css(".cells thead th:first-child"))
+  expect box.y >= top.y + top.height - 1.0 and box.y + box.height <= table.y + table.height + 1.0
+  id = tab.attribute(cell, "id") else ""
+  ["cell", row, column] = id.split('-').list() else panic("“{id}” should be a cell's id")
+  (row.to_int() else panic("a row"), column.to_int() else panic("a column"))
+}
+
+// The panel and the box that scrolls come first.
+fn tab_into_table(tab: BrowserTab) -> (Int, Int) {
+  tab.focus(role(:tab, "Review"))
+  for _ in 0..3 { tab.press("tab") }
+  focused_cell(tab)
+}
+
+test "Tab reaches a cell of a long table that's scrolled halfway, and the arrows go on from it" {
+  tab = open_long_table()
+  tab.scroll_by(css("#cells"), 0.0, 3200.0)
+  expect becomes_true(2s, () => tab.count(css("#cell-0-0")) == 0)
+  (row, column) = tab_into_table(tab)
+  expect 90 < row < 120
+  tab.press("down")
+  expect focused_cell(tab) == (row + 1, column)
+  expect tab.attribute(css("#cell-{row + 1}-{column}"), "aria-pressed") == "true"
 }
