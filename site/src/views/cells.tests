@@ -1,4 +1,4 @@
-import test_tabs { BrowserTab, becomes_true, css, role }
+import test_tabs { BrowserTab, becomes_true, css, role, wait }
 import ../helpers { open_with }
 
 with test_tabs
@@ -59,4 +59,32 @@ test "Tab reaches a cell of a long table that's scrolled halfway, and the arrows
   tab.press("down")
   expect focused_cell(tab) == (row + 1, column)
   expect tab.attribute(css("#cell-{row + 1}-{column}"), "aria-pressed") == "true"
+}
+
+// What was done before the table was scrolled.
+type Past = nothing | chose_a_cell | closed_its_reason | left_and_came_back
+
+test "Tab reaches a cell and then leaves, however the table is scrolled and whatever is chosen" {
+  set_time_limit(180s)
+  past = Past.all[each(0..Past.all.size)]
+  tab = open_long_table()
+  if past != :nothing {
+    tab.scroll_by(css("#cells"), 0.0, 3200.0)
+    expect becomes_true(2s, () => tab.count(css("#cell-105-1")) == 1)
+    tab.click(css("#cell-105-1"))
+  }
+
+  if past == :closed_its_reason { tab.click("Close") }
+  if past == :left_and_came_back {
+    for sheet in ["Hidden cells", "Review"] { tab.click(role(:tab, sheet)) }
+  }
+
+  for distance in [0.0, 20.0, 150.0, 700.0, 9000.0, -3000.0, -9000.0] {
+    tab.scroll_by(css("#cells"), 0.0, distance)
+    wait(200ms)
+    (row, column) = tab_into_table(tab)
+    if past == :chose_a_cell and distance == 0.0 { expect (row, column) == (105, 1) }
+    tab.press("tab")
+    expect tab.count(css(".cells :focus")) == 0
+  }
 }
