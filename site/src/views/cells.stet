@@ -11,6 +11,7 @@ data Row { at: Int, name: Text }
 Row is fields.Fields
 
 pub view Cells(table: Protected, selected: Spot?, on.choose: Spot) {
+  var top_row = 0
   live down = table.grid.rows
   live across = table.grid.columns
   live rows = List.filled_by(@down.size(), at => Row { at, name: @down.heading(at) })
@@ -20,10 +21,20 @@ pub view Cells(table: Protected, selected: Spot?, on.choose: Spot) {
   live cursor = selected else Spot { row: 0, column: 0 }
   live covered: List<Spot> = if selected is some(spot) { covered_by(table, spot) } else { [] }
 
-  fn press(key: KeyEvent) {
+  // The cursor's cell takes Tab, but it isn't drawn while it's far out of view.
+  fn enter(key: KeyEvent) {
+    if Window.find("#cells:focus", "id").is_empty() { return }
+    key.prevent_default()
+    is_drawn = not Window.find("#cell-{@cursor.row}-{@cursor.column}", "id").is_empty()
+    spot = if is_drawn { @cursor } else { Spot { ..@cursor, row: @top_row } }
+    Window.focus("cell-{spot.row}-{spot.column}")
+    bring_into_view(spot)
+  }
+
+  fn press(key: KeyEvent, from: Spot) {
     (row, column) = step_for(key.key) else return
     key.prevent_default()
-    next = Spot { row: @cursor.row + row, column: @cursor.column + column }
+    next = Spot { row: from.row + row, column: from.column + column }
     if not table.grid.has(next) { return }
     on.choose(next)
     Window.focus("cell-{next.row}-{next.column}")
@@ -35,9 +46,11 @@ pub view Cells(table: Protected, selected: Spot?, on.choose: Spot) {
     label="Counts under review"
     cards={false}
     class="cells pin-first"
+    on.scroll={if event.top_row_key.to_int() is some(row) { @top_row = row }}
+    on.keydown.tab={enter(event)}
   >
     view row(_, row) {
-      <tr class.total={@down.is_total(row.record.at)} on.keydown={press(event)}>
+      <tr class.total={@down.is_total(row.record.at)}>
         <th scope="row">{row.record.name}</th>
         for column in 0..@across.size() {
           spot = Spot { row: row.record.at, column }
@@ -53,6 +66,7 @@ pub view Cells(table: Protected, selected: Spot?, on.choose: Spot) {
               aria-pressed={selected == spot}
               tabindex={if spot == @cursor { 0 } else { -1 }}
               on.click={on.choose(spot)}
+              on.keydown={press(event, spot)}
             />
           </td>
         }

@@ -26,6 +26,7 @@ test "the largest table works, and a warning leads to its cell however far off t
   )
 }
 
+// A row that isn't drawn counts as 48 pixels, so halfway down is 4,800.
 fn open_long_table() -> BrowserTab {
   lines = List.filled_by(200, r => "D{r},{r + 100},{r + 500}")
   open_with("District,Nurse,Miner\n{lines.join("\n")}")
@@ -52,7 +53,7 @@ fn tab_into_table(tab: BrowserTab) -> (Int, Int) {
 
 test "Tab reaches a cell of a long table that's scrolled halfway, and the arrows go on from it" {
   tab = open_long_table()
-  tab.scroll_by(css("#cells"), 0.0, 3200.0)
+  tab.scroll_by(css("#cells"), 0.0, 4800.0)
   expect becomes_true(2s, () => tab.count(css("#cell-0-0")) == 0)
   (row, column) = tab_into_table(tab)
   expect 90 < row < 120
@@ -69,7 +70,7 @@ test "Tab reaches a cell and then leaves, however the table is scrolled and what
   past = Past.all[each(0..Past.all.size)]
   tab = open_long_table()
   if past != :nothing {
-    tab.scroll_by(css("#cells"), 0.0, 3200.0)
+    tab.scroll_by(css("#cells"), 0.0, 4800.0)
     expect becomes_true(2s, () => tab.count(css("#cell-105-1")) == 1)
     tab.click(css("#cell-105-1"))
   }
