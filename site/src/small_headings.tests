@@ -1,6 +1,6 @@
 // What the page does with a heading that may be a small count.
 import test_tabs { BrowserTab, css, role }
-import ./helpers { open_with, paste_over, rows }
+import ./helpers { audit_lines, count_as, districts, open_with, paste_over, rows }
 
 with test_tabs
 
@@ -77,4 +77,35 @@ test "nor to a file, or to another layout" {
   tab.add_file("narrow.csv", "text/csv", narrow.bytes)
   tab.drop_files("Raw counts", ["narrow.csv"])
   expect rows(tab) == [] and tab.is_visible(confirm)
+}
+
+const jobs = """
+  District,Job,People
+  North,1,20
+  North,2,30
+  North,7,30
+  South,1,40
+  South,2,50
+  South,7,50
+  """
+
+const confirmed = "Confirmed as a label"
+
+test "the audit sheet lists each heading that's printed because of the answer" {
+  tab = open_with(jobs)
+  tab.click(confirm)
+  expect audit_lines(tab, confirmed) == ["Columns|1", "Columns|2"]
+  for button in ["Labels", "Job"] { tab.click(button) }
+  count_as(tab, "1", "Managers")
+  expect audit_lines(tab, confirmed) == ["Columns|2"]
+  expect audit_lines(open_with(districts), confirmed) == []
+}
+
+test "it lists a number in the corner, and one in the title unless that's typed over" {
+  tab = open_with("3,4,People\nNorth,Nurse,20\nNorth,Miner,30")
+  tab.type("Read as", "list")
+  tab.click(confirm)
+  expect audit_lines(tab, confirmed) == ["Corner|3", "Title|4"]
+  tab.type("Title of the table", "Workers")
+  expect audit_lines(tab, confirmed) == ["Corner|3"]
 }
