@@ -1,8 +1,11 @@
+import csv
 import unicode
+import ./audit { Audit }
 import ./pasted { Layout }
 import ./pipeline { Obstacle, run }
 import ./reading { Reading, read_counts }
 import ./recipe { Recipe }
+import ./tally { Entry }
 import ./tables { Few, Length }
 
 test is_small_number {
@@ -116,4 +119,29 @@ test "however a paste is read, the file has no small number anywhere" (
       }
     }
   }
+}
+
+type Code = Int where 0 <= it <= 9
+
+test "the audit sheet lists just the small numbers that head the published file" (
+  cells: [(Code, Code); 4],
+  renamed: Code,
+  left_out: Code,
+  limit: Code,
+) {
+  entries = cells.map(((row, column)) => Entry { row: "{row}", column: "{column}", count: 20 })
+  reading = Reading { entries, confirmed: Set.of(List.filled_by(10, code => "{code}")) }
+  var recipe = Recipe { threshold: limit + 1 }
+  recipe.rows.count_as(["{renamed}"], "Other")
+  recipe.columns.leave_out(["{left_out}"])
+  outcome = run(reading, recipe) catch :all_left_out { return }
+  published_file = outcome.published.to_sheet("Title", "", ',')
+  lines = csv.rows(published_file, ',')
+  printed = lines[2..].map(line => ("Rows", line[0])) + lines[1].map(cell => ("Columns", cell))
+  small = printed.filter(((_, heading)) => heading.to_int() is some(code) and 0 < code <= limit)
+
+  table = outcome.table
+  audit = Audit { title: "Title", made_at: Clock.now(), reading, recipe, table, published_file }
+  listed = csv.rows(audit.to_sheet(), ',').filter(line => line[0] == "Confirmed as a label")
+  expect listed.map(line => line[1..].join("|")) == small.map(((side, code)) => "{side}|{code}")
 }
