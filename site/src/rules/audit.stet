@@ -5,6 +5,7 @@ import fields
 import sha256
 import ./bands { categories_of }
 import ./grid { Spot }
+import ./headings { is_small_number }
 import ./labels { labels_of, spellings_of, stranded_of }
 import ./leaks { find_leaks }
 import ./missing { find_missing }
@@ -72,7 +73,7 @@ type Rows = List<List<Text>>
 pub fn Audit.to_sheet(self) -> Text {
   var sheet = csv.Writer.for_people(',')
   sheet.write_row(["PRIVATE AUDIT SHEET. It holds the hidden counts. Do not publish it."])
-  for section in [@about(), @sums(), @missing(), @changes(), @hidden()] {
+  for section in [@about(), @sums(), @confirmed(), @missing(), @changes(), @hidden()] {
     if section.is_empty() { continue }
     sheet.write_row(["", ""])
     for row in section { sheet.write_row(row) }
@@ -103,6 +104,17 @@ fn Audit.sums(self) -> Rows {
   pasted = @reading.entries.sum(entry => entry.count)
   kept = labels_of(@reading.entries, @recipe, :rows).sum(label => label.sum)
   [["Sum pasted", "{pasted}"], ["Sum left out", "{pasted - kept}"], ["Sum in the table", "{kept}"]]
+}
+
+// There's no table while a heading is a small number, unless someone has said that it's a label.
+fn Audit.confirmed(self) -> Rows {
+  var headings = List<(Text, Text)>()
+  for name in @table.grid.rows.names { headings.push((Side.rows.label, name)) }
+  for name in @table.grid.columns.names { headings.push((Side.columns.label, name)) }
+  headings.push(("Corner", @reading.row_title))
+  if @title == @reading.title() { headings.push(("Title", @reading.column_title)) }
+  small = headings.filter(((_, heading)) => is_small_number(heading, @table.threshold))
+  small.map(((place, heading)) => ["Confirmed as a label", place, heading])
 }
 
 fn Audit.missing(self) -> Rows {
