@@ -59,7 +59,8 @@ pub live strays: List<(Side, Stray)> = Side.all.flat_map(
 )
 
 // Until every line is read, there's no telling which labels the counts have.
-pub live missing_labels: List<Missing> = if @reading.entries.is_empty() or not @reading.problems.is_empty() {
+pub live missing_labels: List<Missing> = if @reading.entries.is_empty()
+    or not @reading.problems.is_empty() {
   []
 } else {
   Side.all.flat_map(side => find_missing(@recipe, @reading.entries, side))
@@ -169,10 +170,12 @@ pub fn restore(side: Side, spelling: Str) -> Bool {
 }
 
 pub fn forget(forgotten: [Missing]) {
-  change(next => for side in Side.all {
-    on_side = forgotten.filter(one => one.side == side)
-    missing.forget(edit next, side, Set.of(on_side.map(one => one.label)))
-  })
+  change(
+    next => for side in Side.all {
+      on_side = forgotten.filter(one => one.side == side)
+      missing.forget(edit next, side, Set.of(on_side.map(one => one.label)))
+    }
+  )
 }
 
 pub fn hide(table: Grid, spots: [Spot]) {

@@ -30,7 +30,13 @@ pub fn problem_with_band(name: Str, others: [Category]) -> Text? {
 }
 
 // Merges categories into one band, which the page names if `typed` is empty.
-pub fn with_band(take recipe: Recipe, entries: [Entry], side: Side, parts: [Category], typed: Str) -> Recipe {
+pub fn with_band(
+  take recipe: Recipe,
+  entries: [Entry],
+  side: Side,
+  parts: [Category],
+  typed: Str,
+) -> Recipe {
   labels = parts.flat_map(part => part.labels)
   edit grouping = recipe.grouping(side)
   if typed.is_empty() {
@@ -45,6 +51,8 @@ pub fn with_band(take recipe: Recipe, entries: [Entry], side: Side, parts: [Cate
 
 // Gives each band that the page named the name that it would now suggest.
 pub fn with_true_names(take recipe: Recipe, entries: [Entry]) -> Recipe {
+  claim identical(result, Recipe { ..old recipe, rows: result.rows, columns: result.columns })
+
   for side in Side.all {
     edit grouping = recipe.grouping(side)
     if grouping.suggested.is_empty() { continue }
@@ -81,7 +89,15 @@ fn name_bands(edit grouping: Grouping, pasted: Set<Text>) {
   for label in grouping.members() { members.get_or_insert(grouping.bands[label], []).push(label) }
   unmerged = pasted.filter(label => not grouping.bands.has(label))
   grouping.suggested.retain_all(Set.of(grouping.bands.values()))
-  for band in grouping.suggested.keys() {
+  bands = grouping.suggested.keys()
+  for at, band in bands {
+    invariant every label, its_band in grouping.bands {
+      if unmerged.has(its_band) {
+        (old grouping).bands.get(label) == its_band
+          and (bands[at..].has(its_band) or not (old grouping).suggested.has(its_band))
+      }
+    }
+
     name = suggested_name(
       members.get(band) else [],
       other => unmerged.has(other) or (other != band and grouping.has_band(other)),
@@ -92,7 +108,12 @@ fn name_bands(edit grouping: Grouping, pasted: Set<Text>) {
 
 // A band whose labels are all left out is in no table, but it needs a name to be found by.
 fn suggested_name(labels: [Text], is_taken: fn(Str) -> Bool) -> Text {
-  if labels.size > 1 and joined_range(labels) is some(range) and not is_taken(range) { return range }
+  claim not is_taken(result)
+
+  if labels.size > 1 and joined_range(labels) is some(range) and not is_taken(range) {
+    return range
+  }
+
   joined: Text = if labels.is_empty() { "Empty band" } else { labels.join(" + ") }
   var name = joined, tries = 0
   while is_taken(name) {

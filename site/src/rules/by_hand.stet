@@ -75,7 +75,11 @@ pub fn share_cells(edit recipe: Recipe, side: Side, spellings: [Text]) {
     if not spellings.has(side.spelling_at(place) else continue) { continue }
     for spelling in spellings {
       _ = places.add(
-        if side == :rows { Place { ..place, row: spelling } } else { Place { ..place, column: spelling } }
+        if side == :rows {
+          Place { ..place, row: spelling }
+        } else {
+          Place { ..place, column: spelling }
+        }
       )
     }
   }

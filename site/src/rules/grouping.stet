@@ -132,13 +132,32 @@ pub fn Grouping.merge(edit self, labels: [Text], band: Str, is_suggested: Bool =
     }
   }
 
-  parts = Set.of(labels.map(label => @category_of_label(label)))
-  var merged = @labels_in_bands_with(labels) + labels
-  merged.sort_by(label => parts.position(@category_of_label(label)) else panic("it came from a part"))
-  moved = Set.of(merged)
-  @bands.retain((label, _) => not moved.has(label))
-  for label in merged { @bands[label] = band }
+  // A Map keeps a key's place, so each label is taken out and then added in its turn.
+  merged = @whole_categories(labels)
+  @bands.retain((label, _) => not merged.has(label))
+  for label in merged {
+    invariant every other: Text {
+      if not merged.has(other) { @bands.get(other) == (old @bands).get(other) }
+    }
+
+    invariant every other in merged { _rest.has(other) or @bands.get(other) == band }
+
+    @bands[label] = band
+  }
+
   if is_suggested { _ = @suggested.add(band) } else { _ = @suggested.swap_remove(band) }
+}
+
+// These labels and the rest of their bands, one category after another.
+fn Grouping.whole_categories(self, labels: [Text]) -> Set<Text> {
+  claim every label: Text {
+    result.has(label) == (labels.has(label) or is_in_band_with(self, label, labels))
+  }
+
+  categories = Set.of(labels.map(label => @category_of_label(label)))
+  var found = @labels_in_bands_with(labels) + labels
+  found.sort_by(label => categories.position(@category_of_label(label)) else panic("it's in one"))
+  Set.of(found)
 }
 
 fn Grouping.labels_in_bands_with(self, labels: [Text]) -> List<Text> {
@@ -176,7 +195,8 @@ pub fn Grouping.split(edit self, band: Str) {
 pub fn Grouping.suggest_name(edit self, band: Str, name: Str) {
   claim identical(@fates, old @fates)
   claim every label: Text {
-    @bands.get(label) == if (old @bands).get(label) == band { some(name) } else { (old @bands).get(label) }
+    @bands.get(label)
+      == if (old @bands).get(label) == band { some(name) } else { (old @bands).get(label) }
   }
 
   for label in @bands.keys() {

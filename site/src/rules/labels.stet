@@ -4,7 +4,7 @@ import ./by_hand { share_cells, spellings_by_hand }
 import ./grouping { Fate, Grouping, is_name_for_total }
 import ./meaning { category_for, is_left_out, is_spelling_of }
 import ./missing { is_relied_on, is_under, labels_relied_on }
-import ./recipe { Recipe, Side }
+import ./recipe { Recipe, Side, agree_beyond }
 import ./tally { Entry }
 
 // `sum` is its total in the table, and `uses` is how many of its counts aren't zero.
@@ -92,7 +92,13 @@ pub fn relabel(edit recipe: Recipe, entries: [Entry], side: Side, label: Str, na
     if result and is_under(old recipe, side, place, label) { is_under(recipe, side, place, name) }
   }
 
-  claim recipe.by_hand == (old recipe).by_hand
+  // No other choice changes.
+  claim recipe.by_hand == (old recipe).by_hand and agree_beyond(side, recipe, old recipe)
+  claim every other: Text {
+    other == label
+      or other == name
+      or recipe.grouping(side).bands.get(other) == before.bands.get(other)
+  }
 
   var spellings = spellings_of_label(recipe, entries, side, label)
   is_here = labels_in_counts(recipe.grouping(side), entries, side).has(name)
@@ -114,6 +120,8 @@ pub fn relabel(edit recipe: Recipe, entries: [Entry], side: Side, label: Str, na
 // Each of its spellings can be brought back to its band, and to its cells that are hidden by hand.
 pub fn leave_label_out(edit recipe: Recipe, entries: [Entry], side: Side, label: Str) {
   claim settles(old recipe, recipe, entries, side, label, :left_out)
+  claim agree_beyond(side, recipe, old recipe)
+  claim every place in (old recipe).by_hand { recipe.by_hand.has(place) }
 
   spellings = spellings_of_label(recipe, entries, side, label)
   share_cells(edit recipe, side, spellings)
@@ -163,7 +171,11 @@ fn spellings_of_label(recipe: Recipe, entries: [Entry], side: Side, label: Str) 
 
   grouping = recipe.grouping(side)
   known = spellings_of(entries, side) + grouping.fates.keys() + spellings_by_hand(recipe, side)
-  tally.distinct(known).filter(spelling => grouping.label_of(spelling) == label)
+  prove every spelling: Text {
+    known.has(spelling) == is_known(recipe, entries, side, spelling)
+  }
+
+  tally.distinct(known.filter(spelling => grouping.label_of(spelling) == label))
 }
 
 // Every spelling of the label gets this fate, whether or not it's in these counts, and no other

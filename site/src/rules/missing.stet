@@ -5,7 +5,7 @@ import ./by_hand { spellings_by_hand }
 import ./grid { Place }
 import ./labels { is_in_counts, labels_in_counts }
 import ./meaning { is_left_out, is_member, is_spelling_of, label_for }
-import ./recipe { Recipe, Side }
+import ./recipe { Recipe, Side, agree_beyond }
 import ./tally { Entry, distinct }
 
 // `cells` names those that are hidden by hand.
@@ -88,6 +88,8 @@ pub fn forget(edit recipe: Recipe, side: Side, labels: Set<Text>) {
   claim every label in labels { not is_relied_on(recipe, side, label) }
 
   // No other choice is lost.
+  claim agree_beyond(side, recipe, old recipe)
+  claim identical(recipe.grouping(side).fates, (old recipe).grouping(side).fates)
   claim every place: Place {
     recipe.by_hand.has(place)
       == ((old recipe).by_hand.has(place)

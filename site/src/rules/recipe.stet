@@ -35,6 +35,12 @@ pub fn Recipe.grouping(self, side: Side) -> edit Grouping {
   if side == :rows { @rows } else { @columns }
 }
 
+// Whether two recipes agree on all but one side's grouping and the cells hidden by hand.
+pub spec fn agree_beyond(side: Side, a: Recipe, b: Recipe) -> Bool {
+  identical(a.grouping(side.other()), b.grouping(side.other()))
+    and (a.is_swapped, a.threshold, a.totals) == (b.is_swapped, b.threshold, b.totals)
+}
+
 // Turns rows into columns, and takes each choice along with them.
 pub fn Recipe.swapped(take self) -> Recipe {
   Recipe {

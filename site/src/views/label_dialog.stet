@@ -50,7 +50,9 @@ pub view LabelDialog(side: Side, label: Label, on.close) {
           on.input={@typed = value}
           on.pick={@typed = value}
         >
-          view row(name) { if @missing.has(name) { "{name} (missing)" } else { {name} } }
+          view row(name) {
+            if @missing.has(name) { "{name} (missing)" } else { {name} }
+          }
         </combobox.Combobox>
         <small>"Pick another label to add its counts to, or type a new name."</small>
       </label>

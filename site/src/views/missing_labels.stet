@@ -9,7 +9,11 @@ pub view MissingLabels() {
       for missing in work.missing_labels key (missing.side, missing.label) row_height 48 {
         <li>
           <p>{missing.notice()}</p>
-          <button class="small" aria-label="Forget {missing.label}" on.click={work.forget([missing])}>
+          <button
+            class="small"
+            aria-label="Forget {missing.label}"
+            on.click={work.forget([missing])}
+          >
             "Forget"
           </button>
         </li>
