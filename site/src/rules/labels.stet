@@ -136,9 +136,10 @@ pub fn leave_label_out(edit recipe: Recipe, entries: [Entry], side: Side, label:
 }
 
 // Makes a spelling that's mapped or left out a label of its own again. Returns false if another
-// label or band has taken its name.
+// label, even a missing one, or a band has taken its name.
 pub fn restore(edit recipe: Recipe, entries: [Entry], side: Side, spelling: Str) -> Bool {
   if labels_in_counts(recipe.grouping(side), entries, side).has(spelling) { return false }
+  if labels_relied_on(recipe, side).has(spelling) { return false }
   if recipe.grouping(side).label_of(spelling) is some(label)
       and spellings_of_label(recipe, entries, side, label).all(other => other == spelling) {
     return relabel(edit recipe, entries, side, label, spelling)

@@ -1,3 +1,4 @@
+import ./grid { Place }
 import ./reading { read_counts }
 
 const entries = read_counts("Area,A,B,Total\nNorth,4,0,4\nNrth,1,2,3\nEast,5,5,10").entries
@@ -23,4 +24,14 @@ test "a stray in a band doesn't drag the usual spelling into it" {
   recipe.rows.merge(["Nrth", "East"], "Upland")
   expect relabel(edit recipe, entries, :rows, "Nrth", "North")
   expect recipe.rows.category_of("Nrth") == "North"
+}
+
+test "a spelling isn't unmapped into a missing label that has taken its name" {
+  var recipe = Recipe { by_hand: [Place { row: "West", column: "A" }] }
+  recipe.rows.count_as(["East"], "Moor")
+  recipe.rows.count_as(["West"], "East")
+  recipe.rows.merge(["North", "Nrth"], "East")
+  before = copy recipe
+  expect not restore(edit recipe, entries, :rows, "East")
+  expect recipe == before
 }
