@@ -2,7 +2,7 @@
 import unicode
 import ./by_hand { share_cells, spellings_by_hand }
 import ./grouping { Fate, Grouping, is_name_for_total }
-import ./meaning { category_for, is_left_out, is_spelling_of }
+import ./meaning { category_for, is_left_out, is_spelling_of, label_for }
 import ./missing { is_relied_on, is_under, labels_relied_on }
 import ./recipe { Recipe, Side, agree_beyond }
 import ./tally { Entry }
@@ -114,6 +114,28 @@ pub fn relabel(edit recipe: Recipe, entries: [Entry], side: Side, label: Str, na
   }
 
   grouping.count_as(spellings, name)
+
+  // Only a label that's in no band changes its category, and no other has the old or the new name.
+  spec renamed: Text = before.band_of(label) else name
+  prove every spelling: Text {
+    if is_new and is_counted(before, entries, side, spelling) {
+      if label_for(before, spelling) == label {
+        category_for(grouping, spelling) == renamed
+      } else {
+        category_for(grouping, spelling) == category_for(before, spelling)
+      }
+    }
+  }
+
+  prove every spelling: Text {
+    if is_new
+        and is_counted(before, entries, side, spelling)
+        and label_for(before, spelling) != label {
+      (category_for(before, spelling) == renamed)
+        == (category_for(before, spelling) == before.category_of_label(label))
+    }
+  }
+
   true
 }
 
