@@ -40,8 +40,8 @@ pub fn hidden_cells(table: Protected) -> List<HiddenCell> {
 }
 
 spec fn describes(cell: HiddenCell, table: Protected, r: Int, c: Int) -> Bool {
-  cell.row == (table.grid.rows.names.get(r) else "Total")
-    and cell.column == (table.grid.columns.names.get(c) else "Total")
+  cell.row == table.grid.rows.slots[r].heading()
+    and cell.column == table.grid.columns.slots[c].heading()
     and cell.count == table.grid.counts[r][c]
     and cell.kind == table.marks[r][c].label
 }
@@ -109,8 +109,8 @@ fn Audit.sums(self) -> Rows {
 // There's no table while a heading is a small number, unless someone has said that it's a label.
 fn Audit.confirmed(self) -> Rows {
   var headings = List<(Text, Text)>()
-  for name in @table.grid.rows.names { headings.push((Side.rows.label, name)) }
-  for name in @table.grid.columns.names { headings.push((Side.columns.label, name)) }
+  for name in @table.grid.rows.names() { headings.push((Side.rows.label, name)) }
+  for name in @table.grid.columns.names() { headings.push((Side.columns.label, name)) }
   headings.push(("Corner", @reading.row_title))
   if @title == @reading.title() { headings.push(("Title", @reading.column_title)) }
   small = headings.filter(((_, heading)) => is_small_number(heading, @table.threshold))

@@ -1,6 +1,8 @@
 // Cells that someone has chosen to hide. The recipe keeps each by its pasted spellings, so that a
 // later rename, merge or split can't quietly show it again.
+import ./axis { Slot }
 import ./grid { Grid, Place, Spot }
+import ./grouping { Grouping }
 import ./labels { is_pasted, spellings_of }
 import ./meaning { belongs_to, falls_in, is_chosen }
 import ./recipe { Recipe, Side }
@@ -20,27 +22,27 @@ pub fn hide(edit recipe: Recipe, entries: [Entry], place: Place) {
   claim every spelled: Place {
     recipe.by_hand.has(spelled)
       == ((old recipe).by_hand.has(spelled)
-        or (is_spelling_of(old recipe, entries, :rows, spelled.row, place.row)
-          and is_spelling_of(old recipe, entries, :columns, spelled.column, place.column)))
+        or (is_spelling_of(old recipe, entries, :rows, spelled.down(), place.down())
+          and is_spelling_of(old recipe, entries, :columns, spelled.across(), place.across())))
   }
 
-  rows = spellings_in(recipe, entries, :rows, place.row)
-  columns = spellings_in(recipe, entries, :columns, place.column)
+  rows = spellings_in(recipe, entries, :rows, place.down())
+  columns = spellings_in(recipe, entries, :columns, place.across())
   for r, row in rows {
     invariant every other: Place {
       recipe.by_hand.has(other)
         == ((old recipe).by_hand.has(other)
-          or (rows[..r].has(other.row) and columns.has(other.column)))
+          or (rows[..r].has(other.down()) and columns.has(other.across())))
     }
 
     spec before = recipe.by_hand
     for c, column in columns {
       invariant every other: Place {
         recipe.by_hand.has(other)
-          == (before.has(other) or (other.row == row and columns[..c].has(other.column)))
+          == (before.has(other) or (other.down() == row and columns[..c].has(other.across())))
       }
 
-      spelled = Place { row, column }
+      spelled = Place(row, column)
       if not recipe.by_hand.has(spelled) { recipe.by_hand.push(spelled) }
     }
   }
@@ -92,31 +94,35 @@ fn spot_of(recipe: Recipe, grid: Grid, spelled: Place) -> Spot? {
     (result == spot) == (grid.has(spot) and falls_in(recipe, spelled, grid, spot.row, spot.column))
   }
 
-  var place = Place { row: none, column: none }
-  if spelled.row is some(row) { place.row = try recipe.rows.category_of(row) }
-  if spelled.column is some(column) { place.column = try recipe.columns.category_of(column) }
-  grid.find(place)
+  row = try slot_of(recipe.rows, spelled.down())
+  column = try slot_of(recipe.columns, spelled.across())
+  Spot { row: try grid.rows.find(row), column: try grid.columns.find(column) }
+}
+
+fn slot_of(grouping: Grouping, spelled: Slot) -> Slot? {
+  :category(spelling) = spelled else return spelled
+  Slot.category(try grouping.category_of(spelling))
 }
 
 spec fn is_spelling_of(
   recipe: Recipe,
   entries: [Entry],
   side: Side,
-  spelling: Text?,
-  category: Text?,
+  spelled: Slot,
+  slot: Slot,
 ) -> Bool {
-  belongs_to(if side == :rows { recipe.rows } else { recipe.columns }, spelling, category)
-    and if spelling is some(name) { is_pasted(entries, side, name) }
+  belongs_to(if side == :rows { recipe.rows } else { recipe.columns }, spelled, slot)
+    and if spelled is :category(spelling) { is_pasted(entries, side, spelling) }
 }
 
-fn spellings_in(recipe: Recipe, entries: [Entry], side: Side, category: Text?) -> List<Text?> {
-  claim every spelling: Text? {
-    result.has(spelling) == is_spelling_of(recipe, entries, side, spelling, category)
+fn spellings_in(recipe: Recipe, entries: [Entry], side: Side, slot: Slot) -> List<Slot> {
+  claim every spelled: Slot {
+    result.has(spelled) == is_spelling_of(recipe, entries, side, spelled, slot)
   }
 
-  if category is none { return [none] }
+  :category(name) = slot else return [slot]
   all = spellings_of(entries, side)
   all
-    .filter(spelling => recipe.grouping(side).category_of(spelling) == category)
-    .map(spelling => some(spelling))
+    .filter(spelling => recipe.grouping(side).category_of(spelling) == name)
+    .map(spelling => Slot.category(spelling))
 }

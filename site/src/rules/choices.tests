@@ -219,5 +219,5 @@ test "a hidden cell stays hidden when its label is changed, or left out for a ti
 fn Desk.hides(self, spelling: Str) -> Bool {
   row = @recipe.rows.category_of(spelling) else return true
   table = (run(Reading { entries: @entries() }, @recipe) catch _ { return false }).published
-  table.cells[table.rows.names.find(row) else return false][0] is none
+  table.cells[table.rows.find(:category(row)) else return false][0] is none
 }

@@ -1,17 +1,7 @@
-// A table of counts. Its totals are cells like any other, since a total can be too small to print
-// as well, and can be given away by the cells beside it.
+// A table of counts. Its totals and subtotals are cells like any other, since they can be too small
+// to print as well, and can be given away by the cells beside them.
 import json { Json }
-
-// The rows, or the columns. If there's a total, it comes after the last name.
-pub data Axis { names: List<Text>, has_total: Bool } where names.size >= 1
-
-pub fn Axis.size(self) -> Int { @names.size + Int(@has_total) }
-
-pub fn Axis.is_total(self, at: Int) -> Bool { at == @names.size }
-
-pub fn Axis.heading(self, at: Int) -> Text {
-  if @is_total(at) { "Total" } else { @names[at] }
-}
+import ./axis { Axis, Slot }
 
 pub data Spot { row: Int, column: Int }
 
@@ -21,36 +11,25 @@ pub type Grid {
   pub readonly counts: List<List<Int>>,
 }
   claim has_shape(@counts, @rows, @columns)
-  claim are_distinct(@rows.names) and are_distinct(@columns.names)
   claim adds_up(@counts, @rows, @columns)
 
 pub spec fn has_shape<T>(cells: [List<T>], rows: Axis, columns: Axis) -> Bool {
   cells.size == rows.size() and every row in cells { row.size == columns.size() }
 }
 
-pub spec fn are_distinct(names: [Text]) -> Bool {
-  every j in 0..names.size {
-    every i in 0..j { names[i] != names[j] }
-  }
-}
-
-// No count is negative, and each total is the sum of the cells before it.
+// No count is negative, and each subtotal and total is the sum of its parts.
 pub spec fn adds_up(counts: [List<Int>], rows: Axis, columns: Axis) -> Bool {
-  (height, width) = (rows.names.size, columns.names.size)
-  (every row in counts {
-    every count in row { count >= 0 }
-  })
-    and (every row in counts {
-      if columns.has_total { row[width] == row[..width].sum() }
-    })
-    and every c in 0..columns.size() {
-      if rows.has_total { counts[height][c] == counts[..height].sum(row => row[c]) }
+  every r, row in counts {
+    every c, count in row {
+      count >= 0
+        and (columns.is_category(c) or count == columns.parts[c].sum(at => row[at]))
+        and (rows.is_category(r) or count == rows.parts[r].sum(at => counts[at][c]))
     }
+  }
 }
 
 pub fn Grid.new(take rows: Axis, take columns: Axis, take counts: List<List<Int>>) -> Grid {
   proved require has_shape(counts, rows, columns) and adds_up(counts, rows, columns)
-  proved require are_distinct(rows.names) and are_distinct(columns.names)
 
   Grid { rows, columns, counts }
 }
@@ -94,19 +73,37 @@ pub fn Grid.name_of(self, spot: Spot) -> Text {
   "{@rows.heading(spot.row)} / {@columns.heading(spot.column)}"
 }
 
-// A cell by its names, which finds it again after rows or columns have moved. None is the total.
-pub data Place { row: Text?, column: Text? }
+// A cell by its names, which finds it again after rows or columns have moved. On each side it names
+// a category, or a group for its subtotal, or neither for the total.
+pub data Place { row: Text?, column: Text?, row_group: Text? = none, column_group: Text? = none }
+  where (row is none or row_group is none) and (column is none or column_group is none)
+
 pub Place is Json
 
+pub fn Place.new(down: Slot, across: Slot) -> Place {
+  claim result.down() == down and result.across() == across
+
+  var place = Place { row: none, column: none }
+  if down is :category(name) { place.row = name }
+  if down is :subtotal(group) { place.row_group = group }
+  if across is :category(name) { place.column = name }
+  if across is :subtotal(group) { place.column_group = group }
+  place
+}
+
+pub fn Place.down(self) -> Slot { slot_for(@row, @row_group) }
+
+pub fn Place.across(self) -> Slot { slot_for(@column, @column_group) }
+
+fn slot_for(category: Text?, group: Text?) -> Slot {
+  if category is some(name) { return :category(name) }
+  if group is some(name) { :subtotal(name) } else { :total }
+}
+
 pub fn Grid.place_of(self, spot: Spot) -> Place {
-  Place { row: @rows.names.get(spot.row), column: @columns.names.get(spot.column) }
+  Place(@rows.slots[spot.row], @columns.slots[spot.column])
 }
 
 pub fn Grid.find(self, place: Place) -> Spot? {
-  Spot { row: try @rows.find(place.row), column: try @columns.find(place.column) }
-}
-
-fn Axis.find(self, name: Text?) -> Int? {
-  if name is some(category) { return try @names.find(category) }
-  if @has_total { @names.size } else { none }
+  Spot { row: try @rows.find(place.down()), column: try @columns.find(place.across()) }
 }

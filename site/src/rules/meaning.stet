@@ -1,6 +1,7 @@
 // What a recipe means, for the claims to judge the code by. It reads the recipe's own fields, and
 // mustn't call the lookups that the code uses, or one slip would change both. The two share only
 // the test of whether a name is a total's.
+import ./axis { Slot }
 import ./grid { Grid, Place }
 import ./grouping { Grouping, is_name_for_total }
 import ./recipe { Recipe }
@@ -52,16 +53,16 @@ pub spec fn regrouped_entry(entry: Entry, recipe: Recipe) -> Entry? {
   }
 }
 
-// Whether a spelling counts in this category. None stands for the total on both sides.
-pub spec fn belongs_to(grouping: Grouping, spelling: Text?, category: Text?) -> Bool {
-  name = spelling else return category is none
-  not is_left_out(grouping, name) and category == category_for(grouping, name)
+// Whether a spelling counts in this category. A subtotal or the total only belongs to itself.
+pub spec fn belongs_to(grouping: Grouping, spelled: Slot, slot: Slot) -> Bool {
+  :category(spelling) = spelled else return slot == spelled
+  not is_left_out(grouping, spelling) and slot == :category(category_for(grouping, spelling))
 }
 
 // Whether the cell at `r` and `c` holds the counts that were pasted under these spellings.
 pub spec fn falls_in(recipe: Recipe, spelled: Place, grid: Grid, r: Int, c: Int) -> Bool {
-  belongs_to(recipe.rows, spelled.row, grid.rows.names.get(r))
-    and belongs_to(recipe.columns, spelled.column, grid.columns.names.get(c))
+  belongs_to(recipe.rows, spelled.down(), grid.rows.slots[r])
+    and belongs_to(recipe.columns, spelled.across(), grid.columns.slots[c])
 }
 
 pub spec fn is_chosen(recipe: Recipe, grid: Grid, r: Int, c: Int) -> Bool {

@@ -1,6 +1,6 @@
 // The whole way from what was read to what may be published.
 import ./by_hand { spots_by_hand }
-import ./grid { Grid, are_distinct, has_shape }
+import ./grid { Grid, has_shape }
 import ./headings { is_small_number }
 import ./meaning { is_chosen, is_kept, is_pasted_total, regrouped }
 import ./protect { Protected, Threshold, protect }
@@ -65,8 +65,6 @@ pub fn run(reading: Reading, recipe: Recipe) -> Outcome fails Obstacle {
   check_headings(headings, reading.confirmed, recipe.threshold)
 
   grid = tally(entries, recipe.totals)
-  prove every name in grid.rows.names { headings.has(name) }
-  prove every name in grid.columns.names { headings.has(name) }
   prove headings.has(reading.row_title) and headings.has(reading.column_title)
   table = protect(grid, recipe.threshold, spots_by_hand(recipe, grid))
   Outcome { published: publish(table), table }
@@ -88,8 +86,8 @@ spec fn can_be_made(reading: Reading, recipe: Recipe) -> Bool {
 
 // The titles of the two sides are printed in the corner, and in the table's default title.
 spec fn is_heading(text: Str, table: Published, reading: Reading) -> Bool {
-  table.rows.names.has(text)
-    or table.columns.names.has(text)
+  table.rows.has(text)
+    or table.columns.has(text)
     or text == reading.row_title
     or text == reading.column_title
 }
@@ -102,11 +100,9 @@ spec fn follows(table: Published, recipe: Recipe) -> Bool {
 
 // Each entry has just one row and one column, and each visible count is the sum of its entries.
 spec fn is_exact(table: Published, entries: [Entry]) -> Bool {
-  are_distinct(table.rows.names)
-    and are_distinct(table.columns.names)
-    and (every entry in entries {
-      table.rows.names.has(entry.row) and table.columns.names.has(entry.column)
-    })
+  (every entry in entries {
+    table.rows.has(entry.row) and table.columns.has(entry.column)
+  })
     and every r, row in table.cells {
       every c, cell in row {
         if cell is some(count) {
@@ -118,11 +114,11 @@ spec fn is_exact(table: Published, entries: [Entry]) -> Bool {
 
 // Each heading comes from an entry, and each count is the sum of its entries, even if it's hidden.
 spec fn is_tally_of(grid: Grid, entries: [Entry]) -> Bool {
-  (every name in grid.rows.names {
-    any entry in entries { entry.row == name }
+  (every name: Text {
+    grid.rows.has(name) == any entry in entries { entry.row == name }
   })
-    and (every name in grid.columns.names {
-      any entry in entries { entry.column == name }
+    and (every name: Text {
+      grid.columns.has(name) == any entry in entries { entry.column == name }
     })
     and every r, row in grid.counts {
       every c, count in row { count == true_count(entries, grid.rows, grid.columns, r, c) }

@@ -1,7 +1,8 @@
 // The table as its readers get it. It holds no hidden count, and nothing that tells a small cell
 // from its cover, so whatever is made from it alone can't leak either.
 import csv
-import ./grid { Axis, has_shape }
+import ./axis { Axis }
+import ./grid { has_shape }
 import ./protect { Protected, Threshold }
 
 pub const hidden_sign = "x"

@@ -49,7 +49,7 @@ pub fn Recipe.swapped(take self) -> Recipe {
     columns: @rows,
     threshold: @threshold,
     totals: Totals { of_rows: @totals.of_columns, of_columns: @totals.of_rows },
-    by_hand: @by_hand.map(place => Place { row: place.column, column: place.row }),
+    by_hand: @by_hand.map(place => Place(place.across(), place.down())),
   }
 }
 

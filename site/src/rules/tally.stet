@@ -1,8 +1,7 @@
 // Adds up a list of counts into a table.
 import json { Json }
-import ./grid { Axis, Grid, adds_up, are_distinct, has_shape }
-
-part proofs/tally
+import ./axis { Axis, Groups }
+import ./grid { Grid, has_shape }
 
 // The limit keeps every sum exact, here and in a spreadsheet.
 pub type Count = Int where 0 <= it <= 9_999_999_999
@@ -15,9 +14,13 @@ pub data Entry { row: Text, column: Text, count: Count }
 pub data Totals { of_rows: Bool = true, of_columns: Bool = true }
 pub Totals is Json
 
-// Whether a name is counted in the row or the column at this position. A total counts every name.
+// Whether a category is counted in the row or the column at this position. A total counts them all.
 pub spec fn is_counted(axis: Axis, at: Int, name: Text) -> Bool {
-  at == axis.names.size or axis.names[at] == name
+  match axis.slots[at] {
+    :category(own) => own == name
+    :subtotal(group) => axis.groups.get(name) == group
+    :total => true
+  }
 }
 
 pub spec fn true_count(entries: [Entry], rows: Axis, columns: Axis, r: Int, c: Int) -> Int {
@@ -28,20 +31,23 @@ pub spec fn true_count(entries: [Entry], rows: Axis, columns: Axis, r: Int, c: I
   })
 }
 
-// Rows and columns come in the order in which the entries first name them.
-pub fn tally(entries: [Entry], totals: Totals) -> Grid {
-  require 1 <= entries.size <= max_entries
+// Apart from their groups, rows and columns come in the order in which the entries first name them.
+pub fn tally(
+  entries: [Entry],
+  totals: Totals,
+  row_groups: Groups = Map(),
+  column_groups: Groups = Map(),
+) -> Grid {
+  require entries.size <= max_entries
   claim result.columns.has_total == totals.of_rows and result.rows.has_total == totals.of_columns
-  claim every entry in entries {
-    result.rows.names.has(entry.row) and result.columns.names.has(entry.column)
+  claim identical(result.rows.groups, row_groups)
+  claim identical(result.columns.groups, column_groups)
+  claim every name: Text {
+    result.rows.has(name) == any entry in entries { entry.row == name }
   }
 
-  claim every name in result.rows.names {
-    any entry in entries { entry.row == name }
-  }
-
-  claim every name in result.columns.names {
-    any entry in entries { entry.column == name }
+  claim every name: Text {
+    result.columns.has(name) == any entry in entries { entry.column == name }
   }
 
   claim every r, row in result.counts {
@@ -50,29 +56,27 @@ pub fn tally(entries: [Entry], totals: Totals) -> Grid {
     }
   }
 
-  rows = Axis { names: distinct(entries.map(entry => entry.row)), has_total: totals.of_columns }
-  columns = Axis { names: distinct(entries.map(entry => entry.column)), has_total: totals.of_rows }
-  counts = List.filled_by(rows.size(), r => tally_row(entries, rows, columns, r))
-  proof true_counts_add_up(entries, rows, columns, counts)
+  rows = Axis(distinct(entries.map(entry => entry.row)), row_groups, totals.of_columns)
+  columns = Axis(distinct(entries.map(entry => entry.column)), column_groups, totals.of_rows)
+  var counts = List.filled(rows.size(), List.filled(columns.size(), 0))
+  for entry in entries {
+    across = counted_in(columns, entry.column)
+    for r in counted_in(rows, entry.row) {
+      for c in across { counts[r][c] += entry.count }
+    }
+  }
+
   Grid(rows, columns, counts)
 }
 
-fn tally_row(entries: [Entry], rows: Axis, columns: Axis, r: Int) -> List<Int> {
-  proved require 0 <= r < rows.size()
-    and are_distinct(columns.names)
-    and entries.size <= max_entries
-  claim result.size == columns.size()
-  claim every c, count in result { count == true_count(entries, rows, columns, r, c) }
+fn counted_in(axis: Axis, name: Text) -> List<Int> {
+  axis.upward_from(axis.find(:category(name)) else panic("every entry has a row and a column"))
+}
 
-  var counts = List.filled(columns.size(), 0)
-  for entry in entries {
-    if not rows.is_total(r) and rows.names[r] != entry.row { continue }
-    c = columns.names.find(entry.column) else panic("every entry has a column")
-    counts[c] += entry.count
-    if columns.has_total { counts[columns.names.size] += entry.count }
+pub spec fn are_distinct(names: [Text]) -> Bool {
+  every j in 0..names.size {
+    every i in 0..j { names[i] != names[j] }
   }
-
-  counts
 }
 
 pub spec fn count_distinct(names: [Text]) -> Int {

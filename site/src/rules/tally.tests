@@ -20,3 +20,16 @@ test "names keep the order in which they first appear" {
   rows = tally(entries, Totals {}).rows
   expect List.filled_by(rows.size(), at => rows.heading(at)) == ["North", "East", "Total"]
 }
+
+test "a subtotal is its group's count, and a total counts everybody once" {
+  more = entries + [Entry { row: "South", column: "Carer", count: 100 }]
+  upland: Groups = Map.of_pairs([("North", "Upland"), ("South", "Upland")])
+  health: Groups = Map.of_pairs([("Nurse", "Health"), ("Carer", "Health")])
+  expect tally(more, Totals {}, upland, health).counts == [
+    [11, 0, 11, 1, 12],
+    [0, 100, 100, 0, 100],
+    [11, 100, 111, 1, 112],
+    [0, 0, 0, 20, 20],
+    [11, 100, 111, 21, 132],
+  ]
+}

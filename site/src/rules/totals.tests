@@ -182,8 +182,7 @@ test "each label is either published or audited as left out" (lines: List<Line>,
   audit = Audit { title: "", made_at: Clock.now(), reading, recipe, table, published_file: "" }
   sheet = audit.to_sheet()
   for entry in reading.entries {
-    expect table.grid.rows.names.has(entry.row) != sheet.contains("Rows,{entry.row},Left out")
-    expect table.grid.columns.names.has(entry.column)
-      != sheet.contains("Columns,{entry.column},Left out")
+    expect table.grid.rows.has(entry.row) != sheet.contains("Rows,{entry.row},Left out")
+    expect table.grid.columns.has(entry.column) != sheet.contains("Columns,{entry.column},Left out")
   }
 }

@@ -75,8 +75,8 @@ fn small_cells(side: Side, name: Text) -> Int? {
   :ready(outcome) = work.attempt else return none
   table = outcome.table
   line: grid.Line = match side {
-    :rows => :row(try table.grid.rows.names.find(name))
-    :columns => :column(try table.grid.columns.names.find(name))
+    :rows => :row(try table.grid.rows.find(:category(name)))
+    :columns => :column(try table.grid.columns.find(:category(name)))
   }
 
   table.grid.spots_in(line).count(spot => table.mark_at(spot) == :small)

@@ -31,7 +31,7 @@ const characters_on_paper = 120
 
 // Headings wrap between their words, and the gap after a column is about two characters.
 pub fn is_wide_for_paper(table: Published, corner: Str) -> Bool {
-  var width = max(longest_word(corner), longest_word(table.rows.names.join(" "))) + 2
+  var width = max(longest_word(corner), longest_word(table.rows.names().join(" "))) + 2
   for c in 0..table.columns.size() {
     largest = table.cells.filter_map(row => row[c]).max() else 0
     width += max(longest_word(table.columns.heading(c)), largest.with_commas().size) + 2
