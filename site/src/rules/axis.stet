@@ -140,3 +140,19 @@ pub fn Axis.upward_from(self, at: Int) -> List<Int> {
   outer = @ends[end] else return [at, end]
   [at, end, outer]
 }
+
+pub fn Axis.sums(self) -> List<Int> {
+  List.filled_by(@size(), at => at).filter(at => not @is_category(at))
+}
+
+// The positions in a sum, with its end last.
+pub fn Axis.sum_at(self, end: Int) -> List<Int> { @parts[end] + [end] }
+
+pub fn Axis.sums_with(self, at: Int) -> List<Int> {
+  var sums = List<Int>()
+  if not @is_category(at) { sums.push(at) }
+  if @ends[at] is some(end) { sums.push(end) }
+  sums
+}
+
+pub fn Axis.has_groups(self) -> Bool { @slots.any(slot => slot is :subtotal(_)) }

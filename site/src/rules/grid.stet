@@ -40,8 +40,7 @@ pub fn Grid.has(self, spot: Spot) -> Bool {
   0 <= spot.row < @rows.size() and 0 <= spot.column < @columns.size()
 }
 
-// A whole row or column, with its total. The totals themselves are lines too, which add up to the
-// grand total.
+// A whole row or column. The subtotals and the totals make lines too.
 pub type Line = row(Int) | column(Int)
 
 pub fn Line.spot(self, at: Int) -> Spot {
@@ -53,20 +52,41 @@ pub fn Line.spot(self, at: Int) -> Spot {
 
 pub fn Spot.lines(self) -> List<Line> { [:row(@row), :column(@column)] }
 
-pub fn Grid.length(self, line: Line) -> Int {
-  if line is :row(_) { @columns.size() } else { @rows.size() }
-}
-
-// Whether this is one of the table's lines, and ends in a total.
-pub fn Grid.has_total(self, line: Line) -> Bool {
-  match line {
-    :row(row) => 0 <= row < @rows.size() and @columns.has_total
-    :column(column) => 0 <= column < @columns.size() and @rows.has_total
-  }
+// The side that has a slot for each cell of the line.
+pub fn Grid.along(self, line: Line) -> read Axis {
+  if line is :row(_) { @columns } else { @rows }
 }
 
 pub fn Grid.spots_in(self, line: Line) -> List<Spot> {
-  List.filled_by(@length(line), at => line.spot(at))
+  List.filled_by(@along(line).size(), at => line.spot(at))
+}
+
+// The subtotal or the total at `end` of a line, with the cells that add up to it.
+pub data Sum { line: Line, end: Int }
+
+pub fn Sum.end_spot(self) -> Spot { @line.spot(@end) }
+
+pub fn Grid.has_sum(self, sum: Sum) -> Bool {
+  @has(sum.end_spot()) and not @along(sum.line).is_category(sum.end)
+}
+
+pub fn Grid.spots_of(self, sum: Sum) -> List<Spot> {
+  @along(sum.line).sum_at(sum.end).map(at => sum.line.spot(at))
+}
+
+// Those of the rows, and then those of the columns.
+pub fn Grid.sums(self) -> List<Sum> {
+  (across, down) = (@columns.sums(), @rows.sums())
+  var sums = List<Sum>()
+  for row in 0..@rows.size() { sums += across.map(end => Sum { line: :row(row), end }) }
+  for column in 0..@columns.size() { sums += down.map(end => Sum { line: :column(column), end }) }
+  sums
+}
+
+// The sums that a cell is in, as their end or as a part. There are up to two in each of its lines.
+pub fn Grid.sums_at(self, spot: Spot) -> List<Sum> {
+  @columns.sums_with(spot.column).map(end => Sum { line: :row(spot.row), end })
+    + @rows.sums_with(spot.row).map(end => Sum { line: :column(spot.column), end })
 }
 
 pub fn Grid.name_of(self, spot: Spot) -> Text {

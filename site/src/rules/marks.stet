@@ -1,5 +1,5 @@
 // Which of a table's cells are hidden.
-import ./grid { Grid, Line }
+import ./grid { Grid, Sum }
 
 // A cell is hidden because it's small, because someone chose to hide it, or as cover for another.
 pub table Mark | label: Str {
@@ -17,18 +17,21 @@ pub spec fn hides_no_zero(grid: Grid, marks: Marks) -> Bool {
   }
 }
 
-pub fn hidden_in(marks: Marks, line: Line) -> Int {
-  match line {
-    :row(row) => marks[row].count(mark => mark != :shown)
-    :column(column) => marks.count(row => row[column] != :shown)
+pub fn hidden_in(grid: Grid, marks: Marks, sum: Sum) -> Int {
+  end = sum.end_spot()
+  parts = match sum.line {
+    :row(row) => grid.columns.parts[sum.end].count(at => marks[row][at] != :shown)
+    :column(column) => grid.rows.parts[sum.end].count(at => marks[at][column] != :shown)
   }
+
+  parts + Int(marks[end.row][end.column] != :shown)
 }
 
-// Whether the line has just one hidden cell, which its other cells would then give away.
-pub fn gives_away(grid: Grid, marks: Marks, line: Line) -> Bool {
-  grid.has_total(line) and hidden_in(marks, line) == 1
+// Whether the sum has just one hidden cell, which its other cells would then give away.
+pub fn gives_away(grid: Grid, marks: Marks, sum: Sum) -> Bool {
+  grid.has_sum(sum) and hidden_in(grid, marks, sum) == 1
 }
 
-pub fn hides_a_pair(grid: Grid, marks: Marks, line: Line) -> Bool {
-  grid.has_total(line) and hidden_in(marks, line) == 2
+pub fn hides_a_pair(grid: Grid, marks: Marks, sum: Sum) -> Bool {
+  grid.has_sum(sum) and hidden_in(grid, marks, sum) == 2
 }

@@ -1,6 +1,6 @@
 // Hides the small cells, and then the cells that would give them away.
 import ./cover { best_cover }
-import ./grid { Grid, Line, Spot, has_shape }
+import ./grid { Grid, Spot, Sum, has_shape }
 import ./marks { Mark, Marks, gives_away, hides_a_pair, hides_no_zero }
 
 // The smallest number that may appear, apart from zero.
@@ -19,14 +19,9 @@ pub type Protected {
   claim is_covered(@grid, @marks)
   claim has_no_spare_cover(@grid, @marks)
 
-// No row or column that has a total has exactly one hidden cell.
+// No sum has exactly one hidden cell.
 pub spec fn is_covered(grid: Grid, marks: Marks) -> Bool {
-  (every row in marks {
-    if grid.columns.has_total { row.count(mark => mark != :shown) != 1 }
-  })
-    and every c in 0..grid.columns.size() {
-      if grid.rows.has_total { marks.count(row => row[c] != :shown) != 1 }
-    }
+  every sum: Sum { not gives_away(grid, marks, sum) }
 }
 
 // Hiding everything would keep the other rules too, so this one keeps the table useful.
@@ -36,11 +31,11 @@ pub spec fn has_no_spare_cover(grid: Grid, marks: Marks) -> Bool {
   }
 }
 
-// Cover is spare unless it's one of just two hidden cells in a line that has a total.
-pub spec fn is_spare(grid: Grid, marks: Marks, r: Int, c: Int) -> Bool {
-  marks[r][c] == :cover
-    and not (grid.columns.has_total and marks[r].count(mark => mark != :shown) == 2)
-    and not (grid.rows.has_total and marks.count(row => row[c] != :shown) == 2)
+// Cover is spare unless it's one of just two hidden cells in some sum.
+pub spec fn is_spare(grid: Grid, marks: Marks, row: Int, column: Int) -> Bool {
+  marks[row][column] == :cover and not any sum: Sum {
+    hides_a_pair(grid, marks, sum) and grid.spots_of(sum).has(Spot { row, column })
+  }
 }
 
 pub fn Protected.mark_at(self, spot: Spot) -> Mark { @marks[spot.row][spot.column] }
@@ -110,34 +105,24 @@ spec fn differ_only_in_cover(before: Marks, after: Marks) -> Bool {
   }
 }
 
-// Cover in one line can leave a lone cell in the line that crosses it, so this goes round until
-// nothing changes. The totals go first, since the cover for one can often serve its own line too.
+// Cover in one sum can leave a lone cell in another that it's in, so those are looked at again. The
+// totals go first, since the cover for one can often serve its own line too.
 fn add_cover(grid: Grid, edit marks: Marks) {
   proved require has_shape(marks, grid.rows, grid.columns) and hides_no_zero(grid, marks)
   claim has_shape(marks, grid.rows, grid.columns) and differ_only_in_cover(old marks, marks)
   claim is_covered(grid, marks) and hides_no_zero(grid, marks)
 
-  while lone_line(grid, marks) is some(line) {
-    decreases marks.sum(row => row.count(mark => mark == :shown))
+  var waiting = Set.of(grid.sums())
+  while not waiting.is_empty() {
+    decreases (marks.sum(row => row.count(mark => mark == :shown)), waiting.size)
 
-    spot = best_cover(grid, marks, line)
+    sum = copy waiting.key_at(waiting.size - 1)
+    _ = waiting.swap_remove(sum)
+    if not gives_away(grid, marks, sum) { continue }
+    spot = best_cover(grid, marks, sum)
     marks[spot.row][spot.column] = :cover
+    waiting.extend(grid.sums_at(spot))
   }
-}
-
-fn lone_line(grid: Grid, marks: Marks) -> Line? {
-  proved require has_shape(marks, grid.rows, grid.columns)
-  claim if result is some(line) { gives_away(grid, marks, line) } else { is_covered(grid, marks) }
-
-  for at in reverse 0..grid.columns.size() {
-    if gives_away(grid, marks, :column(at)) { return :column(at) }
-  }
-
-  for at in reverse 0..grid.rows.size() {
-    if gives_away(grid, marks, :row(at)) { return :row(at) }
-  }
-
-  none
 }
 
 // Later cover can make earlier cover needless.
@@ -170,7 +155,7 @@ fn drop_spare_cover(grid: Grid, edit marks: Marks) {
   }
 }
 
-// Whether showing this hidden cell would leave another alone in its row or its column.
+// Whether showing this hidden cell would leave another alone in a sum.
 fn is_needed(grid: Grid, marks: Marks, spot: Spot) -> Bool {
-  hides_a_pair(grid, marks, :row(spot.row)) or hides_a_pair(grid, marks, :column(spot.column))
+  grid.sums_at(spot).any(sum => hides_a_pair(grid, marks, sum))
 }

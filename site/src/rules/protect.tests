@@ -1,4 +1,4 @@
-import ./tables { Drawn, Length, grid_of, pattern }
+import ./tables { Drawn, Length, grid_of, grouped_grid, pattern, plain_sums, sparse_table }
 import ./tally { Totals }
 
 test "a table with no small cell is left alone, and the threshold itself may appear" {
@@ -53,7 +53,24 @@ test "no zero is hidden, and no cover could be spared" (
       if mark != :cover { continue }
       var without = copy table.marks
       without[row][column] = :shown
-      expect Spot { row, column }.lines().any(line => gives_away(table.grid, without, line))
+      expect table.grid.sums_at(Spot { row, column })
+        .any(sum => gives_away(table.grid, without, sum))
     }
+  }
+}
+
+test "a group's cells are covered within it, even if no total is published" {
+  counts: List<List<tally.Count>> = [[10, 2], [40, 30], [15, 25]]
+  expect pattern(protect(grouped_grid(counts, rows: "AA."), 5)) == "cs. cc. ... ... ..."
+  bare = Totals { of_rows: false, of_columns: false }
+  expect pattern(protect(grouped_grid(counts, rows: "AA.", totals: bare), 5)) == ".s .c .. .."
+}
+
+test "with groups, no sum has a lone hidden cell, and each cover is one of a pair" (seed: u64) {
+  table = sparse_table(seed)
+  hidden = plain_sums(table.grid).map(sum => sum.filter(spot => table.mark_at(spot) != :shown))
+  expect hidden.all(spots => spots.size != 1)
+  for spot in table.hidden_spots() {
+    expect table.mark_at(spot) != :cover or hidden.any(spots => spots.size == 2 and spots.has(spot))
   }
 }

@@ -21,6 +21,17 @@ pub type Published {
       if cell is some(count) { not (0 < count < @threshold) }
     }
   }
+  // No sum has exactly one hidden cell.
+  claim every row in @cells {
+    every end in 0..@columns.size() {
+      @columns.is_category(end) or @columns.sum_at(end).count(c => row[c] is none) != 1
+    }
+  }
+  claim every c in 0..@columns.size() {
+    every end in 0..@rows.size() {
+      @rows.is_category(end) or @rows.sum_at(end).count(r => @cells[r][c] is none) != 1
+    }
+  }
   // No row or column that has a total has exactly one hidden cell.
   claim every row in @cells {
     if @columns.has_total { row.count(cell => cell is none) != 1 }

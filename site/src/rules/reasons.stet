@@ -1,6 +1,6 @@
 // Says why a cell is hidden. A reason is read from the finished table, and not from the order in
 // which cells were chosen, so anyone can check it there.
-import ./grid { Line, Spot }
+import ./grid { Grid, Line, Spot, Sum }
 import ./marks { hides_a_pair }
 import ./protect { Protected }
 
@@ -16,31 +16,76 @@ pub fn reason(table: Protected, spot: Spot) -> Text {
 }
 
 fn cover_reason(table: Protected, spot: Spot) -> Text {
-  cells = covered_by(table, spot).map(
-    other => "{table.grid.name_of(other)} from its {if other.row == spot.row { "row" } else { "column" }}"
-  )
+  grid = table.grid
+  cells = pairs_with(table, spot).map(((other, sum)) => {
+    within: Text = if end_named(grid, sum) is some(end) { "the sum for {end} in " } else { "" }
+    "{grid.name_of(other)} from {within}its {kind_of(sum.line)}"
+  })
+
   "If it were shown, a reader could work out {cells.join(", and ")}."
 }
 
-// The hidden cells that would be left alone in a row or a column if this one were shown.
+// The hidden cells that would be left alone in a sum if this one were shown.
 pub fn covered_by(table: Protected, spot: Spot) -> List<Spot> {
-  if table.mark_at(spot) == :shown { return [] }
-  lines = spot.lines().filter(line => hides_a_pair(table.grid, table.marks, line))
-  others = lines.flat_map(line => table.grid.spots_in(line))
-  others.filter(other => other != spot and table.mark_at(other) != :shown)
+  pairs_with(table, spot).map(((other, _)) => other)
 }
 
-// The subtraction that a reader can do on one line of the published table.
-pub fn subtraction(table: Protected, line: Line) -> Text {
-  if not table.grid.has_total(line) { return "It has no published total." }
-  var parts = table.grid.spots_in(line)
-  end = parts.pop() else panic("a line with a total isn't empty")
-  if table.mark_at(end) != :shown { return "Its total is hidden." }
+fn pairs_with(table: Protected, spot: Spot) -> List<(Spot, Sum)> {
+  if table.mark_at(spot) == :shown { return [] }
+  var pairs = List<(Spot, Sum)>()
+  for sum in table.grid.sums_at(spot) {
+    if not hides_a_pair(table.grid, table.marks, sum) { continue }
+    for other in table.grid.spots_of(sum) {
+      if other != spot and table.mark_at(other) != :shown { pairs.push((other, sum)) }
+    }
+  }
+
+  pairs
+}
+
+// Without groups, a line has just one sum, which needs no name of its own.
+fn end_named(grid: Grid, sum: Sum) -> Text? {
+  along = grid.along(sum.line)
+  if along.has_groups() { along.heading(sum.end) } else { none }
+}
+
+fn kind_of(line: Line) -> Str {
+  if line is :row(_) { "row" } else { "column" }
+}
+
+pub data Subtraction { key sum: Text, working: Text }
+
+// What a reader can do with each sum of the published table that this cell is in.
+pub fn subtractions(table: Protected, spot: Spot) -> List<Subtraction> {
+  var found = List<Subtraction>()
+  for line in spot.lines() {
+    its_line = "Its {kind_of(line)}"
+    sums = table.grid.sums_at(spot).filter(sum => sum.line == line)
+    if sums.is_empty() {
+      found.push(Subtraction { sum: its_line, working: "It has no published total." })
+    }
+
+    for sum in sums {
+      name = end_named(table.grid, sum).map(end => "{its_line}, for {end}") else its_line
+      found.push(Subtraction { sum: name, working: subtraction(table, sum) })
+    }
+  }
+
+  found
+}
+
+fn subtraction(table: Protected, sum: Sum) -> Text {
+  var parts = table.grid.spots_of(sum)
+  end = parts.pop() else panic("a sum has an end")
+  if table.mark_at(end) != :shown {
+    is_subtotal = table.grid.along(sum.line).is_subtotal(sum.end)
+    return if is_subtotal { "Its subtotal is hidden." } else { "Its total is hidden." }
+  }
 
   shown = parts.filter(spot => table.mark_at(spot) == :shown)
   if shown.size == parts.size { return "Nothing in it is hidden." }
   total = table.grid.count_at(end)
   visible = shown.sum(spot => table.grid.count_at(spot))
-  sum = "{total.with_commas()} in all − {visible.with_commas()} shown"
-  "{sum} = {(total - visible).with_commas()} in {parts.size - shown.size} hidden cells"
+  working = "{total.with_commas()} in all − {visible.with_commas()} shown"
+  "{working} = {(total - visible).with_commas()} in {parts.size - shown.size} hidden cells"
 }

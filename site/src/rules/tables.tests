@@ -1,6 +1,8 @@
 // Small tables for the rules' tests.
-import ./grid { Grid }
-import ./protect { Protected }
+import random
+import ./axis { Axis, Groups }
+import ./grid { Grid, Spot }
+import ./protect { Protected, protect }
 import ./tally { Count, Entry, Totals, tally }
 
 // The rows are named R0, R1 and so on, and the columns C0, C1 and so on.
@@ -31,4 +33,75 @@ pub data Drawn { height: Length, width: Length, counts: [Few; 25], totals: Total
 pub fn Drawn.grid(self) -> Grid {
   counts = List.filled_by(@height, r => List.filled_by(@width, c => Count(@counts[r * 5 + c])))
   grid_of(counts, @totals)
+}
+
+// `rows` has a letter for the group of each row, or a dot for none, and so does `columns`.
+pub fn grouped_grid(
+  counts: List<List<Count>>,
+  rows: Str = "",
+  columns: Str = "",
+  totals: Totals = Totals {},
+) -> Grid {
+  tally(entries_of(counts), totals, groups_of("R", rows), groups_of("C", columns))
+}
+
+fn groups_of(prefix: Str, letters: Str) -> Groups {
+  var groups: Groups = Map()
+  for at, letter in letters.bytes {
+    if letter != '.' { groups["{prefix}{at}"] = "{Char(letter)}" }
+  }
+
+  groups
+}
+
+// A table with groups on one side or both, and with enough zeros and ones to need totals as cover,
+// and to leak.
+pub fn sparse_table(seed: u64, longest: Int = 7) -> Protected {
+  var rng = random.new(seed)
+  (height, width, zeros) = (1 + rng.below(longest), 1 + rng.below(longest), rng.below(6))
+  counts = List.filled_by(height, _ => List.filled_by(width, _ => {
+    if rng.below(height + width) < 3 { return Count([1, 1, 2][rng.below(3)]) }
+    Count(if rng.below(8) < zeros { 0 } else { 5 + rng.below(20) })
+  }))
+
+  sides = rng.below(3)
+  letters = List.filled_by(2, side => {
+    if side == sides { return "" }
+    List
+      .filled_by(longest, at => "{"AB.C"[rng.below(if at == 0 { 2 } else { 4 })..].first_bytes(1)}")
+      .join("")
+  })
+
+  totals = Totals { of_rows: rng.below(5) > 0, of_columns: rng.below(5) > 0 }
+  by_hand = Set.of([Spot { row: rng.below(2 * longest), column: rng.below(2 * longest) }])
+  protect(grouped_grid(counts, letters[0], letters[1], totals), 3 + rng.below(2), by_hand)
+}
+
+// The cells of each sum, with its end last, worked out from the headings alone.
+pub fn plain_sums(grid: Grid) -> List<List<Spot>> {
+  var sums = List<List<Spot>>()
+  for row in 0..grid.rows.size() {
+    for sum in sums_along(grid.columns) { sums.push(sum.map(column => Spot { row, column })) }
+  }
+
+  for column in 0..grid.columns.size() {
+    for sum in sums_along(grid.rows) { sums.push(sum.map(row => Spot { row, column })) }
+  }
+
+  sums
+}
+
+fn sums_along(axis: Axis) -> List<List<Int>> {
+  var sums = Map<Text, List<Int>>(), outer = List<Int>()
+  for at, slot in axis.slots {
+    if slot is :category(name) and axis.groups.get(name) is some(group) {
+      sums.get_or_insert(group, []).push(at)
+    } else {
+      outer.push(at)
+    }
+
+    if slot is :subtotal(group) { sums[group].push(at) }
+  }
+
+  if axis.has_total { sums.values() + [outer] } else { sums.values() }
 }

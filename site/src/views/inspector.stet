@@ -1,9 +1,9 @@
-// One cell's true count, its reason, and what a reader can work out from its row and column.
+// One cell's true count, its reason, and what a reader can work out from the sums that it's in.
 import icons { Icon }
 import ../rules/grid { Spot }
 import ../rules/leaks { patch_for }
 import ../rules/protect { Protected }
-import ../rules/reasons { reason, subtraction }
+import ../rules/reasons { reason, subtractions }
 import ../work
 
 pub view Inspector(table: Protected, spot: Spot, on.close) {
@@ -20,10 +20,10 @@ pub view Inspector(table: Protected, spot: Spot, on.close) {
       <h2>{table.grid.name_of(spot)} <span class="badge">{mark.label}</span></h2>
       <p class="reason">{reason(table, spot)}</p>
       <dl>
-        <dt>"Its row"</dt>
-        <dd>{subtraction(table, :row(spot.row))}</dd>
-        <dt>"Its column"</dt>
-        <dd>{subtraction(table, :column(spot.column))}</dd>
+        for subtraction in subtractions(table, spot) {
+          <dt>{subtraction.sum}</dt>
+          <dd>{subtraction.working}</dd>
+        }
       </dl>
       if work.leaking.has(spot) { <Leak table={table} spot={spot}/> }
       if mark is :shown | :by_hand and table.grid.count_at(spot) > 0 {
