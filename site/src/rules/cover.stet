@@ -2,10 +2,11 @@
 // rest of the choice only decides how much of the table is lost.
 import ./grid { Grid, Spot, Sum, has_shape }
 import ./marks { Mark, Marks, gives_away, hidden_in, hides_no_zero }
+import ./sparing { Outlooks }
 
 part proofs/cover
 
-pub fn best_cover(grid: Grid, marks: Marks, sum: Sum) -> Spot {
+pub fn best_cover(grid: Grid, marks: Marks, outlooks: Outlooks, sum: Sum) -> Spot {
   proved require has_shape(marks, grid.rows, grid.columns) and gives_away(grid, marks, sum)
   proved require hides_no_zero(grid, marks)
   claim grid.has(result) and marks[result.row][result.column] == :shown
@@ -13,7 +14,7 @@ pub fn best_cover(grid: Grid, marks: Marks, sum: Sum) -> Spot {
 
   proof has_cover_to_give(grid, marks, sum)
   shown = grid.spots_of(sum).filter(spot => marks[spot.row][spot.column] == :shown)
-  shown.min_by(spot => (Int(loss(grid, marks, sum, spot)), grid.count_at(spot)))
+  shown.min_by(spot => (Int(outlooks[spot.row][spot.column]), Int(loss(grid, marks, sum, spot)), grid.count_at(spot)))
     else panic("a sum has two cells, and only one is hidden")
 }
 

@@ -2,6 +2,7 @@
 import ./cover { best_cover }
 import ./grid { Grid, Spot, Sum, has_shape }
 import ./marks { Mark, Marks, gives_away, hides_a_pair, hides_no_zero }
+import ./sparing { outlooks_for }
 
 // The smallest number that may appear, apart from zero.
 pub type Threshold = Int where it >= 1, "Enter a whole number, 1 or more."
@@ -112,6 +113,7 @@ fn add_cover(grid: Grid, edit marks: Marks) {
   claim has_shape(marks, grid.rows, grid.columns) and differ_only_in_cover(old marks, marks)
   claim is_covered(grid, marks) and hides_no_zero(grid, marks)
 
+  outlooks = outlooks_for(grid, marks)
   var waiting = Set.of(grid.sums())
   while not waiting.is_empty() {
     decreases (marks.sum(row => row.count(mark => mark == :shown)), waiting.size)
@@ -119,7 +121,7 @@ fn add_cover(grid: Grid, edit marks: Marks) {
     sum = copy waiting.key_at(waiting.size - 1)
     _ = waiting.swap_remove(sum)
     if not gives_away(grid, marks, sum) { continue }
-    spot = best_cover(grid, marks, sum)
+    spot = best_cover(grid, marks, outlooks, sum)
     marks[spot.row][spot.column] = :cover
     waiting.extend(grid.sums_at(spot))
   }

@@ -1,0 +1,89 @@
+// Works out which totals and subtotals cover can do without. With groups, one choice of cover can
+// force a total to be hidden several sums away, which is too far ahead to see from the cell.
+//
+// Hiding every cell but the zeros would leave no sum with a lone hidden cell. This takes the totals
+// out of that cover one by one, and then the subtotals. A cell that's then alone in a sum has to go
+// too, and if that's one that must be hidden, the first is put back.
+import ./axis { Slot }
+import ./grid { Grid, Spot, Sum }
+import ./marks { Marks, gives_away }
+
+// From the best choice of cover to the worst.
+pub type Outlook = needed | open | spared
+pub type Outlooks = List<List<Outlook>>
+
+pub fn outlooks_for(grid: Grid, marks: Marks) -> Outlooks {
+  var outlooks =
+    List.filled_by(grid.rows.size(), _ => List.filled(grid.columns.size(), Outlook.open))
+
+  // A table without groups keeps the cover that it has always had.
+  if not grid.rows.has_groups() and not grid.columns.has_groups() { return outlooks }
+
+  var precious = List<Spot>()
+  for row, counts in grid.counts {
+    for column, count in counts {
+      spot = Spot { row, column }
+      if marks[row][column] != :shown { outlooks[row][column] = :needed }
+      if count == 0 { outlooks[row][column] = :spared }
+      if worth(grid, spot) > 0 { precious.push(spot) }
+    }
+  }
+
+  // Of those that are worth the same, the best cover comes last, so that it's what's left.
+  lone = Set.of(grid.sums().filter(sum => gives_away(grid, marks, sum)))
+  precious.sort_by(
+    spot => (
+      -worth(grid, spot),
+      grid.sums_at(spot).count(sum => lone.has(sum)),
+      -grid.count_at(spot),
+    )
+  )
+  for spot in precious { try_to_spare(grid, edit outlooks, spot) }
+  outlooks
+}
+
+// Any total is worth more than any subtotal, even one that's a subtotal both ways.
+fn worth(grid: Grid, spot: Spot) -> Int {
+  worth_of(grid.rows.slots[spot.row]) + worth_of(grid.columns.slots[spot.column])
+}
+
+fn worth_of(slot: Slot) -> Int {
+  match slot {
+    :category(_) => 0
+    :subtotal(_) => 1
+    :total => 3
+  }
+}
+
+fn try_to_spare(grid: Grid, edit outlooks: Outlooks, first: Spot) {
+  var spared = List<Spot>(), waiting: List<Spot> = [first]
+  while waiting.pop() is some(spot) {
+    match outlooks[spot.row][spot.column] {
+      :spared => {}
+      :open => {
+        outlooks[spot.row][spot.column] = :spared
+        spared.push(spot)
+        waiting += grid.sums_at(spot).filter_map(sum => left_alone(grid, outlooks, sum))
+      }
+      :needed => {
+        for other in spared { outlooks[other.row][other.column] = :open }
+        outlooks[first.row][first.column] = :needed
+        return
+      }
+    }
+  }
+}
+
+// The sum's only cell that isn't spared, if there's just one.
+fn left_alone(grid: Grid, outlooks: Outlooks, sum: Sum) -> Spot? {
+  end = sum.end_spot()
+  var left: Spot? = if outlooks[end.row][end.column] == :spared { none } else { end }
+  for at in grid.along(sum.line).parts[sum.end] {
+    spot = sum.line.spot(at)
+    if outlooks[spot.row][spot.column] == :spared { continue }
+    if left is not none { return none }
+    left = spot
+  }
+
+  left
+}
