@@ -4,105 +4,99 @@
 //
 // A count is in doubt only if another table has the same visible cells. To make one, add 1 to the
 // count, take 1 from a hidden cell in its column, add 1 to a hidden cell in that one's row, and so
-// on until the loop closes. So this looks for loops, in a graph of lines that hidden cells join.
-import ./grid { Grid, Spot }
+// on until the loop closes. So this looks for loops, in a graph of sums that hidden cells join.
+//
+// That needs each cell to join just two sums, which it does in a *strip*: the columns of one sum
+// with all of the rows, or the other way round. A count that a strip fixes is fixed in the whole
+// table. Unless both sides have groups, one strip is the whole table, and so nothing is missed.
+import ./axis { Axis }
+import ./grid { Grid, Line, Spot }
 import ./protect { Protected }
 
 // Cover isn't listed, since its count is no secret in itself.
 pub fn find_leaks(table: Protected) -> List<Spot> {
-  hidden = table.hidden_spots()
-  graph = Graph(table.grid, hidden)
-  var leaks = List<Spot>()
-  for cell, spot in hidden {
-    if table.mark_at(spot) == :cover { continue }
-    if not moves_of(table.grid, spot, cell).any(move => graph.closes_loop(move)) {
-      leaks.push(spot)
+  fixed = Set.of(strips_of(table.grid).flat_map(strip => fixed_in(table, strip)))
+  table.hidden_spots().filter(spot => fixed.has(spot))
+}
+
+// Lines that lie side by side. The last is the sum of the others, unless they're in no sum.
+data Strip { lines: List<Line>, has_end: Bool }
+
+fn strips_of(grid: Grid) -> List<Strip> {
+  if not grid.columns.has_groups() { return strips_along(grid.columns, at => :column(at)) }
+  of_rows = strips_along(grid.rows, at => :row(at))
+  if not grid.rows.has_groups() { return of_rows }
+  of_rows + strips_along(grid.columns, at => :column(at))
+}
+
+fn strips_along(axis: Axis, line_at: fn(Int) -> Line) -> List<Strip> {
+  loose = List.filled_by(axis.size(), at => at).filter(at => axis.sums_with(at).is_empty())
+  sums = axis.sums().map(end => Strip { lines: axis.sum_at(end).map(line_at), has_end: true })
+  if loose.is_empty() { sums } else { sums + [Strip { lines: loose.map(line_at), has_end: false }] }
+}
+
+// A change of 1 to a hidden cell, which mends one sum and upsets another.
+data Move { cell: Int, from: Int, to: Int }
+
+// One of a strip's sums, which runs across it or along one of its lines.
+type Node = across(at: Int) | along(line: Int, end: Int) | no_sum
+
+fn fixed_in(table: Protected, strip: Strip) -> List<Spot> {
+  grid = table.grid
+  var graph = Graph {}, secrets = List<(Spot, List<Move>)>(), cell = 0
+  for number, line in strip.lines {
+    axis = grid.along(line)
+    for at, spot in grid.spots_in(line) {
+      if table.mark_at(spot) == :shown { continue }
+
+      // Across a line of subtotals or totals, the sum follows from the others, and is left out.
+      first: Node = if not axis.is_category(at) {
+        :along(number, at)
+      } else if strip.has_end {
+        :across(at)
+      } else {
+        :no_sum
+      }
+
+      second: Node = if axis.ends[at] is some(end) { :along(number, end) } else { :no_sum }
+
+      // The last line is on the other side of the sums across the strip, so it moves the other way.
+      is_reversed = strip.has_end and number == strip.lines.size - 1
+      (from, to) = if is_reversed { (second, first) } else { (first, second) }
+
+      // A hidden cell is at least 1.
+      cell += 1
+      var moves: List<Move> = [graph.add(cell, from, to)]
+      if grid.count_at(spot) > 1 { moves.push(graph.add(cell, to, from)) }
+      if table.mark_at(spot) != :cover { secrets.push((spot, moves)) }
     }
   }
 
-  leaks
+  stuck = secrets.filter(((_, moves)) => not moves.any(move => graph.closes_loop(move)))
+  stuck.map(((spot, _)) => spot)
 }
 
-// A change of 1 to a hidden cell, which mends the sum of one line and upsets that of another.
-data Move { cell: Int, from: Int, to: Int }
+type Graph { moves_from: Map<Node, List<Move>> = Map() }
 
-// The lines that have no total can take any change, so they all share node 0.
-fn moves_of(grid: Grid, spot: Spot, cell: Int) -> List<Move> {
-  row = if grid.columns.has_total { 1 + spot.row } else { 0 }
-  column = if grid.rows.has_total { 1 + grid.rows.size() + spot.column } else { 0 }
-  var moves = List<Move>()
-  if can_shift(grid, spot, 1) { moves.push(Move { cell, from: row, to: column }) }
-  if can_shift(grid, spot, -1) { moves.push(Move { cell, from: column, to: row }) }
-  moves
-}
-
-// Whether the cell would still be at least 1. A row's or a column's total is on the other side of
-// its sum, so it moves the other way, and the grand total turns round twice.
-fn can_shift(grid: Grid, spot: Spot, shift: Int) -> Bool {
-  is_reversed = grid.rows.is_total(spot.row) != grid.columns.is_total(spot.column)
-  grid.count_at(spot) + (if is_reversed { -shift } else { shift }) >= 1
-}
-
-type Graph { moves_from: List<List<Move>> }
-
-fn Graph.new(grid: Grid, hidden: [Spot]) -> Graph {
-  var moves_from = List.filled(1 + grid.rows.size() + grid.columns.size(), List<Move>())
-  for cell, spot in hidden {
-    for move in moves_of(grid, spot, cell) { moves_from[move.from].push(move) }
+fn Graph.add(edit self, cell: Int, from: Node, to: Node) -> Move {
+  move = Move {
+    cell,
+    from: @moves_from.position_or_insert(from, []),
+    to: @moves_from.position_or_insert(to, []),
   }
 
-  Graph { moves_from }
+  @moves_from.value_at(move.from).push(move)
+  move
 }
 
 fn Graph.closes_loop(self, first: Move) -> Bool {
   var reached = Set.of([first.to]), waiting: List<Int> = [first.to]
   while not reached.has(first.from) {
-    line = waiting.pop() else return false
-    for move in @moves_from[line] {
+    sum = waiting.pop() else return false
+    for move in @moves_from.value_at(sum) {
       if move.cell != first.cell and reached.add(move.to) { waiting.push(move.to) }
     }
   }
 
   true
-}
-
-// The other corners of the cheapest rectangle that would put a leaking cell in doubt, if all were
-// hidden. Where only the rows have totals, or only the columns, one other cell is enough.
-pub fn patch_for(table: Protected, leak: Spot) -> List<Spot> {
-  grid = table.grid
-  var patches = List<List<Spot>>()
-  for row in 0..grid.rows.size() {
-    for column in 0..grid.columns.size() {
-      if (row != leak.row) != grid.rows.has_total { continue }
-      if (column != leak.column) != grid.columns.has_total { continue }
-      if loop_through(grid, leak, Spot { row, column }) is some(patch) { patches.push(patch) }
-    }
-  }
-
-  patches.min_by(patch => cost(table, patch)) else panic("a cell can always grow with its totals")
-}
-
-fn loop_through(grid: Grid, leak: Spot, far: Spot) -> List<Spot>? {
-  is_pair = far.row == leak.row or far.column == leak.column
-  alike: List<Spot> = if is_pair { [leak] } else { [leak, far] }
-  opposite: List<Spot> = if is_pair {
-    [far]
-  } else {
-    [Spot { ..leak, column: far.column }, Spot { ..leak, row: far.row }]
-  }
-
-  can_turn = [1, -1].any(
-    shift => alike.all(spot => can_shift(grid, spot, shift))
-      and opposite.all(spot => can_shift(grid, spot, -shift))
-  )
-  others = opposite + alike[1..]
-  if can_turn and others.all(spot => grid.count_at(spot) > 0) { others } else { none }
-}
-
-// The totals, the cells and the sum that a patch would newly hide.
-fn cost(table: Protected, patch: [Spot]) -> (Int, Int, Int) {
-  grid = table.grid
-  lost = patch.filter(spot => table.mark_at(spot) == :shown)
-  totals = lost.count(spot => grid.rows.is_total(spot.row) or grid.columns.is_total(spot.column))
-  (totals, lost.size, lost.sum(spot => grid.count_at(spot)))
 }

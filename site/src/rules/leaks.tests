@@ -1,5 +1,6 @@
 import random
 import ./by_hand { hide }
+import ./patches { patch_for }
 import ./pipeline { run }
 import ./protect { protect }
 import ./reading { Reading }

@@ -5,7 +5,8 @@ import random
 import sha256
 import ./audit { hidden_cells }
 import ./grid { Spot }
-import ./leaks { find_leaks, patch_for }
+import ./leaks { find_leaks }
+import ./patches { patch_for }
 import ./protect { Protected, protect }
 import ./tables { grid_of, pattern }
 import ./tally { Count, Totals }

@@ -1,7 +1,7 @@
 // One cell's true count, its reason, and what a reader can work out from the sums that it's in.
 import icons { Icon }
 import ../rules/grid { Spot }
-import ../rules/leaks { patch_for }
+import ../rules/patches { patch_for }
 import ../rules/protect { Protected }
 import ../rules/reasons { reason, subtractions }
 import ../work

@@ -1,0 +1,86 @@
+// Finds cells to hide, so that a count that could be worked out is in doubt.
+//
+// A *shift* moves one person along a side of the table, and so changes some of its rows by 1 and
+// keeps all of their sums. A shift of the rows times a shift of the columns is a change to the cells
+// that keeps every sum. If all of those cells are hidden, no reader can rule it out.
+import ./axis { Axis }
+import ./grid { Grid, Spot }
+import ./protect { Protected }
+
+// Each position that changes, and by how much. The leak's own comes first.
+type Shift = List<(Int, Int)>
+
+// The other cells of the cheapest such change. Without groups, they're the corners of a rectangle,
+// or a single cell where only the rows have totals, or only the columns.
+pub fn patch_for(table: Protected, leak: Spot) -> List<Spot> {
+  grid = table.grid
+  source = source_of(table, leak)
+  across = shifts_of(grid.columns, leak.column, source.column)
+  patches = shifts_of(grid.rows, leak.row, source.row)
+    .flat_map(rows => across.filter_map(columns => changed_by(grid, rows, columns)))
+  patches.min_by(patch => cost(table, patch)) else panic("a cell can always grow with its totals")
+}
+
+// A plain cell that's counted in the leak, and isn't zero. Trying each of them would be too slow.
+fn source_of(table: Protected, leak: Spot) -> Spot {
+  grid = table.grid
+  columns = categories_in(grid.columns, leak.column)
+  spots = categories_in(grid.rows, leak.row)
+    .flat_map(row => columns.map(column => Spot { row, column }))
+  spots.max_by(spot => (table.mark_at(spot) != :shown, grid.count_at(spot)))
+    else panic("a subtotal or a total has a category")
+}
+
+fn categories_in(axis: Axis, at: Int) -> List<Int> {
+  if axis.is_category(at) { [at] } else { axis.parts[at].flat_map(part => categories_in(axis, part)) }
+}
+
+// The ways to add someone at `at`. They go to `source`, and either come from another category or are
+// new. A total only changes if they're new, and then any category can take them.
+fn shifts_of(axis: Axis, at: Int, source: Int) -> List<Shift> {
+  if axis.is_total(at) {
+    return categories_in(axis, at).map(other => shift(at, axis.upward_from(other), []))
+  }
+
+  gaining = axis.upward_from(source)
+  var shifts = List<Shift>()
+  for other in 0..axis.size() {
+    losing = axis.upward_from(other)
+    if axis.is_category(other) and not losing.has(at) and losing.last() == gaining.last() {
+      shifts.push(shift(at, gaining, losing))
+    }
+  }
+
+  shifts + [shift(at, gaining, [])]
+}
+
+fn shift(first: Int, gaining: [Int], losing: [Int]) -> Shift {
+  gains = [first] + gaining.filter(at => at != first and not losing.has(at))
+  gains.map(at => (at, 1)) + losing.filter(at => not gaining.has(at)).map(at => (at, -1))
+}
+
+// The cells that change besides the leak, unless one of them is zero or would become so.
+fn changed_by(grid: Grid, rows: Shift, columns: Shift) -> List<Spot>? {
+  var spots = List<Spot>(), can_rise = true, can_fall = true
+  for (row, down) in rows {
+    for (column, across) in columns {
+      count = grid.counts[row][column]
+      if count == 0 { return none }
+      if count == 1 and down == across { can_fall = false }
+      if count == 1 and down != across { can_rise = false }
+      spots.push(Spot { row, column })
+    }
+  }
+
+  if can_rise or can_fall { spots[1..].list() } else { none }
+}
+
+// The totals, the subtotals, the cells and the sum that a patch would newly hide.
+fn cost(table: Protected, patch: [Spot]) -> (Int, Int, Int, Int) {
+  grid = table.grid
+  lost = patch.filter(spot => table.mark_at(spot) == :shown)
+  totals = lost.count(spot => grid.rows.is_total(spot.row) or grid.columns.is_total(spot.column))
+  subtotals =
+    lost.count(spot => grid.rows.is_subtotal(spot.row) or grid.columns.is_subtotal(spot.column))
+  (totals, subtotals, lost.size, lost.sum(spot => grid.count_at(spot)))
+}
