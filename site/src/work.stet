@@ -4,6 +4,7 @@ import extra/undo
 import ./rules/bands { with_true_names }
 import ./rules/by_hand
 import ./rules/grid { Grid, Spot }
+import ./rules/groups { with_true_groups }
 import ./rules/labels { Label, labels_of, leave_label_out, relabel }
 import ./rules/leaks { find_leaks }
 import ./rules/missing { Missing, find_missing }
@@ -42,8 +43,9 @@ live as_pasted = Reading { ..read_counts(@text, @layout), confirmed: @confirmed 
 live is_swapped = @document.recipe.is_swapped
 pub live reading = if @is_swapped { @as_pasted.swapped() } else { @as_pasted }
 
-// The names are derived here, so that no change to the choices or the counts can leave one behind.
-pub live recipe = with_true_names(@document.recipe, @reading.entries)
+// The names and groups are derived here, so that no change to the choices or the counts can leave
+// one behind.
+pub live recipe = with_true_groups(with_true_names(@document.recipe, @reading.entries), @reading.entries)
 pub live attempt = attempt_with(@recipe)
 
 pub live leaking: List<Spot> = if @attempt is :ready(outcome) {

@@ -1,21 +1,25 @@
 // How the rows, or the columns, get their names. Each pasted *spelling* counts as a *label*, and
 // each label is a *category* of the table, unless it has been merged with others into a *band*.
+// Categories may then be put in a *group*, which keeps them in the table and adds their subtotal.
 import json { Json }
 import unicode
-import ./meaning { category_for, is_left_out, is_member, label_for }
+import ./axis { Groups }
+import ./meaning { category_for, group_for, is_left_out, is_member, label_for }
 
 pub type Fate = counts_as(Text) | left_out
 pub Fate is Json
 
-// Both maps hold only what someone has chosen. Each is looked up once, so there are no chains to
-// follow, and nobody can be counted in two categories. A band also lists spellings that are left
-// out or mapped away, so that they can come back to it.
+// The maps hold only what someone has chosen. Each is looked up once, so there are no chains to
+// follow, and nobody can be counted in two categories. A band or a group also lists spellings that
+// are left out or mapped away, so that they can come back to it.
 pub data Grouping {
   fates: Map<Text, Fate> = Map(),
   // Each band's labels are in the order that a suggested name gives them.
   bands: Map<Text, Text> = Map(),
   // The names of bands that the page suggested. Any other was typed.
   suggested: Set<Text> = Set(),
+  // Each label's group. The labels of a band all have the same.
+  groups: Map<Text, Text> = Map(),
 }
 
 pub Grouping is Json
@@ -146,6 +150,33 @@ pub fn Grouping.merge(edit self, labels: [Text], band: Str, is_suggested: Bool =
   }
 
   if is_suggested { _ = @suggested.add(band) } else { _ = @suggested.swap_remove(band) }
+}
+
+pub fn Grouping.groups_of_categories(self) -> Groups {
+  claim every category: Text { result.get(category) == group_for(self, category) }
+
+  var found = copy @groups
+  for label, band in @bands {
+    if @groups.get(label) is some(group) { found[band] = group } else { _ = found.swap_remove(band) }
+  }
+
+  found
+}
+
+// Moves labels into a group, or out of any, and takes the rest of their bands along.
+pub fn Grouping.move(edit self, labels: [Text], group: Text?) {
+  claim identical(self, Grouping { ..old self, groups: @groups })
+  claim every label: Text {
+    if labels.has(label) or is_in_band_with(old self, label, labels) {
+      @groups.get(label) == group
+    } else {
+      @groups.get(label) == (old @groups).get(label)
+    }
+  }
+
+  moved = @whole_categories(labels)
+  name = group else return @groups.retain((label, _) => not moved.has(label))
+  for label in moved { @groups[label] = name }
 }
 
 // These labels and the rest of their bands, one category after another.

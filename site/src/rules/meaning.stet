@@ -26,6 +26,13 @@ pub spec fn category_for(grouping: Grouping, spelling: Text) -> Text {
   if grouping.bands.has(label) { grouping.bands[label] } else { label }
 }
 
+// A band is in the group of its labels. Should a recipe's author have let those differ, the last
+// decides.
+pub spec fn group_for(grouping: Grouping, category: Text) -> Text? {
+  last = grouping.bands.entry_list().last_where(entry => entry.value == category)
+  grouping.groups.get(if last is some(entry) { entry.key } else { category })
+}
+
 pub spec fn is_spelling_of(grouping: Grouping, spelling: Text, label: Text) -> Bool {
   not is_left_out(grouping, spelling) and label_for(grouping, spelling) == label
 }

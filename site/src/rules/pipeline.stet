@@ -1,8 +1,9 @@
 // The whole way from what was read to what may be published.
+import ./axis { Groups }
 import ./by_hand { spots_by_hand }
 import ./grid { Grid, has_shape }
 import ./headings { is_small_number }
-import ./meaning { is_chosen, is_kept, is_pasted_total, regrouped }
+import ./meaning { group_for, is_chosen, is_kept, is_pasted_total, regrouped }
 import ./protect { Protected, Threshold, protect }
 import ./published { Published, publish }
 import ./reading { Reading }
@@ -61,10 +62,14 @@ pub fn run(reading: Reading, recipe: Recipe) -> Outcome fails Obstacle {
   rows = distinct(entries.map(entry => entry.row))
   columns = distinct(entries.map(entry => entry.column))
   if rows.size * columns.size > max_cells { fail Obstacle.too_large(rows.size, columns.size) }
-  headings = rows + columns + [reading.row_title, reading.column_title]
+  row_groups = recipe.rows.groups_of_categories()
+  column_groups = recipe.columns.groups_of_categories()
+  headings = with_their_groups(rows, row_groups)
+    + with_their_groups(columns, column_groups)
+    + [reading.row_title, reading.column_title]
   check_headings(headings, reading.confirmed, recipe.threshold)
 
-  grid = tally(entries, recipe.totals)
+  grid = tally(entries, recipe.totals, row_groups, column_groups)
   prove headings.has(reading.row_title) and headings.has(reading.column_title)
   table = protect(grid, recipe.threshold, spots_by_hand(recipe, grid))
   Outcome { published: publish(table), table }
@@ -79,15 +84,22 @@ spec fn can_be_made(reading: Reading, recipe: Recipe) -> Bool {
   reading.problems.is_empty()
     and not entries.is_empty()
     and count_distinct(rows) * count_distinct(columns) <= 20_000
-    and every heading in rows + columns + titles {
-      reading.confirmed.has(heading) or not is_small_number(heading, recipe.threshold)
+    and (every heading in rows + columns + titles { may_head(heading, reading, recipe) })
+    and (every row in rows {
+      if group_for(recipe.rows, row) is some(group) { may_head(group, reading, recipe) }
+    })
+    and every column in columns {
+      if group_for(recipe.columns, column) is some(group) { may_head(group, reading, recipe) }
     }
 }
 
+spec fn may_head(heading: Text, reading: Reading, recipe: Recipe) -> Bool {
+  reading.confirmed.has(heading) or not is_small_number(heading, recipe.threshold)
+}
+
 // The titles of the two sides are printed in the corner, and in the table's default title.
-spec fn is_heading(text: Str, table: Published, reading: Reading) -> Bool {
-  table.rows.has(text)
-    or table.columns.has(text)
+spec fn is_heading(text: Text, table: Published, reading: Reading) -> Bool {
+  (any slot in table.rows.slots + table.columns.slots { slot.name() == text })
     or text == reading.row_title
     or text == reading.column_title
 }
@@ -96,6 +108,10 @@ spec fn follows(table: Published, recipe: Recipe) -> Bool {
   table.threshold == recipe.threshold
     and table.columns.has_total == recipe.totals.of_rows
     and table.rows.has_total == recipe.totals.of_columns
+    and every category: Text {
+      table.rows.groups.get(category) == group_for(recipe.rows, category)
+        and table.columns.groups.get(category) == group_for(recipe.columns, category)
+    }
 }
 
 // Each entry has just one row and one column, and each visible count is the sum of its entries.
@@ -161,6 +177,10 @@ fn regroup(entries: [Entry], recipe: Recipe) -> List<Entry> {
 
 spec fn is_under_a_total(entry: Entry, recipe: Recipe) -> Bool {
   is_pasted_total(recipe.rows, entry.row) or is_pasted_total(recipe.columns, entry.column)
+}
+
+fn with_their_groups(categories: [Text], groups: Groups) -> List<Text> {
+  categories + categories.filter_map(category => groups.get(category))
 }
 
 fn check_headings(headings: [Text], confirmed: Set<Text>, threshold: Threshold) fails Obstacle {

@@ -22,6 +22,11 @@ pub fn Side.spelling_at(self, place: Place) -> Text? {
   if self == :rows { place.row } else { place.column }
 }
 
+// The group, if the place is in a line of subtotals on this side.
+pub fn Side.group_at(self, place: Place) -> Text? {
+  if self == :rows { place.row_group } else { place.column_group }
+}
+
 pub data Recipe {
   is_swapped: Bool = false,
   rows: Grouping = Grouping {},

@@ -3,3 +3,14 @@ test "a recipe reads back from its file" (recipe: Recipe) {
 }
 
 expect Recipe.from_file(each("", `{}`, `{"table_recipe":{"threshold":0}}`)) is none
+
+test "a recipe that was saved before there were groups still opens" {
+  saved = `{"table_recipe":{"is_swapped":false,"rows":{"fates":{},"bands":{"A":"B"},"suggested":[]},"columns":{"fates":{},"bands":{},"suggested":[]},"threshold":7,"totals":{"of_rows":true,"of_columns":true},"by_hand":[{"row":"A"},{}]}}`
+  var recipe = Recipe {
+    threshold: 7,
+    by_hand: [Place(:category("A"), :total), Place(:total, :total)],
+  }
+
+  recipe.rows.merge(["A"], "B")
+  expect Recipe.from_file(saved) == recipe
+}

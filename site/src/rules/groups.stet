@@ -1,0 +1,106 @@
+// How groups are named, renamed and dissolved.
+import unicode
+import ./grid { Place }
+import ./grouping { Grouping }
+import ./labels { labels_in_counts, problem_with_name }
+import ./recipe { Recipe, Side, agree_beyond }
+import ./tally { Entry, distinct }
+
+// That includes any whose labels are all left out or missing.
+pub fn group_names(grouping: Grouping) -> List<Text> { distinct(grouping.groups.values()) }
+
+pub fn problem_with_group(name: Str, others: [Text]) -> Text? {
+  key = unicode.name_key(name)
+  is_taken = others.any(other => unicode.name_key(other) == key)
+  if is_taken { "“{name}” is another group's name." } else { problem_with_name(name) }
+}
+
+pub fn rename_group(edit recipe: Recipe, side: Side, group: Text, name: Text) {
+  spec before = (old recipe).grouping(side)
+  claim changes_only_groups(side, old recipe, recipe)
+  claim every label: Text {
+    recipe.grouping(side).groups.get(label)
+      == if before.groups.get(label) == group { some(name) } else { before.groups.get(label) }
+  }
+
+  // Its subtotals that are hidden by hand go with it, and no other cell is lost.
+  claim every place in (old recipe).by_hand {
+    if side.group_at(place) != group {
+      recipe.by_hand.has(place)
+    } else if side == :rows {
+      recipe.by_hand.has(Place(:subtotal(name), place.across()))
+    } else {
+      recipe.by_hand.has(Place(place.down(), :subtotal(name)))
+    }
+  }
+
+  edit groups = recipe.grouping(side).groups
+  for label in groups.keys() {
+    if groups[label] == group { groups[label] = name }
+  }
+
+  recipe.by_hand = recipe.by_hand.map(place => {
+    if side.group_at(place) != group { return place }
+    if side == :rows {
+      Place { ..place, row_group: name }
+    } else {
+      Place { ..place, column_group: name }
+    }
+  })
+}
+
+pub fn dissolve(edit recipe: Recipe, side: Side, group: Text) {
+  spec before = (old recipe).grouping(side)
+  claim changes_only_groups(side, old recipe, recipe) and recipe.by_hand == (old recipe).by_hand
+  claim every label: Text {
+    recipe.grouping(side).groups.get(label)
+      == if before.groups.get(label) == group { none } else { before.groups.get(label) }
+  }
+
+  recipe.grouping(side).groups.retain((_, name) => name != group)
+}
+
+spec fn changes_only_groups(side: Side, before: Recipe, after: Recipe) -> Bool {
+  now = after.grouping(side)
+  agree_beyond(side, before, after)
+    and identical(now, Grouping { ..before.grouping(side), groups: now.groups })
+}
+
+// Catches up with changes to the choices or the counts. A label that's pasted with a band's name
+// joins that band's group, and a group that's gone has no subtotal to hide by hand.
+pub fn with_true_groups(take recipe: Recipe, entries: [Entry]) -> Recipe {
+  for side in Side.all {
+    edit grouping = recipe.grouping(side)
+    if grouping.groups.is_empty() or grouping.bands.is_empty() { continue }
+    pasted = labels_in_counts(grouping, entries, side)
+    join_bands(edit grouping, pasted)
+  }
+
+  release_lost_subtotals(edit recipe)
+  recipe
+}
+
+fn join_bands(edit grouping: Grouping, pasted: Set<Text>) {
+  of_categories = grouping.groups_of_categories()
+  for label in pasted {
+    group = of_categories.get(grouping.category_of_label(label))
+    if grouping.groups.get(label) != group { grouping.move([label], group) }
+  }
+}
+
+fn release_lost_subtotals(edit recipe: Recipe) {
+  claim identical(recipe, Recipe { ..old recipe, by_hand: recipe.by_hand })
+  claim every place: Place {
+    recipe.by_hand.has(place)
+      == ((old recipe).by_hand.has(place)
+        and (if place.row_group is some(group) { recipe.rows.groups.values().has(group) })
+        and if place.column_group is some(group) { recipe.columns.groups.values().has(group) })
+  }
+
+  rows = Set.of(recipe.rows.groups.values())
+  columns = Set.of(recipe.columns.groups.values())
+  recipe.by_hand = recipe.by_hand.filter(
+    place => not (place.row_group is some(group) and not rows.has(group))
+      and not (place.column_group is some(group) and not columns.has(group))
+  )
+}

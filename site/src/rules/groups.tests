@@ -1,0 +1,81 @@
+import ./by_hand { hide }
+import ./pipeline { Obstacle, run }
+import ./reading { Reading, read_counts }
+
+const districts =
+  read_counts("District,Nurse,Miner\nNorth,10,20\nSouth,50,60\nEast,40,30\nIsle,15,25")
+
+fn sheet(recipe: Recipe, counts: Reading = districts) -> List<Text> {
+  lines = run(counts, recipe).published.to_sheet("Title", "", ',').lines()
+  lines[2..lines.size - 1].map(line => "{line}")
+}
+
+fn upland() -> Recipe {
+  var recipe = Recipe {}
+  recipe.rows.move(["North", "East"], "Upland")
+  recipe
+}
+
+test "a category moves into a group and out again" {
+  var recipe = upland()
+  expect sheet(recipe) == [
+    "North,10,20,30",
+    "East,40,30,70",
+    "Upland total,50,50,100",
+    "South,50,60,110",
+    "Isle,15,25,40",
+    "Total,115,135,250",
+  ]
+  recipe.rows.move(["North"], none)
+  expect sheet(recipe)[..4]
+    == ["North,10,20,30", "South,50,60,110", "East,40,30,70", "Upland total,40,30,70"]
+}
+
+test "a band moves with all of its labels" {
+  var recipe = Recipe {}
+  recipe.rows.merge(["South", "West"], "Plain")
+  recipe.rows.move(["South"], "Lowland")
+  expect sheet(recipe)[1..3] == ["Plain,50,60,110", "Lowland total,50,60,110"]
+  expect recipe.rows.groups.get("West") == "Lowland"
+}
+
+test "a label that's pasted with a band's name keeps that band's group when it's split" {
+  var recipe = Recipe {}
+  recipe.rows.merge(["Skye", "Mull"], "Isle")
+  recipe.rows.move(["Skye"], "Coast")
+  recipe = with_true_groups(recipe, districts.entries)
+  recipe.rows.split("Isle")
+  expect sheet(recipe)[3..5] == ["Isle,15,25,40", "Coast total,15,25,40"]
+}
+
+test "a subtotal that's hidden by hand follows its group's name and a swap, and goes with it" {
+  var recipe = upland()
+  hide(edit recipe, districts.entries, Place(:subtotal("Upland"), :category("Miner")))
+  rename_group(edit recipe, :rows, "Upland", "Highland")
+  expect sheet(with_true_groups(recipe, districts.entries))[2] == "Highland total,x,x,100"
+  expect recipe.swapped().by_hand == [Place(:category("Miner"), :subtotal("Highland"))]
+  dissolve(edit recipe, :rows, "Highland")
+  expect with_true_groups(recipe, districts.entries) == Recipe {}
+}
+
+test problem_with_group {
+  "Lowland", ["Upland"]  => none
+  "", ["Upland"]         => "Enter a name."
+  "Subtotal", ["Upland"] => "Readers would take “Subtotal” for a total."
+  "UPLAND", ["Upland"]   => "“UPLAND” is another group's name."
+}
+
+test "a group's name that's a small number needs an answer, but only if it's printed" {
+  var recipe = Recipe {}
+  recipe.rows.move(["Fell"], "2")
+  recipe.columns.move(["Miner"], "3")
+  expect run(districts, recipe) fails Obstacle.small_headings(["3"])
+  expect sheet(recipe, Reading { ..districts, confirmed: Set.of(["3"]) })[0] == "North,10,20,20,30"
+}
+
+test "subtotals don't count toward the limit on cells" {
+  var recipe = Recipe {}
+  recipe.rows.move(["R0"], "Upland")
+  text = List.filled_by(200, at => "R{at},C{at % 100},9").join("\n")
+  expect run(read_counts(text), recipe).published.cells.size == 202
+}
