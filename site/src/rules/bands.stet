@@ -2,6 +2,7 @@
 import unicode
 import ./grouping { Grouping }
 import ./labels { Label, labels_in_counts, problem_with_name }
+import ./meaning { group_for }
 import ./recipe { Recipe, Side }
 import ./tally { Entry }
 
@@ -27,6 +28,34 @@ pub fn problem_with_band(name: Str, others: [Category]) -> Text? {
   } else {
     problem_with_name(name)
   }
+}
+
+// A band lies wholly in one group or in none. Its typed name would also take in a label or a band
+// that these counts lack.
+pub fn problem_with_merge(grouping: Grouping, parts: [Category], typed: Str) -> Text? {
+  claim if result is none {
+    every part in parts { group_for(grouping, part.name) == group_for(grouping, parts[0].name) }
+  }
+
+  var names = parts.map(part => part.name)
+  if grouping.has_band(typed) or (grouping.grouped().has(typed) and not grouping.bands.has(typed)) {
+    names.push(typed)
+  }
+
+  groups = grouping.groups_of_categories()
+  first = try names.first()
+  other = try names.first_where(name => groups.get(name) != groups.get(first))
+  places = [first, other].map(name => "{name} is in {groups.get(name).map(group => "“{group}”") else "none"}")
+  "A band must lie wholly in one group or in none, but {places.join(" and ")}."
+}
+
+// Once it's free, a label that has another band's typed name would count in that band.
+pub fn problem_with_split(grouping: Grouping, band: Category) -> Text? {
+  groups = grouping.groups_of_categories()
+  label = try band.labels.first_where(
+    name => groups.get(name) != groups.get(band.name) and grouping.has_band(name) and not grouping.suggested.has(name)
+  )
+  "{label} would join the band of that name, which isn't in the same group. Split that band first."
 }
 
 // Merges categories into one band, which the page names if `typed` is empty.
@@ -65,6 +94,7 @@ pub fn with_true_names(take recipe: Recipe, entries: [Entry]) -> Recipe {
 
 fn name_bands(edit grouping: Grouping, pasted: Set<Text>) {
   claim identical(grouping.fates, (old grouping).fates)
+  claim identical(grouping.groups, (old grouping).groups)
 
   // A typed name never changes.
   claim every label, band in (old grouping).bands {

@@ -2,9 +2,13 @@
 // that labels, spellings and bands often clash.
 import csv
 import ./audit { Audit }
-import ./bands { Category, categories_of, problem_with_band, with_band, with_true_names }
+import ./bands {
+  Category, categories_of, problem_with_band, problem_with_merge, problem_with_split, with_band,
+  with_true_names,
+}
 import ./by_hand { hide }
 import ./grid { Place }
+import ./groups { dissolve, group_names, problem_with_group, rename_group, with_true_groups }
 import ./labels { Label, labels_of, leave_label_out, relabel, restore }
 import ./missing { find_missing, forget }
 import ./pipeline { run }
@@ -14,6 +18,8 @@ import ./tally { Entry }
 
 const spellings: List<Text> = ["North", "East", "South", "20-24", "25-29", "20 to 29"]
 const names: List<Text> = spellings + ["Moor", "Upland", "North + East"]
+
+const regions: List<Text> = ["Upland", "Lowland", "North"]
 
 // A choice among whatever the page lists at the time.
 type Pick = Int where 0 <= it < 360
@@ -31,8 +37,11 @@ type Step =
   | split(band: Pick)
   | hide(row: Pick)
   | forget(label: Pick)
+  | move(category: Pick, group: Pick?)
+  | rename_group(group: Pick, name: Pick)
+  | dissolve(group: Pick)
 
-type Steps = [Step; 60]
+type Steps = [Step; 80]
 
 data Desk { pasted: List<Text> = spellings, recipe: Recipe = Recipe {}, typed: List<Text> = [] }
 
@@ -60,16 +69,31 @@ fn Desk.apply(edit self, step: Step) {
       _ = restore(edit @recipe, entries, :rows, spelling)
     }
     :merge(first, second, typed) => @merge(first, second, typed)
-    :split(pick) => if picked(@categories(), pick) is some(band) { @recipe.rows.split(band.name) }
+    :split(pick) => if picked(@categories(), pick) is some(band)
+        and problem_with_split(@recipe.rows, band) is none {
+      @recipe.rows.split(band.name)
+    }
     :forget(pick) => if picked(find_missing(@recipe, entries, :rows), pick) is some(gone) {
       forget(edit @recipe, :rows, Set.of([gone.label]))
     }
     :hide(pick) => if picked(@categories(), pick) is some(row) {
       hide(edit @recipe, entries, Place { row: row.name, column: "Nurse" })
     }
+    :move(pick, group) => if picked(@categories(), pick) is some(row) {
+      @recipe.rows.move(row.labels, group.map(at => regions[at % regions.size]))
+    }
+    :rename_group(pick, name) => if picked(group_names(@recipe.rows), pick) is some(group) {
+      region = regions[name % regions.size]
+      if problem_with_group(region, group_names(@recipe.rows)) is none {
+        rename_group(edit @recipe, :rows, group, region)
+      }
+    }
+    :dissolve(pick) => if picked(group_names(@recipe.rows), pick) is some(group) {
+      dissolve(edit @recipe, :rows, group)
+    }
   }
 
-  @recipe = with_true_names(@recipe, @entries())
+  @recipe = with_true_groups(with_true_names(@recipe, @entries()), @entries())
 }
 
 fn Desk.changed_spellings(self) -> List<Text> {
@@ -83,6 +107,7 @@ fn Desk.merge(edit self, first: Pick, second: Pick, typed: Pick?) {
   name: Text = if typed is some(pick) { names[pick % names.size] } else { "" }
   others = all.filter(other => not parts.has(other))
   if typed is not none and problem_with_band(name, others) is not none { return }
+  if problem_with_merge(@recipe.rows, parts, name) is not none { return }
   @recipe = with_band(@recipe, @entries(), :rows, parts, name)
   if typed is not none { @typed.push(name) }
 }
@@ -97,11 +122,12 @@ fn Desk.rows(self) -> List<List<Text>> {
   rows.values()
 }
 
-// Whether this is a label of these counts, or one that a band would take in from other counts.
+// Whether this is a label of these counts, or one that a band or a group would take in from others.
 fn Desk.has_label(self, name: Str) -> Bool {
   grouping = @recipe.rows
   @labels().any(label => label.name == name)
-    or (grouping.bands.has(name) and names.any(spelling => grouping.label_of(spelling) == name))
+    or ((grouping.bands.has(name) or grouping.groups.has(name))
+      and names.any(spelling => grouping.label_of(spelling) == name))
 }
 
 test "a new name for a label changes no count, whatever was chosen before" (steps: Steps) {
@@ -220,4 +246,75 @@ fn Desk.hides(self, spelling: Str) -> Bool {
   row = @recipe.rows.category_of(spelling) else return true
   table = (run(Reading { entries: @entries() }, @recipe) catch _ { return false }).published
   table.cells[table.rows.find(:category(row)) else return false][0] is none
+}
+
+// The group that a pasted spelling is counted in by the table.
+fn Desk.group_of(self, spelling: Str) -> Text? {
+  try @recipe.rows.groups_of_categories().get(try @recipe.rows.category_of(spelling))
+}
+
+test "a band lies wholly in one group or in none, whatever was chosen" (steps: Steps) {
+  var desk = Desk {}
+  for step in steps {
+    desk.apply(step)
+    grouping = desk.recipe.rows
+    for label in grouping.bands.keys() + desk.labels().map(label => label.name) {
+      expect grouping.groups.get(label)
+        == grouping.groups_of_categories().get(grouping.category_of_label(label))
+    }
+  }
+}
+
+test "a spelling changes its group only by a step that says so" (steps: Steps) {
+  var desk = Desk {}
+  for step in steps {
+    before = copy desk
+    desk.apply(step)
+    for spelling in desk.pasted {
+      label = before.recipe.rows.label_of(spelling) else continue
+      now = desk.recipe.rows.label_of(spelling) else continue
+      (was_in, is_in) = (before.group_of(spelling), desk.group_of(spelling))
+      match step {
+        :move(pick, group) => if picked(before.categories(), pick) is some(row)
+            and row.labels.has(label) {
+          expect is_in == group.map(at => regions[at % regions.size])
+        } else {
+          expect is_in == was_in
+        }
+        :rename(_, _) => if before.labels().any(other => other.name == now) {
+          expect is_in == before.recipe.rows.groups.get(now)
+        } else if not before.has_label(now) and not before.hidden_labels().has(now) {
+          expect is_in == was_in
+        }
+        :dissolve(pick) => if was_in == picked(group_names(before.recipe.rows), pick) {
+          expect is_in is none
+        } else {
+          expect is_in == was_in
+        }
+        :rename_group(_, _) => expect (is_in is none) == (was_in is none)
+        :paste(_) => expect is_in == was_in or not before.pasted.has(spelling)
+        :restore(_) => expect is_in == was_in or now != label
+        else => expect is_in == was_in
+      }
+    }
+
+    if step is :move(_, _) | :rename_group(_, _) | :dissolve(_) {
+      expect desk.rows() == before.rows()
+    }
+  }
+}
+
+test "a label that's left out and brought back returns to its group" (steps: Steps) {
+  var desk = Desk {}
+  for step in steps {
+    desk.apply(step)
+    for at, label in desk.labels() {
+      spelling = label.spellings[0]
+      var back = copy desk
+      back.apply(:leave_out(at))
+      back.apply(:restore(back.changed_spellings().find(spelling) else panic("it's left out")))
+      if back.recipe.rows.label_of(spelling) is none { continue }
+      expect back.group_of(spelling) == desk.group_of(spelling)
+    }
+  }
 }

@@ -4,7 +4,7 @@
 import json { Json }
 import unicode
 import ./axis { Groups }
-import ./meaning { category_for, group_for, is_left_out, is_member, label_for }
+import ./meaning { category_for, group_for, is_grouped, is_left_out, is_member, label_for }
 
 pub type Fate = counts_as(Text) | left_out
 pub Fate is Json
@@ -20,6 +20,8 @@ pub data Grouping {
   suggested: Set<Text> = Set(),
   // Each label's group. The labels of a band all have the same.
   groups: Map<Text, Text> = Map(),
+  // The group that a left-out spelling comes back to, if another label has had its name since.
+  groups_set_aside: Map<Text, Text> = Map(),
 }
 
 pub Grouping is Json
@@ -66,8 +68,19 @@ pub fn Grouping.band_of(self, label: Str) -> Text? {
 pub fn Grouping.members(self) -> List<Text> {
   claim every label: Text { result.has(label) == is_member(self, label) }
 
+  @labels_among(@bands.keys())
+}
+
+// The same, for groups.
+pub fn Grouping.grouped(self) -> List<Text> {
+  claim every label: Text { result.has(label) == is_grouped(self, label) }
+
+  @labels_among(@groups.keys())
+}
+
+fn Grouping.labels_among(self, names: [Text]) -> List<Text> {
   mapped_to = @labels_mapped_to()
-  @bands.keys().filter(label => @label_of(label) == label or mapped_to.has(label))
+  names.filter(name => @label_of(name) == name or mapped_to.has(name))
 }
 
 pub fn Grouping.labels_mapped_to(self) -> Set<Text> {
@@ -99,12 +112,18 @@ pub fn Grouping.leave_out(edit self, spellings: [Text]) {
   for spelling in spellings { @fates[spelling] = :left_out }
 }
 
-// Puts `heir` beside `label` in its band, or else in none, whatever band once had that name.
-pub fn Grouping.pass_band_on(edit self, label: Str, heir: Str) {
-  claim @bands.get(heir) == old @band_of(label)
-  claim changes_only_bands(old self, self, [heir])
+// Gives `heir` the band and the group of `label`, or none, whatever that name once had.
+pub fn Grouping.pass_on(edit self, label: Str, heir: Str) {
+  claim @bands.get(heir) == old @band_of(label) and @groups.get(heir) == (old @groups).get(label)
+  claim changes_only_labels(old self, self, [heir])
 
-  band = @band_of(label) else return @take_out_of_band(heir)
+  if @groups.get(label) is some(group) {
+    @groups[heir] = group
+  } else {
+    @groups.retain((other, _) => other != heir)
+  }
+
+  band = @band_of(label) else return @bands.retain((other, _) => other != heir)
   var bands = Map<Text, Text>()
   for other, its_band in @bands {
     if other != heir { bands[other] = its_band }
@@ -115,17 +134,18 @@ pub fn Grouping.pass_band_on(edit self, label: Str, heir: Str) {
   @bands = bands
 }
 
-pub fn Grouping.take_out_of_band(edit self, label: Str) {
-  claim not @bands.has(label)
-  claim changes_only_bands(old self, self, [label])
+pub fn Grouping.take_out(edit self, label: Str) {
+  claim not @bands.has(label) and not @groups.has(label)
+  claim changes_only_labels(old self, self, [label])
 
   @bands.retain((other, _) => other != label)
+  @groups.retain((other, _) => other != label)
 }
 
 pub fn Grouping.merge(edit self, labels: [Text], band: Str, is_suggested: Bool = false) {
   claim every label in labels { @category_of_label(label) == band }
   claim @suggested.has(band) == is_suggested
-  claim identical(@fates, old @fates)
+  claim identical(@fates, old @fates) and identical(@groups, old @groups)
 
   // A band is never broken up, even if some of its labels aren't in the table for now.
   claim every label: Text {
@@ -210,7 +230,7 @@ spec fn is_in_band_with(grouping: Grouping, label: Text, others: [Text]) -> Bool
 }
 
 pub fn Grouping.split(edit self, band: Str) {
-  claim identical(@fates, old @fates)
+  claim identical(@fates, old @fates) and identical(@groups, old @groups)
   claim every label: Text {
     if (old @bands).get(label) == band {
       not @bands.has(label)
@@ -224,7 +244,7 @@ pub fn Grouping.split(edit self, band: Str) {
 
 // Gives a band another of the page's own names.
 pub fn Grouping.suggest_name(edit self, band: Str, name: Str) {
-  claim identical(@fates, old @fates)
+  claim identical(@fates, old @fates) and identical(@groups, old @groups)
   claim every label: Text {
     @bands.get(label)
       == if (old @bands).get(label) == band { some(name) } else { (old @bands).get(label) }
@@ -239,13 +259,13 @@ pub fn Grouping.suggest_name(edit self, band: Str, name: Str) {
 }
 
 spec fn changes_only_fates(before: Grouping, after: Grouping, spellings: [Text]) -> Bool {
-  identical(after.bands, before.bands) and every other: Text {
+  identical(after.bands, before.bands) and identical(after.groups, before.groups) and every other: Text {
     spellings.has(other) or after.fates.get(other) == before.fates.get(other)
   }
 }
 
-spec fn changes_only_bands(before: Grouping, after: Grouping, labels: [Text]) -> Bool {
+spec fn changes_only_labels(before: Grouping, after: Grouping, labels: [Text]) -> Bool {
   identical(after.fates, before.fates) and every other: Text {
-    labels.has(other) or after.bands.get(other) == before.bands.get(other)
+    labels.has(other) or (after.bands.get(other) == before.bands.get(other) and after.groups.get(other) == before.groups.get(other))
   }
 }

@@ -7,7 +7,9 @@ import ./recipe { Recipe, Side, agree_beyond }
 import ./tally { Entry, distinct }
 
 // That includes any whose labels are all left out or missing.
-pub fn group_names(grouping: Grouping) -> List<Text> { distinct(grouping.groups.values()) }
+pub fn group_names(grouping: Grouping) -> List<Text> {
+  distinct(grouping.groups.values() + grouping.groups_set_aside.values())
+}
 
 pub fn problem_with_group(name: Str, others: [Text]) -> Text? {
   key = unicode.name_key(name)
@@ -34,11 +36,8 @@ pub fn rename_group(edit recipe: Recipe, side: Side, group: Text, name: Text) {
     }
   }
 
-  edit groups = recipe.grouping(side).groups
-  for label in groups.keys() {
-    if groups[label] == group { groups[label] = name }
-  }
-
+  rename_in(edit recipe.grouping(side).groups, group, name)
+  rename_in(edit recipe.grouping(side).groups_set_aside, group, name)
   recipe.by_hand = recipe.by_hand.map(place => {
     if side.group_at(place) != group { return place }
     if side == :rows {
@@ -47,6 +46,12 @@ pub fn rename_group(edit recipe: Recipe, side: Side, group: Text, name: Text) {
       Place { ..place, column_group: name }
     }
   })
+}
+
+fn rename_in(edit groups: Map<Text, Text>, group: Text, name: Text) {
+  for label in groups.keys() {
+    if groups[label] == group { groups[label] = name }
+  }
 }
 
 pub fn dissolve(edit recipe: Recipe, side: Side, group: Text) {
@@ -58,12 +63,16 @@ pub fn dissolve(edit recipe: Recipe, side: Side, group: Text) {
   }
 
   recipe.grouping(side).groups.retain((_, name) => name != group)
+  recipe.grouping(side).groups_set_aside.retain((_, name) => name != group)
 }
 
 spec fn changes_only_groups(side: Side, before: Recipe, after: Recipe) -> Bool {
   now = after.grouping(side)
-  agree_beyond(side, before, after)
-    and identical(now, Grouping { ..before.grouping(side), groups: now.groups })
+  agree_beyond(side, before, after) and identical(now, Grouping {
+    ..before.grouping(side),
+    groups: now.groups,
+    groups_set_aside: now.groups_set_aside,
+  })
 }
 
 // Catches up with changes to the choices or the counts. A label that's pasted with a band's name
@@ -93,12 +102,12 @@ fn release_lost_subtotals(edit recipe: Recipe) {
   claim every place: Place {
     recipe.by_hand.has(place)
       == ((old recipe).by_hand.has(place)
-        and (if place.row_group is some(group) { recipe.rows.groups.values().has(group) })
-        and if place.column_group is some(group) { recipe.columns.groups.values().has(group) })
+        and (if place.row_group is some(group) { group_names(recipe.rows).has(group) })
+        and if place.column_group is some(group) { group_names(recipe.columns).has(group) })
   }
 
-  rows = Set.of(recipe.rows.groups.values())
-  columns = Set.of(recipe.columns.groups.values())
+  rows = Set.of(group_names(recipe.rows))
+  columns = Set.of(group_names(recipe.columns))
   recipe.by_hand = recipe.by_hand.filter(
     place => not (place.row_group is some(group) and not rows.has(group))
       and not (place.column_group is some(group) and not columns.has(group))

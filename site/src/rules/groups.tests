@@ -1,4 +1,6 @@
+import ./bands { Category, problem_with_merge, problem_with_split }
 import ./by_hand { hide }
+import ./labels { leave_label_out, relabel, restore }
 import ./pipeline { Obstacle, run }
 import ./reading { Reading, read_counts }
 
@@ -78,4 +80,40 @@ test "subtotals don't count toward the limit on cells" {
   recipe.rows.move(["R0"], "Upland")
   text = List.filled_by(200, at => "R{at},C{at % 100},9").join("\n")
   expect run(read_counts(text), recipe).published.cells.size == 202
+}
+
+fn plain(names: [Text]) -> List<Category> { names.map(name => Category { name, labels: [name] }) }
+
+test "a merge is refused across groups, even with what only its name would take in" {
+  var grouping = upland().rows
+  grouping.move(["West"], "Lowland")
+  expect problem_with_merge(grouping, plain(["North", "East"]), each("", "East", "Moor")) is none
+  expect problem_with_merge(grouping, plain(["North", "Isle"]), "")
+    == "A band must lie wholly in one group or in none, but North is in “Upland” and Isle is in none."
+  grouping.merge(["Skye", "Mull"], "Isles")
+  expect problem_with_merge(grouping, plain(["North", "East"]), each("West", "Isles")) is not none
+}
+
+test "a split is refused if it would drop a label into a band outside its group" {
+  var grouping = upland().rows
+  grouping.merge(["North", "East"], "Moor")
+  grouping.merge(["South", "Isle"], "North")
+  moor = Category { name: "Moor", labels: ["North", "East"] }
+  expect problem_with_split(grouping, moor) is not none
+  grouping.move(["South"], "Upland")
+  expect problem_with_split(grouping, moor) is none
+}
+
+test "a label comes back to its group, though another has had its name in between" {
+  var recipe = upland()
+  entries = districts.entries
+  is_left_out_first = each(true, false)
+  expect relabel(edit recipe, entries, :rows, "East", "Moor")
+  if is_left_out_first { leave_label_out(edit recipe, entries, :rows, "Moor") }
+  expect relabel(edit recipe, entries, :rows, "South", "East")
+  if not is_left_out_first { leave_label_out(edit recipe, entries, :rows, "Moor") }
+  rename_group(edit recipe, :rows, "Upland", "Highland")
+  expect restore(edit recipe, entries, :rows, "South")
+    and restore(edit recipe, entries, :rows, "East")
+  expect sheet(recipe)[..3] == ["North,10,20,30", "East,40,30,70", "Highland total,50,50,100"]
 }

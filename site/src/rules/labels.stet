@@ -68,8 +68,8 @@ pub fn stranded_of(entries: [Entry], recipe: Recipe, side: Side) -> List<Text> {
   unpaired.filter(spelling => recipe.grouping(side).label_of(spelling) is not none)
 }
 
-// Counts a label as another, even a missing one, whose band it then shares. Any other name just
-// renames it. Returns false if that name is another band's.
+// Counts a label as another, even a missing one, whose band and group it then shares. Any other
+// name just renames it. Returns false if that name is another band's.
 pub fn relabel(edit recipe: Recipe, entries: [Entry], side: Side, label: Str, name: Str) -> Bool {
   spec before = (old recipe).grouping(side)
   spec is_mapping =
@@ -87,6 +87,11 @@ pub fn relabel(edit recipe: Recipe, entries: [Entry], side: Side, label: Str, na
   // A new name changes no count, since just the same spellings share a category.
   claim if not is_mapping { groups_alike(before, recipe.grouping(side), entries, side) }
 
+  claim if result {
+    recipe.grouping(side).groups.get(name)
+      == before.groups.get(if is_mapping { name } else { label })
+  }
+
   // The label's cells that are hidden by hand go with it, however they were spelled.
   claim every place in recipe.by_hand {
     if result and is_under(old recipe, side, place, label) { is_under(recipe, side, place, name) }
@@ -97,7 +102,8 @@ pub fn relabel(edit recipe: Recipe, entries: [Entry], side: Side, label: Str, na
   claim every other: Text {
     other == label
       or other == name
-      or recipe.grouping(side).bands.get(other) == before.bands.get(other)
+      or (recipe.grouping(side).bands.get(other) == before.bands.get(other)
+        and recipe.grouping(side).groups.get(other) == before.groups.get(other))
   }
 
   var spellings = spellings_of_label(recipe, entries, side, label)
@@ -105,8 +111,12 @@ pub fn relabel(edit recipe: Recipe, entries: [Entry], side: Side, label: Str, na
   is_new = not is_here and not labels_relied_on(recipe, side).has(name)
   edit grouping = recipe.grouping(side)
   if is_new and is_taken(grouping, label, name) { return false }
-  if is_new { grouping.pass_band_on(label, name) }
-  if label != name and not spellings.has(label) { grouping.take_out_of_band(label) }
+  if is_new and grouping.label_of(name) is none and grouping.groups.get(name) is some(group) {
+    grouping.groups_set_aside[name] = group
+  }
+
+  if is_new { grouping.pass_on(label, name) }
+  if label != name and not spellings.has(label) { grouping.take_out(label) }
 
   // A missing label's own spelling is recorded, or unmapping would take this for a new name.
   if not is_here and not is_new and not grouping.labels_mapped_to().has(name) {
@@ -139,7 +149,8 @@ pub fn relabel(edit recipe: Recipe, entries: [Entry], side: Side, label: Str, na
   true
 }
 
-// Each of its spellings can be brought back to its band, and to its cells that are hidden by hand.
+// Each of its spellings can be brought back to its band, its group and its cells that are hidden by
+// hand.
 pub fn leave_label_out(edit recipe: Recipe, entries: [Entry], side: Side, label: Str) {
   claim settles(old recipe, recipe, entries, side, label, :left_out)
   claim agree_beyond(side, recipe, old recipe)
@@ -151,10 +162,14 @@ pub fn leave_label_out(edit recipe: Recipe, entries: [Entry], side: Side, label:
   grouping.leave_out(spellings)
   in_use = grouping.labels_mapped_to()
   for spelling in spellings {
-    if not in_use.has(spelling) { grouping.pass_band_on(label, spelling) }
+    if not in_use.has(spelling) {
+      grouping.pass_on(label, spelling)
+    } else if grouping.groups.get(label) is some(group) {
+      grouping.groups_set_aside[spelling] = group
+    }
   }
 
-  if not spellings.has(label) { grouping.take_out_of_band(label) }
+  if not spellings.has(label) { grouping.take_out(label) }
 }
 
 // Makes a spelling that's mapped or left out a label of its own again. Returns false if another
@@ -170,6 +185,10 @@ pub fn restore(edit recipe: Recipe, entries: [Entry], side: Side, spelling: Str)
   edit grouping = recipe.grouping(side)
   if grouping.has_band(spelling) and not grouping.bands.has(spelling) { return false }
   grouping.count_as([spelling], spelling)
+  if grouping.groups_set_aside.swap_remove(spelling) is some(group) {
+    grouping.groups[spelling] = group
+  }
+
   true
 }
 

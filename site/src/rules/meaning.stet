@@ -42,6 +42,10 @@ pub spec fn is_member(grouping: Grouping, label: Text) -> Bool {
   grouping.bands.has(label) and any spelling: Text { is_spelling_of(grouping, spelling, label) }
 }
 
+pub spec fn is_grouped(grouping: Grouping, label: Text) -> Bool {
+  grouping.groups.has(label) and any spelling: Text { is_spelling_of(grouping, spelling, label) }
+}
+
 pub spec fn is_kept(entry: Entry, recipe: Recipe) -> Bool {
   not is_left_out(recipe.rows, entry.row) and not is_left_out(recipe.columns, entry.column)
 }

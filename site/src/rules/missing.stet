@@ -1,18 +1,19 @@
-// A label is *missing* if a band or a cell that's hidden by hand relies on it, it isn't left out,
+// A label is *missing* if a band, a group or a cell that's hidden by hand relies on it, it isn't left out,
 // and these counts have none of its spellings. They may just omit its zeros, but if they spell it
 // another way, the choice no longer reaches its people.
 import ./by_hand { spellings_by_hand }
 import ./grid { Place }
 import ./labels { is_in_counts, labels_in_counts }
-import ./meaning { is_left_out, is_member, is_spelling_of, label_for }
+import ./meaning { is_grouped, is_left_out, is_member, is_spelling_of, label_for }
 import ./recipe { Recipe, Side, agree_beyond }
 import ./tally { Entry, distinct }
 
 // `cells` names those that are hidden by hand.
-pub data Missing { side: Side, label: Text, band: Text?, cells: List<Text> }
+pub data Missing { side: Side, label: Text, band: Text?, group: Text?, cells: List<Text> }
 
 pub spec fn is_relied_on(recipe: Recipe, side: Side, label: Text) -> Bool {
   is_member(recipe.grouping(side), label)
+    or is_grouped(recipe.grouping(side), label)
     or any place in recipe.by_hand { is_under(recipe, side, place, label) }
 }
 
@@ -26,7 +27,7 @@ pub fn labels_relied_on(recipe: Recipe, side: Side) -> List<Text> {
 
   grouping = recipe.grouping(side)
   hidden = spellings_by_hand(recipe, side).filter_map(spelling => grouping.label_of(spelling))
-  distinct(grouping.members() + hidden)
+  distinct(grouping.members() + grouping.grouped() + hidden)
 }
 
 pub fn find_missing(recipe: Recipe, entries: [Entry], side: Side) -> List<Missing> {
@@ -52,6 +53,7 @@ pub fn find_missing(recipe: Recipe, entries: [Entry], side: Side) -> List<Missin
     side,
     label,
     band: recipe.grouping(side).bands.get(label),
+    group: recipe.grouping(side).groups.get(label),
     cells: distinct(cells.get(label) else []),
   })
 }
@@ -60,8 +62,8 @@ fn hidden_cells_by_label(recipe: Recipe, side: Side) -> Map<Text, List<Text>> {
   var cells = Map<Text, List<Text>>()
   for place in recipe.by_hand {
     label = label_at(recipe, side, place) else continue
-    row = label_at(recipe, :rows, place) else place.row else "Total"
-    column = label_at(recipe, :columns, place) else place.column else "Total"
+    row = label_at(recipe, :rows, place) else place.down().heading()
+    column = label_at(recipe, :columns, place) else place.across().heading()
     cells.get_or_insert(label, []).push("{row} / {column}")
   }
 
@@ -75,6 +77,10 @@ fn label_at(recipe: Recipe, side: Side, place: Place) -> Text? {
 pub fn Missing.notice(self) -> Text {
   var notice = "{@label} is missing"
   if @band is some(band) { notice += " from the band “{band}”" }
+  if @group is some(group) {
+    notice += " {if @band is none { "from" } else { "in" }} the group “{group}”"
+  }
+
   if not @cells.is_empty() {
     how_many: Text = if @cells.size == 1 { "a cell" } else { "{@cells.size} cells" }
     notice += ", and has {how_many} hidden by hand: {@cells.join(", ")}"
@@ -83,7 +89,7 @@ pub fn Missing.notice(self) -> Text {
   "{notice}."
 }
 
-// Takes labels out of their bands, and releases their cells.
+// Takes labels out of their bands and groups, and releases their cells.
 pub fn forget(edit recipe: Recipe, side: Side, labels: Set<Text>) {
   claim every label in labels { not is_relied_on(recipe, side, label) }
 
@@ -98,11 +104,12 @@ pub fn forget(edit recipe: Recipe, side: Side, labels: Set<Text>) {
 
   claim every label: Text {
     labels.has(label)
-      or recipe.grouping(side).bands.get(label) == (old recipe).grouping(side).bands.get(label)
+      or (recipe.grouping(side).bands.get(label) == (old recipe).grouping(side).bands.get(label) and recipe.grouping(side).groups.get(label) == (old recipe).grouping(side).groups.get(label))
   }
 
   recipe.by_hand = recipe.by_hand.filter(
     place => not (label_at(recipe, side, place) is some(label) and labels.has(label))
   )
   recipe.grouping(side).bands.retain((label, _) => not labels.has(label))
+  recipe.grouping(side).groups.retain((label, _) => not labels.has(label))
 }

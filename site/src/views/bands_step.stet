@@ -1,5 +1,6 @@
 // The step that merges thin categories, and says beforehand what a merge would save.
-import ../rules/bands { Category, categories_of, problem_with_band, with_band }
+import widgets/toasts
+import ../rules/bands { Category, categories_of, problem_with_band, problem_with_merge, problem_with_split, with_band }
 import ../rules/grid
 import ../rules/pasted { tidy }
 import ../rules/recipe { Side }
@@ -62,13 +63,21 @@ view Choice(side: Side, category: Category, is_ticked: Bool, on.tick: Bool) {
         <button
           class="link"
           aria-label="Split {category.name}"
-          on.click={work.change(recipe => recipe.grouping(side).split(category.name))}
+          on.click={split(side, category)}
         >
           "Split"
         </button>
       </p>
     }
   </li>
+}
+
+fn split(side: Side, band: Category) {
+  if problem_with_split(work.recipe.grouping(side), band) is some(problem) {
+    toasts.show(problem, kind: :error)
+  } else {
+    work.change(recipe => recipe.grouping(side).split(band.name))
+  }
 }
 
 fn small_cells(side: Side, name: Text) -> Int? {
@@ -88,7 +97,7 @@ view MergeForm(side: Side, parts: [Category], others: [Category], on.merge) {
     .grouping(side)
     .category_of_label(parts[0].labels[0])
   live name = if tidy(@typed).is_empty() { @suggestion } else { tidy(@typed) }
-  live problem = problem_with_band(@name, others)
+  live problem: Text? = if problem_with_band(@name, others) is some(problem) { problem } else { problem_with_merge(work.recipe.grouping(side), parts, tidy(@typed)) }
   live merged = with_band(work.recipe, work.reading.entries, side, parts, tidy(@typed))
 
   fn merge() {
