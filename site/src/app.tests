@@ -165,7 +165,7 @@ test "every step fits a phone, where a reason doesn't cover its cell" {
   tab.click("Dunmoor / Teaching: Cover")
   expect not tab.bounding_box("Dunmoor / Teaching: Cover")
     .overlaps(tab.bounding_box(css(".inspector")))
-  for step in ["Next: Labels", "Bands", "Threshold", "Export", "Hidden cells"] {
+  for step in ["Next: Labels", "Bands", "Groups", "Threshold", "Export", "Hidden cells"] {
     tab.click(step)
     expect not tab.overflows_horizontally(css("html"))
   }

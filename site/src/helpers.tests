@@ -66,3 +66,46 @@ pub fn audit_lines(tab: BrowserTab, kind: Str) -> List<Text> {
   sheet = tab.downloads().last() else panic("the sheet should have been downloaded")
   csv.rows(sheet.text(), ',').filter(line => line[0] == kind).map(line => line[1..].join("|"))
 }
+
+// No count is small, and the districts of a region are apart.
+pub const five_districts = """
+  District,Nurse,Miner
+  North,10,20
+  South,50,60
+  East,40,30
+  West,70,80
+  Isle,15,25
+  """
+
+// It ends at the step for groups.
+pub fn group(tab: BrowserTab, parts: [Str], name: Str) {
+  tab.click(role(:tab, "Groups"))
+  for part in parts { tab.click(role(:checkbox, part)) }
+  tab.type("Name of a new group", name)
+  tab.click(if parts.size == 1 { "Group this one" } else { "Group these {parts.size}" })
+}
+
+pub fn make_regions(tab: BrowserTab) {
+  group(tab, ["North", "East"], "Upland")
+  group(tab, ["South", "West"], "Lowland")
+}
+
+pub fn open_with_regions(counts: Str = five_districts) -> BrowserTab {
+  tab = open_with(counts)
+  make_regions(tab)
+  tab
+}
+
+pub const by_region: List<Text> = [
+  "District,Nurse,Miner,Total", "North,10,20,30", "East,40,30,70", "Upland total,50,50,100",
+  "South,50,60,110", "West,70,80,150", "Lowland total,120,140,260", "Isle,15,25,40",
+  "Total,185,215,400",
+]
+
+// The table as it's published. It ends at the review.
+pub fn published(tab: BrowserTab) -> List<Text> {
+  tab.click(role(:tab, "As published"))
+  all = rows(tab, ".paper")
+  tab.click(role(:tab, "Review"))
+  all
+}

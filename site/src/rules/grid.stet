@@ -36,6 +36,8 @@ pub fn Grid.new(take rows: Axis, take columns: Axis, take counts: List<List<Int>
 
 pub fn Grid.count_at(self, spot: Spot) -> Int { @counts[spot.row][spot.column] }
 
+pub fn Grid.has_groups(self) -> Bool { @rows.has_groups() or @columns.has_groups() }
+
 pub fn Grid.has(self, spot: Spot) -> Bool {
   0 <= spot.row < @rows.size() and 0 <= spot.column < @columns.size()
 }

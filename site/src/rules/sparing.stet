@@ -17,7 +17,7 @@ pub fn outlooks_for(grid: Grid, marks: Marks) -> Outlooks {
     List.filled_by(grid.rows.size(), _ => List.filled(grid.columns.size(), Outlook.open))
 
   // A table without groups keeps the cover that it has always had.
-  if not grid.rows.has_groups() and not grid.columns.has_groups() { return outlooks }
+  if not grid.has_groups() { return outlooks }
 
   var precious = List<Spot>()
   for row, counts in grid.counts {

@@ -20,6 +20,7 @@
 .cells td { padding: 0 }
 .cells :global(tr > th:first-child) { padding-left: 0.6rem }
 .cells .zero { color: var(--muted-foreground) }
+.cells :is(td.subtotal, .subtotal > *) { font-weight: 600; font-style: italic; background: var(--muted) }
 .cells :is(td.total, .total > *) { font-weight: 600; background: var(--muted) }
 .cells tr td.in-line { background: color-mix(in srgb, var(--primary) 9%, var(--card)) }
 

@@ -7,14 +7,14 @@ import ../rules/protect { Protected }
 import ../rules/reasons { covered_by }
 import ../work
 
-data Row { at: Int, name: Text }
+data Row { at: Int, name: Text, is_subtotal: Bool, is_total: Bool }
 Row is fields.Fields
 
 pub view Cells(table: Protected, selected: Spot?, on.choose: Spot) {
   var top_row = 0
   live down = table.grid.rows
   live across = table.grid.columns
-  live rows = List.filled_by(@down.size(), at => Row { at, name: @down.heading(at) })
+  live rows = List.filled_by(@down.size(), at => Row { at, name: @down.heading(at), is_subtotal: @down.is_subtotal(at), is_total: @down.is_total(at) })
   live names = data_table.column("name", work.reading.row_title, sortable: false)
   live counts = List.filled_by(@across.size(), at => count_column(at, @across.heading(at)))
   live sheet = data_table.table(@rows, row => "{row.at}", [@names] + @counts, is_paged: false)
@@ -50,13 +50,14 @@ pub view Cells(table: Protected, selected: Spot?, on.choose: Spot) {
     on.keydown.tab={enter(event)}
   >
     view row(_, row) {
-      <tr class.total={@down.is_total(row.record.at)}>
+      <tr class.total={row.record.is_total} class.subtotal={row.record.is_subtotal}>
         <th scope="row">{row.record.name}</th>
         for column in 0..@across.size() {
           spot = Spot { row: row.record.at, column }
           if not table.grid.has(spot) { continue }
           <td
             class.total={@across.is_total(column)}
+            class.subtotal={@across.is_subtotal(column)}
             class.in-line={selected?.row == spot.row or selected?.column == column}
             class.covered={@covered.has(spot)}
           >

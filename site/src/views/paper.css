@@ -24,6 +24,10 @@ th, td {
 th:first-child { text-align: left; white-space: nowrap }
 thead tr { border-bottom: 1px solid; font-weight: 700; vertical-align: bottom }
 .total { border-top: 1px solid; font-weight: 700 }
+
+/* A printer may leave the tint out, so a subtotal stands out by its type too. */
+.subtotal { background: var(--muted); font-weight: 700; font-style: italic }
+
 p { margin: 0.75rem 0 0; font-style: italic }
 
 @media print {

@@ -6,6 +6,7 @@ import ../work
 import ./bands_step { BandsStep }
 import ./counts_step { CountsStep }
 import ./export_step { ExportStep }
+import ./groups_step { GroupsStep }
 import ./labels_step { LabelsStep }
 import ./result { show }
 import ./threshold_step { ThresholdStep }
@@ -14,6 +15,7 @@ table Step  | label: Str {
   counts    | "Counts"
   labels    | "Labels"
   bands     | "Bands"
+  groups    | "Groups"
   threshold | "Threshold"
   files     | "Export"
 }
@@ -47,6 +49,7 @@ pub view Steps() {
         :counts => <CountsStep/>
         :labels => <LabelsStep side={edit @side}/>
         :bands => <BandsStep side={edit @side}/>
+        :groups => <GroupsStep side={edit @side}/>
         :threshold => <ThresholdStep/>
         :files => <ExportStep/>
       }

@@ -52,6 +52,9 @@ pub view ThresholdStep() {
     </label>
     <small class="muted">
       "Only a published total gets cover. If readers can find a total elsewhere, leave it ticked."
+      if work.attempt is :ready(outcome) and outcome.table.grid.has_groups() {
+        " Subtotals are published either way."
+      }
     </small>
   </fieldset>
 }
