@@ -17,12 +17,16 @@ pub data Record { line: Int, cells: List<Text> }
 pub data RunOn { line: Int }
 
 // Blank rows and columns are dropped, since a selection in a spreadsheet often takes some in.
-pub fn split_records(text: Str) -> List<Record> fails csv.ParseError | RunOn {
+pub fn split_records(text: Str, has_counts: Bool = true) -> List<Record>
+    fails csv.ParseError | RunOn {
   separator: csv.Separator = if text.trim().has('\t') { '\t' } else { csv.guess_separator(text) }
   strict = csv.repair(text, separator, csv.Leniency { quotes: :allow_bare })
   var reader = csv.reader(strict, separator), records = List<Record>()
   while reader.next() {
-    if reader.row.any(cell => runs_on(cell, separator)) { fail RunOn { line: reader.line } }
+    if reader.row.any(cell => runs_on(cell, separator, has_counts)) {
+      fail RunOn { line: reader.line }
+    }
+
     cells = reader.row.map(cell => tidy(cell))
     if cells.any(cell => not cell.is_empty()) { records.push(Record { line: reader.line, cells }) }
   }
@@ -32,8 +36,10 @@ pub fn split_records(text: Str) -> List<Record> fails csv.ParseError | RunOn {
 }
 
 // A label may have a line break in it, but not with counts that would then be printed as its text.
-fn runs_on(cell: Str, separator: csv.Separator) -> Bool {
+// Where there are no counts, any separator beside a line break shows that cells were swallowed.
+fn runs_on(cell: Str, separator: csv.Separator, has_counts: Bool) -> Bool {
   if not cell.has('\n') and not cell.has('\r') { return false }
+  if not has_counts { return cell.has(separator) }
   lines = cell.replace("\r", "\n")
   lines.lines()
     .any(line => line.split(separator).list()[1..].any(part => parse_count(tidy(part)) is not none))

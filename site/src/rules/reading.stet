@@ -23,16 +23,22 @@ pub data Reading {
   confirmed: Set<Text> = Set(),
 }
 
-// Without a `layout`, it guesses.
-pub fn read_counts(text: Str, layout: Layout? = none) -> Reading {
-  records = split_records(text) catch e {
+pub fn read_records(text: Str, has_counts: Bool) -> List<Record> fails Problem {
+  split_records(text, has_counts) catch e {
+    content = if has_counts { "counts" } else { "groups" }
     (line, cause) = match e {
       csv.ParseError(error) => (Int(error.line), "{error.kind.message()}")
-      RunOn(run_on) => (run_on.line, "a quote runs on over several lines of counts")
+      RunOn(run_on) => (run_on.line, "a quote runs on over several lines of {content}")
     }
 
-    message = "It can't be split into cells: {cause}."
-    return Reading { problems: [Problem { line, message }] }
+    fail Problem { line, message: "It can't be split into cells: {cause}." }
+  }
+}
+
+// Without a `layout`, it guesses.
+pub fn read_counts(text: Str, layout: Layout? = none) -> Reading {
+  records = read_records(text, has_counts: true) catch problem {
+    return Reading { problems: [problem] }
   }
 
   var reading = Reading { layout: layout else guess_layout(records) }

@@ -5,6 +5,7 @@ import ../rules/groups { dissolve, group_names, problem_with_group, rename_group
 import ../rules/pasted { tidy }
 import ../rules/recipe { Side }
 import ../work
+import ./lookup_form { LookupForm }
 import ./side_picker { SidePicker }
 
 pub view GroupsStep(edit side: Side) {
@@ -14,6 +15,7 @@ pub view GroupsStep(edit side: Side) {
   </hgroup>
   <SidePicker side={edit @side}/>
   <Categories side={@side} key={@side}/>
+  <LookupForm side={@side} key={@side}/>
 }
 
 view Categories(side: Side) {
