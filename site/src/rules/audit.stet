@@ -5,6 +5,7 @@ import fields
 import sha256
 import ./bands { categories_of }
 import ./grid { Spot }
+import ./groups { group_names }
 import ./headings { is_small_number }
 import ./labels { labels_of, spellings_of, stranded_of }
 import ./leaks { find_leaks }
@@ -91,7 +92,7 @@ fn Audit.about(self) -> Rows {
     ["Row totals", published_or_not(@recipe.totals.of_rows)],
     ["Column totals", published_or_not(@recipe.totals.of_columns)],
   ]
-  for rule in promises(@table.threshold) { rows.push(["Rule", rule]) }
+  for rule in promises(@table.threshold, @table.grid.has_groups()) { rows.push(["Rule", rule]) }
   rows.push(["Limit", caveat])
   rows
 }
@@ -137,9 +138,17 @@ fn Audit.changes(self) -> Rows {
       rows.push([side.label, spelling, "Left out with all its counts"])
     }
 
-    for band in categories_of(labels_of(@reading.entries, @recipe, side), grouping) {
+    categories = categories_of(labels_of(@reading.entries, @recipe, side), grouping)
+    for band in categories {
       if not band.is_band() { continue }
       for label in band.labels { rows.push([side.label, label, "Merged", band.name]) }
+    }
+
+    if group_names(grouping).is_empty() { continue }
+    groups = grouping.groups_of_categories()
+    for category in categories {
+      change: List<Text> = if groups.get(category.name) is some(group) { ["Grouped", group] } else { ["In no group"] }
+      for label in category.labels { rows.push([side.label, label] + change) }
     }
   }
 

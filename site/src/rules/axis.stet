@@ -155,4 +155,8 @@ pub fn Axis.sums_with(self, at: Int) -> List<Int> {
   sums
 }
 
+pub fn Axis.count_ungrouped(self) -> Int {
+  @slots.count(slot => slot is :category(name) and not @groups.has(name))
+}
+
 pub fn Axis.has_groups(self) -> Bool { @slots.any(slot => slot is :subtotal(_)) }

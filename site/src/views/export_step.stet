@@ -2,8 +2,11 @@
 import icons { Icon }
 import widgets/toasts
 import ../downloads { save_audit, save_table }
+import ../rules/axis { Axis }
+import ../rules/groups { group_names }
 import ../rules/pipeline { Outcome }
 import ../rules/published { Published }
+import ../rules/recipe { Side }
 import ../work
 import ./missing_labels { MissingLabels }
 import ./paper { is_wide_for_paper }
@@ -14,6 +17,8 @@ pub view ExportStep() {
   <MissingLabels/>
   if work.attempt is :ready(outcome) {
     <Reminders/>
+    <Ungrouped side={:rows} axis={outcome.published.rows}/>
+    <Ungrouped side={:columns} axis={outcome.published.columns}/>
     <label>
       "Title of the table"
       <input placeholder={work.title} value={work.typed_title} on.input={work.type_title(value)}/>
@@ -39,6 +44,20 @@ view Reminders() {
   }
 }
 
+// A category that was forgotten would be missing from its subtotal, and nothing else would show it.
+view Ungrouped(side: Side, axis: Axis) {
+  if group_names(work.recipe.grouping(side)).is_empty() { return }
+  noun = if side == :rows { "row" } else { "column" }
+  count = axis.count_ungrouped()
+  <p class="alert ungrouped">
+    if count == 0 {
+      "Every {noun} is in a group."
+    } else {
+      "{count.with_noun("{noun} is", "{noun}s are")} in no group."
+    }
+  </p>
+}
+
 view ForPublication(table: Published) {
   <section class="stack">
     <h3>"For publication"</h3>
@@ -62,7 +81,7 @@ view ForTheRecord(outcome: Outcome) {
   <section class="stack private">
     <h3><Icon name={icons.lock}/>" For your records only"</h3>
     <p class="muted">
-      "The audit sheet has each hidden count and its reason, and each change to a label."
+      "The audit sheet has each hidden count and its reason, each change to a label, and its group."
     </p>
     <div class="row">
       <button on.click={save_audit(outcome)}>
