@@ -21,6 +21,7 @@ table Separator | text: Str {
 }
 
 type Choice = none_made | counts_as_first | left_out | in_band
+type Group = ungrouped | first | second
 type Limit = Int where 1 <= it <= 40
 
 data Case {
@@ -32,6 +33,9 @@ data Case {
   separator: Separator,
   row_choices: [Choice; 4],
   column_choices: [Choice; 4],
+  // The group of each name that's a category, and last that of the band. There may be none at all.
+  row_groups: [Group; 6]?,
+  column_groups: [Group; 6]?,
   threshold: Limit,
   totals: Totals,
   hides_first: Bool,
@@ -68,7 +72,7 @@ fn Case.quoted(self, cell: Str) -> Text {
 }
 
 // The first name is left alone, so that there's always a table.
-fn grouping_of(names: [Text], choices: [Choice]) -> Grouping {
+fn grouping_of(names: [Text], choices: [Choice], groups: [Group; 6]?) -> Grouping {
   var chosen = Grouping {}
   for at, choice in choices {
     match choice {
@@ -79,7 +83,17 @@ fn grouping_of(names: [Text], choices: [Choice]) -> Grouping {
     }
   }
 
+  for name in names {
+    category = chosen.category_of(name) else continue
+    if chosen.label_of(name) == name { chosen.move([name], group_of(category, names, groups)) }
+  }
+
   chosen
+}
+
+fn group_of(category: Text, names: [Text], groups: [Group; 6]?) -> Text? {
+  group = (try groups)[names.find(category) else 5]
+  if group == :ungrouped { none } else { group.name }
 }
 
 type Sheet = List<List<Text>>
@@ -89,8 +103,8 @@ type Sheet = List<List<Text>>
 fn Case.files(self) -> (Sheet, Sheet) {
   var reading = read_counts(@text())
   var recipe = Recipe {
-    rows: grouping_of(districts, @row_choices),
-    columns: grouping_of(jobs, @column_choices),
+    rows: grouping_of(districts, @row_choices, @row_groups),
+    columns: grouping_of(jobs, @column_choices, @column_groups),
     threshold: @threshold,
     totals: @totals,
   }
@@ -138,8 +152,9 @@ fn Case.people(self, row: Text, column: Text) -> Int {
   var people = 0
   for r, down in @rows() {
     for c, across in @columns() {
-      if down is none or across is none { continue }
-      if (row == "Total" or down == row) and (column == "Total" or across == column) {
+      (some(district), some(job)) = (down, across) else continue
+      if headings_over(district, districts, @row_groups).has(row)
+          and headings_over(job, jobs, @column_groups).has(column) {
         people += @count(r, c)
       }
     }
@@ -148,10 +163,25 @@ fn Case.people(self, row: Text, column: Text) -> Int {
   people
 }
 
-fn in_order(headings: [Text?], has_total: Bool) -> List<Text> {
+// A heading, and then those that count its people too.
+fn headings_over(heading: Text, names: [Text], groups: [Group; 6]?) -> List<Text> {
+  if heading == "Total" { return [heading] }
+  if heading.ends_with(" total") { return [heading, "Total"] }
+  group = group_of(heading, names, groups) else return [heading, "Total"]
+  [heading, "{group} total", "Total"]
+}
+
+fn in_order(headings: [Text?], names: [Text], groups: [Group; 6]?, has_total: Bool) -> List<Text> {
   var found = List<Text>()
   for heading in headings {
-    if heading is some(name) and not found.has(name) { found.push(name) }
+    name = heading else continue
+    if found.has(name) { continue }
+    if group_of(name, names, groups) is some(group) {
+      found.push_unique("{group} total")
+      found.insert(found.find("{group} total") else panic("it's there"), name)
+    } else {
+      found.push(name)
+    }
   }
 
   if has_total { found.push("Total") }
@@ -160,8 +190,9 @@ fn in_order(headings: [Text?], has_total: Bool) -> List<Text> {
 
 test "the published file has the right headings, and keeps the three rules" (case: Case) {
   (table, _) = case.files()
-  expect table[0][1..] == in_order(case.columns(), case.totals.of_rows)
-  expect turned(table)[0][1..] == in_order(case.rows(), case.totals.of_columns)
+  expect table[0][1..] == in_order(case.columns(), jobs, case.column_groups, case.totals.of_rows)
+  expect turned(table)[0][1..]
+    == in_order(case.rows(), districts, case.row_groups, case.totals.of_columns)
   for row in table[1..] {
     for c in 1..row.size {
       people = case.people(row[0], table[0][c])
@@ -173,10 +204,30 @@ test "the published file has the right headings, and keeps the three rules" (cas
   if case.hides_first { expect table[1][1] is "x" | "0" }
   if case.totals.of_rows { expect not has_lone_x(table) }
   if case.totals.of_columns { expect not has_lone_x(turned(table)) }
+  expect not has_lone_x_in_a_sum(table, jobs, case.column_groups)
+  expect not has_lone_x_in_a_sum(turned(table), districts, case.row_groups)
 }
 
 fn has_lone_x(table: [List<Text>]) -> Bool {
   table[1..].any(row => row[1..].count(cell => cell == "x") == 1)
+}
+
+fn has_lone_x_in_a_sum(table: [List<Text>], names: [Text], groups: [Group; 6]?) -> Bool {
+  top = table[0]
+  for row in table[1..] {
+    for end in top[1..].filter(heading => heading == "Total" or heading.ends_with(" total")) {
+      var hidden = 0
+      for c in 1..top.size {
+        if row[c] == "x" and headings_over(top[c], names, groups).first_items(2).has(end) {
+          hidden += 1
+        }
+      }
+
+      if hidden == 1 { return true }
+    }
+  }
+
+  false
 }
 
 test "the audit sheet has the true count of each x, and accounts for everyone" (case: Case) {
