@@ -92,7 +92,7 @@ body { background: var(--desk) }
 
 .steps [role=tab] {
   position: relative;
-  flex: 1;
+  flex: auto;
   flex-direction: column;
   gap: 0.15rem;
   height: auto;

@@ -81,7 +81,7 @@ view ForTheRecord(outcome: Outcome) {
   <section class="stack private">
     <h3><Icon name={icons.lock}/>" For your records only"</h3>
     <p class="muted">
-      "The audit sheet has each hidden count and its reason, each change to a label, and its group."
+      "The audit sheet has each hidden count and its reason, and each label's changes and group."
     </p>
     <div class="row">
       <button on.click={save_audit(outcome)}>

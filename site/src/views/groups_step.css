@@ -16,3 +16,4 @@
 
 .ticked form { display: grid; grid-template-columns: minmax(0, 1fr) auto; gap: 0.5rem; align-items: end }
 .ticked :is(input, select) { width: 100%; min-width: 0 }
+.ticked button { align-self: end }

@@ -11,11 +11,14 @@ import ./side_picker { SidePicker }
 pub view GroupsStep(edit side: Side) {
   <hgroup>
     <h2>"Group under subtotals"</h2>
-    <p>"Tick categories to put them in a group. They stay in the table, above their subtotal."</p>
+    <p>"Tick categories to put them in a group. They stay in the table, and get a subtotal."</p>
   </hgroup>
   <SidePicker side={edit @side}/>
+  <details>
+    <summary>"Paste a lookup"</summary>
+    <LookupForm side={@side} key={@side}/>
+  </details>
   <Categories side={@side} key={@side}/>
-  <LookupForm side={@side} key={@side}/>
 }
 
 view Categories(side: Side) {

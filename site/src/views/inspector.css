@@ -25,7 +25,7 @@ h2 { display: flex; flex-wrap: wrap; align-items: center; gap: 0.25rem 0.6rem; f
 
 .about { display: grid; gap: 0.4rem; overflow-wrap: anywhere }
 .about button { justify-self: start; height: auto; white-space: normal }
-dl { display: grid; grid-template-columns: max-content 1fr; gap: 0.1rem 0.75rem; font-size: 0.8125rem }
+dl { display: grid; grid-template-columns: fit-content(50%) 1fr; gap: 0.1rem 0.75rem; font-size: 0.8125rem }
 dt { color: var(--muted-foreground); font-weight: 400 }
 
 .leak {

@@ -23,7 +23,7 @@ pub view LookupForm(side: Side) {
 
   <form class="stack" on.submit={apply()}>
     <label>
-      "Or paste a lookup"
+      "Lookup"
       <textarea
         aria-label="Lookup"
         placeholder={"North,Upland\nEast,Upland"}

@@ -7,6 +7,7 @@ const regions =
   "District,Region\nNorth,Upland\nEast,Upland\nSouth,Lowland\nWest,Lowland\nFell,Upland"
 
 fn apply(tab: BrowserTab, text: Str) {
+  tab.click("Paste a lookup")
   tab.type("Lookup", text)
   tab.click("Apply the lookup")
 }
