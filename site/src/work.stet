@@ -45,7 +45,9 @@ pub live reading = if @is_swapped { @as_pasted.swapped() } else { @as_pasted }
 
 // The names and groups are derived here, so that no change to the choices or the counts can leave
 // one behind.
-pub live recipe = with_true_groups(with_true_names(@document.recipe, @reading.entries), @reading.entries)
+pub live recipe =
+  with_true_groups(with_true_names(@document.recipe, @reading.entries), @reading.entries)
+
 pub live attempt = attempt_with(@recipe)
 
 pub live leaking: List<Spot> = if @attempt is :ready(outcome) {

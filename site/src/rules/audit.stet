@@ -147,7 +147,12 @@ fn Audit.changes(self) -> Rows {
     if group_names(grouping).is_empty() { continue }
     groups = grouping.groups_of_categories()
     for category in categories {
-      change: List<Text> = if groups.get(category.name) is some(group) { ["Grouped", group] } else { ["In no group"] }
+      change: List<Text> = if groups.get(category.name) is some(group) {
+        ["Grouped", group]
+      } else {
+        ["In no group"]
+      }
+
       for label in category.labels { rows.push([side.label, label] + change) }
     }
   }

@@ -12,7 +12,7 @@ pub fn Slot.heading(self) -> Text {
 }
 
 // The name of its category or its group.
-pub fn Slot.name(self) -> Text? {
+fn Slot.name(self) -> Text? {
   match self {
     :category(name) | :subtotal(name) => name
     :total => none
@@ -72,36 +72,92 @@ pub spec fn are_ends(ends: [Int?], slots: [Slot], groups: Groups) -> Bool {
 
 pub spec fn are_parts(parts: [List<Int>], ends: [Int?]) -> Bool {
   parts.size == ends.size and every end, listed in parts {
-    listed == range_list(0, ends.size).filter(at => ends[at] == end)
+    are_distinct(listed)
+      and every at: Int { listed.has(at) == (0 <= at < ends.size and ends[at] == end) }
+  }
+}
+
+pub spec fn are_distinct<T: Equal>(items: [T]) -> Bool {
+  every j in 0..items.size {
+    every i in 0..j { items[i] != items[j] }
   }
 }
 
 pub fn Axis.new(names: [Text], groups: Groups, has_total: Bool) -> Axis {
   claim every name: Text { result.has(name) == names.has(name) }
   claim identical(result.groups, groups) and result.has_total == has_total
+  claim never panics
 
   slots = arrange(names, groups, has_total)
-  var positions = Map<Slot, Int>()
-  for at, slot in slots { positions[slot] = at }
-  ends = slots.map(slot => end_for(slot, groups, positions))
-  var parts = List.filled(slots.size, List<Int>())
-  for at, end in ends {
-    if end is some(whole) { parts[whole].push(at) }
-  }
-
-  Axis { slots, groups, has_total, positions, ends, parts }
+  positions = positions_of(slots)
+  ends = ends_of(slots, groups, positions)
+  Axis { parts: parts_of(ends), slots, groups, has_total, positions, ends }
 }
 
 // A group's categories come together where its first one stood, and its subtotal follows them.
 fn arrange(names: [Text], groups: Groups, has_total: Bool) -> List<Slot> {
+  claim every name: Text { result.has(:category(name)) == names.has(name) }
+  claim result.has(:total) == has_total
+  claim has_its_subtotals(result, groups) and are_distinct(result)
+
+  blocks = names.group_by(name => last_of_block(name, groups))
   var slots = Set<Slot>()
-  for last, block in names.group_by(name => last_of_block(name, groups)) {
-    for name in block { _ = slots.add(:category(name)) }
+  for last, block in blocks {
+    invariant every slot in slots {
+      any name in names {
+        slot == :category(name) or slot == last_of_block(name, groups)
+      }
+    }
+
+    invariant every name in names {
+      _rest.has(last_of_block(name, groups))
+        or (slots.has(:category(name)) and slots.has(last_of_block(name, groups)))
+    }
+
+    slots.extend(block.map(name => Slot.category(name)))
     _ = slots.add(last)
   }
 
   if has_total { _ = slots.add(:total) }
   slots.into_list()
+}
+
+fn positions_of(slots: [Slot]) -> Map<Slot, Int> {
+  proved require are_distinct(slots)
+  claim are_positions(result, slots)
+
+  var positions = Map<Slot, Int>()
+  for at, slot in slots { positions[slot] = at }
+  positions
+}
+
+fn ends_of(slots: [Slot], groups: Groups, positions: Map<Slot, Int>) -> List<Int?> {
+  proved require are_positions(positions, slots)
+  claim are_ends(result, slots, groups)
+
+  slots.map(slot => end_for(slot, groups, positions))
+}
+
+fn parts_of(ends: [Int?]) -> List<List<Int>> {
+  proved require every end in ends {
+    if end is some(at) { 0 <= at < ends.size }
+  }
+
+  claim are_parts(result, ends)
+  claim never panics
+
+  var parts = List.filled(ends.size, List<Int>())
+  for at, end in ends {
+    invariant parts.size == ends.size
+    invariant every whole, listed in parts {
+      are_distinct(listed)
+        and every part: Int { listed.has(part) == (0 <= part < at and ends[part] == whole) }
+    }
+
+    if end is some(whole) { parts[whole].push(at) }
+  }
+
+  parts
 }
 
 fn last_of_block(name: Text, groups: Groups) -> Slot {
@@ -126,7 +182,13 @@ pub fn Axis.find(self, slot: Slot) -> Int? { try @positions.get(slot) }
 pub fn Axis.heading(self, at: Int) -> Text { @slots[at].heading() }
 
 // The names of its categories and its groups.
-pub fn Axis.names(self) -> List<Text> { @slots.filter_map(slot => slot.name()) }
+pub fn Axis.names(self) -> List<Text> {
+  claim every name: Text {
+    result.has(name) == (@slots.has(:category(name)) or @slots.has(:subtotal(name)))
+  }
+
+  @slots.filter_map(slot => slot.name())
+}
 
 pub fn Axis.is_category(self, at: Int) -> Bool { @slots[at] is :category(_) }
 
@@ -142,6 +204,10 @@ pub fn Axis.upward_from(self, at: Int) -> List<Int> {
 }
 
 pub fn Axis.sums(self) -> List<Int> {
+  claim every at: Int {
+    result.has(at) == (0 <= at < @size() and not @is_category(at))
+  }
+
   List.filled_by(@size(), at => at).filter(at => not @is_category(at))
 }
 
@@ -149,6 +215,12 @@ pub fn Axis.sums(self) -> List<Int> {
 pub fn Axis.sum_at(self, end: Int) -> List<Int> { @parts[end] + [end] }
 
 pub fn Axis.sums_with(self, at: Int) -> List<Int> {
+  require 0 <= at < @size()
+  claim every end: Int {
+    result.has(end)
+      == (0 <= end < @size() and not @is_category(end) and (end == at or @parts[end].has(at)))
+  }
+
   var sums = List<Int>()
   if not @is_category(at) { sums.push(at) }
   if @ends[at] is some(end) { sums.push(end) }

@@ -34,7 +34,15 @@ pub fn problem_with_band(name: Str, others: [Category]) -> Text? {
 // that these counts lack.
 pub fn problem_with_merge(grouping: Grouping, parts: [Category], typed: Str) -> Text? {
   claim if result is none {
-    every part in parts { group_for(grouping, part.name) == group_for(grouping, parts[0].name) }
+    every part in parts {
+      group_for(grouping, part.name) == group_for(grouping, parts[0].name)
+    }
+  }
+
+  claim if result is not none and not grouping.has_band(typed) and not grouping.groups.has(typed) {
+    any part in parts {
+      group_for(grouping, part.name) != group_for(grouping, parts[0].name)
+    }
   }
 
   var names = parts.map(part => part.name)
@@ -45,7 +53,9 @@ pub fn problem_with_merge(grouping: Grouping, parts: [Category], typed: Str) -> 
   groups = grouping.groups_of_categories()
   first = try names.first()
   other = try names.first_where(name => groups.get(name) != groups.get(first))
-  places = [first, other].map(name => "{name} is in {groups.get(name).map(group => "“{group}”") else "none"}")
+  places = [first, other].map(
+    name => "{name} is in {groups.get(name).map(group => "“{group}”") else "none"}"
+  )
   "A band must lie wholly in one group or in none, but {places.join(" and ")}."
 }
 
@@ -53,7 +63,9 @@ pub fn problem_with_merge(grouping: Grouping, parts: [Category], typed: Str) -> 
 pub fn problem_with_split(grouping: Grouping, band: Category) -> Text? {
   groups = grouping.groups_of_categories()
   label = try band.labels.first_where(
-    name => groups.get(name) != groups.get(band.name) and grouping.has_band(name) and not grouping.suggested.has(name)
+    name => groups.get(name) != groups.get(band.name)
+      and grouping.has_band(name)
+      and not grouping.suggested.has(name)
   )
   "{label} would join the band of that name, which isn't in the same group. Split that band first."
 }

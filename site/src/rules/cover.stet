@@ -1,35 +1,40 @@
 // Chooses which cell to give up as cover. Any shown cell of the sum but a zero would do, so the
 // rest of the choice only decides how much of the table is lost.
 import ./grid { Grid, Spot, Sum, has_shape }
-import ./marks { Mark, Marks, gives_away, hidden_in, hides_no_zero }
+import ./marks { Mark, Marks, count_hidden, hidden_in, hides_no_zero, is_hidden }
 import ./sparing { Outlooks }
 
 part proofs/cover
 
 pub fn best_cover(grid: Grid, marks: Marks, outlooks: Outlooks, sum: Sum) -> Spot {
-  proved require has_shape(marks, grid.rows, grid.columns) and gives_away(grid, marks, sum)
-  proved require hides_no_zero(grid, marks)
+  proved require has_shape(marks, grid.rows, grid.columns) and count_hidden(grid, marks, sum) == 1
+  proved require hides_no_zero(grid, marks) and has_shape(outlooks, grid.rows, grid.columns)
   claim grid.has(result) and marks[result.row][result.column] == :shown
   claim grid.counts[result.row][result.column] > 0
+  claim never panics
 
   proof has_cover_to_give(grid, marks, sum)
-  shown = grid.spots_of(sum).filter(spot => marks[spot.row][spot.column] == :shown)
-  shown.min_by(spot => (Int(outlooks[spot.row][spot.column]), Int(loss(grid, marks, sum, spot)), grid.count_at(spot)))
-    else panic("a sum has two cells, and only one is hidden")
+
+  // Readers can often guess a zero, so it's no cover at all.
+  shown = grid.spots_of(sum)
+    .filter(spot => marks[spot.row][spot.column] == :shown and grid.count_at(spot) > 0)
+  shown.min_by(
+    spot => (
+      Int(outlooks[spot.row][spot.column]),
+      Int(loss(grid, marks, sum, spot)),
+      grid.count_at(spot),
+    )
+  ) else panic("a sum has two cells, and only one is hidden")
 }
 
 // What it costs to hide a cell, from the least to the most.
-type Loss =
-  | covers_two_sums
-  | needs_no_cover
-  | needs_cover
-  | loses_a_total
-  | loses_the_grand_total
-  | hides_a_zero  // Readers can often guess a zero, so it's no cover at all.
+type Loss = covers_two_sums | needs_no_cover | needs_cover | loses_a_total | loses_the_grand_total
 
 fn loss(grid: Grid, marks: Marks, sum: Sum, spot: Spot) -> Loss {
+  proved require has_shape(marks, grid.rows, grid.columns) and grid.has(spot)
+  claim never panics
+
   count = grid.count_at(spot)
-  if count == 0 { return :hides_a_zero }
   if grid.rows.is_total(spot.row) and grid.columns.is_total(spot.column) {
     return :loses_the_grand_total
   }

@@ -72,21 +72,57 @@ pub fn Grid.has_sum(self, sum: Sum) -> Bool {
   @has(sum.end_spot()) and not @along(sum.line).is_category(sum.end)
 }
 
+// Whether the cell is the sum's end, or one of its parts.
+pub spec fn Grid.is_in(self, sum: Sum, spot: Spot) -> Bool {
+  @has_sum(sum) and match sum.line {
+    :row(row) =>
+      spot.row == row and (spot.column == sum.end or @columns.parts[sum.end].has(spot.column))
+    :column(column) =>
+      spot.column == column and (spot.row == sum.end or @rows.parts[sum.end].has(spot.row))
+  }
+}
+
 pub fn Grid.spots_of(self, sum: Sum) -> List<Spot> {
+  require @has_sum(sum)
+  claim every spot: Spot { result.has(spot) == @is_in(sum, spot) }
+  claim every spot in result { @has(spot) }
+  claim never panics
+
   @along(sum.line).sum_at(sum.end).map(at => sum.line.spot(at))
 }
 
 // Those of the rows, and then those of the columns.
 pub fn Grid.sums(self) -> List<Sum> {
+  claim every sum: Sum { result.has(sum) == @has_sum(sum) }
+  claim never panics
+
   (across, down) = (@columns.sums(), @rows.sums())
   var sums = List<Sum>()
-  for row in 0..@rows.size() { sums += across.map(end => Sum { line: :row(row), end }) }
-  for column in 0..@columns.size() { sums += down.map(end => Sum { line: :column(column), end }) }
+  for row in 0..@rows.size() {
+    invariant every sum: Sum {
+      sums.has(sum) == (@has_sum(sum) and sum.line is :row(r) and r < row)
+    }
+
+    sums += across.map(end => Sum { line: :row(row), end })
+  }
+
+  for column in 0..@columns.size() {
+    invariant every sum: Sum {
+      sums.has(sum) == (@has_sum(sum) and if sum.line is :column(c) { c < column })
+    }
+
+    sums += down.map(end => Sum { line: :column(column), end })
+  }
+
   sums
 }
 
 // The sums that a cell is in, as their end or as a part. There are up to two in each of its lines.
 pub fn Grid.sums_at(self, spot: Spot) -> List<Sum> {
+  require @has(spot)
+  claim every sum: Sum { result.has(sum) == @is_in(sum, spot) }
+  claim never panics
+
   @columns.sums_with(spot.column).map(end => Sum { line: :row(spot.row), end })
     + @rows.sums_with(spot.row).map(end => Sum { line: :column(spot.column), end })
 }

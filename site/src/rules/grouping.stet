@@ -4,7 +4,9 @@
 import json { Json }
 import unicode
 import ./axis { Groups }
-import ./meaning { category_for, group_for, is_grouped, is_left_out, is_member, label_for }
+import ./meaning {
+  category_for, group_for, is_grouped, is_left_out, is_member, label_for, last_label_in,
+}
 
 pub type Fate = counts_as(Text) | left_out
 pub Fate is Json
@@ -176,8 +178,17 @@ pub fn Grouping.groups_of_categories(self) -> Groups {
   claim every category: Text { result.get(category) == group_for(self, category) }
 
   var found = copy @groups
-  for label, band in @bands {
-    if @groups.get(label) is some(group) { found[band] = group } else { _ = found.swap_remove(band) }
+  listed = @bands.entry_list()
+  for at, entry in listed {
+    invariant every category: Text {
+      found.get(category) == @groups.get(last_label_in(listed[..at], category))
+    }
+
+    if @groups.get(entry.key) is some(group) {
+      found[entry.value] = group
+    } else {
+      _ = found.swap_remove(entry.value)
+    }
   }
 
   found
@@ -259,13 +270,17 @@ pub fn Grouping.suggest_name(edit self, band: Str, name: Str) {
 }
 
 spec fn changes_only_fates(before: Grouping, after: Grouping, spellings: [Text]) -> Bool {
-  identical(after.bands, before.bands) and identical(after.groups, before.groups) and every other: Text {
-    spellings.has(other) or after.fates.get(other) == before.fates.get(other)
-  }
+  identical(after.bands, before.bands)
+    and identical(after.groups, before.groups)
+    and every other: Text {
+      spellings.has(other) or after.fates.get(other) == before.fates.get(other)
+    }
 }
 
 spec fn changes_only_labels(before: Grouping, after: Grouping, labels: [Text]) -> Bool {
   identical(after.fates, before.fates) and every other: Text {
-    labels.has(other) or (after.bands.get(other) == before.bands.get(other) and after.groups.get(other) == before.groups.get(other))
+    labels.has(other)
+      or (after.bands.get(other) == before.bands.get(other)
+        and after.groups.get(other) == before.groups.get(other))
   }
 }

@@ -49,6 +49,11 @@ pub fn rename_group(edit recipe: Recipe, side: Side, group: Text, name: Text) {
 }
 
 fn rename_in(edit groups: Map<Text, Text>, group: Text, name: Text) {
+  claim every label: Text {
+    groups.get(label)
+      == if (old groups).get(label) == group { some(name) } else { (old groups).get(label) }
+  }
+
   for label in groups.keys() {
     if groups[label] == group { groups[label] = name }
   }
@@ -78,18 +83,38 @@ spec fn changes_only_groups(side: Side, before: Recipe, after: Recipe) -> Bool {
 // Catches up with changes to the choices or the counts. A label that's pasted with a band's name
 // joins that band's group, and a group that's gone has no subtotal to hide by hand.
 pub fn with_true_groups(take recipe: Recipe, entries: [Entry]) -> Recipe {
-  for side in Side.all {
-    edit grouping = recipe.grouping(side)
-    if grouping.groups.is_empty() or grouping.bands.is_empty() { continue }
-    pasted = labels_in_counts(grouping, entries, side)
-    join_bands(edit grouping, pasted)
+  claim identical(result.rows, Grouping { ..(old recipe).rows, groups: result.rows.groups })
+  claim identical(result.columns, Grouping {
+    ..(old recipe).columns,
+    groups: result.columns.groups,
+  })
+
+  claim (result.is_swapped, result.threshold, result.totals)
+    == old (recipe.is_swapped, recipe.threshold, recipe.totals)
+  claim every place: Place {
+    result.by_hand.has(place) == ((old recipe).by_hand.has(place) and has_its_groups(result, place))
   }
 
+  join_bands(edit recipe.rows, entries, :rows)
+  join_bands(edit recipe.columns, entries, :columns)
   release_lost_subtotals(edit recipe)
   recipe
 }
 
-fn join_bands(edit grouping: Grouping, pasted: Set<Text>) {
+spec fn has_its_groups(recipe: Recipe, place: Place) -> Bool {
+  (if place.row_group is some(group) { has_group(recipe.rows, group) })
+    and if place.column_group is some(group) { has_group(recipe.columns, group) }
+}
+
+spec fn has_group(grouping: Grouping, group: Text) -> Bool {
+  grouping.groups.values().has(group) or grouping.groups_set_aside.values().has(group)
+}
+
+fn join_bands(edit grouping: Grouping, entries: [Entry], side: Side) {
+  claim identical(grouping, Grouping { ..old grouping, groups: grouping.groups })
+
+  if grouping.groups.is_empty() or grouping.bands.is_empty() { return }
+  pasted = labels_in_counts(grouping, entries, side)
   of_categories = grouping.groups_of_categories()
   for label in pasted {
     group = of_categories.get(grouping.category_of_label(label))
@@ -100,10 +125,7 @@ fn join_bands(edit grouping: Grouping, pasted: Set<Text>) {
 fn release_lost_subtotals(edit recipe: Recipe) {
   claim identical(recipe, Recipe { ..old recipe, by_hand: recipe.by_hand })
   claim every place: Place {
-    recipe.by_hand.has(place)
-      == ((old recipe).by_hand.has(place)
-        and (if place.row_group is some(group) { group_names(recipe.rows).has(group) })
-        and if place.column_group is some(group) { group_names(recipe.columns).has(group) })
+    recipe.by_hand.has(place) == ((old recipe).by_hand.has(place) and has_its_groups(recipe, place))
   }
 
   rows = Set.of(group_names(recipe.rows))

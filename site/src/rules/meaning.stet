@@ -29,8 +29,13 @@ pub spec fn category_for(grouping: Grouping, spelling: Text) -> Text {
 // A band is in the group of its labels. Should a recipe's author have let those differ, the last
 // decides.
 pub spec fn group_for(grouping: Grouping, category: Text) -> Text? {
-  last = grouping.bands.entry_list().last_where(entry => entry.value == category)
-  grouping.groups.get(if last is some(entry) { entry.key } else { category })
+  grouping.groups.get(last_label_in(grouping.bands.entry_list(), category))
+}
+
+// A category that isn't a band is its own label.
+pub spec fn last_label_in(bands: [MapEntry<Text, Text>], category: Text) -> Text {
+  last = bands.last() else return category
+  if last.value == category { last.key } else { last_label_in(bands[..bands.size - 1], category) }
 }
 
 pub spec fn is_spelling_of(grouping: Grouping, spelling: Text, label: Text) -> Bool {

@@ -1,6 +1,6 @@
-// A label is *missing* if a band, a group or a cell that's hidden by hand relies on it, it isn't left out,
-// and these counts have none of its spellings. They may just omit its zeros, but if they spell it
-// another way, the choice no longer reaches its people.
+// A label is *missing* if a band, a group or a cell that's hidden by hand relies on it, it isn't
+// left out, and these counts have none of its spellings. They may just omit its zeros, but if they
+// spell it another way, the choice no longer reaches its people.
 import ./by_hand { spellings_by_hand }
 import ./grid { Place }
 import ./labels { is_in_counts, labels_in_counts }
@@ -104,7 +104,9 @@ pub fn forget(edit recipe: Recipe, side: Side, labels: Set<Text>) {
 
   claim every label: Text {
     labels.has(label)
-      or (recipe.grouping(side).bands.get(label) == (old recipe).grouping(side).bands.get(label) and recipe.grouping(side).groups.get(label) == (old recipe).grouping(side).groups.get(label))
+      or (recipe.grouping(side).bands.get(label) == (old recipe).grouping(side).bands.get(label)
+        and recipe.grouping(side).groups.get(label)
+          == (old recipe).grouping(side).groups.get(label))
   }
 
   recipe.by_hand = recipe.by_hand.filter(

@@ -1,8 +1,8 @@
 // Finds cells to hide, so that a count that could be worked out is in doubt.
 //
 // A *shift* moves one person along a side of the table, and so changes some of its rows by 1 and
-// keeps all of their sums. A shift of the rows times a shift of the columns is a change to the cells
-// that keeps every sum. If all of those cells are hidden, no reader can rule it out.
+// keeps all of their sums. A shift of the rows times a shift of the columns is a change to the
+// cells that keeps every sum. If all of those cells are hidden, no reader can rule it out.
 import ./axis { Axis }
 import ./grid { Grid, Spot }
 import ./protect { Protected }
@@ -25,18 +25,22 @@ pub fn patch_for(table: Protected, leak: Spot) -> List<Spot> {
 fn source_of(table: Protected, leak: Spot) -> Spot {
   grid = table.grid
   columns = categories_in(grid.columns, leak.column)
-  spots = categories_in(grid.rows, leak.row)
-    .flat_map(row => columns.map(column => Spot { row, column }))
+  spots =
+    categories_in(grid.rows, leak.row).flat_map(row => columns.map(column => Spot { row, column }))
   spots.max_by(spot => (table.mark_at(spot) != :shown, grid.count_at(spot)))
     else panic("a subtotal or a total has a category")
 }
 
 fn categories_in(axis: Axis, at: Int) -> List<Int> {
-  if axis.is_category(at) { [at] } else { axis.parts[at].flat_map(part => categories_in(axis, part)) }
+  if axis.is_category(at) {
+    [at]
+  } else {
+    axis.parts[at].flat_map(part => categories_in(axis, part))
+  }
 }
 
-// The ways to add someone at `at`. They go to `source`, and either come from another category or are
-// new. A total only changes if they're new, and then any category can take them.
+// The ways to add someone at `at`. They go to `source`, and either come from another category or
+// are new. A total only changes if they're new, and then any category can take them.
 fn shifts_of(axis: Axis, at: Int, source: Int) -> List<Shift> {
   if axis.is_total(at) {
     return categories_in(axis, at).map(other => shift(at, axis.upward_from(other), []))

@@ -1,14 +1,17 @@
 // The whole way from what was read to what may be published.
-import ./axis { Groups }
+import ./axis { Axis }
 import ./by_hand { spots_by_hand }
-import ./grid { Grid, has_shape }
+import ./grid { Grid, Spot, has_shape }
+import ./grouping { Grouping }
 import ./headings { is_small_number }
-import ./meaning { group_for, is_chosen, is_kept, is_pasted_total, regrouped }
+import ./meaning { group_for, is_chosen, is_kept, is_pasted_total, regrouped, regrouped_entry }
 import ./protect { Protected, Threshold, protect }
 import ./published { Published, publish }
 import ./reading { Reading }
-import ./recipe { Recipe }
+import ./recipe { Recipe, Side }
 import ./tally { Entry, count_distinct, distinct, max_entries, tally, true_count }
+
+part proofs/pipeline
 
 // A larger table would make each change take seconds.
 pub const max_cells = 20_000
@@ -22,7 +25,8 @@ pub type Obstacle =
 
 // `table` is private, and `published` is what readers get.
 pub type Outcome { pub readonly table: Protected, pub readonly published: Published }
-  claim @published.rows == @table.grid.rows and @published.columns == @table.grid.columns
+  claim identical(@published.rows, @table.grid.rows)
+  claim identical(@published.columns, @table.grid.columns)
   claim @published.threshold == @table.threshold
   claim has_shape(@published.cells, @table.grid.rows, @table.grid.columns)
   claim every r, row in @published.cells {
@@ -63,16 +67,82 @@ pub fn run(reading: Reading, recipe: Recipe) -> Outcome fails Obstacle {
   columns = distinct(entries.map(entry => entry.column))
   if rows.size * columns.size > max_cells { fail Obstacle.too_large(rows.size, columns.size) }
   row_groups = recipe.rows.groups_of_categories()
-  column_groups = recipe.columns.groups_of_categories()
-  headings = with_their_groups(rows, row_groups)
-    + with_their_groups(columns, column_groups)
-    + [reading.row_title, reading.column_title]
+  grid = tally(entries, recipe.totals, row_groups, recipe.columns.groups_of_categories())
+  headings = grid.rows.names() + grid.columns.names() + [reading.row_title, reading.column_title]
+  proof headings_are(grid.rows, entries.map(entry => entry.row), recipe.rows, reading, recipe)
+  proof headings_are(
+    grid.columns,
+    entries.map(entry => entry.column),
+    recipe.columns,
+    reading,
+    recipe,
+  )
   check_headings(headings, reading.confirmed, recipe.threshold)
 
-  grid = tally(entries, recipe.totals, row_groups, column_groups)
+  prove every name: Text {
+    if heads(name, grid.rows) or heads(name, grid.columns) { headings.has(name) }
+  }
+
   prove headings.has(reading.row_title) and headings.has(reading.column_title)
-  table = protect(grid, recipe.threshold, spots_by_hand(recipe, grid))
+  outcome = outcome_for(grid, recipe)
+  proof shows_the_tally(outcome, entries)
+  outcome
+}
+
+fn outcome_for(take grid: Grid, recipe: Recipe) -> Outcome {
+  claim identical(result.table.grid, old grid) and result.table.threshold == recipe.threshold
+  claim hides_what_was_chosen(result, recipe)
+
+  by_hand = spots_by_hand(recipe, grid)
+  table = protect(grid, recipe.threshold, by_hand)
   Outcome { published: publish(table), table }
+}
+
+// Making or changing a group changes no category's true count.
+pub proof fn groups_change_no_count(
+  entries: [Entry],
+  before: Recipe,
+  after: Recipe,
+  one: Grid,
+  other: Grid,
+) {
+  require every side in Side.all {
+    differ_only_in_groups(before.grouping(side), after.grouping(side))
+  }
+
+  require is_tally_of(one, regrouped(entries, before)),
+    is_tally_of(other, regrouped(entries, after))
+  claim every name: Text {
+    one.rows.has(name) == other.rows.has(name) and one.columns.has(name) == other.columns.has(name)
+  }
+
+  claim every a: Spot {
+    every b: Spot {
+      if one.has(a) and other.has(b) and is_same_cell(one, a, other, b) {
+        one.count_at(a) == other.count_at(b)
+      }
+    }
+  }
+
+  prove differ_only_in_groups(before.rows, after.rows)
+    and differ_only_in_groups(before.columns, after.columns)
+  prove every entry in entries {
+    regrouped_entry(entry, before) == regrouped_entry(entry, after)
+  }
+
+  prove regrouped(entries, before) == regrouped(entries, after)
+}
+
+spec fn differ_only_in_groups(a: Grouping, b: Grouping) -> Bool {
+  identical(a.fates, b.fates) and identical(a.bands, b.bands)
+}
+
+// The same two categories, or their totals.
+spec fn is_same_cell(one: Grid, a: Spot, other: Grid, b: Spot) -> Bool {
+  one.rows.slots[a.row] == other.rows.slots[b.row]
+    and one.columns.slots[a.column] == other.columns.slots[b.column]
+    and not one.rows.is_subtotal(a.row)
+    and not one.columns.is_subtotal(a.column)
 }
 
 // Refusing every paste would keep the other rules too, so these are the only grounds for it.
@@ -84,13 +154,22 @@ spec fn can_be_made(reading: Reading, recipe: Recipe) -> Bool {
   reading.problems.is_empty()
     and not entries.is_empty()
     and count_distinct(rows) * count_distinct(columns) <= 20_000
-    and (every heading in rows + columns + titles { may_head(heading, reading, recipe) })
-    and (every row in rows {
-      if group_for(recipe.rows, row) is some(group) { may_head(group, reading, recipe) }
-    })
-    and every column in columns {
-      if group_for(recipe.columns, column) is some(group) { may_head(group, reading, recipe) }
-    }
+    and may_head_side(rows, recipe.rows, reading, recipe)
+    and may_head_side(columns, recipe.columns, reading, recipe)
+    and every title in titles { may_head(title, reading, recipe) }
+}
+
+spec fn may_head_side(
+  categories: [Text],
+  grouping: Grouping,
+  reading: Reading,
+  recipe: Recipe,
+) -> Bool {
+  opaque
+  every category in categories {
+    may_head(category, reading, recipe)
+      and if group_for(grouping, category) is some(group) { may_head(group, reading, recipe) }
+  }
 }
 
 spec fn may_head(heading: Text, reading: Reading, recipe: Recipe) -> Bool {
@@ -99,9 +178,14 @@ spec fn may_head(heading: Text, reading: Reading, recipe: Recipe) -> Bool {
 
 // The titles of the two sides are printed in the corner, and in the table's default title.
 spec fn is_heading(text: Text, table: Published, reading: Reading) -> Bool {
-  (any slot in table.rows.slots + table.columns.slots { slot.name() == text })
+  heads(text, table.rows)
+    or heads(text, table.columns)
     or text == reading.row_title
     or text == reading.column_title
+}
+
+spec fn heads(name: Text, axis: Axis) -> Bool {
+  axis.slots.has(:category(name)) or axis.slots.has(:subtotal(name))
 }
 
 spec fn follows(table: Published, recipe: Recipe) -> Bool {
@@ -177,10 +261,6 @@ fn regroup(entries: [Entry], recipe: Recipe) -> List<Entry> {
 
 spec fn is_under_a_total(entry: Entry, recipe: Recipe) -> Bool {
   is_pasted_total(recipe.rows, entry.row) or is_pasted_total(recipe.columns, entry.column)
-}
-
-fn with_their_groups(categories: [Text], groups: Groups) -> List<Text> {
-  categories + categories.filter_map(category => groups.get(category))
 }
 
 fn check_headings(headings: [Text], confirmed: Set<Text>, threshold: Threshold) fails Obstacle {

@@ -1,7 +1,9 @@
 // Hides the small cells, and then the cells that would give them away.
 import ./cover { best_cover }
 import ./grid { Grid, Spot, Sum, has_shape }
-import ./marks { Mark, Marks, gives_away, hides_a_pair, hides_no_zero }
+import ./marks {
+  Mark, Marks, count_hidden, gives_away, hides_a_pair, hides_no_zero, one_mark_changes,
+}
 import ./sparing { outlooks_for }
 
 // The smallest number that may appear, apart from zero.
@@ -22,7 +24,7 @@ pub type Protected {
 
 // No sum has exactly one hidden cell.
 pub spec fn is_covered(grid: Grid, marks: Marks) -> Bool {
-  every sum: Sum { not gives_away(grid, marks, sum) }
+  every sum: Sum { count_hidden(grid, marks, sum) != 1 }
 }
 
 // Hiding everything would keep the other rules too, so this one keeps the table useful.
@@ -35,7 +37,7 @@ pub spec fn has_no_spare_cover(grid: Grid, marks: Marks) -> Bool {
 // Cover is spare unless it's one of just two hidden cells in some sum.
 pub spec fn is_spare(grid: Grid, marks: Marks, row: Int, column: Int) -> Bool {
   marks[row][column] == :cover and not any sum: Sum {
-    hides_a_pair(grid, marks, sum) and grid.spots_of(sum).has(Spot { row, column })
+    count_hidden(grid, marks, sum) == 2 and grid.is_in(sum, Spot { row, column })
   }
 }
 
@@ -112,17 +114,24 @@ fn add_cover(grid: Grid, edit marks: Marks) {
   proved require has_shape(marks, grid.rows, grid.columns) and hides_no_zero(grid, marks)
   claim has_shape(marks, grid.rows, grid.columns) and differ_only_in_cover(old marks, marks)
   claim is_covered(grid, marks) and hides_no_zero(grid, marks)
+  claim never panics
+  claim terminates
 
   outlooks = outlooks_for(grid, marks)
   var waiting = Set.of(grid.sums())
   while not waiting.is_empty() {
     decreases (marks.sum(row => row.count(mark => mark == :shown)), waiting.size)
+    invariant has_shape(marks, grid.rows, grid.columns) and differ_only_in_cover(old marks, marks)
+    invariant hides_no_zero(grid, marks)
+    invariant every sum: Sum { waiting.has(sum) or count_hidden(grid, marks, sum) != 1 }
 
     sum = copy waiting.key_at(waiting.size - 1)
     _ = waiting.swap_remove(sum)
     if not gives_away(grid, marks, sum) { continue }
     spot = best_cover(grid, marks, outlooks, sum)
+    spec before = marks
     marks[spot.row][spot.column] = :cover
+    proof one_mark_changes(grid, before, marks, spot)
     waiting.extend(grid.sums_at(spot))
   }
 }
@@ -151,7 +160,9 @@ fn drop_spare_cover(grid: Grid, edit marks: Marks) {
       invariant every c in 0..column { not is_spare(grid, marks, row, c) }
 
       if marks[row][column] == :cover and not is_needed(grid, marks, Spot { row, column }) {
+        spec before = marks
         marks[row][column] = :shown
+        proof one_mark_changes(grid, before, marks, Spot { row, column })
       }
     }
   }
@@ -159,5 +170,10 @@ fn drop_spare_cover(grid: Grid, edit marks: Marks) {
 
 // Whether showing this hidden cell would leave another alone in a sum.
 fn is_needed(grid: Grid, marks: Marks, spot: Spot) -> Bool {
+  proved require has_shape(marks, grid.rows, grid.columns) and grid.has(spot)
+  claim result == any sum: Sum {
+    count_hidden(grid, marks, sum) == 2 and grid.is_in(sum, spot)
+  }
+
   grid.sums_at(spot).any(sum => hides_a_pair(grid, marks, sum))
 }

@@ -1,9 +1,12 @@
 // The table as its readers get it. It holds no hidden count, and nothing that tells a small cell
 // from its cover, so whatever is made from it alone can't leak either.
 import csv
-import ./axis { Axis }
-import ./grid { has_shape }
+import ./axis { Axis, are_distinct }
+import ./grid { Line, Sum, has_shape }
+import ./marks { count_hidden, is_hidden }
 import ./protect { Protected, Threshold }
+
+part proofs/published
 
 pub const hidden_sign = "x"
 pub const footnote = "x: hidden to protect small groups. Every number shown is exact."
@@ -22,16 +25,8 @@ pub type Published {
     }
   }
   // No sum has exactly one hidden cell.
-  claim every row in @cells {
-    every end in 0..@columns.size() {
-      @columns.is_category(end) or @columns.sum_at(end).count(c => row[c] is none) != 1
-    }
-  }
-  claim every c in 0..@columns.size() {
-    every end in 0..@rows.size() {
-      @rows.is_category(end) or @rows.sum_at(end).count(r => @cells[r][c] is none) != 1
-    }
-  }
+  claim every row in @cells { covers_each_sum(@columns, row) }
+  claim every c in 0..@columns.size() { covers_each_sum(@rows, @cells.map(row => row[c])) }
   // No row or column that has a total has exactly one hidden cell.
   claim every row in @cells {
     if @columns.has_total { row.count(cell => cell is none) != 1 }
@@ -40,8 +35,20 @@ pub type Published {
     if @rows.has_total { @cells.count(row => row[c] is none) != 1 }
   }
 
+spec fn covers_each_sum(axis: Axis, line: [Int?]) -> Bool {
+  every end in 0..axis.size() {
+    axis.is_category(end) or count_blank(line, axis.parts[end]) + Int(is_blank(line, end)) != 1
+  }
+}
+
+spec fn count_blank(line: [Int?], positions: [Int]) -> Int {
+  positions.count(at => is_blank(line, at))
+}
+
+spec fn is_blank(line: [Int?], at: Int) -> Bool { line.get(at) is some(none) }
+
 pub fn publish(table: Protected) -> Published {
-  claim result.rows == table.grid.rows and result.columns == table.grid.columns
+  claim identical(result.rows, table.grid.rows) and identical(result.columns, table.grid.columns)
   claim result.threshold == table.threshold
   claim every r, row in result.cells {
     every c, cell in row {
@@ -51,6 +58,28 @@ pub fn publish(table: Protected) -> Published {
 
   grid = table.grid
   cells = List.filled_by(grid.rows.size(), r => visible_counts(table, r))
+  prove every r, row in cells { covers_each_sum(grid.columns, row) } by {
+    covers_line(table, :row(r), row)
+  }
+
+  prove every c in 0..grid.columns.size() {
+    covers_each_sum(grid.rows, cells.map(row => row[c]))
+  } by {
+    covers_line(table, :column(c), cells.map(row => row[c]))
+  }
+
+  prove every row in cells {
+    if grid.columns.has_total { row.count(cell => cell is none) != 1 }
+  } by {
+    covers_whole_line(grid.columns, row)
+  }
+
+  prove every c in 0..grid.columns.size() {
+    if grid.rows.has_total { cells.count(row => row[c] is none) != 1 }
+  } by {
+    covers_whole_line(grid.rows, cells.map(row => row[c]))
+  }
+
   Published { rows: grid.rows, columns: grid.columns, cells, threshold: table.threshold }
 }
 

@@ -5,7 +5,7 @@
 // out of that cover one by one, and then the subtotals. A cell that's then alone in a sum has to go
 // too, and if that's one that must be hidden, the first is put back.
 import ./axis { Slot }
-import ./grid { Grid, Spot, Sum }
+import ./grid { Grid, Spot, Sum, has_shape }
 import ./marks { Marks, gives_away }
 
 // From the best choice of cover to the worst.
@@ -13,6 +13,11 @@ pub type Outlook = needed | open | spared
 pub type Outlooks = List<List<Outlook>>
 
 pub fn outlooks_for(grid: Grid, marks: Marks) -> Outlooks {
+  proved require has_shape(marks, grid.rows, grid.columns)
+  claim has_shape(result, grid.rows, grid.columns)
+  claim never panics
+  claim terminates
+
   var outlooks =
     List.filled_by(grid.rows.size(), _ => List.filled(grid.columns.size(), Outlook.open))
 
@@ -56,8 +61,17 @@ fn worth_of(slot: Slot) -> Int {
 }
 
 fn try_to_spare(grid: Grid, edit outlooks: Outlooks, first: Spot) {
+  proved require has_shape(outlooks, grid.rows, grid.columns) and grid.has(first)
+  claim has_shape(outlooks, grid.rows, grid.columns)
+  claim never panics
+  claim terminates
+
   var spared = List<Spot>(), waiting: List<Spot> = [first]
   while waiting.pop() is some(spot) {
+    decreases (outlooks.sum(row => row.count(outlook => outlook == :open)), waiting.size)
+    invariant has_shape(outlooks, grid.rows, grid.columns)
+    invariant every other in waiting + spared { grid.has(other) }
+
     match outlooks[spot.row][spot.column] {
       :spared => {}
       :open => {
@@ -76,6 +90,10 @@ fn try_to_spare(grid: Grid, edit outlooks: Outlooks, first: Spot) {
 
 // The sum's only cell that isn't spared, if there's just one.
 fn left_alone(grid: Grid, outlooks: Outlooks, sum: Sum) -> Spot? {
+  proved require has_shape(outlooks, grid.rows, grid.columns) and grid.has_sum(sum)
+  claim if result is some(spot) { grid.has(spot) }
+  claim never panics
+
   end = sum.end_spot()
   var left: Spot? = if outlooks[end.row][end.column] == :spared { none } else { end }
   for at in grid.along(sum.line).parts[sum.end] {

@@ -1,7 +1,9 @@
 // Adds up a list of counts into a table.
 import json { Json }
-import ./axis { Axis, Groups }
-import ./grid { Grid, has_shape }
+import ./axis { Axis, Groups, Slot, are_distinct }
+import ./grid { Grid, adds_up, has_shape }
+
+part proofs/tally
 
 // The limit keeps every sum exact, here and in a spreadsheet.
 pub type Count = Int where 0 <= it <= 9_999_999_999
@@ -16,7 +18,8 @@ pub Totals is Json
 
 // Whether a category is counted in the row or the column at this position. A total counts them all.
 pub spec fn is_counted(axis: Axis, at: Int, name: Text) -> Bool {
-  match axis.slots[at] {
+  slot = axis.slots.get(at) else return false
+  match slot {
     :category(own) => own == name
     :subtotal(group) => axis.groups.get(name) == group
     :total => true
@@ -56,27 +59,94 @@ pub fn tally(
     }
   }
 
+  claim never panics
+
   rows = Axis(distinct(entries.map(entry => entry.row)), row_groups, totals.of_columns)
   columns = Axis(distinct(entries.map(entry => entry.column)), column_groups, totals.of_rows)
-  var counts = List.filled(rows.size(), List.filled(columns.size(), 0))
-  for entry in entries {
-    across = counted_in(columns, entry.column)
-    for r in counted_in(rows, entry.row) {
-      for c in across { counts[r][c] += entry.count }
-    }
-  }
-
+  counts = count_cells(entries, rows, columns)
+  proof true_counts_add_up(entries, rows, columns, counts)
   Grid(rows, columns, counts)
 }
 
-fn counted_in(axis: Axis, name: Text) -> List<Int> {
-  axis.upward_from(axis.find(:category(name)) else panic("every entry has a row and a column"))
+fn count_cells(entries: [Entry], rows: Axis, columns: Axis) -> List<List<Int>> {
+  proved require entries.size <= max_entries
+  proved require every entry in entries { rows.has(entry.row) and columns.has(entry.column) }
+  claim has_shape(result, rows, columns)
+  claim every r, row in result {
+    every c, count in row { count == true_count(entries, rows, columns, r, c) }
+  }
+
+  claim never panics
+
+  var counts = List.filled(rows.size(), List.filled(columns.size(), 0))
+  for done, entry in entries {
+    invariant has_shape(counts, rows, columns)
+    invariant every r, row in counts {
+      every c, count in row {
+        count == true_count(entries[..done], rows, columns, r, c) and count <= done * 9_999_999_999
+      }
+    }
+
+    across = counted_in(columns, entry.column)
+    down = counted_in(rows, entry.row)
+    spec before = counts
+    for at, r in down {
+      invariant has_shape(counts, rows, columns)
+      invariant every other, row in counts {
+        every c, count in row {
+          count
+            == before[other][c]
+              + if down[..at].has(other) and across.has(c) { entry.count } else { 0 }
+        }
+      }
+
+      add_at(edit counts[r], across, entry.count)
+    }
+  }
+
+  counts
 }
 
-pub spec fn are_distinct(names: [Text]) -> Bool {
-  every j in 0..names.size {
-    every i in 0..j { names[i] != names[j] }
+fn add_at(edit row: List<Int>, positions: [Int], count: Count) {
+  proved require are_distinct(positions)
+  proved require every c in positions {
+    0 <= c < row.size and row[c] <= max_entries * 9_999_999_999
   }
+
+  claim row.size == (old row).size
+  claim every c, sum in row {
+    sum == (old row)[c] + if positions.has(c) { count } else { 0 }
+  }
+
+  claim never panics
+
+  for at, c in positions {
+    invariant row.size == (old row).size
+    invariant every other, sum in row {
+      sum == (old row)[other] + if positions[..at].has(other) { count } else { 0 }
+    }
+
+    row[c] += count
+  }
+}
+
+fn counted_in(axis: Axis, name: Text) -> List<Int> {
+  proved require axis.has(name)
+  claim every at: Int { result.has(at) == is_counted(axis, at, name) }
+
+  claim are_distinct(result)
+  claim never panics
+
+  own = axis.find(:category(name)) else panic("every entry has a row and a column")
+  prove axis.slots.has(:category(name))
+  prove if axis.groups.get(name) is some(group) { axis.slots.has(:subtotal(group)) }
+  prove every at in 0..axis.size() {
+    if is_counted(axis, at, name) {
+      at == own or axis.ends[own] == at or (axis.ends[own] is some(end) and axis.ends[end] == at)
+    }
+  }
+
+  axis.upward_from(own)
 }
 
 pub spec fn count_distinct(names: [Text]) -> Int {

@@ -1,6 +1,8 @@
 // The step that merges thin categories, and says beforehand what a merge would save.
 import widgets/toasts
-import ../rules/bands { Category, categories_of, problem_with_band, problem_with_merge, problem_with_split, with_band }
+import ../rules/bands {
+  Category, categories_of, problem_with_band, problem_with_merge, problem_with_split, with_band,
+}
 import ../rules/grid
 import ../rules/pasted { tidy }
 import ../rules/recipe { Side }
@@ -60,11 +62,7 @@ view Choice(side: Side, category: Category, is_ticked: Bool, on.tick: Bool) {
     if category.is_band() {
       <p class="members">
         <span class="muted">{category.labels.join(", ")}</span>
-        <button
-          class="link"
-          aria-label="Split {category.name}"
-          on.click={split(side, category)}
-        >
+        <button class="link" aria-label="Split {category.name}" on.click={split(side, category)}>
           "Split"
         </button>
       </p>
@@ -97,7 +95,12 @@ view MergeForm(side: Side, parts: [Category], others: [Category], on.merge) {
     .grouping(side)
     .category_of_label(parts[0].labels[0])
   live name = if tidy(@typed).is_empty() { @suggestion } else { tidy(@typed) }
-  live problem: Text? = if problem_with_band(@name, others) is some(problem) { problem } else { problem_with_merge(work.recipe.grouping(side), parts, tidy(@typed)) }
+  live problem: Text? = if problem_with_band(@name, others) is some(problem) {
+    problem
+  } else {
+    problem_with_merge(work.recipe.grouping(side), parts, tidy(@typed))
+  }
+
   live merged = with_band(work.recipe, work.reading.entries, side, parts, tidy(@typed))
 
   fn merge() {

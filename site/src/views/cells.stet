@@ -14,7 +14,13 @@ pub view Cells(table: Protected, selected: Spot?, on.choose: Spot) {
   var top_row = 0
   live down = table.grid.rows
   live across = table.grid.columns
-  live rows = List.filled_by(@down.size(), at => Row { at, name: @down.heading(at), is_subtotal: @down.is_subtotal(at), is_total: @down.is_total(at) })
+  live rows = List.filled_by(@down.size(), at => Row {
+    at,
+    name: @down.heading(at),
+    is_subtotal: @down.is_subtotal(at),
+    is_total: @down.is_total(at),
+  })
+
   live names = data_table.column("name", work.reading.row_title, sortable: false)
   live counts = List.filled_by(@across.size(), at => count_column(at, @across.heading(at)))
   live sheet = data_table.table(@rows, row => "{row.at}", [@names] + @counts, is_paged: false)

@@ -47,8 +47,10 @@ view Reminders() {
 // A category that was forgotten would be missing from its subtotal, and nothing else would show it.
 view Ungrouped(side: Side, axis: Axis) {
   if group_names(work.recipe.grouping(side)).is_empty() { return }
+
   noun = if side == :rows { "row" } else { "column" }
   count = axis.count_ungrouped()
+
   <p class="alert ungrouped">
     if count == 0 {
       "Every {noun} is in a group."

@@ -9,14 +9,22 @@ pub view Paper(table: Published, title: Str, corner: Str, ...figure) {
         <thead>
           <tr>
             <th scope="col">{corner}</th>
-            for c in 0..table.columns.size() { <th scope="col" class.subtotal={table.columns.is_subtotal(c)}>{table.columns.heading(c)}</th> }
+            for c in 0..table.columns.size() {
+              <th scope="col" class.subtotal={table.columns.is_subtotal(c)}>
+                {table.columns.heading(c)}
+              </th>
+            }
           </tr>
         </thead>
         <tbody>
           for r, row in table.cells key r {
             <tr class.total={table.rows.is_total(r)} class.subtotal={table.rows.is_subtotal(r)}>
               <th scope="row">{table.rows.heading(r)}</th>
-              for c, cell in row key c { <td class.subtotal={table.columns.is_subtotal(c)}>{cell?.with_commas() else hidden_sign}</td> }
+              for c, cell in row key c {
+                <td class.subtotal={table.columns.is_subtotal(c)}>
+                  {cell?.with_commas() else hidden_sign}
+                </td>
+              }
             </tr>
           }
         </tbody>
@@ -31,7 +39,10 @@ const characters_on_paper = 120
 
 // Headings wrap between their words, and the gap after a column is about two characters.
 pub fn is_wide_for_paper(table: Published, corner: Str) -> Bool {
-  var width = max(longest_word(corner), longest_word(table.rows.slots.map(slot => slot.heading()).join(" "))) + 2
+  var width = max(
+    longest_word(corner),
+    longest_word(table.rows.slots.map(slot => slot.heading()).join(" ")),
+  ) + 2
   for c in 0..table.columns.size() {
     largest = table.cells.filter_map(row => row[c]).max() else 0
     width += max(longest_word(table.columns.heading(c)), largest.with_commas().size) + 2

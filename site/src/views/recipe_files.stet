@@ -8,7 +8,9 @@ import ../work
 pub view RecipeFiles() {
   <section class="stack">
     <h3>"The same table next time"</h3>
-    <p class="muted">"A recipe has your labels, bands, groups and threshold, but none of your counts."</p>
+    <p class="muted">
+      "A recipe has your labels, bands, groups and threshold, but none of your counts."
+    </p>
     <div class="row">
       <button class="small" on.click={save_recipe()}>"Save the recipe"</button>
       <uploads.FileButton

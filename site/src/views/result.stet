@@ -49,7 +49,10 @@ view Sheets(outcome: Outcome) {
       corner={work.reading.row_title}
       class.print-only={@showing != :published}
     />
-    <Promise threshold={outcome.published.threshold} has_subtotals={outcome.table.grid.has_groups()}/>
+    <Promise
+      threshold={outcome.published.threshold}
+      has_subtotals={outcome.table.grid.has_groups()}
+    />
   </tabs.Panel>
 }
 

@@ -3,9 +3,25 @@ part of cover
 // The lone hidden count isn't zero, so neither is its sum's end. If it's the end, one of its parts
 // isn't zero.
 proof fn has_cover_to_give(grid: Grid, marks: Marks, sum: Sum) {
-  require has_shape(marks, grid.rows, grid.columns), gives_away(grid, marks, sum)
+  require has_shape(marks, grid.rows, grid.columns), count_hidden(grid, marks, sum) == 1
   require hides_no_zero(grid, marks)
-  claim any at in grid.along(sum.line).sum_at(sum.end) { can_cover(grid, marks, sum.line.spot(at)) }
+  claim any spot: Spot { grid.is_in(sum, spot) and can_cover(grid, marks, spot) }
+
+  (line, parts) = (sum.line, grid.along(sum.line).parts[sum.end])
+  prove every at in parts { grid.has(line.spot(at)) and grid.is_in(sum, line.spot(at)) }
+  prove grid.is_in(sum, sum.end_spot())
+  counts = parts.map(at => grid.count_at(line.spot(at)))
+  prove grid.count_at(sum.end_spot()) == counts.sum() by { cases line }
+  prove every count in counts { count >= 0 }
+  if is_hidden(marks, sum.end_spot()) {
+    prove every at in parts { not is_hidden(marks, line.spot(at)) }
+    prove any count in counts { count > 0 }
+    prove any at in parts { can_cover(grid, marks, line.spot(at)) }
+  } else {
+    prove any at in parts { is_hidden(marks, line.spot(at)) }
+    prove any count in counts { count > 0 }
+    prove can_cover(grid, marks, sum.end_spot())
+  }
 }
 
 spec fn can_cover(grid: Grid, marks: Marks, spot: Spot) -> Bool {
