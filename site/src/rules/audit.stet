@@ -3,6 +3,7 @@ import codec
 import csv
 import fields
 import sha256
+import ./axis { Slot }
 import ./bands { categories_of }
 import ./grid { Spot }
 import ./groups { group_names }
@@ -41,10 +42,15 @@ pub fn hidden_cells(table: Protected) -> List<HiddenCell> {
 }
 
 spec fn describes(cell: HiddenCell, table: Protected, r: Int, c: Int) -> Bool {
-  cell.row == table.grid.rows.slots[r].heading()
-    and cell.column == table.grid.columns.slots[c].heading()
+  cell.row == heading_for(table.grid.rows.slots[r])
+    and cell.column == heading_for(table.grid.columns.slots[c])
     and cell.count == table.grid.counts[r][c]
     and cell.kind == table.marks[r][c].label
+}
+
+spec fn heading_for(slot: Slot) -> Text {
+  if slot is :category(name) { return name }
+  if slot is :subtotal(group) { group + " total" } else { "Total" }
 }
 
 fn describe(table: Protected, id: Int, spot: Spot, is_leaking: Bool) -> HiddenCell {

@@ -24,27 +24,41 @@ pub fn outlooks_for(grid: Grid, marks: Marks) -> Outlooks {
   // A table without groups keeps the cover that it has always had.
   if not grid.has_groups() { return outlooks }
 
-  var precious = List<Spot>()
   for row, counts in grid.counts {
     for column, count in counts {
-      spot = Spot { row, column }
       if marks[row][column] != :shown { outlooks[row][column] = :needed }
       if count == 0 { outlooks[row][column] = :spared }
-      if worth(grid, spot) > 0 { precious.push(spot) }
     }
   }
 
-  // Of those that are worth the same, the best cover comes last, so that it's what's left.
-  lone = Set.of(grid.sums().filter(sum => gives_away(grid, marks, sum)))
-  precious.sort_by(
-    spot => (
-      -worth(grid, spot),
-      grid.sums_at(spot).count(sum => lone.has(sum)),
-      -grid.count_at(spot),
-    )
-  )
-  for spot in precious { try_to_spare(grid, edit outlooks, spot) }
+  for (_, row, column) in turns_of(grid, marks) {
+    try_to_spare(grid, edit outlooks, Spot { row, column })
+  }
+
   outlooks
+}
+
+// A total's or a subtotal's place in the order, and then its row and its column.
+type Turn = ((Int, Int, Int), Int, Int)
+
+// Of those that are worth the same, the best cover comes last, so that it's what's left.
+fn turns_of(grid: Grid, marks: Marks) -> List<Turn> {
+  proved require has_shape(marks, grid.rows, grid.columns)
+  claim every turn in result { grid.has(Spot { row: turn.1, column: turn.2 }) }
+  claim never panics
+
+  lone = Set.of(grid.sums().filter(sum => gives_away(grid, marks, sum)))
+  var turns = List<Turn>()
+  for row, counts in grid.counts {
+    for column, count in counts {
+      spot = Spot { row, column }
+      if worth(grid, spot) == 0 { continue }
+      uses = grid.sums_at(spot).count(sum => lone.has(sum))
+      turns.push(((-worth(grid, spot), uses, -count), row, column))
+    }
+  }
+
+  turns.sorted()
 }
 
 // Any total is worth more than any subtotal, even one that's a subtotal both ways.
