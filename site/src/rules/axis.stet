@@ -148,7 +148,6 @@ fn parts_of(ends: [Int?]) -> List<List<Int>> {
 
   var parts = List.filled(ends.size, List<Int>())
   for at, end in ends {
-    invariant parts.size == ends.size
     invariant every whole, listed in parts {
       are_distinct(listed)
         and every part: Int { listed.has(part) == (0 <= part < at and ends[part] == whole) }

@@ -4,7 +4,7 @@ import ./by_hand { spots_by_hand }
 import ./grid { Grid, Spot, has_shape }
 import ./grouping { Grouping }
 import ./headings { is_small_number }
-import ./meaning { group_for, is_chosen, is_kept, is_pasted_total, regrouped, regrouped_entry }
+import ./meaning { group_for, is_chosen, is_kept, is_pasted_total, regrouped }
 import ./protect { Protected, Threshold, protect }
 import ./published { Published, publish }
 import ./reading { Reading }
@@ -122,12 +122,6 @@ pub proof fn groups_change_no_count(
         one.count_at(a) == other.count_at(b)
       }
     }
-  }
-
-  prove differ_only_in_groups(before.rows, after.rows)
-    and differ_only_in_groups(before.columns, after.columns)
-  prove every entry in entries {
-    regrouped_entry(entry, before) == regrouped_entry(entry, after)
   }
 
   prove regrouped(entries, before) == regrouped(entries, after)

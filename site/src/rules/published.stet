@@ -1,7 +1,7 @@
 // The table as its readers get it. It holds no hidden count, and nothing that tells a small cell
 // from its cover, so whatever is made from it alone can't leak either.
 import csv
-import ./axis { Axis, are_distinct }
+import ./axis { Axis }
 import ./grid { Line, Sum, has_shape }
 import ./marks { count_hidden, is_hidden }
 import ./protect { Protected, Threshold }
@@ -68,6 +68,7 @@ pub fn publish(table: Protected) -> Published {
     covers_line(table, :column(c), cells.map(row => row[c]))
   }
 
+  // The rule for whole rows and columns follows from the rule for sums.
   prove every row in cells {
     if grid.columns.has_total { row.count(cell => cell is none) != 1 }
   } by {

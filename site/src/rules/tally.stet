@@ -121,7 +121,6 @@ fn add_at(edit row: List<Int>, positions: [Int], count: Count) {
   claim never panics
 
   for at, c in positions {
-    invariant row.size == (old row).size
     invariant every other, sum in row {
       sum == (old row)[other] + if positions[..at].has(other) { count } else { 0 }
     }
@@ -138,13 +137,7 @@ fn counted_in(axis: Axis, name: Text) -> List<Int> {
   claim never panics
 
   own = axis.find(:category(name)) else panic("every entry has a row and a column")
-  prove axis.slots.has(:category(name))
   prove if axis.groups.get(name) is some(group) { axis.slots.has(:subtotal(group)) }
-  prove every at in 0..axis.size() {
-    if is_counted(axis, at, name) {
-      at == own or axis.ends[own] == at or (axis.ends[own] is some(end) and axis.ends[end] == at)
-    }
-  }
 
   axis.upward_from(own)
 }

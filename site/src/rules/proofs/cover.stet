@@ -11,16 +11,11 @@ proof fn has_cover_to_give(grid: Grid, marks: Marks, sum: Sum) {
   prove every at in parts { grid.has(line.spot(at)) and grid.is_in(sum, line.spot(at)) }
   prove grid.is_in(sum, sum.end_spot())
   counts = parts.map(at => grid.count_at(line.spot(at)))
-  prove grid.count_at(sum.end_spot()) == counts.sum() by { cases line }
-  prove every count in counts { count >= 0 }
+  prove grid.count_at(sum.end_spot()) == counts.sum()
   if is_hidden(marks, sum.end_spot()) {
     prove every at in parts { not is_hidden(marks, line.spot(at)) }
-    prove any count in counts { count > 0 }
-    prove any at in parts { can_cover(grid, marks, line.spot(at)) }
   } else {
     prove any at in parts { is_hidden(marks, line.spot(at)) }
-    prove any count in counts { count > 0 }
-    prove can_cover(grid, marks, sum.end_spot())
   }
 }
 

@@ -33,17 +33,10 @@ proof fn one_sum_changes(grid: Grid, before: Marks, after: Marks, spot: Spot, su
 
   if grid.has_sum(sum) {
     (line, parts) = (sum.line, grid.along(sum.line).parts[sum.end])
-    prove not parts.has(sum.end)
     if parts.find_where(at => line.spot(at) == spot) is some(own) {
       count_differs_at(
         parts,
         own,
-        at => is_hidden(after, line.spot(at)),
-        at => is_hidden(before, line.spot(at)),
-      )
-    } else {
-      count_same(
-        parts,
         at => is_hidden(after, line.spot(at)),
         at => is_hidden(before, line.spot(at)),
       )

@@ -35,18 +35,8 @@ proof fn covers_whole_line(axis: Axis, line: [Int?]) {
       axis.slots.has(:subtotal(group))
     }
 
-    prove axis.is_total(lone) or axis.ends[lone] is not none
     end = axis.ends[lone] else lone
     prove not axis.is_category(end) and not axis.parts[end].has(end)
-    count_of_one(axis.parts[end], lone)
     count_same(axis.parts[end], at => is_blank(line, at), at => at == lone)
-    prove count_blank(line, axis.parts[end]) == Int(end != lone)
   }
-}
-
-proof fn count_of_one(parts: [Int], own: Int) {
-  require are_distinct(parts)
-  claim parts.count(at => at == own) == Int(parts.has(own))
-
-  if parts.size > 0 { count_of_one(parts[..parts.size - 1], own) }
 }

@@ -106,18 +106,4 @@ proof fn counted_once(axis: Axis, end: Int, name: Text, count: Int) {
   prove axis.slots.has(slot)
   own = axis.find(slot) else -1
   prove every at in parts { is_counted(axis, at, name) == (at == own) }
-  prove parts.has(own) == is_counted(axis, end, name)
-  sum_of_one(parts, own, count)
-  sum_same(
-    parts,
-    at => if is_counted(axis, at, name) { count } else { 0 },
-    at => if at == own { count } else { 0 },
-  )
-}
-
-proof fn sum_of_one(parts: [Int], own: Int, count: Int) {
-  require are_distinct(parts)
-  claim parts.sum(at => if at == own { count } else { 0 }) == if parts.has(own) { count } else { 0 }
-
-  if parts.size > 0 { sum_of_one(parts[..parts.size - 1], own, count) }
 }
