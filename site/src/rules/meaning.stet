@@ -1,6 +1,6 @@
 // What a recipe means, for the claims to judge the code by. It reads the recipe's own fields, and
 // mustn't call the lookups that the code uses, or one slip would change both. The two share only
-// the test of whether a name is a total's.
+// the test of whether a name is a total's, and the slots that a Place names.
 import ./axis { Slot }
 import ./grid { Grid, Place }
 import ./grouping { Grouping, is_name_for_total }
