@@ -43,6 +43,7 @@ pub type Axis {
   pub readonly ends: List<Int?>,
   pub readonly parts: List<List<Int>>,
 }
+  claim any name: Text { @slots.has(:category(name)) }
   claim @has_total == @slots.has(:total)
   claim has_its_subtotals(@slots, @groups)
   claim are_positions(@positions, @slots)
@@ -84,6 +85,7 @@ pub spec fn are_distinct<T: Equal>(items: [T]) -> Bool {
 }
 
 pub fn Axis.new(names: [Text], groups: Groups, has_total: Bool) -> Axis {
+  require names.size >= 1
   claim every name: Text { result.has(name) == names.has(name) }
   claim identical(result.groups, groups) and result.has_total == has_total
   claim never panics

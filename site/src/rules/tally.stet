@@ -41,7 +41,7 @@ pub fn tally(
   row_groups: Groups = Map(),
   column_groups: Groups = Map(),
 ) -> Grid {
-  require entries.size <= max_entries
+  require 1 <= entries.size <= max_entries
   claim result.columns.has_total == totals.of_rows and result.rows.has_total == totals.of_columns
   claim identical(result.rows.groups, row_groups)
   claim identical(result.columns.groups, column_groups)
