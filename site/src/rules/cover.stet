@@ -13,18 +13,34 @@ pub fn best_cover(grid: Grid, marks: Marks, outlooks: Outlooks, sum: Sum) -> Spo
   claim grid.counts[result.row][result.column] > 0
   claim never panics
 
-  proof has_cover_to_give(grid, marks, sum)
+  choices = shown_in(grid, marks, sum)
+  choices.min_by(spot => cost(grid, marks, outlooks, sum, spot))
+    else panic("a sum has two cells that aren't zero, and only one is hidden")
+}
 
-  // Readers can often guess a zero, so it's no cover at all.
-  shown = grid.spots_of(sum)
+// Readers can often guess a zero, so it's no cover at all.
+fn shown_in(grid: Grid, marks: Marks, sum: Sum) -> List<Spot> {
+  proved require has_shape(marks, grid.rows, grid.columns) and count_hidden(grid, marks, sum) == 1
+  proved require hides_no_zero(grid, marks)
+  claim not result.is_empty()
+  claim every spot in result { grid.has(spot) and can_cover(grid, marks, spot) }
+  claim never panics
+
+  proof has_cover_to_give(grid, marks, sum)
+  grid.spots_of(sum)
     .filter(spot => marks[spot.row][spot.column] == :shown and grid.count_at(spot) > 0)
-  shown.min_by(
-    spot => (
-      Int(outlooks[spot.row][spot.column]),
-      Int(loss(grid, marks, sum, spot)),
-      grid.count_at(spot),
-    )
-  ) else panic("a sum has two cells, and only one is hidden")
+}
+
+spec fn can_cover(grid: Grid, marks: Marks, spot: Spot) -> Bool {
+  marks[spot.row][spot.column] == :shown and grid.counts[spot.row][spot.column] > 0
+}
+
+fn cost(grid: Grid, marks: Marks, outlooks: Outlooks, sum: Sum, spot: Spot) -> (Int, Int, Int) {
+  proved require has_shape(marks, grid.rows, grid.columns) and grid.has(spot)
+  proved require has_shape(outlooks, grid.rows, grid.columns)
+  claim never panics
+
+  (Int(outlooks[spot.row][spot.column]), Int(loss(grid, marks, sum, spot)), grid.count_at(spot))
 }
 
 // What it costs to hide a cell, from the least to the most.

@@ -18,7 +18,3 @@ proof fn has_cover_to_give(grid: Grid, marks: Marks, sum: Sum) {
     prove any at in parts { is_hidden(marks, line.spot(at)) }
   }
 }
-
-spec fn can_cover(grid: Grid, marks: Marks, spot: Spot) -> Bool {
-  marks[spot.row][spot.column] == :shown and grid.counts[spot.row][spot.column] > 0
-}
