@@ -4,7 +4,7 @@ import ./grid { Grid, Spot, Sum, has_shape }
 import ./marks {
   Mark, Marks, count_hidden, gives_away, hides_a_pair, hides_no_zero, one_mark_changes,
 }
-import ./sparing { outlooks_for }
+import ./sparing { Outlooks, outlooks_for }
 
 // The smallest number that may appear, apart from zero.
 pub type Threshold = Int where it >= 1, "Enter a whole number, 1 or more."
@@ -13,7 +13,10 @@ pub type Protected {
   pub readonly grid: Grid,
   pub readonly threshold: Threshold,
   pub readonly marks: Marks,
+  // The cells that someone chose to keep visible, even those that had to be hidden anyway.
+  pub readonly kept: Set<Spot>,
 }
+  claim every spot in @kept { @grid.has(spot) }
   claim has_shape(@marks, @grid.rows, @grid.columns)
   claim every r, row in @marks {
     every c, mark in row { (mark == :small) == (0 < @grid.counts[r][c] < @threshold) }
@@ -66,8 +69,16 @@ pub fn Protected.hidden_spots(self) -> List<Spot> {
   spots
 }
 
-pub fn protect(take grid: Grid, threshold: Threshold, by_hand: Set<Spot> = Set()) -> Protected {
+// Where the kept cells can't all be shown, the earlier ones win.
+pub fn protect(
+  take grid: Grid,
+  threshold: Threshold,
+  by_hand: Set<Spot> = Set(),
+  kept: Set<Spot> = Set(),
+) -> Protected {
+  require every spot in kept { grid.has(spot) }
   claim identical(result.grid, old grid) and result.threshold == threshold
+  claim identical(result.kept, kept)
   claim every row, marks in result.marks {
     every column, mark in marks {
       (mark == :by_hand)
@@ -79,10 +90,19 @@ pub fn protect(take grid: Grid, threshold: Threshold, by_hand: Set<Spot> = Set()
 
   claim terminates
 
-  var marks = first_marks(grid, threshold, by_hand)
-  add_cover(grid, edit marks)
+  // Cover only moves if it has to, since a reader with two versions can put them together.
+  first = first_marks(grid, threshold, by_hand)
+  usual = with_cover(grid, first, [])
+  is_in_the_way = kept.any(spot => usual[spot.row][spot.column] == :cover)
+  marks = if is_in_the_way { with_cover(grid, first, kept.keys()) } else { usual }
+  Protected { grid, threshold, marks, kept }
+}
+
+fn with_cover(grid: Grid, first: Marks, kept: [Spot]) -> Marks {
+  var marks = first
+  add_cover(grid, edit marks, outlooks_for(grid, first, kept))
   drop_spare_cover(grid, edit marks)
-  Protected { grid, threshold, marks }
+  marks
 }
 
 fn first_marks(grid: Grid, threshold: Threshold, by_hand: Set<Spot>) -> Marks {
@@ -110,14 +130,14 @@ spec fn differ_only_in_cover(before: Marks, after: Marks) -> Bool {
 
 // Cover in one sum can leave a lone cell in another that it's in, so those are looked at again. The
 // totals go first, since the cover for one can often serve its own line too.
-fn add_cover(grid: Grid, edit marks: Marks) {
+fn add_cover(grid: Grid, edit marks: Marks, outlooks: Outlooks) {
   proved require has_shape(marks, grid.rows, grid.columns) and hides_no_zero(grid, marks)
+  proved require has_shape(outlooks, grid.rows, grid.columns)
   claim has_shape(marks, grid.rows, grid.columns) and differ_only_in_cover(old marks, marks)
   claim is_covered(grid, marks) and hides_no_zero(grid, marks)
   claim never panics
   claim terminates
 
-  outlooks = outlooks_for(grid, marks)
   var waiting = Set.of(grid.sums())
   while not waiting.is_empty() {
     decreases (marks.sum(row => row.count(mark => mark == :shown)), waiting.size)

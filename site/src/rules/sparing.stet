@@ -1,9 +1,9 @@
-// Works out which totals and subtotals cover can do without. With groups, one choice of cover can
-// force a total to be hidden several sums away, which is too far ahead to see from the cell.
+// Works out which kept cells, totals and subtotals cover can do without. One choice of cover can
+// force such a cell to be hidden several sums away, which is too far ahead to see from the cell.
 //
-// Hiding every cell but the zeros would leave no sum with a lone hidden cell. This takes the totals
-// out of that cover one by one, and then the subtotals. A cell that's then alone in a sum has to go
-// too, and if that's one that must be hidden, the first is put back.
+// Hiding every cell but the zeros would leave no sum with a lone hidden cell. This takes the kept
+// cells out of that cover one by one, then the totals, and then the subtotals. A cell that's then
+// alone in a sum has to go too, and if that's one that must be hidden, the first is put back.
 import ./axis { Slot }
 import ./grid { Grid, Spot, Sum, has_shape }
 import ./marks { Marks, gives_away }
@@ -12,8 +12,9 @@ import ./marks { Marks, gives_away }
 pub type Outlook = needed | open | spared
 pub type Outlooks = List<List<Outlook>>
 
-pub fn outlooks_for(grid: Grid, marks: Marks) -> Outlooks {
+pub fn outlooks_for(grid: Grid, marks: Marks, kept: [Spot]) -> Outlooks {
   proved require has_shape(marks, grid.rows, grid.columns)
+  proved require every spot in kept { grid.has(spot) }
   claim has_shape(result, grid.rows, grid.columns)
   claim never panics
   claim terminates
@@ -21,8 +22,8 @@ pub fn outlooks_for(grid: Grid, marks: Marks) -> Outlooks {
   var outlooks =
     List.filled_by(grid.rows.size(), _ => List.filled(grid.columns.size(), Outlook.open))
 
-  // A table without groups keeps the cover that it has always had.
-  if not grid.has_groups() { return outlooks }
+  // A table without groups or kept cells has the cover that it has always had.
+  if not grid.has_groups() and kept.is_empty() { return outlooks }
 
   for row, counts in grid.counts {
     for column, count in counts {
@@ -31,6 +32,7 @@ pub fn outlooks_for(grid: Grid, marks: Marks) -> Outlooks {
     }
   }
 
+  for spot in kept { try_to_spare(grid, edit outlooks, spot) }
   for (_, row, column) in turns_of(grid, marks) {
     try_to_spare(grid, edit outlooks, Spot { row, column })
   }

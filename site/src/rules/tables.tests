@@ -77,6 +77,46 @@ pub fn sparse_table(seed: u64, longest: Int = 7) -> Protected {
   protect(grouped_grid(counts, letters[0], letters[1], totals), 3 + rng.below(2), by_hand)
 }
 
+// A sparse table, with groups or without, in which some cells were then kept. Most of those were
+// cover when they were chosen, as they would be on the page.
+pub fn kept_table(seed: u64, longest: Int = 6) -> Protected {
+  var rng = random.new(~seed), table = sparse_table(seed, longest)
+  if rng.below(2) == 0 { table = without_groups(table) }
+  for _ in 0..=rng.below(8) {
+    cover = table.hidden_spots().filter(spot => table.mark_at(spot) == :cover)
+    spot = if cover.is_empty() or rng.below(4) == 0 {
+      Spot { row: rng.below(table.grid.rows.size()), column: rng.below(table.grid.columns.size()) }
+    } else {
+      cover[rng.below(cover.size)]
+    }
+
+    table = also_keeping(table, spot)
+  }
+
+  table
+}
+
+fn without_groups(table: Protected) -> Protected {
+  grid = table.grid
+  var counts = List<List<Count>>()
+  for r, row in grid.counts {
+    if not grid.rows.is_category(r) { continue }
+    columns = List.filled_by(row.size, c => c).filter(c => grid.columns.is_category(c))
+    counts.push(columns.map(c => Count(row[c])))
+  }
+
+  totals = Totals { of_rows: grid.columns.has_total, of_columns: grid.rows.has_total }
+  protect(grid_of(counts, totals), table.threshold, hidden_by_hand(table))
+}
+
+pub fn hidden_by_hand(table: Protected) -> Set<Spot> {
+  Set.of(table.hidden_spots().filter(spot => table.mark_at(spot) == :by_hand))
+}
+
+pub fn also_keeping(table: Protected, spot: Spot) -> Protected {
+  protect(table.grid, table.threshold, hidden_by_hand(table), Set.of(table.kept.keys() + [spot]))
+}
+
 // The cells of each sum, with its end last, worked out from the headings alone.
 pub fn plain_sums(grid: Grid) -> List<List<Spot>> {
   var sums = List<List<Spot>>()
