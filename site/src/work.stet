@@ -187,4 +187,4 @@ pub fn hide(table: Grid, spots: [Spot]) {
   change(next => for spot in spots { by_hand.hide(edit next, entries, table.place_of(spot)) })
 }
 
-pub fn release(table: Grid, spot: Spot) { change(next => by_hand.release(edit next, table, spot)) }
+pub fn release(table: Grid, spot: Spot) { change(next => by_hand.release(edit next, :hide, table, spot)) }

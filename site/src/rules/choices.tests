@@ -6,7 +6,7 @@ import ./bands {
   Category, categories_of, problem_with_band, problem_with_merge, problem_with_split, with_band,
   with_true_names,
 }
-import ./by_hand { hide }
+import ./by_hand { hide, keep }
 import ./grid { Place }
 import ./groups { dissolve, group_names, problem_with_group, rename_group, with_true_groups }
 import ./labels { Label, labels_of, leave_label_out, relabel, restore }
@@ -36,6 +36,7 @@ type Step =
   | merge(first: Pick, second: Pick, typed: Pick?)
   | split(band: Pick)
   | hide(row: Pick)
+  | keep(row: Pick)
   | forget(label: Pick)
   | move(category: Pick, group: Pick?)
   | rename_group(group: Pick, name: Pick)
@@ -79,6 +80,9 @@ fn Desk.apply(edit self, step: Step) {
     :hide(pick) => if picked(@categories(), pick) is some(row) {
       hide(edit @recipe, entries, Place { row: row.name, column: "Nurse" })
     }
+    :keep(pick) => if picked(@categories(), pick) is some(row) and not @hides_by_hand(row) {
+      keep(edit @recipe, entries, Place { row: row.name, column: "Nurse" })
+    }
     :move(pick, group) => if picked(@categories(), pick) is some(row) {
       @recipe.rows.move(row.labels, group.map(at => regions[at % regions.size]))
     }
@@ -94,6 +98,10 @@ fn Desk.apply(edit self, step: Step) {
   }
 
   @recipe = with_true_groups(with_true_names(@recipe, @entries()), @entries())
+}
+
+fn Desk.hides_by_hand(self, row: Category) -> Bool {
+  @hidden_labels().any(label => @recipe.rows.category_of_label(label) == row.name)
 }
 
 fn Desk.changed_spellings(self) -> List<Text> {
@@ -136,7 +144,7 @@ test "a new name for a label changes no count, whatever was chosen before" (step
     desk.apply(step)
     for label in 0..desk.labels().size {
       for at, name in names {
-        if desk.has_label(name) or desk.hidden_labels().has(name) { continue }
+        if desk.has_label(name) or desk.has_chosen_cell(name) { continue }
         var renamed = copy desk
         renamed.apply(:rename(label, at))
         expect renamed.rows() == desk.rows()
@@ -210,6 +218,14 @@ fn Desk.hidden_labels(self) -> List<Text> {
   @recipe.by_hand.filter_map(place => @recipe.rows.label_of(try place.row))
 }
 
+fn Desk.kept_labels(self) -> List<Text> {
+  @recipe.kept.filter_map(place => @recipe.rows.label_of(try place.row))
+}
+
+fn Desk.has_chosen_cell(self, label: Text) -> Bool {
+  @hidden_labels().has(label) or @kept_labels().has(label)
+}
+
 test "the audit sheet names just the labels that a choice needs and the counts lack" (
   steps: Steps,
 ) {
@@ -217,7 +233,7 @@ test "the audit sheet names just the labels that a choice needs and the counts l
   for step in steps {
     desk.apply(step)
     told = desk.told_missing() else continue
-    needed = names.filter(name => desk.hidden_labels().has(name) or desk.has_label(name))
+    needed = names.filter(name => desk.has_chosen_cell(name) or desk.has_label(name))
     lacking = needed.filter(name => desk.labels().all(label => label.name != name))
     expect told.sorted() == lacking.sorted()
   }
@@ -246,6 +262,36 @@ fn Desk.hides(self, spelling: Str) -> Bool {
   row = @recipe.rows.category_of(spelling) else return true
   table = (run(Reading { entries: @entries() }, @recipe) catch _ { return false }).published
   table.cells[table.rows.find(:category(row)) else return false][0] is none
+}
+
+// The spellings whose row has its cell hidden by hand, and those whose row has it kept.
+fn Desk.marked(self) -> (List<Text>, List<Text>) {
+  table = (run(Reading { entries: @entries() }, @recipe) catch _ { return ([], []) }).table
+  var hidden = List<Text>(), kept = List<Text>()
+  for spelling in @pasted {
+    row = @recipe.rows.category_of(spelling) else continue
+    spot = table.grid.find(Place { row, column: "Nurse" }) else panic("it's in the table")
+    if table.mark_at(spot) == :by_hand { hidden.push(spelling) }
+    if table.kept.has(spot) { kept.push(spelling) }
+  }
+
+  (hidden, kept)
+}
+
+test "a kept cell goes just where it would if it were hidden by hand" (steps: Steps) {
+  var hiding = Desk {}, keeping = Desk {}
+  for step in steps {
+    if step is :hide(pick) | :keep(pick) {
+      hiding.apply(:hide(pick))
+      keeping.apply(:keep(pick))
+    } else {
+      hiding.apply(step)
+      keeping.apply(step)
+    }
+
+    expect keeping.marked().1 == hiding.marked().0 and keeping.rows() == hiding.rows()
+    expect keeping.told_missing() == hiding.told_missing()
+  }
 }
 
 // The group that a pasted spelling is counted in by the table.
@@ -283,7 +329,7 @@ test "a spelling changes its group only by a step that says so" (steps: Steps) {
         }
         :rename(_, _) => if before.labels().any(other => other.name == now) {
           expect is_in == before.recipe.rows.groups.get(now)
-        } else if not before.has_label(now) and not before.hidden_labels().has(now) {
+        } else if not before.has_label(now) and not before.has_chosen_cell(now) {
           expect is_in == was_in
         }
         :dissolve(pick) => if was_in == picked(group_names(before.recipe.rows), pick) {

@@ -39,6 +39,8 @@ data Case {
   threshold: Limit,
   totals: Totals,
   hides_first: Bool,
+  // Each kept cell's row and column among the pasted names, or none for the total.
+  kept: List<(Length?, Length?)>,
   is_swapped: Bool,
 }
 
@@ -112,6 +114,11 @@ fn Case.files(self) -> (Sheet, Sheet) {
   if @hides_first {
     recipe.by_hand.push(Place { row: districts[0], column: jobs[0] })
   }
+
+  recipe.kept = @kept.map(((r, c)) => Place {
+    row: r.map(at => districts[at - 1]),
+    column: c.map(at => jobs[at - 1]),
+  })
 
   if @is_swapped { (reading, recipe) = (reading.swapped(), recipe.swapped()) }
   outcome = run(reading, recipe)
@@ -228,6 +235,16 @@ fn has_lone_x_in_a_sum(table: [List<Text>], names: [Text], groups: [Group; 6]?) 
   }
 
   false
+}
+
+test "keeping cells changes no heading, and only which counts are an x" (case: Case) {
+  (table, usual) = (case.files().0, Case { ..case, kept: [] }.files().0)
+  expect table[0] == usual[0] and turned(table)[0] == turned(usual)[0]
+  for r, row in table {
+    for c, cell in row {
+      expect cell == usual[r][c] or cell == "x" or usual[r][c] == "x"
+    }
+  }
 }
 
 test "the audit sheet has the true count of each x, and accounts for everyone" (case: Case) {

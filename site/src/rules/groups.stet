@@ -3,7 +3,7 @@ import unicode
 import ./grid { Place }
 import ./grouping { Grouping }
 import ./labels { labels_in_counts, problem_with_name }
-import ./recipe { Recipe, Side, agree_beyond }
+import ./recipe { Recipe, Side, Wish, agree_beyond, differ_only_in }
 import ./tally { Entry, distinct }
 
 // That includes any whose labels are all left out or missing.
@@ -25,27 +25,32 @@ pub fn rename_group(edit recipe: Recipe, side: Side, group: Text, name: Text) {
       == if before.groups.get(label) == group { some(name) } else { before.groups.get(label) }
   }
 
-  // Its subtotals that are hidden by hand go with it, and no other cell is lost.
-  claim every place in (old recipe).by_hand {
-    if side.group_at(place) != group {
-      recipe.by_hand.has(place)
-    } else if side == :rows {
-      recipe.by_hand.has(Place(:subtotal(name), place.across()))
-    } else {
-      recipe.by_hand.has(Place(place.down(), :subtotal(name)))
+  // Its subtotals that are hidden or kept go with it, and no other cell is lost.
+  claim every wish: Wish {
+    every place in (old recipe).cells(wish) {
+      if side.group_at(place) != group {
+        recipe.cells(wish).has(place)
+      } else if side == :rows {
+        recipe.cells(wish).has(Place(:subtotal(name), place.across()))
+      } else {
+        recipe.cells(wish).has(Place(place.down(), :subtotal(name)))
+      }
     }
   }
 
   rename_in(edit recipe.grouping(side).groups, group, name)
   rename_in(edit recipe.grouping(side).groups_set_aside, group, name)
-  recipe.by_hand = recipe.by_hand.map(place => {
-    if side.group_at(place) != group { return place }
-    if side == :rows {
-      Place { ..place, row_group: name }
-    } else {
-      Place { ..place, column_group: name }
-    }
-  })
+  recipe.by_hand = recipe.by_hand.map(place => renamed(place, side, group, name))
+  recipe.kept = recipe.kept.map(place => renamed(place, side, group, name))
+}
+
+fn renamed(place: Place, side: Side, group: Text, name: Text) -> Place {
+  if side.group_at(place) != group { return place }
+  if side == :rows {
+    Place { ..place, row_group: name }
+  } else {
+    Place { ..place, column_group: name }
+  }
 }
 
 fn rename_in(edit groups: Map<Text, Text>, group: Text, name: Text) {
@@ -61,7 +66,8 @@ fn rename_in(edit groups: Map<Text, Text>, group: Text, name: Text) {
 
 pub fn dissolve(edit recipe: Recipe, side: Side, group: Text) {
   spec before = (old recipe).grouping(side)
-  claim changes_only_groups(side, old recipe, recipe) and recipe.by_hand == (old recipe).by_hand
+  claim changes_only_groups(side, old recipe, recipe)
+  claim recipe.by_hand == (old recipe).by_hand and recipe.kept == (old recipe).kept
   claim every label: Text {
     recipe.grouping(side).groups.get(label)
       == if before.groups.get(label) == group { none } else { before.groups.get(label) }
@@ -81,7 +87,7 @@ spec fn changes_only_groups(side: Side, before: Recipe, after: Recipe) -> Bool {
 }
 
 // Catches up with changes to the choices or the counts. A label that's pasted with a band's name
-// joins that band's group, and a group that's gone has no subtotal to hide by hand.
+// joins that band's group, and a group that's gone has no subtotal to hide or to keep.
 pub fn with_true_groups(take recipe: Recipe, entries: [Entry]) -> Recipe {
   claim identical(result.rows, Grouping { ..(old recipe).rows, groups: result.rows.groups })
   claim identical(result.columns, Grouping {
@@ -91,13 +97,17 @@ pub fn with_true_groups(take recipe: Recipe, entries: [Entry]) -> Recipe {
 
   claim (result.is_swapped, result.threshold, result.totals)
     == old (recipe.is_swapped, recipe.threshold, recipe.totals)
-  claim every place: Place {
-    result.by_hand.has(place) == ((old recipe).by_hand.has(place) and has_its_groups(result, place))
+  claim every wish: Wish {
+    every place: Place {
+      result.cells(wish).has(place)
+        == ((old recipe).cells(wish).has(place) and has_its_groups(result, place))
+    }
   }
 
   join_bands(edit recipe.rows, entries, :rows)
   join_bands(edit recipe.columns, entries, :columns)
-  release_lost_subtotals(edit recipe)
+  release_lost_subtotals(edit recipe, :hide)
+  release_lost_subtotals(edit recipe, :keep)
   recipe
 }
 
@@ -122,16 +132,19 @@ fn join_bands(edit grouping: Grouping, entries: [Entry], side: Side) {
   }
 }
 
-fn release_lost_subtotals(edit recipe: Recipe) {
-  claim identical(recipe, Recipe { ..old recipe, by_hand: recipe.by_hand })
+fn release_lost_subtotals(edit recipe: Recipe, wish: Wish) {
+  claim differ_only_in(wish, recipe, old recipe)
   claim every place: Place {
-    recipe.by_hand.has(place) == ((old recipe).by_hand.has(place) and has_its_groups(recipe, place))
+    recipe.cells(wish).has(place)
+      == ((old recipe).cells(wish).has(place) and has_its_groups(recipe, place))
   }
 
+  if recipe.cells(wish).is_empty() { return }
   rows = Set.of(group_names(recipe.rows))
   columns = Set.of(group_names(recipe.columns))
-  recipe.by_hand = recipe.by_hand.filter(
+  left = recipe.cells(wish).filter(
     place => not (place.row_group is some(group) and not rows.has(group))
       and not (place.column_group is some(group) and not columns.has(group))
   )
+  recipe.cells(wish) = left
 }

@@ -1,6 +1,6 @@
 // The labels that the counts have, once their spellings are mapped.
 import unicode
-import ./by_hand { share_cells, spellings_by_hand }
+import ./by_hand { shared, spellings_by_hand }
 import ./grouping { Fate, Grouping, is_name_for_total }
 import ./meaning { category_for, is_left_out, is_spelling_of, label_for }
 import ./missing { is_relied_on, is_under, labels_relied_on }
@@ -92,13 +92,14 @@ pub fn relabel(edit recipe: Recipe, entries: [Entry], side: Side, label: Str, na
       == before.groups.get(if is_mapping { name } else { label })
   }
 
-  // The label's cells that are hidden by hand go with it, however they were spelled.
-  claim every place in recipe.by_hand {
+  // The label's cells that are hidden or kept go with it, however they were spelled.
+  claim every place in recipe.by_hand + recipe.kept {
     if result and is_under(old recipe, side, place, label) { is_under(recipe, side, place, name) }
   }
 
   // No other choice changes.
-  claim recipe.by_hand == (old recipe).by_hand and agree_beyond(side, recipe, old recipe)
+  claim recipe.by_hand == (old recipe).by_hand and recipe.kept == (old recipe).kept
+  claim agree_beyond(side, recipe, old recipe)
   claim every other: Text {
     other == label
       or other == name
@@ -149,15 +150,16 @@ pub fn relabel(edit recipe: Recipe, entries: [Entry], side: Side, label: Str, na
   true
 }
 
-// Each of its spellings can be brought back to its band, its group and its cells that are hidden by
-// hand.
+// Each of its spellings can be brought back to its band, its group and its hidden or kept cells.
 pub fn leave_label_out(edit recipe: Recipe, entries: [Entry], side: Side, label: Str) {
   claim settles(old recipe, recipe, entries, side, label, :left_out)
   claim agree_beyond(side, recipe, old recipe)
   claim every place in (old recipe).by_hand { recipe.by_hand.has(place) }
+  claim every place in (old recipe).kept { recipe.kept.has(place) }
 
   spellings = spellings_of_label(recipe, entries, side, label)
-  share_cells(edit recipe, side, spellings)
+  recipe.by_hand = shared(recipe.by_hand, side, spellings)
+  recipe.kept = shared(recipe.kept, side, spellings)
   edit grouping = recipe.grouping(side)
   grouping.leave_out(spellings)
   in_use = grouping.labels_mapped_to()
@@ -201,7 +203,7 @@ fn is_taken(grouping: Grouping, label: Str, name: Str) -> Bool {
 spec fn is_known(recipe: Recipe, entries: [Entry], side: Side, spelling: Text) -> Bool {
   is_pasted(entries, side, spelling)
     or recipe.grouping(side).fates.has(spelling)
-    or any place in recipe.by_hand { side.spelling_at(place) == spelling }
+    or any place in recipe.by_hand + recipe.kept { side.spelling_at(place) == spelling }
 }
 
 fn spellings_of_label(recipe: Recipe, entries: [Entry], side: Side, label: Str) -> List<Text> {

@@ -4,7 +4,7 @@
 import ./axis { Slot }
 import ./grid { Grid, Place }
 import ./grouping { Grouping, is_name_for_total }
-import ./recipe { Recipe }
+import ./recipe { Recipe, Wish }
 import ./tally { Entry }
 
 // It's named as a total, and nobody has chosen what to do with it.
@@ -81,6 +81,7 @@ pub spec fn falls_in(recipe: Recipe, spelled: Place, grid: Grid, r: Int, c: Int)
     and belongs_to(recipe.columns, spelled.across(), grid.columns.slots[c])
 }
 
-pub spec fn is_chosen(recipe: Recipe, grid: Grid, r: Int, c: Int) -> Bool {
-  any spelled in recipe.by_hand { falls_in(recipe, spelled, grid, r, c) }
+pub spec fn is_chosen(recipe: Recipe, wish: Wish, grid: Grid, r: Int, c: Int) -> Bool {
+  places = if wish == :hide { recipe.by_hand } else { recipe.kept }
+  any spelled in places { falls_in(recipe, spelled, grid, r, c) }
 }

@@ -1,20 +1,27 @@
-// A label is *missing* if a band, a group or a cell that's hidden by hand relies on it, it isn't
+// A label is *missing* if a band, a group or a cell that's hidden or kept relies on it, it isn't
 // left out, and these counts have none of its spellings. They may just omit its zeros, but if they
 // spell it another way, the choice no longer reaches its people.
 import ./by_hand { spellings_by_hand }
 import ./grid { Place }
 import ./labels { is_in_counts, labels_in_counts }
 import ./meaning { is_grouped, is_left_out, is_member, is_spelling_of, label_for }
-import ./recipe { Recipe, Side, agree_beyond }
+import ./recipe { Recipe, Side, Wish, agree_beyond }
 import ./tally { Entry, distinct }
 
-// `cells` names those that are hidden by hand.
-pub data Missing { side: Side, label: Text, band: Text?, group: Text?, cells: List<Text> }
+// `hidden` and `kept` name its cells.
+pub data Missing {
+  side: Side,
+  label: Text,
+  band: Text?,
+  group: Text?,
+  hidden: List<Text>,
+  kept: List<Text>,
+}
 
 pub spec fn is_relied_on(recipe: Recipe, side: Side, label: Text) -> Bool {
   is_member(recipe.grouping(side), label)
     or is_grouped(recipe.grouping(side), label)
-    or any place in recipe.by_hand { is_under(recipe, side, place, label) }
+    or any place in recipe.by_hand + recipe.kept { is_under(recipe, side, place, label) }
 }
 
 pub spec fn is_under(recipe: Recipe, side: Side, place: Place, label: Text) -> Bool {
@@ -26,8 +33,8 @@ pub fn labels_relied_on(recipe: Recipe, side: Side) -> List<Text> {
   claim every label: Text { result.has(label) == is_relied_on(recipe, side, label) }
 
   grouping = recipe.grouping(side)
-  hidden = spellings_by_hand(recipe, side).filter_map(spelling => grouping.label_of(spelling))
-  distinct(grouping.members() + grouping.grouped() + hidden)
+  by_hand = spellings_by_hand(recipe, side).filter_map(spelling => grouping.label_of(spelling))
+  distinct(grouping.members() + grouping.grouped() + by_hand)
 }
 
 pub fn find_missing(recipe: Recipe, entries: [Entry], side: Side) -> List<Missing> {
@@ -37,8 +44,8 @@ pub fn find_missing(recipe: Recipe, entries: [Entry], side: Side) -> List<Missin
       == (is_relied_on(recipe, side, label) and not is_in_counts(grouping, entries, side, label))
   }
 
-  // A cell that's hidden by hand never loses its counts without a word.
-  claim every place in recipe.by_hand {
+  // A cell that's hidden or kept never loses its counts without a word.
+  claim every place in recipe.by_hand + recipe.kept {
     if side.spelling_at(place) is some(spelling) and not is_left_out(grouping, spelling) {
       is_in_counts(grouping, entries, side, label_for(grouping, spelling))
         or any missing in result { missing.label == label_for(grouping, spelling) }
@@ -48,19 +55,21 @@ pub fn find_missing(recipe: Recipe, entries: [Entry], side: Side) -> List<Missin
   relied_on = labels_relied_on(recipe, side)
   if relied_on.is_empty() { return [] }
   here = labels_in_counts(recipe.grouping(side), entries, side)
-  cells = hidden_cells_by_label(recipe, side)
+  hidden = cells_by_label(recipe, :hide, side)
+  kept = cells_by_label(recipe, :keep, side)
   relied_on.filter(label => not here.has(label)).map(label => Missing {
     side,
     label,
     band: recipe.grouping(side).bands.get(label),
     group: recipe.grouping(side).groups.get(label),
-    cells: distinct(cells.get(label) else []),
+    hidden: distinct(hidden.get(label) else []),
+    kept: distinct(kept.get(label) else []),
   })
 }
 
-fn hidden_cells_by_label(recipe: Recipe, side: Side) -> Map<Text, List<Text>> {
+fn cells_by_label(recipe: Recipe, wish: Wish, side: Side) -> Map<Text, List<Text>> {
   var cells = Map<Text, List<Text>>()
-  for place in recipe.by_hand {
+  for place in recipe.cells(wish) {
     label = label_at(recipe, side, place) else continue
     row = label_at(recipe, :rows, place) else place.down().heading()
     column = label_at(recipe, :columns, place) else place.across().heading()
@@ -81,12 +90,13 @@ pub fn Missing.notice(self) -> Text {
     notice += " {if @band is none { "from" } else { "in" }} the group “{group}”"
   }
 
-  if not @cells.is_empty() {
-    how_many: Text = if @cells.size == 1 { "a cell" } else { "{@cells.size} cells" }
-    notice += ", and has {how_many} hidden by hand: {@cells.join(", ")}"
-  }
+  "{notice}{and_has(@hidden, "hidden by hand")}{and_has(@kept, "kept visible")}."
+}
 
-  "{notice}."
+fn and_has(cells: [Text], how: Str) -> Text {
+  if cells.is_empty() { return "" }
+  how_many: Text = if cells.size == 1 { "a cell" } else { "{cells.size} cells" }
+  ", and has {how_many} {how}: {cells.join(", ")}"
 }
 
 // Takes labels out of their bands and groups, and releases their cells.
@@ -96,10 +106,12 @@ pub fn forget(edit recipe: Recipe, side: Side, labels: Set<Text>) {
   // No other choice is lost.
   claim agree_beyond(side, recipe, old recipe)
   claim identical(recipe.grouping(side).fates, (old recipe).grouping(side).fates)
-  claim every place: Place {
-    recipe.by_hand.has(place)
-      == ((old recipe).by_hand.has(place)
-        and not any label in labels { is_under(old recipe, side, place, label) })
+  claim every wish: Wish {
+    every place: Place {
+      recipe.cells(wish).has(place)
+        == ((old recipe).cells(wish).has(place)
+          and not any label in labels { is_under(old recipe, side, place, label) })
+    }
   }
 
   claim every label: Text {
@@ -109,9 +121,12 @@ pub fn forget(edit recipe: Recipe, side: Side, labels: Set<Text>) {
           == (old recipe).grouping(side).groups.get(label))
   }
 
-  recipe.by_hand = recipe.by_hand.filter(
-    place => not (label_at(recipe, side, place) is some(label) and labels.has(label))
-  )
+  recipe.by_hand = recipe.by_hand.filter(place => not is_under_any(recipe, side, place, labels))
+  recipe.kept = recipe.kept.filter(place => not is_under_any(recipe, side, place, labels))
   recipe.grouping(side).bands.retain((label, _) => not labels.has(label))
   recipe.grouping(side).groups.retain((label, _) => not labels.has(label))
+}
+
+fn is_under_any(recipe: Recipe, side: Side, place: Place, labels: Set<Text>) -> Bool {
+  label_at(recipe, side, place) is some(label) and labels.has(label)
 }

@@ -1,6 +1,6 @@
 // The whole way from what was read to what may be published.
 import ./axis { Axis }
-import ./by_hand { spots_by_hand }
+import ./by_hand { chosen_spots }
 import ./grid { Grid, Spot, has_shape }
 import ./grouping { Grouping }
 import ./headings { is_small_number }
@@ -93,9 +93,14 @@ fn outcome_for(take grid: Grid, recipe: Recipe) -> Outcome {
   claim identical(result.table.grid, old grid) and result.table.threshold == recipe.threshold
   claim hides_what_was_chosen(result, recipe)
 
-  by_hand = spots_by_hand(recipe, grid)
-  table = protect(grid, recipe.threshold, by_hand)
+  table = protect_at(recipe.threshold, grid, recipe)
   Outcome { published: publish(table), table }
+}
+
+// The table at any threshold, with the recipe's hidden and kept cells.
+pub fn protect_at(threshold: Threshold, take grid: Grid, recipe: Recipe) -> Protected {
+  (by_hand, kept) = (chosen_spots(recipe, :hide, grid), chosen_spots(recipe, :keep, grid))
+  protect(grid, threshold, by_hand, kept)
 }
 
 // Making or changing a group changes no category's true count.
@@ -225,9 +230,11 @@ spec fn hides_what_was_chosen(outcome: Outcome, recipe: Recipe) -> Bool {
   grid = outcome.table.grid
   every r, row in grid.counts {
     every c, count in row {
-      (if is_chosen(recipe, grid, r, c) { count == 0 or outcome.published.cells[r][c] is none })
+      (if is_chosen(recipe, :hide, grid, r, c) {
+        count == 0 or outcome.published.cells[r][c] is none
+      })
         and (outcome.table.marks[r][c] == :by_hand)
-          == (is_chosen(recipe, grid, r, c) and count >= recipe.threshold)
+          == (is_chosen(recipe, :hide, grid, r, c) and count >= recipe.threshold)
     }
   }
 }

@@ -27,6 +27,9 @@ pub fn Side.group_at(self, place: Place) -> Text? {
   if self == :rows { place.row_group } else { place.column_group }
 }
 
+// What someone can choose for one cell.
+pub type Wish = hide | keep
+
 pub data Recipe {
   is_swapped: Bool = false,
   rows: Grouping = Grouping {},
@@ -34,13 +37,25 @@ pub data Recipe {
   threshold: Threshold = 5,
   totals: Totals = Totals {},
   by_hand: List<Place> = [],
+  // The cells to keep visible, in the order that they were chosen.
+  kept: List<Place> = [],
 }
 
 pub fn Recipe.grouping(self, side: Side) -> edit Grouping {
   if side == :rows { @rows } else { @columns }
 }
 
-// Whether two recipes agree on all but one side's grouping and the cells hidden by hand.
+pub fn Recipe.cells(self, wish: Wish) -> edit List<Place> {
+  if wish == :hide { @by_hand } else { @kept }
+}
+
+// Whether two recipes agree on all but the cells with this wish.
+pub spec fn differ_only_in(wish: Wish, a: Recipe, b: Recipe) -> Bool {
+  identical(a, Recipe { ..b, by_hand: a.by_hand, kept: a.kept })
+    and if wish == :hide { identical(a.kept, b.kept) } else { identical(a.by_hand, b.by_hand) }
+}
+
+// Whether two recipes agree on all but one side's grouping and the cells that are hidden or kept.
 pub spec fn agree_beyond(side: Side, a: Recipe, b: Recipe) -> Bool {
   identical(a.grouping(side.other()), b.grouping(side.other()))
     and (a.is_swapped, a.threshold, a.totals) == (b.is_swapped, b.threshold, b.totals)
@@ -55,6 +70,7 @@ pub fn Recipe.swapped(take self) -> Recipe {
     threshold: @threshold,
     totals: Totals { of_rows: @totals.of_columns, of_columns: @totals.of_rows },
     by_hand: @by_hand.map(place => Place(place.across(), place.down())),
+    kept: @kept.map(place => Place(place.across(), place.down())),
   }
 }
 

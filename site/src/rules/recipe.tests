@@ -14,3 +14,10 @@ test "a recipe that was saved before there were groups still opens" {
   recipe.rows.merge(["A"], "B")
   expect Recipe.from_file(saved) == recipe
 }
+
+test "a recipe that was saved before cells could be kept still opens" {
+  side = `{"fates":{},"bands":{},"suggested":[],"groups":{"A":"G"},"groups_set_aside":{}}`
+  saved = `{"table_recipe":{"is_swapped":false,"rows":SIDE,"columns":SIDE,"threshold":7,"totals":{"of_rows":true,"of_columns":true},"by_hand":[{"row_group":"G"}]}}`
+  recipe = Recipe.from_file(saved.replace("SIDE", side)) else panic("it should open")
+  expect recipe.by_hand == [Place(:subtotal("G"), :total)] and recipe.kept == []
+}

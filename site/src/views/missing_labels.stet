@@ -20,7 +20,7 @@ pub view MissingLabels() {
       }
     </ul>
     <p>
-      "If these counts spell a missing label another way, map that spelling to it under Labels. Until then, it isn't merged, grouped or hidden by hand."
+      "If these counts spell a missing label another way, map that spelling to it under Labels. Until then, it isn't merged or grouped, and its cells aren't hidden by hand or kept visible."
     </p>
     if work.missing_labels.size > 1 {
       <button class="small" on.click={work.forget(work.missing_labels)}>

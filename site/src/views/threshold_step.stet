@@ -1,6 +1,6 @@
 // The step that sets the smallest number that may appear, and which totals are published.
-import ../rules/by_hand { spots_by_hand }
-import ../rules/protect { Protected, Threshold, protect }
+import ../rules/pipeline { protect_at }
+import ../rules/protect { Protected, Threshold }
 import ../work
 
 const usual_thresholds: List<Threshold> = [3, 5, 10, 20]
@@ -28,7 +28,7 @@ pub view ThresholdStep() {
     <div class="costs">
       <h3>"Cells hidden at each threshold"</h3>
       for threshold in usual_thresholds {
-        <Cost table={protect(grid, threshold, spots_by_hand(work.recipe, grid))}/>
+        <Cost table={protect_at(threshold, grid, work.recipe)}/>
       }
     </div>
   }
