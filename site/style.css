@@ -9,6 +9,7 @@
   --small: light-dark(#a3282b, #f0787a);
   --cover: light-dark(#b97a12, #e3ad4e);
   --by-hand: light-dark(#3b56a6, #93a9f0);
+  --kept: light-dark(#1d7347, #6fcf9b);
 }
 
 body { background: var(--desk) }

@@ -109,3 +109,10 @@ pub fn published(tab: BrowserTab) -> List<Text> {
   tab.click(role(:tab, "Review"))
   all
 }
+
+pub fn keep(tab: BrowserTab, cells: [Str]) {
+  for cell in cells {
+    tab.click(css(".cells button[aria-label^=\"{cell}:\"]"))
+    tab.click("Keep visible")
+  }
+}

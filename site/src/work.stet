@@ -11,7 +11,7 @@ import ./rules/missing { Missing, find_missing }
 import ./rules/pasted { Layout, first_line, tidy }
 import ./rules/pipeline { Obstacle, Outcome }
 import ./rules/reading { Reading, read_counts }
-import ./rules/recipe { Recipe, Side }
+import ./rules/recipe { Recipe, Side, Wish }
 import ./rules/strays { Stray, find_strays }
 
 const example: Str = embed "example.csv"
@@ -187,4 +187,11 @@ pub fn hide(table: Grid, spots: [Spot]) {
   change(next => for spot in spots { by_hand.hide(edit next, entries, table.place_of(spot)) })
 }
 
-pub fn release(table: Grid, spot: Spot) { change(next => by_hand.release(edit next, :hide, table, spot)) }
+pub fn keep(table: Grid, spot: Spot) {
+  entries = @reading.entries
+  change(next => by_hand.keep(edit next, entries, table.place_of(spot)))
+}
+
+pub fn release(wish: Wish, table: Grid, spot: Spot) {
+  change(next => by_hand.release(edit next, wish, table, spot))
+}

@@ -52,6 +52,15 @@ pub fn Protected.marked(self, mark: Mark) -> Int {
 
 pub fn Protected.hidden_count(self) -> Int { @marks.sum(row => row.count(mark => mark != :shown)) }
 
+// The kept cells that had to be hidden anyway.
+pub fn Protected.overruled(self) -> List<Spot> {
+  claim every spot: Spot {
+    result.has(spot) == (@kept.has(spot) and @marks[spot.row][spot.column] != :shown)
+  }
+
+  @kept.keys().filter(spot => @mark_at(spot) != :shown)
+}
+
 pub fn Protected.hidden_spots(self) -> List<Spot> {
   claim every spot: Spot {
     result.has(spot) == (@grid.has(spot) and @marks[spot.row][spot.column] != :shown)

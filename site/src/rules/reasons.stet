@@ -1,10 +1,21 @@
-// Says why a cell is hidden. A reason is read from the finished table, and not from the order in
+// Says why a cell is hidden or shown. A reason is read from the finished table, and not from the order in
 // which cells were chosen, so anyone can check it there.
 import ./grid { Grid, Line, Spot, Sum }
 import ./marks { hides_a_pair }
 import ./protect { Protected }
 
 pub fn reason(table: Protected, spot: Spot) -> Text {
+  usual = reason_for_mark(table, spot)
+  if not table.kept.has(spot) { return usual }
+  match table.mark_at(spot) {
+    :shown => "You chose to keep it visible, so any cover is taken from other cells."
+    :small => "You chose to keep it visible, but it has to be hidden. {usual}"
+    :by_hand => "You chose to keep it visible, but it also counts a cell that you hid by hand, and hiding comes first."
+    :cover => "You chose to keep it visible, but any cover needs it or a cell that you kept earlier. {usual}"
+  }
+}
+
+fn reason_for_mark(table: Protected, spot: Spot) -> Text {
   count = table.grid.count_at(spot)
   match table.mark_at(spot) {
     :small => "Its count is below {table.threshold}, the smallest number that may appear."

@@ -42,6 +42,7 @@
 .cells button[aria-pressed=true] { outline: 2px solid var(--ring) }
 .cells .covered button { outline: 2px dashed var(--ring) }
 .cells .bar { margin-top: -3px }
+.kept { margin-right: 0.25rem; color: var(--kept) }
 .leak { margin-right: 0.25rem; color: var(--destructive) }
 
 /* This leaves room for the reason, which covers the foot of a narrow screen. */

@@ -107,13 +107,18 @@ view Cell(table: Protected, spot: Spot, ...button) {
   mark = table.mark_at(spot)
   count = table.grid.count_at(spot)
   content: Text = if mark == :shown { count.with_commas() } else { mark.label }
+  is_kept = table.kept.has(spot)
+  keeping = if not is_kept { "" } else if mark == :shown { ", kept visible" } else { ", though kept" }
   <button
     id="cell-{spot.row}-{spot.column}"
     class="plain"
     class.zero={count == 0}
-    aria-label="{table.grid.name_of(spot)}: {content}"
+    aria-label="{table.grid.name_of(spot)}: {content}{keeping}"
     ...
   >
+    if is_kept {
+      <span class="kept"><Icon name={if mark == :shown { icons.pin } else { icons.pin_off }}/></span>
+    }
     if mark == :shown {
       {content}
     } else {

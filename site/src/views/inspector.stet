@@ -17,7 +17,14 @@ pub view Inspector(table: Protected, spot: Spot, on.close) {
       </small>
     </p>
     <div class="about">
-      <h2>{table.grid.name_of(spot)} <span class="badge">{mark.label}</span></h2>
+      <h2>
+        {table.grid.name_of(spot)} <span class="badge">{mark.label}</span>
+        if table.kept.has(spot) {
+          <span class="badge">
+            if mark == :shown { "Kept visible" } else { "Kept, but hidden" }
+          </span>
+        }
+      </h2>
       <p class="reason">{reason(table, spot)}</p>
       <dl>
         for subtraction in subtractions(table, spot) {
@@ -26,25 +33,47 @@ pub view Inspector(table: Protected, spot: Spot, on.close) {
         }
       </dl>
       if work.leaking.has(spot) { <Leak table={table} spot={spot}/> }
-      if mark is :shown | :by_hand and table.grid.count_at(spot) > 0 {
-        <button
-          class="small"
-          on.click={
-            if mark == :shown {
-              work.hide(table.grid, [spot])
-            } else {
-              work.release(table.grid, spot)
-            }
-          }
-        >
-          if mark == :shown { "Hide this cell" } else { "Stop hiding by hand" }
-        </button>
-      }
+      <Wishes table={table} spot={spot}/>
     </div>
     <button class="icon small ghost" aria-label="Close" on.click={on.close()}>
       <Icon name={icons.x}/>
     </button>
   </aside>
+}
+
+// A small cell can't be kept, and one that's hidden by hand has to be released first.
+view Wishes(table: Protected, spot: Spot) {
+  mark = table.mark_at(spot)
+  is_kept = table.kept.has(spot)
+
+  if mark == :small and not is_kept { return }
+
+  <div class="row">
+    if is_kept or mark is :shown | :cover {
+      <button
+        class="small"
+        on.click={
+          if is_kept { work.release(:keep, table.grid, spot) } else { work.keep(table.grid, spot) }
+        }
+      >
+        if is_kept { "Stop keeping" } else { "Keep visible" }
+      </button>
+    }
+    if mark is :shown | :by_hand and table.grid.count_at(spot) > 0 {
+      <button
+        class="small"
+        on.click={
+          if mark == :shown {
+            work.hide(table.grid, [spot])
+          } else {
+            work.release(:hide, table.grid, spot)
+          }
+        }
+      >
+        if mark == :shown { "Hide this cell" } else { "Stop hiding by hand" }
+      </button>
+    }
+  </div>
 }
 
 view Leak(table: Protected, spot: Spot) {

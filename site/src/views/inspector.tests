@@ -31,12 +31,12 @@ test "a cell stays hidden through a merge and a split" {
   }
 }
 
-test "neither a small cell nor its cover can be shown by hand" {
+test "a small cell can't be shown by hand, and its cover can only be kept visible" {
   tab = open_with(survey)
-  for cell in ["North / Miner: Too small", "North / Fisher: Cover"] {
-    tab.click(cell)
-    expect tab.name_of(css(".inspector button")) == "Close"
-  }
+  tab.click("North / Miner: Too small")
+  expect tab.name_of(css(".inspector button")) == "Close"
+  tab.click("North / Fisher: Cover")
+  expect tab.texts(css(".inspector .about button")) == ["Keep visible"]
 }
 
 test "a count that can still be worked out is flagged, and can be patched" {

@@ -3,6 +3,8 @@
 .summary strong { color: var(--foreground); font-size: 1.1rem }
 .summary .bar { width: 1.5rem; margin: -0.2rem 0.5rem 0 0 }
 
+.summary .pin { margin-right: 0.35rem; color: var(--kept) }
+
 .leaks { background: var(--destructive-soft); color: var(--destructive); font-weight: 600 }
 
 .hint {

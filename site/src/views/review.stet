@@ -53,6 +53,7 @@ view Hint() {
 
 view Summary(table: Protected) {
   live all = table.grid.rows.size() * table.grid.columns.size()
+  live kept = table.kept.size - table.overruled().size
 
   <ul class="summary">
     <li>
@@ -62,6 +63,12 @@ view Summary(table: Protected) {
     <Key mark={:cover} count={table.marked(:cover)} label="hidden as cover"/>
     if table.marked(:by_hand) > 0 {
       <Key mark={:by_hand} count={table.marked(:by_hand)} label="by hand"/>
+    }
+    if @kept > 0 {
+      <li>
+        <span class="pin"><Icon name={icons.pin}/></span>
+        <strong>{@kept.with_commas()}</strong>" kept visible"
+      </li>
     }
   </ul>
 }

@@ -1,0 +1,162 @@
+// Keeping a cell visible, from the page's buttons to the published table.
+import test_tabs { BrowserTab, css, role }
+import ./helpers {
+  count_as, five_districts, group, keep, merge, open_with, open_with_regions, paste_over, published,
+  survey,
+}
+
+with test_tabs
+
+// The cells that Review marks as kept.
+fn marked(tab: BrowserTab) -> List<Text> {
+  var names = List<Text>()
+  for row in 0..tab.count(css(".cells tbody tr:has(th)")) {
+    if tab.count(css("[id^=cell-{row}-] .kept")) == 0 { continue }
+    for column in 0..tab.count(css(".cells thead th")) - 1 {
+      cell = css("#cell-{row}-{column}:has(.kept)")
+      if tab.count(cell) == 1 { names.push(tab.name_of(cell)) }
+    }
+  }
+
+  names
+}
+
+fn open_with_three_kept() -> BrowserTab {
+  tab = open_with(survey)
+  keep(tab, ["South / Fisher", "South / Miner", "North / Fisher"])
+  tab
+}
+
+const around_three: List<Text> = [
+  "District,Miner,Nurse,Fisher,Total",
+  "North,x,x,9,61",
+  "East,x,x,90,240",
+  "South,8,60,30,98",
+  "Total,80,190,129,399",
+]
+
+test "cover moves off a kept cell, and comes back when the keeping stops" {
+  tab = open_with(survey)
+  usual = published(tab)
+  keep(tab, ["South / Fisher"])
+  moved: List<Text> = ["North,x,x,9,61", "East,70,80,90,240", "South,x,x,30,98", around_three[4]]
+  expect published(tab)[1..] == moved
+  expect tab.has_text(css(".reason"), "You chose to keep it visible")
+  tab.click("Stop keeping")
+  expect published(tab) == usual and marked(tab) == []
+  tab.click("Undo")
+  expect published(tab)[1..] == moved
+  tab.click("Undo")
+  expect published(tab) == usual
+}
+
+test "several cells can be kept, and Review marks each" {
+  tab = open_with_three_kept()
+  expect published(tab) == around_three
+  expect marked(tab) == [
+    "North / Fisher: 9, kept visible",
+    "South / Miner: 8, kept visible",
+    "South / Fisher: 30, kept visible",
+  ]
+  expect tab.texts(css(".summary li")).last() == "3 kept visible"
+}
+
+test "a kept cell can cost totals, and a total can be kept" {
+  tab = open_with("District,Nurse,Miner\nNorth,50,2\nSouth,60,30")
+  keep(tab, ["North / Nurse"])
+  expect published(tab)[1..] == ["North,50,x,x", "South,60,x,x", "Total,110,32,142"]
+  keep(tab, ["South / Total"])
+  expect published(tab)[3].ends_with(",x") and published(tab)[2].ends_with(",90")
+}
+
+test "a kept cell can cost subtotals, and a kept subtotal follows its group" {
+  set_time_limit(120s)
+  tab = open_with_regions(five_districts.replace("North,10,20", "North,10,2"))
+  keep(tab, ["East / Miner"])
+  expect published(tab).has("East,40,30,70")
+  expect published(tab).filter(row => row.contains(",x"))
+    == ["North,x,x,12", "Upland total,x,x,82", "Isle,x,x,40"]
+  tab.click("Stop keeping")
+  keep(tab, ["Upland total / Miner"])
+  tab.click("Rename Upland")
+  tab.type("New name", "Highland")
+  tab.click("Save")
+  expect marked(tab) == ["Highland total / Miner: 32, kept visible"]
+
+  // Another group that later has its name doesn't inherit the choice.
+  tab.click("Dissolve Highland")
+  group(tab, ["North", "Isle"], "Highland")
+  expect marked(tab) == []
+}
+
+test "kept cells follow a new name, and Swap" {
+  tab = open_with_three_kept()
+  tab.click("Next: Labels")
+  count_as(tab, "South", "Vale")
+  tab.click(role(:tab, "Counts"))
+  tab.click("Swap rows and columns")
+  expect published(tab)[1..] == [
+    "Miner,x,x,8,80",
+    "Nurse,x,x,60,190",
+    "Fisher,9,90,30,129",
+    "Total,61,240,98,399",
+  ]
+  expect marked(tab) == [
+    "Miner / Vale: 8, kept visible",
+    "Fisher / North: 9, kept visible",
+    "Fisher / Vale: 30, kept visible",
+  ]
+}
+
+test "a recipe keeps the same cells next period, once a missing label is mapped to" {
+  first = open_with_three_kept()
+  for button in ["Export", "Save the recipe"] { first.click(button) }
+  tab = open_with(survey.replace("South,8,60,30", "SOUTH,8,60,35"))
+  tab.add_file("recipe.json", "application/json", first.downloads()[0].body)
+  tab.click("Export")
+  tab.type(css("input[type=file]"), "recipe.json")
+  expect tab.texts(css(".missing li p"))
+    == ["South is missing, and has 2 cells kept visible: South / Fisher, South / Miner."]
+  tab.click("Labels")
+  count_as(tab, "SOUTH", "South")
+  expect published(tab)[1..]
+    == ["North,x,x,9,61", "East,x,x,90,240", "South,8,60,35,103", "Total,80,190,134,404"]
+}
+
+test "forgetting a missing label ends the keeping of its cells, and of no others" {
+  tab = open_with_three_kept()
+  paste_over(tab, survey.replace("South", "SOUTH"))
+  tab.click("Forget South")
+  paste_over(tab, survey)
+  expect marked(tab) == ["North / Fisher: 9, kept visible"]
+}
+
+test "a cell that's shown anyway can be kept, until it's hidden by hand" {
+  tab = open_with(survey)
+  usual = published(tab)
+  keep(tab, ["East / Nurse"])
+  expect published(tab) == usual
+  tab.click("Hide this cell")
+  expect tab.is_visible("East / Nurse: Hidden by hand") and marked(tab) == []
+  expect tab.texts(css(".inspector .about button")) == ["Stop hiding by hand"]
+  tab.click("Undo")
+  expect marked(tab) == ["East / Nurse: 80, kept visible"]
+}
+
+test "a kept cell follows a merge and a split" {
+  tab = open_with(survey)
+  keep(tab, ["South / Fisher"])
+  merge(tab, ["East", "South"])
+  expect published(tab)[1..] == ["North,x,x,9,61", "East + South,x,x,120,338", around_three[4]]
+  expect marked(tab) == ["East + South / Fisher: 120, kept visible"]
+  for button in ["Bands", "Split East + South"] { tab.click(button) }
+  expect marked(tab) == ["South / Fisher: 30, kept visible"]
+}
+
+test "the cost of each threshold allows for the kept cells" {
+  tab = open_with("District,A,B,C\nNorth,2,50,0\nEast,60,0,70\nSouth,0,80,90\nWest,30,40,0")
+  keep(tab, ["West / A"])
+  expect published(tab).sum(row => row.bytes.count(byte => byte == 'x')) == 6
+  tab.click("Threshold")
+  expect tab.texts(css("#cost-5")) == ["6 hidden"]
+}
