@@ -1,8 +1,8 @@
 // Keeping a cell visible, from the page's buttons to the published table.
 import test_tabs { BrowserTab, css, role }
 import ./helpers {
-  count_as, five_districts, group, keep, merge, open_with, open_with_regions, paste_over, published,
-  survey,
+  audit_lines, count_as, five_districts, group, keep, merge, open_with, open_with_regions,
+  paste_over, published, rows, survey,
 }
 
 with test_tabs
@@ -139,7 +139,10 @@ test "a cell that's shown anyway can be kept, until it's hidden by hand" {
   tab.click("Hide this cell")
   expect tab.is_visible("East / Nurse: Hidden by hand") and marked(tab) == []
   expect tab.texts(css(".inspector .about button")) == ["Stop hiding by hand"]
+  expect audit_lines(tab, "Kept visible") + audit_lines(tab, "Kept, but hidden") == []
   tab.click("Undo")
+  expect audit_lines(tab, "Kept visible") == ["East|Nurse|80"]
+  expect published(tab)[2] == "East,70,80,90,240"
   expect marked(tab) == ["East / Nurse: 80, kept visible"]
 }
 
@@ -159,4 +162,67 @@ test "the cost of each threshold allows for the kept cells" {
   expect published(tab).sum(row => row.bytes.count(byte => byte == 'x')) == 6
   tab.click("Threshold")
   expect tab.texts(css("#cost-5")) == ["6 hidden"]
+}
+
+const footnote = "x: hidden to protect small groups. Every number shown is exact."
+
+test "the audit sheet lists the kept cells, and nothing that's published tells them apart" {
+  tab = open_with_three_kept()
+  expect audit_lines(tab, "Kept visible") == ["North|Fisher|9", "South|Miner|8", "South|Fisher|30"]
+  for button in ["Download CSV", "Copy"] { tab.click(button) }
+  sheet = (["Counts by District"] + around_three + [footnote]).join("\n")
+  expect tab.downloads()[1].text().lines().join("\n") == sheet
+  expect (tab.copied() else "").lines().join("\n") == sheet.replace(",", "\t")
+  expect tab.count(css(".paper td *, .paper td[class]:not([class=''])")) == 0
+  tab.click(role(:tab, "Review"))
+  tab.set_printing(true)
+  expect tab.texts(css("body")) == tab.texts(css(".paper")) and rows(tab, ".paper") == around_three
+}
+
+// Review leads to the one kept cell that's hidden, and Export and the audit sheet tell of it too.
+fn expect_overruled(tab: BrowserTab, line: Str, why: Str) {
+  tab.click("1 kept, but hidden")
+  expect tab.has_text(css(".reason"), "You chose to keep it visible, but {why}")
+  expect audit_lines(tab, "Kept, but hidden") == [line]
+  expect tab.is_visible("1 cell that you kept has to be hidden anyway. See Review.")
+}
+
+test "a kept cell is hidden while it's small, and the choice outlasts the threshold" {
+  tab = open_with(survey)
+  keep(tab, ["North / Fisher"])
+  for button in ["Threshold", "Use a threshold of 10"] { tab.click(button) }
+  expect marked(tab) == ["North / Fisher: Too small, though kept"]
+  expect_overruled(tab, "North|Fisher|9", "it has to be hidden. Its count is below 10")
+  for button in ["Threshold", "Use a threshold of 5"] { tab.click(button) }
+  expect marked(tab) == ["North / Fisher: 9, kept visible"]
+}
+
+test "a kept cell is hidden while it's the only cover, and the choice outlasts the counts" {
+  tab = open_with("District,Nurse,Miner\nNorth,50,2\nSouth,60,30")
+  keep(tab, ["North / Nurse", "North / Total"])
+  expect published(tab)[1] == "North,50,x,x"
+  expect_overruled(tab, "North|Total|52", "any cover needs it or a cell that you kept earlier.")
+  tab.click(role(:tab, "Counts"))
+  paste_over(tab, "District,Nurse,Miner,Cook\nNorth,50,2,7\nSouth,60,30,9")
+  expect published(tab)[1] == "North,50,x,x,59"
+  expect marked(tab) == ["North / Nurse: 50, kept visible", "North / Total: 59, kept visible"]
+}
+
+test "a kept cell that's merged with one hidden by hand is hidden, until they're split" {
+  tab = open_with(survey)
+  keep(tab, ["South / Fisher"])
+  for button in ["East / Fisher: 90", "Hide this cell"] { tab.click(button) }
+  merge(tab, ["East", "South"])
+  expect marked(tab) == ["East + South / Fisher: Hidden by hand, though kept"]
+  expect_overruled(tab, "East + South|Fisher|120", "it also counts a cell that you hid by hand")
+  for button in ["Bands", "Split East + South"] { tab.click(button) }
+  expect marked(tab) == ["South / Fisher: 30, kept visible"]
+  expect tab.is_visible("East / Fisher: Hidden by hand")
+}
+
+test "a kept zero is kept when it has people next period" {
+  tab = open_with(survey.replace("60,30", "60,0"))
+  keep(tab, ["South / Fisher"])
+  paste_over(tab, survey)
+  expect marked(tab) == ["South / Fisher: 30, kept visible"]
 }

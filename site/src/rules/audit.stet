@@ -80,7 +80,7 @@ type Rows = List<List<Text>>
 pub fn Audit.to_sheet(self) -> Text {
   var sheet = csv.Writer.for_people(',')
   sheet.write_row(["PRIVATE AUDIT SHEET. It holds the hidden counts. Do not publish it."])
-  for section in [@about(), @sums(), @confirmed(), @missing(), @changes(), @hidden()] {
+  for section in [@about(), @sums(), @confirmed(), @missing(), @changes(), @kept(), @hidden()] {
     if section.is_empty() { continue }
     sheet.write_row(["", ""])
     for row in section { sheet.write_row(row) }
@@ -164,6 +164,17 @@ fn Audit.changes(self) -> Rows {
   }
 
   rows
+}
+
+// One that had to be hidden has its reason among the hidden cells.
+fn Audit.kept(self) -> Rows {
+  grid = @table.grid
+  @table.kept.keys().sorted_by(spot => (spot.row, spot.column)).map(spot => [
+    reasons.keeping_label(@table.mark_at(spot)),
+    grid.rows.heading(spot.row),
+    grid.columns.heading(spot.column),
+    "{grid.count_at(spot)}",
+  ])
 }
 
 fn Audit.hidden(self) -> Rows {

@@ -1,7 +1,7 @@
 // Says why a cell is hidden or shown. A reason is read from the finished table, and not from the order in
 // which cells were chosen, so anyone can check it there.
 import ./grid { Grid, Line, Spot, Sum }
-import ./marks { hides_a_pair }
+import ./marks { Mark, hides_a_pair }
 import ./protect { Protected }
 
 pub fn reason(table: Protected, spot: Spot) -> Text {
@@ -13,6 +13,11 @@ pub fn reason(table: Protected, spot: Spot) -> Text {
     :by_hand => "You chose to keep it visible, but it also counts a cell that you hid by hand, and hiding comes first."
     :cover => "You chose to keep it visible, but any cover needs it or a cell that you kept earlier. {usual}"
   }
+}
+
+// What a kept cell with this mark is called.
+pub fn keeping_label(mark: Mark) -> Text {
+  if mark == :shown { "Kept visible" } else { "Kept, but hidden" }
 }
 
 fn reason_for_mark(table: Protected, spot: Spot) -> Text {

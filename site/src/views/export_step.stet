@@ -5,6 +5,7 @@ import ../downloads { save_audit, save_table }
 import ../rules/axis { Axis }
 import ../rules/groups { group_names }
 import ../rules/pipeline { Outcome }
+import ../rules/protect { Protected }
 import ../rules/published { Published }
 import ../rules/recipe { Side }
 import ../work
@@ -16,7 +17,7 @@ pub view ExportStep() {
   <h2>"Export"</h2>
   <MissingLabels/>
   if work.attempt is :ready(outcome) {
-    <Reminders/>
+    <Reminders table={outcome.table}/>
     <Ungrouped side={:rows} axis={outcome.published.rows}/>
     <Ungrouped side={:columns} axis={outcome.published.columns}/>
     <label>
@@ -31,10 +32,17 @@ pub view ExportStep() {
   <RecipeFiles/>
 }
 
-view Reminders() {
+view Reminders(table: Protected) {
+  live overruled = table.overruled().size
+
   if not work.strays.is_empty() {
     <p class="alert warning">
       "You have {work.strays.size.with_noun("label", "labels")} left to check, under Labels."
+    </p>
+  }
+  if @overruled > 0 {
+    <p class="alert warning">
+      "{@overruled.with_noun("cell that you kept has", "cells that you kept have")} to be hidden anyway. See Review."
     </p>
   }
   if not work.leaking.is_empty() {
@@ -83,7 +91,7 @@ view ForTheRecord(outcome: Outcome) {
   <section class="stack private">
     <h3><Icon name={icons.lock}/>" For your records only"</h3>
     <p class="muted">
-      "The audit sheet has each hidden count and its reason, and each label's changes and group."
+      "The audit sheet has each hidden count and its reason, the kept cells, and each label's changes and group."
     </p>
     <div class="row">
       <button on.click={save_audit(outcome)}>

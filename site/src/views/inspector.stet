@@ -3,7 +3,7 @@ import icons { Icon }
 import ../rules/grid { Spot }
 import ../rules/patches { patch_for }
 import ../rules/protect { Protected }
-import ../rules/reasons { reason, subtractions }
+import ../rules/reasons { keeping_label, reason, subtractions }
 import ../work
 
 pub view Inspector(table: Protected, spot: Spot, on.close) {
@@ -19,11 +19,7 @@ pub view Inspector(table: Protected, spot: Spot, on.close) {
     <div class="about">
       <h2>
         {table.grid.name_of(spot)} <span class="badge">{mark.label}</span>
-        if table.kept.has(spot) {
-          <span class="badge">
-            if mark == :shown { "Kept visible" } else { "Kept, but hidden" }
-          </span>
-        }
+        if table.kept.has(spot) { <span class="badge">{keeping_label(mark)}</span> }
       </h2>
       <p class="reason">{reason(table, spot)}</p>
       <dl>

@@ -5,6 +5,7 @@
 
 .summary .pin { margin-right: 0.35rem; color: var(--kept) }
 
+.overruled { color: var(--kept); font-weight: 600 }
 .leaks { background: var(--destructive-soft); color: var(--destructive); font-weight: 600 }
 
 .hint {

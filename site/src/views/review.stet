@@ -12,10 +12,11 @@ var chosen: Place? = none
 
 pub view Review(table: Protected) {
   live selected: Spot? = if @chosen is some(place) { table.grid.find(place) } else { none }
+  live overruled = table.overruled()
 
-  fn show_next_leak() {
-    after = work.leaking.find_where(spot => spot == @selected).map(at => at + 1) else 0
-    choose(work.leaking[after % work.leaking.size])
+  fn show_next(spots: [Spot]) {
+    after = spots.find_where(spot => spot == @selected).map(at => at + 1) else 0
+    choose(spots[after % spots.size])
   }
 
   fn choose(spot: Spot) {
@@ -25,8 +26,13 @@ pub view Review(table: Protected) {
 
   <div class="row">
     <Summary table={table}/>
+    if not @overruled.is_empty() {
+      <button class="small end overruled" on.click={show_next(@overruled)}>
+        <Icon name={icons.pin_off}/>"{@overruled.size} kept, but hidden"
+      </button>
+    }
     if not work.leaking.is_empty() {
-      <button class="small end leaks" on.click={show_next_leak()}>
+      <button class="small end leaks" on.click={show_next(work.leaking)}>
         <Icon name={icons.triangle_alert}/>"{work.leaking.size} can still be worked out"
       </button>
     }
