@@ -36,18 +36,41 @@ fn strips_along(axis: Axis, line_at: fn(Int) -> Line) -> List<Strip> {
 }
 
 // A change of 1 to a hidden cell, which mends one sum and upsets another.
-data Move { cell: Int, from: Int, to: Int }
+pub data Move { cell: Int, from: Int, to: Int }
 
 // One of a strip's sums, which runs across it or along one of its lines.
 type Node = across(at: Int) | along(line: Int, end: Int) | no_sum
 
 fn fixed_in(table: Protected, strip: Strip) -> List<Spot> {
-  grid = table.grid
-  var graph = Graph {}, secrets = List<(Spot, List<Move>)>(), cell = 0
+  graph = graph_of(table.grid, strip, spot => table.mark_at(spot) != :shown)
+  stuck = graph.cells.filter(
+    ((spot, moves)) => table.mark_at(spot) != :cover
+      and not moves.any(move => graph.closes_loop(move))
+  )
+  stuck.map(((spot, _)) => spot)
+}
+
+// The graphs whose loops would put a cell in doubt, if their cells were hidden. A strip's own lines
+// of subtotals are left out, since a change there would upset a sum in another strip.
+pub fn graphs_around(grid: Grid, spot: Spot) -> List<Graph> {
+  strips = strips_of(grid).filter(strip => spot.lines().any(line => strip.lines.has(line)))
+  strips.map(strip => graph_of(grid, strip, other => {
+    is_shared = if strip.lines[0] is :row(_) {
+      grid.rows.is_subtotal(other.row)
+    } else {
+      grid.columns.is_subtotal(other.column)
+    }
+
+    grid.count_at(other) > 0 and not is_shared
+  }))
+}
+
+fn graph_of(grid: Grid, strip: Strip, can_change: fn(Spot) -> Bool) -> Graph {
+  var graph = Graph {}
   for number, line in strip.lines {
     axis = grid.along(line)
     for at, spot in grid.spots_in(line) {
-      if table.mark_at(spot) == :shown { continue }
+      if not can_change(spot) { continue }
 
       // Across a line of subtotals or totals, the sum follows from the others, and is left out.
       first: Node = if not axis.is_category(at) {
@@ -65,18 +88,22 @@ fn fixed_in(table: Protected, strip: Strip) -> List<Spot> {
       (from, to) = if is_reversed { (second, first) } else { (first, second) }
 
       // A hidden cell is at least 1.
-      cell += 1
+      cell = graph.cells.size
       var moves: List<Move> = [graph.add(cell, from, to)]
       if grid.count_at(spot) > 1 { moves.push(graph.add(cell, to, from)) }
-      if table.mark_at(spot) != :cover { secrets.push((spot, moves)) }
+      graph.cells.push((spot, moves))
     }
   }
 
-  stuck = secrets.filter(((_, moves)) => not moves.any(move => graph.closes_loop(move)))
-  stuck.map(((spot, _)) => spot)
+  graph
 }
 
-type Graph { moves_from: Map<Node, List<Move>> = Map() }
+pub type Graph {
+  pub readonly cells: List<(Spot, List<Move>)> = [],
+  moves_from: Map<Node, List<Move>> = Map(),
+}
+
+pub fn Graph.moves_after(self, move: Move) -> [Move] { @moves_from.value_at(move.to) }
 
 fn Graph.add(edit self, cell: Int, from: Node, to: Node) -> Move {
   move = Move {

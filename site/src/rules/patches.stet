@@ -5,20 +5,31 @@
 // cells that keeps every sum. If all of those cells are hidden, no reader can rule it out.
 import ./axis { Axis }
 import ./grid { Grid, Spot }
+import ./leaks { Graph, Move, graphs_around }
 import ./protect { Protected }
 
 // Each position that changes, and by how much. The leak's own comes first.
 type Shift = List<(Int, Int)>
 
 // The other cells of the cheapest such change. Without groups, they're the corners of a rectangle,
-// or a single cell where only the rows have totals, or only the columns.
+// or a single cell where only the rows have totals, or only the columns. If each such change has a
+// kept cell, a longer loop may do without one.
 pub fn patch_for(table: Protected, leak: Spot) -> List<Spot> {
   grid = table.grid
   source = source_of(table, leak)
   across = shifts_of(grid.columns, leak.column, source.column)
   patches = shifts_of(grid.rows, leak.row, source.row)
     .flat_map(rows => across.filter_map(columns => changed_by(grid, rows, columns)))
-  patches.min_by(patch => cost(table, patch)) else panic("a cell can always grow with its totals")
+  best =
+    patches.min_by(patch => cost(table, patch)) else panic("a cell can always grow with its totals")
+  if kept_in(table, best).is_empty() { return best }
+  detour = loops_through(table, leak).min_by(patch => cost(table, patch)) else return best
+  if cost(table, detour) < cost(table, best) { detour } else { best }
+}
+
+// The cells whose keeping a patch would end. A small cell needn't be hidden by hand.
+pub fn kept_in(table: Protected, patch: [Spot]) -> List<Spot> {
+  patch.filter(spot => table.kept.has(spot) and table.mark_at(spot) != :small)
 }
 
 // A plain cell that's counted in the leak, and isn't zero. Trying each of them would be too slow.
@@ -79,12 +90,60 @@ fn changed_by(grid: Grid, rows: Shift, columns: Shift) -> List<Spot>? {
   if can_rise or can_fall { spots[1..].list() } else { none }
 }
 
-// The totals, the subtotals, the cells and the sum that a patch would newly hide.
-fn cost(table: Protected, patch: [Spot]) -> (Int, Int, Int, Int) {
+// The cheapest loop for each way that the leak can change.
+fn loops_through(table: Protected, leak: Spot) -> List<List<Spot>> {
+  graphs_around(table.grid, leak).flat_map(graph => {
+    (_, moves) = graph.cells.first_where(((spot, _)) => spot == leak) else return List<List<Spot>>()
+    moves.filter_map(move => cheapest_loop(table, graph, move))
+  })
+}
+
+// A move, what the way up to it costs, and the position of the step before it.
+data Step { move: Move, cost: Cost, from: Int }
+
+// Dijkstra's search, which gives the loop's cells apart from the first.
+fn cheapest_loop(table: Protected, graph: Graph, first: Move) -> List<Spot>? {
+  var steps = List<Step>(), reached = Set<Int>(), waiting = Heap<Step>()
+  var step = Step { move: first, cost: cost(table, []), from: 0 }
+  while step.move.to != first.from {
+    if reached.add(step.move.to) {
+      for move in graph.moves_after(step.move) {
+        if move.cell == first.cell or reached.has(move.to) { continue }
+        so_far = plus(step.cost, cost(table, [graph.cells[move.cell].0]))
+        waiting.push(Step { move, cost: so_far, from: steps.size }, is_cheaper)
+      }
+
+      steps.push(step)
+    }
+
+    step = try waiting.pop(is_cheaper)
+  }
+
+  var spots = List<Spot>()
+  while step.move != first {
+    spots.push(graph.cells[step.move.cell].0)
+    step = steps[step.from]
+  }
+
+  spots
+}
+
+fn is_cheaper(a: Step, b: Step) -> Bool { a.cost < b.cost }
+
+// The kept cells that a patch would newly hide, and all those whose keeping it would end. Then the
+// totals, the subtotals, the cells and the sum that it would newly hide.
+type Cost = (Int, Int, Int, Int, Int, Int)
+
+fn plus(a: Cost, b: Cost) -> Cost {
+  (a.0 + b.0, a.1 + b.1, a.2 + b.2, a.3 + b.3, a.4 + b.4, a.5 + b.5)
+}
+
+fn cost(table: Protected, patch: [Spot]) -> Cost {
   grid = table.grid
   lost = patch.filter(spot => table.mark_at(spot) == :shown)
   totals = lost.count(spot => grid.rows.is_total(spot.row) or grid.columns.is_total(spot.column))
   subtotals =
     lost.count(spot => grid.rows.is_subtotal(spot.row) or grid.columns.is_subtotal(spot.column))
-  (totals, subtotals, lost.size, lost.sum(spot => grid.count_at(spot)))
+  (newly_hidden, ended) = (kept_in(table, lost).size, kept_in(table, patch).size)
+  (newly_hidden, ended, totals, subtotals, lost.size, lost.sum(spot => grid.count_at(spot)))
 }

@@ -1,7 +1,7 @@
 // One cell's true count, its reason, and what a reader can work out from the sums that it's in.
 import icons { Icon }
 import ../rules/grid { Spot }
-import ../rules/patches { patch_for }
+import ../rules/patches { kept_in, patch_for }
 import ../rules/protect { Protected }
 import ../rules/reasons { keeping_label, reason, subtractions }
 import ../work
@@ -77,12 +77,18 @@ view Leak(table: Protected, spot: Spot) {
   live patch = patch_for(table, spot).filter(other => table.mark_at(other) != :small)
   live names =
     @patch.filter(other => table.mark_at(other) == :shown).map(other => table.grid.name_of(other))
+  live kept = kept_in(table, @patch).map(other => table.grid.name_of(other))
 
   <div class="leak">
     <p>
       <strong>"A reader can still work this count out. "</strong>
       "No other number fits all the totals, given that a hidden cell is never zero."
     </p>
+    if not @kept.is_empty() {
+      <p>
+        "The page found no way around your kept cells. This would stop keeping {@kept.join(" and ")}."
+      </p>
+    }
     <button class="small" on.click={work.hide(table.grid, @patch)}>
       "Also hide {@names.join(" and ")}"
     </button>

@@ -1,5 +1,5 @@
 import test_tabs { css, role }
-import ../helpers { open_with, rows, survey }
+import ../helpers { keep, open_with, rows, survey }
 
 with test_tabs
 
@@ -54,4 +54,18 @@ test "a count that can still be worked out is flagged, and can be patched" {
 
   // The warning has gone, but the page promises no more than it did.
   expect tab.has_text(css(".promise"), "Nothing stronger is promised.")
+}
+
+test "an offer avoids kept cells, and says so if it can't" {
+  tab = open_with("District,A,B,C\nNorth,1,1,30\nSouth,20,40,50")
+  keep(tab, ["North / C"])
+  tab.click("North / A: Too small")
+  expect tab.texts(css(".inspector .leak button")) == ["Also hide North / Total and South / Total"]
+  expect tab.count(css(".inspector .leak p")) == 1
+  keep(tab, ["North / Total"])
+  tab.click("North / A: Too small")
+  expect tab.has_text(css(".inspector .leak"), "This would stop keeping North / C.")
+  tab.click("Also hide North / C and South / C")
+  expect rows(tab)[1] == "North,Too small,Too small,Hidden by hand,32"
+  expect tab.count(css(".cells .kept")) == 1 and tab.count(css(".leak, .leaks")) == 0
 }
