@@ -1,8 +1,8 @@
 // Chooses which cell to give up as cover. Any shown cell of the sum but a zero would do, so the
 // rest of the choice only decides how much of the table is lost.
 import ./grid { Grid, Spot, Sum, has_shape }
-import ./marks { Mark, Marks, count_hidden, hidden_in, hides_no_zero, is_hidden }
-import ./sparing { Outlooks }
+import ./marks { Mark, Marks, count_hidden, has_a_partner, hidden_in, hides_no_zero, is_hidden }
+import ./sparing { Outlooks, is_alone, is_spared, leaves_enough }
 
 part proofs/cover
 
@@ -11,6 +11,7 @@ pub fn best_cover(grid: Grid, marks: Marks, outlooks: Outlooks, sum: Sum) -> Spo
   proved require hides_no_zero(grid, marks) and has_shape(outlooks, grid.rows, grid.columns)
   claim grid.has(result) and marks[result.row][result.column] == :shown
   claim grid.counts[result.row][result.column] > 0
+  claim if has_unspared_cover(grid, marks, outlooks, sum) { not is_spared(outlooks, result) }
   claim never panics
 
   choices = shown_in(grid, marks, sum)
@@ -24,6 +25,10 @@ fn shown_in(grid: Grid, marks: Marks, sum: Sum) -> List<Spot> {
   proved require hides_no_zero(grid, marks)
   claim not result.is_empty()
   claim every spot in result { grid.has(spot) and can_cover(grid, marks, spot) }
+  claim every spot: Spot {
+    if grid.is_in(sum, spot) and can_cover(grid, marks, spot) { result.has(spot) }
+  }
+
   claim never panics
 
   proof has_cover_to_give(grid, marks, sum)
@@ -31,7 +36,7 @@ fn shown_in(grid: Grid, marks: Marks, sum: Sum) -> List<Spot> {
     .filter(spot => marks[spot.row][spot.column] == :shown and grid.count_at(spot) > 0)
 }
 
-spec fn can_cover(grid: Grid, marks: Marks, spot: Spot) -> Bool {
+pub spec fn can_cover(grid: Grid, marks: Marks, spot: Spot) -> Bool {
   marks[spot.row][spot.column] == :shown and grid.counts[spot.row][spot.column] > 0
 }
 

@@ -19,6 +19,30 @@ pub spec fn hides_no_zero(grid: Grid, marks: Marks) -> Bool {
   }
 }
 
+pub spec fn has_no_cover(marks: Marks) -> Bool {
+  every row in marks {
+    every mark in row { mark != :cover }
+  }
+}
+
+// No sum has exactly one hidden cell.
+pub spec fn is_covered(grid: Grid, marks: Marks) -> Bool {
+  every sum: Sum { count_hidden(grid, marks, sum) != 1 }
+}
+
+// `other` keeps the rules, and hides each cell that `marks` has as small or hidden by hand.
+pub spec fn is_cover_for(grid: Grid, marks: Marks, other: Marks) -> Bool {
+  is_covered(grid, other) and every spot: Spot {
+    if grid.has(spot) {
+      if is_hidden(other, spot) {
+        grid.count_at(spot) > 0
+      } else {
+        marks[spot.row][spot.column] is :shown | :cover
+      }
+    }
+  }
+}
+
 pub spec fn count_hidden(grid: Grid, marks: Marks, sum: Sum) -> Int {
   opaque
   if not grid.has_sum(sum) { return 0 }

@@ -58,6 +58,7 @@ pub fn run(reading: Reading, recipe: Recipe) -> Outcome fails Obstacle {
   }
 
   claim if succeeds { hides_what_was_chosen(result, recipe) }
+  claim if succeeds { keeps_what_was_chosen(result.table, recipe) }
 
   if not reading.problems.is_empty() { fail Obstacle.unread_lines(reading.problems.size) }
   if reading.entries.is_empty() { fail Obstacle.no_counts }
@@ -91,7 +92,7 @@ pub fn run(reading: Reading, recipe: Recipe) -> Outcome fails Obstacle {
 
 fn outcome_for(take grid: Grid, recipe: Recipe) -> Outcome {
   claim identical(result.table.grid, old grid) and result.table.threshold == recipe.threshold
-  claim hides_what_was_chosen(result, recipe)
+  claim hides_what_was_chosen(result, recipe) and keeps_what_was_chosen(result.table, recipe)
 
   table = protect_at(recipe.threshold, grid, recipe)
   Outcome { published: publish(table), table }
@@ -236,6 +237,14 @@ spec fn hides_what_was_chosen(outcome: Outcome, recipe: Recipe) -> Bool {
         and (outcome.table.marks[r][c] == :by_hand)
           == (is_chosen(recipe, :hide, grid, r, c) and count >= recipe.threshold)
     }
+  }
+}
+
+// Protected says when a kept cell is shown.
+spec fn keeps_what_was_chosen(table: Protected, recipe: Recipe) -> Bool {
+  every spot: Spot {
+    table.kept.has(spot)
+      == (table.grid.has(spot) and is_chosen(recipe, :keep, table.grid, spot.row, spot.column))
   }
 }
 

@@ -1,10 +1,11 @@
 // Hides the small cells, and then the cells that would give them away.
-import ./cover { best_cover }
+import ./cover { best_cover, hides_none_spared, unspared_cover_is_left }
 import ./grid { Grid, Spot, Sum, has_shape }
 import ./marks {
-  Mark, Marks, count_hidden, gives_away, hides_a_pair, hides_no_zero, one_mark_changes,
+  Mark, Marks, count_hidden, gives_away, has_no_cover, hides_a_pair, hides_no_zero, is_cover_for,
+  is_covered, is_hidden, one_mark_changes,
 }
-import ./sparing { Outlooks, outlooks_for }
+import ./sparing { Outlooks, is_spared, leaves_enough, outlooks_for, shows_spared }
 
 // The smallest number that may appear, apart from zero.
 pub type Threshold = Int where it >= 1, "Enter a whole number, 1 or more."
@@ -24,10 +25,21 @@ pub type Protected {
   claim hides_no_zero(@grid, @marks)
   claim is_covered(@grid, @marks)
   claim has_no_spare_cover(@grid, @marks)
+  claim shows_all_it_can(@grid, @marks, @kept.keys())
 
-// No sum has exactly one hidden cell.
-pub spec fn is_covered(grid: Grid, marks: Marks) -> Bool {
-  every sum: Sum { count_hidden(grid, marks, sum) != 1 }
+// No other choice of cover shows more of the kept cells, without hiding one that this shows.
+pub spec fn shows_all_it_can(grid: Grid, marks: Marks, kept: [Spot]) -> Bool {
+  every other: Marks {
+    if is_cover_for(grid, marks, other) and hides_no_more(other, marks, kept) {
+      hides_no_more(marks, other, kept)
+    }
+  }
+}
+
+pub spec fn hides_no_more(marks: Marks, other: Marks, among: [Spot]) -> Bool {
+  every spot in among {
+    if is_hidden(marks, spot) { is_hidden(other, spot) }
+  }
 }
 
 // Hiding everything would keep the other rules too, so this one keeps the table useful.
@@ -108,9 +120,24 @@ pub fn protect(
 }
 
 fn with_cover(grid: Grid, first: Marks, kept: [Spot]) -> Marks {
+  proved require has_shape(first, grid.rows, grid.columns) and hides_no_zero(grid, first)
+  proved require has_no_cover(first) and every spot in kept { grid.has(spot) }
+  claim has_shape(result, grid.rows, grid.columns) and differ_only_in_cover(first, result)
+  claim is_covered(grid, result)
+    and has_no_spare_cover(grid, result)
+    and hides_no_zero(grid, result)
+  claim shows_all_it_can(grid, result, kept)
+  claim terminates
+
+  outlooks = outlooks_for(grid, first, kept)
   var marks = first
-  add_cover(grid, edit marks, outlooks_for(grid, first, kept))
+  add_cover(grid, edit marks, outlooks)
   drop_spare_cover(grid, edit marks)
+  prove shows_spared(marks, kept, outlooks)
+  prove every other: Marks {
+    is_cover_for(grid, marks, other) == is_cover_for(grid, first, other)
+  }
+
   marks
 }
 
@@ -144,6 +171,7 @@ fn add_cover(grid: Grid, edit marks: Marks, outlooks: Outlooks) {
   proved require has_shape(outlooks, grid.rows, grid.columns)
   claim has_shape(marks, grid.rows, grid.columns) and differ_only_in_cover(old marks, marks)
   claim is_covered(grid, marks) and hides_no_zero(grid, marks)
+  claim if leaves_enough(grid, old marks, outlooks) { hides_none_spared(marks, outlooks) }
   claim never panics
   claim terminates
 
@@ -152,12 +180,14 @@ fn add_cover(grid: Grid, edit marks: Marks, outlooks: Outlooks) {
     decreases (marks.sum(row => row.count(mark => mark == :shown)), waiting.size)
     invariant has_shape(marks, grid.rows, grid.columns) and differ_only_in_cover(old marks, marks)
     invariant hides_no_zero(grid, marks)
+    invariant if leaves_enough(grid, old marks, outlooks) { hides_none_spared(marks, outlooks) }
     invariant every sum: Sum { waiting.has(sum) or count_hidden(grid, marks, sum) != 1 }
 
     sum = copy waiting.key_at(waiting.size - 1)
     _ = waiting.swap_remove(sum)
     if not gives_away(grid, marks, sum) { continue }
     spot = best_cover(grid, marks, outlooks, sum)
+    proof unspared_cover_is_left(grid, old marks, marks, outlooks, sum)
     spec before = marks
     marks[spot.row][spot.column] = :cover
     proof one_mark_changes(grid, before, marks, spot)
@@ -171,6 +201,9 @@ fn drop_spare_cover(grid: Grid, edit marks: Marks) {
   proved require hides_no_zero(grid, marks)
   claim has_shape(marks, grid.rows, grid.columns) and differ_only_in_cover(old marks, marks)
   claim is_covered(grid, marks) and has_no_spare_cover(grid, marks) and hides_no_zero(grid, marks)
+  claim every spot: Spot {
+    if is_hidden(marks, spot) { is_hidden(old marks, spot) }
+  }
 
   for row in 0..grid.rows.size() {
     invariant has_shape(marks, grid.rows, grid.columns) and differ_only_in_cover(old marks, marks)

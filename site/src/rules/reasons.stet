@@ -1,5 +1,5 @@
-// Says why a cell is hidden or shown. A reason is read from the finished table, and not from the order in
-// which cells were chosen, so anyone can check it there.
+// Says why a cell is hidden or shown. A reason is read from the finished table, and not from the
+// order in which cells were chosen, so anyone can check it there.
 import ./grid { Grid, Line, Spot, Sum }
 import ./marks { Mark, hides_a_pair }
 import ./protect { Protected }

@@ -6,38 +6,105 @@
 // alone in a sum has to go too, and if that's one that must be hidden, the first is put back.
 import ./axis { Slot }
 import ./grid { Grid, Spot, Sum, has_shape }
-import ./marks { Marks, gives_away }
+import ./marks {
+  Mark, Marks, count_hidden, gives_away, has_a_partner, has_no_cover, hides_no_zero, is_cover_for,
+  is_covered, is_hidden,
+}
+
+part proofs/sparing
 
 // From the best choice of cover to the worst.
 pub type Outlook = needed | open | spared
 pub type Outlooks = List<List<Outlook>>
 
 pub fn outlooks_for(grid: Grid, marks: Marks, kept: [Spot]) -> Outlooks {
-  proved require has_shape(marks, grid.rows, grid.columns)
-  proved require every spot in kept { grid.has(spot) }
+  proved require has_shape(marks, grid.rows, grid.columns) and hides_no_zero(grid, marks)
+  proved require has_no_cover(marks) and every spot in kept { grid.has(spot) }
   claim has_shape(result, grid.rows, grid.columns)
+  claim kept.is_empty() or leaves_enough(grid, marks, result)
+  claim spares_what_it_can(grid, marks, kept, result)
   claim never panics
   claim terminates
 
-  var outlooks =
-    List.filled_by(grid.rows.size(), _ => List.filled(grid.columns.size(), Outlook.open))
-
   // A table without groups or kept cells has the cover that it has always had.
-  if not grid.has_groups() and kept.is_empty() { return outlooks }
-
-  for row, counts in grid.counts {
-    for column, count in counts {
-      if marks[row][column] != :shown { outlooks[row][column] = :needed }
-      if count == 0 { outlooks[row][column] = :spared }
-    }
+  if not grid.has_groups() and kept.is_empty() {
+    return List.filled_by(grid.rows.size(), _ => List.filled(grid.columns.size(), Outlook.open))
   }
 
-  for spot in kept { try_to_spare(grid, edit outlooks, spot) }
+  var outlooks = sparing_kept(grid, marks, kept)
+  spec before = outlooks
   for (_, row, column) in turns_of(grid, marks) {
+    invariant has_shape(outlooks, grid.rows, grid.columns) and leaves_enough(grid, marks, outlooks)
+    invariant settles_more(grid, before, outlooks)
+
     try_to_spare(grid, edit outlooks, Spot { row, column })
   }
 
   outlooks
+}
+
+// Cover can be found among the cells that aren't spared, whichever of them it starts with.
+pub spec fn leaves_enough(grid: Grid, marks: Marks, outlooks: Outlooks) -> Bool {
+  leaves_none_alone(grid, outlooks) and every spot: Spot {
+    if grid.has(spot) {
+      (if grid.count_at(spot) == 0 { is_spared(outlooks, spot) })
+        and if is_hidden(marks, spot) { outlooks[spot.row][spot.column] == :needed }
+    }
+  }
+}
+
+// Any cover that shows the kept cells that are spared has to hide the rest of them.
+pub spec fn spares_what_it_can(grid: Grid, marks: Marks, kept: [Spot], outlooks: Outlooks) -> Bool {
+  (every spot in kept { outlooks[spot.row][spot.column] != :open }) and every other: Marks {
+    if is_cover_for(grid, marks, other) and shows_spared(other, kept, outlooks) {
+      every spot in kept { is_spared(outlooks, spot) or is_hidden(other, spot) }
+    }
+  }
+}
+
+fn sparing_kept(grid: Grid, marks: Marks, kept: [Spot]) -> Outlooks {
+  proved require has_shape(marks, grid.rows, grid.columns) and hides_no_zero(grid, marks)
+  proved require has_no_cover(marks) and every spot in kept { grid.has(spot) }
+  claim has_shape(result, grid.rows, grid.columns) and leaves_enough(grid, marks, result)
+  claim spares_what_it_can(grid, marks, kept, result)
+  claim never panics
+  claim terminates
+
+  var outlooks = first_outlooks(grid, marks)
+  proof zeros_leave_none_alone(grid, outlooks)
+  for at, spot in kept {
+    invariant has_shape(outlooks, grid.rows, grid.columns) and leaves_enough(grid, marks, outlooks)
+    invariant every done in kept[..at] { outlooks[done.row][done.column] != :open }
+    invariant every other: Marks {
+      if is_cover_for(grid, marks, other) and shows_spared(other, kept[..at], outlooks) {
+        fits(grid, outlooks, other)
+      }
+    }
+
+    try_to_spare(grid, edit outlooks, spot)
+  }
+
+  outlooks
+}
+
+fn first_outlooks(grid: Grid, marks: Marks) -> Outlooks {
+  proved require has_shape(marks, grid.rows, grid.columns)
+  claim has_shape(result, grid.rows, grid.columns)
+  claim every r, row in result {
+    every c, outlook in row { outlook == first_outlook(grid.counts[r][c], marks[r][c]) }
+  }
+
+  claim never panics
+
+  List.filled_by(
+    grid.rows.size(),
+    r => List.filled_by(grid.columns.size(), c => first_outlook(grid.counts[r][c], marks[r][c])),
+  )
+}
+
+fn first_outlook(count: Int, mark: Mark) -> Outlook {
+  if count == 0 { return :spared }
+  if mark == :shown { :open } else { :needed }
 }
 
 // A total's or a subtotal's place in the order, and then its row and its column.
@@ -78,25 +145,58 @@ fn worth_of(slot: Slot) -> Int {
 
 fn try_to_spare(grid: Grid, edit outlooks: Outlooks, first: Spot) {
   proved require has_shape(outlooks, grid.rows, grid.columns) and grid.has(first)
-  claim has_shape(outlooks, grid.rows, grid.columns)
+  proved require leaves_none_alone(grid, outlooks)
+  claim has_shape(outlooks, grid.rows, grid.columns) and leaves_none_alone(grid, outlooks)
+  claim settles_more(grid, old outlooks, outlooks) and outlooks[first.row][first.column] != :open
+  claim every other: Marks {
+    if fits(grid, old outlooks, other)
+        and not (is_spared(outlooks, first) and is_hidden(other, first)) {
+      fits(grid, outlooks, other)
+    }
+  }
+
   claim never panics
   claim terminates
 
+  if outlooks[first.row][first.column] != :open { return }
   var spared = List<Spot>(), waiting: List<Spot> = [first]
   while waiting.pop() is some(spot) {
     decreases (outlooks.sum(row => row.count(outlook => outlook == :open)), waiting.size)
     invariant has_shape(outlooks, grid.rows, grid.columns)
     invariant every other in waiting + spared { grid.has(other) }
+    invariant spared.has(first) or waiting == [first]
+    invariant also_spares(grid, old outlooks, spared, outlooks)
+    invariant every other in waiting + spared { goes_with(grid, old outlooks, first, other) }
+    invariant every sum: Sum {
+      every other: Spot {
+        if is_alone(grid, outlooks, sum, other) { waiting.has(other) }
+      }
+    }
 
     match outlooks[spot.row][spot.column] {
       :spared => {}
       :open => {
         outlooks[spot.row][spot.column] = :spared
         spared.push(spot)
-        waiting += grid.sums_at(spot).filter_map(sum => left_alone(grid, outlooks, sum))
+        lone = left_alone_by(grid, outlooks, spot)
+        prove every other in lone { goes_with(grid, old outlooks, first, other) } by {
+          lone_cell_goes_too(grid, old outlooks, first, spared, outlooks, other)
+        }
+
+        waiting += lone
       }
       :needed => {
-        for other in spared { outlooks[other.row][other.column] = :open }
+        for at, other in spared {
+          invariant has_shape(outlooks, grid.rows, grid.columns)
+          invariant every cell: Spot {
+            if grid.has(cell) and not spared[at..].has(cell) {
+              outlooks[cell.row][cell.column] == (old outlooks)[cell.row][cell.column]
+            }
+          }
+
+          outlooks[other.row][other.column] = :open
+        }
+
         outlooks[first.row][first.column] = :needed
         return
       }
@@ -104,15 +204,48 @@ fn try_to_spare(grid: Grid, edit outlooks: Outlooks, first: Spot) {
   }
 }
 
+// The cells that are alone in a sum that this one is in.
+fn left_alone_by(grid: Grid, outlooks: Outlooks, spot: Spot) -> List<Spot> {
+  proved require has_shape(outlooks, grid.rows, grid.columns) and grid.has(spot)
+  claim every other in result { grid.has(other) }
+  claim every other: Spot {
+    result.has(other) == any sum: Sum {
+      grid.is_in(sum, spot) and is_alone(grid, outlooks, sum, other)
+    }
+  }
+
+  claim never panics
+
+  sums = grid.sums_at(spot)
+  var lone = List<Spot>()
+  for at, sum in sums {
+    invariant every other: Spot {
+      lone.has(other) == any done in sums[..at] { is_alone(grid, outlooks, done, other) }
+    }
+
+    if left_alone(grid, outlooks, sum) is some(other) { lone.push(other) }
+  }
+
+  lone
+}
+
 // The sum's only cell that isn't spared, if there's just one.
 fn left_alone(grid: Grid, outlooks: Outlooks, sum: Sum) -> Spot? {
   proved require has_shape(outlooks, grid.rows, grid.columns) and grid.has_sum(sum)
   claim if result is some(spot) { grid.has(spot) }
+  claim every spot: Spot { (result == spot) == is_alone(grid, outlooks, sum, spot) }
   claim never panics
 
   end = sum.end_spot()
   var left: Spot? = if outlooks[end.row][end.column] == :spared { none } else { end }
-  for at in grid.along(sum.line).parts[sum.end] {
+  parts = grid.along(sum.line).parts[sum.end]
+  for done, at in parts {
+    invariant every other: Spot {
+      (left == other)
+        == (not is_spared(outlooks, other)
+          and (other == end or any earlier in parts[..done] { other == sum.line.spot(earlier) }))
+    }
+
     spot = sum.line.spot(at)
     if outlooks[spot.row][spot.column] == :spared { continue }
     if left is not none { return none }

@@ -108,7 +108,13 @@ view Cell(table: Protected, spot: Spot, ...button) {
   count = table.grid.count_at(spot)
   content: Text = if mark == :shown { count.with_commas() } else { mark.label }
   is_kept = table.kept.has(spot)
-  keeping = if not is_kept { "" } else if mark == :shown { ", kept visible" } else { ", though kept" }
+  keeping = if not is_kept {
+    ""
+  } else if mark == :shown {
+    ", kept visible"
+  } else {
+    ", though kept"
+  }
   <button
     id="cell-{spot.row}-{spot.column}"
     class="plain"
@@ -117,7 +123,9 @@ view Cell(table: Protected, spot: Spot, ...button) {
     ...
   >
     if is_kept {
-      <span class="kept"><Icon name={if mark == :shown { icons.pin } else { icons.pin_off }}/></span>
+      <span class="kept">
+        <Icon name={if mark == :shown { icons.pin } else { icons.pin_off }}/>
+      </span>
     }
     if mark == :shown {
       {content}
