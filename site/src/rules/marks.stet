@@ -35,7 +35,7 @@ pub spec fn is_cover_for(grid: Grid, marks: Marks, other: Marks) -> Bool {
   is_covered(grid, other) and every spot: Spot {
     if grid.has(spot) {
       if is_hidden(other, spot) {
-        grid.count_at(spot) > 0
+        grid.counts[spot.row][spot.column] > 0
       } else {
         marks[spot.row][spot.column] is :shown | :cover
       }

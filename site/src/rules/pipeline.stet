@@ -8,7 +8,7 @@ import ./meaning { group_for, is_chosen, is_kept, is_pasted_total, regrouped }
 import ./protect { Protected, Threshold, protect }
 import ./published { Published, publish }
 import ./reading { Reading }
-import ./recipe { Recipe, Side }
+import ./recipe { Recipe, Side, differ_only_in }
 import ./tally { Entry, count_distinct, distinct, max_entries, tally, true_count }
 
 part proofs/pipeline
@@ -57,6 +57,10 @@ pub fn run(reading: Reading, recipe: Recipe) -> Outcome fails Obstacle {
     is_tally_of(result.table.grid, regrouped(reading.entries, recipe))
   }
 
+  claim if succeeds {
+    identical(result.table.grid, grid_for(regroup(reading.entries, recipe), recipe))
+  }
+
   claim if succeeds { hides_what_was_chosen(result, recipe) }
   claim if succeeds { keeps_what_was_chosen(result.table, recipe) }
 
@@ -67,8 +71,7 @@ pub fn run(reading: Reading, recipe: Recipe) -> Outcome fails Obstacle {
   rows = distinct(entries.map(entry => entry.row))
   columns = distinct(entries.map(entry => entry.column))
   if rows.size * columns.size > max_cells { fail Obstacle.too_large(rows.size, columns.size) }
-  row_groups = recipe.rows.groups_of_categories()
-  grid = tally(entries, recipe.totals, row_groups, recipe.columns.groups_of_categories())
+  grid = grid_for(entries, recipe)
   headings = grid.rows.names() + grid.columns.names() + [reading.row_title, reading.column_title]
   proof headings_are(grid.rows, entries.map(entry => entry.row), recipe.rows, reading, recipe)
   proof headings_are(
@@ -88,6 +91,11 @@ pub fn run(reading: Reading, recipe: Recipe) -> Outcome fails Obstacle {
   outcome = outcome_for(grid, recipe)
   proof shows_the_tally(outcome, entries)
   outcome
+}
+
+fn grid_for(entries: [Entry], recipe: Recipe) -> Grid {
+  row_groups = recipe.rows.groups_of_categories()
+  tally(entries, recipe.totals, row_groups, recipe.columns.groups_of_categories())
 }
 
 fn outcome_for(take grid: Grid, recipe: Recipe) -> Outcome {
@@ -131,6 +139,16 @@ pub proof fn groups_change_no_count(
   }
 
   prove regrouped(entries, before) == regrouped(entries, after)
+}
+
+// Keeping a cell changes no count, and no row or column's place.
+pub proof fn keeping_moves_nothing(entries: [Entry], before: Recipe, after: Recipe) {
+  require entries.size <= max_entries, differ_only_in(:keep, before, after)
+  require not regrouped(entries, before).is_empty()
+  claim identical(
+    grid_for(regroup(entries, before), before),
+    grid_for(regroup(entries, after), after),
+  )
 }
 
 spec fn differ_only_in_groups(a: Grouping, b: Grouping) -> Bool {

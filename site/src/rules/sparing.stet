@@ -47,7 +47,7 @@ pub fn outlooks_for(grid: Grid, marks: Marks, kept: [Spot]) -> Outlooks {
 pub spec fn leaves_enough(grid: Grid, marks: Marks, outlooks: Outlooks) -> Bool {
   leaves_none_alone(grid, outlooks) and every spot: Spot {
     if grid.has(spot) {
-      (if grid.count_at(spot) == 0 { is_spared(outlooks, spot) })
+      (if grid.counts[spot.row][spot.column] == 0 { is_spared(outlooks, spot) })
         and if is_hidden(marks, spot) { outlooks[spot.row][spot.column] == :needed }
     }
   }
