@@ -34,6 +34,11 @@ pub fn labels_relied_on(recipe: Recipe, side: Side) -> List<Text> {
 
   grouping = recipe.grouping(side)
   by_hand = spellings_by_hand(recipe, side).filter_map(spelling => grouping.label_of(spelling))
+  prove every label: Text {
+    by_hand.has(label)
+      == any place in recipe.by_hand + recipe.kept { is_under(recipe, side, place, label) }
+  }
+
   distinct(grouping.members() + grouping.grouped() + by_hand)
 }
 

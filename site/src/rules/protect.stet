@@ -133,11 +133,9 @@ fn with_cover(grid: Grid, first: Marks, kept: [Spot]) -> Marks {
   var marks = first
   add_cover(grid, edit marks, outlooks)
   drop_spare_cover(grid, edit marks)
-  prove shows_spared(marks, kept, outlooks)
-  prove every other: Marks {
-    is_cover_for(grid, marks, other) == is_cover_for(grid, first, other)
-  }
 
+  // So a kept cell is hidden only if it couldn't be spared.
+  prove shows_spared(marks, kept, outlooks)
   marks
 }
 

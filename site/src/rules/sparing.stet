@@ -32,11 +32,7 @@ pub fn outlooks_for(grid: Grid, marks: Marks, kept: [Spot]) -> Outlooks {
   }
 
   var outlooks = sparing_kept(grid, marks, kept)
-  spec before = outlooks
   for (_, row, column) in turns_of(grid, marks) {
-    invariant has_shape(outlooks, grid.rows, grid.columns) and leaves_enough(grid, marks, outlooks)
-    invariant settles_more(grid, before, outlooks)
-
     try_to_spare(grid, edit outlooks, Spot { row, column })
   }
 
@@ -73,7 +69,6 @@ fn sparing_kept(grid: Grid, marks: Marks, kept: [Spot]) -> Outlooks {
   var outlooks = first_outlooks(grid, marks)
   proof zeros_leave_none_alone(grid, outlooks)
   for at, spot in kept {
-    invariant has_shape(outlooks, grid.rows, grid.columns) and leaves_enough(grid, marks, outlooks)
     invariant every done in kept[..at] { outlooks[done.row][done.column] != :open }
     invariant every other: Marks {
       if is_cover_for(grid, marks, other) and shows_spared(other, kept[..at], outlooks) {

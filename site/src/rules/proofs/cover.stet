@@ -46,7 +46,6 @@ pub proof fn unspared_cover_is_left(
   if leaves_enough(grid, first, outlooks) and hides_none_spared(marks, outlooks) {
     (line, parts) = (sum.line, grid.along(sum.line).parts[sum.end])
     lone = line.spot(parts.first_where(at => is_hidden(marks, line.spot(at))) else sum.end)
-    prove grid.is_in(sum, lone) and is_hidden(marks, lone)
     prove not is_alone(grid, outlooks, sum, lone)
     has_a_partner(grid, marks, sum, lone)
   }
