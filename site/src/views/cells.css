@@ -47,5 +47,5 @@
 
 /* This leaves room for the reason, which covers the foot of a narrow screen. */
 @media (max-width: 60rem) {
-  .cells button { scroll-margin-bottom: 19rem }
+  .cells button { scroll-margin-bottom: 22rem }
 }
