@@ -98,3 +98,85 @@ README.md names or allows each of these, but each could hurt.
 7. **"Load the example" resets the recipe.** Set the threshold to 10, empty the counts and load the
    example, and it's 5, with no notice. Undo brings it back. Should that button keep her choices, as
    pasting does?
+
+## 2027-01-08, a second look, at 85e3bf4
+
+The code is the same as for the review above, whose findings aren't repeated.
+
+### What I tried
+
+All of it was on the built page, in Chromium.
+
+- Labels that are changed in a period whose counts lack one of their spellings, and counts whose
+  columns come in another order. Also lines with no counts, and labels such as `__proto__`.
+- The keyboard's undo together with the page's own Undo, Start afresh and Open a file.
+- Long labels, narrow windows, dark mode, and a printout of seven pages.
+- 71 random runs of 40 steps, on both sides of the table. They compared Review with the preview,
+  undid and redid the choices, and checked what a merge says it saves. Each ended by comparing the
+  file and the copy with the preview, and opening the recipe in a fresh page. They found no fault.
+- 200,000 lines, a table of 2 by 10,000, a lookup of 10,000 lines, and 10,000 missing labels. The
+  slowest case was a list with 1,000 long, similar occupations, where a change took 17 seconds.
+
+### Bugs, worst first
+
+The threshold is 5 unless it's given, both kinds of total are published, and T is as above.
+
+**1. A label that's left out, mapped or renamed loses its own spelling, if the counts only have a stray
+one at the time.** Paste T with the line `EAST,7,8` added, and map EAST to East. Paste T with EAST for
+East, which still shows as East, and leave East out. Then paste T.
+
+- Right: East is still left out, and the last row is `Total,130,160,290`, as it is if East was left out
+  one paste earlier. README.md says that leaving a label out moves all of its spellings, including any
+  that these counts lack.
+- Seen: `East,90,95,185` is published, with `Total,220,255,475`. Neither Counts nor Export has a notice.
+- Mapping East to South in place of leaving it out goes the same way. East gets its own row back with no
+  notice, where `South,140,155,295` is right.
+- If North and East were merged as Upland first, renaming East to Eastern gives `Upland,10,20,30` and a
+  row for East, where `Upland,100,115,215` is right. Here Eastern is named as missing.
+- README.md lists that rule as proved, so the sentence says too much until this is mended.
+
+**2. Ctrl+Z in the counts brings back old counts, and can double them and print a small one.** Paste these
+lines, with a line break after the last. North / Miner is hidden.
+
+    North,Nurse,10
+    North,Miner,3
+    East,Nurse,40
+    East,Miner,30
+
+Select them all, and paste `North,Nurse,11` and a line break over them. Click Undo, which brings them
+back. Then click in the counts, and press Ctrl+Z.
+
+- Right: an earlier state, or no change. An undo shouldn't make counts that she never had, and SPEC.md
+  says that every visible count is exact.
+- Seen: the four lines are there twice. The table is `North,20,6,26`, `East,80,60,140` and
+  `Total,100,66,166`, with nothing hidden. Counts says that it added 4 repeated counts, and Export has no
+  warning. With T, the repeated text stops the table.
+- Start afresh puts the caret in the counts, so there it takes no click. Paste T, set the threshold to 20,
+  and paste T with `North,12,21` over it. Click Start afresh, and press Ctrl+Z. The right table has
+  `North,x,x,33`, as the Undo button gives. The page has the *earlier* counts, with `North,10,20,30`
+  printed and the threshold at 5, and it looks as if the undo had worked.
+
+**3. One long row label covers every cell in Review.** In a window 1,366 pixels wide, paste
+`District,Nurse,Miner`, the 14 lines `District 1,20,30` to `District 14,20,30`, and `Isle,50,2`. Merge the
+14 districts, and type no name.
+
+- Right: the counts can be seen and clicked, since SPEC.md says that she can click any hidden cell for
+  its reason.
+- Seen: the column of labels fills Review, however it's scrolled. No count can be seen, or clicked to hide
+  it, keep it or read its reason. The published table is right.
+- A pasted label does it too, at about 100 characters in a window 1,024 wide. At a phone's 360,
+  "Business and administration associate professionals" is enough.
+
+### For the owner to decide
+
+1. **A split can merge.** On T, merge North and East as Upland, and South and West under the name North.
+   Split Upland. North gets no row of its own, and is added to the other band, as `North,130,160,290`,
+   with no notice. The page refuses this split only if the two are in different groups. Should it always?
+2. **A line with no counts is published as a row of zeros.** Paste `District,Nurse,Miner,Cook` with
+   `Upland,,,`, `North,10,2,30`, `East,40,30,50` and `Note: North has 2 miners,,,`. The table has
+   `Upland,0,0,0,0`, and prints the note as a row's label. Counts only says that it took 6 blank cells as
+   zero. Should the page ask about a wholly blank row, which is often a heading or a footnote?
+3. **A recipe can't be turned to fit counts that come the other way round.** Hide East / Miner in a list
+   headed `District,Job,N`, and paste the same counts as `Job,District,N`. The cell is printed, and both
+   labels are named as missing. Swap turns the choices too, so they're still missing, and she has to
+   reorder the counts elsewhere or choose again. Should the page offer to turn just the counts?
