@@ -116,3 +116,12 @@ pub fn keep(tab: BrowserTab, cells: [Str]) {
     tab.click("Keep visible")
   }
 }
+
+// No count is small, and no two cells are alike.
+pub const four_districts = """
+  District,Nurse,Miner
+  North,10,20
+  East,90,95
+  South,50,60
+  West,70,80
+  """
