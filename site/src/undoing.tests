@@ -1,6 +1,7 @@
-// Undo takes back a run of typing at once, but mustn't skip what a larger edit has wiped out.
+// Undo takes back a run of typing at once, but mustn't skip what a larger edit has wiped out. Nor
+// may it give anything but what someone once had.
 import test_tabs { BrowserTab, css, role }
-import ./helpers { four_districts, open_with, paste_over, published, survey }
+import ./helpers { four_districts, open_with, paste_over, published, rows, survey }
 
 with test_tabs
 
@@ -53,4 +54,69 @@ test "the keys in the counts neither double them nor bring them back without the
     == ["North,x,x,33", "East,90,95,185", "South,x,x,110", "West,70,80,150", "Total,222,256,478"]
   tab.click("Threshold")
   expect tab.value("Smallest number that may appear") == "20"
+}
+
+// The fields whose text is part of the work.
+table Field | step: Str   | label: Str                        | first: Str         | second: Str {
+  counts    | "Counts"    | "Raw counts"                      | "A,B,70\nC,D,80\n" | "A,B,90\n"
+  title     | "Export"    | "Title of the table"              | "Workers"          | "Jobs"
+  threshold | "Threshold" | "Smallest number that may appear" | "20"               | "15"
+}
+
+fn work_in(tab: BrowserTab, field: Field) -> (Text, List<Text>) {
+  (tab.value(field.label), rows(tab) + tab.texts(css(".summary li")))
+}
+
+// Changes the field and keeps a cell by turns, and returns the work before and after each.
+fn make_history(tab: BrowserTab, field: Field) -> List<(Text, List<Text>)> {
+  for name in [field.step, "Review"] { tab.click(role(:tab, name)) }
+  var history: List<(Text, List<Text>)> = [work_in(tab, field)]
+  for column, text in [field.first, field.second] {
+    tab.press_in(field.label, "ctrl+a")
+    tab.paste(field.label, text)
+    tab.click(css("#cell-1-{column}"))
+    history.push(work_in(tab, field))
+    tab.click("Keep visible")
+    history.push(work_in(tab, field))
+  }
+
+  history
+}
+
+test "in any field, the keys go back and forth through just the work that there was" {
+  set_time_limit(120s)
+  field = Field.all[each(0..Field.all.size)]
+  tab = open_with(four_districts)
+  history = make_history(tab, field)
+  for redo in ["ctrl+shift+z", "ctrl+y"] {
+    for at in reverse 0..history.size - 1 {
+      if at == 2 { tab.click("Undo") } else { tab.press_in(field.label, "ctrl+z") }
+      expect work_in(tab, field) == history[at]
+    }
+
+    for at in 1..=history.size {
+      tab.press_in(field.label, redo)
+      expect work_in(tab, field) == history[min(at, history.size - 1)]
+    }
+  }
+}
+
+test "so does the browser's own undo, which reaches the last edited field from any other" {
+  field = Field.all[each(0..Field.all.size)]
+  tab = open_with(four_districts)
+  history = make_history(tab, field)
+  tab.click(role(:tab, "Hidden cells"))
+  tab.press_in(css("input[type=search]"), "ctrl+z")
+  tab.click(role(:tab, "Review"))
+  expect work_in(tab, field) == history[3]
+}
+
+test "a threshold that's still being typed is the first thing to be undone" {
+  tab = open_with(four_districts)
+  history = make_history(tab, :threshold)
+  tab.type(Field.threshold.label, each("7", ""))
+  for at in [4, 3] {
+    tab.press("ctrl+z")
+    expect work_in(tab, :threshold) == history[at]
+  }
 }
