@@ -1,11 +1,11 @@
 import icons { Icon }
 import router
-import widgets/shortcuts
 import widgets/toasts
 import ./downloads
 import ./views/export_step
 import ./views/result { Result }
 import ./views/steps { Steps }
+import ./views/undo_keys
 import ./work
 
 // These are the only ways to a file or the clipboard, so a new one can't go unnoticed.
@@ -17,13 +17,6 @@ claim never uses Files.download except [
 
 claim never uses Clipboard.write except [export_step.copy_table]
 
-type Command = undo | redo
-
-const commands = [
-  shortcuts.Command { id: Command.undo, label: "Undo", keys: "mod+z" },
-  shortcuts.Command { id: Command.redo, label: "Redo", keys: "mod+shift+z" },
-]
-
 task guard_the_work {
   run while work.can_undo
 
@@ -31,14 +24,7 @@ task guard_the_work {
 }
 
 view Page() {
-  var listener = shortcuts.Listener()
-
-  fn press(key: KeyEvent) {
-    command = @listener.press(key, commands) else return
-    if command == :undo { work.go_back() } else { work.go_forward() }
-  }
-
-  <div class="app" on.keydown={press(event)}>
+  <div class="app" on.keydown={undo_keys.press(event)}>
     <Masthead/>
     <main>
       <Steps/>

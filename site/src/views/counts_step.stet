@@ -8,6 +8,7 @@ import ../rules/reading { Problem, Reading }
 import ../rules/recipe { Side }
 import ../work
 import ./missing_labels { MissingLabels }
+import ./undo_keys
 
 const problems_listed = 5
 const hint = "District,Occupation,Workers\nNorth,Nurse,120\nNorth,Miner,3"
@@ -30,6 +31,8 @@ pub view CountsStep() {
       value={work.text}
       on.input={work.type_counts(value)}
       on.paste={take_paste(event)}
+      on.keydown={undo_keys.press_in_field(event)}
+      on.beforeinput={undo_keys.before_input(event)}
     ></textarea>
     <div class="row">
       <uploads.FileButton

@@ -12,6 +12,7 @@ import ../work
 import ./missing_labels { MissingLabels }
 import ./paper { is_wide_for_paper }
 import ./recipe_files { RecipeFiles }
+import ./undo_keys
 
 pub view ExportStep() {
   <h2>"Export"</h2>
@@ -22,7 +23,7 @@ pub view ExportStep() {
     <Ungrouped side={:columns} axis={outcome.published.columns}/>
     <label>
       "Title of the table"
-      <input placeholder={work.title} value={work.typed_title} on.input={work.type_title(value)}/>
+      <input placeholder={work.title} value={work.typed_title} on.input={work.type_title(value)} on.keydown={undo_keys.press_in_field(event)} on.beforeinput={undo_keys.before_input(event)}/>
     </label>
     <ForPublication table={outcome.published}/>
     <ForTheRecord outcome={outcome}/>

@@ -2,6 +2,7 @@
 import ../rules/pipeline { protect_at }
 import ../rules/protect { Protected, Threshold }
 import ../work
+import ./undo_keys
 
 const usual_thresholds: List<Threshold> = [3, 5, 10, 20]
 
@@ -18,6 +19,8 @@ pub view ThresholdStep() {
       step="1"
       value={work.recipe.threshold}
       on.change={work.change(recipe => recipe.threshold = value)}
+      on.keydown={if is_set(value) { undo_keys.press_in_field(event) }}
+      on.beforeinput={if is_set(value) { undo_keys.before_input(event) }}
     />
   </label>
   if work.recipe.threshold == 1 {
@@ -58,6 +61,9 @@ pub view ThresholdStep() {
     </small>
   </fieldset>
 }
+
+// Until a typed number is set, it's no part of the work, so the browser can undo the typing.
+fn is_set(typed: Str) -> Bool { typed.to_int() == Int(work.recipe.threshold) }
 
 view Cost(table: Protected) {
   live small = table.marked(:small)
