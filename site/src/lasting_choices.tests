@@ -1,0 +1,80 @@
+// A choice holds for all of a label's spellings and a band's labels, whichever of them the counts
+// had when it was made.
+import test_tabs { BrowserTab, role }
+import ./helpers {
+  audit_lines, four_districts, keep, leave_out, merge, open_with, paste_over, published,
+}
+
+with test_tabs
+
+const without_east = four_districts.replace("East,90,95\n", "")
+
+// It ends at the step for labels.
+fn paste_next(tab: BrowserTab, counts: Str) {
+  tab.click(role(:tab, "Counts"))
+  paste_over(tab, counts)
+  tab.click("Next: Labels")
+}
+
+fn open_with_upland() -> BrowserTab {
+  tab = open_with(four_districts)
+  merge(tab, ["North", "East"], "Upland")
+  tab
+}
+
+fn hide_upland_miners(tab: BrowserTab) {
+  for button in ["Upland / Miner: 20", "Hide this cell"] { tab.click(button) }
+}
+
+fn split_upland(tab: BrowserTab) {
+  for button in ["Bands", "Split Upland"] { tab.click(button) }
+}
+
+const east_alone: List<Text> = [
+  "Upland,x,x,185", "South,x,x,110", "West,70,80,150", "Total,210,235,445",
+]
+
+test "a band's cell stays hidden for a label that was missing, when the other goes" {
+  tab = open_with_upland()
+  paste_next(tab, without_east)
+  hide_upland_miners(tab)
+  if each(false, true) {
+    paste_next(tab, four_districts)
+    leave_out(tab, "North")
+  } else {
+    paste_next(tab, four_districts.replace("North,10,20\n", ""))
+    for button in ["Counts", "Forget North"] { tab.click(button) }
+  }
+
+  expect published(tab)[1..] == east_alone
+}
+
+test "and when the band is split" {
+  tab = open_with_upland()
+  paste_next(tab, without_east)
+  hide_upland_miners(tab)
+  paste_next(tab, four_districts)
+  split_upland(tab)
+  expect published(tab)[1..]
+    == ["North,x,x,30", "East,x,x,185", "South,50,60,110", "West,70,80,150", "Total,220,255,475"]
+}
+
+test "a band's cell is kept for a label that was missing" {
+  tab = open_with_upland()
+  paste_next(tab, without_east)
+  keep(tab, ["Upland / Miner"])
+  paste_next(tab, four_districts)
+  split_upland(tab)
+  expect audit_lines(tab, "Kept visible") == ["North|Miner|20", "East|Miner|95"]
+}
+
+test "a band's cell is hidden for a label that was left out, and released for it too" {
+  tab = open_with_upland()
+  leave_out(tab, "East")
+  hide_upland_miners(tab)
+  is_released = each(false, true)
+  if is_released { tab.click("Stop hiding by hand") }
+  tab.click("Bring back East")
+  leave_out(tab, "North")
+  expect published(tab)[1] == if is_released { "Upland,90,95,185" } else { "Upland,x,x,185" }
+}
