@@ -258,6 +258,28 @@ test "a hidden cell stays hidden when its label is changed, or left out for a ti
   }
 }
 
+// Another test has a kept cell go wherever a hidden one does.
+test "a band's hidden cell holds for each of its labels, even one that's away" (steps: Steps) {
+  var desk = Desk {}
+  for step in steps {
+    before = copy desk
+    desk.apply(step)
+    :hide(pick) = step else continue
+    band = picked(before.categories(), pick) else continue
+    for spelling in spellings {
+      var alone = Desk { ..desk, pasted: [spelling] }
+      if alone.labels().is_empty() {
+        _ = restore(edit alone.recipe, alone.entries(), :rows, spelling)
+      }
+
+      label = alone.labels().first() else continue
+      if alone.recipe.rows.bands.get(label.name) != band.name { continue }
+      alone.recipe.rows.split(band.name)
+      expect alone.hides(spelling)
+    }
+  }
+}
+
 fn Desk.hides(self, spelling: Str) -> Bool {
   row = @recipe.rows.category_of(spelling) else return true
   table = (run(Reading { entries: @entries() }, @recipe) catch _ { return false }).published
