@@ -193,5 +193,6 @@ pub fn keep(table: Grid, spot: Spot) {
 }
 
 pub fn release(wish: Wish, table: Grid, spot: Spot) {
-  change(next => by_hand.release(edit next, wish, table, spot))
+  entries = @reading.entries
+  change(next => by_hand.release(edit next, entries, wish, table.place_of(spot)))
 }

@@ -1,10 +1,11 @@
-// Cells that someone has chosen to hide, or to keep visible. The recipe has each by its pasted
-// spellings, so that a later rename, merge or split can't quietly undo the choice.
+// Cells that someone has chosen to hide, or to keep visible. The recipe has each by all of its
+// spellings, even those that the counts lack, so that a later rename, merge or split can't quietly
+// undo the choice.
 import ./axis { Slot }
 import ./grid { Grid, Place, Spot }
 import ./grouping { Grouping }
-import ./labels { is_pasted, spellings_of }
-import ./meaning { belongs_to, falls_in, is_chosen }
+import ./labels { is_known, known_spellings }
+import ./meaning { belongs_to, falls_in, is_chosen, waits_for }
 import ./recipe { Recipe, Side, Wish, differ_only_in }
 import ./tally { Entry }
 
@@ -17,7 +18,7 @@ pub fn chosen_spots(recipe: Recipe, wish: Wish, grid: Grid) -> Set<Spot> {
   Set.of(recipe.cells(wish).filter_map(spelled => spot_of(recipe, grid, spelled)))
 }
 
-// This ends any keeping of the cell, even under spellings that these counts lack.
+// This ends any keeping of the cell.
 pub fn hide(edit recipe: Recipe, entries: [Entry], place: Place) {
   claim identical(recipe, Recipe { ..old recipe, by_hand: recipe.by_hand, kept: recipe.kept })
   claim every spelled: Place {
@@ -27,16 +28,12 @@ pub fn hide(edit recipe: Recipe, entries: [Entry], place: Place) {
 
   claim every spelled: Place {
     recipe.kept.has(spelled)
-      == ((old recipe).kept.has(spelled)
-        and not (belongs_to(recipe.rows, spelled.down(), place.down())
-          and belongs_to(recipe.columns, spelled.across(), place.across())))
+      == ((old recipe).kept.has(spelled) and not reaches(old recipe, spelled, place))
   }
 
-  recipe.by_hand = with_spellings(recipe.by_hand, recipe, entries, place)
-  recipe.kept = recipe.kept.filter(
-    spelled => slot_of(recipe.rows, spelled.down()) != place.down()
-      or slot_of(recipe.columns, spelled.across()) != place.across()
-  )
+  by_hand = with_spellings(recipe.by_hand, recipe, entries, place)
+  release(edit recipe, entries, :keep, place)
+  recipe.by_hand = by_hand
 }
 
 pub fn keep(edit recipe: Recipe, entries: [Entry], place: Place) {
@@ -49,7 +46,7 @@ pub fn keep(edit recipe: Recipe, entries: [Entry], place: Place) {
   recipe.kept = with_spellings(recipe.kept, recipe, entries, place)
 }
 
-// Adds every pair of pasted spellings that counts in this cell.
+// Adds every pair of spellings that a choice about this cell holds for.
 fn with_spellings(chosen: [Place], recipe: Recipe, entries: [Entry], place: Place) -> List<Place> {
   claim every spelled: Place {
     result.has(spelled) == (chosen.has(spelled) or spells(recipe, entries, spelled, place))
@@ -79,15 +76,18 @@ fn with_spellings(chosen: [Place], recipe: Recipe, entries: [Entry], place: Plac
   places
 }
 
-pub fn release(edit recipe: Recipe, wish: Wish, grid: Grid, spot: Spot) {
+pub fn release(edit recipe: Recipe, entries: [Entry], wish: Wish, place: Place) {
   claim differ_only_in(wish, recipe, old recipe)
   claim every spelled: Place {
     recipe.cells(wish).has(spelled)
-      == ((old recipe).cells(wish).has(spelled)
-        and not (grid.has(spot) and falls_in(old recipe, spelled, grid, spot.row, spot.column)))
+      == ((old recipe).cells(wish).has(spelled) and not reaches(old recipe, spelled, place))
   }
 
-  others = recipe.cells(wish).filter(spelled => spot_of(recipe, grid, spelled) != spot)
+  rows = Set.of(spellings_in(recipe, entries, :rows, place.down()))
+  columns = Set.of(spellings_in(recipe, entries, :columns, place.across()))
+  others = recipe.cells(wish).filter(
+    spelled => not (rows.has(spelled.down()) and columns.has(spelled.across()))
+  )
   recipe.cells(wish) = others
 }
 
@@ -139,6 +139,19 @@ fn slot_of(grouping: Grouping, spelled: Slot) -> Slot? {
   Slot.category(try grouping.category_of(spelling))
 }
 
+// Whether these spellings count in the cell, or would once they were brought back to their bands.
+spec fn reaches(recipe: Recipe, spelled: Place, place: Place) -> Bool {
+  reaches_slot(recipe.rows, spelled.down(), place.down())
+    and reaches_slot(recipe.columns, spelled.across(), place.across())
+}
+
+spec fn reaches_slot(grouping: Grouping, spelled: Slot, slot: Slot) -> Bool {
+  belongs_to(grouping, spelled, slot)
+    or (spelled is :category(spelling)
+      and slot is :category(band)
+      and waits_for(grouping, spelling, band))
+}
+
 spec fn spells(recipe: Recipe, entries: [Entry], spelled: Place, place: Place) -> Bool {
   is_spelling_of(recipe, entries, :rows, spelled.down(), place.down())
     and is_spelling_of(recipe, entries, :columns, spelled.across(), place.across())
@@ -151,8 +164,8 @@ spec fn is_spelling_of(
   spelled: Slot,
   slot: Slot,
 ) -> Bool {
-  belongs_to(if side == :rows { recipe.rows } else { recipe.columns }, spelled, slot)
-    and if spelled is :category(spelling) { is_pasted(entries, side, spelling) }
+  reaches_slot(if side == :rows { recipe.rows } else { recipe.columns }, spelled, slot)
+    and if spelled is :category(spelling) { is_known(recipe, entries, side, spelling) }
 }
 
 fn spellings_in(recipe: Recipe, entries: [Entry], side: Side, slot: Slot) -> List<Slot> {
@@ -161,8 +174,8 @@ fn spellings_in(recipe: Recipe, entries: [Entry], side: Side, slot: Slot) -> Lis
   }
 
   :category(name) = slot else return [slot]
-  all = spellings_of(entries, side)
-  all
-    .filter(spelling => recipe.grouping(side).category_of(spelling) == name)
-    .map(spelling => Slot.category(spelling))
+  grouping = recipe.grouping(side)
+  known = known_spellings(recipe, entries, side)
+  counted = known.filter(spelling => grouping.category_of(spelling) == name)
+  (counted + grouping.waiting_for(name)).map(spelling => Slot.category(spelling))
 }

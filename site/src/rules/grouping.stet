@@ -5,7 +5,7 @@ import json { Json }
 import unicode
 import ./axis { Groups }
 import ./meaning {
-  category_for, group_for, is_grouped, is_left_out, is_member, label_for, last_label_in,
+  category_for, group_for, is_grouped, is_left_out, is_mapped_to, is_member, label_for, last_label_in, waits_for,
 }
 
 pub type Fate = counts_as(Text) | left_out
@@ -86,9 +86,7 @@ fn Grouping.labels_among(self, names: [Text]) -> List<Text> {
 }
 
 pub fn Grouping.labels_mapped_to(self) -> Set<Text> {
-  claim every label: Text {
-    result.has(label) == any _, fate in @fates { fate == Fate.counts_as(label) }
-  }
+  claim every label: Text { result.has(label) == is_mapped_to(self, label) }
 
   var labels = Set<Text>()
   for _, fate in @fates {
@@ -96,6 +94,15 @@ pub fn Grouping.labels_mapped_to(self) -> Set<Text> {
   }
 
   labels
+}
+
+pub fn Grouping.waiting_for(self, band: Text) -> List<Text> {
+  claim every spelling: Text { result.has(spelling) == waits_for(self, spelling, band) }
+
+  mapped_to = @labels_mapped_to()
+  @bands.keys().filter(
+    name => @bands.get(name) == band and @label_of(name) is none and not mapped_to.has(name)
+  )
 }
 
 pub fn Grouping.count_as(edit self, spellings: [Text], label: Str) {

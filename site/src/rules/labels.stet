@@ -2,7 +2,7 @@
 import unicode
 import ./by_hand { shared, spellings_by_hand }
 import ./grouping { Fate, Grouping, is_name_for_total }
-import ./meaning { category_for, is_left_out, is_spelling_of, label_for }
+import ./meaning { category_for, is_left_out, is_mapped_to, is_spelling_of, label_for }
 import ./missing { is_relied_on, is_under, labels_relied_on }
 import ./recipe { Recipe, Side, agree_beyond }
 import ./tally { Entry }
@@ -199,11 +199,25 @@ fn is_taken(grouping: Grouping, label: Str, name: Str) -> Bool {
   grouping.bands.any((_, band) => band != own and unicode.name_key(band) == key)
 }
 
-// A recipe also knows spellings from other periods' counts.
-spec fn is_known(recipe: Recipe, entries: [Entry], side: Side, spelling: Text) -> Bool {
+// A recipe also knows spellings from other periods' counts. A name in a band is one, unless a label
+// may have got it by renaming.
+pub spec fn is_known(recipe: Recipe, entries: [Entry], side: Side, spelling: Text) -> Bool {
+  grouping = recipe.grouping(side)
   is_pasted(entries, side, spelling)
-    or recipe.grouping(side).fates.has(spelling)
+    or grouping.fates.has(spelling)
+    or (grouping.bands.has(spelling) and not is_mapped_to(grouping, spelling))
     or any place in recipe.by_hand + recipe.kept { side.spelling_at(place) == spelling }
+}
+
+pub fn known_spellings(recipe: Recipe, entries: [Entry], side: Side) -> List<Text> {
+  claim every spelling: Text { result.has(spelling) == is_known(recipe, entries, side, spelling) }
+
+  grouping = recipe.grouping(side)
+  mapped_to = grouping.labels_mapped_to()
+  in_bands = grouping.bands.keys().filter(name => not mapped_to.has(name))
+  tally.distinct(
+    spellings_of(entries, side) + grouping.fates.keys() + in_bands + spellings_by_hand(recipe, side)
+  )
 }
 
 fn spellings_of_label(recipe: Recipe, entries: [Entry], side: Side, label: Str) -> List<Text> {
@@ -213,13 +227,8 @@ fn spellings_of_label(recipe: Recipe, entries: [Entry], side: Side, label: Str) 
         and is_spelling_of(recipe.grouping(side), spelling, label))
   }
 
-  grouping = recipe.grouping(side)
-  known = spellings_of(entries, side) + grouping.fates.keys() + spellings_by_hand(recipe, side)
-  prove every spelling: Text {
-    known.has(spelling) == is_known(recipe, entries, side, spelling)
-  }
-
-  tally.distinct(known.filter(spelling => grouping.label_of(spelling) == label))
+  known = known_spellings(recipe, entries, side)
+  known.filter(spelling => recipe.grouping(side).label_of(spelling) == label)
 }
 
 // Every spelling of the label gets this fate, whether or not it's in these counts, and no other

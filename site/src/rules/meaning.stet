@@ -3,7 +3,7 @@
 // the test of whether a name is a total's, and the slots that a Place names.
 import ./axis { Slot }
 import ./grid { Grid, Place }
-import ./grouping { Grouping, is_name_for_total }
+import ./grouping { Fate, Grouping, is_name_for_total }
 import ./recipe { Recipe, Wish }
 import ./tally { Entry }
 
@@ -40,6 +40,18 @@ pub spec fn last_label_in(bands: [MapEntry<Text, Text>], category: Text) -> Text
 
 pub spec fn is_spelling_of(grouping: Grouping, spelling: Text, label: Text) -> Bool {
   not is_left_out(grouping, spelling) and label_for(grouping, spelling) == label
+}
+
+// Some spelling has been mapped to this name, or renamed to it.
+pub spec fn is_mapped_to(grouping: Grouping, name: Text) -> Bool {
+  any _, fate in grouping.fates { fate == Fate.counts_as(name) }
+}
+
+// The spelling is left out, and would come back to this band.
+pub spec fn waits_for(grouping: Grouping, spelling: Text, band: Text) -> Bool {
+  is_left_out(grouping, spelling)
+    and not is_mapped_to(grouping, spelling)
+    and grouping.bands.get(spelling) == band
 }
 
 // A band lists this label, and some spelling counts as it, whether or not that has been pasted.
