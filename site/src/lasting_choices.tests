@@ -1,8 +1,9 @@
 // A choice holds for all of a label's spellings and a band's labels, whichever of them the counts
 // had when it was made.
-import test_tabs { BrowserTab, role }
+import test_tabs { BrowserTab, css, role }
 import ./helpers {
-  audit_lines, four_districts, keep, leave_out, merge, open_with, paste_over, published,
+  audit_lines, categories, count_as, four_districts, keep, leave_out, merge, open_with, paste_over,
+  published,
 }
 
 with test_tabs
@@ -77,4 +78,62 @@ test "a band's cell is hidden for a label that was left out, and released for it
   tab.click("Bring back East")
   leave_out(tab, "North")
   expect published(tab)[1] == if is_released { "Upland,90,95,185" } else { "Upland,x,x,185" }
+}
+
+const only_stray = four_districts.replace("East", "EAST")
+
+fn open_with_stray_mapped() -> BrowserTab {
+  tab = open_with("{four_districts}\nEAST,7,8")
+  tab.click("Next: Labels")
+  count_as(tab, "EAST", "East")
+  tab
+}
+
+test "a label stays out, though the counts only had a stray spelling when it was left out" {
+  tab = open_with_stray_mapped()
+  paste_next(tab, only_stray)
+  leave_out(tab, "East")
+  paste_next(tab, four_districts)
+  expect published(tab)[1..]
+    == ["North,10,20,30", "South,50,60,110", "West,70,80,150", "Total,130,160,290"]
+}
+
+test "or it stays mapped" {
+  tab = open_with_stray_mapped()
+  paste_next(tab, only_stray)
+  count_as(tab, "East", "South")
+  paste_next(tab, four_districts)
+  expect categories(tab) == ["North,10,20,30", "South,140,155,295", "West,70,80,150"]
+}
+
+const with_upland: List<Text> = ["Upland,100,115,215", "South,50,60,110", "West,70,80,150"]
+
+test "or it stays in its band, when it's renamed or the stray is unmapped" {
+  tab = open_with_stray_mapped()
+  merge(tab, ["North", "East"], "Upland")
+  paste_next(tab, only_stray)
+  if each(false, true) { count_as(tab, "East", "Eastern") } else { tab.click("Unmap EAST") }
+  paste_next(tab, four_districts)
+  expect categories(tab) == with_upland
+  tab.click("Counts")
+  expect tab.count(css(".missing")) == 0
+}
+
+test "a new name is one of the label's spellings, once the counts have had it" {
+  tab = open_with(only_stray)
+  tab.click("Next: Labels")
+  count_as(tab, "EAST", "East")
+  for counts in [four_districts, only_stray] { paste_next(tab, counts) }
+  leave_out(tab, "East")
+  paste_next(tab, four_districts)
+  expect published(tab).last() == "Total,130,160,290"
+}
+
+test "a name that a label only had for a time is free for another" {
+  tab = open_with(four_districts)
+  tab.click("Next: Labels")
+  count_as(tab, "West", "Vale")
+  count_as(tab, "Vale", "Rock")
+  paste_next(tab, "{four_districts}\nVale,11,12")
+  expect categories(tab)[3..] == ["Rock,70,80,150", "Vale,11,12,23"]
 }
