@@ -13,7 +13,7 @@ import ./labels { Label, labels_of, leave_label_out, relabel, restore }
 import ./missing { find_missing, forget }
 import ./pipeline { run }
 import ./reading { Reading }
-import ./recipe { Recipe }
+import ./recipe { Recipe, Wish }
 import ./tally { Entry }
 
 const spellings: List<Text> = ["North", "East", "South", "20-24", "25-29", "20 to 29"]
@@ -97,6 +97,10 @@ fn Desk.apply(edit self, step: Step) {
     }
   }
 
+  @catch_up()
+}
+
+fn Desk.catch_up(edit self) {
   @recipe = with_true_groups(with_true_names(@recipe, @entries()), @entries())
 }
 
@@ -163,6 +167,55 @@ test "unmapping a spelling or bringing it back never adds it to a stranger" (ste
     if desk.recipe == before.recipe { continue }
     expect desk.labels().any(label => label.spellings == [spelling])
     if not desk.recipe.rows.bands.has(spelling) { expect desk.rows().has([spelling]) }
+  }
+}
+
+// What can be chosen for the label that has this spelling, or for its row.
+fn Desk.choices_for(self, spelling: Text, name: Pick) -> List<Step> {
+  labels = @labels()
+  label = labels.find_where(one => one.spellings.has(spelling)) else panic("it's in the table")
+  row = @categories().find_where(one => one.labels.has(labels[label].name)) else panic("so is this")
+  [:leave_out(label), :rename(label, name), :hide(row), :keep(row)]
+}
+
+test "a choice comes to the same, whichever of a label's spellings the counts have" (
+  steps: Steps,
+  name: Pick,
+) {
+  var desk = Desk {}
+  for step in steps {
+    desk.apply(step)
+    label = desk.labels().first_where(one => one.spellings.size > 1) else continue
+    for spelling in label.spellings {
+      pasted = desk.pasted.filter(other => other == spelling or not label.spellings.has(other))
+      fewer = Desk { ..desk, pasted }
+      for at, choice in desk.choices_for(spelling, name) {
+        var usual = copy desk, later = copy fewer
+        usual.apply(choice)
+        later.apply(fewer.choices_for(spelling, name)[at])
+        later.pasted = desk.pasted
+        expect later.rows() == usual.rows()
+        for wish in Wish.all {
+          expect Set.of(later.recipe.cells(wish)) == Set.of(usual.recipe.cells(wish))
+        }
+      }
+    }
+  }
+}
+
+test "a name that a label only had for a time is free for another" (steps: Steps, pick: Pick) {
+  var desk = Desk {}
+  for step in steps {
+    desk.apply(step)
+    label = picked(desk.labels(), pick) else continue
+    var later = copy desk
+    expect relabel(edit later.recipe, later.entries(), :rows, label.name, "Vale")
+    later.apply(:hide(pick))
+    expect relabel(edit later.recipe, later.entries(), :rows, "Vale", "Rock")
+    later.pasted.push("Vale")
+    later.catch_up()
+    expect later.rows().has(["Vale"]) and later.group_of("Vale") is none
+    expect not later.has_chosen_cell("Vale")
   }
 }
 
