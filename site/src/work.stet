@@ -5,7 +5,7 @@ import ./rules/bands { with_true_names }
 import ./rules/by_hand
 import ./rules/grid { Grid, Spot }
 import ./rules/groups { with_true_groups }
-import ./rules/labels { Label, labels_of, leave_label_out, relabel }
+import ./rules/labels { Label, labels_of, leave_label_out, note_own_spellings, relabel }
 import ./rules/leaks { find_leaks }
 import ./rules/missing { Missing, find_missing }
 import ./rules/pasted { Layout, first_line, tidy }
@@ -86,6 +86,8 @@ fn move_to(take next: Document, field: Field? = none) {
   if field is none or field != @typing_in or is_wiped { @history.record(@document) }
   @typing_in = field
   @document = next
+  entries = @reading.entries
+  note_own_spellings(edit @document.recipe, entries)
 }
 
 // Whether an edit removes more than one character.

@@ -9,7 +9,7 @@ import ./bands {
 import ./by_hand { hide, keep }
 import ./grid { Place }
 import ./groups { dissolve, group_names, problem_with_group, rename_group, with_true_groups }
-import ./labels { Label, labels_of, leave_label_out, relabel, restore }
+import ./labels { Label, labels_of, leave_label_out, note_own_spellings, relabel, restore }
 import ./missing { find_missing, forget }
 import ./pipeline { run }
 import ./reading { Reading }
@@ -101,6 +101,7 @@ fn Desk.apply(edit self, step: Step) {
 }
 
 fn Desk.catch_up(edit self) {
+  note_own_spellings(edit @recipe, @entries())
   @recipe = with_true_groups(with_true_names(@recipe, @entries()), @entries())
 }
 

@@ -16,6 +16,9 @@ pub Fate is Json
 // are left out or mapped away, so that they can come back to it.
 pub data Grouping {
   fates: Map<Text, Fate> = Map(),
+  // The labels that other spellings are mapped to, and that have been pasted under their own names
+  // too. Any other such label got its name by renaming.
+  own_spellings: Set<Text> = Set(),
   // Each band's labels are in the order that a suggested name gives them.
   bands: Map<Text, Text> = Map(),
   // The names of bands that the page suggested. Any other was typed.

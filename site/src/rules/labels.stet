@@ -205,19 +205,56 @@ pub spec fn is_known(recipe: Recipe, entries: [Entry], side: Side, spelling: Tex
   grouping = recipe.grouping(side)
   is_pasted(entries, side, spelling)
     or grouping.fates.has(spelling)
+    or grouping.own_spellings.has(spelling)
     or (grouping.bands.has(spelling) and not is_mapped_to(grouping, spelling))
     or any place in recipe.by_hand + recipe.kept { side.spelling_at(place) == spelling }
 }
 
 pub fn known_spellings(recipe: Recipe, entries: [Entry], side: Side) -> List<Text> {
-  claim every spelling: Text { result.has(spelling) == is_known(recipe, entries, side, spelling) }
+  claim every spelling: Text {
+    result.has(spelling) == is_known(recipe, entries, side, spelling)
+  }
 
   grouping = recipe.grouping(side)
   mapped_to = grouping.labels_mapped_to()
   in_bands = grouping.bands.keys().filter(name => not mapped_to.has(name))
   tally.distinct(
-    spellings_of(entries, side) + grouping.fates.keys() + in_bands + spellings_by_hand(recipe, side)
+    spellings_of(entries, side)
+      + grouping.fates.keys()
+      + grouping.own_spellings.keys()
+      + in_bands
+      + spellings_by_hand(recipe, side)
   )
+}
+
+// Later counts may have only a label's other spellings, and its own name would then pass for one
+// that it got by renaming.
+pub fn note_own_spellings(edit recipe: Recipe, entries: [Entry]) {
+  claim identical(recipe, Recipe {
+    ..old recipe,
+    rows: Grouping { ..(old recipe).rows, own_spellings: recipe.rows.own_spellings },
+    columns: Grouping { ..(old recipe).columns, own_spellings: recipe.columns.own_spellings },
+  })
+
+  claim every side: Side {
+    every name: Text {
+      recipe.grouping(side).own_spellings.has(name)
+        == (is_mapped_to(recipe.grouping(side), name)
+          and is_spelling_of(recipe.grouping(side), name, name)
+          and (is_pasted(entries, side, name)
+            or (old recipe).grouping(side).own_spellings.has(name)))
+    }
+  }
+
+  recipe.rows.own_spellings = own_spellings_of(recipe.rows, entries, :rows)
+  recipe.columns.own_spellings = own_spellings_of(recipe.columns, entries, :columns)
+}
+
+fn own_spellings_of(grouping: Grouping, entries: [Entry], side: Side) -> Set<Text> {
+  mapped_to = grouping.labels_mapped_to()
+  if mapped_to.is_empty() { return Set() }
+  seen = grouping.own_spellings.keys() + spellings_of(entries, side)
+  Set.of(seen.filter(name => mapped_to.has(name) and grouping.label_of(name) == name))
 }
 
 fn spellings_of_label(recipe: Recipe, entries: [Entry], side: Side, label: Str) -> List<Text> {

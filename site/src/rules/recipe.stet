@@ -3,6 +3,7 @@ import json { Json }
 import ./grid { Place }
 import ./grouping { Grouping }
 import ./protect { Threshold }
+import ./strays { looks_like_slip }
 import ./tally { Entry, Totals }
 
 pub table Side | label: Str {
@@ -77,11 +78,26 @@ pub fn Recipe.swapped(take self) -> Recipe {
 pub Recipe is Json
 
 // The one required field tells a recipe from other JSON, which would read as all the defaults.
-data RecipeFile { table_recipe: Recipe }
+data RecipeFile { table_recipe: Recipe, has_own_spellings: Bool = false }
 RecipeFile is Json
 
-pub fn Recipe.to_file(self) -> Text { json.encode(RecipeFile { table_recipe: self }) }
+pub fn Recipe.to_file(self) -> Text {
+  json.encode(RecipeFile { table_recipe: self, has_own_spellings: true })
+}
 
 pub fn Recipe.from_file(text: Str) -> Recipe? {
-  (try json.try_decode<RecipeFile>(text)).table_recipe
+  file = try json.try_decode<RecipeFile>(text)
+  var recipe = file.table_recipe
+  if file.has_own_spellings { return recipe }
+  for side in Side.all { guess_own_spellings(edit recipe.grouping(side)) }
+  recipe
+}
+
+// An older recipe doesn't say whether a spelling was mapped to a pasted label, or renamed.
+fn guess_own_spellings(edit grouping: Grouping) {
+  for spelling, fate in grouping.fates {
+    if fate is :counts_as(label) and looks_like_slip(spelling, label) {
+      _ = grouping.own_spellings.add(label)
+    }
+  }
 }

@@ -21,3 +21,12 @@ test "a recipe that was saved before cells could be kept still opens" {
   recipe = Recipe.from_file(saved.replace("SIDE", side)) else panic("it should open")
   expect recipe.by_hand == [Place(:subtotal("G"), :total)] and recipe.kept == []
 }
+
+test "an older recipe takes a label for a pasted one, if what's mapped to it looks like a slip" {
+  fates = `{"EAST":{"counts_as":"East"},"Nrth":{"counts_as":"North"},"West":{"counts_as":"Vale"}}`
+  saved = `{"table_recipe":{"rows":{"fates":FATES},"columns":{"fates":FATES}}}`
+  recipe = Recipe.from_file(saved.replace("FATES", fates)) else panic("it should open")
+  for side in Side.all {
+    expect recipe.grouping(side).own_spellings.keys() == ["East", "North"]
+  }
+}

@@ -39,6 +39,10 @@ fn usual_spelling(labels: [Label], keys: [Text], at: Int) -> Text? {
   none
 }
 
+pub fn looks_like_slip(spelling: Str, name: Str) -> Bool {
+  bare(spelling) == bare(name) or is_typo(bare(spelling), bare(name))
+}
+
 // A name without case, accents or punctuation. Beside a digit punctuation matters, as in 1-5
 // and 15.
 fn bare(name: Str) -> Text {
