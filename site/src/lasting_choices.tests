@@ -2,8 +2,8 @@
 // had when it was made.
 import test_tabs { BrowserTab, css, role }
 import ./helpers {
-  audit_lines, categories, count_as, four_districts, keep, leave_out, merge, open_with, paste_over,
-  published,
+  audit_lines, categories, count_as, four_districts, group, keep, leave_out, merge, open_with,
+  paste_over, published,
 }
 
 with test_tabs
@@ -136,4 +136,32 @@ test "a name that a label only had for a time is free for another" {
   count_as(tab, "Vale", "Rock")
   paste_next(tab, "{four_districts}\nVale,11,12")
   expect categories(tab)[3..] == ["Rock,70,80,150", "Vale,11,12,23"]
+}
+
+test "a label comes back to its band, whoever had its name meanwhile" {
+  tab = open_with_upland()
+  leave_out(tab, "North")
+  count_as(tab, "West", "North")
+  if each(false, true) { tab.click("Unmap West") } else { count_as(tab, "North", "Rock") }
+  tab.click("Bring back North")
+  expect categories(tab).map(row => row.replace("Rock", "West")) == with_upland
+}
+
+test "and to its place in the band's name" {
+  tab = open_with(four_districts)
+  merge(tab, ["North", "East", "South"])
+  leave_out(tab, "East")
+  count_as(tab, "West", "East")
+  for button in ["Unmap West", "Bring back East"] { tab.click(button) }
+  expect categories(tab) == ["North + East + South,150,175,325", "West,70,80,150"]
+}
+
+test "a label that's unmapped returns to its group, whoever had its name meanwhile" {
+  tab = open_with(four_districts)
+  group(tab, ["North", "East"], "Upland")
+  tab.click("Labels")
+  count_as(tab, "North", "South")
+  count_as(tab, "West", "North")
+  for button in ["Unmap West", "Unmap North"] { tab.click(button) }
+  expect categories(tab)[..3] == ["North,10,20,30", "East,90,95,185", "Upland total,100,115,215"]
 }
