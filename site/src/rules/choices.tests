@@ -440,3 +440,81 @@ test "a label that's left out and brought back returns to its group" (steps: Ste
     }
   }
 }
+
+// Where the counts are: in which rows and groups, and whether they're hidden by hand or kept.
+fn Desk.places(self) -> (List<List<Text>>, List<Text?>, (List<Text>, List<Text>)) {
+  (@rows(), @pasted.map(spelling => @group_of(spelling)), @marked())
+}
+
+// Gives another name to the label that has this spelling, unless it's left out.
+fn Desk.rename(edit self, spelling: Str, name: Str) {
+  label = @recipe.rows.label_of(spelling) else return
+  entries = @entries()
+  expect relabel(edit @recipe, entries, :rows, label, name)
+  @catch_up()
+}
+
+fn Desk.restore(edit self, spelling: Str) {
+  entries = @entries()
+  _ = restore(edit @recipe, entries, :rows, spelling)
+  @catch_up()
+}
+
+fn Desk.is_free(self, name: Str) -> Bool {
+  not @recipe.rows.labels_mapped_to().has(name) and not @recipe.rows.has_band(name)
+}
+
+test "a spelling comes back to the same place, whether or not another had its name" (
+  steps: Steps,
+  pick: Pick,
+) {
+  var desk = Desk {}
+  for at, step in steps {
+    desk.apply(step)
+    away = picked(desk.changed_spellings(), (pick + at) % 360) else continue
+    other = picked(desk.labels(), pick) else continue
+    if other.spellings.has(away) or desk.recipe.rows.label_of(away) == other.name { continue }
+    if not desk.is_free(away) { continue }
+    var outcomes = List<Desk>()
+    for name in [away, "Vale"] {
+      var later = copy desk
+      later.rename(other.spellings[0], name)
+
+      // The steps that are given a name could be given this one.
+      for next in steps[at + 1..min(at + 9, steps.size)] {
+        if next is :paste(_) | :rename(_, _) | :restore(_) { continue }
+        if next is :merge(_, _, some(typed)) and names[typed % names.size] == away { continue }
+        later.apply(next)
+      }
+
+      later.rename(other.spellings[0], "Rock")
+      later.restore(away)
+      outcomes.push(later)
+    }
+
+    expect outcomes[0].places() == outcomes[1].places()
+    expect Set.of(group_names(outcomes[0].recipe.rows))
+      == Set.of(group_names(outcomes[1].recipe.rows))
+  }
+}
+
+test "a label that's mapped and unmapped returns to its band and its group" (
+  steps: Steps,
+  pick: Pick,
+) {
+  var desk = Desk {}
+  for step in steps {
+    desk.apply(step)
+    target = picked(desk.labels(), pick) else continue
+    for label in desk.labels() {
+      spelling = label.spellings[0]
+      if label == target or desk.recipe.rows.bands.values().has(label.name) { continue }
+      if spellings.count(other => desk.recipe.rows.label_of(other) == label.name) > 1 { continue }
+      var back = copy desk
+      back.rename(spelling, target.name)
+      back.restore(spelling)
+      if back.recipe.rows.label_of(spelling) == target.name { continue }
+      expect back.places() == desk.places()
+    }
+  }
+}
