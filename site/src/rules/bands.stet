@@ -130,7 +130,7 @@ fn name_bands(edit grouping: Grouping, pasted: Set<Text>) {
   var members = Map<Text, List<Text>>()
   for label in grouping.members() { members.get_or_insert(grouping.bands[label], []).push(label) }
   unmerged = pasted.filter(label => not grouping.bands.has(label))
-  grouping.suggested.retain_all(Set.of(grouping.bands.values()))
+  grouping.suggested.retain_all(Set.of(grouping.band_names()))
   bands = grouping.suggested.keys()
   for at, band in bands {
     invariant every label, its_band in grouping.bands {

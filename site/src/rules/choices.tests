@@ -54,6 +54,8 @@ fn Desk.labels(self) -> List<Label> { labels_of(@entries(), @recipe, :rows) }
 
 fn Desk.categories(self) -> List<Category> { categories_of(@labels(), @recipe.rows) }
 
+fn Desk.groups(self) -> List<Text> { group_names(@recipe.rows).sorted() }
+
 // Takes a step as the page does, if the page would offer it.
 fn Desk.apply(edit self, step: Step) {
   entries = @entries()
@@ -86,13 +88,13 @@ fn Desk.apply(edit self, step: Step) {
     :move(pick, group) => if picked(@categories(), pick) is some(row) {
       @recipe.rows.move(row.labels, group.map(at => regions[at % regions.size]))
     }
-    :rename_group(pick, name) => if picked(group_names(@recipe.rows), pick) is some(group) {
+    :rename_group(pick, name) => if picked(@groups(), pick) is some(group) {
       region = regions[name % regions.size]
       if problem_with_group(region, group_names(@recipe.rows)) is none {
         rename_group(edit @recipe, :rows, group, region)
       }
     }
-    :dissolve(pick) => if picked(group_names(@recipe.rows), pick) is some(group) {
+    :dissolve(pick) => if picked(@groups(), pick) is some(group) {
       dissolve(edit @recipe, :rows, group)
     }
   }
@@ -408,7 +410,7 @@ test "a spelling changes its group only by a step that says so" (steps: Steps) {
         } else if not before.has_label(now) and not before.has_chosen_cell(now) {
           expect is_in == was_in
         }
-        :dissolve(pick) => if was_in == picked(group_names(before.recipe.rows), pick) {
+        :dissolve(pick) => if was_in == picked(before.groups(), pick) {
           expect is_in is none
         } else {
           expect is_in == was_in
@@ -493,8 +495,7 @@ test "a spelling comes back to the same place, whether or not another had its na
     }
 
     expect outcomes[0].places() == outcomes[1].places()
-    expect Set.of(group_names(outcomes[0].recipe.rows))
-      == Set.of(group_names(outcomes[1].recipe.rows))
+    expect outcomes[0].groups() == outcomes[1].groups()
   }
 }
 

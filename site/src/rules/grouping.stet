@@ -11,6 +11,10 @@ import ./meaning {
 pub type Fate = counts_as(Text) | left_out
 pub Fate is Json
 
+// A band, and how many of the names that it lists come first.
+pub data Seat { band: Text, position: Int }
+pub Seat is Json
+
 // The maps hold only what someone has chosen. Each is looked up once, so there are no chains to
 // follow, and nobody can be counted in two categories. A band or a group also lists spellings that
 // are left out or mapped away, so that they can come back to it.
@@ -25,7 +29,9 @@ pub data Grouping {
   suggested: Set<Text> = Set(),
   // Each label's group. The labels of a band all have the same.
   groups: Map<Text, Text> = Map(),
-  // The group that a left-out spelling comes back to, if another label has had its name since.
+  // What a spelling that's left out or mapped away comes back to, if another label has had its
+  // name since.
+  bands_set_aside: Map<Text, Seat> = Map(),
   groups_set_aside: Map<Text, Text> = Map(),
 }
 
@@ -61,7 +67,13 @@ pub fn Grouping.category_of(self, spelling: Str) -> Text? {
   @category_of_label(try @label_of(spelling))
 }
 
-pub fn Grouping.has_band(self, name: Str) -> Bool { @bands.any((_, band) => band == name) }
+pub fn Grouping.has_band(self, name: Str) -> Bool {
+  @bands.any((_, band) => band == name) or @bands_set_aside.any((_, seat) => seat.band == name)
+}
+
+pub fn Grouping.band_names(self) -> List<Text> {
+  @bands.values() + @bands_set_aside.values().map(seat => seat.band)
+}
 
 // A label that was pasted with a band's name is in that band too.
 pub fn Grouping.band_of(self, label: Str) -> Text? {
@@ -103,8 +115,17 @@ pub fn Grouping.waiting_for(self, band: Text) -> List<Text> {
   claim every spelling: Text { result.has(spelling) == waits_for(self, spelling, band) }
 
   mapped_to = @labels_mapped_to()
-  @bands.keys().filter(
-    name => @bands.get(name) == band and @label_of(name) is none and not mapped_to.has(name)
+  listed = @bands.keys().filter(name => @bands.get(name) == band and not mapped_to.has(name))
+  (listed + @set_aside_in(Set.of([band]))).filter(name => @label_of(name) is none)
+}
+
+fn Grouping.set_aside_in(self, bands: Set<Text>) -> List<Text> {
+  claim every spelling: Text {
+    result.has(spelling) == (@bands_set_aside.get(spelling) is some(seat) and bands.has(seat.band))
+  }
+
+  @bands_set_aside.keys().filter(
+    spelling => @bands_set_aside.get(spelling) is some(seat) and bands.has(seat.band)
   )
 }
 
@@ -146,6 +167,67 @@ pub fn Grouping.pass_on(edit self, label: Str, heir: Str) {
   @bands = bands
 }
 
+// Has spellings that no longer count as `label` come back to its band and its group, or to none.
+pub fn Grouping.reserve(edit self, label: Str, spellings: [Text]) {
+  claim identical(@fates, old @fates)
+  claim every other: Text {
+    (spellings.has(other) and not is_mapped_to(self, other))
+      or (@bands.get(other) == (old @bands).get(other)
+        and @groups.get(other) == (old @groups).get(other))
+  }
+
+  in_use = @labels_mapped_to()
+  for spelling in spellings {
+    if in_use.has(spelling) {
+      @set_aside(spelling, @seat_of(label), @groups.get(label))
+    } else {
+      @set_aside(spelling, none, none)
+      @pass_on(label, spelling)
+    }
+  }
+}
+
+// Another label is about to take the name of a spelling that's left out or mapped away.
+pub fn Grouping.make_way(edit self, spelling: Str) {
+  claim changes_only_labels(old self, self, [])
+
+  seat = if @bands.has(spelling) { @seat_of(spelling) } else { none }
+  group = @groups.get(spelling)
+  if seat is not none or group is not none { @set_aside(spelling, seat, group) }
+}
+
+pub fn Grouping.set_aside(edit self, spelling: Str, take seat: Seat?, take group: Text?) {
+  claim changes_only_labels(old self, self, [])
+
+  _ = @bands_set_aside.swap_remove(spelling)
+  @groups_set_aside.retain((other, _) => other != spelling)
+  if seat is some(its_seat) { @bands_set_aside[spelling] = its_seat }
+  if group is some(its_group) { @groups_set_aside[spelling] = its_group }
+}
+
+fn Grouping.seat_of(self, label: Str) -> Seat? {
+  band = try @band_of(label)
+  names = @names_in(band)
+  Seat { band, position: names.find(label) else names.size }
+}
+
+fn Grouping.names_in(self, band: Str) -> List<Text> {
+  @bands.keys().filter(name => @bands[name] == band)
+}
+
+// Gives a spelling that has its name again whatever was set aside for it.
+pub fn Grouping.take_back(edit self, spelling: Str) {
+  if @groups_set_aside.swap_remove(spelling) is some(group) { @groups[spelling] = group }
+  seat = @bands_set_aside.swap_remove(spelling) else return
+  var names = @names_in(seat.band)
+
+  // A band that had no other label may have been given some, from another group.
+  if names.first() is some(other) { @pass_on(other, spelling) }
+  names.insert(seat.position.clamp(0, names.size), spelling)
+  @bands.retain((_, band) => band != seat.band)
+  for name in names { @bands[name] = seat.band }
+}
+
 pub fn Grouping.take_out(edit self, label: Str) {
   claim not @bands.has(label) and not @groups.has(label)
   claim changes_only_labels(old self, self, [label])
@@ -170,6 +252,7 @@ pub fn Grouping.merge(edit self, labels: [Text], band: Str, is_suggested: Bool =
 
   // A Map keeps a key's place, so each label is taken out and then added in its turn.
   merged = @whole_categories(labels)
+  @rename_set_aside(@categories_of(labels), band)
   @bands.retain((label, _) => not merged.has(label))
   for label in merged {
     invariant every other: Text {
@@ -182,6 +265,16 @@ pub fn Grouping.merge(edit self, labels: [Text], band: Str, is_suggested: Bool =
   }
 
   if is_suggested { _ = @suggested.add(band) } else { _ = @suggested.swap_remove(band) }
+}
+
+fn Grouping.rename_set_aside(edit self, bands: Set<Text>, name: Str) {
+  claim identical(self, Grouping { ..old self, bands_set_aside: @bands_set_aside })
+
+  for spelling in @set_aside_in(bands) { @bands_set_aside[spelling].band = name }
+}
+
+fn Grouping.categories_of(self, labels: [Text]) -> Set<Text> {
+  Set.of(labels.map(label => @category_of_label(label)))
 }
 
 pub fn Grouping.groups_of_categories(self) -> Groups {
@@ -206,7 +299,7 @@ pub fn Grouping.groups_of_categories(self) -> Groups {
 
 // Moves labels into a group, or out of any, and takes the rest of their bands along.
 pub fn Grouping.move(edit self, labels: [Text], group: Text?) {
-  claim identical(self, Grouping { ..old self, groups: @groups })
+  claim differ_only_in_groups(self, old self)
   claim every label: Text {
     if labels.has(label) or is_in_band_with(old self, label, labels) {
       @groups.get(label) == group
@@ -216,8 +309,22 @@ pub fn Grouping.move(edit self, labels: [Text], group: Text?) {
   }
 
   moved = @whole_categories(labels)
-  name = group else return @groups.retain((label, _) => not moved.has(label))
-  for label in moved { @groups[label] = name }
+  away = Set.of(@set_aside_in(@categories_of(labels)))
+  put_in(edit @groups, moved, group)
+  put_in(edit @groups_set_aside, away, group)
+}
+
+fn put_in(edit groups: Map<Text, Text>, names: Set<Text>, group: Text?) {
+  claim every name: Text {
+    groups.get(name) == if names.has(name) { group } else { (old groups).get(name) }
+  }
+
+  chosen = group else return groups.retain((name, _) => not names.has(name))
+  for name in names { groups[name] = chosen }
+}
+
+pub spec fn differ_only_in_groups(a: Grouping, b: Grouping) -> Bool {
+  identical(a, Grouping { ..b, groups: a.groups, groups_set_aside: a.groups_set_aside })
 }
 
 // These labels and the rest of their bands, one category after another.
@@ -226,7 +333,7 @@ fn Grouping.whole_categories(self, labels: [Text]) -> Set<Text> {
     result.has(label) == (labels.has(label) or is_in_band_with(self, label, labels))
   }
 
-  categories = Set.of(labels.map(label => @category_of_label(label)))
+  categories = @categories_of(labels)
   var found = @labels_in_bands_with(labels) + labels
   found.sort_by(label => categories.position(@category_of_label(label)) else panic("it's in one"))
   Set.of(found)
@@ -235,7 +342,7 @@ fn Grouping.whole_categories(self, labels: [Text]) -> Set<Text> {
 fn Grouping.labels_in_bands_with(self, labels: [Text]) -> List<Text> {
   claim every label: Text { result.has(label) == is_in_band_with(self, label, labels) }
 
-  categories = Set.of(labels.map(label => @category_of_label(label)))
+  categories = @categories_of(labels)
   var found = List<Text>()
   for label, band in @bands {
     if categories.has(band) { found.push(label) }
@@ -261,6 +368,7 @@ pub fn Grouping.split(edit self, band: Str) {
   }
 
   @bands.retain((_, name) => name != band)
+  @bands_set_aside.retain((_, seat) => seat.band != band)
 }
 
 // Gives a band another of the page's own names.
@@ -275,6 +383,7 @@ pub fn Grouping.suggest_name(edit self, band: Str, name: Str) {
     if @bands[label] == band { @bands[label] = name }
   }
 
+  @rename_set_aside(Set.of([band]), name)
   _ = @suggested.swap_remove(band)
   _ = @suggested.add(name)
 }

@@ -1,7 +1,7 @@
 // How groups are named, renamed and dissolved.
 import unicode
 import ./grid { Place }
-import ./grouping { Grouping }
+import ./grouping { Grouping, differ_only_in_groups }
 import ./labels { labels_in_counts, problem_with_name }
 import ./recipe { Recipe, Side, Wish, agree_beyond, differ_only_in }
 import ./tally { Entry, distinct }
@@ -78,23 +78,15 @@ pub fn dissolve(edit recipe: Recipe, side: Side, group: Text) {
 }
 
 spec fn changes_only_groups(side: Side, before: Recipe, after: Recipe) -> Bool {
-  now = after.grouping(side)
-  agree_beyond(side, before, after) and identical(now, Grouping {
-    ..before.grouping(side),
-    groups: now.groups,
-    groups_set_aside: now.groups_set_aside,
-  })
+  agree_beyond(side, before, after)
+    and differ_only_in_groups(after.grouping(side), before.grouping(side))
 }
 
 // Catches up with changes to the choices or the counts. A label that's pasted with a band's name
 // joins that band's group, and a group that's gone has no subtotal to hide or to keep.
 pub fn with_true_groups(take recipe: Recipe, entries: [Entry]) -> Recipe {
-  claim identical(result.rows, Grouping { ..(old recipe).rows, groups: result.rows.groups })
-  claim identical(result.columns, Grouping {
-    ..(old recipe).columns,
-    groups: result.columns.groups,
-  })
-
+  claim differ_only_in_groups(result.rows, (old recipe).rows)
+  claim differ_only_in_groups(result.columns, (old recipe).columns)
   claim (result.is_swapped, result.threshold, result.totals)
     == old (recipe.is_swapped, recipe.threshold, recipe.totals)
   claim every wish: Wish {
@@ -121,7 +113,7 @@ spec fn has_group(grouping: Grouping, group: Text) -> Bool {
 }
 
 fn join_bands(edit grouping: Grouping, entries: [Entry], side: Side) {
-  claim identical(grouping, Grouping { ..old grouping, groups: grouping.groups })
+  claim differ_only_in_groups(grouping, old grouping)
 
   if grouping.groups.is_empty() or grouping.bands.is_empty() { return }
   pasted = labels_in_counts(grouping, entries, side)

@@ -103,6 +103,7 @@ pub fn relabel(edit recipe: Recipe, entries: [Entry], side: Side, label: Str, na
   claim every other: Text {
     other == label
       or other == name
+      or (is_spelling_of(before, other, label) and not is_mapped_to(before, other))
       or (recipe.grouping(side).bands.get(other) == before.bands.get(other)
         and recipe.grouping(side).groups.get(other) == before.groups.get(other))
   }
@@ -112,11 +113,19 @@ pub fn relabel(edit recipe: Recipe, entries: [Entry], side: Side, label: Str, na
   is_new = not is_here and not labels_relied_on(recipe, side).has(name)
   edit grouping = recipe.grouping(side)
   if is_new and is_taken(grouping, label, name) { return false }
-  if is_new and grouping.label_of(name) is none and grouping.groups.get(name) is some(group) {
-    grouping.groups_set_aside[name] = group
+  if spellings.has(name) {
+    grouping.set_aside(name, none, none)
+  } else if is_new {
+    grouping.make_way(name)
   }
 
   if is_new { grouping.pass_on(label, name) }
+
+  // A label that was only renamed has its band and its group under the name that it's losing.
+  if not is_new and spellings is [only] and only != label and only != name {
+    grouping.reserve(label, spellings)
+  }
+
   if label != name and not spellings.has(label) { grouping.take_out(label) }
 
   // A missing label's own spelling is recorded, or unmapping would take this for a new name.
@@ -162,15 +171,7 @@ pub fn leave_label_out(edit recipe: Recipe, entries: [Entry], side: Side, label:
   recipe.kept = shared(recipe.kept, side, spellings)
   edit grouping = recipe.grouping(side)
   grouping.leave_out(spellings)
-  in_use = grouping.labels_mapped_to()
-  for spelling in spellings {
-    if not in_use.has(spelling) {
-      grouping.pass_on(label, spelling)
-    } else if grouping.groups.get(label) is some(group) {
-      grouping.groups_set_aside[spelling] = group
-    }
-  }
-
+  grouping.reserve(label, spellings)
   if not spellings.has(label) { grouping.take_out(label) }
 }
 
@@ -185,18 +186,16 @@ pub fn restore(edit recipe: Recipe, entries: [Entry], side: Side, spelling: Str)
   }
 
   edit grouping = recipe.grouping(side)
-  if grouping.has_band(spelling) and not grouping.bands.has(spelling) { return false }
+  is_in_band = grouping.bands.has(spelling) or grouping.bands_set_aside.has(spelling)
+  if grouping.has_band(spelling) and not is_in_band { return false }
   grouping.count_as([spelling], spelling)
-  if grouping.groups_set_aside.swap_remove(spelling) is some(group) {
-    grouping.groups[spelling] = group
-  }
-
+  grouping.take_back(spelling)
   true
 }
 
 fn is_taken(grouping: Grouping, label: Str, name: Str) -> Bool {
   (own, key) = (grouping.category_of_label(label), unicode.name_key(name))
-  grouping.bands.any((_, band) => band != own and unicode.name_key(band) == key)
+  grouping.band_names().any(band => band != own and unicode.name_key(band) == key)
 }
 
 // A recipe also knows spellings from other periods' counts. A name in a band is one, unless a label

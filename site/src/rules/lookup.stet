@@ -1,7 +1,7 @@
 // Puts categories in groups by a pasted list, which has a label and its group on each line.
 import unicode
 import ./bands { Category, categories_of }
-import ./grouping { Grouping }
+import ./grouping { Grouping, differ_only_in_groups }
 import ./groups { group_names }
 import ./labels { Label, problem_with_name }
 import ./pasted { Record }
@@ -12,7 +12,7 @@ import ./tally { distinct }
 pub fn apply_lookup(edit grouping: Grouping, labels: [Label], text: Str) -> List<Text>
     fails Problem {
   claim if fails { identical(grouping, old grouping) }
-  claim identical(grouping, Grouping { ..old grouping, groups: grouping.groups })
+  claim differ_only_in_groups(grouping, old grouping)
 
   records = read_records(text, has_counts: false)
   (moves, skipped) = plan(grouping, labels, records)

@@ -50,8 +50,8 @@ pub spec fn is_mapped_to(grouping: Grouping, name: Text) -> Bool {
 // The spelling is left out, and would come back to this band.
 pub spec fn waits_for(grouping: Grouping, spelling: Text, band: Text) -> Bool {
   is_left_out(grouping, spelling)
-    and not is_mapped_to(grouping, spelling)
-    and grouping.bands.get(spelling) == band
+    and ((grouping.bands.get(spelling) == band and not is_mapped_to(grouping, spelling))
+      or grouping.bands_set_aside.get(spelling)?.band == band)
 }
 
 // A band lists this label, and some spelling counts as it, whether or not that has been pasted.
