@@ -73,3 +73,41 @@ test "a line of headings is never counted, however often it comes" (
   if not is_guessed and lines.size == height + 1 { expect reading.problems == [] }
   if reading.problems.is_empty() { expect counts_in(reading) == counts }
 }
+
+// What the middle cell of three may hold.
+table Middle | text: Str                       | is_whole: Bool | fits_a_table: Bool {
+  count      | "12"                            | true           | true
+  zero       | "0"                             | true           | true
+  grouped    | "1 200"                         | true           | true
+  largest    | "9,999,999,999"                 | true           | true
+  too_large  | "10000000000"                   | true           | false
+  huge       | "1,000,000,000,000,000,000,000" | true           | false
+  negative   | "-12"                           | true           | false
+  with_point | "12.0"                          | true           | false
+  blank      | ""                              | false          | true
+  dash       | "-"                             | false          | false
+  under      | "<5"                            | false          | false
+  fraction   | "1.200"                         | false          | false
+  ages       | "20-24"                         | false          | false
+  over       | "65+"                           | false          | false
+  word       | "Nurse"                         | false          | false
+}
+
+type Ward = north | east | south | west | isle | upland_total
+
+fn read_three_columns(lines: [(Ward, Middle)]) -> Reading {
+  body = lines.map(((ward, middle)) => "\n{ward.name}\t{middle.text}\t30")
+  read_counts("Area\tFirst\tSecond{body.join("")}")
+}
+
+test "unasked, no number becomes a heading, and no row's codes are added up" (
+  drawn: [(Ward, Middle); 5],
+  height: Length,
+) {
+  reading = read_three_columns(drawn[..height])
+  counted = reading.entries.filter(entry => entry.row != "upland_total")
+  for entry in counted {
+    expect not Middle.all.any(middle => middle.is_whole and middle.text == entry.column)
+    expect entry.column != "First" or counted.count(other => other.row == entry.row) == 2
+  }
+}
