@@ -44,7 +44,7 @@ test "read as a list, its codes are headings, until the first line changes" {
   expect published(tab).last() == "Total,93,7,100"
   paste_over(tab, codes.replace("Count", "People"))
   expect is_asking(tab)
-  for _ in 0..2 { tab.click("Undo") }
+  for _ in 0..3 { tab.click("Undo") }
   expect is_asking(tab) and tab.value("Read as") == "" and tab.value("Raw counts") == codes
 }
 

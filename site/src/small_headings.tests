@@ -8,8 +8,14 @@ const narrow = "District,Men,Women\nNorth,2,9\nNorth,3,80\nSouth,8,60\nSouth,4,6
 const codes = "Area,Grade,People\nNorth,1,20\nNorth,7,30"
 const confirm = "They're labels, so print them"
 
+fn open_as_list(counts: Str) -> BrowserTab {
+  tab = open_with(counts)
+  tab.type("Read as", "list")
+  tab
+}
+
 test "nothing is published while small counts would be headings" {
-  tab = open_with(narrow)
+  tab = open_as_list(narrow)
   expect tab.has_text(css(".no-table"), "These headings may be counts below 5: 2, 3, 4.")
   tab.click(role(:tab, "Export"))
   expect rows(tab, ".paper") == [] and not tab.is_visible("Download CSV")
@@ -21,7 +27,7 @@ test "nothing is published while small counts would be headings" {
 }
 
 test "small codes are printed once they're confirmed, and that can be undone" {
-  tab = open_with(codes)
+  tab = open_as_list(codes)
   tab.click(confirm)
   expect rows(tab) == ["Area,1,7,Total", "North,20,30,50", "Total,20,30,50"]
   tab.click("Swap rows and columns")
@@ -31,13 +37,13 @@ test "small codes are printed once they're confirmed, and that can be undone" {
 }
 
 test "a higher threshold raises the question" {
-  tab = open_with(codes.replace(",1,", ",12,"))
+  tab = open_as_list(codes.replace(",1,", ",12,"))
   for button in ["Threshold", "Use a threshold of 10"] { tab.click(button) }
   expect tab.has_text(css(".no-table"), "These headings may be counts below 10: 7.")
 }
 
-test "the answer outlasts an edit, which can't then change the guess at the layout" {
-  tab = open_with(codes)
+test "the answer outlasts an edit, which can't then change the layout" {
+  tab = open_as_list(codes)
   tab.click(confirm)
   paste_over(tab, "{codes}\nEast,2,40")
   expect tab.has_text(css(".no-table"), "These headings may be counts below 5: 2.")
@@ -45,10 +51,17 @@ test "the answer outlasts an edit, which can't then change the guess at the layo
   expect rows(tab)[0] == "Area,1,7,2,Total"
 }
 
+test "that's so even if nobody was asked for the layout" {
+  tab = open_with("Area,Men,Women\n1,20,30")
+  tab.click(confirm)
+  paste_over(tab, "Area,Men,Women\n1,20,30\n1,7,35")
+  expect rows(tab)[1] == "1,27,65,92"
+}
+
 test "confirming a district's code doesn't let a small count through later" {
-  // This passes for a list, whose columns are the counts of men.
+  // Read as a list, its columns are the counts of men.
   by_code = "District,Men,Women\n1,20,30\n1,7,35"
-  tab = open_with(by_code)
+  tab = open_as_list(by_code)
   expect tab.has_text(css(".no-table"), "These headings may be counts below 5: 1.")
   tab.click(confirm)
   for button in ["Threshold", "Use a threshold of 10"] { tab.click(button) }
@@ -61,9 +74,9 @@ test "confirming a district's code doesn't let a small count through later" {
 
 test "the answer doesn't carry over to other counts" {
   blank_row = each("", "\n", ",,\n")
-  tab = open_with("{blank_row}{codes}")
+  tab = open_as_list("{blank_row}{codes}")
   tab.click(confirm)
-  paste_over(tab, "{blank_row}{narrow}")
+  paste_over(tab, "{blank_row}Area,Men,Women\n1,20,30")
   expect rows(tab) == [] and tab.is_visible(confirm)
 }
 
@@ -74,8 +87,8 @@ test "nor to a file, or to another layout" {
   expect rows(tab) == []
 
   tab.click(confirm)
-  tab.add_file("narrow.csv", "text/csv", narrow.bytes)
-  tab.drop_files("Raw counts", ["narrow.csv"])
+  tab.add_file("next.csv", "text/csv", "Area,Men,Women\n1,20,30".bytes)
+  tab.drop_files("Raw counts", ["next.csv"])
   expect rows(tab) == [] and tab.is_visible(confirm)
 }
 
@@ -92,7 +105,7 @@ const jobs = """
 const confirmed = "Confirmed as a label"
 
 test "the audit sheet lists each heading that's printed because of the answer" {
-  tab = open_with(jobs)
+  tab = open_as_list(jobs)
   tab.click(confirm)
   expect audit_lines(tab, confirmed) == ["Columns|1", "Columns|2"]
   for button in ["Labels", "Job"] { tab.click(button) }

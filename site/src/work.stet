@@ -143,7 +143,7 @@ pub fn set_layout(chosen: Layout) {
   move_to(Document { ..@document, layout: chosen, confirmed: Set() })
 }
 
-// This fixes the layout too, since another guess would take other numbers for labels.
+// This fixes the layout too, since another would take other numbers for labels.
 pub fn confirm_labels(headings: [Text]) {
   var next = Document { ..@document, layout: @reading.layout }
   for heading in headings { _ = next.confirmed.add(heading) }

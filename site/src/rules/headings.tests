@@ -31,9 +31,9 @@ fn asked_about(text: Str, layout: Layout? = none, recipe: Recipe = Recipe {}) ->
 
 const narrow = "District,Men,Women\nNorth,2,9\nNorth,3,80\nSouth,8,60\nSouth,4,60"
 
-test "a narrow table that passes for a list doesn't get its small counts printed as headings" {
-  expect asked_about(narrow) == ["2", "3", "4"]
-  expect asked_about(narrow, recipe: Recipe { threshold: 10 }) == ["2", "3", "8", "4"]
+test "a narrow table that's read as a list doesn't get its small counts printed as headings" {
+  expect asked_about(narrow, :list) == ["2", "3", "4"]
+  expect asked_about(narrow, :list, recipe: Recipe { threshold: 10 }) == ["2", "3", "8", "4"]
   expect asked_about(narrow, :cross_table) == []
 }
 
@@ -44,7 +44,9 @@ test "nor does a table that was pasted without its row labels, or without its co
 }
 
 test "nor does a count that has a footnote's mark" {
-  expect asked_about("District,Men,Women\nNorth,3*,20\nEast,4*,30\nSouth,20,50") == ["3*", "4*"]
+  starred = "District,Men,Women\nNorth,3*,20\nEast,4*,30"
+  expect asked_about(starred) == ["3*", "4*"]
+  expect asked_about("{starred}\nSouth,20,50", :list) == ["3*", "4*"]
   expect asked_about("North,3 (p),20,9\nEast,30,40,50") == ["3 (p)"]
 }
 
@@ -57,7 +59,7 @@ test "codes that the recipe renames or leaves out aren't printed, and raise no q
   var recipe = Recipe {}
   recipe.columns.count_as(["1"], "Men")
   recipe.columns.leave_out(["2"])
-  expect asked_about("Area,Sex,N\nNorth,1,20\nNorth,2,30", recipe: recipe) == []
+  expect asked_about("Area,Sex,N\nNorth,1,20\nNorth,2,30", :list, recipe: recipe) == []
 }
 
 // The ways that a source may write a count.

@@ -67,71 +67,49 @@ pub fn tidy(label: Str) -> Text {
 }
 
 // Reads 1234, 1,234 or 1 234. It refuses 1.234, which may be a fraction.
-pub fn parse_count(text: Str) -> Count? {
+pub fn parse_count(text: Str) -> Count? { Count.of(try (try digits_of(text)).parse_digits(10)) }
+
+fn digits_of(text: Str) -> Text? {
   groups = text.split(if text.has(',') { ',' } else { ' ' }).list()
   if groups.size > 1 {
     starts_well = 1 <= groups[0].size <= 3 and not groups[0].starts_with("0")
     if not starts_well or groups[1..].any(group => group.size != 3) { return none }
   }
 
-  Count.of(try groups.join("").parse_digits(10))
+  digits = groups.join("")
+  if not digits.is_empty() and digits.bytes.all(byte => byte.is_digit()) { digits } else { none }
+}
+
+// It needn't be a count, so -12 and 12.0 are whole numbers too.
+fn is_whole_number(text: Str) -> Bool {
+  (whole, decimals) = (text.strip_prefix("-") else text).cut('.')
+  digits_of(whole) is not none and (decimals else "").bytes.all(digit => digit == '0')
 }
 
 pub fn is_year(number: Int) -> Bool { 1900 <= number <= 2100 }
 
-pub fn guess_layout(records: [Record]) -> Layout {
+// It's none if someone has to say, since the middle of three columns could be counts or codes.
+pub fn layout_of(records: [Record]) -> Layout? {
   first = records.first() else return :list
   if first.cells.size != 3 or first.cells[0].is_empty() { return :cross_table }
   rest = records[1..].filter(record => record.cells.size == 3)
-  if has_two_columns_of_counts(rest) and is_middle_added_up(rest) { return :cross_table }
-  sample = rest_without_totals(first, rest)
-  if has_two_columns_of_counts(sample) or is_column_and_total(first, sample) { return :cross_table }
-  if is_heading(first, rest) { :list } else { :bare_list }
-}
-
-// Nobody adds up codes, so such totals show that the middle column is counts, which mustn't be
-// printed as labels. Subtotals and a grand total would each add it up once.
-fn is_middle_added_up(records: [Record]) -> Bool {
-  var totals = 0, others = 0
-  for record in records {
-    number = parse_count(record.cells[1]) else continue
-    if is_line_of_totals(record) { totals += number } else { others += number }
+  plain = rest.filter(record => not is_line_of_totals(record))
+  if not plain.any(record => is_whole_number(record.cells[1])) {
+    return if is_heading(first, rest) { :list } else { :bare_list }
   }
 
-  0 < others <= totals and totals % others == 0
-}
-
-// The lines that would follow the first if no totals had been pasted, so that they can't sway the
-// guess. If there are only totals, they're all that there is to go by.
-fn rest_without_totals(first: Record, rest: [Record]) -> List<Record> {
-  plain = rest.filter(record => not is_line_of_totals(record))
-  if plain.is_empty() { return rest }
-  has_count = parse_count(first.cells[2]) is some(number) and not is_year(number)
-  if has_count and is_line_of_totals(first) { plain[1..] } else { plain }
+  are_counts = plain.all(record => parse_count(zero_if_blank(record.cells[1])) is not none)
+  has_repeats = Set.of(plain.map(record => record.cells[0])).size < plain.size
+  if are_counts and not has_repeats { :cross_table } else { none }
 }
 
 fn is_line_of_totals(record: Record) -> Bool {
   record.cells[..2].any(label => is_name_for_total(label))
 }
 
-// A list's counts can be headed "Total" too, but they wouldn't repeat the column beside them.
-fn is_column_and_total(top: Record, records: [Record]) -> Bool {
-  top.cells[1..].any(label => is_name_for_total(label))
-    and not records.is_empty()
-    and records.all(record => zero_if_blank(record.cells[1]) == zero_if_blank(record.cells[2]))
-}
-
 // A pivot table leaves a cell blank when nobody is in it.
 pub fn zero_if_blank(cell: Str) -> Str {
   if cell.is_empty() { "0" } else { cell }
-}
-
-// Numbers in the middle column could also be a list's codes, but then its first labels would
-// repeat.
-fn has_two_columns_of_counts(records: [Record]) -> Bool {
-  numbers = records.count(record => parse_count(record.cells[1]) is not none)
-  names = Set.of(records.map(record => record.cells[0])).size
-  numbers * 2 > records.size and names * 2 > records.size
 }
 
 // A first line with a mistyped count has to be reported, and not skipped as if it were headings.

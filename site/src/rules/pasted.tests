@@ -71,7 +71,13 @@ test "a line of headings is never counted, however often it comes" (
 
   reading = read_counts(lines.join("\n"), if is_guessed { none } else { some(heading.layout) })
   if not is_guessed and lines.size == height + 1 { expect reading.problems == [] }
-  if reading.problems.is_empty() { expect counts_in(reading) == counts }
+
+  // Years that come twice more are a row of numbers whose label repeats.
+  if is_guessed and heading == :years and lines.size > height + 2 {
+    expect reading.layout is none and reading.entries == []
+  } else if reading.problems.is_empty() {
+    expect counts_in(reading) == counts
+  }
 }
 
 // What the middle cell of three may hold.
@@ -110,4 +116,22 @@ test "unasked, no number becomes a heading, and no row's codes are added up" (
     expect not Middle.all.any(middle => middle.is_whole and middle.text == entry.column)
     expect entry.column != "First" or counted.count(other => other.row == entry.row) == 2
   }
+}
+
+test "three columns are a list, a table or a question, by the plain rule" (
+  drawn: [(Ward, Middle); 5],
+  height: Length,
+) {
+  lines = drawn[..height].filter(((ward, _)) => ward != :upland_total)
+  expected: Layout? = if lines.all(((_, middle)) => not middle.is_whole) {
+    :list
+  } else if lines.all(
+    ((ward, middle)) => middle.fits_a_table and lines.count(line => line.0 == ward) == 1
+  ) {
+    :cross_table
+  } else {
+    none
+  }
+
+  expect read_three_columns(drawn[..height]).layout == expected
 }

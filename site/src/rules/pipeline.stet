@@ -18,6 +18,7 @@ pub const max_cells = 20_000
 
 pub type Obstacle =
   | unread_lines(Int)
+  | unknown_layout
   | no_counts
   | all_left_out
   | too_large(rows: Int, columns: Int)
@@ -65,7 +66,10 @@ pub fn run(reading: Reading, recipe: Recipe) -> Outcome fails Obstacle {
   claim if succeeds { keeps_what_was_chosen(result.table, recipe) }
 
   if not reading.problems.is_empty() { fail Obstacle.unread_lines(reading.problems.size) }
-  if reading.entries.is_empty() { fail Obstacle.no_counts }
+  if reading.entries.is_empty() {
+    fail if reading.layout is none { Obstacle.unknown_layout } else { Obstacle.no_counts }
+  }
+
   entries = regroup(reading.entries, recipe)
   if entries.is_empty() { fail Obstacle.all_left_out }
   rows = distinct(entries.map(entry => entry.row))

@@ -2,7 +2,7 @@
 // every total would be wrong without it.
 import csv
 import ./pasted {
-  Layout, Record, RunOn, guess_layout, is_year, may_head_with_year, parse_count, split_records,
+  Layout, Record, RunOn, is_year, layout_of, may_head_with_year, parse_count, split_records,
   zero_if_blank,
 }
 import ./tally { Entry }
@@ -13,7 +13,8 @@ const headings_again = "It repeats the headings. Take it out."
 pub data Problem { line: Int, message: Text }
 
 pub data Reading {
-  layout: Layout = :list,
+  // While this is none, nothing has been read, and someone has to say what it is.
+  layout: Layout? = :list,
   row_title: Text = "",
   column_title: Text = "",
   entries: List<Entry> = [],
@@ -35,15 +36,16 @@ pub fn read_records(text: Str, has_counts: Bool) -> List<Record> fails Problem {
   }
 }
 
-// Without a `layout`, it guesses.
+// Without a `layout`, it goes by the text.
 pub fn read_counts(text: Str, layout: Layout? = none) -> Reading {
   records = read_records(text, has_counts: true) catch problem {
     return Reading { problems: [problem] }
   }
 
-  var reading = Reading { layout: layout else guess_layout(records) }
+  var reading = Reading { layout: if layout is none { layout_of(records) } else { layout } }
   first = records.first() else return reading
-  match reading.layout {
+  read_as = reading.layout else return reading
+  match read_as {
     :bare_list => {
       if layout is none and may_head_with_year(first, records[1..]) {
         reading.report(

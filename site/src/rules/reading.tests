@@ -26,8 +26,10 @@ test "a table's blank cell is zero, and its blank column is dropped" {
   expect read_counts(text).blank_cells == 1
 }
 
-test "a list of codes isn't taken for a table, and a wrong guess can be overruled" {
-  expect entries("Area,Code,N\nNorth,21,7\nNorth,22,9") == ["North/21=7", "North/22=9"]
+test "a list of codes isn't taken for a table, and a wrong reading can be overruled" {
+  codes = "Area,Code,N\nNorth,21,7\nNorth,22,9"
+  expect read_counts(codes).layout is none and entries(codes) == []
+  expect entries(codes, :list) == ["North/21=7", "North/22=9"]
   expect entries("Area,Men,Women\nNorth,21,7") == ["North/Men=21", "North/Women=7"]
   expect entries("Area,Code,N\nNorth,21,7", :list) == ["North/21=7"]
 }
@@ -57,7 +59,8 @@ test "a bad count on the first line isn't taken for a heading" {
 
 test "small counts aren't taken for labels, which would be printed" {
   expect read_counts("North,2,50,9\nEast,70,80,90").problems.map(problem => problem.line) == [1]
-  expect entries("Area,Men,Women\nNorth,2,7\nEast,3,8\nEast,4,9")[0] == "North/Men=2"
+  repeated = "Area,Men,Women\nNorth,2,7\nEast,3,8\nEast,4,9"
+  expect entries(repeated) == [] and entries(repeated, :cross_table)[0] == "North/Men=2"
 }
 
 test "a table's labels can be years, or any numbers after an empty corner" {

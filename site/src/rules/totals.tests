@@ -99,19 +99,21 @@ test "All is a total only by itself" {
 
 test "a total doesn't turn a list of codes into a table" {
   codes = "North,21,7\nNorth,22,9"
-  expect published("Area,Code,N\n{codes}\nTotal,All,16") == published("Area,Code,N\n{codes}", :list)
-  expect published("Total,All,36\nEast,21,20\n{codes}")
-    == published("East,21,20\n{codes}", :bare_list)
+  (below, above) = ("Area,Code,N\n{codes}\nTotal,All,16", "Total,All,36\nEast,21,20\n{codes}")
+  expect read_counts(below).layout is none and read_counts(above).layout is none
+  expect published(below, :list) == published("Area,Code,N\n{codes}", :list)
+  expect published(above, :bare_list) == published("East,21,20\n{codes}", :bare_list)
 }
 
 test "a total doesn't turn a table of one column into a list" {
-  expect published("District,Nurse,Total\nNorth,3,3\nNorth,20,20")
-    == published("District,Nurse\nNorth,3\nNorth,20")
+  totaled = "District,Nurse,Total\nNorth,3,3\nNorth,20,20"
+  expect read_counts(totaled).layout is none
+  expect published(totaled, :cross_table) == published("District,Nurse\nNorth,3\nNorth,20")
 }
 
 // Only a paste that's three cells wide can be read in more than one way.
 table Top        | text: Str {
-  missing        | ""
+  counts         | "west,23,8"
   people         | "Area,Code,People"
   total          | "Area,Code,Total"
   years          | "Area,2025,2026"
@@ -130,14 +132,14 @@ table Middle | text: Str {
 
 data Line { area: Area, middle: Middle, count: Few }
 
-fn guessed_layout(top: Top, lines: [Line]) -> Layout {
+fn layout_for(top: Top, lines: [Line]) -> Layout? {
   body = lines.map(line => "\n{line.area.name},{line.middle.text},{line.count}")
   read_counts("{top.text}{body.join("")}\nnorth,22,9").layout
 }
 
-test "lines of totals don't change the guess at the layout" (top: Top, lines: List<Line>) {
+test "lines of totals don't change the layout" (top: Top, lines: List<Line>) {
   plain = lines.filter(line => line.area != :upland_total and line.middle != :total)
-  expect guessed_layout(top, lines) == guessed_layout(top, plain)
+  expect layout_for(top, lines) == layout_for(top, plain)
 }
 
 test "a lone column's total changes nothing, on either side of it" (rows: List<(Area, Few?)>) {
@@ -148,11 +150,20 @@ test "a lone column's total changes nothing, on either side of it" (rows: List<(
     totaled += "\n{area.name},{cell},{count else 0}"
   }
 
-  expect published(totaled) == published(plain)
+  expect published(totaled, :cross_table) == published(plain)
+
+  // Unasked, it takes a count to show that it's a table, and no row's label may repeat.
+  areas = rows.filter(row => row.0 != :upland_total)
+  is_plain =
+    areas.any(row => row.1 is not none) and Set.of(areas.map(row => row.0)).size == areas.size
+  expect published(totaled) == if is_plain { published(plain) } else { none }
 }
 
-test "a table of nothing but totals is still a table, so that they can be brought back" {
-  expect read_counts("Area,Men,Women\nUpland total,21,7\nLowland total,8,9").layout == :cross_table
+test "a paste of nothing but totals gives no table, and can be read as one to bring them back" {
+  totals = "Area,Men,Women\nUpland total,21,7\nLowland total,8,9"
+  expect published(totals) is none
+  expect left_out_of(read_counts(totals, :cross_table).entries, Recipe {}, :rows)
+    == ["Upland total", "Lowland total"]
 }
 
 test "a line that can't be read still stops the table, though it's a total or only a total shows it" {
@@ -161,16 +172,16 @@ test "a line that can't be read still stops the table, though it's a total or on
 }
 
 test "a column that its totals add up isn't taken for codes, which would be printed" {
-  body = each(
-    "Men,3,20\nWomen,30,20\nUpland total,33,40\nMen,30,20\nWomen,6,7\nLowland total,36,27",
-    "North,3,20\nNorth,4,5\nUpland total,7,25\nTotal,7,25",
-    "North,,7\nEast,3,8\nTotal,3,15",
+  (body, layout) = each(
+    ("Men,3,20\nWomen,30,20\nUpland total,33,40\nMen,30,20\nWomen,6,7\nLowland total,36,27", none),
+    ("North,3,20\nNorth,4,5\nUpland total,7,25\nTotal,7,25", none),
+    ("North,,7\nEast,3,8\nTotal,3,15", some(Layout.cross_table)),
   )
-  expect read_counts("Group,Nurse,Miner\n{body}").layout == :cross_table
+  expect read_counts("Group,Nurse,Miner\n{body}").layout == layout
 }
 
 test "a total for each code doesn't turn one district's list into a table" {
-  expect read_counts("Area,Code,N\nNorth,21,7\nNorth,22,9\nTotal,21,7\nTotal,22,9").layout == :list
+  expect read_counts("Area,Code,N\nNorth,21,7\nNorth,22,9\nTotal,21,7\nTotal,22,9").layout is none
 }
 
 test "each label is either published or audited as left out" (lines: List<Line>, dropped: Area?) {

@@ -55,7 +55,11 @@ pub view CountsStep() {
   }
   if not work.text.is_blank() {
     <Arrangement/>
-    if work.reading.problems.is_empty() {
+    if work.reading.layout is none {
+      <p class="alert warning" role="alert">
+        "The middle column could be counts or codes, so choose how to read it. If it's counts, this is a whole table."
+      </p>
+    } else if work.reading.problems.is_empty() {
       <Receipt reading={work.reading}/>
       <MissingLabels/>
     } else {
@@ -111,7 +115,8 @@ view Arrangement() {
   <div class="layout">
     <label>
       "Read as"
-      <select value={work.reading.layout} on.change={work.set_layout(value)}>
+      <select value={work.reading.layout} on.change={if value is some(chosen) { work.set_layout(chosen) }}>
+        if work.reading.layout is none { <option value="" disabled>"Choose…"</option> }
         for layout in Layout.all { <option value={layout.name}>{layout.label}</option> }
       </select>
     </label>

@@ -62,7 +62,7 @@ view NoTable(obstacle: Obstacle) {
     if obstacle is :small_headings(headings) {
       <button on.click={work.confirm_labels(headings)}>"They're labels, so print them"</button>
     }
-    if obstacle is :no_counts | :unread_lines(_) | :small_headings(_) {
+    if obstacle is :no_counts | :unknown_layout | :unread_lines(_) | :small_headings(_) {
       <div class="layouts">
         <figure>
           <figcaption>"The page reads a list"</figcaption>
@@ -80,6 +80,7 @@ view NoTable(obstacle: Obstacle) {
 fn explain(obstacle: Obstacle) -> Text {
   match obstacle {
     :no_counts => "Paste your counts, and the table will appear here."
+    :unknown_layout => "Is this a list or a whole table? Say which with “Read as”, under Counts."
     :unread_lines(lines) => "{lines.with_noun("line", "lines")} can't be read, so no total would be exact. See the list under Counts."
     :all_left_out => "Every count has been left out. Bring a label back under Labels."
     :too_large(rows, columns) => "{rows} rows by {columns} columns is over this page's limit of {max_cells.with_commas()} cells. Merge some, or leave some out."
