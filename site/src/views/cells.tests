@@ -1,5 +1,5 @@
 import test_tabs { BrowserTab, becomes_true, css, role, wait }
-import ../helpers { open_with }
+import ../helpers { merge, open_with, published }
 
 with test_tabs
 
@@ -88,4 +88,32 @@ test "Tab reaches a cell and then leaves, however the table is scrolled and what
     tab.press("tab")
     expect tab.count(css(".cells :focus")) == 0
   }
+}
+
+// Scrolls sideways to the cell, if need be, and clicks its count with the pointer. That fails if
+// anything else is in the way.
+fn click_in_sight(tab: BrowserTab, row: Int, column: Int) {
+  cell = css("#cell-{row}-{column}")
+  (box, table) = (tab.bounding_box(cell), tab.bounding_box(css("#cells")))
+  tab.scroll_by(css("#cells"), box.x + box.width - (table.x + table.width - 20.0), 0.0)
+  wait(200ms)
+  tab.point_at(cell, box.width - 12.0, box.height / 2.0)
+  tab.pointer_down()
+  tab.pointer_up()
+  expect tab.attribute(cell, "aria-pressed") == "true"
+}
+
+test "a band of 14 districts leaves each cell in sight, and is named in full elsewhere" {
+  set_time_limit(120s)
+  names = List.filled_by(14, at => "District {at + 1}")
+  tab = open_with("District,Nurse,Miner\n{names.map(name => "{name},20,30\n").join("")}Isle,50,2")
+  merge(tab, names.map(name => name[..]))
+  tab.resize(each(1366, 360), 768)
+  for row in 0..3 {
+    for column in 0..3 { click_in_sight(tab, row, column) }
+  }
+
+  click_in_sight(tab, 0, 1)
+  expect tab.has_text(css(".inspector h2"), "{names.join(" + ")} / Miner")
+  expect published(tab)[1] == "{names.join(" + ")},x,x,700"
 }
