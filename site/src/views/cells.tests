@@ -90,12 +90,12 @@ test "Tab reaches a cell and then leaves, however the table is scrolled and what
   }
 }
 
-// Scrolls sideways to the cell, if need be, and clicks its count with the pointer. That fails if
-// anything else is in the way.
+// Scrolls to the cell, and clicks its count with the pointer. That fails if anything else is
+// in the way.
 fn click_in_sight(tab: BrowserTab, row: Int, column: Int) {
   cell = css("#cell-{row}-{column}")
   (box, table) = (tab.bounding_box(cell), tab.bounding_box(css("#cells")))
-  tab.scroll_by(css("#cells"), box.x + box.width - (table.x + table.width - 20.0), 0.0)
+  tab.scroll_by(css("#cells"), box.x + box.width - (table.x + table.width - 4.0), 0.0)
   wait(200ms)
   tab.point_at(cell, box.width - 12.0, box.height / 2.0)
   tab.pointer_down()
@@ -116,4 +116,35 @@ test "a band of 14 districts leaves each cell in sight, and is named in full els
   click_in_sight(tab, 0, 1)
   expect tab.has_text(css(".inspector h2"), "{names.join(" + ")} / Miner")
   expect published(tab)[1] == "{names.join(" + ")},x,x,700"
+}
+
+table Long | label: Str {
+  job      | "Business and administration associate professionals"
+  words    | "Upper Vale and the Isles "
+  one_word | "Llanfairpwllgwyngyll"
+}
+
+test "whatever the labels and the window, each cell can be clicked, and its reason names it" {
+  set_time_limit(180s)
+  long = Long.all[each(0..Long.all.size)]
+  name = long.label.repeat(if long == :job { 1 } else { 100 })
+  tab = open_with("{name}0,{name}1,{name}2\n{name}3,9999999999,2\n{name}4,9999999999,30")
+  (rows, columns) = (["{name}3", "{name}4", "Total"], ["{name}1", "{name}2", "Total"])
+  for width in [360, 640, 970, 1366] {
+    tab.resize(width, 700)
+    for row in 0..3 {
+      for column in 0..3 {
+        click_in_sight(tab, row, column)
+        expect tab.has_text(css(".inspector h2"), "{rows[row]} / {columns[column]}")
+        expect not tab.overflows_horizontally(css(".inspector"))
+
+        // Neither the labels nor the reason cover any of the chosen cell.
+        cell = css("#cell-{row}-{column}")
+        box = tab.bounding_box(cell)
+        for x in [4.0, box.width - 4.0] { tab.point_at(cell, x, box.height / 2.0) }
+      }
+    }
+
+    expect not tab.overflows_horizontally(css("html"))
+  }
 }
