@@ -1,5 +1,7 @@
 .cells {
   --background: var(--card);
+  --label-width: 40cqw;
+  container-type: inline-size;
   flex: 0 1 auto;
   min-height: 6rem;
   max-height: 75dvh;
@@ -14,6 +16,9 @@
 .cells :global(table) { table-layout: auto !important; width: 100% !important; min-width: 0 !important }
 .cells :global(:is(col, th)) { width: auto !important; min-width: 0 !important }
 .cells :global(thead th) { padding-inline: 0.35rem; color: var(--foreground); font-weight: 600 }
+
+/* The row labels stay put, so they have to leave room for a column. A cell's reason has them whole. */
+.cells :global(th) { max-width: var(--label-width); overflow: hidden; text-overflow: ellipsis }
 
 .cells :is(td, th) { height: 2rem; padding: 0 0.35rem; border-bottom: 1px solid var(--border) }
 .cells th { color: var(--foreground); white-space: nowrap }
@@ -36,7 +41,7 @@
   text-align: right;
   white-space: nowrap;
   outline-offset: -2px;
-  scroll-margin: 3rem 0 0 9rem;
+  scroll-margin: 3rem 0 0 var(--label-width);
 }
 
 .cells button[aria-pressed=true] { outline: 2px solid var(--ring) }

@@ -57,7 +57,7 @@ pub view Cells(table: Protected, selected: Spot?, on.choose: Spot) {
   >
     view row(_, row) {
       <tr class.total={row.record.is_total} class.subtotal={row.record.is_subtotal}>
-        <th scope="row">{row.record.name}</th>
+        <th scope="row" title={row.record.name}>{row.record.name}</th>
         for column in 0..@across.size() {
           spot = Spot { row: row.record.at, column }
           if not table.grid.has(spot) { continue }

@@ -95,7 +95,13 @@ test "Tab reaches a cell and then leaves, however the table is scrolled and what
 fn click_in_sight(tab: BrowserTab, row: Int, column: Int) {
   cell = css("#cell-{row}-{column}")
   (box, table) = (tab.bounding_box(cell), tab.bounding_box(css("#cells")))
-  tab.scroll_by(css("#cells"), box.x + box.width - (table.x + table.width - 4.0), 0.0)
+  across = box.x + box.width - (table.x + table.width - 20.0)
+  down = box.y + box.height - (table.y + table.height - 20.0)
+  tab.scroll_by(css("#cells"), across, 0.0)
+  if tab.bounding_box(css("#cells table")).height > table.height {
+    tab.scroll_by(css("#cells"), 0.0, down)
+  }
+
   wait(200ms)
   tab.point_at(cell, box.width - 12.0, box.height / 2.0)
   tab.pointer_down()

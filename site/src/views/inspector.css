@@ -9,6 +9,10 @@
   border-radius: var(--radius);
   background: var(--card);
   box-shadow: 0 2px 12px rgb(0 0 0 / 0.08);
+
+  /* Long labels would otherwise cover the table, or push it out of sight. */
+  max-height: 50dvh;
+  overflow-y: auto;
 }
 
 .is-small { --tone: var(--small) }
@@ -38,7 +42,15 @@ dt { color: var(--muted-foreground); font-weight: 400 }
 
 .leak button { background: var(--card) }
 
+/* This is the room that a chosen cell leaves below it. */
+@media (max-width: 60rem) {
+  .inspector { max-height: min(21rem, 50dvh) }
+}
+
+/* A long count goes above the reason, which it would leave no room for. */
 @media (max-width: 40rem) {
-  .inspector { gap: 0.5rem; padding-left: 0.5rem }
+  .inspector { position: relative; display: flex; flex-wrap: wrap; gap: 0.5rem; padding-inline: 0.5rem 2.4rem }
+  .inspector > button { position: absolute; right: 0.5rem }
+  .about { flex: 1 1 9rem }
   dl { grid-template-columns: 1fr }
 }

@@ -40,7 +40,7 @@ pub view Review(table: Protected) {
   <Cells table={table} selected={@selected} on.choose={choose(value)}/>
   <div class="dock" aria-live="polite">
     if @selected is some(spot) {
-      <Inspector table={table} spot={spot} on.close={@chosen = none}/>
+      <Inspector key={spot} table={table} spot={spot} on.close={@chosen = none}/>
     } else {
       <Hint/>
     }
