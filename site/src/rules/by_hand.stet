@@ -85,9 +85,8 @@ pub fn release(edit recipe: Recipe, entries: [Entry], wish: Wish, place: Place) 
 
   rows = Set.of(spellings_in(recipe, entries, :rows, place.down()))
   columns = Set.of(spellings_in(recipe, entries, :columns, place.across()))
-  others = recipe.cells(wish).filter(
-    spelled => not (rows.has(spelled.down()) and columns.has(spelled.across()))
-  )
+  others = recipe.cells(wish)
+    .filter(spelled => not (rows.has(spelled.down()) and columns.has(spelled.across())))
   recipe.cells(wish) = others
 }
 

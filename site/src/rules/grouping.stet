@@ -5,7 +5,8 @@ import json { Json }
 import unicode
 import ./axis { Groups }
 import ./meaning {
-  category_for, group_for, is_grouped, is_left_out, is_mapped_to, is_member, label_for, last_label_in, waits_for,
+  category_for, group_for, is_grouped, is_left_out, is_mapped_to, is_member, label_for,
+  last_label_in, waits_for,
 }
 
 pub type Fate = counts_as(Text) | left_out
@@ -124,9 +125,8 @@ fn Grouping.set_aside_in(self, bands: Set<Text>) -> List<Text> {
     result.has(spelling) == (@bands_set_aside.get(spelling) is some(seat) and bands.has(seat.band))
   }
 
-  @bands_set_aside.keys().filter(
-    spelling => @bands_set_aside.get(spelling) is some(seat) and bands.has(seat.band)
-  )
+  @bands_set_aside.keys()
+    .filter(spelling => @bands_set_aside.get(spelling) is some(seat) and bands.has(seat.band))
 }
 
 pub fn Grouping.count_as(edit self, spellings: [Text], label: Str) {
@@ -146,7 +146,7 @@ pub fn Grouping.leave_out(edit self, spellings: [Text]) {
 }
 
 // Gives `heir` the band and the group of `label`, or none, whatever that name once had.
-pub fn Grouping.pass_on(edit self, label: Str, heir: Str) {
+fn Grouping.pass_on(edit self, label: Str, heir: Str) {
   claim @bands.get(heir) == old @band_of(label) and @groups.get(heir) == (old @groups).get(label)
   claim changes_only_labels(old self, self, [heir])
 
@@ -187,13 +187,16 @@ pub fn Grouping.reserve(edit self, label: Str, spellings: [Text]) {
   }
 }
 
-// Another label is about to take the name of a spelling that's left out or mapped away.
-pub fn Grouping.make_way(edit self, spelling: Str) {
-  claim changes_only_labels(old self, self, [])
+// Passes a label's band and group on to its new name. A spelling that's left out or mapped away may
+// have had its own under that name.
+pub fn Grouping.rename(edit self, label: Str, name: Str) {
+  claim @bands.get(name) == old @band_of(label) and @groups.get(name) == (old @groups).get(label)
+  claim changes_only_labels(old self, self, [name])
 
-  seat = if @bands.has(spelling) { @seat_of(spelling) } else { none }
-  group = @groups.get(spelling)
-  if seat is not none or group is not none { @set_aside(spelling, seat, group) }
+  seat = if @bands.has(name) { @seat_of(name) } else { none }
+  group = @groups.get(name)
+  @pass_on(label, name)
+  if seat is not none or group is not none { @set_aside(name, seat, group) }
 }
 
 pub fn Grouping.set_aside(edit self, spelling: Str, take seat: Seat?, take group: Text?) {

@@ -113,19 +113,14 @@ pub fn relabel(edit recipe: Recipe, entries: [Entry], side: Side, label: Str, na
   is_new = not is_here and not labels_relied_on(recipe, side).has(name)
   edit grouping = recipe.grouping(side)
   if is_new and is_taken(grouping, label, name) { return false }
-  if spellings.has(name) {
-    grouping.set_aside(name, none, none)
-  } else if is_new {
-    grouping.make_way(name)
-  }
-
-  if is_new { grouping.pass_on(label, name) }
-
-  // A label that was only renamed has its band and its group under the name that it's losing.
-  if not is_new and spellings is [only] and only != label and only != name {
+  if is_new {
+    grouping.rename(label, name)
+  } else if spellings is [only] and only != label and only != name {
+    // It was only renamed, so its band and its group are under the name that it's losing.
     grouping.reserve(label, spellings)
   }
 
+  if spellings.has(name) { grouping.set_aside(name, none, none) }
   if label != name and not spellings.has(label) { grouping.take_out(label) }
 
   // A missing label's own spelling is recorded, or unmapping would take this for a new name.
@@ -198,15 +193,19 @@ fn is_taken(grouping: Grouping, label: Str, name: Str) -> Bool {
   grouping.band_names().any(band => band != own and unicode.name_key(band) == key)
 }
 
-// A recipe also knows spellings from other periods' counts. A name in a band is one, unless a label
-// may have got it by renaming.
+// A recipe also knows spellings from other periods' counts.
 pub spec fn is_known(recipe: Recipe, entries: [Entry], side: Side, spelling: Text) -> Bool {
-  grouping = recipe.grouping(side)
   is_pasted(entries, side, spelling)
-    or grouping.fates.has(spelling)
-    or grouping.own_spellings.has(spelling)
-    or (grouping.bands.has(spelling) and not is_mapped_to(grouping, spelling))
+    or is_recorded(recipe.grouping(side), spelling)
     or any place in recipe.by_hand + recipe.kept { side.spelling_at(place) == spelling }
+}
+
+// A name in a band is a spelling, unless a label may have got it by renaming.
+spec fn is_recorded(grouping: Grouping, spelling: Text) -> Bool {
+  grouping.fates.has(spelling)
+    or grouping.own_spellings.has(spelling)
+    or grouping.bands_set_aside.has(spelling)
+    or (grouping.bands.has(spelling) and not is_mapped_to(grouping, spelling))
 }
 
 pub fn known_spellings(recipe: Recipe, entries: [Entry], side: Side) -> List<Text> {
@@ -214,16 +213,24 @@ pub fn known_spellings(recipe: Recipe, entries: [Entry], side: Side) -> List<Tex
     result.has(spelling) == is_known(recipe, entries, side, spelling)
   }
 
-  grouping = recipe.grouping(side)
+  recorded = recorded_spellings(recipe.grouping(side))
+  tally.distinct(spellings_of(entries, side) + recorded + spellings_by_hand(recipe, side))
+}
+
+fn recorded_spellings(grouping: Grouping) -> List<Text> {
+  claim every spelling: Text { result.has(spelling) == is_recorded(grouping, spelling) }
+
+  // So a choice about a band reaches each of its labels, whatever the counts have.
+  claim every label, _ in grouping.bands {
+    result.has(label) or any spelling, fate in grouping.fates {
+      result.has(spelling) and fate == Fate.counts_as(label)
+    }
+  }
+
   mapped_to = grouping.labels_mapped_to()
-  in_bands = grouping.bands.keys().filter(name => not mapped_to.has(name))
-  tally.distinct(
-    spellings_of(entries, side)
-      + grouping.fates.keys()
-      + grouping.own_spellings.keys()
-      + in_bands
-      + spellings_by_hand(recipe, side)
-  )
+  in_bands =
+    grouping.bands.keys().filter(name => not mapped_to.has(name)) + grouping.bands_set_aside.keys()
+  grouping.fates.keys() + grouping.own_spellings.keys() + in_bands
 }
 
 // Later counts may have only a label's other spellings, and its own name would then pass for one
@@ -250,6 +257,13 @@ pub fn note_own_spellings(edit recipe: Recipe, entries: [Entry]) {
 }
 
 fn own_spellings_of(grouping: Grouping, entries: [Entry], side: Side) -> Set<Text> {
+  claim every name: Text {
+    result.has(name)
+      == (is_mapped_to(grouping, name)
+        and is_spelling_of(grouping, name, name)
+        and (is_pasted(entries, side, name) or grouping.own_spellings.has(name)))
+  }
+
   mapped_to = grouping.labels_mapped_to()
   if mapped_to.is_empty() { return Set() }
   seen = grouping.own_spellings.keys() + spellings_of(entries, side)

@@ -115,7 +115,10 @@ view Arrangement() {
   <div class="layout">
     <label>
       "Read as"
-      <select value={work.reading.layout} on.change={if value is some(chosen) { work.set_layout(chosen) }}>
+      <select
+        value={work.reading.layout}
+        on.change={if value is some(chosen) { work.set_layout(chosen) }}
+      >
         if work.reading.layout is none { <option value="" disabled>"Choose…"</option> }
         for layout in Layout.all { <option value={layout.name}>{layout.label}</option> }
       </select>

@@ -23,7 +23,13 @@ pub view ExportStep() {
     <Ungrouped side={:columns} axis={outcome.published.columns}/>
     <label>
       "Title of the table"
-      <input placeholder={work.title} value={work.typed_title} on.input={work.type_title(value)} on.keydown={undo_keys.press_in_field(event)} on.beforeinput={undo_keys.before_input(event)}/>
+      <input
+        placeholder={work.title}
+        value={work.typed_title}
+        on.input={work.type_title(value)}
+        on.keydown={undo_keys.press_in_field(event)}
+        on.beforeinput={undo_keys.before_input(event)}
+      />
     </label>
     <ForPublication table={outcome.published}/>
     <ForTheRecord outcome={outcome}/>
