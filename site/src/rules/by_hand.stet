@@ -54,7 +54,7 @@ fn with_spellings(chosen: [Place], recipe: Recipe, entries: [Entry], place: Plac
 
   rows = spellings_in(recipe, entries, :rows, place.down())
   columns = spellings_in(recipe, entries, :columns, place.across())
-  var places = chosen.list()
+  var places = Set.of(chosen)
   for r, row in rows {
     invariant every other: Place {
       places.has(other)
@@ -68,12 +68,11 @@ fn with_spellings(chosen: [Place], recipe: Recipe, entries: [Entry], place: Plac
           == (before.has(other) or (other.down() == row and columns[..c].has(other.across())))
       }
 
-      spelled = Place(row, column)
-      if not places.has(spelled) { places.push(spelled) }
+      _ = places.add(Place(row, column))
     }
   }
 
-  places
+  places.into_list()
 }
 
 pub fn release(edit recipe: Recipe, entries: [Entry], wish: Wish, place: Place) {
@@ -83,6 +82,7 @@ pub fn release(edit recipe: Recipe, entries: [Entry], wish: Wish, place: Place) 
       == ((old recipe).cells(wish).has(spelled) and not reaches(old recipe, spelled, place))
   }
 
+  if recipe.cells(wish).is_empty() { return }
   rows = Set.of(spellings_in(recipe, entries, :rows, place.down()))
   columns = Set.of(spellings_in(recipe, entries, :columns, place.across()))
   others = recipe.cells(wish)
