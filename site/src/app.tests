@@ -1,5 +1,5 @@
 import test_tabs { css, open_tab }
-import ./helpers { open_with, rows, survey }
+import ./helpers { hide, leave_out, open_with, rows, survey, swap }
 
 with test_tabs
 
@@ -134,14 +134,10 @@ test "the chosen cell is followed when it moves, and let go when it goes" {
 
 test "swapping rows and columns keeps every choice" {
   tab = open_with(survey)
-  for button in ["East / Nurse: 80", "Hide this cell", "Labels", "Change South", "Leave it out"] {
-    tab.click(button)
-  }
-
-  for button in ["Threshold", "Column totals", "Counts", "Swap rows and columns"] {
-    tab.click(button)
-  }
-
+  hide(tab, ["East / Nurse"])
+  leave_out(tab, "South")
+  for button in ["Threshold", "Column totals"] { tab.click(button) }
+  swap(tab)
   expect rows(tab) == [
     ",North,East",
     "Miner,Too small,Cover",

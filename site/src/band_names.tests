@@ -1,29 +1,17 @@
 // A name that the page suggested for a band follows the band's labels, and a typed one doesn't.
-import test_tabs { BrowserTab, css, role }
-import ./helpers { categories, count_as, districts, leave_out, merge, open_with }
+import test_tabs { BrowserTab }
+import ./helpers {
+  bring_back, categories, count_as, leave_out, merge, open_recipe, open_with, reopen,
+  three_districts, unmap,
+}
 
 with test_tabs
 
 const ages = "Age,Nurse\n20-24,10\n25-29,40\n30-34,55\n35-39,70"
 
 fn open_with_band() -> BrowserTab {
-  tab = open_with(districts)
+  tab = open_with(three_districts)
   merge(tab, ["North", "East"])
-  tab
-}
-
-fn open_recipe(tab: BrowserTab, recipe: [u8]) {
-  tab.add_file("recipe.json", "application/json", recipe)
-  tab.click("Export")
-  tab.type(css("input[type=file]"), "recipe.json")
-  tab.click("Labels")
-}
-
-// Saves the recipe, and opens it on these counts in a fresh page.
-fn reopen(first: BrowserTab, counts: Str) -> BrowserTab {
-  for button in ["Export", "Save the recipe"] { first.click(button) }
-  tab = open_with(counts)
-  open_recipe(tab, first.downloads()[0].body)
   tab
 }
 
@@ -31,7 +19,7 @@ test "a suggested name follows a label that's left out, brought back, renamed an
   tab = open_with_band()
   leave_out(tab, "East")
   expect categories(tab) == ["North,10,20,30", "South,50,60,110"]
-  tab.click("Bring back East")
+  bring_back(tab, "East")
   expect categories(tab) == ["North + East,50,50,100", "South,50,60,110"]
   count_as(tab, "East", "Moor")
   expect categories(tab) == ["North + Moor,50,50,100", "South,50,60,110"]
@@ -48,9 +36,9 @@ test "a renamed label keeps its place, and comes back to its band under its past
   if each(false, true) {
     leave_out(tab, "Moor")
     expect categories(tab)[0] == "East,40,30,70"
-    tab.click("Bring back North")
+    bring_back(tab, "North")
   } else {
-    tab.click("Unmap North")
+    unmap(tab, "North")
   }
 
   expect categories(tab) == ["North + East,50,50,100", "South,50,60,110"]
@@ -63,7 +51,7 @@ test "a range follows its labels, even from a saved recipe" {
   tab = reopen(first, ages)
   leave_out(tab, "25-29")
   expect categories(tab)[0] == "20-24 + 30-34,65,65"
-  tab.click("Bring back 25-29")
+  bring_back(tab, "25-29")
   leave_out(tab, "30-34")
   expect categories(tab)[0] == "20 to 29,50,50"
   leave_out(tab, "25-29")
@@ -81,7 +69,7 @@ test "a saved recipe keeps the order of a band's labels, even if they're numbers
 
 test "a typed name never changes, even if it's what the page suggested" {
   name = each("Upland", "North + East")
-  tab = open_with(districts)
+  tab = open_with(three_districts)
   merge(tab, ["North", "East"], name)
   leave_out(tab, "East")
   expect categories(tab)[0] == "{name},10,20,30"
@@ -89,20 +77,20 @@ test "a typed name never changes, even if it's what the page suggested" {
 
 test "a name in an older recipe counts as typed" {
   older = `{"table_recipe":{"is_swapped":false,"rows":{"fates":{},"bands":{"North":"North + East","East":"North + East"}},"columns":{"fates":{},"bands":{}},"threshold":5,"totals":{"of_rows":true,"of_columns":true},"by_hand":[]}}`
-  tab = open_with(districts)
-  open_recipe(tab, older.bytes)
+  tab = open_with(three_districts)
+  open_recipe(tab, older)
   expect categories(tab)[0] == "North + East,50,50,100"
   leave_out(tab, "East")
   expect categories(tab)[0] == "North + East,10,20,30"
 }
 
 test "a wider band is named for its labels, and not for the bands that it was made from" {
-  tab = open_with(districts)
+  tab = open_with(three_districts)
   merge(tab, ["East", "South"], "East + South")
   leave_out(tab, "South")
   merge(tab, ["North", "East + South"])
   expect categories(tab) == ["North + East,50,50,100"]
-  tab.click("Bring back South")
+  bring_back(tab, "South")
   expect categories(tab) == ["North + East + South,100,110,210"]
 }
 

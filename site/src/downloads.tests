@@ -1,7 +1,7 @@
 import codec
 import sha256
-import test_tabs { css, role }
-import ./helpers { open_with, survey }
+import test_tabs { css }
+import ./helpers { merge, open_with, survey }
 
 with test_tabs
 
@@ -9,12 +9,8 @@ test "the audit sheet records each change and each hidden count, and names its t
   tab = open_with("{survey}\neast,1,1,1\nWest,20,20,20\nTotal,101,211,150")
   tab.click("Next: Labels")
   tab.click("Map east to East")
-  tab.click("Bands")
-  for name in ["East", "West"] { tab.click(role(:checkbox, name)) }
-  for button in ["Merge these 2", "Export", "Download CSV", "Download audit sheet"] {
-    tab.click(button)
-  }
-
+  merge(tab, ["East", "West"])
+  for button in ["Export", "Download CSV", "Download audit sheet"] { tab.click(button) }
   [table, sheet] = tab.downloads() else panic("there should be two files")
   expect sheet.name == "PRIVATE-audit-sheet.csv"
   lines = sheet.text().lines().map(line => "{line}")

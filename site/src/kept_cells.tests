@@ -1,8 +1,9 @@
 // Keeping a cell visible, from the page's buttons to the published table.
 import test_tabs { BrowserTab, css, role }
 import ./helpers {
-  audit_lines, count_as, five_districts, group, keep, merge, open_with, open_with_regions,
-  paste_over, published, rows, survey,
+  audit_lines, count_as, five_districts, forget, group, hide, keep, merge, open_with,
+  open_with_regions, paste_over, published, rename_group, reopen, rows, split_band, survey, swap,
+  use_threshold,
 }
 
 with test_tabs
@@ -78,9 +79,7 @@ test "a kept cell can cost subtotals, and a kept subtotal follows its group" {
     == ["North,x,x,12", "Upland total,x,x,82", "Isle,x,x,40"]
   tab.click("Stop keeping")
   keep(tab, ["Upland total / Miner"])
-  tab.click("Rename Upland")
-  tab.type("New name", "Highland")
-  tab.click("Save")
+  rename_group(tab, "Upland", "Highland")
   expect marked(tab) == ["Highland total / Miner: 32, kept visible"]
 
   // Another group that later has its name doesn't inherit the choice.
@@ -91,10 +90,8 @@ test "a kept cell can cost subtotals, and a kept subtotal follows its group" {
 
 test "kept cells follow a new name, and Swap" {
   tab = open_with_three_kept()
-  tab.click("Next: Labels")
   count_as(tab, "South", "Vale")
-  tab.click(role(:tab, "Counts"))
-  tab.click("Swap rows and columns")
+  swap(tab)
   expect published(tab)[1..] == [
     "Miner,x,x,8,80",
     "Nurse,x,x,60,190",
@@ -109,15 +106,9 @@ test "kept cells follow a new name, and Swap" {
 }
 
 test "a recipe keeps the same cells next period, once a missing label is mapped to" {
-  first = open_with_three_kept()
-  for button in ["Export", "Save the recipe"] { first.click(button) }
-  tab = open_with(survey.replace("South,8,60,30", "SOUTH,8,60,35"))
-  tab.add_file("recipe.json", "application/json", first.downloads()[0].body)
-  tab.click("Export")
-  tab.type(css("input[type=file]"), "recipe.json")
+  tab = reopen(open_with_three_kept(), survey.replace("South,8,60,30", "SOUTH,8,60,35"))
   expect tab.texts(css(".missing li p"))
     == ["South is missing, and has 2 cells kept visible: South / Fisher, South / Miner."]
-  tab.click("Labels")
   count_as(tab, "SOUTH", "South")
   expect published(tab)[1..]
     == ["North,x,x,9,61", "East,x,x,90,240", "South,8,60,35,103", "Total,80,190,134,404"]
@@ -126,7 +117,7 @@ test "a recipe keeps the same cells next period, once a missing label is mapped 
 test "forgetting a missing label ends the keeping of its cells, and of no others" {
   tab = open_with_three_kept()
   paste_over(tab, survey.replace("South", "SOUTH"))
-  tab.click("Forget South")
+  forget(tab, "South")
   paste_over(tab, survey)
   expect marked(tab) == ["North / Fisher: 9, kept visible"]
 }
@@ -152,7 +143,7 @@ test "a kept cell follows a merge and a split" {
   merge(tab, ["East", "South"])
   expect published(tab)[1..] == ["North,x,x,9,61", "East + South,x,x,120,338", around_three[4]]
   expect marked(tab) == ["East + South / Fisher: 120, kept visible"]
-  for button in ["Bands", "Split East + South"] { tab.click(button) }
+  split_band(tab, "East + South")
   expect marked(tab) == ["South / Fisher: 30, kept visible"]
 }
 
@@ -190,10 +181,10 @@ fn expect_overruled(tab: BrowserTab, line: Str, why: Str) {
 test "a kept cell is hidden while it's small, and the choice outlasts the threshold" {
   tab = open_with(survey)
   keep(tab, ["North / Fisher"])
-  for button in ["Threshold", "Use a threshold of 10"] { tab.click(button) }
+  use_threshold(tab, 10)
   expect marked(tab) == ["North / Fisher: Too small, though kept"]
   expect_overruled(tab, "North|Fisher|9", "it has to be hidden. Its count is below 10")
-  for button in ["Threshold", "Use a threshold of 5"] { tab.click(button) }
+  use_threshold(tab, 5)
   expect marked(tab) == ["North / Fisher: 9, kept visible"]
 }
 
@@ -202,7 +193,6 @@ test "a kept cell is hidden while it's the only cover, and the choice outlasts t
   keep(tab, ["North / Nurse", "North / Total"])
   expect published(tab)[1] == "North,50,x,x"
   expect_overruled(tab, "North|Total|52", "any cover needs it or a cell that you kept earlier.")
-  tab.click(role(:tab, "Counts"))
   paste_over(tab, "District,Nurse,Miner,Cook\nNorth,50,2,7\nSouth,60,30,9")
   expect published(tab)[1] == "North,50,x,x,59"
   expect marked(tab) == ["North / Nurse: 50, kept visible", "North / Total: 59, kept visible"]
@@ -211,11 +201,11 @@ test "a kept cell is hidden while it's the only cover, and the choice outlasts t
 test "a kept cell that's merged with one hidden by hand is hidden, until they're split" {
   tab = open_with(survey)
   keep(tab, ["South / Fisher"])
-  for button in ["East / Fisher: 90", "Hide this cell"] { tab.click(button) }
+  hide(tab, ["East / Fisher"])
   merge(tab, ["East", "South"])
   expect marked(tab) == ["East + South / Fisher: Hidden by hand, though kept"]
   expect_overruled(tab, "East + South|Fisher|120", "it also counts a cell that you hid by hand")
-  for button in ["Bands", "Split East + South"] { tab.click(button) }
+  split_band(tab, "East + South")
   expect marked(tab) == ["South / Fisher: 30, kept visible"]
   expect tab.is_visible("East / Fisher: Hidden by hand")
 }

@@ -1,7 +1,7 @@
 // The proofs hold for whatever recipe the page hands over. These check that it's the one that was
 // chosen, since a lost choice would quietly print more.
-import test_tabs { BrowserTab, css, role }
-import ./helpers { open_with, rows }
+import test_tabs { BrowserTab }
+import ./helpers { go_to, hide, open_counts_file, open_with, published, reopen, use_threshold }
 
 with test_tabs
 
@@ -18,17 +18,10 @@ const expected: List<Text> = [
 
 fn open_with_choices() -> BrowserTab {
   tab = open_with(counts)
-  for button in ["East / Cook: 90", "Hide this cell", "Threshold", "Use a threshold of 20"] {
-    tab.click(button)
-  }
-
-  tab.click(role(:tab, "Counts"))
+  hide(tab, ["East / Cook"])
+  use_threshold(tab, 20)
+  go_to(tab, "Counts")
   tab
-}
-
-fn published(tab: BrowserTab) -> List<Text> {
-  tab.click(role(:tab, "Export"))
-  rows(tab, ".paper")
 }
 
 test "a cell that's hidden by hand stays hidden at a higher threshold" {
@@ -43,17 +36,10 @@ test "the choices stay when the counts are typed again" {
 
 test "the choices stay when a file of counts is opened" {
   tab = open_with_choices()
-  tab.add_file("next.csv", "text/csv", counts.replace("South", "West").bytes)
-  tab.drop_files("Raw counts", ["next.csv"])
+  open_counts_file(tab, counts.replace("South", "West"))
   expect published(tab) == expected.map(row => row.replace("South", "West"))
 }
 
 test "a saved recipe hides the same cell by hand" {
-  first = open_with_choices()
-  for button in ["Export", "Save the recipe"] { first.click(button) }
-  tab = open_with(counts)
-  tab.add_file("recipe.json", "application/json", first.downloads()[0].body)
-  tab.click("Export")
-  tab.type(css("input[type=file]"), "recipe.json")
-  expect published(tab) == expected
+  expect published(reopen(open_with_choices(), counts)) == expected
 }

@@ -1,6 +1,6 @@
 // A paste of three columns could be a list or a whole table, so the page asks unless it's plain.
-import test_tabs { BrowserTab, css, role }
-import ./helpers { four_districts, open_with, paste_over, published, rows }
+import test_tabs { BrowserTab, css }
+import ./helpers { four_districts, go_to, open_with, paste_over, published, rows }
 
 with test_tabs
 
@@ -22,9 +22,9 @@ test "a paste that could be read either way gives no table and nothing to export
   ] {
     paste_over(tab, counts)
     expect is_asking(tab) and tab.value("Read as") == "" and tab.count(css(".receipt")) == 0
-    tab.click(role(:tab, "Export"))
+    go_to(tab, "Export")
     expect rows(tab, ".paper") == [] and tab.is_visible("There's no table to export yet.")
-    tab.click(role(:tab, "Counts"))
+    go_to(tab, "Counts")
   }
 }
 

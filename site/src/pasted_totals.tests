@@ -1,6 +1,6 @@
 // What the page does with totals and subtotals that are pasted among the counts.
-import test_tabs { BrowserTab, css, role }
-import ./helpers { open_with }
+import test_tabs { css }
+import ./helpers { bring_back, count_as, download, downloaded_table, open_with, tick }
 
 with test_tabs
 
@@ -14,22 +14,9 @@ const regions = """
   Lowland total,36,27,15
   """
 
-fn download(tab: BrowserTab, button: Str) -> List<Text> {
-  tab.click(role(:tab, "Export"))
-  tab.click(button)
-  file = tab.downloads().last() else panic("there should be a file")
-  file.text().lines().map(line => "{line}")
-}
-
-// The published file, without its title and its footnote.
-fn published(tab: BrowserTab) -> List<Text> {
-  lines = download(tab, "Download CSV")
-  lines[1..lines.size - 1]
-}
-
 test "subtotal rows change nothing in the published file, and the page names them" {
   tab = open_with(regions)
-  expect published(tab) == [
+  expect downloaded_table(tab) == [
     "District,Nurse,Miner,Cook,Total",
     "North,x,x,9,32",
     "East,30,20,9,59",
@@ -45,8 +32,8 @@ test "subtotal rows change nothing in the published file, and the page names the
 }
 
 test "the audit sheet accounts for subtotals" {
-  lines = download(open_with(regions), "Download audit sheet")
-  expect lines.filter(line => line.starts_with("Sum ") or line.contains("Left out")) == [
+  sheet = download(open_with(regions), "Download audit sheet")
+  expect sheet.lines().filter(line => line.starts_with("Sum ") or line.contains("Left out")) == [
     "Sum pasted,338",
     "Sum left out,169",
     "Sum in the table,169",
@@ -57,18 +44,17 @@ test "the audit sheet accounts for subtotals" {
 
 test "a subtotal can be brought back, and that can be undone" {
   tab = open_with(regions)
-  tab.click("Next: Labels")
-  tab.click("Bring back Upland total")
-  expect published(tab).last() == "Total,102,107,51,260"
+  bring_back(tab, "Upland total")
+  expect downloaded_table(tab).last() == "Total,102,107,51,260"
   tab.click("Undo")
-  expect published(tab).last() == "Total,69,67,33,169"
+  expect downloaded_table(tab).last() == "Total,69,67,33,169"
 }
 
 test "a subtotal column isn't published" {
   tab = open_with(
     "District,Nurse,Doctor,Health (SUBTOTAL),Miner\nNorth,10,20,30,40\nSouth,50,60,110,70"
   )
-  expect published(tab) == [
+  expect downloaded_table(tab) == [
     "District,Nurse,Doctor,Miner,Total",
     "North,10,20,40,70",
     "South,50,60,70,180",
@@ -80,7 +66,7 @@ test "a list's subtotal is left out, and names that only look like totals are ke
   tab = open_with(
     "District,Job,People\nTotalton,Nurse,12\nAll Saints,Nurse,20\nTotal: Upland,Nurse,32"
   )
-  expect published(tab)[1..] == ["Totalton,12,12", "All Saints,20,20", "Total,32,32"]
+  expect downloaded_table(tab)[1..] == ["Totalton,12,12", "All Saints,20,20", "Total,32,32"]
   tab.click("Counts")
   expect tab.is_visible("Left out of the table: Total: Upland. See Labels.")
 }
@@ -88,29 +74,26 @@ test "a list's subtotal is left out, and names that only look like totals are ke
 test "a band can't be named as a subtotal" {
   tab = open_with(regions)
   tab.click("Bands")
-  for name in ["North", "East"] { tab.click(role(:checkbox, name)) }
+  tick(tab, ["North", "East"])
   tab.type("Name of the band", "Hill total")
   expect tab.is_disabled("Merge these 2")
   expect tab.is_visible("Readers would take “Hill total” for a total.")
   tab.type("Name of the band", "Hill")
   tab.click("Merge these 2")
-  expect published(tab)[1..]
+  expect downloaded_table(tab)[1..]
     == ["Hill,33,40,18,91", "South,30,20,7,57", "West,6,7,8,21", "Total,69,67,33,169"]
 }
 
 test "a label can't be renamed as a subtotal" {
   tab = open_with(regions)
-  tab.click("Next: Labels")
-  tab.click("Change North")
-  tab.type("Count it as", "Hill total")
-  tab.press("enter")
+  count_as(tab, "North", "Hill total")
   expect tab.is_visible("Readers would take “Hill total” for a total.")
 }
 
 test "a subtotal under another name is a category, as the Counts step says" {
   tab = open_with(regions.replace("Upland total", "Upland"))
   expect tab.has_text(css(".step"), "plain “Upland”, counts as a category unless you leave it out.")
-  expect published(tab).last() == "Total,102,107,51,260"
+  expect downloaded_table(tab).last() == "Total,102,107,51,260"
 }
 
 test "a label whose only counts are under a total is named too" {
@@ -119,11 +102,11 @@ test "a label whose only counts are under a total is named too" {
     "Left out of the table: Total quality. See Labels.",
     "Also left out, with no other counts: West.",
   ]
-  expect published(tab)[1..] == ["North,12,12", "Total,12,12"]
-  expect download(tab, "Download audit sheet").filter(line => line.contains("Left out"))
+  expect downloaded_table(tab)[1..] == ["North,12,12", "Total,12,12"]
+  expect download(tab, "Download audit sheet").lines().filter(line => line.contains("Left out"))
     == ["Rows,West,Left out with all its counts", "Columns,Total quality,Left out"]
 
   for button in ["Labels", "Job", "Bring back Total quality", "Counts"] { tab.click(button) }
   expect tab.texts(css(".receipt .alert")) == []
-  expect published(tab).has("West,0,40,40")
+  expect downloaded_table(tab).has("West,0,40,40")
 }

@@ -1,6 +1,9 @@
 // What the page does with a heading that may be a small count.
-import test_tabs { BrowserTab, css, role }
-import ./helpers { audit_lines, count_as, districts, open_with, paste_over, rows }
+import test_tabs { BrowserTab, css }
+import ./helpers {
+  audit_lines, count_as, go_to, open_counts_file, open_with, paste_over, rows, swap,
+  three_districts, use_threshold,
+}
 
 with test_tabs
 
@@ -17,10 +20,10 @@ fn open_as_list(counts: Str) -> BrowserTab {
 test "nothing is published while small counts would be headings" {
   tab = open_as_list(narrow)
   expect tab.has_text(css(".no-table"), "These headings may be counts below 5: 2, 3, 4.")
-  tab.click(role(:tab, "Export"))
+  go_to(tab, "Export")
   expect rows(tab, ".paper") == [] and not tab.is_visible("Download CSV")
 
-  tab.click(role(:tab, "Counts"))
+  go_to(tab, "Counts")
   tab.type("Read as", "cross_table")
   expect rows(tab)
     == ["District,Men,Women,Total", "North,5,89,94", "South,12,120,132", "Total,17,209,226"]
@@ -30,7 +33,7 @@ test "small codes are printed once they're confirmed, and that can be undone" {
   tab = open_as_list(codes)
   tab.click(confirm)
   expect rows(tab) == ["Area,1,7,Total", "North,20,30,50", "Total,20,30,50"]
-  tab.click("Swap rows and columns")
+  swap(tab)
   expect rows(tab)[1] == "1,20,20"
   for _ in 0..2 { tab.press("ctrl+z") }
   expect rows(tab) == [] and tab.is_visible(confirm)
@@ -38,7 +41,7 @@ test "small codes are printed once they're confirmed, and that can be undone" {
 
 test "a higher threshold raises the question" {
   tab = open_as_list(codes.replace(",1,", ",12,"))
-  for button in ["Threshold", "Use a threshold of 10"] { tab.click(button) }
+  use_threshold(tab, 10)
   expect tab.has_text(css(".no-table"), "These headings may be counts below 10: 7.")
 }
 
@@ -64,10 +67,10 @@ test "confirming a district's code doesn't let a small count through later" {
   tab = open_as_list(by_code)
   expect tab.has_text(css(".no-table"), "These headings may be counts below 5: 1.")
   tab.click(confirm)
-  for button in ["Threshold", "Use a threshold of 10"] { tab.click(button) }
+  use_threshold(tab, 10)
   expect tab.has_text(css(".no-table"), "These headings may be counts below 10: 7.")
 
-  for button in ["Undo", "Counts"] { tab.click(button) }
+  tab.click("Undo")
   paste_over(tab, by_code.replace("20", "3"))
   expect tab.has_text(css(".no-table"), "These headings may be counts below 5: 3.")
 }
@@ -87,8 +90,7 @@ test "nor to a file, or to another layout" {
   expect rows(tab) == []
 
   tab.click(confirm)
-  tab.add_file("next.csv", "text/csv", "Area,Men,Women\n1,20,30".bytes)
-  tab.drop_files("Raw counts", ["next.csv"])
+  open_counts_file(tab, "Area,Men,Women\n1,20,30")
   expect rows(tab) == [] and tab.is_visible(confirm)
 }
 
@@ -111,7 +113,7 @@ test "the audit sheet lists each heading that's printed because of the answer" {
   for button in ["Labels", "Job"] { tab.click(button) }
   count_as(tab, "1", "Managers")
   expect audit_lines(tab, confirmed) == ["Columns|2"]
-  expect audit_lines(open_with(districts), confirmed) == []
+  expect audit_lines(open_with(three_districts), confirmed) == []
 }
 
 test "it lists a number in the corner, and one in the title unless that's typed over" {

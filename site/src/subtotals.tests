@@ -1,14 +1,15 @@
 // Groups together with labels, bands, recipes and the audit sheet.
 import test_tabs { BrowserTab, css, role }
 import ./helpers {
-  audit_lines, by_region, count_as, five_districts, group, leave_out, open_with, open_with_regions,
-  paste_over, published,
+  audit_lines, bring_back, by_region, count_as, five_districts, forget, go_to, group, hide,
+  leave_out, merge, open_recipe, open_with, open_with_regions, paste_over, published, rename_group,
+  save_recipe, split_band, without,
 }
 
 with test_tabs
 
 fn ungrouped(tab: BrowserTab) -> List<Text> {
-  tab.click(role(:tab, "Export"))
+  go_to(tab, "Export")
   tab.texts(css(".ungrouped"))
 }
 
@@ -60,45 +61,34 @@ test "a merge across groups is refused, with the reason" {
 
 test "labels keep their groups through a merge, a split, a new name and being left out" {
   tab = open_with_regions()
-  for button in ["Bands", role(:checkbox, "North"), role(:checkbox, "East"), "Merge these 2"] {
-    tab.click(button)
-  }
-
+  merge(tab, ["North", "East"])
   expect published(tab)[1..3] == ["North + East,50,50,100", "Upland total,50,50,100"]
-  for button in ["Split North + East", "Labels"] { tab.click(button) }
+  split_band(tab, "North + East")
   count_as(tab, "East", "Moor")
   expect published(tab)[1..4] == ["North,10,20,30", "Moor,40,30,70", "Upland total,50,50,100"]
   count_as(tab, "Isle", "West")
   expect published(tab)[5..7] == ["West,85,105,190", "Lowland total,135,165,300"]
   for label in ["North", "Moor"] { leave_out(tab, label) }
   expect not published(tab).any(row => row.starts_with("Upland"))
-  tab.click("Bring back East")
+  bring_back(tab, "East")
   expect published(tab)[4..6] == ["East,40,30,70", "Upland total,40,30,70"]
 }
 
 test "a recipe keeps its groups and a hidden subtotal, and names a group's missing label" {
   first = open_with_regions()
-  for button in ["Upland total / Miner: 50", "Hide this cell", "Rename Upland"] {
-    first.click(button)
-  }
-
-  first.type("New name", "Highland")
-  first.click("Save")
+  hide(first, ["Upland total / Miner"])
+  rename_group(first, "Upland", "Highland")
   expect first.is_visible("Highland total / Miner: Hidden by hand")
   saved = published(first)
   expect saved[1..4] == ["North,x,x,30", "East,40,30,70", "Highland total,x,x,100"]
   expect saved[4..] == by_region[4..7] + ["Isle,x,x,40", "Total,185,215,400"]
-  for button in ["Export", "Save the recipe"] { first.click(button) }
 
   tab = open_with("{five_districts.replace("East", "EAST")}\nHighland total,50,50")
   expect tab.is_visible("Left out of the table: Highland total. See Labels.")
-  tab.add_file("recipe.json", "application/json", first.downloads()[0].body)
-  tab.click("Export")
-  tab.type(css("input[type=file]"), "recipe.json")
+  open_recipe(tab, save_recipe(first))
   expect tab.texts(css(".missing li p")) == ["East is missing from the group “Highland”."]
   expect ungrouped(tab) == ["2 rows are in no group."]
   expect audit_lines(tab, "Rows").has("EAST|In no group")
-  tab.click(css("#steps [role=tab]", showing: "Labels"))
   count_as(tab, "EAST", "East")
   expect published(tab) == saved
 }
@@ -106,8 +96,8 @@ test "a recipe keeps its groups and a hidden subtotal, and names a group's missi
 test "a group's missing label can be forgotten" {
   tab = open_with_regions()
   tab.click("Counts")
-  tab.type("Raw counts", five_districts.replace("East,40,30\n", ""))
-  tab.click("Forget East")
+  tab.type("Raw counts", without("East", five_districts))
+  forget(tab, "East")
   tab.type("Raw counts", five_districts)
   expect published(tab)[2] == "Upland total,10,20,30" and tab.count(css(".missing")) == 0
 }
@@ -119,7 +109,6 @@ test "a group that's named with a small number has to be confirmed" {
   tab.click("They're labels, so print them")
   expect published(tab)[1..3] == ["North,10,20,30", "3 total,10,20,30"]
   expect audit_lines(tab, "Confirmed as a label") == ["Rows|3"]
-  tab.click("Counts")
   paste_over(tab, five_districts.replace("10,20", "10,2"))
   expect published(tab)[1..3] == ["North,x,x,12", "3 total,x,x,12"]
 }

@@ -1,7 +1,7 @@
 // Undo takes back a run of typing at once, but mustn't skip what a larger edit has wiped out. Nor
 // may it give anything but what someone once had.
 import test_tabs { BrowserTab, css, role }
-import ./helpers { four_districts, open_with, paste_over, published, rows, survey }
+import ./helpers { four_districts, open_with, paste_over, published, rows, survey, use_threshold }
 
 with test_tabs
 
@@ -46,7 +46,7 @@ test "the keys in the counts neither double them nor bring them back without the
   expect published(tab)[1..] == ["North,x,x,13", "East,x,x,70", "Total,50,33,83"]
 
   paste_over(tab, four_districts)
-  for button in ["Threshold", "Use a threshold of 20", "Counts"] { tab.click(button) }
+  use_threshold(tab, 20)
   paste_over(tab, four_districts.replace("10,20", "12,21"))
   tab.click("Start afresh")
   tab.press("ctrl+z")

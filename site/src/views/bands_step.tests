@@ -1,5 +1,5 @@
 import test_tabs { BrowserTab, css, role }
-import ../helpers { open_with, rows, survey }
+import ../helpers { bring_back, leave_out, merge, open_with, rows, split_band, survey, tick }
 
 with test_tabs
 
@@ -8,10 +8,6 @@ fn open_columns() -> BrowserTab {
   tab.click("Bands")
   tab.click("Columns")
   tab
-}
-
-fn tick(tab: BrowserTab, names: [Str]) {
-  for name in names { tab.click(role(:checkbox, name)) }
 }
 
 test "a merge does what its preview said, and can be split again" {
@@ -27,16 +23,14 @@ test "a merge does what its preview said, and can be split again" {
     "Total,209,190,399",
   ]
   expect tab.is_visible("Miner, Fisher")
-  tab.click("Split Outdoors")
+  split_band(tab, "Outdoors")
   expect rows(tab) == before and not tab.is_checked(role(:checkbox, "Miner"))
 }
 
 test "a band can be merged into a wider one" {
   tab = open_columns()
-  tick(tab, ["Fisher", "Miner"])
-  tab.click("Merge these 2")
-  tick(tab, ["Miner + Fisher", "Nurse"])
-  tab.click("Merge these 2")
+  merge(tab, ["Fisher", "Miner"])
+  merge(tab, ["Miner + Fisher", "Nurse"])
   expect rows(tab)[..2] == ["District,Miner + Fisher + Nurse,Total", "North,61,61"]
   tab.click("Undo")
   expect rows(tab)[1] == "North,11,50,61"
@@ -44,14 +38,10 @@ test "a band can be merged into a wider one" {
 
 test "a label that's left out for now goes with its band into a wider one" {
   tab = open_columns()
-  tick(tab, ["Miner", "Fisher"])
-  for button in ["Merge these 2", "Labels", "Change Fisher", "Leave it out", "Bands"] {
-    tab.click(button)
-  }
-
-  tick(tab, ["Miner", "Nurse"])
-  tab.type("Name of the band", "Workers")
-  for button in ["Merge these 2", "Labels", "Bring back Fisher"] { tab.click(button) }
+  merge(tab, ["Miner", "Fisher"])
+  leave_out(tab, "Fisher")
+  merge(tab, ["Miner", "Nurse"], "Workers")
+  bring_back(tab, "Fisher")
   expect rows(tab)[..2] == ["District,Workers,Total", "North,61,61"]
 }
 

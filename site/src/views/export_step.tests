@@ -1,5 +1,5 @@
-import test_tabs { BrowserTab, css, role }
-import ../helpers { open_with, rows, survey }
+import test_tabs { BrowserTab, css }
+import ../helpers { go_to, open_with, paste_over, rows, survey }
 
 with test_tabs
 
@@ -64,10 +64,8 @@ test "a table fits the paper unless the page warns, and a narrow one gets no war
   tab = open_with(survey)
   for width in narrow..=30 {
     top = List.filled_by(width, c => ",{c + 10} {heading}").join("")
-    tab.click(role(:tab, "Counts"))
-    tab.press_in("Raw counts", "ctrl+a")
-    tab.paste("Raw counts", "District{top}\nAshford Vale{",{count}".repeat(width)}")
-    tab.click(role(:tab, "Export"))
+    paste_over(tab, "District{top}\nAshford Vale{",{count}".repeat(width)}")
+    go_to(tab, "Export")
     if tab.has_text(css(".step"), "This is wide for paper.") {
       expect width > narrow
       return

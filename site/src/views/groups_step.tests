@@ -1,6 +1,7 @@
 import test_tabs { BrowserTab, css, role }
 import ../helpers {
   by_region, five_districts, group, make_regions, open_with, open_with_regions, published, rows,
+  swap, use_threshold,
 }
 
 with test_tabs
@@ -33,7 +34,7 @@ test "without totals, only the last row and the last column go" {
 
 test "a swap gives the same table on its side" {
   tab = open_with_regions()
-  for button in ["Counts", "Swap rows and columns"] { tab.click(button) }
+  swap(tab)
   expect published(tab) == [
     ",North,East,Upland total,South,West,Lowland total,Isle,Total",
     "Nurse,10,40,50,50,70,120,15,185",
@@ -81,7 +82,7 @@ test "both sides can have groups, and a name that's taken or a total's is refuse
 
 test "a subtotal that fixes its counts is warned of, and the offer puts one in doubt" {
   tab = open_with("District,Nurse,Miner\nNorth,10,1\nSouth,50,2\nEast,40,1\nWest,70,2\nIsle,15,1")
-  for button in ["Threshold", "Use a threshold of 3"] { tab.click(button) }
+  use_threshold(tab, 3)
   expect tab.count(css(".cells .leak")) == 0
   make_regions(tab)
   move(tab, "Isle", "Upland")

@@ -1,13 +1,12 @@
-import test_tabs { css, role }
-import ../helpers { keep, open_with, rows, survey }
+import test_tabs { css }
+import ../helpers { hide, keep, merge, open_with, rows, split_band, survey }
 
 with test_tabs
 
 test "a cell that's hidden by hand gets cover, and can be released" {
   tab = open_with(survey)
   before = rows(tab)
-  tab.click("East / Miner: 70")
-  tab.click("Hide this cell")
+  hide(tab, ["East / Miner"])
   expect rows(tab)[2] == "East,Hidden by hand,Cover,90,240"
   expect tab.texts(css(".summary li"))
     == ["12 of 16 cells shown", "1 below 5", "2 hidden as cover", "1 by hand"]
@@ -17,15 +16,11 @@ test "a cell that's hidden by hand gets cover, and can be released" {
 
 test "a cell stays hidden through a merge and a split" {
   tab = open_with(survey)
-  tab.click("East / Nurse: 80")
-  tab.click("Hide this cell")
-  tab.click("Bands")
-  for name in ["North", "East"] { tab.click(role(:checkbox, name)) }
-  tab.click("Merge these 2")
+  hide(tab, ["East / Nurse"])
+  merge(tab, ["North", "East"])
   expect tab.is_visible("North + East / Nurse: Hidden by hand")
-  tab.click("North + East / Total: 301")
-  tab.click("Hide this cell")
-  tab.click("Split North + East")
+  hide(tab, ["North + East / Total"])
+  split_band(tab, "North + East")
   for cell in ["East / Nurse", "East / Total", "North / Total"] {
     expect tab.is_visible("{cell}: Hidden by hand")
   }

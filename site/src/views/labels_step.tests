@@ -1,5 +1,7 @@
 import test_tabs { BrowserTab, css, open_tab }
-import ../helpers { count_as, open_with, rows, survey }
+import ../helpers {
+  bring_back, count_as, leave_out, open_counts_file, open_with, rows, survey, unmap,
+}
 
 with test_tabs
 
@@ -11,13 +13,12 @@ test "a suggested stray can be mapped, kept or unmapped" {
   tab.click("Keep Healthcare")
   expect tab.texts(css(".strays p")) == ["Is Teachng a slip for Teaching?"]
   expect rows(tab).has("Harbour Quay,521,347,190,163,274,8,87,0,0,0,1,590")
-  tab.click("Unmap Harbor Quay")
+  unmap(tab, "Harbor Quay")
   expect rows(tab).has("Harbor Quay,0,0,0,0,274,0,0,0,0,0,274")
 }
 
 test "a label can be counted as another, however that's capitalized" {
   tab = open_with(survey)
-  tab.click("Labels")
   count_as(tab, "North", " south")
   expect rows(tab)[1..] == ["South,10,110,39,159", "East,70,80,90,240", "Total,80,190,129,399"]
   expect tab.texts(css(".names .number")) == ["159", "240"]
@@ -26,7 +27,6 @@ test "a label can be counted as another, however that's capitalized" {
 test "a blank name and the name Total are refused, and Cancel changes nothing" {
   tab = open_with(survey)
   before = rows(tab)
-  tab.click("Labels")
   count_as(tab, "North", " ")
   expect tab.is_visible("Enter a name.")
   tab.click("Cancel")
@@ -40,10 +40,9 @@ test "a column can be left out and brought back" {
   tab = open_with(survey)
   tab.click("Labels")
   tab.click("Columns")
-  tab.click("Change Miner")
-  tab.click("Leave it out")
+  leave_out(tab, "Miner")
   expect rows(tab)[..2] == ["District,Nurse,Fisher,Total", "North,50,9,59"]
-  tab.click("Bring back Miner")
+  bring_back(tab, "Miner")
   expect rows(tab)[1] == "North,Too small,50,Cover,61"
 }
 
@@ -63,33 +62,26 @@ test "a double click doesn't also answer the suggestion that moves up" {
   expect tab.count(css(".strays li")) == 2
 }
 
+const with_slip = "{survey}\nNrth,20,0,0"
+
 // Maps Nrth to North, and then opens counts that don't have that slip.
 fn open_with_old_slip() -> BrowserTab {
-  tab = open_with("{survey}\nNrth,20,0,0")
-  tab.add_file("clean.csv", "text/csv", survey.bytes)
-  tab.add_file("slip.csv", "text/csv", "{survey}\nNrth,20,0,0".bytes)
-  tab.click("Next: Labels")
+  tab = open_with(with_slip)
   count_as(tab, "Nrth", "North")
-  open_counts(tab, "clean.csv")
+  open_counts_file(tab, survey)
   tab
-}
-
-fn open_counts(tab: BrowserTab, file: Str) {
-  tab.click("Counts")
-  tab.drop_files("Raw counts", [file])
-  tab.click("Next: Labels")
 }
 
 test "a new name reaches a spelling that these counts don't have" {
   tab = open_with_old_slip()
   count_as(tab, "North", "Upland")
-  open_counts(tab, "slip.csv")
+  open_counts_file(tab, with_slip)
   expect tab.texts(css(".cells tbody th")) == ["Upland", "East", "South", "Total"]
 }
 
 test "so does leaving its label out" {
   tab = open_with_old_slip()
-  for button in ["Change North", "Leave it out"] { tab.click(button) }
-  open_counts(tab, "slip.csv")
+  leave_out(tab, "North")
+  open_counts_file(tab, with_slip)
   expect tab.texts(css(".cells tbody th")) == ["East", "South", "Total"]
 }

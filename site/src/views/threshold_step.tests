@@ -1,5 +1,5 @@
 import test_tabs { css }
-import ../helpers { open_with, rows, survey }
+import ../helpers { hide, open_with, rows, survey }
 
 with test_tabs
 
@@ -47,6 +47,7 @@ test "with no totals, nothing needs cover" {
 
 test "each threshold's cost includes what's hidden by hand" {
   tab = open_with("District,A,B\nNorth,40,50\nEast,70,80")
-  for button in ["North / A: 40", "Hide this cell", "Threshold"] { tab.click(button) }
+  hide(tab, ["North / A"])
+  tab.click("Threshold")
   expect tab.texts(css(".cost .figure")) == ["4 hidden", "4 hidden", "4 hidden", "4 hidden"]
 }
