@@ -47,7 +47,7 @@ test "the audit sheet says which totals are published, and which counts leak" {
     == ["North,A", "North,B"]
 }
 
-test "the page lists the same hidden cells" {
+test "the page lists each hidden cell, with its true count and its kind" {
   tab = open_with(survey)
   tab.click("Hidden cells")
   cells = tab.texts(css(".audit tbody tr > :nth-child(-n+4):not(:empty)"))

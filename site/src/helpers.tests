@@ -23,6 +23,9 @@ pub const four_districts = """
   West,70,80
   """
 
+// The four districts, with North and East merged as Upland.
+pub const with_upland: List<Text> = ["Upland,100,115,215", "South,50,60,110", "West,70,80,150"]
+
 // No count is small, and the districts of a region are apart.
 pub const five_districts = """
   District,Nurse,Miner

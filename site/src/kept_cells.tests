@@ -1,9 +1,9 @@
 // Keeping a cell visible, from the page's buttons to the published table.
 import test_tabs { BrowserTab, css, role }
 import ./helpers {
-  audit_lines, count_as, five_districts, forget, group, hide, keep, merge, open_with,
-  open_with_regions, paste_over, published, rename_group, reopen, rows, split_band, survey, swap,
-  use_threshold,
+  audit_lines, count_as, five_districts, forget, four_districts, group, hide, keep, merge,
+  open_with, open_with_regions, open_with_upland, paste_over, published, rename_group, reopen, rows,
+  split_band, survey, swap, use_threshold, without,
 }
 
 with test_tabs
@@ -145,6 +145,15 @@ test "a kept cell follows a merge and a split" {
   expect marked(tab) == ["East + South / Fisher: 120, kept visible"]
   split_band(tab, "East + South")
   expect marked(tab) == ["South / Fisher: 30, kept visible"]
+}
+
+test "a band's cell is kept for a label that was missing" {
+  tab = open_with_upland(four_districts)
+  paste_over(tab, without("East", four_districts))
+  keep(tab, ["Upland / Miner"])
+  paste_over(tab, four_districts)
+  split_band(tab, "Upland")
+  expect audit_lines(tab, "Kept visible") == ["North|Miner|20", "East|Miner|95"]
 }
 
 test "the cost of each threshold allows for the kept cells" {

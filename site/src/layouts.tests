@@ -28,13 +28,13 @@ test "a paste that could be read either way gives no table and nothing to export
   }
 }
 
-test "read as a table, its dashes are reported" {
+test "a paste with dashes that's read as a table has them reported" {
   tab = open_with(dashes)
   tab.type("Read as", "cross_table")
   expect tab.texts(css(".problems strong")) == ["Line 3.", "Line 4."] and not is_asking(tab)
 }
 
-test "read as a list, its codes are headings, until the first line changes" {
+test "a paste with codes that's read as a list has them as headings, until its first line changes" {
   tab = open_with(codes)
   tab.type("Read as", "list")
   table = published(tab)
@@ -58,4 +58,15 @@ test "a plain table or a plain list is read with no question" {
     paste_over(tab, counts)
     expect published(tab).last() == last_row
   }
+}
+
+test "a first line with a year can be read as headings, until that line changes" {
+  tab = open_with("Area,Job,2026\nNorth,Nurse,7")
+  expect tab.has_text(css(".problems"), "If 2026 is a year, read this as “A list, with headings”.")
+  tab.type("Read as", "list")
+  expect rows(tab) == ["Area,Nurse,Total", "North,7,7", "Total,7,7"]
+
+  // The choice mustn't swallow the first line of the next paste.
+  tab.type("Raw counts", "East,Miner,6\nWest,Miner,8")
+  expect rows(tab) == [",Miner,Total", "East,6,6", "West,8,8", "Total,14,14"]
 }

@@ -46,13 +46,13 @@ test "a hidden cell's missing label is named, and another can be mapped to it" {
   expect categories(tab) == ["North,x,x,30", "East,x,x,70", "South,50,60,110"]
 }
 
-test "the cell stays hidden when its label is then renamed" {
+test "a hidden cell that's found again by mapping stays hidden when its label is renamed" {
   tab = open_with_mapped_cell()
   count_as(tab, "East", "Moor")
   expect categories(tab)[1] == "Moor,x,x,70" and notices(tab) == []
 }
 
-test "or left out, and brought back under its new spelling" {
+test "a hidden cell that's found again by mapping stays hidden when left out and brought back" {
   tab = open_with_mapped_cell()
   leave_out(tab, "East")
   expect notices(tab) == []

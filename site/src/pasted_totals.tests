@@ -1,6 +1,6 @@
 // What the page does with totals and subtotals that are pasted among the counts.
 import test_tabs { css }
-import ./helpers { bring_back, count_as, download, downloaded_table, open_with, tick }
+import ./helpers { bring_back, count_as, download, downloaded_table, open_with, rows, survey, tick }
 
 with test_tabs
 
@@ -62,7 +62,7 @@ test "a subtotal column isn't published" {
   ]
 }
 
-test "a list's subtotal is left out, and names that only look like totals are kept" {
+test "a list's subtotal is left out, and names that only look like totals stay in" {
   tab = open_with(
     "District,Job,People\nTotalton,Nurse,12\nAll Saints,Nurse,20\nTotal: Upland,Nurse,32"
   )
@@ -96,7 +96,7 @@ test "a subtotal under another name is a category, as the Counts step says" {
   expect downloaded_table(tab).last() == "Total,102,107,51,260"
 }
 
-test "a label whose only counts are under a total is named too" {
+test "a label whose only counts are under a total is named as left out" {
   tab = open_with("District,Job,People\nNorth,Nurse,12\nWest,Total quality,40")
   expect tab.texts(css(".receipt .alert")) == [
     "Left out of the table: Total quality. See Labels.",
@@ -109,4 +109,13 @@ test "a label whose only counts are under a total is named too" {
   for button in ["Labels", "Job", "Bring back Total quality", "Counts"] { tab.click(button) }
   expect tab.texts(css(".receipt .alert")) == []
   expect downloaded_table(tab).has("West,0,40,40")
+}
+
+test "pasted totals aren't counted twice" {
+  tab = open_with("{survey}\nTotal,80,190,129\nCounty,80,190,129")
+  expect tab.is_visible("Left out of the table: Total. See Labels.")
+  tab.click("Next: Labels")
+  expect tab.is_visible("Total is left out")
+  tab.click("Leave out County")
+  expect rows(tab)[4..] == ["Total,80,190,129,399"]
 }

@@ -39,13 +39,13 @@ test "small codes are printed once they're confirmed, and that can be undone" {
   expect rows(tab) == [] and tab.is_visible(confirm)
 }
 
-test "a higher threshold raises the question" {
+test "a higher threshold raises the question of small headings" {
   tab = open_as_list(codes.replace(",1,", ",12,"))
   use_threshold(tab, 10)
   expect tab.has_text(css(".no-table"), "These headings may be counts below 10: 7.")
 }
 
-test "the answer outlasts an edit, which can't then change the layout" {
+test "a confirmed heading outlasts an edit, which can't then change the layout" {
   tab = open_as_list(codes)
   tab.click(confirm)
   paste_over(tab, "{codes}\nEast,2,40")
@@ -54,7 +54,7 @@ test "the answer outlasts an edit, which can't then change the layout" {
   expect rows(tab)[0] == "Area,1,7,2,Total"
 }
 
-test "that's so even if nobody was asked for the layout" {
+test "confirming a heading fixes the layout, even if nobody was asked for that" {
   tab = open_with("Area,Men,Women\n1,20,30")
   tab.click(confirm)
   paste_over(tab, "Area,Men,Women\n1,20,30\n1,7,35")
@@ -75,7 +75,7 @@ test "confirming a district's code doesn't let a small count through later" {
   expect tab.has_text(css(".no-table"), "These headings may be counts below 5: 3.")
 }
 
-test "the answer doesn't carry over to other counts" {
+test "confirming a heading doesn't carry over to other counts" {
   blank_row = each("", "\n", ",,\n")
   tab = open_as_list("{blank_row}{codes}")
   tab.click(confirm)
@@ -83,7 +83,7 @@ test "the answer doesn't carry over to other counts" {
   expect rows(tab) == [] and tab.is_visible(confirm)
 }
 
-test "nor to a file, or to another layout" {
+test "confirming a heading doesn't carry over to a file, or to another layout" {
   tab = open_with("Area,Men,Women\n1,20,30\n2,3,50")
   tab.click(confirm)
   tab.type("Read as", "list")
@@ -106,7 +106,7 @@ const jobs = """
 
 const confirmed = "Confirmed as a label"
 
-test "the audit sheet lists each heading that's printed because of the answer" {
+test "the audit sheet lists each heading that's printed because it was confirmed" {
   tab = open_as_list(jobs)
   tab.click(confirm)
   expect audit_lines(tab, confirmed) == ["Columns|1", "Columns|2"]
@@ -116,7 +116,7 @@ test "the audit sheet lists each heading that's printed because of the answer" {
   expect audit_lines(open_with(three_districts), confirmed) == []
 }
 
-test "it lists a number in the corner, and one in the title unless that's typed over" {
+test "the audit sheet lists a number in the corner, and one in the title unless that's typed over" {
   tab = open_with("3,4,People\nNorth,Nurse,20\nNorth,Miner,30")
   tab.type("Read as", "list")
   tab.click(confirm)

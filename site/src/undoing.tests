@@ -1,9 +1,35 @@
 // Undo takes back a run of typing at once, but mustn't skip what a larger edit has wiped out. Nor
 // may it give anything but what someone once had.
-import test_tabs { BrowserTab, css, role }
+import test_tabs { BrowserTab, css, open_tab, role }
 import ./helpers { four_districts, open_with, paste_over, published, rows, survey, use_threshold }
 
 with test_tabs
+
+test "starting afresh can be undone, and a run of typing is one step" {
+  tab = open_tab("/")
+  tab.type("Raw counts", "District")
+  tab.type("Raw counts", survey)
+  tab.click("Start afresh")
+  expect tab.is_visible("Paste your counts, and the table will appear here.")
+  tab.click("Undo")
+  expect tab.value("Raw counts") == survey
+  tab.press("ctrl+z")
+  expect tab.value("Raw counts") == "District"
+  tab.press("ctrl+z")
+  expect tab.has_text(css(".cells"), "Skerry Isles") and tab.is_disabled("Undo")
+  for _ in 0..2 { tab.click("Redo") }
+  expect tab.value("Raw counts") == survey
+}
+
+test "counts that are pasted over can be brought back" {
+  tab = open_tab("/")
+  tab.click("Start afresh")
+  tab.type("Raw counts", survey)
+  tab.press_in("Raw counts", "ctrl+a")
+  tab.paste("Raw counts", "Dear Ann")
+  tab.click("Undo")
+  expect tab.value("Raw counts") == survey
+}
 
 type Edit = paste_over | paste_as_long | delete_all | type_over
 
@@ -101,7 +127,7 @@ test "in any field, the keys go back and forth through just the work that there 
   }
 }
 
-test "so does the browser's own undo, which reaches the last edited field from any other" {
+test "the browser's own undo, from any other field, gives just the work that there was" {
   field = Field.all[each(0..Field.all.size)]
   tab = open_with(four_districts)
   history = make_history(tab, field)

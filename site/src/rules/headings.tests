@@ -37,13 +37,13 @@ test "a narrow table that's read as a list doesn't get its small counts printed 
   expect asked_about(narrow, :cross_table) == []
 }
 
-test "nor does a table that was pasted without its row labels, or without its column labels" {
+test "a table without its row or column labels doesn't get small counts printed as headings" {
   expect asked_about("Nurse,Miner,Cook\n2,9,30\n30,80,40") == ["2"]
   expect asked_about("North,2,n/a,9\nEast,70,80,90") == ["2"]
   expect asked_about(",3,40\n20,30,40") == ["3"]
 }
 
-test "nor does a count that has a footnote's mark" {
+test "a small count with a footnote's mark isn't printed as a heading" {
   starred = "District,Men,Women\nNorth,3*,20\nEast,4*,30"
   expect asked_about(starred) == ["3*", "4*"]
   expect asked_about("{starred}\nSouth,20,50", :list) == ["3*", "4*"]

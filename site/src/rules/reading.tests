@@ -26,7 +26,7 @@ test "a table's blank cell is zero, and its blank column is dropped" {
   expect read_counts(text).blank_cells == 1
 }
 
-test "a list of codes isn't taken for a table, and a wrong reading can be overruled" {
+test "a list of codes isn't read until its layout is given, and any layout can be overruled" {
   codes = "Area,Code,N\nNorth,21,7\nNorth,22,9"
   expect read_counts(codes).layout is none and entries(codes) == []
   expect entries(codes, :list) == ["North/21=7", "North/22=9"]
@@ -90,7 +90,7 @@ test "a year that heads a list's counts isn't counted as people" {
   expect read_counts(text).problems.map(problem => problem.line) == [1]
 }
 
-test "nor are a table's years, where its headings come again" {
+test "a table's years aren't counted as people, where its headings come again" {
   text = "Area,2025,2026\nNorth,6,7\nArea,2025,2026\nEast,8,9"
   expect read_counts(text).problems.map(problem => problem.line) == [3]
 }

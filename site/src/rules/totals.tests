@@ -97,7 +97,7 @@ test "All is a total only by itself" {
   expect problem_with_name(each("All ages", "Overall", "All.")) is none
 }
 
-test "a total doesn't turn a list of codes into a table" {
+test "codes in rows that repeat raise the question of layout, with a total above or below" {
   codes = "North,21,7\nNorth,22,9"
   (below, above) = ("Area,Code,N\n{codes}\nTotal,All,16", "Total,All,36\nEast,21,20\n{codes}")
   expect read_counts(below).layout is none and read_counts(above).layout is none
@@ -105,7 +105,7 @@ test "a total doesn't turn a list of codes into a table" {
   expect published(above, :bare_list) == published("East,21,20\n{codes}", :bare_list)
 }
 
-test "a total doesn't turn a table of one column into a list" {
+test "a lone column with its total raises the question of layout, if a row repeats" {
   totaled = "District,Nurse,Total\nNorth,3,3\nNorth,20,20"
   expect read_counts(totaled).layout is none
   expect published(totaled, :cross_table) == published("District,Nurse\nNorth,3\nNorth,20")
@@ -171,7 +171,7 @@ test "a line that can't be read still stops the table, though it's a total or on
   expect published("East,Nurse,n/a\nEast,Total,20\nNorth,Miner,9") is none
 }
 
-test "a column that its totals add up isn't taken for codes, which would be printed" {
+test "the layout goes by whether rows repeat, and not by whether pasted totals add up" {
   (body, layout) = each(
     ("Men,3,20\nWomen,30,20\nUpland total,33,40\nMen,30,20\nWomen,6,7\nLowland total,36,27", none),
     ("North,3,20\nNorth,4,5\nUpland total,7,25\nTotal,7,25", none),
@@ -180,7 +180,7 @@ test "a column that its totals add up isn't taken for codes, which would be prin
   expect read_counts("Group,Nurse,Miner\n{body}").layout == layout
 }
 
-test "a total for each code doesn't turn one district's list into a table" {
+test "one district's codes raise the question of layout, though each has a total" {
   expect read_counts("Area,Code,N\nNorth,21,7\nNorth,22,9\nTotal,21,7\nTotal,22,9").layout is none
 }
 

@@ -1,7 +1,14 @@
 import test_tabs { BrowserTab, becomes_true, css, role, wait }
-import ../helpers { merge, open_with, published }
+import ../helpers { merge, open_with, published, survey }
 
 with test_tabs
+
+test "the arrow keys move between cells, and stop at the edge" {
+  tab = open_with(survey)
+  tab.click("North / Miner: Too small")
+  for key in ["up", "left", "down", "right", "right"] { tab.press(key) }
+  expect tab.is_focused("East / Fisher: 90") and tab.texts(css(".true-count strong")) == ["90"]
+}
 
 // Every count is 20, apart from two 1s near the far corner.
 fn largest_table() -> Text {

@@ -1,29 +1,36 @@
 import test_tabs { css }
-import ../helpers { hide, keep, merge, open_with, rows, split_band, survey }
+import ../helpers { keep, open_with, rows, survey }
 
 with test_tabs
 
-test "a cell that's hidden by hand gets cover, and can be released" {
+test "a click on a hidden cell gives its reason and its true count" {
   tab = open_with(survey)
-  before = rows(tab)
-  hide(tab, ["East / Miner"])
-  expect rows(tab)[2] == "East,Hidden by hand,Cover,90,240"
-  expect tab.texts(css(".summary li"))
-    == ["12 of 16 cells shown", "1 below 5", "2 hidden as cover", "1 by hand"]
-  tab.click("Stop hiding by hand")
-  expect rows(tab) == before
+  tab.click("North / Miner: Too small")
+  expect tab.texts(css(".true-count strong")) == ["2"]
+  expect tab.is_visible("Its count is below 5, the smallest number that may appear.")
+  expect tab.texts(css(".inspector dd")) == [
+    "61 in all − 50 shown = 11 in 2 hidden cells",
+    "80 in all − 70 shown = 10 in 2 hidden cells",
+  ]
+
+  tab.click("North / Fisher: Cover")
+  expect tab.texts(css(".true-count strong")) == ["9"]
+  expect tab.has_text(
+    css(".reason"),
+    "North / Miner from its row, and South / Fisher from its column",
+  )
+  expect tab.texts(css(".covered")) == ["Too small", "Cover"]
+  tab.click("Close")
+  expect tab.count(css(".inspector")) == 0
 }
 
-test "a cell stays hidden through a merge and a split" {
+test "the chosen cell is followed when it moves, and let go when it goes" {
   tab = open_with(survey)
-  hide(tab, ["East / Nurse"])
-  merge(tab, ["North", "East"])
-  expect tab.is_visible("North + East / Nurse: Hidden by hand")
-  hide(tab, ["North + East / Total"])
-  split_band(tab, "North + East")
-  for cell in ["East / Nurse", "East / Total", "North / Total"] {
-    expect tab.is_visible("{cell}: Hidden by hand")
-  }
+  tab.click("South / Fisher: Cover")
+  tab.type("Raw counts", survey.replace("East,70,80,90\n", ""))
+  expect tab.texts(css(".true-count strong")) == ["30"]
+  tab.type("Raw counts", "West,Nurse,9")
+  expect tab.count(css(".inspector")) == 0
 }
 
 test "a small cell can't be shown by hand, and its cover can only be kept visible" {

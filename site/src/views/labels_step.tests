@@ -1,11 +1,9 @@
-import test_tabs { BrowserTab, css, open_tab }
-import ../helpers {
-  bring_back, count_as, leave_out, open_counts_file, open_with, rows, survey, unmap,
-}
+import test_tabs { css, open_tab }
+import ../helpers { bring_back, count_as, leave_out, open_with, rows, survey, unmap }
 
 with test_tabs
 
-test "a suggested stray can be mapped, kept or unmapped" {
+test "a suggested stray can be mapped, accepted as it is or unmapped" {
   tab = open_tab("/")
   expect tab.texts(css("[role=tab] .badge")) == ["3"]
   tab.click("Next: Labels")
@@ -46,42 +44,9 @@ test "a column can be left out and brought back" {
   expect rows(tab)[1] == "North,Too small,50,Cover,61"
 }
 
-test "pasted totals aren't counted twice" {
-  tab = open_with("{survey}\nTotal,80,190,129\nCounty,80,190,129")
-  expect tab.is_visible("Left out of the table: Total. See Labels.")
-  tab.click("Next: Labels")
-  expect tab.is_visible("Total is left out")
-  tab.click("Leave out County")
-  expect rows(tab)[4..] == ["Total,80,190,129,399"]
-}
-
 test "a double click doesn't also answer the suggestion that moves up" {
   tab = open_tab("/")
   tab.click("Next: Labels")
   tab.double_click("Map Harbor Quay to Harbour Quay")
   expect tab.count(css(".strays li")) == 2
-}
-
-const with_slip = "{survey}\nNrth,20,0,0"
-
-// Maps Nrth to North, and then opens counts that don't have that slip.
-fn open_with_old_slip() -> BrowserTab {
-  tab = open_with(with_slip)
-  count_as(tab, "Nrth", "North")
-  open_counts_file(tab, survey)
-  tab
-}
-
-test "a new name reaches a spelling that these counts don't have" {
-  tab = open_with_old_slip()
-  count_as(tab, "North", "Upland")
-  open_counts_file(tab, with_slip)
-  expect tab.texts(css(".cells tbody th")) == ["Upland", "East", "South", "Total"]
-}
-
-test "so does leaving its label out" {
-  tab = open_with_old_slip()
-  leave_out(tab, "North")
-  open_counts_file(tab, with_slip)
-  expect tab.texts(css(".cells tbody th")) == ["East", "South", "Total"]
 }
