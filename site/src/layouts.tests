@@ -70,3 +70,12 @@ test "a first line with a year can be read as headings, until that line changes"
   tab.type("Raw counts", "East,Miner,6\nWest,Miner,8")
   expect rows(tab) == [",Miner,Total", "East,6,6", "West,8,8", "Total,14,14"]
 }
+
+test "a paste whose middle column is blank is a list, until it's read as a table" {
+  tab = open_with("District,Nurse,Miner\nNorth,,20\nEast,,30")
+  expect rows(tab) == []
+  expect tab.texts(css(".problems li"))
+    == ["Line 2. A label is missing.", "Line 3. A label is missing."]
+  tab.type("Read as", "cross_table")
+  expect published(tab)[1..] == ["North,0,20,20", "East,0,30,30", "Total,0,50,50"]
+}

@@ -2,8 +2,9 @@
 // recipe the page hands over, so these check that it's the one that was chosen.
 import test_tabs { BrowserTab, css }
 import ./helpers {
-  go_to, hide, leave_out, merge, open_counts_file, open_recipe, open_with, published, reopen, rows,
-  survey, swap, use_threshold,
+  audit_lines, bring_back, count_as, four_districts, go_to, group, hide, keep, leave_out, merge,
+  open_counts_file, open_recipe, open_with, open_with_upland, published, reopen, rows, save_recipe,
+  survey, swap, unmap, use_threshold,
 }
 
 with test_tabs
@@ -78,4 +79,39 @@ test "a file that isn't a recipe is refused, and the threshold stays" {
   expect tab.has_text(css(".toast"), "That isn't a recipe from this page.")
   tab.click("Review")
   expect tab.texts(css(".summary li"))[1] == "3 below 10"
+}
+
+const with_set_aside = `{"table_recipe":{"is_swapped":false,"rows":{"fates":{"North":"left_out","West":{"counts_as":"North"}},"own_spellings":[],"bands":{"East":"Upland"},"suggested":[],"groups":{"East":"Hills","South":"Hills"},"bands_set_aside":{"North":{"band":"Upland","position":0}},"groups_set_aside":{"North":"Hills"}},"columns":{"fates":{},"own_spellings":[],"bands":{},"suggested":[],"groups":{},"bands_set_aside":{},"groups_set_aside":{}},"threshold":5,"totals":{"of_rows":true,"of_columns":true},"by_hand":[{"row":"East","column":"Miner"},{"row":"North","column":"Miner"}],"kept":[{"row":"West","column":"Nurse"}]},"has_own_spellings":true}`
+
+test "a recipe is saved with each kind of choice, and with a way back that's set aside" {
+  tab = open_with_upland(four_districts)
+  group(tab, ["Upland", "South"], "Hills")
+  leave_out(tab, "North")
+  count_as(tab, "West", "North")
+  hide(tab, ["Upland / Miner"])
+  keep(tab, ["North / Nurse"])
+  expect save_recipe(tab) == with_set_aside
+}
+
+test "a recipe opens with each kind of choice, and its spellings can still come back" {
+  tab = open_with(four_districts)
+  open_recipe(tab, with_set_aside)
+  expect published(tab)[1..] == [
+    "Upland,x,x,185",
+    "South,x,x,110",
+    "Hills total,140,155,295",
+    "North,70,80,150",
+    "Total,210,235,445",
+  ]
+
+  unmap(tab, "West")
+  bring_back(tab, "North")
+  expect published(tab)[1..] == [
+    "Upland,x,x,215",
+    "South,x,x,110",
+    "Hills total,150,175,325",
+    "West,70,80,150",
+    "Total,220,255,475",
+  ]
+  expect audit_lines(tab, "Kept visible") == ["West|Nurse|70"]
 }

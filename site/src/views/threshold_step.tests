@@ -1,5 +1,5 @@
 import test_tabs { css }
-import ../helpers { hide, open_with, rows, survey }
+import ../helpers { hide, open_with, published, rows, survey }
 
 with test_tabs
 
@@ -50,4 +50,13 @@ test "each threshold's cost includes what's hidden by hand" {
   hide(tab, ["North / A"])
   tab.click("Threshold")
   expect tab.texts(css(".cost .figure")) == ["4 hidden", "4 hidden", "4 hidden", "4 hidden"]
+}
+
+test "a threshold of 1 hides nothing, and the page warns of that" {
+  tab = open_with("District,Nurse,Miner\nNorth,1,20\nEast,30,40")
+  tab.click("Threshold")
+  tab.type("Smallest number that may appear", "1")
+  tab.press("enter")
+  expect tab.is_visible("At 1, even a single person is shown.")
+  expect published(tab)[1..] == ["North,1,20,21", "East,30,40,70", "Total,31,60,91"]
 }
