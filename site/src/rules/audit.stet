@@ -6,7 +6,6 @@ import sha256
 import ./axis { Slot }
 import ./bands { categories_of }
 import ./grid { Spot }
-import ./groups { group_names }
 import ./headings { is_small_number }
 import ./labels { labels_of, spellings_of, stranded_of }
 import ./leaks { find_leaks }
@@ -150,7 +149,7 @@ fn Audit.changes(self) -> Rows {
       for label in band.labels { rows.push([side.label, label, "Merged", band.name]) }
     }
 
-    if group_names(grouping).is_empty() { continue }
+    if grouping.membership.group_names().is_empty() { continue }
     groups = grouping.groups_of_categories()
     for category in categories {
       change: List<Text> = if groups.get(category.name) is some(group) {

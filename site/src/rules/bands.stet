@@ -3,6 +3,7 @@ import unicode
 import ./grouping { Grouping }
 import ./labels { Label, labels_in_counts, problem_with_name }
 import ./meaning { group_for }
+import ./membership { Membership }
 import ./recipe { Recipe, Side }
 import ./tally { Entry }
 
@@ -13,7 +14,7 @@ pub fn Category.is_band(self) -> Bool { @labels != [@name] }
 pub fn categories_of(labels: [Label], grouping: Grouping) -> List<Category> {
   var categories = Map<Text, Category>()
   for label in labels {
-    name = grouping.category_of_label(label.name)
+    name = grouping.membership.category_of_label(label.name)
     categories.get_or_insert(name, Category { name }).labels.push(label.name)
   }
 
@@ -39,14 +40,17 @@ pub fn problem_with_merge(grouping: Grouping, parts: [Category], typed: Str) -> 
     }
   }
 
-  claim if result is not none and not grouping.has_band(typed) and not grouping.groups.has(typed) {
+  claim if result is not none
+      and not grouping.membership.has_band(typed)
+      and not grouping.membership.groups.has(typed) {
     any part in parts {
       group_for(grouping, part.name) != group_for(grouping, parts[0].name)
     }
   }
 
   var names = parts.map(part => part.name)
-  if grouping.has_band(typed) or (grouping.grouped().has(typed) and not grouping.bands.has(typed)) {
+  if grouping.membership.has_band(typed)
+      or (grouping.grouped().has(typed) and not grouping.membership.bands.has(typed)) {
     names.push(typed)
   }
 
@@ -64,8 +68,8 @@ pub fn problem_with_split(grouping: Grouping, band: Category) -> Text? {
   groups = grouping.groups_of_categories()
   label = try band.labels.first_where(
     name => groups.get(name) != groups.get(band.name)
-      and grouping.has_band(name)
-      and not grouping.suggested.has(name)
+      and grouping.membership.has_band(name)
+      and not grouping.membership.suggested.has(name)
   )
   "{label} would join the band of that name, which isn't in the same group. Split that band first."
 }
@@ -79,12 +83,12 @@ pub fn with_band(
   typed: Str,
 ) -> Recipe {
   labels = parts.flat_map(part => part.labels)
-  edit grouping = recipe.grouping(side)
+  edit membership = recipe.membership(side)
   if typed.is_empty() {
-    name = suggested_name(labels, other => grouping.has_band(other))
-    grouping.merge(labels, name, is_suggested: true)
+    name = suggested_name(labels, other => membership.has_band(other))
+    membership.merge(labels, name, is_suggested: true)
   } else {
-    grouping.merge(labels, typed)
+    membership.merge(labels, typed)
   }
 
   with_true_names(recipe, entries)
@@ -96,55 +100,61 @@ pub fn with_true_names(take recipe: Recipe, entries: [Entry]) -> Recipe {
 
   for side in Side.all {
     edit grouping = recipe.grouping(side)
-    if grouping.suggested.is_empty() { continue }
-    pasted = labels_in_counts(grouping, entries, side)
-    name_bands(edit grouping, pasted)
+    if grouping.membership.suggested.is_empty() { continue }
+    (banded, pasted) = (grouping.members(), labels_in_counts(grouping, entries, side))
+    name_bands(edit grouping.membership, banded, pasted)
   }
 
   recipe
 }
 
-fn name_bands(edit grouping: Grouping, pasted: Set<Text>) {
-  claim identical(grouping.fates, (old grouping).fates)
-  claim identical(grouping.groups, (old grouping).groups)
+// `banded` has the labels that are in bands, and `pasted` those that are in the counts.
+fn name_bands(edit membership: Membership, banded: [Text], pasted: Set<Text>) {
+  claim identical(membership.groups, (old membership).groups)
 
   // A typed name never changes.
-  claim every label, band in (old grouping).bands {
-    (old grouping).suggested.has(band) or grouping.bands.get(label) == band
+  claim every label, band in (old membership).bands {
+    (old membership).suggested.has(band) or membership.bands.get(label) == band
   }
 
   // A change of name never merges two categories, or splits a band.
-  claim every label: Text { grouping.bands.has(label) == (old grouping).bands.has(label) }
-  claim every a, band_of_a in (old grouping).bands {
-    every b, band_of_b in (old grouping).bands {
-      (grouping.bands.get(a) == grouping.bands.get(b)) == (band_of_a == band_of_b)
+  claim every label: Text {
+    membership.bands.has(label) == (old membership).bands.has(label)
+  }
+
+  claim every a, band_of_a in (old membership).bands {
+    every b, band_of_b in (old membership).bands {
+      (membership.bands.get(a) == membership.bands.get(b)) == (band_of_a == band_of_b)
     }
   }
 
-  claim every label, band in grouping.bands {
-    if pasted.has(band) and not grouping.bands.has(band) {
-      (old grouping).bands.get(label) == band and not (old grouping).suggested.has(band)
+  claim every label, band in membership.bands {
+    if pasted.has(band) and not membership.bands.has(band) {
+      (old membership).bands.get(label) == band and not (old membership).suggested.has(band)
     }
   }
 
   var members = Map<Text, List<Text>>()
-  for label in grouping.members() { members.get_or_insert(grouping.bands[label], []).push(label) }
-  unmerged = pasted.filter(label => not grouping.bands.has(label))
-  grouping.suggested.retain_all(Set.of(grouping.band_names()))
-  bands = grouping.suggested.keys()
+  for label in banded {
+    members.get_or_insert(membership.bands[label], []).push(label)
+  }
+
+  unmerged = pasted.filter(label => not membership.bands.has(label))
+  membership.drop_unused_suggestions()
+  bands = membership.suggested.keys()
   for at, band in bands {
-    invariant every label, its_band in grouping.bands {
+    invariant every label, its_band in membership.bands {
       if unmerged.has(its_band) {
-        (old grouping).bands.get(label) == its_band
-          and (bands[at..].has(its_band) or not (old grouping).suggested.has(its_band))
+        (old membership).bands.get(label) == its_band
+          and (bands[at..].has(its_band) or not (old membership).suggested.has(its_band))
       }
     }
 
     name = suggested_name(
       members.get(band) else [],
-      other => unmerged.has(other) or (other != band and grouping.has_band(other)),
+      other => unmerged.has(other) or (other != band and membership.has_band(other)),
     )
-    if name != band { grouping.suggest_name(band, name) }
+    if name != band { membership.suggest_name(band, name) }
   }
 }
 

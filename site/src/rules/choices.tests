@@ -8,7 +8,7 @@ import ./bands {
 }
 import ./by_hand { hide, keep }
 import ./grid { Place }
-import ./groups { dissolve, group_names, problem_with_group, rename_group, with_true_groups }
+import ./groups { dissolve, problem_with_group, rename_group, with_true_groups }
 import ./labels { Label, labels_of, leave_label_out, note_own_spellings, relabel, restore }
 import ./missing { find_missing, forget }
 import ./pipeline { run }
@@ -54,7 +54,7 @@ fn Desk.labels(self) -> List<Label> { labels_of(@entries(), @recipe, :rows) }
 
 fn Desk.categories(self) -> List<Category> { categories_of(@labels(), @recipe.rows) }
 
-fn Desk.groups(self) -> List<Text> { group_names(@recipe.rows).sorted() }
+fn Desk.groups(self) -> List<Text> { @recipe.rows.membership.group_names().sorted() }
 
 // Takes a step as the page does, if the page would offer it.
 fn Desk.apply(edit self, step: Step) {
@@ -74,7 +74,7 @@ fn Desk.apply(edit self, step: Step) {
     :merge(first, second, typed) => @merge(first, second, typed)
     :split(pick) => if picked(@categories(), pick) is some(band)
         and problem_with_split(@recipe.rows, band) is none {
-      @recipe.rows.split(band.name)
+      @recipe.rows.membership.split(band.name)
     }
     :forget(pick) => if picked(find_missing(@recipe, entries, :rows), pick) is some(gone) {
       forget(edit @recipe, :rows, Set.of([gone.label]))
@@ -86,11 +86,11 @@ fn Desk.apply(edit self, step: Step) {
       keep(edit @recipe, entries, Place { row: row.name, column: "Nurse" })
     }
     :move(pick, group) => if picked(@categories(), pick) is some(row) {
-      @recipe.rows.move(row.labels, group.map(at => regions[at % regions.size]))
+      @recipe.rows.membership.move(row.labels, group.map(at => regions[at % regions.size]))
     }
     :rename_group(pick, name) => if picked(@groups(), pick) is some(group) {
       region = regions[name % regions.size]
-      if problem_with_group(region, group_names(@recipe.rows)) is none {
+      if problem_with_group(region, @recipe.rows.membership.group_names()) is none {
         rename_group(edit @recipe, :rows, group, region)
       }
     }
@@ -108,7 +108,7 @@ fn Desk.catch_up(edit self) {
 }
 
 fn Desk.hides_by_hand(self, row: Category) -> Bool {
-  @hidden_labels().any(label => @recipe.rows.category_of_label(label) == row.name)
+  @hidden_labels().any(label => @recipe.rows.membership.category_of_label(label) == row.name)
 }
 
 fn Desk.changed_spellings(self) -> List<Text> {
@@ -141,7 +141,7 @@ fn Desk.rows(self) -> List<List<Text>> {
 fn Desk.has_label(self, name: Str) -> Bool {
   grouping = @recipe.rows
   @labels().any(label => label.name == name)
-    or ((grouping.bands.has(name) or grouping.groups.has(name))
+    or ((grouping.membership.bands.has(name) or grouping.membership.groups.has(name))
       and names.any(spelling => grouping.label_of(spelling) == name))
 }
 
@@ -169,7 +169,7 @@ test "unmapping a spelling or bringing it back never adds it to a stranger" (ste
     spelling = picked(before.changed_spellings(), pick) else continue
     if desk.recipe == before.recipe { continue }
     expect desk.labels().any(label => label.spellings == [spelling])
-    if not desk.recipe.rows.bands.has(spelling) { expect desk.rows().has([spelling]) }
+    if not desk.recipe.rows.membership.bands.has(spelling) { expect desk.rows().has([spelling]) }
   }
 }
 
@@ -228,7 +228,7 @@ fn Desk.labels_in(self, row: Str) -> Set<Text> {
   var labels = Set<Text>()
   for spelling in spellings {
     label = grouping.label_of(spelling) else continue
-    is_expected = @pasted.has(spelling) or grouping.bands.has(label)
+    is_expected = @pasted.has(spelling) or grouping.membership.bands.has(label)
     if is_expected and grouping.category_of(spelling) == row { _ = labels.add(label) }
   }
 
@@ -329,8 +329,8 @@ test "a band's hidden cell holds for each of its labels, even one that's away" (
       }
 
       label = alone.labels().first() else continue
-      if alone.recipe.rows.bands.get(label.name) != band.name { continue }
-      alone.recipe.rows.split(band.name)
+      if alone.recipe.rows.membership.bands.get(label.name) != band.name { continue }
+      alone.recipe.rows.membership.split(band.name)
       expect alone.hides(spelling)
     }
   }
@@ -382,9 +382,9 @@ test "a band lies wholly in one group or in none, whatever was chosen" (steps: S
   for step in steps {
     desk.apply(step)
     grouping = desk.recipe.rows
-    for label in grouping.bands.keys() + desk.labels().map(label => label.name) {
-      expect grouping.groups.get(label)
-        == grouping.groups_of_categories().get(grouping.category_of_label(label))
+    for label in grouping.membership.bands.keys() + desk.labels().map(label => label.name) {
+      expect grouping.membership.groups.get(label)
+        == grouping.groups_of_categories().get(grouping.membership.category_of_label(label))
     }
   }
 }
@@ -406,7 +406,7 @@ test "a spelling changes its group only by a step that says so" (steps: Steps) {
           expect is_in == was_in
         }
         :rename(_, _) => if before.labels().any(other => other.name == now) {
-          expect is_in == before.recipe.rows.groups.get(now)
+          expect is_in == before.recipe.rows.membership.groups.get(now)
         } else if not before.has_label(now) and not before.has_chosen_cell(now) {
           expect is_in == was_in
         }
@@ -463,7 +463,7 @@ fn Desk.restore(edit self, spelling: Str) {
 }
 
 fn Desk.is_free(self, name: Str) -> Bool {
-  not @recipe.rows.labels_mapped_to().has(name) and not @recipe.rows.has_band(name)
+  not @recipe.rows.labels_mapped_to().has(name) and not @recipe.rows.membership.has_band(name)
 }
 
 test "a spelling comes back to the same place, whether or not another had its name" (
@@ -509,7 +509,7 @@ test "a label that's mapped and unmapped returns to its band and its group" (
     target = picked(desk.labels(), pick) else continue
     for label in desk.labels() {
       spelling = label.spellings[0]
-      if label == target or desk.recipe.rows.bands.values().has(label.name) { continue }
+      if label == target or desk.recipe.rows.membership.bands.values().has(label.name) { continue }
       if spellings.count(other => desk.recipe.rows.label_of(other) == label.name) > 1 { continue }
       var back = copy desk
       back.rename(spelling, target.name)

@@ -3,13 +3,9 @@ import unicode
 import ./grid { Place }
 import ./grouping { Grouping, differ_only_in_groups }
 import ./labels { labels_in_counts, problem_with_name }
+import ./meaning { has_group }
 import ./recipe { Recipe, Side, Wish, agree_beyond, differ_only_in }
-import ./tally { Entry, distinct }
-
-// That includes any whose labels are all left out or missing.
-pub fn group_names(grouping: Grouping) -> List<Text> {
-  distinct(grouping.groups.values() + grouping.groups_set_aside.values())
-}
+import ./tally { Entry }
 
 pub fn problem_with_group(name: Str, others: [Text]) -> Text? {
   key = unicode.name_key(name)
@@ -18,10 +14,10 @@ pub fn problem_with_group(name: Str, others: [Text]) -> Text? {
 }
 
 pub fn rename_group(edit recipe: Recipe, side: Side, group: Text, name: Text) {
-  spec before = (old recipe).grouping(side)
+  spec before = (old recipe).membership(side)
   claim changes_only_groups(side, old recipe, recipe)
   claim every label: Text {
-    recipe.grouping(side).groups.get(label)
+    recipe.membership(side).groups.get(label)
       == if before.groups.get(label) == group { some(name) } else { before.groups.get(label) }
   }
 
@@ -38,8 +34,7 @@ pub fn rename_group(edit recipe: Recipe, side: Side, group: Text, name: Text) {
     }
   }
 
-  rename_in(edit recipe.grouping(side).groups, group, name)
-  rename_in(edit recipe.grouping(side).groups_set_aside, group, name)
+  recipe.membership(side).rename_group(group, name)
   recipe.by_hand = recipe.by_hand.map(place => renamed(place, side, group, name))
   recipe.kept = recipe.kept.map(place => renamed(place, side, group, name))
 }
@@ -53,28 +48,16 @@ fn renamed(place: Place, side: Side, group: Text, name: Text) -> Place {
   }
 }
 
-fn rename_in(edit groups: Map<Text, Text>, group: Text, name: Text) {
-  claim every label: Text {
-    groups.get(label)
-      == if (old groups).get(label) == group { some(name) } else { (old groups).get(label) }
-  }
-
-  for label in groups.keys() {
-    if groups[label] == group { groups[label] = name }
-  }
-}
-
 pub fn dissolve(edit recipe: Recipe, side: Side, group: Text) {
-  spec before = (old recipe).grouping(side)
+  spec before = (old recipe).membership(side)
   claim changes_only_groups(side, old recipe, recipe)
   claim recipe.by_hand == (old recipe).by_hand and recipe.kept == (old recipe).kept
   claim every label: Text {
-    recipe.grouping(side).groups.get(label)
+    recipe.membership(side).groups.get(label)
       == if before.groups.get(label) == group { none } else { before.groups.get(label) }
   }
 
-  recipe.grouping(side).groups.retain((_, name) => name != group)
-  recipe.grouping(side).groups_set_aside.retain((_, name) => name != group)
+  recipe.membership(side).dissolve(group)
 }
 
 spec fn changes_only_groups(side: Side, before: Recipe, after: Recipe) -> Bool {
@@ -108,19 +91,15 @@ spec fn has_its_groups(recipe: Recipe, place: Place) -> Bool {
     and if place.column_group is some(group) { has_group(recipe.columns, group) }
 }
 
-spec fn has_group(grouping: Grouping, group: Text) -> Bool {
-  grouping.groups.values().has(group) or grouping.groups_set_aside.values().has(group)
-}
-
 fn join_bands(edit grouping: Grouping, entries: [Entry], side: Side) {
   claim differ_only_in_groups(grouping, old grouping)
 
-  if grouping.groups.is_empty() or grouping.bands.is_empty() { return }
+  if grouping.membership.groups.is_empty() or grouping.membership.bands.is_empty() { return }
   pasted = labels_in_counts(grouping, entries, side)
   of_categories = grouping.groups_of_categories()
   for label in pasted {
-    group = of_categories.get(grouping.category_of_label(label))
-    if grouping.groups.get(label) != group { grouping.move([label], group) }
+    group = of_categories.get(grouping.membership.category_of_label(label))
+    if grouping.membership.groups.get(label) != group { grouping.membership.move([label], group) }
   }
 }
 
@@ -132,8 +111,8 @@ fn release_lost_subtotals(edit recipe: Recipe, wish: Wish) {
   }
 
   if recipe.cells(wish).is_empty() { return }
-  rows = Set.of(group_names(recipe.rows))
-  columns = Set.of(group_names(recipe.columns))
+  rows = Set.of(recipe.rows.membership.group_names())
+  columns = Set.of(recipe.columns.membership.group_names())
   left = recipe.cells(wish).filter(
     place => not (place.row_group is some(group) and not rows.has(group))
       and not (place.column_group is some(group) and not columns.has(group))

@@ -14,7 +14,7 @@ fn sheet(recipe: Recipe, counts: Reading = districts) -> List<Text> {
 
 fn upland() -> Recipe {
   var recipe = Recipe {}
-  recipe.rows.move(["North", "East"], "Upland")
+  recipe.rows.membership.move(["North", "East"], "Upland")
   recipe
 }
 
@@ -28,25 +28,25 @@ test "a category moves into a group and out again" {
     "Isle,15,25,40",
     "Total,115,135,250",
   ]
-  recipe.rows.move(["North"], none)
+  recipe.rows.membership.move(["North"], none)
   expect sheet(recipe)[..4]
     == ["North,10,20,30", "South,50,60,110", "East,40,30,70", "Upland total,40,30,70"]
 }
 
 test "a band moves with all of its labels" {
   var recipe = Recipe {}
-  recipe.rows.merge(["South", "West"], "Plain")
-  recipe.rows.move(["South"], "Lowland")
+  recipe.rows.membership.merge(["South", "West"], "Plain")
+  recipe.rows.membership.move(["South"], "Lowland")
   expect sheet(recipe)[1..3] == ["Plain,50,60,110", "Lowland total,50,60,110"]
-  expect recipe.rows.groups.get("West") == "Lowland"
+  expect recipe.rows.membership.groups.get("West") == "Lowland"
 }
 
 test "a label that's pasted with a band's name keeps that band's group when it's split" {
   var recipe = Recipe {}
-  recipe.rows.merge(["Skye", "Mull"], "Isle")
-  recipe.rows.move(["Skye"], "Coast")
+  recipe.rows.membership.merge(["Skye", "Mull"], "Isle")
+  recipe.rows.membership.move(["Skye"], "Coast")
   recipe = with_true_groups(recipe, districts.entries)
-  recipe.rows.split("Isle")
+  recipe.rows.membership.split("Isle")
   expect sheet(recipe)[3..5] == ["Isle,15,25,40", "Coast total,15,25,40"]
 }
 
@@ -69,15 +69,15 @@ test problem_with_group {
 
 test "a group's name that's a small number needs an answer, but only if it's printed" {
   var recipe = Recipe {}
-  recipe.rows.move(["Fell"], "2")
-  recipe.columns.move(["Miner"], "3")
+  recipe.rows.membership.move(["Fell"], "2")
+  recipe.columns.membership.move(["Miner"], "3")
   expect run(districts, recipe) fails Obstacle.small_headings(["3"])
   expect sheet(recipe, Reading { ..districts, confirmed: Set.of(["3"]) })[0] == "North,10,20,20,30"
 }
 
 test "subtotals don't count toward the limit on cells" {
   var recipe = Recipe {}
-  recipe.rows.move(["R0"], "Upland")
+  recipe.rows.membership.move(["R0"], "Upland")
   text = List.filled_by(200, at => "R{at},C{at % 100},9").join("\n")
   expect run(read_counts(text), recipe).published.cells.size == 202
 }
@@ -86,21 +86,21 @@ fn plain(names: [Text]) -> List<Category> { names.map(name => Category { name, l
 
 test "a merge is refused across groups, even with what only its name would take in" {
   var grouping = upland().rows
-  grouping.move(["West"], "Lowland")
+  grouping.membership.move(["West"], "Lowland")
   expect problem_with_merge(grouping, plain(["North", "East"]), each("", "East", "Moor")) is none
   expect problem_with_merge(grouping, plain(["North", "Isle"]), "")
     == "A band must lie wholly in one group or in none, but North is in “Upland” and Isle is in none."
-  grouping.merge(["Skye", "Mull"], "Isles")
+  grouping.membership.merge(["Skye", "Mull"], "Isles")
   expect problem_with_merge(grouping, plain(["North", "East"]), each("West", "Isles")) is not none
 }
 
 test "a split is refused if it would drop a label into a band outside its group" {
   var grouping = upland().rows
-  grouping.merge(["North", "East"], "Moor")
-  grouping.merge(["South", "Isle"], "North")
+  grouping.membership.merge(["North", "East"], "Moor")
+  grouping.membership.merge(["South", "Isle"], "North")
   moor = Category { name: "Moor", labels: ["North", "East"] }
   expect problem_with_split(grouping, moor) is not none
-  grouping.move(["South"], "Upland")
+  grouping.membership.move(["South"], "Upland")
   expect problem_with_split(grouping, moor) is none
 }
 

@@ -2,7 +2,7 @@
 import unicode
 import ./by_hand { shared, spellings_by_hand }
 import ./grouping { Fate, Grouping, is_name_for_total }
-import ./meaning { category_for, is_left_out, is_mapped_to, is_spelling_of, label_for }
+import ./meaning { category_for, is_left_out, is_mapped_to, is_recorded, is_spelling_of, label_for }
 import ./missing { is_relied_on, is_under, labels_relied_on }
 import ./recipe { Recipe, Side, agree_beyond }
 import ./tally { Entry }
@@ -81,15 +81,15 @@ pub fn relabel(edit recipe: Recipe, entries: [Entry], side: Side, label: Str, na
   }
 
   claim if is_mapping {
-    recipe.grouping(side).category_of_label(name) == before.category_of_label(name)
+    recipe.membership(side).category_of_label(name) == before.membership.category_of_label(name)
   }
 
   // A new name changes no count, since just the same spellings share a category.
   claim if not is_mapping { groups_alike(before, recipe.grouping(side), entries, side) }
 
   claim if result {
-    recipe.grouping(side).groups.get(name)
-      == before.groups.get(if is_mapping { name } else { label })
+    recipe.membership(side).groups.get(name)
+      == before.membership.groups.get(if is_mapping { name } else { label })
   }
 
   // The label's cells that are hidden or kept go with it, however they were spelled.
@@ -104,8 +104,8 @@ pub fn relabel(edit recipe: Recipe, entries: [Entry], side: Side, label: Str, na
     other == label
       or other == name
       or (is_spelling_of(before, other, label) and not is_mapped_to(before, other))
-      or (recipe.grouping(side).bands.get(other) == before.bands.get(other)
-        and recipe.grouping(side).groups.get(other) == before.groups.get(other))
+      or (recipe.membership(side).bands.get(other) == before.membership.bands.get(other)
+        and recipe.membership(side).groups.get(other) == before.membership.groups.get(other))
   }
 
   var spellings = spellings_of_label(recipe, entries, side, label)
@@ -114,14 +114,14 @@ pub fn relabel(edit recipe: Recipe, entries: [Entry], side: Side, label: Str, na
   edit grouping = recipe.grouping(side)
   if is_new and is_taken(grouping, label, name) { return false }
   if is_new {
-    grouping.rename(label, name)
+    grouping.membership.list_new_name(label, name)
   } else if spellings is [only] and only != label and only != name {
     // It was only renamed, so its band and its group are under the name that it's losing.
-    grouping.reserve(label, spellings)
+    grouping.membership.record_ways_back(label, spellings, grouping.labels_mapped_to())
   }
 
-  if spellings.has(name) { grouping.set_aside(name, none, none) }
-  if label != name and not spellings.has(label) { grouping.take_out(label) }
+  if spellings.has(name) { grouping.membership.drop_set_aside(name) }
+  if label != name and not spellings.has(label) { grouping.membership.unlist(Set.of([label])) }
 
   // A missing label's own spelling is recorded, or unmapping would take this for a new name.
   if not is_here and not is_new and not grouping.labels_mapped_to().has(name) {
@@ -131,7 +131,7 @@ pub fn relabel(edit recipe: Recipe, entries: [Entry], side: Side, label: Str, na
   grouping.count_as(spellings, name)
 
   // Only a label that's in no band changes its category, and no other has the old or the new name.
-  spec renamed: Text = before.band_of(label) else name
+  spec renamed: Text = before.membership.band_of(label) else name
   prove every spelling: Text {
     if is_new and is_counted(before, entries, side, spelling) {
       if label_for(before, spelling) == label {
@@ -147,7 +147,7 @@ pub fn relabel(edit recipe: Recipe, entries: [Entry], side: Side, label: Str, na
         and is_counted(before, entries, side, spelling)
         and label_for(before, spelling) != label {
       (category_for(before, spelling) == renamed)
-        == (category_for(before, spelling) == before.category_of_label(label))
+        == (category_for(before, spelling) == before.membership.category_of_label(label))
     }
   }
 
@@ -166,8 +166,8 @@ pub fn leave_label_out(edit recipe: Recipe, entries: [Entry], side: Side, label:
   recipe.kept = shared(recipe.kept, side, spellings)
   edit grouping = recipe.grouping(side)
   grouping.leave_out(spellings)
-  grouping.reserve(label, spellings)
-  if not spellings.has(label) { grouping.take_out(label) }
+  grouping.membership.record_ways_back(label, spellings, grouping.labels_mapped_to())
+  if not spellings.has(label) { grouping.membership.unlist(Set.of([label])) }
 }
 
 // Makes a spelling that's mapped or left out a label of its own again. Returns false if another
@@ -181,16 +181,16 @@ pub fn restore(edit recipe: Recipe, entries: [Entry], side: Side, spelling: Str)
   }
 
   edit grouping = recipe.grouping(side)
-  is_in_band = grouping.bands.has(spelling) or grouping.bands_set_aside.has(spelling)
-  if grouping.has_band(spelling) and not is_in_band { return false }
+  is_in_band = grouping.membership.has_band_for(spelling)
+  if grouping.membership.has_band(spelling) and not is_in_band { return false }
   grouping.count_as([spelling], spelling)
-  grouping.take_back(spelling)
+  grouping.membership.follow_way_back(spelling)
   true
 }
 
 fn is_taken(grouping: Grouping, label: Str, name: Str) -> Bool {
-  (own, key) = (grouping.category_of_label(label), unicode.name_key(name))
-  grouping.band_names().any(band => band != own and unicode.name_key(band) == key)
+  (own, key) = (grouping.membership.category_of_label(label), unicode.name_key(name))
+  grouping.membership.band_names().any(band => band != own and unicode.name_key(band) == key)
 }
 
 // A recipe also knows spellings from other periods' counts.
@@ -198,14 +198,6 @@ pub spec fn is_known(recipe: Recipe, entries: [Entry], side: Side, spelling: Tex
   is_pasted(entries, side, spelling)
     or is_recorded(recipe.grouping(side), spelling)
     or any place in recipe.by_hand + recipe.kept { side.spelling_at(place) == spelling }
-}
-
-// A name in a band is a spelling, unless a label may have got it by renaming.
-spec fn is_recorded(grouping: Grouping, spelling: Text) -> Bool {
-  grouping.fates.has(spelling)
-    or grouping.own_spellings.has(spelling)
-    or grouping.bands_set_aside.has(spelling)
-    or (grouping.bands.has(spelling) and not is_mapped_to(grouping, spelling))
 }
 
 pub fn known_spellings(recipe: Recipe, entries: [Entry], side: Side) -> List<Text> {
@@ -221,15 +213,13 @@ fn recorded_spellings(grouping: Grouping) -> List<Text> {
   claim every spelling: Text { result.has(spelling) == is_recorded(grouping, spelling) }
 
   // So a choice about a band reaches each of its labels, whatever the counts have.
-  claim every label, _ in grouping.bands {
+  claim every label, _ in grouping.membership.bands {
     result.has(label) or any spelling, fate in grouping.fates {
       result.has(spelling) and fate == Fate.counts_as(label)
     }
   }
 
-  mapped_to = grouping.labels_mapped_to()
-  in_bands =
-    grouping.bands.keys().filter(name => not mapped_to.has(name)) + grouping.bands_set_aside.keys()
+  in_bands = grouping.membership.spellings_in_bands(grouping.labels_mapped_to())
   grouping.fates.keys() + grouping.own_spellings.keys() + in_bands
 }
 

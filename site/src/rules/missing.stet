@@ -5,6 +5,7 @@ import ./by_hand { spellings_by_hand }
 import ./grid { Place }
 import ./labels { is_in_counts, labels_in_counts }
 import ./meaning { is_grouped, is_left_out, is_member, is_spelling_of, label_for }
+import ./membership { is_listed_alike }
 import ./recipe { Recipe, Side, Wish, agree_beyond }
 import ./tally { Entry, distinct }
 
@@ -65,8 +66,8 @@ pub fn find_missing(recipe: Recipe, entries: [Entry], side: Side) -> List<Missin
   relied_on.filter(label => not here.has(label)).map(label => Missing {
     side,
     label,
-    band: recipe.grouping(side).bands.get(label),
-    group: recipe.grouping(side).groups.get(label),
+    band: recipe.membership(side).bands.get(label),
+    group: recipe.membership(side).groups.get(label),
     hidden: distinct(hidden.get(label) else []),
     kept: distinct(kept.get(label) else []),
   })
@@ -121,15 +122,12 @@ pub fn forget(edit recipe: Recipe, side: Side, labels: Set<Text>) {
 
   claim every label: Text {
     labels.has(label)
-      or (recipe.grouping(side).bands.get(label) == (old recipe).grouping(side).bands.get(label)
-        and recipe.grouping(side).groups.get(label)
-          == (old recipe).grouping(side).groups.get(label))
+      or is_listed_alike((old recipe).membership(side), recipe.membership(side), label)
   }
 
   recipe.by_hand = recipe.by_hand.filter(place => not is_under_any(recipe, side, place, labels))
   recipe.kept = recipe.kept.filter(place => not is_under_any(recipe, side, place, labels))
-  recipe.grouping(side).bands.retain((label, _) => not labels.has(label))
-  recipe.grouping(side).groups.retain((label, _) => not labels.has(label))
+  recipe.membership(side).unlist(labels)
 }
 
 fn is_under_any(recipe: Recipe, side: Side, place: Place, labels: Set<Text>) -> Bool {

@@ -156,7 +156,7 @@ pub proof fn keeping_moves_nothing(entries: [Entry], before: Recipe, after: Reci
 }
 
 spec fn differ_only_in_groups(a: Grouping, b: Grouping) -> Bool {
-  identical(a.fates, b.fates) and identical(a.bands, b.bands)
+  identical(a.fates, b.fates) and identical(a.membership.bands, b.membership.bands)
 }
 
 // The same two categories, or their totals.

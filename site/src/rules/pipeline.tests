@@ -19,15 +19,15 @@ fn sheet(recipe: Recipe) -> List<Text> {
 test "labels are mapped, then merged, and only then is anything hidden" {
   var recipe = Recipe {}
   recipe.rows.count_as(["Nrth"], "North")
-  recipe.columns.merge(["Miner", "Fisher"], "Outdoors")
+  recipe.columns.membership.merge(["Miner", "Fisher"], "Outdoors")
   expect sheet(recipe)
     == [",Nurse,Outdoors,Total", "North,23,6,29", "East,30,9,39", "Total,53,15,68"]
 }
 
 test "a band can be split again" {
   var recipe = Recipe {}
-  recipe.columns.merge(["Miner", "Fisher"], "Outdoors")
-  recipe.columns.split("Outdoors")
+  recipe.columns.membership.merge(["Miner", "Fisher"], "Outdoors")
+  recipe.columns.membership.split("Outdoors")
   expect recipe == Recipe {}
 }
 

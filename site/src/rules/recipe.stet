@@ -2,6 +2,7 @@
 import json { Json }
 import ./grid { Place }
 import ./grouping { Grouping }
+import ./membership { Membership }
 import ./protect { Threshold }
 import ./strays { looks_like_slip }
 import ./tally { Entry, Totals }
@@ -44,6 +45,10 @@ pub data Recipe {
 
 pub fn Recipe.grouping(self, side: Side) -> edit Grouping {
   if side == :rows { @rows } else { @columns }
+}
+
+pub fn Recipe.membership(self, side: Side) -> edit Membership {
+  if side == :rows { @rows.membership } else { @columns.membership }
 }
 
 pub fn Recipe.cells(self, wish: Wish) -> edit List<Place> {

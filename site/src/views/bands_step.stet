@@ -74,7 +74,7 @@ fn split(side: Side, band: Category) {
   if problem_with_split(work.recipe.grouping(side), band) is some(problem) {
     toasts.show(problem, kind: :error)
   } else {
-    work.change(recipe => recipe.grouping(side).split(band.name))
+    work.change(recipe => recipe.membership(side).split(band.name))
   }
 }
 
@@ -92,7 +92,7 @@ fn small_cells(side: Side, name: Text) -> Int? {
 view MergeForm(side: Side, parts: [Category], others: [Category], on.merge) {
   var typed = ""
   live suggestion = with_band(work.recipe, work.reading.entries, side, parts, "")
-    .grouping(side)
+    .membership(side)
     .category_of_label(parts[0].labels[0])
   live name = if tidy(@typed).is_empty() { @suggestion } else { tidy(@typed) }
   live problem: Text? = if problem_with_band(@name, others) is some(problem) {

@@ -3,7 +3,6 @@ import icons { Icon }
 import widgets/toasts
 import ../downloads { save_audit, save_table }
 import ../rules/axis { Axis }
-import ../rules/groups { group_names }
 import ../rules/pipeline { Outcome }
 import ../rules/protect { Protected }
 import ../rules/published { Published }
@@ -61,7 +60,7 @@ view Reminders(table: Protected) {
 
 // A category that was forgotten would be missing from its subtotal, and nothing else would show it.
 view Ungrouped(side: Side, axis: Axis) {
-  if group_names(work.recipe.grouping(side)).is_empty() { return }
+  if work.recipe.membership(side).group_names().is_empty() { return }
 
   noun = if side == :rows { "row" } else { "column" }
   count = axis.count_ungrouped()

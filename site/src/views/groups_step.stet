@@ -1,7 +1,7 @@
 // The step that puts categories under groups, each of which gets a subtotal.
 import widgets/dialog
 import ../rules/bands { Category, categories_of }
-import ../rules/groups { dissolve, group_names, problem_with_group, rename_group }
+import ../rules/groups { dissolve, problem_with_group, rename_group }
 import ../rules/pasted { tidy }
 import ../rules/recipe { Side }
 import ../work
@@ -25,7 +25,7 @@ view Categories(side: Side) {
   var ticked = Set<Text>()
   live all = categories_of(work.labels_on(side), work.recipe.grouping(side))
   live groups = work.recipe.grouping(side).groups_of_categories()
-  live names = group_names(work.recipe.grouping(side))
+  live names = work.recipe.membership(side).group_names()
   live members = @all.group_by(category => @groups.get(category.name).map(name => "{name}"))
   live chosen = @all.filter(category => @ticked.has(category.name))
 
@@ -35,7 +35,7 @@ view Categories(side: Side) {
 
   fn move(group: Text?) {
     labels = @chosen.flat_map(category => category.labels)
-    work.change(recipe => recipe.grouping(side).move(labels, group))
+    work.change(recipe => recipe.membership(side).move(labels, group))
     @ticked = Set()
   }
 
