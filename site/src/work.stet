@@ -5,13 +5,15 @@ import ./rules/bands { with_true_names }
 import ./rules/by_hand
 import ./rules/grid { Grid, Spot }
 import ./rules/groups { with_true_groups }
-import ./rules/labels { Label, labels_of, leave_label_out, note_own_spellings, relabel }
+import ./rules/label_choices
+import ./rules/labels { Label, labels_of }
 import ./rules/leaks { find_leaks }
 import ./rules/missing { Missing, find_missing }
 import ./rules/pasted { Layout, first_line, tidy }
 import ./rules/pipeline { Obstacle, Outcome }
 import ./rules/reading { Reading, read_counts }
 import ./rules/recipe { Recipe, Side, Wish }
+import ./rules/spellings { note_own_spellings }
 import ./rules/strays { Stray, find_strays }
 
 const example: Str = embed "example.csv"
@@ -158,20 +160,20 @@ pub fn load_example() { move_to(Document { text: example }) }
 pub fn map_label(side: Side, label: Label, name: Str) -> Bool {
   entries = @reading.entries
   var is_done = false
-  change(next => is_done = relabel(edit next, entries, side, label.name, name))
+  change(next => is_done = label_choices.relabel(edit next, entries, side, label.name, name))
   is_done
 }
 
 pub fn leave_out(side: Side, label: Label) {
   entries = @reading.entries
-  change(next => leave_label_out(edit next, entries, side, label.name))
+  change(next => label_choices.leave_label_out(edit next, entries, side, label.name))
 }
 
 // Returns false if the spelling's own name is taken.
 pub fn restore(side: Side, spelling: Str) -> Bool {
   entries = @reading.entries
   var is_done = false
-  change(next => is_done = labels.restore(edit next, entries, side, spelling))
+  change(next => is_done = label_choices.restore(edit next, entries, side, spelling))
   is_done
 }
 

@@ -7,7 +7,7 @@ import ./axis { Slot }
 import ./bands { categories_of }
 import ./grid { Spot }
 import ./headings { is_small_number }
-import ./labels { labels_of, spellings_of, stranded_of }
+import ./labels { labels_of, stranded_of }
 import ./leaks { find_leaks }
 import ./missing { find_missing }
 import ./promise { caveat, promises }
@@ -15,6 +15,7 @@ import ./protect { Protected }
 import ./reading { Reading }
 import ./reasons
 import ./recipe { Recipe, Side }
+import ./spellings { spellings_of }
 
 pub data HiddenCell { id: Int, row: Text, column: Text, count: Int, kind: Text, reason: Text }
 pub HiddenCell is fields.Fields

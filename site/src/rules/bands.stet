@@ -1,9 +1,9 @@
 // The categories of the table, and how several are merged into a band and named.
-import unicode
 import ./grouping { Grouping }
-import ./labels { Label, labels_in_counts, problem_with_name }
+import ./labels { Label, labels_in_counts }
 import ./meaning { group_for }
 import ./membership { Membership }
+import ./names { is_taken, problem_with_name }
 import ./recipe { Recipe, Side }
 import ./tally { Entry }
 
@@ -23,8 +23,7 @@ pub fn categories_of(labels: [Label], grouping: Grouping) -> List<Category> {
 
 // A band with the name of another category would swallow it.
 pub fn problem_with_band(name: Str, others: [Category]) -> Text? {
-  is_taken = others.any(other => unicode.name_key(other.name) == unicode.name_key(name))
-  if is_taken {
+  if is_taken(name, others.map(other => other.name)) {
     "“{name}” is taken. Tick it too, or use another name."
   } else {
     problem_with_name(name)
@@ -159,16 +158,16 @@ fn name_bands(edit membership: Membership, banded: [Text], pasted: Set<Text>) {
 }
 
 // A band whose labels are all left out is in no table, but it needs a name to be found by.
-fn suggested_name(labels: [Text], is_taken: fn(Str) -> Bool) -> Text {
-  claim not is_taken(result)
+fn suggested_name(labels: [Text], would_clash: fn(Str) -> Bool) -> Text {
+  claim not would_clash(result)
 
-  if labels.size > 1 and joined_range(labels) is some(range) and not is_taken(range) {
+  if labels.size > 1 and joined_range(labels) is some(range) and not would_clash(range) {
     return range
   }
 
   joined: Text = if labels.is_empty() { "Empty band" } else { labels.join(" + ") }
   var name = joined, tries = 0
-  while is_taken(name) {
+  while would_clash(name) {
     tries += 1
     name = if tries == 1 { "{joined} (band)" } else { "{joined} (band {tries})" }
   }

@@ -4,9 +4,9 @@
 import ./axis { Slot }
 import ./grid { Grid, Place, Spot }
 import ./grouping { Grouping }
-import ./labels { is_known, known_spellings }
 import ./meaning { belongs_to, falls_in, is_chosen, waits_for }
 import ./recipe { Recipe, Side, Wish, differ_only_in }
+import ./spellings { is_known, known_spellings }
 import ./tally { Entry }
 
 // They come in the order that they were chosen.
@@ -88,17 +88,6 @@ pub fn release(edit recipe: Recipe, entries: [Entry], wish: Wish, place: Place) 
   others = recipe.cells(wish)
     .filter(spelled => not (rows.has(spelled.down()) and columns.has(spelled.across())))
   recipe.cells(wish) = others
-}
-
-// The spellings on this side that have a cell hidden or kept.
-pub fn spellings_by_hand(recipe: Recipe, side: Side) -> List<Text> {
-  claim every spelling: Text {
-    result.has(spelling)
-      == any place in recipe.by_hand + recipe.kept { side.spelling_at(place) == spelling }
-  }
-
-  recipe.by_hand.filter_map(place => side.spelling_at(place))
-    + recipe.kept.filter_map(place => side.spelling_at(place))
 }
 
 // A cell that's chosen under one of these spellings is then chosen under each of them.

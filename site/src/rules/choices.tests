@@ -9,15 +9,17 @@ import ./bands {
 import ./by_hand { hide, keep }
 import ./grid { Place }
 import ./groups { dissolve, problem_with_group, rename_group, with_true_groups }
-import ./labels { Label, labels_of, leave_label_out, note_own_spellings, relabel, restore }
+import ./label_choices { leave_label_out, relabel, restore }
+import ./labels { Label, labels_of }
 import ./missing { find_missing, forget }
 import ./pipeline { run }
 import ./reading { Reading }
 import ./recipe { Recipe, Wish }
+import ./spellings { note_own_spellings }
 import ./tally { Entry }
 
-const spellings: List<Text> = ["North", "East", "South", "20-24", "25-29", "20 to 29"]
-const names: List<Text> = spellings + ["Moor", "Upland", "North + East"]
+const all_spellings: List<Text> = ["North", "East", "South", "20-24", "25-29", "20 to 29"]
+const names: List<Text> = all_spellings + ["Moor", "Upland", "North + East"]
 
 const regions: List<Text> = ["Upland", "Lowland", "North"]
 
@@ -44,7 +46,7 @@ type Step =
 
 type Steps = [Step; 80]
 
-data Desk { pasted: List<Text> = spellings, recipe: Recipe = Recipe {}, typed: List<Text> = [] }
+data Desk { pasted: List<Text> = all_spellings, recipe: Recipe = Recipe {}, typed: List<Text> = [] }
 
 fn Desk.entries(self) -> List<Entry> {
   @pasted.map(row => Entry { row, column: "Nurse", count: 10 })
@@ -61,7 +63,7 @@ fn Desk.apply(edit self, step: Step) {
   entries = @entries()
   match step {
     :paste(lacks) =>
-      @pasted = spellings.filter(row => lacks.all(pick => picked(names, pick) != row))
+      @pasted = all_spellings.filter(row => lacks.all(pick => picked(names, pick) != row))
     :rename(pick, name) => if picked(@labels(), pick) is some(label) {
       _ = relabel(edit @recipe, entries, :rows, label.name, names[name % names.size])
     }
@@ -226,7 +228,7 @@ test "a name that a label only had for a time is free for another" (steps: Steps
 fn Desk.labels_in(self, row: Str) -> Set<Text> {
   grouping = @recipe.rows
   var labels = Set<Text>()
-  for spelling in spellings {
+  for spelling in all_spellings {
     label = grouping.label_of(spelling) else continue
     is_expected = @pasted.has(spelling) or grouping.membership.bands.has(label)
     if is_expected and grouping.category_of(spelling) == row { _ = labels.add(label) }
@@ -322,7 +324,7 @@ test "a band's hidden cell holds for each of its labels, even one that's away" (
     desk.apply(step)
     :hide(pick) = step else continue
     band = picked(before.categories(), pick) else continue
-    for spelling in spellings {
+    for spelling in all_spellings {
       var alone = Desk { ..desk, pasted: [spelling] }
       if alone.labels().is_empty() {
         _ = restore(edit alone.recipe, alone.entries(), :rows, spelling)
@@ -510,7 +512,10 @@ test "a label that's mapped and unmapped returns to its band and its group" (
     for label in desk.labels() {
       spelling = label.spellings[0]
       if label == target or desk.recipe.rows.membership.bands.values().has(label.name) { continue }
-      if spellings.count(other => desk.recipe.rows.label_of(other) == label.name) > 1 { continue }
+      if all_spellings.count(other => desk.recipe.rows.label_of(other) == label.name) > 1 {
+        continue
+      }
+
       var back = copy desk
       back.rename(spelling, target.name)
       back.restore(spelling)

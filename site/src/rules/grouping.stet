@@ -3,13 +3,13 @@
 // Categories may then be put in a *group*, which keeps them in the table and adds their subtotal.
 import format { Flat }
 import json { Json }
-import unicode
 import ./axis { Groups }
 import ./meaning {
   category_for, group_for, is_grouped, is_left_out, is_mapped_to, is_member, label_for,
   last_label_in, waits_for,
 }
 import ./membership { Membership, have_same_bands }
+import ./names { is_name_for_total }
 
 pub type Fate = counts_as(Text) | left_out
 pub Fate is Json
@@ -44,15 +44,6 @@ pub Grouping is StandIn {
     SavedGrouping { fates, own_spellings, membership } = take saved
     Grouping { fates, own_spellings, membership: membership.value }
   }
-}
-
-pub fn is_name_for_total(name: Str) -> Bool {
-  lower = name.lower_ascii()
-
-  // This runs for every count, so most names should be settled without splitting them.
-  if not lower.contains("total") { return lower == "all" }
-  words = unicode.split_where(lower, c => not unicode.is_letter(c) and not unicode.is_digit(c))
-  words.any(word => word is "total" | "totals" | "subtotal" | "subtotals")
 }
 
 // A pasted total is left out unless someone says otherwise, since it would count everyone twice.

@@ -1,16 +1,14 @@
 // How groups are named, renamed and dissolved.
-import unicode
 import ./grid { Place }
 import ./grouping { Grouping, differ_only_in_groups }
-import ./labels { labels_in_counts, problem_with_name }
+import ./labels { labels_in_counts }
 import ./meaning { has_group }
+import ./names { is_taken, problem_with_name }
 import ./recipe { Recipe, Side, Wish, agree_beyond, differ_only_in }
 import ./tally { Entry }
 
 pub fn problem_with_group(name: Str, others: [Text]) -> Text? {
-  key = unicode.name_key(name)
-  is_taken = others.any(other => unicode.name_key(other) == key)
-  if is_taken { "“{name}” is another group's name." } else { problem_with_name(name) }
+  if is_taken(name, others) { "“{name}” is another group's name." } else { problem_with_name(name) }
 }
 
 pub fn rename_group(edit recipe: Recipe, side: Side, group: Text, name: Text) {

@@ -1,6 +1,6 @@
 import ./bands { Category, problem_with_merge, problem_with_split }
 import ./by_hand { hide }
-import ./labels { leave_label_out, relabel, restore }
+import ./label_choices { leave_label_out, relabel, restore }
 import ./pipeline { Obstacle, run }
 import ./reading { Reading, read_counts }
 

@@ -2,7 +2,8 @@
 import unicode
 import ./bands { Category, categories_of }
 import ./grouping { Grouping, differ_only_in_groups }
-import ./labels { Label, problem_with_name }
+import ./labels { Label }
+import ./names { problem_with_name }
 import ./pasted { Record }
 import ./reading { Problem, read_records }
 import ./tally { distinct }

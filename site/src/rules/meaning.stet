@@ -3,7 +3,8 @@
 // the test of whether a name is a total's, and the slots that a Place names.
 import ./axis { Slot }
 import ./grid { Grid, Place }
-import ./grouping { Fate, Grouping, is_name_for_total }
+import ./grouping { Fate, Grouping }
+import ./names { is_name_for_total }
 import ./recipe { Recipe, Wish }
 import ./tally { Entry }
 

@@ -1,12 +1,12 @@
 // A label is *missing* if a band, a group or a cell that's hidden or kept relies on it, it isn't
 // left out, and these counts have none of its spellings. They may just omit its zeros, but if they
 // spell it another way, the choice no longer reaches its people.
-import ./by_hand { spellings_by_hand }
 import ./grid { Place }
 import ./labels { is_in_counts, labels_in_counts }
 import ./meaning { is_grouped, is_left_out, is_member, is_spelling_of, label_for }
 import ./membership { is_listed_alike }
 import ./recipe { Recipe, Side, Wish, agree_beyond }
+import ./spellings { spellings_by_hand }
 import ./tally { Entry, distinct }
 
 // `hidden` and `kept` name its cells.

@@ -1,7 +1,7 @@
 // Splits pasted text into cells, and works out how they're laid out.
 import csv
 import unicode
-import ./grouping { is_name_for_total }
+import ./names { is_name_for_total }
 import ./tally { Count }
 
 pub table Layout | label: Str {

@@ -2,7 +2,8 @@
 // tests know which are totals without asking the code.
 import ./audit { Audit }
 import ./bands { problem_with_band }
-import ./labels { left_out_of, problem_with_name }
+import ./labels { left_out_of }
+import ./names { problem_with_name }
 import ./pasted { Layout }
 import ./pipeline { run }
 import ./reading { read_counts }

@@ -3,7 +3,8 @@ import text_search
 import unicode
 import widgets/combobox
 import widgets/dialog
-import ../rules/labels { Label, problem_with_name }
+import ../rules/labels { Label }
+import ../rules/names { problem_with_name }
 import ../rules/pasted { tidy }
 import ../rules/recipe { Side }
 import ../work
