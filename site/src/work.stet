@@ -157,11 +157,16 @@ pub fn start_afresh() { move_to(Document { text: "" }) }
 pub fn load_example() { move_to(Document { text: example }) }
 
 // Returns false if the name is taken.
-pub fn map_label(side: Side, label: Label, name: Str) -> Bool {
+pub fn relabel(side: Side, label: Label, name: Str) -> Bool {
   entries = @reading.entries
   var is_done = false
   change(next => is_done = label_choices.relabel(edit next, entries, side, label.name, name))
   is_done
+}
+
+pub fn accept_stray(side: Side, label: Label) {
+  entries = @reading.entries
+  change(next => label_choices.accept_stray(edit next, entries, side, label.name))
 }
 
 pub fn leave_out(side: Side, label: Label) {

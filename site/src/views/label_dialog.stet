@@ -26,7 +26,7 @@ pub view LabelDialog(side: Side, label: Label, on.close) {
 
     // Someone who types "north" means North, and not yet another stray.
     existing = @others.first_where(other => unicode.name_key(other) == unicode.name_key(name))
-    if work.map_label(side, label, if @others.has(name) { name } else { existing else name }) {
+    if work.relabel(side, label, if @others.has(name) { name } else { existing else name }) {
       on.close()
     } else {
       @problem = "“{name}” is taken by a band. Use another name."

@@ -39,7 +39,7 @@ view Suggestion(side: Side, stray: Stray) {
         <button
           class="small"
           aria-label="Map {@name} to {usual}"
-          on.click={_ = work.map_label(side, stray.label, usual)}
+          on.click={_ = work.relabel(side, stray.label, usual)}
         >
           "Map"
         </button>
@@ -58,7 +58,7 @@ view Suggestion(side: Side, stray: Stray) {
     <button
       class="small ghost"
       aria-label="Keep {@name}"
-      on.click={_ = work.map_label(side, stray.label, @name)}
+      on.click={work.accept_stray(side, stray.label)}
     >
       "Keep"
     </button>
