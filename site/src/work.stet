@@ -1,8 +1,7 @@
-// What the officer has pasted and chosen, and the table that follows from it. It's all kept in
+// What the officer has pasted and chosen, and the table that follows from it. It's all held in
 // memory only, since raw counts shouldn't be left behind in a browser.
 import extra/undo
 import ./rules/bands { with_true_names }
-import ./rules/by_hand
 import ./rules/grid { Grid, Spot }
 import ./rules/groups { with_true_groups }
 import ./rules/label_choices
@@ -15,6 +14,7 @@ import ./rules/reading { Reading, read_counts }
 import ./rules/recipe { Recipe, Side, Wish }
 import ./rules/spellings { note_own_spellings }
 import ./rules/strays { Stray, find_strays }
+import ./rules/wishes
 
 const example: Str = embed "example.csv"
 
@@ -193,15 +193,15 @@ pub fn forget(forgotten: [Missing]) {
 
 pub fn hide(table: Grid, spots: [Spot]) {
   entries = @reading.entries
-  change(next => for spot in spots { by_hand.hide(edit next, entries, table.place_of(spot)) })
+  change(next => for spot in spots { wishes.hide(edit next, entries, table.place_of(spot)) })
 }
 
 pub fn keep(table: Grid, spot: Spot) {
   entries = @reading.entries
-  change(next => by_hand.keep(edit next, entries, table.place_of(spot)))
+  change(next => wishes.keep(edit next, entries, table.place_of(spot)))
 }
 
 pub fn release(wish: Wish, table: Grid, spot: Spot) {
   entries = @reading.entries
-  change(next => by_hand.release(edit next, entries, wish, table.place_of(spot)))
+  change(next => wishes.release(edit next, entries, wish, table.place_of(spot)))
 }

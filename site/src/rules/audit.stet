@@ -109,8 +109,12 @@ fn published_or_not(is_published: Bool) -> Text {
 
 fn Audit.sums(self) -> Rows {
   pasted = @reading.entries.sum(entry => entry.count)
-  kept = labels_of(@reading.entries, @recipe, :rows).sum(label => label.sum)
-  [["Sum pasted", "{pasted}"], ["Sum left out", "{pasted - kept}"], ["Sum in the table", "{kept}"]]
+  included = labels_of(@reading.entries, @recipe, :rows).sum(label => label.sum)
+  [
+    ["Sum pasted", "{pasted}"],
+    ["Sum left out", "{pasted - included}"],
+    ["Sum in the table", "{included}"],
+  ]
 }
 
 // There's no table while a heading is a small number, unless someone has said that it's a label.

@@ -6,7 +6,6 @@ import ./bands {
   Category, categories_of, problem_with_band, problem_with_merge, problem_with_split, with_band,
   with_true_names,
 }
-import ./by_hand { hide, keep }
 import ./grid { Place }
 import ./groups { dissolve, problem_with_group, rename_group, with_true_groups }
 import ./label_choices { leave_label_out, relabel, restore }
@@ -17,6 +16,7 @@ import ./reading { Reading }
 import ./recipe { Recipe, Wish }
 import ./spellings { note_own_spellings }
 import ./tally { Entry }
+import ./wishes { hide, keep }
 
 const all_spellings: List<Text> = ["North", "East", "South", "20-24", "25-29", "20 to 29"]
 const names: List<Text> = all_spellings + ["Moor", "Upland", "North + East"]

@@ -65,9 +65,9 @@ fn loss(grid: Grid, marks: Marks, sum: Sum, spot: Spot) -> Loss {
 
   // If the rest of the crossing sum is zeros, only its end could cover this cell.
   end = crossing.end_spot()
-  is_alone = spot != end and count == grid.count_at(end)
+  is_only_count = spot != end and count == grid.count_at(end)
   match hidden_in(grid, marks, crossing) {
-    0 => if is_alone { :loses_a_total } else { :needs_cover }
+    0 => if is_only_count { :loses_a_total } else { :needs_cover }
     1 => :covers_two_sums
     else => :needs_no_cover
   }

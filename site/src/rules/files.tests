@@ -271,8 +271,8 @@ test "the audit sheet has the true count of each x, and accounts for everyone" (
 
   pasted =
     List.filled_by(case.height, r => List.filled_by(case.width, c => case.count(r, c)).sum()).sum()
-  kept = case.people("Total", "Total")
+  included = case.people("Total", "Total")
   expect audit.filter(line => line[0].starts_with("Sum ")).map(line => line[1])
-    == ["{pasted}", "{pasted - kept}", "{kept}"]
+    == ["{pasted}", "{pasted - included}", "{included}"]
   expect audit.has(["Threshold", "{case.threshold}"])
 }

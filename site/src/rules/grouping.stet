@@ -1,6 +1,6 @@
 // How the rows, or the columns, get their names. Each pasted *spelling* counts as a *label*, and
 // each label is a *category* of the table, unless it has been merged with others into a *band*.
-// Categories may then be put in a *group*, which keeps them in the table and adds their subtotal.
+// Categories may then be put in a *group*, which leaves them in the table and adds their subtotal.
 import format { Flat }
 import json { Json }
 import ./axis { Groups }

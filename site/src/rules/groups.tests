@@ -1,8 +1,8 @@
 import ./bands { Category, problem_with_merge, problem_with_split }
-import ./by_hand { hide }
 import ./label_choices { leave_label_out, relabel, restore }
 import ./pipeline { Obstacle, run }
 import ./reading { Reading, read_counts }
+import ./wishes { hide }
 
 const districts =
   read_counts("District,Nurse,Miner\nNorth,10,20\nSouth,50,60\nEast,40,30\nIsle,15,25")

@@ -1,6 +1,5 @@
 // What someone can choose for a label: to rename it, map it, accept it as it is, leave it out or
 // bring it back.
-import ./by_hand { shared }
 import ./grouping { Fate, Grouping }
 import ./labels { is_in_counts, labels_in_counts }
 import ./meaning { category_for, is_left_out, is_mapped_to, is_spelling_of, label_for }
@@ -10,6 +9,7 @@ import ./names { is_taken }
 import ./recipe { Recipe, Side, agree_beyond }
 import ./spellings { is_known, is_pasted, spellings_of_label }
 import ./tally { Entry }
+import ./wishes { share_among }
 
 // Answers “Count it as”. A name that some label has, even a missing label or this one, maps it
 // to that label. Any other name renames it. Returns false if the name is another band's.
@@ -48,7 +48,7 @@ fn rename_label(edit recipe: Recipe, entries: [Entry], side: Side, label: Str, n
   // Only a label that's in no band changes its category, and no other has the old or the new name.
   spec renamed: Text = before.membership.band_of(label) else name
   prove every spelling: Text {
-    if is_counted(before, entries, side, spelling) {
+    if is_pasted_and_included(before, entries, side, spelling) {
       if label_for(before, spelling) == label {
         category_for(grouping, spelling) == renamed
       } else {
@@ -58,7 +58,8 @@ fn rename_label(edit recipe: Recipe, entries: [Entry], side: Side, label: Str, n
   }
 
   prove every spelling: Text {
-    if is_counted(before, entries, side, spelling) and label_for(before, spelling) != label {
+    if is_pasted_and_included(before, entries, side, spelling)
+        and label_for(before, spelling) != label {
       (category_for(before, spelling) == renamed)
         == (category_for(before, spelling) == before.membership.category_of_label(label))
     }
@@ -116,8 +117,8 @@ pub fn leave_label_out(edit recipe: Recipe, entries: [Entry], side: Side, label:
   claim every place in (old recipe).kept { recipe.kept.has(place) }
 
   spellings = spellings_of_label(recipe, entries, side, label)
-  recipe.by_hand = shared(recipe.by_hand, side, spellings)
-  recipe.kept = shared(recipe.kept, side, spellings)
+  recipe.by_hand = share_among(recipe.by_hand, side, spellings)
+  recipe.kept = share_among(recipe.kept, side, spellings)
   edit grouping = recipe.grouping(side)
   grouping.leave_out(spellings)
   grouping.membership.record_ways_back(label, spellings, grouping.labels_mapped_to())
@@ -257,7 +258,8 @@ spec fn have_same_categories(
 ) -> Bool {
   every a: Text {
     every b: Text {
-      if is_counted(before, entries, side, a) and is_counted(before, entries, side, b) {
+      if is_pasted_and_included(before, entries, side, a)
+          and is_pasted_and_included(before, entries, side, b) {
         (category_for(after, a) == category_for(after, b))
           == (category_for(before, a) == category_for(before, b))
       }
@@ -265,6 +267,11 @@ spec fn have_same_categories(
   }
 }
 
-spec fn is_counted(grouping: Grouping, entries: [Entry], side: Side, spelling: Text) -> Bool {
+spec fn is_pasted_and_included(
+  grouping: Grouping,
+  entries: [Entry],
+  side: Side,
+  spelling: Text,
+) -> Bool {
   is_pasted(entries, side, spelling) and not is_left_out(grouping, spelling)
 }

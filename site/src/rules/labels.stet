@@ -41,8 +41,8 @@ pub fn left_out_of(entries: [Entry], recipe: Recipe, side: Side) -> List<Text> {
   spellings_of(entries, side).filter(spelling => recipe.grouping(side).label_of(spelling) is none)
 }
 
-// A spelling is *stranded* if it's kept, but each of its counts goes with a label on the other side
-// that's left out. So it isn't in the table either.
+// A spelling is *stranded* if it isn't left out, but each of its counts goes with a label on the
+// other side that is. So it isn't in the table either.
 pub fn stranded_of(entries: [Entry], recipe: Recipe, side: Side) -> List<Text> {
   var paired = Set<Text>()
   for entry in entries {

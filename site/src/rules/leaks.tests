@@ -1,5 +1,4 @@
 import random
-import ./by_hand { hide }
 import ./patches { patch_for }
 import ./pipeline { run }
 import ./protect { protect }
@@ -7,6 +6,7 @@ import ./reading { Reading }
 import ./recipe { Recipe }
 import ./tables { Drawn, Length, entries_of, grid_of }
 import ./tally { Count, Totals }
+import ./wishes { hide }
 
 test "a cell that joins two blocks leaks, though no line has a lone hidden cell" {
   grid = grid_of([[2, 3, 4, 50], [3, 2, 50, 50], [50, 50, 2, 3], [50, 50, 3, 2]])

@@ -80,17 +80,18 @@ pub spec fn is_recorded(grouping: Grouping, spelling: Text) -> Bool {
     or (grouping.membership.bands.has(spelling) and not is_mapped_to(grouping, spelling))
 }
 
-pub spec fn is_kept(entry: Entry, recipe: Recipe) -> Bool {
+// Neither of its labels is left out.
+pub spec fn is_included(entry: Entry, recipe: Recipe) -> Bool {
   not is_left_out(recipe.rows, entry.row) and not is_left_out(recipe.columns, entry.column)
 }
 
-// The entries that are kept, each with its categories in place of its spellings.
+// The entries that are included, each with its categories in place of its spellings.
 pub spec fn regrouped(entries: [Entry], recipe: Recipe) -> [Entry] {
   entries.filter_map(entry => regrouped_entry(entry, recipe))
 }
 
 pub spec fn regrouped_entry(entry: Entry, recipe: Recipe) -> Entry? {
-  if not is_kept(entry, recipe) { return none }
+  if not is_included(entry, recipe) { return none }
   Entry {
     row: category_for(recipe.rows, entry.row),
     column: category_for(recipe.columns, entry.column),

@@ -6,7 +6,7 @@ import ./labels { is_in_counts, labels_in_counts }
 import ./meaning { is_grouped, is_left_out, is_member, is_spelling_of, label_for }
 import ./membership { is_listed_alike }
 import ./recipe { Recipe, Side, Wish, agree_beyond }
-import ./spellings { spellings_by_hand }
+import ./spellings { spellings_with_wishes }
 import ./tally { Entry, distinct }
 
 // `hidden` and `kept` name its cells.
@@ -34,13 +34,14 @@ pub fn labels_relied_on(recipe: Recipe, side: Side) -> List<Text> {
   claim every label: Text { result.has(label) == is_relied_on(recipe, side, label) }
 
   grouping = recipe.grouping(side)
-  by_hand = spellings_by_hand(recipe, side).filter_map(spelling => grouping.label_of(spelling))
+  wished_for =
+    spellings_with_wishes(recipe, side).filter_map(spelling => grouping.label_of(spelling))
   prove every label: Text {
-    by_hand.has(label)
+    wished_for.has(label)
       == any place in recipe.by_hand + recipe.kept { is_under(recipe, side, place, label) }
   }
 
-  distinct(grouping.members() + grouping.grouped() + by_hand)
+  distinct(grouping.members() + grouping.grouped() + wished_for)
 }
 
 pub fn find_missing(recipe: Recipe, entries: [Entry], side: Side) -> List<Missing> {

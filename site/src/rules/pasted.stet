@@ -95,7 +95,7 @@ pub fn layout_of(records: [Record]) -> Layout? {
   rest = records[1..].filter(record => record.cells.size == 3)
   plain = rest.filter(record => not is_line_of_totals(record))
   if not plain.any(record => is_whole_number(record.cells[1])) {
-    return if is_heading(first, rest) { :list } else { :bare_list }
+    return if is_line_of_headings(first, rest) { :list } else { :bare_list }
   }
 
   are_counts = plain.all(record => parse_count(zero_if_blank(record.cells[1])) is not none)
@@ -113,7 +113,7 @@ pub fn zero_if_blank(cell: Str) -> Str {
 }
 
 // A first line with a mistyped count has to be reported, and not skipped as if it were headings.
-fn is_heading(first: Record, rest: [Record]) -> Bool {
+fn is_line_of_headings(first: Record, rest: [Record]) -> Bool {
   starts_with_word = first.cells[2].bytes.first() is some(byte) and byte >= 'A'
   starts_with_word and has_own_labels(first, rest)
 }

@@ -1,15 +1,15 @@
 // The whole way from what was read to what may be published.
 import ./axis { Axis }
-import ./by_hand { chosen_spots }
 import ./grid { Grid, Spot, has_shape }
 import ./grouping { Grouping }
 import ./headings { is_small_number }
-import ./meaning { group_for, is_chosen, is_kept, is_pasted_total, regrouped }
+import ./meaning { group_for, is_chosen, is_included, is_pasted_total, regrouped }
 import ./protect { Protected, Threshold, protect }
 import ./published { Published, publish }
 import ./reading { Reading }
 import ./recipe { Recipe, Side, differ_only_in }
 import ./tally { Entry, count_distinct, distinct, max_entries, tally, true_count }
+import ./wishes { chosen_spots }
 
 part proofs/pipeline
 
@@ -45,7 +45,8 @@ pub fn run(reading: Reading, recipe: Recipe) -> Outcome fails Obstacle {
   claim if succeeds { reading.problems.is_empty() }
   claim if succeeds {
     every small in 1..recipe.threshold {
-      reading.confirmed.has("{small}") or not is_heading("{small}", result.published, reading)
+      reading.confirmed.has("{small}")
+        or not is_printed_as_heading("{small}", result.published, reading)
     }
   }
 
@@ -125,7 +126,7 @@ pub proof fn groups_change_no_count(
   other: Grid,
 ) {
   require every side in Side.all {
-    differ_only_in_groups(before.grouping(side), after.grouping(side))
+    map_and_merge_alike(before.grouping(side), after.grouping(side))
   }
 
   require is_tally_of(one, regrouped(entries, before)),
@@ -155,7 +156,8 @@ pub proof fn keeping_moves_nothing(entries: [Entry], before: Recipe, after: Reci
   )
 }
 
-spec fn differ_only_in_groups(a: Grouping, b: Grouping) -> Bool {
+// Each spelling has the same category in both, whatever their groups are.
+spec fn map_and_merge_alike(a: Grouping, b: Grouping) -> Bool {
   identical(a.fates, b.fates) and identical(a.membership.bands, b.membership.bands)
 }
 
@@ -199,7 +201,7 @@ spec fn may_head(heading: Text, reading: Reading, recipe: Recipe) -> Bool {
 }
 
 // The titles of the two sides are printed in the corner, and in the table's default title.
-spec fn is_heading(text: Text, table: Published, reading: Reading) -> Bool {
+spec fn is_printed_as_heading(text: Text, table: Published, reading: Reading) -> Bool {
   heads(text, table.rows)
     or heads(text, table.columns)
     or text == reading.row_title
@@ -279,16 +281,16 @@ fn regroup(entries: [Entry], recipe: Recipe) -> List<Entry> {
 
   // Nobody is lost or counted twice, apart from those whose label is left out.
   claim result.sum(entry => entry.count)
-    == entries.sum(entry => if is_kept(entry, recipe) { entry.count } else { 0 })
+    == entries.sum(entry => if is_included(entry, recipe) { entry.count } else { 0 })
 
-  var kept = List<Entry>()
+  var included = List<Entry>()
   for entry in entries {
     row = recipe.rows.category_of(entry.row) else continue
     column = recipe.columns.category_of(entry.column) else continue
-    kept.push(Entry { row, column, count: entry.count })
+    included.push(Entry { row, column, count: entry.count })
   }
 
-  kept
+  included
 }
 
 spec fn is_under_a_total(entry: Entry, recipe: Recipe) -> Bool {

@@ -29,7 +29,7 @@ pub fn Side.group_at(self, place: Place) -> Text? {
   if self == :rows { place.row_group } else { place.column_group }
 }
 
-// What someone can choose for one cell.
+// What someone can choose for one cell: to hide it *by hand*, or to *keep* it visible.
 pub type Wish = hide | keep
 
 pub data Recipe {
@@ -38,6 +38,7 @@ pub data Recipe {
   columns: Grouping = Grouping {},
   threshold: Threshold = 5,
   totals: Totals = Totals {},
+  // The cells that are hidden by hand.
   by_hand: List<Place> = [],
   // The cells to keep visible, in the order that they were chosen.
   kept: List<Place> = [],

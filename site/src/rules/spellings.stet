@@ -29,7 +29,7 @@ pub fn known_spellings(recipe: Recipe, entries: [Entry], side: Side) -> List<Tex
   }
 
   recorded = recorded_spellings(recipe.grouping(side))
-  distinct(spellings_of(entries, side) + recorded + spellings_by_hand(recipe, side))
+  distinct(spellings_of(entries, side) + recorded + spellings_with_wishes(recipe, side))
 }
 
 fn recorded_spellings(grouping: Grouping) -> List<Text> {
@@ -47,7 +47,7 @@ fn recorded_spellings(grouping: Grouping) -> List<Text> {
 }
 
 // The spellings on this side that have a cell hidden or kept.
-pub fn spellings_by_hand(recipe: Recipe, side: Side) -> List<Text> {
+pub fn spellings_with_wishes(recipe: Recipe, side: Side) -> List<Text> {
   claim every spelling: Text {
     result.has(spelling)
       == any place in recipe.by_hand + recipe.kept { side.spelling_at(place) == spelling }

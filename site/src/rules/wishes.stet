@@ -1,6 +1,6 @@
-// Cells that someone has chosen to hide, or to keep visible. The recipe has each by all of its
-// spellings, even those that the counts lack, so that a later rename, merge or split can't quietly
-// undo the choice.
+// A *wish* is someone's choice to hide a cell by hand, or to keep it visible. The recipe has each
+// such cell by all of its spellings, even those that the counts lack, so that a later rename, merge
+// or split can't quietly undo the choice.
 import ./axis { Slot }
 import ./grid { Grid, Place, Spot }
 import ./grouping { Grouping }
@@ -91,7 +91,7 @@ pub fn release(edit recipe: Recipe, entries: [Entry], wish: Wish, place: Place) 
 }
 
 // A cell that's chosen under one of these spellings is then chosen under each of them.
-pub fn shared(chosen: [Place], side: Side, spellings: [Text]) -> List<Place> {
+pub fn share_among(chosen: [Place], side: Side, spellings: [Text]) -> List<Place> {
   claim every place in chosen { result.has(place) }
 
   var places = Set<Place>()
@@ -141,11 +141,11 @@ spec fn reaches_slot(grouping: Grouping, spelled: Slot, slot: Slot) -> Bool {
 }
 
 spec fn spells(recipe: Recipe, entries: [Entry], spelled: Place, place: Place) -> Bool {
-  is_spelling_of(recipe, entries, :rows, spelled.down(), place.down())
-    and is_spelling_of(recipe, entries, :columns, spelled.across(), place.across())
+  is_known_to_reach(recipe, entries, :rows, spelled.down(), place.down())
+    and is_known_to_reach(recipe, entries, :columns, spelled.across(), place.across())
 }
 
-spec fn is_spelling_of(
+spec fn is_known_to_reach(
   recipe: Recipe,
   entries: [Entry],
   side: Side,
@@ -158,7 +158,7 @@ spec fn is_spelling_of(
 
 fn spellings_in(recipe: Recipe, entries: [Entry], side: Side, slot: Slot) -> List<Slot> {
   claim every spelled: Slot {
-    result.has(spelled) == is_spelling_of(recipe, entries, side, spelled, slot)
+    result.has(spelled) == is_known_to_reach(recipe, entries, side, spelled, slot)
   }
 
   :category(name) = slot else return [slot]
