@@ -15,7 +15,7 @@ pub fn best_cover(grid: Grid, marks: Marks, outlooks: Outlooks, sum: Sum) -> Spo
   claim never panics
 
   choices = shown_in(grid, marks, sum)
-  choices.min_by(spot => cost(grid, marks, outlooks, sum, spot))
+  choices.min_by(spot => rank_as_cover(grid, marks, outlooks, sum, spot))
     else panic("a sum has two cells that aren't zero, and only one is hidden")
 }
 
@@ -40,12 +40,27 @@ pub spec fn can_cover(grid: Grid, marks: Marks, spot: Spot) -> Bool {
   marks[spot.row][spot.column] == :shown and grid.counts[spot.row][spot.column] > 0
 }
 
-fn cost(grid: Grid, marks: Marks, outlooks: Outlooks, sum: Sum, spot: Spot) -> (Int, Int, Int) {
+// The lowest rank is the best cover. Ranks are compared a field at a time.
+data Rank {
+  // Sparing has looked at the whole table, so its Outlook outweighs what's seen from one cell.
+  outlook: Int,
+  loss: Int,
+  // A smaller count leaves more people in sight.
+  count: Int,
+}
+
+Rank is Ordered
+
+fn rank_as_cover(grid: Grid, marks: Marks, outlooks: Outlooks, sum: Sum, spot: Spot) -> Rank {
   proved require has_shape(marks, grid.rows, grid.columns) and grid.has(spot)
   proved require has_shape(outlooks, grid.rows, grid.columns)
   claim never panics
 
-  (Int(outlooks[spot.row][spot.column]), Int(loss(grid, marks, sum, spot)), grid.count_at(spot))
+  Rank {
+    outlook: Int(outlooks[spot.row][spot.column]),
+    loss: Int(loss(grid, marks, sum, spot)),
+    count: grid.count_at(spot),
+  }
 }
 
 // What it costs to hide a cell, from the least to the most.

@@ -130,12 +130,31 @@ fn cheapest_loop(table: Protected, graph: Graph, first: Move) -> List<Spot>? {
 
 fn is_cheaper(a: Step, b: Step) -> Bool { a.cost < b.cost }
 
-// The kept cells that a patch would newly hide, and all those whose keeping it would end. Then the
-// totals, the subtotals, the cells and the sum that it would newly hide.
-type Cost = (Int, Int, Int, Int, Int, Int)
+// What a patch would cost. Costs are compared a field at a time, so each outweighs all below it.
+data Cost {
+  // Someone asked for the kept cells, so a patch goes a long way to leave them printed.
+  kept_cells_hidden: Int,
+  // A kept cell that's hidden anyway is no loss today, but the patch would end its keeping.
+  keepings_ended: Int,
+  // The rest count only what's newly hidden. Totals and then subtotals are spared, as by cover.
+  totals: Int,
+  subtotals: Int,
+  cells: Int,
+  // Of two patches with as many cells, the one with smaller counts leaves more people in sight.
+  people: Int,
+}
+
+Cost is Ordered
 
 fn plus(a: Cost, b: Cost) -> Cost {
-  (a.0 + b.0, a.1 + b.1, a.2 + b.2, a.3 + b.3, a.4 + b.4, a.5 + b.5)
+  Cost {
+    kept_cells_hidden: a.kept_cells_hidden + b.kept_cells_hidden,
+    keepings_ended: a.keepings_ended + b.keepings_ended,
+    totals: a.totals + b.totals,
+    subtotals: a.subtotals + b.subtotals,
+    cells: a.cells + b.cells,
+    people: a.people + b.people,
+  }
 }
 
 fn cost(table: Protected, patch: [Spot]) -> Cost {
@@ -144,6 +163,12 @@ fn cost(table: Protected, patch: [Spot]) -> Cost {
   totals = lost.count(spot => grid.rows.is_total(spot.row) or grid.columns.is_total(spot.column))
   subtotals =
     lost.count(spot => grid.rows.is_subtotal(spot.row) or grid.columns.is_subtotal(spot.column))
-  (newly_hidden, ended) = (kept_in(table, lost).size, kept_in(table, patch).size)
-  (newly_hidden, ended, totals, subtotals, lost.size, lost.sum(spot => grid.count_at(spot)))
+  Cost {
+    kept_cells_hidden: kept_in(table, lost).size,
+    keepings_ended: kept_in(table, patch).size,
+    totals,
+    subtotals,
+    cells: lost.size,
+    people: lost.sum(spot => grid.count_at(spot)),
+  }
 }

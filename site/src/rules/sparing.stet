@@ -26,15 +26,15 @@ pub fn outlooks_for(grid: Grid, marks: Marks, kept: [Spot]) -> Outlooks {
   claim never panics
   claim terminates
 
-  // A table without groups or kept cells has the cover that it has always had.
+  // Nothing is spared in a table without groups or kept cells, though that could save a total.
+  // Such tables were published before there was sparing, and a reader who has two versions of one,
+  // with different cover, can put them together. stable_cover.tests holds this cover still.
   if not grid.has_groups() and kept.is_empty() {
     return List.filled_by(grid.rows.size(), _ => List.filled(grid.columns.size(), Outlook.open))
   }
 
   var outlooks = sparing_kept(grid, marks, kept)
-  for (_, row, column) in turns_of(grid, marks) {
-    try_to_spare(grid, edit outlooks, Spot { row, column })
-  }
+  for turn in turns_of(grid, marks) { try_to_spare(grid, edit outlooks, turn.spot()) }
 
   outlooks
 }
@@ -102,13 +102,27 @@ fn first_outlook(count: Int, mark: Mark) -> Outlook {
   if mark == :shown { :open } else { :needed }
 }
 
-// A total's or a subtotal's place in the order, and then its row and its column.
-type Turn = ((Int, Int, Int), Int, Int)
+// A total's or a subtotal's place in the order of sparing. An early turn is the likeliest to be
+// spared, so of cells that are worth the same, the best cover comes last and is what's left.
+// Turns are compared a field at a time, and a field is negated to put the largest first.
+data Turn {
+  negated_worth: Int,
+  // How many of its sums have a lone hidden cell. As cover, it would serve them all at once.
+  sums_served: Int,
+  // A smaller count is less of a loss to readers.
+  negated_count: Int,
+  // The position settles ties, so that a table always gets the same cover.
+  row: Int,
+  column: Int,
+}
 
-// Of those that are worth the same, the best cover comes last, so that it's what's left.
+Turn is Ordered
+
+fn Turn.spot(self) -> Spot { Spot { row: @row, column: @column } }
+
 fn turns_of(grid: Grid, marks: Marks) -> List<Turn> {
   proved require has_shape(marks, grid.rows, grid.columns)
-  claim every turn in result { grid.has(Spot { row: turn.1, column: turn.2 }) }
+  claim every turn in result { grid.has(turn.spot()) }
   claim never panics
 
   lone = Set.of(grid.sums().filter(sum => gives_away(grid, marks, sum)))
@@ -117,24 +131,35 @@ fn turns_of(grid: Grid, marks: Marks) -> List<Turn> {
     for column, count in counts {
       spot = Spot { row, column }
       if worth(grid, spot) == 0 { continue }
-      uses = grid.sums_at(spot).count(sum => lone.has(sum))
-      turns.push(((-worth(grid, spot), uses, -count), row, column))
+      turns.push(Turn {
+        negated_worth: -worth(grid, spot),
+        sums_served: grid.sums_at(spot).count(sum => lone.has(sum)),
+        negated_count: -count,
+        row,
+        column,
+      })
     }
   }
 
   turns.sorted()
 }
 
-// Any total is worth more than any subtotal, even one that's a subtotal both ways.
+// How much readers would miss a cell. It's the worth of its row and of its column together.
 fn worth(grid: Grid, spot: Spot) -> Int {
   worth_of(grid.rows.slots[spot.row]) + worth_of(grid.columns.slots[spot.column])
 }
 
+const subtotal_worth = 1
+
+// Any total has to outweigh any subtotal, even a cell that's a subtotal of both its row and its
+// column, and so is worth two.
+const total_worth = 2 * subtotal_worth + 1
+
 fn worth_of(slot: Slot) -> Int {
   match slot {
     :category(_) => 0
-    :subtotal(_) => 1
-    :total => 3
+    :subtotal(_) => subtotal_worth
+    :total => total_worth
   }
 }
 
