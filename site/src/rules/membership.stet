@@ -83,6 +83,10 @@ pub fn Membership.merge(edit self, labels: [Text], band: Str, is_suggested: Bool
     }
   }
 
+  claim every spelling, seat in old @bands_set_aside {
+    if old @categories_of(labels).has(seat.band) { @bands_set_aside.get(spelling)?.band == band }
+  }
+
   // A Map doesn't move a key that it has, so each label is taken out and then added in its turn.
   merged = @whole_categories(labels)
   @redirect_set_aside(@categories_of(labels), band)
@@ -101,6 +105,7 @@ pub fn Membership.merge(edit self, labels: [Text], band: Str, is_suggested: Bool
 }
 
 pub fn Membership.split(edit self, band: Str) {
+  claim not @has_band(band)
   claim identical(@groups, old @groups)
   claim every label: Text {
     if (old @bands).get(label) == band {
@@ -116,6 +121,7 @@ pub fn Membership.split(edit self, band: Str) {
 
 // Gives a band another of the page's own names.
 pub fn Membership.suggest_name(edit self, band: Str, name: Str) {
+  claim name == band or not @has_band(band)
   claim identical(@groups, old @groups)
   claim every label: Text {
     @bands.get(label)
@@ -143,6 +149,10 @@ pub fn Membership.move(edit self, labels: [Text], group: Text?) {
     }
   }
 
+  claim every spelling, seat in @bands_set_aside {
+    if @categories_of(labels).has(seat.band) { @groups_set_aside.get(spelling) == group }
+  }
+
   moved = @whole_categories(labels)
   away = Set.of(@set_aside_in(@categories_of(labels)))
   put_in(edit @groups, moved, group)
@@ -150,11 +160,15 @@ pub fn Membership.move(edit self, labels: [Text], group: Text?) {
 }
 
 pub fn Membership.rename_group(edit self, group: Text, name: Text) {
+  claim name == group or not @group_names().has(group)
+
   replace_name(edit @groups, group, name)
   replace_name(edit @groups_set_aside, group, name)
 }
 
 pub fn Membership.dissolve(edit self, group: Text) {
+  claim not @group_names().has(group)
+
   @groups.retain((_, name) => name != group)
   @groups_set_aside.retain((_, name) => name != group)
 }
@@ -239,6 +253,13 @@ fn Membership.set_aside_in(self, bands: Set<Text>) -> List<Text> {
 
 fn Membership.redirect_set_aside(edit self, from: Set<Text>, to: Str) {
   claim identical(self, Membership { ..old self, bands_set_aside: @bands_set_aside })
+  claim every spelling: Text {
+    if (old @bands_set_aside).get(spelling) is some(seat) and from.has(seat.band) {
+      @bands_set_aside.get(spelling)?.band == to
+    } else {
+      @bands_set_aside.get(spelling) == (old @bands_set_aside).get(spelling)
+    }
+  }
 
   for spelling in @set_aside_in(from) { @bands_set_aside[spelling].band = to }
 }
