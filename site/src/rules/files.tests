@@ -1,24 +1,17 @@
 // From the pasted text to the text of both files, which is where the proofs start and stop. The
 // tests add up the generated counts themselves, and read the files as a stranger would.
 import csv
-import ./audit { Audit }
 import ./grid { Place }
 import ./grouping { Grouping }
 import ./pasted { Layout }
 import ./pipeline { run }
 import ./reading { read_counts }
 import ./recipe { Recipe }
-import ./tables { Few, Length }
+import ./tables { Few, Length, Separator, audit_sheet }
 import ./tally { Count, Totals }
 
 const districts: List<Text> = ["North", "Hill, East", `The "Isles"`, "Åre; Duved", "Ward 3"]
 const jobs: List<Text> = ["Nurse", "Cook, ship's", "x", "15 to 24", "North"]
-
-table Separator | text: Str {
-  comma         | ","
-  tab           | "\t"
-  semicolon     | ";"
-}
 
 type Choice = none_made | counts_as_first | left_out | in_band
 type Group = ungrouped | first | second
@@ -125,18 +118,10 @@ fn Case.files(self) -> (Sheet, Sheet) {
   if @is_swapped { (reading, recipe) = (reading.swapped(), recipe.swapped()) }
   outcome = run(reading, recipe)
   published_file = outcome.published.to_sheet("Title", "Corner", ',')
-  audit = Audit {
-    title: "Title",
-    made_at: Clock.now(),
-    reading,
-    recipe,
-    table: outcome.table,
-    published_file,
-  }
-
+  audit = audit_sheet(reading, recipe, outcome)
   lines = csv.rows(published_file, ',')
   table = lines[1..lines.size - 1]
-  (if @is_swapped { turned(table) } else { table }, csv.rows(audit.to_sheet(), ','))
+  (if @is_swapped { turned(table) } else { table }, csv.rows(audit, ','))
 }
 
 fn turned(table: [List<Text>]) -> Sheet {

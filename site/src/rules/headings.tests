@@ -1,12 +1,11 @@
 import csv
 import unicode
-import ./audit { Audit }
 import ./pasted { Layout }
 import ./pipeline { Obstacle, run }
 import ./reading { Reading, read_counts }
 import ./recipe { Recipe }
+import ./tables { Few, Length, audit_sheet }
 import ./tally { Entry }
-import ./tables { Few, Length }
 
 test is_small_number {
   "1", 5        => true
@@ -142,8 +141,7 @@ test "the audit sheet lists just the small numbers that head the published file"
   printed = lines[2..].map(line => ("Rows", line[0])) + lines[1].map(cell => ("Columns", cell))
   small = printed.filter(((_, heading)) => heading.to_int() is some(code) and 0 < code <= limit)
 
-  table = outcome.table
-  audit = Audit { title: "Title", made_at: Clock.now(), reading, recipe, table, published_file }
-  listed = csv.rows(audit.to_sheet(), ',').filter(line => line[0] == "Confirmed as a label")
+  sheet = audit_sheet(reading, recipe, outcome)
+  listed = csv.rows(sheet, ',').filter(line => line[0] == "Confirmed as a label")
   expect listed.map(line => line[1..].join("|")) == small.map(((side, code)) => "{side}|{code}")
 }

@@ -1,3 +1,4 @@
+import ./desk { Desk, Steps, all_names, picked }
 import ./grid { Place }
 import ./reading { read_counts }
 
@@ -26,4 +27,32 @@ test "a spelling isn't unmapped into a missing label that has taken its name" {
   before = copy recipe
   expect not restore(edit recipe, entries, :rows, "East")
   expect recipe == before
+}
+
+test "a new name for a label changes no count, whatever was chosen before" (steps: Steps) {
+  var desk = Desk {}
+  for step in steps {
+    desk.apply(step)
+    for label in 0..desk.labels().size {
+      for at, name in all_names {
+        if desk.has_label(name) or desk.has_chosen_cell(name) { continue }
+        var renamed = copy desk
+        renamed.apply(:rename(label, at))
+        expect renamed.rows() == desk.rows()
+      }
+    }
+  }
+}
+
+test "unmapping a spelling or bringing it back never adds it to a stranger" (steps: Steps) {
+  var desk = Desk {}
+  for step in steps {
+    before = copy desk
+    desk.apply(step)
+    :restore(pick) = step else continue
+    spelling = picked(before.changed_spellings(), pick) else continue
+    if desk.recipe == before.recipe { continue }
+    expect desk.labels().any(label => label.spellings == [spelling])
+    if not desk.recipe.rows.membership.bands.has(spelling) { expect desk.rows().has([spelling]) }
+  }
 }

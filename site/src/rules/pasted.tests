@@ -1,13 +1,7 @@
 // Generated pastes that are untidy in the ways that real ones are. Each either stops the table or
 // gives just the counts that were pasted.
 import ./reading { Reading, read_counts }
-import ./tables { Few, Length }
-
-table Separator | text: Str {
-  comma         | ","
-  tab           | "\t"
-  semicolon     | ";"
-}
+import ./tables { Few, Length, Separator }
 
 table Ending | text: Str {
   unix       | "\n"

@@ -1,4 +1,5 @@
 import ./reading { read_counts }
+import ./tables { published_lines }
 
 const pasted = """
   North,Nurse,20
@@ -10,17 +11,11 @@ const pasted = """
   Total,Nurse,53
   """
 
-fn sheet(recipe: Recipe) -> List<Text> {
-  text = run(read_counts(pasted), recipe).published.to_sheet("Title", "", ',')
-  lines = text.lines()
-  lines[1..lines.size - 1].map(line => "{line}")
-}
-
 test "labels are mapped, then merged, and only then is anything hidden" {
   var recipe = Recipe {}
   recipe.rows.count_as(["Nrth"], "North")
   recipe.columns.membership.merge(["Miner", "Fisher"], "Outdoors")
-  expect sheet(recipe)
+  expect published_lines(read_counts(pasted), recipe)
     == [",Nurse,Outdoors,Total", "North,23,6,29", "East,30,9,39", "Total,53,15,68"]
 }
 
@@ -34,7 +29,8 @@ test "a band can be split again" {
 test "a label that's left out is in no total" {
   var recipe = Recipe {}
   recipe.rows.leave_out(["North", "Nrth"])
-  expect sheet(recipe) == [",Nurse,Miner,Total", "East,30,9,39", "Total,30,9,39"]
+  expect published_lines(read_counts(pasted), recipe)
+    == [",Nurse,Miner,Total", "East,30,9,39", "Total,30,9,39"]
 }
 
 test "there's no table without counts, or while a line is unread" {

@@ -1,8 +1,12 @@
-// Small tables for the rules' tests.
+// What the rules' tests share: small tables, and the files that a table gives.
 import random
+import ./audit { Audit }
 import ./axis { Axis, Groups }
 import ./grid { Grid, Spot }
+import ./pipeline { Outcome, run }
 import ./protect { Protected, protect }
+import ./reading { Reading }
+import ./recipe { Recipe }
 import ./tally { Count, Entry, Totals, tally }
 
 // The rows are named R0, R1 and so on, and the columns C0, C1 and so on.
@@ -144,4 +148,22 @@ fn sums_along(axis: Axis) -> List<List<Int>> {
   }
 
   if axis.has_total { sums.values() + [outer] } else { sums.values() }
+}
+
+pub table Separator | text: Str {
+  comma             | ","
+  tab               | "\t"
+  semicolon         | ";"
+}
+
+// The lines of the published file, without its title and its footnote.
+pub fn published_lines(reading: Reading, recipe: Recipe) -> List<Text> {
+  lines = run(reading, recipe).published.to_sheet("Title", "", ',').lines()
+  lines[1..lines.size - 1].map(line => "{line}")
+}
+
+pub fn audit_sheet(reading: Reading, recipe: Recipe, outcome: Outcome) -> Text {
+  (title, table) = ("Title", outcome.table)
+  published_file = outcome.published.to_sheet(title, "", ',')
+  Audit { title, made_at: Clock.now(), reading, recipe, table, published_file }.to_sheet()
 }

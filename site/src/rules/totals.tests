@@ -1,6 +1,5 @@
 // Generated pastes that have totals among their counts. Each label is built from its words, so the
 // tests know which are totals without asking the code.
-import ./audit { Audit }
 import ./bands { problem_with_band }
 import ./labels { left_out_of }
 import ./names { problem_with_name }
@@ -8,7 +7,7 @@ import ./pasted { Layout }
 import ./pipeline { run }
 import ./reading { read_counts }
 import ./recipe { Recipe }
-import ./tables { Few, Length }
+import ./tables { Few, Length, audit_sheet }
 
 table Word      | text: Str    | is_total: Bool {
   total         | "total"      | true
@@ -66,14 +65,15 @@ fn Paste.text(self, has_totals: Bool = true) -> Text {
   text
 }
 
-fn published(text: Str, layout: Layout? = none) -> Text? {
+// The published file, or none if there's no table.
+fn file_from(text: Str, layout: Layout? = none) -> Text? {
   outcome = run(read_counts(text, layout), Recipe {}) catch _ { return none }
   outcome.published.to_sheet("", "", ',')
 }
 
 test "rows and columns of totals change nothing in the published table" (paste: Paste) {
-  expect published(paste.text(), paste.layout)
-    == published(paste.text(has_totals: false), paste.layout)
+  expect file_from(paste.text(), paste.layout)
+    == file_from(paste.text(has_totals: false), paste.layout)
 }
 
 fn totals_among(names: [Name]) -> Set<Text> {
@@ -93,8 +93,8 @@ test "a new name is refused just if it's a total's" (name: Name) {
 }
 
 test "All is a total only by itself" {
-  expect published("North,Nurse,9\n{each("All", "ALL", "all")},Nurse,9")
-    == published("North,Nurse,9")
+  expect file_from("North,Nurse,9\n{each("All", "ALL", "all")},Nurse,9")
+    == file_from("North,Nurse,9")
   expect problem_with_name(each("All ages", "Overall", "All.")) is none
 }
 
@@ -102,14 +102,14 @@ test "codes in rows that repeat raise the question of layout, with a total above
   codes = "North,21,7\nNorth,22,9"
   (below, above) = ("Area,Code,N\n{codes}\nTotal,All,16", "Total,All,36\nEast,21,20\n{codes}")
   expect read_counts(below).layout is none and read_counts(above).layout is none
-  expect published(below, :list) == published("Area,Code,N\n{codes}", :list)
-  expect published(above, :bare_list) == published("East,21,20\n{codes}", :bare_list)
+  expect file_from(below, :list) == file_from("Area,Code,N\n{codes}", :list)
+  expect file_from(above, :bare_list) == file_from("East,21,20\n{codes}", :bare_list)
 }
 
 test "a lone column with its total raises the question of layout, if a row repeats" {
   totaled = "District,Nurse,Total\nNorth,3,3\nNorth,20,20"
   expect read_counts(totaled).layout is none
-  expect published(totaled, :cross_table) == published("District,Nurse\nNorth,3\nNorth,20")
+  expect file_from(totaled, :cross_table) == file_from("District,Nurse\nNorth,3\nNorth,20")
 }
 
 // Only a paste that's three cells wide can be read in more than one way.
@@ -151,25 +151,25 @@ test "a lone column's total changes nothing, on either side of it" (rows: List<(
     totaled += "\n{area.name},{cell},{count else 0}"
   }
 
-  expect published(totaled, :cross_table) == published(plain)
+  expect file_from(totaled, :cross_table) == file_from(plain)
 
   // Unasked, it takes a count to show that it's a table, and no row's label may repeat.
   areas = rows.filter(row => row.0 != :upland_total)
   is_plain =
     areas.any(row => row.1 is not none) and Set.of(areas.map(row => row.0)).size == areas.size
-  expect published(totaled) == if is_plain { published(plain) } else { none }
+  expect file_from(totaled) == if is_plain { file_from(plain) } else { none }
 }
 
 test "a paste of nothing but totals gives no table, and can be read as one to bring them back" {
   totals = "Area,Men,Women\nUpland total,21,7\nLowland total,8,9"
-  expect published(totals) is none
+  expect file_from(totals) is none
   expect left_out_of(read_counts(totals, :cross_table).entries, Recipe {}, :rows)
     == ["Upland total", "Lowland total"]
 }
 
 test "a line that can't be read still stops the table, though it's a total or only a total shows it" {
-  expect published("North,Nurse,9\n{each("Total,,9", "Upland total,Nurse,n/a")}") is none
-  expect published("East,Nurse,n/a\nEast,Total,20\nNorth,Miner,9") is none
+  expect file_from("North,Nurse,9\n{each("Total,,9", "Upland total,Nurse,n/a")}") is none
+  expect file_from("East,Nurse,n/a\nEast,Total,20\nNorth,Miner,9") is none
 }
 
 test "the layout goes by whether rows repeat, and not by whether pasted totals add up" {
@@ -190,9 +190,8 @@ test "each label is either published or audited as left out" (lines: List<Line>,
   reading = read_counts(text, :bare_list)
   var recipe = Recipe {}
   if dropped is some(area) { recipe.rows.leave_out([area.name]) }
-  table = (run(reading, recipe) catch _ { return }).table
-  audit = Audit { title: "", made_at: Clock.now(), reading, recipe, table, published_file: "" }
-  sheet = audit.to_sheet()
+  outcome = run(reading, recipe) catch _ { return }
+  (table, sheet) = (outcome.table, audit_sheet(reading, recipe, outcome))
   for entry in reading.entries {
     expect table.grid.rows.has(entry.row) != sheet.contains("Rows,{entry.row},Left out")
     expect table.grid.columns.has(entry.column) != sheet.contains("Columns,{entry.column},Left out")
