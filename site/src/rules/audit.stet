@@ -154,7 +154,7 @@ fn Audit.changes(self) -> Rows {
       for label in band.labels { rows.push([side.label, label, "Merged", band.name]) }
     }
 
-    if grouping.membership.group_names().is_empty() { continue }
+    if grouping.membership().group_names().is_empty() { continue }
     groups = grouping.groups_of_categories()
     for category in categories {
       change: List<Text> = if groups.get(category.name) is some(group) {

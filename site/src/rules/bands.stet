@@ -14,7 +14,7 @@ pub fn Category.is_band(self) -> Bool { @labels != [@name] }
 pub fn categories_of(labels: [Label], grouping: Grouping) -> List<Category> {
   var categories = Map<Text, Category>()
   for label in labels {
-    name = grouping.membership.category_of_label(label.name)
+    name = grouping.membership().category_of_label(label.name)
     categories.get_or_insert(name, Category { name }).labels.push(label.name)
   }
 
@@ -40,16 +40,16 @@ pub fn problem_with_merge(grouping: Grouping, parts: [Category], typed: Str) -> 
   }
 
   claim if result is not none
-      and not grouping.membership.has_band(typed)
-      and not grouping.membership.groups.has(typed) {
+      and not grouping.membership().has_band(typed)
+      and not grouping.membership().groups.has(typed) {
     any part in parts {
       group_for(grouping, part.name) != group_for(grouping, parts[0].name)
     }
   }
 
   var names = parts.map(part => part.name)
-  if grouping.membership.has_band(typed)
-      or (grouping.grouped().has(typed) and not grouping.membership.bands.has(typed)) {
+  if grouping.membership().has_band(typed)
+      or (grouping.grouped().has(typed) and not grouping.membership().bands.has(typed)) {
     names.push(typed)
   }
 
@@ -67,8 +67,8 @@ pub fn problem_with_split(grouping: Grouping, band: Category) -> Text? {
   groups = grouping.groups_of_categories()
   label = try band.labels.first_where(
     name => groups.get(name) != groups.get(band.name)
-      and grouping.membership.has_band(name)
-      and not grouping.membership.suggested.has(name)
+      and grouping.membership().has_band(name)
+      and not grouping.membership().suggested.has(name)
   )
   "{label} would join the band of that name, which isn't in the same group. Split that band first."
 }
@@ -99,9 +99,9 @@ pub fn with_true_names(take recipe: Recipe, entries: [Entry]) -> Recipe {
 
   for side in Side.all {
     edit grouping = recipe.grouping(side)
-    if grouping.membership.suggested.is_empty() { continue }
+    if grouping.membership().suggested.is_empty() { continue }
     (banded, pasted) = (grouping.members(), labels_in_counts(grouping, entries, side))
-    name_bands(edit grouping.membership, banded, pasted)
+    name_bands(edit grouping.membership(), banded, pasted)
   }
 
   recipe

@@ -72,7 +72,7 @@ pub fn Desk.apply(edit self, step: Step) {
     :merge(first, second, typed) => @merge(first, second, typed)
     :split(pick) => if picked(@categories(), pick) is some(band)
         and problem_with_split(@recipe.rows, band) is none {
-      @recipe.rows.membership.split(band.name)
+      @recipe.rows.membership().split(band.name)
     }
     :forget(pick) => if picked(find_missing(@recipe, entries, :rows), pick) is some(gone) {
       forget(edit @recipe, :rows, Set.of([gone.label]))
@@ -84,11 +84,11 @@ pub fn Desk.apply(edit self, step: Step) {
       keep(edit @recipe, entries, Place { row: row.name, column: "Nurse" })
     }
     :move(pick, group) => if picked(@categories(), pick) is some(row) {
-      @recipe.rows.membership.move(row.labels, group.map(at => regions[at % regions.size]))
+      @recipe.rows.membership().move(row.labels, group.map(at => regions[at % regions.size]))
     }
     :rename_group(pick, name) => if picked(@groups(), pick) is some(group) {
       region = regions[name % regions.size]
-      if problem_with_group(region, @recipe.rows.membership.group_names()) is none {
+      if problem_with_group(region, @recipe.rows.membership().group_names()) is none {
         rename_group(edit @recipe, :rows, group, region)
       }
     }
@@ -141,7 +141,7 @@ pub fn Desk.labels(self) -> List<Label> { labels_of(@entries(), @recipe, :rows) 
 
 pub fn Desk.categories(self) -> List<Category> { categories_of(@labels(), @recipe.rows) }
 
-pub fn Desk.groups(self) -> List<Text> { @recipe.rows.membership.group_names().sorted() }
+pub fn Desk.groups(self) -> List<Text> { @recipe.rows.membership().group_names().sorted() }
 
 pub fn Desk.changed_spellings(self) -> List<Text> {
   @pasted.filter(spelling => @recipe.rows.label_of(spelling) != spelling)
@@ -173,7 +173,7 @@ pub fn Desk.labels_in(self, row: Str) -> Set<Text> {
   var labels = Set<Text>()
   for spelling in all_spellings {
     label = grouping.label_of(spelling) else continue
-    is_expected = @pasted.has(spelling) or grouping.membership.bands.has(label)
+    is_expected = @pasted.has(spelling) or grouping.membership().bands.has(label)
     if is_expected and grouping.category_of(spelling) == row { _ = labels.add(label) }
   }
 
@@ -189,12 +189,12 @@ pub fn Desk.group_of(self, spelling: Str) -> Text? {
 pub fn Desk.has_label(self, name: Str) -> Bool {
   grouping = @recipe.rows
   @labels().any(label => label.name == name)
-    or ((grouping.membership.bands.has(name) or grouping.membership.groups.has(name))
+    or ((grouping.membership().bands.has(name) or grouping.membership().groups.has(name))
       and all_names.any(spelling => grouping.label_of(spelling) == name))
 }
 
 pub fn Desk.is_free(self, name: Str) -> Bool {
-  not @recipe.rows.labels_mapped_to().has(name) and not @recipe.rows.membership.has_band(name)
+  not @recipe.rows.labels_mapped_to().has(name) and not @recipe.rows.membership().has_band(name)
 }
 
 // The labels that the audit sheet calls missing, unless there's no table.
@@ -219,7 +219,7 @@ pub fn Desk.has_chosen_cell(self, label: Text) -> Bool {
 }
 
 fn Desk.hides_by_hand(self, row: Category) -> Bool {
-  @hidden_labels().any(label => @recipe.rows.membership.category_of_label(label) == row.name)
+  @hidden_labels().any(label => @recipe.rows.membership().category_of_label(label) == row.name)
 }
 
 pub fn Desk.hides(self, spelling: Str) -> Bool {

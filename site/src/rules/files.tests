@@ -74,14 +74,14 @@ fn grouping_of(names: [Text], choices: [Choice], groups: [Group; 6]?) -> Groupin
       :none_made => {}
       :counts_as_first => chosen.count_as([names[at + 1]], names[0])
       :left_out => chosen.leave_out([names[at + 1]])
-      :in_band => chosen.membership.merge([names[at + 1]], "Band")
+      :in_band => chosen.membership().merge([names[at + 1]], "Band")
     }
   }
 
   for name in names {
     category = chosen.category_of(name) else continue
     if chosen.label_of(name) == name {
-      chosen.membership.move([name], group_of(category, names, groups))
+      chosen.membership().move([name], group_of(category, names, groups))
     }
   }
 

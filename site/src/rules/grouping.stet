@@ -21,30 +21,13 @@ pub data Grouping {
   // The labels that other spellings are mapped to, and that have been pasted under their own names
   // too. Any other such label got its name by renaming.
   own_spellings: Set<Text> = Set(),
-  membership: Membership = Membership(),
+  // `Flat` has a recipe's file give its fields beside the two above.
+  flat_membership: Flat<Membership> = Flat(Membership()),
 }
 
-// In a recipe's file, the membership's fields stand beside the other two.
-data SavedGrouping {
-  fates: Map<Text, Fate> = Map(),
-  own_spellings: Set<Text> = Set(),
-  membership: Flat<Membership>,
-}
+pub Grouping is Json
 
-pub SavedGrouping is Json
-
-pub Grouping is StandIn {
-  As = SavedGrouping
-
-  fn stand_in(self) -> SavedGrouping {
-    SavedGrouping { fates: @fates, own_spellings: @own_spellings, membership: Flat(@membership) }
-  }
-
-  fn from_stand_in(take saved: SavedGrouping) -> Grouping? {
-    SavedGrouping { fates, own_spellings, membership } = take saved
-    Grouping { fates, own_spellings, membership: membership.value }
-  }
-}
+pub fn Grouping.membership(self) -> edit Membership { @flat_membership.value }
 
 // A pasted total is left out unless someone says otherwise, since it would count everyone twice.
 pub fn Grouping.label_of(self, spelling: Str) -> Text? {
@@ -62,21 +45,21 @@ pub fn Grouping.category_of(self, spelling: Str) -> Text? {
   claim (result is none) == is_left_out(self, spelling)
   claim if result is some(category) { category == category_for(self, spelling) }
 
-  @membership.category_of_label(try @label_of(spelling))
+  @membership().category_of_label(try @label_of(spelling))
 }
 
 // The labels that are in bands, even if these counts don't have them.
 pub fn Grouping.members(self) -> List<Text> {
   claim every label: Text { result.has(label) == is_member(self, label) }
 
-  @labels_among(@membership.bands.keys())
+  @labels_among(@membership().bands.keys())
 }
 
 // The same, for groups.
 pub fn Grouping.grouped(self) -> List<Text> {
   claim every label: Text { result.has(label) == is_grouped(self, label) }
 
-  @labels_among(@membership.groups.keys())
+  @labels_among(@membership().groups.keys())
 }
 
 fn Grouping.labels_among(self, names: [Text]) -> List<Text> {
@@ -99,7 +82,7 @@ pub fn Grouping.labels_mapped_to(self) -> Set<Text> {
 pub fn Grouping.waiting_for(self, band: Text) -> List<Text> {
   claim every spelling: Text { result.has(spelling) == waits_for(self, spelling, band) }
 
-  @membership.spellings_in_band(band, @labels_mapped_to()).filter(name => @label_of(name) is none)
+  @membership().spellings_in_band(band, @labels_mapped_to()).filter(name => @label_of(name) is none)
 }
 
 pub fn Grouping.count_as(edit self, spellings: [Text], label: Str) {
@@ -121,14 +104,14 @@ pub fn Grouping.leave_out(edit self, spellings: [Text]) {
 pub fn Grouping.groups_of_categories(self) -> Groups {
   claim every category: Text { result.get(category) == group_for(self, category) }
 
-  var found = copy @membership.groups
-  listed = @membership.bands.entry_list()
+  var found = copy @membership().groups
+  listed = @membership().bands.entry_list()
   for at, entry in listed {
     invariant every category: Text {
-      found.get(category) == @membership.groups.get(last_label_in(listed[..at], category))
+      found.get(category) == @membership().groups.get(last_label_in(listed[..at], category))
     }
 
-    if @membership.groups.get(entry.key) is some(group) {
+    if @membership().groups.get(entry.key) is some(group) {
       found[entry.value] = group
     } else {
       _ = found.swap_remove(entry.value)
@@ -139,12 +122,12 @@ pub fn Grouping.groups_of_categories(self) -> Groups {
 }
 
 pub spec fn differ_only_in_groups(a: Grouping, b: Grouping) -> Bool {
-  identical(a, Grouping { ..b, membership: a.membership })
-    and have_same_bands(a.membership, b.membership)
+  identical(a, Grouping { ..b, flat_membership: a.flat_membership })
+    and have_same_bands(a.membership(), b.membership())
 }
 
 spec fn changes_only_fates(before: Grouping, after: Grouping, spellings: [Text]) -> Bool {
-  identical(after.membership, before.membership) and every other: Text {
+  identical(after.membership(), before.membership()) and every other: Text {
     spellings.has(other) or after.fates.get(other) == before.fates.get(other)
   }
 }

@@ -92,12 +92,14 @@ spec fn has_its_groups(recipe: Recipe, place: Place) -> Bool {
 fn join_bands(edit grouping: Grouping, entries: [Entry], side: Side) {
   claim differ_only_in_groups(grouping, old grouping)
 
-  if grouping.membership.groups.is_empty() or grouping.membership.bands.is_empty() { return }
+  if grouping.membership().groups.is_empty() or grouping.membership().bands.is_empty() { return }
   pasted = labels_in_counts(grouping, entries, side)
   of_categories = grouping.groups_of_categories()
   for label in pasted {
-    group = of_categories.get(grouping.membership.category_of_label(label))
-    if grouping.membership.groups.get(label) != group { grouping.membership.move([label], group) }
+    group = of_categories.get(grouping.membership().category_of_label(label))
+    if grouping.membership().groups.get(label) != group {
+      grouping.membership().move([label], group)
+    }
   }
 }
 
@@ -109,8 +111,8 @@ fn release_lost_subtotals(edit recipe: Recipe, wish: Wish) {
   }
 
   if recipe.cells(wish).is_empty() { return }
-  rows = Set.of(recipe.rows.membership.group_names())
-  columns = Set.of(recipe.columns.membership.group_names())
+  rows = Set.of(recipe.rows.membership().group_names())
+  columns = Set.of(recipe.columns.membership().group_names())
   left = recipe.cells(wish).filter(
     place => not (place.row_group is some(group) and not rows.has(group))
       and not (place.column_group is some(group) and not columns.has(group))

@@ -15,7 +15,7 @@ fn rows(recipe: Recipe, counts: Reading = districts) -> List<Text> {
 
 fn upland() -> Recipe {
   var recipe = Recipe {}
-  recipe.rows.membership.move(["North", "East"], "Upland")
+  recipe.rows.membership().move(["North", "East"], "Upland")
   recipe
 }
 
@@ -29,25 +29,25 @@ test "a category moves into a group and out again" {
     "Isle,15,25,40",
     "Total,115,135,250",
   ]
-  recipe.rows.membership.move(["North"], none)
+  recipe.rows.membership().move(["North"], none)
   expect rows(recipe)[..4]
     == ["North,10,20,30", "South,50,60,110", "East,40,30,70", "Upland total,40,30,70"]
 }
 
 test "a band moves with all of its labels" {
   var recipe = Recipe {}
-  recipe.rows.membership.merge(["South", "West"], "Plain")
-  recipe.rows.membership.move(["South"], "Lowland")
+  recipe.rows.membership().merge(["South", "West"], "Plain")
+  recipe.rows.membership().move(["South"], "Lowland")
   expect rows(recipe)[1..3] == ["Plain,50,60,110", "Lowland total,50,60,110"]
-  expect recipe.rows.membership.groups.get("West") == "Lowland"
+  expect recipe.rows.membership().groups.get("West") == "Lowland"
 }
 
 test "a label that's pasted with a band's name keeps that band's group when it's split" {
   var recipe = Recipe {}
-  recipe.rows.membership.merge(["Skye", "Mull"], "Isle")
-  recipe.rows.membership.move(["Skye"], "Coast")
+  recipe.rows.membership().merge(["Skye", "Mull"], "Isle")
+  recipe.rows.membership().move(["Skye"], "Coast")
   recipe = with_true_groups(recipe, districts.entries)
-  recipe.rows.membership.split("Isle")
+  recipe.rows.membership().split("Isle")
   expect rows(recipe)[3..5] == ["Isle,15,25,40", "Coast total,15,25,40"]
 }
 
@@ -70,15 +70,15 @@ test problem_with_group {
 
 test "a group's name that's a small number needs an answer, but only if it's printed" {
   var recipe = Recipe {}
-  recipe.rows.membership.move(["Fell"], "2")
-  recipe.columns.membership.move(["Miner"], "3")
+  recipe.rows.membership().move(["Fell"], "2")
+  recipe.columns.membership().move(["Miner"], "3")
   expect run(districts, recipe) fails Obstacle.small_headings(["3"])
   expect rows(recipe, Reading { ..districts, confirmed: Set.of(["3"]) })[0] == "North,10,20,20,30"
 }
 
 test "subtotals don't count toward the limit on cells" {
   var recipe = Recipe {}
-  recipe.rows.membership.move(["R0"], "Upland")
+  recipe.rows.membership().move(["R0"], "Upland")
   text = List.filled_by(200, at => "R{at},C{at % 100},9").join("\n")
   expect run(read_counts(text), recipe).published.cells.size == 202
 }
@@ -87,21 +87,21 @@ fn plain(names: [Text]) -> List<Category> { names.map(name => Category { name, l
 
 test "a merge is refused across groups, even with what only its name would take in" {
   var grouping = upland().rows
-  grouping.membership.move(["West"], "Lowland")
+  grouping.membership().move(["West"], "Lowland")
   expect problem_with_merge(grouping, plain(["North", "East"]), each("", "East", "Moor")) is none
   expect problem_with_merge(grouping, plain(["North", "Isle"]), "")
     == "A band must lie wholly in one group or in none, but North is in “Upland” and Isle is in none."
-  grouping.membership.merge(["Skye", "Mull"], "Isles")
+  grouping.membership().merge(["Skye", "Mull"], "Isles")
   expect problem_with_merge(grouping, plain(["North", "East"]), each("West", "Isles")) is not none
 }
 
 test "a split is refused if it would drop a label into a band outside its group" {
   var grouping = upland().rows
-  grouping.membership.merge(["North", "East"], "Moor")
-  grouping.membership.merge(["South", "Isle"], "North")
+  grouping.membership().merge(["North", "East"], "Moor")
+  grouping.membership().merge(["South", "Isle"], "North")
   moor = Category { name: "Moor", labels: ["North", "East"] }
   expect problem_with_split(grouping, moor) is not none
-  grouping.membership.move(["South"], "Upland")
+  grouping.membership().move(["South"], "Upland")
   expect problem_with_split(grouping, moor) is none
 }
 
@@ -124,9 +124,9 @@ test "a band lies wholly in one group or in none, whatever was chosen" (steps: S
   for step in steps {
     desk.apply(step)
     grouping = desk.recipe.rows
-    for label in grouping.membership.bands.keys() + desk.labels().map(label => label.name) {
-      expect grouping.membership.groups.get(label)
-        == grouping.groups_of_categories().get(grouping.membership.category_of_label(label))
+    for label in grouping.membership().bands.keys() + desk.labels().map(label => label.name) {
+      expect grouping.membership().groups.get(label)
+        == grouping.groups_of_categories().get(grouping.membership().category_of_label(label))
     }
   }
 }
@@ -148,7 +148,7 @@ test "a spelling changes its group only by a step that says so" (steps: Steps) {
           expect is_in == was_in
         }
         :rename(_, _) => if before.labels().any(other => other.name == now) {
-          expect is_in == before.recipe.rows.membership.groups.get(now)
+          expect is_in == before.recipe.rows.membership().groups.get(now)
         } else if not before.has_label(now) and not before.has_chosen_cell(now) {
           expect is_in == was_in
         }

@@ -35,18 +35,18 @@ pub fn relabel(edit recipe: Recipe, entries: [Entry], side: Side, label: Str, na
 fn rename_label(edit recipe: Recipe, entries: [Entry], side: Side, label: Str, name: Str) -> Bool {
   proved require not is_label(recipe, entries, side, name)
   spec before = (old recipe).grouping(side)
-  claim result == not is_other_band(before.membership, label, name)
+  claim result == not is_other_band(before.membership(), label, name)
   claim if not result { identical(recipe, old recipe) }
   claim if result { renames(old recipe, recipe, entries, side, label, name) }
 
   if is_other_band(recipe.membership(side), label, name) { return false }
   spellings = spellings_of_label(recipe, entries, side, label)
   edit grouping = recipe.grouping(side)
-  grouping.membership.list_new_name(label, name)
+  grouping.membership().list_new_name(label, name)
   hand_over(edit grouping, spellings, label, name)
 
   // Only a label that's in no band changes its category, and no other has the old or the new name.
-  spec renamed: Text = before.membership.band_of(label) else name
+  spec renamed: Text = before.membership().band_of(label) else name
   prove every spelling: Text {
     if is_pasted_and_included(before, entries, side, spelling) {
       if label_for(before, spelling) == label {
@@ -61,7 +61,7 @@ fn rename_label(edit recipe: Recipe, entries: [Entry], side: Side, label: Str, n
     if is_pasted_and_included(before, entries, side, spelling)
         and label_for(before, spelling) != label {
       (category_for(before, spelling) == renamed)
-        == (category_for(before, spelling) == before.membership.category_of_label(label))
+        == (category_for(before, spelling) == before.membership().category_of_label(label))
     }
   }
 
@@ -77,7 +77,7 @@ fn map_label(edit recipe: Recipe, entries: [Entry], side: Side, label: Str, targ
 
   // A label that was only renamed has its band and its group under the name that it's losing.
   if spellings is [only] and only != label and only != target {
-    grouping.membership.record_ways_back(label, spellings, grouping.labels_mapped_to())
+    grouping.membership().record_ways_back(label, spellings, grouping.labels_mapped_to())
   }
 
   hand_over(edit grouping, spellings, label, target)
@@ -121,8 +121,8 @@ pub fn leave_label_out(edit recipe: Recipe, entries: [Entry], side: Side, label:
   recipe.kept = share_among(recipe.kept, side, spellings)
   edit grouping = recipe.grouping(side)
   grouping.leave_out(spellings)
-  grouping.membership.record_ways_back(label, spellings, grouping.labels_mapped_to())
-  free_name(edit grouping.membership, label, spellings)
+  grouping.membership().record_ways_back(label, spellings, grouping.labels_mapped_to())
+  free_name(edit grouping.membership(), label, spellings)
 }
 
 // Makes a spelling that's mapped or left out a label of its own again. Returns false if another
@@ -139,20 +139,20 @@ pub fn restore(edit recipe: Recipe, entries: [Entry], side: Side, spelling: Str)
 
   // Unless it has a band of its own, it would fall into any band that has its name.
   edit grouping = recipe.grouping(side)
-  if grouping.membership.has_band(spelling) and not grouping.membership.has_band_for(spelling) {
+  if grouping.membership().has_band(spelling) and not grouping.membership().has_band_for(spelling) {
     return false
   }
 
   grouping.count_as([spelling], spelling)
-  grouping.membership.follow_way_back(spelling)
+  grouping.membership().follow_way_back(spelling)
   true
 }
 
 // Has the spellings of `label` count as `name`.
 fn hand_over(edit grouping: Grouping, spellings: [Text], label: Str, name: Str) {
   // A spelling that counts as itself isn't away, so it needs no way back.
-  if spellings.has(name) { grouping.membership.drop_set_aside(name) }
-  if label != name { free_name(edit grouping.membership, label, spellings) }
+  if spellings.has(name) { grouping.membership().drop_set_aside(name) }
+  if label != name { free_name(edit grouping.membership(), label, spellings) }
   grouping.count_as(spellings, name)
 }
 
@@ -223,7 +223,7 @@ spec fn relabels(
       other == label
         or other == name
         or (is_spelling_of(was, other, label) and not is_mapped_to(was, other))
-        or is_listed_alike(was.membership, after.membership(side), other)
+        or is_listed_alike(was.membership(), after.membership(side), other)
     }
 }
 

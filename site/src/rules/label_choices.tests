@@ -7,14 +7,14 @@ const entries = read_counts("Area,A,B,Total\nNorth,4,0,4\nNrth,1,2,3\nEast,5,5,1
 test "a renamed label keeps its spellings and its band" {
   var recipe = Recipe {}
   recipe.rows.count_as(["Nrth"], "North")
-  recipe.rows.membership.merge(["North", "East"], "Upland")
+  recipe.rows.membership().merge(["North", "East"], "Upland")
   expect relabel(edit recipe, entries, :rows, "North", "Northern")
   expect recipe.rows.label_of("Nrth") == "Northern" and recipe.rows.category_of("Nrth") == "Upland"
 }
 
 test "a stray in a band doesn't drag the usual spelling into it" {
   var recipe = Recipe {}
-  recipe.rows.membership.merge(["Nrth", "East"], "Upland")
+  recipe.rows.membership().merge(["Nrth", "East"], "Upland")
   expect relabel(edit recipe, entries, :rows, "Nrth", "North")
   expect recipe.rows.category_of("Nrth") == "North"
 }
@@ -23,7 +23,7 @@ test "a spelling isn't unmapped into a missing label that has taken its name" {
   var recipe = Recipe { by_hand: [Place { row: "West", column: "A" }] }
   recipe.rows.count_as(["East"], "Moor")
   recipe.rows.count_as(["West"], "East")
-  recipe.rows.membership.merge(["North", "Nrth"], "East")
+  recipe.rows.membership().merge(["North", "Nrth"], "East")
   before = copy recipe
   expect not restore(edit recipe, entries, :rows, "East")
   expect recipe == before
@@ -53,6 +53,6 @@ test "unmapping a spelling or bringing it back never adds it to a stranger" (ste
     spelling = picked(before.changed_spellings(), pick) else continue
     if desk.recipe == before.recipe { continue }
     expect desk.labels().any(label => label.spellings == [spelling])
-    if not desk.recipe.rows.membership.bands.has(spelling) { expect desk.rows().has([spelling]) }
+    if not desk.recipe.rows.membership().bands.has(spelling) { expect desk.rows().has([spelling]) }
   }
 }

@@ -17,7 +17,7 @@ pub fn apply_lookup(edit grouping: Grouping, labels: [Label], text: Str) -> List
   records = read_records(text, has_counts: false)
   (moves, skipped) = plan(grouping, labels, records)
   for group, categories in moves {
-    grouping.membership.move(categories.flat_map(category => category.labels), group)
+    grouping.membership().move(categories.flat_map(category => category.labels), group)
   }
 
   skipped
@@ -33,7 +33,7 @@ fn plan(
   here = Set.of(labels.map(label => label.name))
 
   // Someone who writes "upland" means Upland.
-  var names = Map.of(grouping.membership.group_names(), name => (unicode.name_key(name), name))
+  var names = Map.of(grouping.membership().group_names(), name => (unicode.name_key(name), name))
   var targets = Map<Text, Text>(), moves = Map<Text, List<Category>>(), skipped = List<Text>()
   for record in records {
     (label, name) = read_line(record)
@@ -74,5 +74,5 @@ fn read_line(record: Record) -> (Text, Text) fails Problem {
 // A line may have a label, a spelling that's mapped to one, or a band's name.
 fn category_meant(grouping: Grouping, here: Set<Text>, name: Text) -> Text {
   label = if here.has(name) { name } else { grouping.label_of(name) else name }
-  if here.has(label) { grouping.membership.category_of_label(label) } else { name }
+  if here.has(label) { grouping.membership().category_of_label(label) } else { name }
 }

@@ -13,7 +13,9 @@ fn outcome(text: Str, before: Grouping = Grouping {}) -> Text {
     return "{problem.line}: {problem.message}"
   }
 
-  (grouping.membership.groups.map((label, group) => "{label}={group}").sorted() + skipped).join(" ")
+  (grouping.membership().groups.map((label, group) => "{label}={group}").sorted() + skipped).join(
+    " "
+  )
 }
 
 test "a lookup is separated as counts may be, and lists what these counts lack" {
@@ -25,7 +27,7 @@ test "a lookup is separated as counts may be, and lists what these counts lack" 
 
 test "a lookup moves just the categories that it names, into groups that may be there already" {
   var before = Grouping {}
-  before.membership.move(["North", "East"], "Upland")
+  before.membership().move(["North", "East"], "Upland")
   expect outcome("North,Lowland\nWest,upland\nSouth,LOWLAND\nNorth,Lowland", before)
     == "East=Upland North=Lowland South=Lowland West=Upland"
 }
@@ -33,7 +35,7 @@ test "a lookup moves just the categories that it names, into groups that may be 
 test "a line moves its label's whole category, by any name that the category goes by" {
   var before = Grouping {}
   before.count_as(["Nrth"], "North")
-  before.membership.merge(["North", "East", "Fell"], "Moor")
+  before.membership().merge(["North", "East", "Fell"], "Moor")
   before.leave_out(["West"])
   expect outcome("{each("North", "Nrth", "Moor")},Upland\nWest,Lowland\nFell,Lowland", before)
     == "East=Upland Fell=Upland North=Upland West Fell"

@@ -24,13 +24,14 @@ pub spec fn label_for(grouping: Grouping, spelling: Text) -> Text {
 // A spelling is mapped first, and then its label is merged.
 pub spec fn category_for(grouping: Grouping, spelling: Text) -> Text {
   label = label_for(grouping, spelling)
-  if grouping.membership.bands.has(label) { grouping.membership.bands[label] } else { label }
+  if grouping.membership().bands.has(label) { grouping.membership().bands[label] } else { label }
 }
 
 // A band is in the group of its labels. Should a recipe's author have let those differ, the last
 // decides.
 pub spec fn group_for(grouping: Grouping, category: Text) -> Text? {
-  grouping.membership.groups.get(last_label_in(grouping.membership.bands.entry_list(), category))
+  grouping.membership().groups
+    .get(last_label_in(grouping.membership().bands.entry_list(), category))
 }
 
 // A category that isn't a band is its own label.
@@ -51,33 +52,34 @@ pub spec fn is_mapped_to(grouping: Grouping, name: Text) -> Bool {
 // The spelling is left out, and would come back to this band.
 pub spec fn waits_for(grouping: Grouping, spelling: Text, band: Text) -> Bool {
   is_left_out(grouping, spelling)
-    and ((grouping.membership.bands.get(spelling) == band and not is_mapped_to(grouping, spelling))
-      or grouping.membership.bands_set_aside.get(spelling)?.band == band)
+    and ((grouping.membership().bands.get(spelling) == band
+        and not is_mapped_to(grouping, spelling))
+      or grouping.membership().bands_set_aside.get(spelling)?.band == band)
 }
 
 // A band lists this label, and some spelling counts as it, whether or not that has been pasted.
 pub spec fn is_member(grouping: Grouping, label: Text) -> Bool {
-  grouping.membership.bands.has(label)
+  grouping.membership().bands.has(label)
     and any spelling: Text { is_spelling_of(grouping, spelling, label) }
 }
 
 pub spec fn is_grouped(grouping: Grouping, label: Text) -> Bool {
-  grouping.membership.groups.has(label)
+  grouping.membership().groups.has(label)
     and any spelling: Text { is_spelling_of(grouping, spelling, label) }
 }
 
 // A label is in this group, or a way back leads to it.
 pub spec fn has_group(grouping: Grouping, group: Text) -> Bool {
-  grouping.membership.groups.values().has(group)
-    or grouping.membership.groups_set_aside.values().has(group)
+  grouping.membership().groups.values().has(group)
+    or grouping.membership().groups_set_aside.values().has(group)
 }
 
 // A name in a band is a spelling, unless a label may have got it by renaming.
 pub spec fn is_recorded(grouping: Grouping, spelling: Text) -> Bool {
   grouping.fates.has(spelling)
     or grouping.own_spellings.has(spelling)
-    or grouping.membership.bands_set_aside.has(spelling)
-    or (grouping.membership.bands.has(spelling) and not is_mapped_to(grouping, spelling))
+    or grouping.membership().bands_set_aside.has(spelling)
+    or (grouping.membership().bands.has(spelling) and not is_mapped_to(grouping, spelling))
 }
 
 // Neither of its labels is left out.

@@ -62,7 +62,10 @@ test "a label that's mapped and unmapped returns to its band and its group" (
     target = picked(desk.labels(), pick) else continue
     for label in desk.labels() {
       spelling = label.spellings[0]
-      if label == target or desk.recipe.rows.membership.bands.values().has(label.name) { continue }
+      if label == target or desk.recipe.rows.membership().bands.values().has(label.name) {
+        continue
+      }
+
       if all_spellings.count(other => desk.recipe.rows.label_of(other) == label.name) > 1 {
         continue
       }

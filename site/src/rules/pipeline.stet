@@ -158,7 +158,7 @@ pub proof fn keeping_moves_nothing(entries: [Entry], before: Recipe, after: Reci
 
 // Each spelling has the same category in both, whatever their groups are.
 spec fn map_and_merge_alike(a: Grouping, b: Grouping) -> Bool {
-  identical(a.fates, b.fates) and identical(a.membership.bands, b.membership.bands)
+  identical(a.fates, b.fates) and identical(a.membership().bands, b.membership().bands)
 }
 
 // The same two categories, or their totals.

@@ -14,15 +14,15 @@ const pasted = """
 test "labels are mapped, then merged, and only then is anything hidden" {
   var recipe = Recipe {}
   recipe.rows.count_as(["Nrth"], "North")
-  recipe.columns.membership.merge(["Miner", "Fisher"], "Outdoors")
+  recipe.columns.membership().merge(["Miner", "Fisher"], "Outdoors")
   expect published_lines(read_counts(pasted), recipe)
     == [",Nurse,Outdoors,Total", "North,23,6,29", "East,30,9,39", "Total,53,15,68"]
 }
 
 test "a band can be split again" {
   var recipe = Recipe {}
-  recipe.columns.membership.merge(["Miner", "Fisher"], "Outdoors")
-  recipe.columns.membership.split("Outdoors")
+  recipe.columns.membership().merge(["Miner", "Fisher"], "Outdoors")
+  recipe.columns.membership().split("Outdoors")
   expect recipe == Recipe {}
 }
 

@@ -49,7 +49,7 @@ pub fn Recipe.grouping(self, side: Side) -> edit Grouping {
 }
 
 pub fn Recipe.membership(self, side: Side) -> edit Membership {
-  if side == :rows { @rows.membership } else { @columns.membership }
+  if side == :rows { @rows.membership() } else { @columns.membership() }
 }
 
 pub fn Recipe.cells(self, wish: Wish) -> edit List<Place> {

@@ -11,7 +11,7 @@ test "a recipe that was saved before there were groups still opens" {
     by_hand: [Place(:category("A"), :total), Place(:total, :total)],
   }
 
-  recipe.rows.membership.merge(["A"], "B")
+  recipe.rows.membership().merge(["A"], "B")
   expect Recipe.from_file(saved) == recipe
 }
 

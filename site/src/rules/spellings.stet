@@ -36,13 +36,13 @@ fn recorded_spellings(grouping: Grouping) -> List<Text> {
   claim every spelling: Text { result.has(spelling) == is_recorded(grouping, spelling) }
 
   // So a choice about a band reaches each of its labels, whatever the counts have.
-  claim every label, _ in grouping.membership.bands {
+  claim every label, _ in grouping.membership().bands {
     result.has(label) or any spelling, fate in grouping.fates {
       result.has(spelling) and fate == Fate.counts_as(label)
     }
   }
 
-  in_bands = grouping.membership.spellings_in_bands(grouping.labels_mapped_to())
+  in_bands = grouping.membership().spellings_in_bands(grouping.labels_mapped_to())
   grouping.fates.keys() + grouping.own_spellings.keys() + in_bands
 }
 

@@ -35,8 +35,8 @@ test "a band's hidden cell holds for each of its labels, even one that's away" (
       }
 
       label = alone.labels().first() else continue
-      if alone.recipe.rows.membership.bands.get(label.name) != band.name { continue }
-      alone.recipe.rows.membership.split(band.name)
+      if alone.recipe.rows.membership().bands.get(label.name) != band.name { continue }
+      alone.recipe.rows.membership().split(band.name)
       expect alone.hides(spelling)
     }
   }
