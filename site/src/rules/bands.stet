@@ -100,7 +100,7 @@ pub fn with_true_names(take recipe: Recipe, entries: [Entry]) -> Recipe {
   for side in Side.all {
     edit grouping = recipe.grouping(side)
     if grouping.membership().suggested.is_empty() { continue }
-    (banded, pasted) = (grouping.members(), labels_in_counts(grouping, entries, side))
+    (banded, pasted) = (grouping.banded(), labels_in_counts(grouping, entries, side))
     name_bands(edit grouping.membership(), banded, pasted)
   }
 

@@ -5,7 +5,7 @@ import format { Flat }
 import json { Json }
 import ./axis { Groups }
 import ./meaning {
-  category_for, group_for, is_grouped, is_left_out, is_mapped_to, is_member, label_for,
+  category_for, group_for, is_banded, is_grouped, is_left_out, is_mapped_to, label_for,
   last_label_in, waits_for,
 }
 import ./membership { Membership, have_same_bands }
@@ -49,8 +49,8 @@ pub fn Grouping.category_of(self, spelling: Str) -> Text? {
 }
 
 // The labels that are in bands, even if these counts don't have them.
-pub fn Grouping.members(self) -> List<Text> {
-  claim every label: Text { result.has(label) == is_member(self, label) }
+pub fn Grouping.banded(self) -> List<Text> {
+  claim every label: Text { result.has(label) == is_banded(self, label) }
 
   @labels_among(@membership().bands.keys())
 }

@@ -58,7 +58,7 @@ pub spec fn waits_for(grouping: Grouping, spelling: Text, band: Text) -> Bool {
 }
 
 // A band lists this label, and some spelling counts as it, whether or not that has been pasted.
-pub spec fn is_member(grouping: Grouping, label: Text) -> Bool {
+pub spec fn is_banded(grouping: Grouping, label: Text) -> Bool {
   grouping.membership().bands.has(label)
     and any spelling: Text { is_spelling_of(grouping, spelling, label) }
 }

@@ -3,7 +3,7 @@
 // spell it another way, the choice no longer reaches its people.
 import ./grid { Place }
 import ./labels { is_in_counts, labels_in_counts }
-import ./meaning { is_grouped, is_left_out, is_member, is_spelling_of, label_for }
+import ./meaning { is_banded, is_grouped, is_left_out, is_spelling_of, label_for }
 import ./membership { is_listed_alike }
 import ./recipe { Recipe, Side, Wish, agree_beyond }
 import ./spellings { spellings_with_wishes }
@@ -20,7 +20,7 @@ pub data Missing {
 }
 
 pub spec fn is_relied_on(recipe: Recipe, side: Side, label: Text) -> Bool {
-  is_member(recipe.grouping(side), label)
+  is_banded(recipe.grouping(side), label)
     or is_grouped(recipe.grouping(side), label)
     or any place in recipe.by_hand + recipe.kept { is_under(recipe, side, place, label) }
 }
@@ -41,7 +41,7 @@ pub fn labels_relied_on(recipe: Recipe, side: Side) -> List<Text> {
       == any place in recipe.by_hand + recipe.kept { is_under(recipe, side, place, label) }
   }
 
-  distinct(grouping.members() + grouping.grouped() + wished_for)
+  distinct(grouping.banded() + grouping.grouped() + wished_for)
 }
 
 pub fn find_missing(recipe: Recipe, entries: [Entry], side: Side) -> List<Missing> {
